@@ -1,0 +1,41 @@
+# Notes
+
+## Open questions about the spec
+- **May an author or a producer make a request?** The spec only has the researcher make them, so only researchers can. "Nobody approves their own request" then matters when someone's role changes.
+- **May two requests for one name wait at once?** The spec doesn't say. They can't, so that nobody approves one without knowing of the other.
+- **Is a line that was read before any pronunciation was approved "recorded another way"?** It's counted as one, unless the studio's log says that it matches. Checking a good line costs less than shipping a bad one.
+
+## Rules that always hold
+Everyone signs in, and has one role.
+
+| Role | May see | May do |
+|-|-|-|
+| Waiting for a role | Their own name | Nothing |
+| Researcher | The book, and their own requests | Make a request, and edit or withdraw their own |
+| Author | The book, and every request | Give the first approval, or return a request that's waiting for it |
+| Producer | The book, every request, and how many lines each would have retaken | Give the final approval, or return a request that's waiting for it. Edit the book |
+| Narrator | The book | Mark lines as recorded or retaken |
+| Admin | What a producer sees, and everyone's accounts | Give roles, load the sample book, and edit the book |
+
+"The book" is its chapters, names and lines, the pronunciations in force, and the retakes.
+
+1. A request goes to the author, and then to the producer. Neither can be skipped.
+2. Nobody approves their own request, and nobody gives both approvals.
+3. A name has at most one pronunciation in force. It gets there only by final approval, which always puts it there.
+4. The narrator sees only approved pronunciations, and nothing of any request.
+5. Editing a pending request clears its approvals.
+6. Returning a request leaves the pronunciation in force, and its retakes, as they were.
+7. Only whoever made a request can edit or withdraw it. Once it's approved or withdrawn, it never changes.
+8. A name has at most one request pending.
+9. Every recorded line either says its name in the way that's in force, or is listed as a retake. A name with nothing in force has no retakes.
+10. Nobody approves, returns or records something other than what their screen showed.
+
+## Other rules
+- A pronunciation has 1 to 8 syllables of up to 12 letters or apostrophes, and exactly one is stressed. Spaces and dashes both divide syllables, and capitals are ignored.
+- Two pronunciations are the same only if their syllables and their stress are.
+- A request for the pronunciation that's already in force is refused.
+- A request is returned with a reason from a short list, and a note. The note is required if the reason is "Something else".
+- A returned request isn't pending. Its researcher can send it again, changed or not, and it starts over with the author.
+- Saving a pending request without changing anything isn't an edit, so its approval stays.
+- The author isn't shown what a request would cost in retakes, since they judge only whether it's right.
+- A line belongs to one name. A sentence with two names in it is entered once for each.
