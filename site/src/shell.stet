@@ -1,0 +1,38 @@
+// The frame round a signed-in person's screens, with the links that suit their role.
+import avatar { Avatar }
+import icons { Icon }
+import router
+import ../../src/account
+import ./layout { Layout }
+
+pub view Shell(children: view()) in Layout {
+  live me = await Server.account.me()
+
+  // Shows what the rest of the team has done meanwhile.
+  task live { await Server.follow_changes() }
+
+  <div class="shell">
+    <header>
+      <a class="brand" href="/"><Icon name={icons.signpost}/>"Sayso"</a>
+      <nav>
+        if @me.allowed.has(:read_book) {
+          <NavLink section="names"><Icon name={icons.book_a}/>"Names"</NavLink>
+        }
+        if @me.allowed.has(:manage_people) {
+          <NavLink section="people"><Icon name={icons.users}/>"People"</NavLink>
+        }
+      </nav>
+      <a class="account-link row" href="/account" aria-label="Account">
+        <Avatar name={@me.name}/>
+        <span>{@me.name} <small>{@me.role.label}</small></span>
+      </a>
+    </header>
+    <main class="flow">children()</main>
+  </div>
+}
+
+view NavLink(section: Str, children: view()) {
+  <a href="/{section}" aria-current={if router.segments().first() == section { "page" }}>
+    children()
+  </a>
+}
