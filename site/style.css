@@ -20,6 +20,26 @@ h2 { font-size: 1.4rem }
 .account-link { color: inherit; text-decoration: none; line-height: 1.2; flex-wrap: nowrap }
 .account-link small { display: block; color: var(--muted-foreground) }
 
+.grow { flex: 1 1 12rem; min-width: 0 }
+.back-link { display: inline-flex; align-items: center; gap: 0.4rem; width: fit-content; text-decoration: none }
+.quotation { font: 1.15rem / 1.45 var(--font-heading); overflow-wrap: anywhere }
+
+/* A list whose rows are links */
+.tiles { display: grid; gap: 0.6rem; padding: 0; list-style: none }
+.tile {
+  display: flex; flex-wrap: wrap; align-items: center; gap: 0.5rem 1.25rem; padding: 0.9rem 1.25rem;
+  border: 1px solid var(--border); border-radius: var(--radius);
+  background: var(--card); color: inherit; text-decoration: none;
+}
+.tile:hover { border-color: var(--primary) }
+
+/* Chapters */
+.chapter-number { min-width: 1.5rem; font: 700 1.9rem / 1 var(--font-heading); color: var(--primary-text) }
+.chapter-progress { display: grid; gap: 0.25rem; width: 10rem; color: var(--muted-foreground) }
+.script { padding: 0; list-style: none }
+.script > li { display: flex; flex-wrap: wrap; align-items: baseline; gap: 0.4rem 1rem; padding-block: 0.9rem; border-top: 1px solid var(--border) }
+.script .page { min-width: 3.2rem; font-variant-numeric: tabular-nums }
+
 /* Signing in */
 .welcome { display: grid; grid-template-columns: repeat(auto-fit, minmax(min(26rem, 100%), 1fr)); min-height: 100dvh }
 .welcome > section { display: flex; flex-direction: column; justify-content: center; gap: 1rem; padding: clamp(1.25rem, 5vw, 5rem) }

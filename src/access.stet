@@ -6,15 +6,16 @@ import ./roles { Role }
 
 pub table Action | refusal: Str {
   read_book      | "You've joined. An admin now has to give you a role."
+  load_sample    | "Only an admin can load the sample book."
   manage_people  | "Only an admin can manage people."
 }
 
 // The first row that matches wins.
 table may(role: Role, action: Action) -> Bool {
-  :waiting | _              => false
-  _        | :read_book     => true
-  :admin   | :manage_people => true
-  _        | _              => false
+  :waiting | _                              => false
+  _        | :read_book                     => true
+  :admin   | :load_sample or :manage_people => true
+  _        | _                              => false
 }
 
 pub fn role_of(user: User) -> Role { roles.with_rank(user.role) }

@@ -12,6 +12,8 @@ test "each route keeps users apart" with scenarios {
   access_test.run(play, set_up_users, [
     :shared("/_calls/account/join"),
     :shared("/_calls/reset/*"),
+    :shared("/_calls/chapters/*"),
+    :shared("/_calls/names/list"),
   ])
 }
 
@@ -43,7 +45,7 @@ fn set_up_users(name: Str) -> Customer {
   Customer {
     people: [researcher],
     staff: [copy admin],  // They may see every user's data.
-    staff_only: ["/_calls/people/*"],
+    staff_only: ["/_calls/people/*", "/_calls/sample/*"],
     refused: [(signed_out, "/_calls/account/me"), (newcomer, refused_while_waiting)],
     leavers: [(leaver, admin.new_call(Server.people.set_disabled(leaver_id, true)))],
   }

@@ -1,8 +1,18 @@
 // The book that's being recorded.
+import server/store
+import ../share/pronunciation { Pronunciation }
 
 // A form shows the message that follows each `where`.
 pub type PlaceName = Text
   where not it.is_blank() and it.char_count() <= 60, "Enter a name of up to 60 characters."
+
+pub type Title = Text
+  where not it.is_blank() and it.char_count() <= 100, "Enter a title of up to 100 characters."
+
+pub type LineText = Text
+  where not it.is_blank() and it.char_count() <= 500, "Enter a line of up to 500 characters."
+
+pub type Page = Int where 1 <= it <= 9_999, "Enter a page from 1 to 9999."
 
 pub table PlaceKind | label: Str {
   hill              | "Hill"
@@ -13,3 +23,19 @@ pub table PlaceKind | label: Str {
 }
 
 pub data Place { name: PlaceName, kind: PlaceKind }
+
+// What's on tape for a line. It's `guessed` if it was read while the name had no pronunciation in
+// force, and nobody noted how.
+pub type Recording = unrecorded | guessed | said(Pronunciation)
+
+// A sentence that mentions a place.
+pub data Line { chapter: Int, page: Page, place_id: Text, text: LineText, recording: Recording }
+
+pub data LineIndexes { chapter: store.Index<Int>, place: store.Index<Text> }
+
+pub LineIndexes is store.Indexes<Text, Line> {
+  fn add_keys(edit self, _id: Text, line: Line) {
+    @chapter.add(line.chapter)
+    @place.add(line.place_id)
+  }
+}

@@ -1,9 +1,10 @@
 // What the server saves, and the rules that it follows. Rows are held in memory, and each change is
 // synced to a log on disk before the reply is sent.
+import calls
 import server/members
 import server/saved_state
 import server/store
-import ./book { Place }
+import ./book { Line, LineIndexes, Place, Title }
 import ./roles { Role }
 
 // A form shows the message that follows each `where`.
@@ -13,7 +14,11 @@ pub type UserName = Text
 pub type State {
   // By user id. Show these to others, and not email addresses.
   pub user_names: store.Table<Text, UserName> = store.Table(),
-  pub places: store.Table<Text, Place> = store.Table(),  // by id
+
+  pub title: Title = "Untitled book",
+  pub chapters: store.Table<Int, Title> = store.Table(),                            // by number
+  pub places: store.Table<Text, Place> = store.Table(),                             // by id
+  pub lines: store.Table<Text, Line, store.InMemory, LineIndexes> = store.Table(),  // by id
 }
 
 pub State is store.Tables
@@ -38,16 +43,36 @@ pub State is saved_state.Stored {
   // This runs after every change, whichever mutation or sign-up made it. If a rule is broken,
   // nothing is saved.
   fn rules(before: State, after: State, edit tx: saved_state.Tx) {
-    State { user_names, places } = after
+    State { user_names, title, chapters, places, lines } = after
     role = roles.with_rank(tx.role)
 
     only_own_name = user_names.all_changes(before.user_names, (id, _, _) => id == tx.user_id)
     tx.guard_rule("only an admin can set someone else's name", only_own_name or role is :admin)
 
-    same_places = places.all_changes(before.places, (_, _, _) => false)
+    is_same_book = title == before.title
+      and chapters.all_changes(before.chapters, (_, _, _) => false)
+      and places.all_changes(before.places, (_, _, _) => false)
+      and lines.all_changes(before.lines, (_, _, _) => false)
     tx.guard_rule(
       "only a producer or an admin edits the book",
-      same_places or role is :producer | :admin,
+      is_same_book or role is :producer | :admin,
     )
   }
+}
+
+// ## Reading the book
+
+pub fn State.has_book(self) -> Bool { @chapters.size() > 0 or @places.size() > 0 }
+
+pub fn State.chapter_title(self, number: Int) -> Title {
+  @chapters.get(number) else fail calls.not_found("The book has no chapter {number}.")
+}
+
+pub fn State.place(self, id: Str) -> Place {
+  @places.get(id) else fail calls.not_found("That name isn't in the book.")
+}
+
+// Gives a chapter's lines, with their ids, in the order that they're read.
+pub fn State.lines_in(self, chapter: Int) -> List<(Text, Line)> {
+  @lines.all_with_key(it => it.chapter, chapter).to_list().sorted_by(((_, line)) => line.page)
 }

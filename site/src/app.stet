@@ -3,10 +3,12 @@ import calls { CallError }
 import site
 import ./layout { Layout, Welcome }
 import ./account_screen
+import ./chapters_screen
 import ./home_screen
 import ./names_screen
 import ./people_screen
 import ./reset_screens
+import ./script_screen
 import ./sign_in { SignInForm }
 
 const config = site.Config {}

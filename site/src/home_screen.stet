@@ -7,6 +7,7 @@ import ./shell { Shell }
 
 table first_screen(role: Role) -> Href? {
   :waiting => none
+  :admin   => "/chapters"
   else     => "/names"
 }
 

@@ -17,6 +17,7 @@ pub view Shell(children: view()) in Layout {
       <nav>
         if @me.allowed.has(:read_book) {
           <NavLink section="names"><Icon name={icons.book_a}/>"Names"</NavLink>
+          <NavLink section="chapters"><Icon name={icons.book_open}/>"Chapters"</NavLink>
         }
         if @me.allowed.has(:manage_people) {
           <NavLink section="people"><Icon name={icons.users}/>"People"</NavLink>

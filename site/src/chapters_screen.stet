@@ -1,0 +1,58 @@
+// The book's contents, with each chapter's progress.
+import icons { Icon }
+import ../../src/account
+import ../../src/chapters { Summary }
+import ../../src/sample
+import ./shell { Shell }
+
+view ChaptersScreen() at "/chapters" in Shell {
+  live me = await Server.account.me()
+  live contents = await Server.chapters.contents()
+  live lines = @contents.chapters.sum(chapter => chapter.lines)
+  live recorded = @contents.chapters.sum(chapter => chapter.recorded)
+
+  <title>"Chapters"</title>
+  if @contents.has_book {
+    <header>
+      <hgroup>
+        <h1>{@contents.title}</h1>
+        <p>"Lines with a place name in them: {@recorded} of {@lines} recorded"</p>
+      </hgroup>
+    </header>
+    <ol class="tiles">
+      for chapter in @contents.chapters { <ChapterRow chapter={chapter}/> }
+    </ol>
+  } else {
+    <NoBook may_load={@me.allowed.has(:load_sample)}/>
+  }
+}
+
+view ChapterRow(chapter: Summary) {
+  <li>
+    <a class="tile" href="/chapters/{chapter.number}" aria-label="Chapter {chapter.number}">
+      <span class="chapter-number">{chapter.number}</span>
+      <h2 class="grow">{chapter.title}</h2>
+      <span class="chapter-progress">
+        <small>"{chapter.recorded} of {chapter.lines} recorded"</small>
+        <progress
+          aria-hidden="true"
+          value={chapter.recorded}
+          max={max(chapter.lines, 1)}
+        ></progress>
+      </span>
+    </a>
+  </li>
+}
+
+view NoBook(may_load: Bool) {
+  <div class="empty">
+    <Icon name={icons.book_open}/>
+    <h1>"There's no book yet"</h1>
+    if may_load {
+      <p>"The sample is a walking memoir with twelve awkward names, and it's half recorded."</p>
+      <button class="primary" on.click={await Server.sample.load()}>"Load the sample book"</button>
+    } else {
+      <p>"It will be here once it has been added."</p>
+    }
+  </div>
+}

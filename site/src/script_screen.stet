@@ -1,0 +1,37 @@
+// One chapter's lines, in the order that they're read.
+import icons { Icon }
+import ../../src/chapters { ScriptLine }
+import ./parts { Quotation }
+import ./shell { Shell }
+
+view ScriptScreen(number: Int) at "/chapters/{number}" in Shell {
+  live script = await Server.chapters.script(number)
+  live summary = @script.summary
+
+  <title>"Chapter {number}"</title>
+  <a class="back-link" href="/chapters"><Icon name={icons.arrow_left}/>"All chapters"</a>
+  <header>
+    <hgroup>
+      <h1>"{number}. {@summary.title}"</h1>
+      <p>"{@summary.recorded} of {@summary.lines.with_noun("line", "lines")} recorded"</p>
+    </hgroup>
+  </header>
+  if @script.lines.is_empty() {
+    <p class="empty">"This chapter has no place names in it."</p>
+  }
+  <ol class="script">
+    for line in @script.lines { <LineRow line={line}/> }
+  </ol>
+}
+
+view LineRow(line: ScriptLine) {
+  <li>
+    <span class="page muted">"p. {line.page}"</span>
+    <div class="grow"><Quotation text={line.text} name={line.name}/></div>
+    if line.is_recorded {
+      <span class="status success">"Recorded"</span>
+    } else {
+      <span class="status">"To record"</span>
+    }
+  </li>
+}
