@@ -2,15 +2,19 @@
 // synced to a log on disk before the reply is sent.
 import calls
 import server/members
+import server/private_rows { Private }
 import server/saved_state
 import server/store
 import ./book { Line, LineIndexes, Place, Title }
+import ./request { InForce, Request, RequestIndexes }
+import ./request_rules
 import ./roles { Role }
 
 // A form shows the message that follows each `where`.
 pub type UserName = Text
   where not it.is_blank() and it.char_count() <= 100, "Enter a name of up to 100 characters."
 
+// Requests are private, since the narrator mustn't see them. The whole team may see the rest.
 pub type State {
   // By user id. Show these to others, and not email addresses.
   pub user_names: store.Table<Text, UserName> = store.Table(),
@@ -19,6 +23,12 @@ pub type State {
   pub chapters: store.Table<Int, Title> = store.Table(),                            // by number
   pub places: store.Table<Text, Place> = store.Table(),                             // by id
   pub lines: store.Table<Text, Line, store.InMemory, LineIndexes> = store.Table(),  // by id
+
+  // By id.
+  pub requests: store.Table<Text, Private<Request>, store.InMemory, RequestIndexes> = store.Table(),
+
+  // By the place's id, so that a name can't have two.
+  pub in_force: store.Table<Text, InForce> = store.Table(),
 }
 
 pub State is store.Tables
@@ -43,7 +53,7 @@ pub State is saved_state.Stored {
   // This runs after every change, whichever mutation or sign-up made it. If a rule is broken,
   // nothing is saved.
   fn rules(before: State, after: State, edit tx: saved_state.Tx) {
-    State { user_names, title, chapters, places, lines } = after
+    State { user_names, title, chapters, places, lines, requests: _, in_force: _ } = after
     role = roles.with_rank(tx.role)
 
     only_own_name = user_names.all_changes(before.user_names, (id, _, _) => id == tx.user_id)
@@ -56,6 +66,51 @@ pub State is saved_state.Stored {
     tx.guard_rule(
       "only a producer or an admin edits the book",
       is_same_book or role is :producer | :admin,
+    )
+
+    tx.guard_rule(
+      "a request is kept, and a closed one never changes",
+      request_rules.are_kept(before, after),
+    )
+
+    tx.guard_rule(
+      "a request goes from a researcher to the author",
+      request_rules.begin_with_researcher(before, after, role),
+    )
+
+    tx.guard_rule(
+      "only its researcher edits or withdraws a request",
+      request_rules.only_owner_edits(before, after, tx.user_id),
+    )
+
+    tx.guard_rule(
+      "an edit clears a request's approvals",
+      request_rules.edits_clear_approvals(before, after),
+    )
+
+    tx.guard_rule(
+      "the author decides, and then the producer",
+      request_rules.are_decided_in_order(before, after, tx.user_id, role),
+    )
+
+    tx.guard_rule(
+      "nobody approves their own request, or gives both approvals",
+      request_rules.approvers_are_independent(before, after, tx.user_id),
+    )
+
+    tx.guard_rule(
+      "only final approval changes what's in force",
+      request_rules.only_approval_puts_in_force(before, after),
+    )
+
+    tx.guard_rule(
+      "final approval puts a pronunciation in force",
+      request_rules.approval_puts_in_force(before, after),
+    )
+
+    tx.guard_rule(
+      "a return leaves the retakes as they were",
+      request_rules.returns_leave_retakes(before, after),
     )
   }
 }

@@ -1,0 +1,60 @@
+// A request to say a name in a certain way, and the stages that it goes through.
+import server/private_rows { Private }
+import server/store
+import ../share/pronunciation { Pronunciation }
+
+pub type Source = Text
+  where not it.is_blank() and it.char_count() <= 200, "Say who told you, in up to 200 characters."
+
+pub type Note = Text where it.char_count() <= 500, "Keep the note to 500 characters."
+
+// What the researcher heard, and from whom.
+pub data Proposal { pronunciation: Pronunciation, source: Source }
+
+pub table Reason | label: Str {
+  wrong_sounds   | "The sounds aren't right"
+  wrong_stress   | "The stress is in the wrong place"
+  second_opinion | "Please ask another local"
+  too_costly     | "It isn't worth the retakes"
+  other          | "Something else"
+}
+
+// Why a request was returned.
+pub data Objection { reason: Reason, note: Note }
+
+// A request's approvals are part of its stage, so one that's back with the author has none.
+pub type Stage =
+  | with_author
+  | with_producer(author_id: Text)
+  | approved(author_id: Text, producer_id: Text)
+  | returned(Objection)
+  | withdrawn
+
+pub fn Stage.is_pending(self) -> Bool { self is :with_author | :with_producer(_) }
+pub fn Stage.is_closed(self) -> Bool { self is :approved(_, _) | :withdrawn }
+
+pub type Act =
+  | sent(Proposal)
+  | edited(Proposal)
+  | gave_first_approval
+  | gave_final_approval
+  | returned(Objection)
+  | withdrew
+
+pub data Event { act: Act, user_id: Text, at: Moment }
+
+// It's saved as a `Private`, whose owner is the researcher who made it.
+pub data Request { place_id: Text, proposal: Proposal, stage: Stage, history: List<Event> = [] }
+
+pub data RequestIndexes { pending: store.Index<Text> }
+
+pub RequestIndexes is store.Indexes<Text, Private<Request>> {
+  // The store refuses a change that would leave a name with two pending requests.
+  fn add_keys(edit self, _id: Text, stored: Private<Request>) {
+    request = stored.read_for_index(@pending)
+    if request.stage.is_pending() { @pending.add_unique(request.place_id) }
+  }
+}
+
+// A name's pronunciation in force. This is all of a request that the narrator gets to see.
+pub data InForce { pronunciation: Pronunciation, request_id: Text, since: Moment }
