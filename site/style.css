@@ -23,6 +23,10 @@ h2 { font-size: 1.4rem }
 .grow { flex: 1 1 12rem; min-width: 0 }
 .back-link { display: inline-flex; align-items: center; gap: 0.4rem; width: fit-content; text-decoration: none }
 .quotation { font: 1.15rem / 1.45 var(--font-heading); overflow-wrap: anywhere }
+.place-name { font: 700 1.4rem / 1.2 var(--font-heading); overflow-wrap: anywhere }
+.spoken { font-weight: 600; overflow-wrap: anywhere }
+.spoken mark { padding: 0 0.15em; border-radius: 0.2em; background: var(--highlighter); color: #000; font-weight: 800 }
+.spoken.huge { font-size: clamp(2.4rem, 6vw, 3.6rem); line-height: 1.25; letter-spacing: -0.01em }
 
 /* A list whose rows are links */
 .tiles { display: grid; gap: 0.6rem; padding: 0; list-style: none }
@@ -31,6 +35,7 @@ h2 { font-size: 1.4rem }
   border: 1px solid var(--border); border-radius: var(--radius);
   background: var(--card); color: inherit; text-decoration: none;
 }
+.tile h2 { margin: 0; font: 700 1.3rem / 1.2 var(--font-heading) }
 .tile:hover { border-color: var(--primary) }
 
 /* Chapters */

@@ -2,20 +2,25 @@
 // themselves.
 import calls
 import server/backend { User }
+import server/private_rows { Private }
+import ./request { Request }
 import ./roles { Role }
+import ./state { State }
 
 pub table Action | refusal: Str {
   read_book      | "You've joined. An admin now has to give you a role."
+  make_requests  | "Only a researcher can make a request."
   load_sample    | "Only an admin can load the sample book."
   manage_people  | "Only an admin can manage people."
 }
 
 // The first row that matches wins.
 table may(role: Role, action: Action) -> Bool {
-  :waiting | _                              => false
-  _        | :read_book                     => true
-  :admin   | :load_sample or :manage_people => true
-  _        | _                              => false
+  :waiting    | _                              => false
+  _           | :read_book                     => true
+  :researcher | :make_requests                 => true
+  :admin      | :load_sample or :manage_people => true
+  _           | _                              => false
 }
 
 pub fn role_of(user: User) -> Role { roles.with_rank(user.role) }
@@ -27,4 +32,30 @@ pub fn allowed(user: User) -> List<Action> {
 
 pub fn permit(user: User, action: Action) {
   if not may(role_of(user), action) { fail calls.forbidden(action.refusal) }
+}
+
+// ## Requests
+
+// A request that the user may see.
+pub data Opened { id: Text, owner: Text, request: Request }
+
+// Returns none if the user may not see this request. No query can look inside one in any other way.
+pub fn open_request(user: User, id: Str, stored: Private<Request>) -> Opened? {
+  // Above all, a narrator never can, even one who made the request in an earlier role.
+  claim (result is not none)
+    == (role_of(user) is :author | :producer | :admin
+      or (role_of(user) is :researcher and stored.owner == user.id))
+
+  reader_id = match role_of(user) {
+    :waiting | :narrator => return none
+    :researcher => user.id
+    :author | :producer | :admin => stored.owner
+  }
+
+  Opened { id, owner: stored.owner, request: try stored.read(private_rows.read_as(reader_id)) }
+}
+
+// Gives all that the user may see, oldest first.
+pub fn requests(db: State, user: User) -> List<Opened> {
+  db.requests.all().to_list().filter_map(((id, stored)) => open_request(user, id, stored))
 }

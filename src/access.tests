@@ -1,19 +1,22 @@
 import server/access_test { Customer }
-import server/scenarios { anonymous }
+import server/scenarios { TestClient, anonymous }
 import server/two_worlds
 import ./account { joined, signed_in }
 import ./main { play }
 import ./people { invited }
+import ./roadside { Answers }
+import ./sample
 
 // This fails if a user can see or change what's another's, or use what isn't for their role. It
 // finds each export by itself. What the team is meant to share is listed here.
 test "each route keeps users apart" with scenarios {
   set_time_limit(5m)
-  access_test.run(play, set_up_users, [
+  access_test.run(play_with_book, set_up_users, [
     :shared("/_calls/account/join"),
     :shared("/_calls/reset/*"),
     :shared("/_calls/chapters/*"),
     :shared("/_calls/names/list"),
+    :shared_input("/_calls/roadside/*", "place_id"),
   ])
 }
 
@@ -36,11 +39,19 @@ test "only an admin can tell what a member's email address is" with scenarios {
 const refused_while_waiting = "/_calls/* except {own_account}"
 const own_account = "/_calls/account/* /_calls/reset/* /_calls/session /_calls/sign_out"
 
+fn play_with_book(scene: fn()) {
+  play(() => {
+    signed_in("admin").send(Server.sample.load())
+    scene()
+  })
+}
+
 // This is called for each of two users, on one server.
 fn set_up_users(name: Str) -> Customer {
   (newcomer, signed_out, admin) = (joined("new-{name}"), joined("old-{name}"), signed_in("admin"))
   expect signed_out.post("/_calls/sign_out", "").status() == 204
   (researcher, _) = invited(name, :researcher)
+  _ = make_request(researcher, name)
   (leaver, leaver_id) = invited("left-{name}", :admin)
   Customer {
     people: [researcher],
@@ -49,4 +60,15 @@ fn set_up_users(name: Str) -> Customer {
     refused: [(signed_out, "/_calls/account/me"), (newcomer, refused_while_waiting)],
     leavers: [(leaver, admin.new_call(Server.people.set_disabled(leaver_id, true)))],
   }
+}
+
+// Each user asks about a name of their own, since a name has only one pending request.
+fn make_request(researcher: TestClient, name: Str) -> Text {
+  free = researcher.send(Server.roadside.choices()).first_where(it => it.standing is :to_ask)
+    else panic("the sample has enough names")
+  researcher.send(Server.roadside.submit(free.id, Answers {
+    sounds: "kee fel",
+    stress: 0,
+    source: name,
+  }))
 }

@@ -46,6 +46,15 @@ pub data Event { act: Act, user_id: Text, at: Moment }
 // It's saved as a `Private`, whose owner is the researcher who made it.
 pub data Request { place_id: Text, proposal: Proposal, stage: Stage, history: List<Event> = [] }
 
+pub fn Request.new(place_id: Str, proposal: Proposal, user_id: Str, at: Moment) -> Request {
+  Request {
+    place_id,
+    proposal,
+    stage: :with_author,
+    history: [Event { act: :sent(proposal), user_id, at }],
+  }
+}
+
 pub data RequestIndexes { pending: store.Index<Text> }
 
 pub RequestIndexes is store.Indexes<Text, Private<Request>> {

@@ -7,6 +7,7 @@ import ./chapters
 import ./names
 import ./people
 import ./reset
+import ./roadside
 import ./sample
 import ./state { database }
 
@@ -24,6 +25,7 @@ pub fn add(edit router: backend.Router) {
   names.add_routes(edit router)
   people.add_routes(edit router)
   reset.add_routes(edit router)
+  roadside.add_routes(edit router)
   sample.add_routes(edit router)
   backend.add_sign_out(edit router, database)
   router.background(() => account_mail.send_codes(database))

@@ -5,6 +5,7 @@ import server/members
 import server/private_rows { Private }
 import server/saved_state
 import server/store
+import ../share/pronunciation { Pronunciation }
 import ./book { Line, LineIndexes, Place, Title }
 import ./request { InForce, Request, RequestIndexes }
 import ./request_rules
@@ -130,4 +131,30 @@ pub fn State.place(self, id: Str) -> Place {
 // Gives a chapter's lines, with their ids, in the order that they're read.
 pub fn State.lines_in(self, chapter: Int) -> List<(Text, Line)> {
   @lines.all_with_key(it => it.chapter, chapter).to_list().sorted_by(((_, line)) => line.page)
+}
+
+// Gives the places' ids in the order that the book first mentions them.
+pub fn State.places_along_route(self) -> List<Text> {
+  @places.all().keys().sorted_by(id => {
+    first = @lines_about(id).map(line => (line.chapter, Int(line.page))).min()
+    first else (Int.max_value(), 0)
+  })
+}
+
+pub fn State.lines_about(self, place_id: Str) -> List<Line> {
+  @lines.all_with_key(it => it.place, place_id).values()
+}
+
+pub fn State.pronunciation_of(self, place_id: Str) -> Pronunciation? {
+  @in_force.get(place_id)?.pronunciation
+}
+
+// ## Requests
+
+pub fn State.has_pending_request(self, place_id: Str) -> Bool {
+  @requests.count_by(it => it.pending, place_id) > 0
+}
+
+pub fn State.put_request(edit self, id: Str, owner: Str, take request: Request) {
+  @requests.put(id, Private(owner, request))
 }

@@ -1,8 +1,10 @@
 // The people and the book that scenes start from.
 import server/scenarios { TestClient }
+import ../share/pronunciation
 import ./account { signed_in }
 import ./names
 import ./people { invited }
+import ./roadside { Answers }
 import ./sample
 
 pub data Team {
@@ -29,4 +31,15 @@ pub fn assemble() -> Team {
 pub fn Team.place_id(self, name: Str) -> Text {
   entries = @admin.send(Server.names.list())
   copy (entries.first_where(entry => entry.name == name) else panic("no such name")).id
+}
+
+// `written` is a pronunciation such as "KEE-fel".
+pub fn answers(written: Str) -> Answers {
+  heard = pronunciation.from_text(written) else panic("no stress")
+  Answers { sounds: heard.sounds(), stress: heard.stress, source: "Tom at the ford" }
+}
+
+// Has the researcher make a request, and returns its id.
+pub fn Team.ask(self, name: Str, written: Str) -> Text {
+  @researcher.send(Server.roadside.submit(@place_id(name), answers(written)))
 }

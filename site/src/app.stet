@@ -3,15 +3,17 @@ import calls { CallError }
 import site
 import ./layout { Layout, Welcome }
 import ./account_screen
+import ./ask_screens
 import ./chapters_screen
 import ./home_screen
 import ./names_screen
 import ./people_screen
+import ./pick_screen
 import ./reset_screens
 import ./script_screen
 import ./sign_in { SignInForm }
 
-const config = site.Config {}
+const config = site.Config { stylesheets: ["style.css", "roadside.css"] }
 
 // This takes a screen's place if there's no such address, or if a query that the screen awaits is
 // refused.

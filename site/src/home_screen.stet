@@ -6,9 +6,10 @@ import ../../src/roles { Role }
 import ./shell { Shell }
 
 table first_screen(role: Role) -> Href? {
-  :waiting => none
-  :admin   => "/chapters"
-  else     => "/names"
+  :waiting    => none
+  :researcher => "/ask"
+  :admin      => "/chapters"
+  else        => "/names"
 }
 
 view HomeScreen() at "/" in Shell {

@@ -1,5 +1,6 @@
 // Small pieces that several screens draw.
 import text_search
+import ../../share/pronunciation { Pronunciation }
 
 // A line from the book, with the place's name marked in it.
 pub view Quotation(text: Str, name: Str) {
@@ -13,4 +14,15 @@ pub view Quotation(text: Str, name: Str) {
     }
     {text[(@spans.last()?.end else 0)..]}
   </p>
+}
+
+// A pronunciation, with its stressed syllable in capitals and picked out as if by a highlighter.
+pub view Spoken(pronunciation: Pronunciation, ...span) {
+  <span class="spoken" ...>
+    for position in 0..pronunciation.syllables.size {
+      if position > 0 { "-" }
+      syllable = pronunciation.syllable_text(position)
+      if position == pronunciation.stress { <mark>{syllable}</mark> } else { {syllable} }
+    }
+  </span>
 }

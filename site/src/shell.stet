@@ -7,14 +7,18 @@ import ./layout { Layout }
 
 pub view Shell(children: view()) in Layout {
   live me = await Server.account.me()
+  live is_outdoors = @me.role is :researcher
 
   // Shows what the rest of the team has done meanwhile.
   task live { await Server.follow_changes() }
 
-  <div class="shell">
+  <div class="shell" class.sunlight={@is_outdoors} class.light={@is_outdoors}>
     <header>
       <a class="brand" href="/"><Icon name={icons.signpost}/>"Sayso"</a>
       <nav>
+        if @me.allowed.has(:make_requests) {
+          <NavLink section="ask"><Icon name={icons.map_pin}/>"Ask"</NavLink>
+        }
         if @me.allowed.has(:read_book) {
           <NavLink section="names"><Icon name={icons.book_a}/>"Names"</NavLink>
           <NavLink section="chapters"><Icon name={icons.book_open}/>"Chapters"</NavLink>

@@ -1,0 +1,122 @@
+import test_tabs { BrowserTab, css, role }
+import server/scenarios { kill, start, wait }
+import ./main { play }
+import ./people { invited }
+import ./team { Team }
+
+with scenarios
+
+// Answers each question about the name that's open, up to the one that sends it.
+pub fn answer(tab: BrowserTab, sounds: Str, stressed: Str, source: Str) {
+  tab.type(role(:field), sounds)
+  tab.click("Next")
+  tab.click(stressed)
+  tab.click("Next")
+  tab.type(role(:field), source)
+  tab.click("Next")
+}
+
+fn names_in(tab: BrowserTab, group: Str) -> List<Text> {
+  tab.texts(css(".choices-{group} .place-name"))
+}
+
+test "a researcher sends a pronunciation, one question at a time" with test_tabs {
+  play(() => {
+    tab = team.assemble().researcher.open_tab("/")
+    expect names_in(tab, "to_ask")[..3] == ["Ulverhaugh", "Keigh Fell", "Marlsthwaite"]
+    tab.type("Find a name", "CHOL")
+    expect names_in(tab, "to_ask") == ["Cholverley"]
+    tab.click("Cholverley")
+    answer(tab, "Chow lee", "lee", "Mrs Oake at the shop")
+    expect tab.texts(css(".spoken")) == ["chow-LEE"]
+      and tab.is_visible("Told by Mrs Oake at the shop")
+    tab.click("Send")
+    expect tab.is_visible("Sent to the author")
+    tab.click("Next name")
+    expect names_in(tab, "pending") == ["Cholverley"] and names_in(tab, "to_ask").size == 11
+  })
+}
+
+test "she can't go on without an answer, and new sounds need a new stress" with test_tabs {
+  play(() => {
+    crew = team.assemble()
+    tab = crew.researcher.open_tab("/ask/{crew.place_id("Keigh Fell")}?step=confirm")
+    expect tab.is_visible("How does it sound?") and tab.is_disabled("Next")
+    tab.type(role(:field), "k33 fel")
+    expect tab.is_visible("Use only letters, with a space between syllables.")
+      and tab.is_disabled("Next")
+    tab.type(role(:field), "kee fel")
+    expect tab.is_visible("How does it sound?")
+    tab.click("Next")
+    expect tab.is_disabled("Next")
+    tab.click("fel")
+    tab.click("Back")
+    tab.type(role(:field), "kee uth fel")
+    tab.click("Next")
+    expect tab.texts(css(".syllables button")) == ["kee", "uth", "fel"] and tab.is_disabled("Next")
+  })
+}
+
+test "someone she has asked before is one tap away" with test_tabs {
+  play(() => {
+    crew = team.assemble()
+    _ = crew.ask("Keigh Fell", "KEETH-fel")
+    tab = crew.researcher.open_tab("/ask/{crew.place_id("Quernhowe")}")
+    tab.type(role(:field), "kwer noo")
+    tab.click("Next")
+    tab.click("kwer")
+    tab.click("Next")
+    tab.click("Tom at the ford")
+    tab.click("Next")
+    expect tab.is_visible("Told by Tom at the ford")
+  })
+}
+
+test "her answers outlast a lost signal and a reload, and are sent once" with test_tabs {
+  play(() => {
+    crew = team.assemble()
+    tab = crew.researcher.open_tab("/ask/{crew.place_id("Wymersham")}")
+    tab.set_network(:offline)
+    answer(tab, "wim zum", "wim", "The chapel keeper")
+    tab.click("Send")
+    wait(1m)
+    expect tab.has_text(css("body"), "can't be reached")
+    tab.set_network(:ok)
+    tab.reload()
+    expect tab.texts(css(".spoken")) == ["WIM-zum"]
+    tab.set_network(:lost_reply(1))
+    tab.click("Send")
+    wait(45s)
+    expect tab.is_visible("Sent to the author")
+  })
+}
+
+test "a name has one pending request at a time, even after a restart" {
+  play(() => {
+    (crew, (bo, _)) = (team.assemble(), invited("Bo", :researcher))
+    _ = crew.ask("Keigh Fell", "KEETH-fel")
+    kill()
+    start([])
+    again = Server.roadside.submit(crew.place_id("Keigh Fell"), team.answers("kee-FEL"))
+    expect bo.send(again) fails e
+      and e.message == "A request for Keigh Fell is already waiting for approval."
+    expect bo.send(Server.roadside.choices())[1].standing is :pending_for_another
+  })
+}
+
+test "the server refuses what the page wouldn't send" {
+  play(() => {
+    crew = team.assemble()
+    (keigh, good) = (crew.place_id("Keigh Fell"), team.answers("KEETH-fel"))
+    expect crew.researcher.send(Server.roadside.submit(keigh, Answers {
+      ..good,
+      stress: 2,
+    })) fails e and e.message == "Tap the syllable that's stressed."
+
+    expect crew.researcher.send(Server.roadside.submit("nowhere", good)) fails e
+      and e.kind is :not_found
+    for other in [crew.admin, crew.author, crew.producer, crew.narrator] {
+      expect other.send(Server.roadside.submit(keigh, good)) fails e and e.kind is :forbidden
+    }
+  })
+}
