@@ -38,6 +38,25 @@ h2 { font-size: 1.4rem }
 .tile h2 { margin: 0; font: 700 1.3rem / 1.2 var(--font-heading) }
 .tile:hover { border-color: var(--primary) }
 
+/* Requests */
+.request-row .place-name { display: block }
+.request-row .spoken { font-size: 1.4rem }
+.request-status { min-width: 9rem }
+.heard { padding: clamp(1rem, 3vw, 2rem) }
+.heard > .row { align-items: baseline }
+.heard > *, .heard h1, aside.stack > * { margin: 0 }
+.heard p { overflow-wrap: anywhere }
+aside.stack h2 { font-size: 1.05rem }
+aside.stack h2:not(:first-child) { margin-top: 1rem }
+.columns:has(> aside) { --gap: 2rem }
+.columns:has(> aside) > * { --gap: 1rem }
+.history { padding: 0; list-style: none }
+.history li { position: relative; margin: 0 0 0 0.3rem; padding: 0 0 1rem 1.1rem; border-left: 2px solid var(--border); overflow-wrap: anywhere }
+.history li:last-child { border-color: transparent }
+.history li::before { content: ""; position: absolute; top: 0; left: -0.4rem; width: 0.7rem; height: 0.7rem; border-radius: 50%; background: var(--primary) }
+.history p { margin: 0; translate: 0 -0.4rem }
+.history small { display: block; margin-top: -0.4rem }
+
 /* Chapters */
 .chapter-number { min-width: 1.5rem; font: 700 1.9rem / 1 var(--font-heading); color: var(--primary-text) }
 .chapter-progress { display: grid; gap: 0.25rem; width: 10rem; color: var(--muted-foreground) }

@@ -9,6 +9,7 @@ import ./state { State }
 
 pub table Action | refusal: Str {
   read_book      | "You've joined. An admin now has to give you a role."
+  see_requests   | "Requests are only for the researcher, the author and the producer."
   make_requests  | "Only a researcher can make a request."
   load_sample    | "Only an admin can load the sample book."
   manage_people  | "Only an admin can manage people."
@@ -18,6 +19,8 @@ pub table Action | refusal: Str {
 table may(role: Role, action: Action) -> Bool {
   :waiting    | _                              => false
   _           | :read_book                     => true
+  :narrator   | :see_requests                  => false
+  _           | :see_requests                  => true
   :researcher | :make_requests                 => true
   :admin      | :load_sample or :manage_people => true
   _           | _                              => false
@@ -53,6 +56,15 @@ pub fn open_request(user: User, id: Str, stored: Private<Request>) -> Opened? {
   }
 
   Opened { id, owner: stored.owner, request: try stored.read(private_rows.read_as(reader_id)) }
+}
+
+pub fn request(db: State, user: User, id: Str) -> Opened {
+  permit(user, :see_requests)
+  if db.requests.get(id) is some(stored) and open_request(user, id, stored) is some(opened) {
+    return opened
+  }
+
+  fail calls.not_found("There's no such request.")
 }
 
 // Gives all that the user may see, oldest first.

@@ -2,6 +2,7 @@ import test_tabs { BrowserTab, css, role }
 import server/scenarios { kill, start, wait }
 import ./main { play }
 import ./people { invited }
+import ./requests
 import ./team { Team }
 
 with scenarios
@@ -88,6 +89,7 @@ test "her answers outlast a lost signal and a reload, and are sent once" with te
     tab.click("Send")
     wait(45s)
     expect tab.is_visible("Sent to the author")
+    expect crew.author.send(Server.requests.list()).size == 1
   })
 }
 

@@ -6,6 +6,7 @@ import ./account_mail
 import ./chapters
 import ./names
 import ./people
+import ./requests
 import ./reset
 import ./roadside
 import ./sample
@@ -24,6 +25,7 @@ pub fn add(edit router: backend.Router) {
   chapters.add_routes(edit router)
   names.add_routes(edit router)
   people.add_routes(edit router)
+  requests.add_routes(edit router)
   reset.add_routes(edit router)
   roadside.add_routes(edit router)
   sample.add_routes(edit router)

@@ -9,6 +9,8 @@ import ./home_screen
 import ./names_screen
 import ./people_screen
 import ./pick_screen
+import ./request_screen
+import ./requests_screen
 import ./reset_screens
 import ./script_screen
 import ./sign_in { SignInForm }

@@ -6,10 +6,11 @@ import ../../src/roles { Role }
 import ./shell { Shell }
 
 table first_screen(role: Role) -> Href? {
-  :waiting    => none
-  :researcher => "/ask"
-  :admin      => "/chapters"
-  else        => "/names"
+  :waiting             => none
+  :researcher          => "/ask"
+  :author or :producer => "/requests"
+  :admin               => "/chapters"
+  else                 => "/names"
 }
 
 view HomeScreen() at "/" in Shell {

@@ -19,6 +19,9 @@ pub view Shell(children: view()) in Layout {
         if @me.allowed.has(:make_requests) {
           <NavLink section="ask"><Icon name={icons.map_pin}/>"Ask"</NavLink>
         }
+        if @me.allowed.has(:see_requests) {
+          <NavLink section="requests"><Icon name={icons.inbox}/>"Requests"</NavLink>
+        }
         if @me.allowed.has(:read_book) {
           <NavLink section="names"><Icon name={icons.book_a}/>"Names"</NavLink>
           <NavLink section="chapters"><Icon name={icons.book_open}/>"Chapters"</NavLink>

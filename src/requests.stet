@@ -1,0 +1,86 @@
+// Requests, as those who may see them are shown them.
+import server/backend { User }
+import ../share/pronunciation { Pronunciation }
+import ./access { Opened }
+import ./account
+import ./book { PlaceKind }
+import ./request { Act, Proposal, Stage }
+import ./state { State }
+
+// A stage, without the ids of those who approved.
+pub table Status | label: Str {
+  with_author    | "With the author"
+  with_producer  | "With the producer"
+  approved       | "Approved"
+  returned       | "Returned"
+  withdrawn      | "Withdrawn"
+}
+
+pub table status_of(stage: Stage) -> Status {
+  :with_author      => :with_author
+  :with_producer(_) => :with_producer
+  :approved(_, _)   => :approved
+  :returned(_)      => :returned
+  :withdrawn        => :withdrawn
+}
+
+pub data Summary {
+  key id: Text,
+  name: Text,
+  kind: PlaceKind,
+  proposal: Proposal,
+  status: Status,
+  researcher: Text,
+  updated: Moment,
+}
+
+pub data Happening { act: Act, person: Text, at: Moment }
+
+// `examples` are the first few lines that mention the name.
+pub data Detail {
+  summary: Summary,
+  in_force: Pronunciation?,
+  examples: List<Text>,
+  history: List<Happening>,
+}
+
+const max_examples = 2
+
+// Gives the one that changed last first.
+export query list(user: User, db: State) -> List<Summary> {
+  access.permit(user, :see_requests)
+  access.requests(db, user)
+    .map(opened => summary(db, opened))
+    .sorted_by(it => it.updated)
+    .reversed()
+}
+
+export query detail(user: User, db: State, id: Text) -> Detail {
+  opened = access.request(db, user, id)
+  place_id = opened.request.place_id
+  lines = db.lines_about(place_id).sorted_by(line => (line.chapter, line.page))
+  Detail {
+    summary: summary(db, opened),
+    in_force: db.pronunciation_of(place_id),
+    examples: lines[..min(lines.size, max_examples)].map(line => Text(line.text)),
+    history: opened.request.history.map(event => Happening {
+      act: event.act,
+      person: account.name_of(db, event.user_id),
+      at: event.at,
+    }),
+  }
+}
+
+fn summary(db: State, opened: Opened) -> Summary {
+  Opened { id, owner, request: saved } = opened
+  place = db.place(saved.place_id)
+  Summary {
+    id,
+    name: place.name,
+    kind: place.kind,
+    proposal: saved.proposal,
+    status: status_of(saved.stage),
+    researcher: account.name_of(db, owner),
+    updated: saved.history.last()?.at else panic("a request's history begins when it's sent"),
+  }
+}
