@@ -42,7 +42,6 @@ h2 { font-size: 1.4rem }
 .request-row .place-name { display: block }
 .request-row .spoken { font-size: 1.4rem }
 .request-status { min-width: 9rem }
-.heard { padding: clamp(1rem, 3vw, 2rem) }
 .heard > .row { align-items: baseline }
 .heard > *, .heard h1, aside.stack > * { margin: 0 }
 .heard p { overflow-wrap: anywhere }
@@ -56,6 +55,30 @@ aside.stack h2:not(:first-child) { margin-top: 1rem }
 .history li::before { content: ""; position: absolute; top: 0; left: -0.4rem; width: 0.7rem; height: 0.7rem; border-radius: 50%; background: var(--primary) }
 .history p { margin: 0; translate: 0 -0.4rem }
 .history small { display: block; margin-top: -0.4rem }
+
+.requests-yours .tile { border-left: 5px solid var(--primary) }
+.badge.count { background: var(--highlighter); color: #000; font-weight: 700 }
+.objection { padding: 1rem 1.25rem; border-radius: var(--radius); background: var(--highlighter); color: #000; overflow-wrap: anywhere }
+.objection p { margin: 0 }
+.objection strong { font-size: 1.4em; line-height: 1.25 }
+.decision { border-color: var(--primary) }
+:is(.decision, .cost) > *, .decision h2 { margin: 0 }
+.decision .row button { min-height: 2.75rem; padding-inline: 1.25rem }
+
+/* What a request costs. The three kinds of line differ in pattern as well as in color. */
+.blocks { display: flex; gap: 3px; height: 1.5rem }
+.blocks span { flex: 1; min-width: 0 }
+.blocks span, .legend li::before { border: 1px dashed var(--muted-foreground); border-radius: 3px }
+.blocks .retake, .legend .retake::before { border: 0; background: repeating-linear-gradient(135deg, #c2410c 0 5px, #ea7a3c 5px 8px) }
+.blocks .good, .legend .good::before { border: 0; background: var(--primary) }
+.legend { display: flex; flex-wrap: wrap; gap: 0.25rem 1.5rem; padding: 0; list-style: none }
+.legend li { display: flex; align-items: center; gap: 0.4rem; margin: 0 }
+.legend li::before { content: ""; width: 0.9rem; height: 0.9rem }
+.cost .columns { --gap: 1rem 2rem; --column-width: 15rem }
+.cost h3 { margin: 0 0 0.25rem; font-size: 0.95rem; color: var(--muted-foreground) }
+.counts { margin: 0; padding: 0; list-style: none }
+.counts li { display: flex; justify-content: space-between; gap: 1rem; margin: 0; padding-block: 0.35rem; border-top: 1px solid var(--border) }
+.counts li > :last-child { white-space: nowrap }
 
 /* Chapters */
 .chapter-number { min-width: 1.5rem; font: 700 1.9rem / 1 var(--font-heading); color: var(--primary-text) }

@@ -3,13 +3,14 @@
 import calls
 import server/backend { User }
 import server/private_rows { Private }
-import ./request { Request }
+import ./request { Request, Stage }
 import ./roles { Role }
 import ./state { State }
 
 pub table Action | refusal: Str {
   read_book      | "You've joined. An admin now has to give you a role."
   see_requests   | "Requests are only for the researcher, the author and the producer."
+  see_costs      | "Only the producer sees what a request would cost."
   make_requests  | "Only a researcher can make a request."
   load_sample    | "Only an admin can load the sample book."
   manage_people  | "Only an admin can manage people."
@@ -17,13 +18,14 @@ pub table Action | refusal: Str {
 
 // The first row that matches wins.
 table may(role: Role, action: Action) -> Bool {
-  :waiting    | _                              => false
-  _           | :read_book                     => true
-  :narrator   | :see_requests                  => false
-  _           | :see_requests                  => true
-  :researcher | :make_requests                 => true
-  :admin      | :load_sample or :manage_people => true
-  _           | _                              => false
+  :waiting            | _                              => false
+  _                   | :read_book                     => true
+  :narrator           | :see_requests                  => false
+  _                   | :see_requests                  => true
+  :researcher         | :make_requests                 => true
+  :producer or :admin | :see_costs                     => true
+  :admin              | :load_sample or :manage_people => true
+  _                   | _                              => false
 }
 
 pub fn role_of(user: User) -> Role { roles.with_rank(user.role) }
@@ -70,4 +72,55 @@ pub fn request(db: State, user: User, id: Str) -> Opened {
 // Gives all that the user may see, oldest first.
 pub fn requests(db: State, user: User) -> List<Opened> {
   db.requests.all().to_list().filter_map(((id, stored)) => open_request(user, id, stored))
+}
+
+pub type Verdict = approve | send_back
+
+// Whether a request at this stage is waiting for someone in the user's role.
+pub fn is_reviewer_of(user: User, stage: Stage) -> Bool {
+  (stage, role_of(user)) is (:with_author, :author) | (:with_producer(_), :producer)
+}
+
+// Returns why the user may not give this verdict, or none if they may.
+pub fn decision_refusal(user: User, opened: Opened, verdict: Verdict) -> Text? {
+  // `State.rules` would hold even if every decision were refused, so this says when one is allowed.
+  claim (result is none)
+    == (opened.owner != user.id and match opened.request.stage {
+      :with_author => role_of(user) is :author
+      :with_producer(first) =>
+        role_of(user) is :producer and (first != user.id or verdict is :send_back)
+      else => false
+    })
+
+  stage = opened.request.stage
+  if not is_reviewer_of(user, stage) { return whereabouts(stage) }
+  if opened.owner == user.id {
+    return "You made this request, so someone else has to decide on it."
+  }
+
+  if verdict is :approve and stage == :with_producer(user.id) {
+    return "You approved this as the author, so another producer has to approve it."
+  }
+
+  none
+}
+
+table whereabouts(stage: Stage) -> Str {
+  :with_author      => "This request is waiting for the author."
+  :with_producer(_) => "This request is waiting for the producer."
+  :approved(_, _)   => "This request has already been approved."
+  :returned(_)      => "This request has been returned to the researcher."
+  :withdrawn        => "This request has been withdrawn."
+}
+
+pub fn request_to_decide(db: State, user: User, id: Str, verdict: Verdict) -> Opened {
+  opened = request(db, user, id)
+  if decision_refusal(user, opened, verdict) is some(reason) { fail calls.forbidden(reason) }
+  opened
+}
+
+// Whether the request is held up until this user does something.
+pub fn is_waiting_for(user: User, opened: Opened) -> Bool {
+  if opened.request.stage is :returned(_) { return opened.owner == user.id }
+  decision_refusal(user, opened, :approve) is none
 }

@@ -6,6 +6,7 @@ import ./main { play }
 import ./people { invited }
 import ./roadside { Answers }
 import ./sample
+import ./team
 
 // This fails if a user can see or change what's another's, or use what isn't for their role. It
 // finds each export by itself. What the team is meant to share is listed here.
@@ -37,6 +38,7 @@ test "only an admin can tell what a member's email address is" with scenarios {
 
 // What a role may use comes after `except`, so that a route that's added later is refused too.
 const refused_while_waiting = "/_calls/* except {own_account}"
+const refused_to_narrator = "/_calls/* except {own_account} /_calls/chapters/* /_calls/names/*"
 const own_account = "/_calls/account/* /_calls/reset/* /_calls/session /_calls/sign_out"
 
 fn play_with_book(scene: fn()) {
@@ -51,13 +53,25 @@ fn set_up_users(name: Str) -> Customer {
   (newcomer, signed_out, admin) = (joined("new-{name}"), joined("old-{name}"), signed_in("admin"))
   expect signed_out.post("/_calls/sign_out", "").status() == 204
   (researcher, _) = invited(name, :researcher)
-  _ = make_request(researcher, name)
+  (author, _) = invited("author-{name}", :author)
+  (producer, _) = invited("producer-{name}", :producer)
+  (narrator, _) = invited("narrator-{name}", :narrator)
   (leaver, leaver_id) = invited("left-{name}", :admin)
+  (approved, returned) = (make_request(researcher, name), make_request(researcher, name))
+  author.send(team.approval(author, approved))
+  author.send(team.rejection(author, returned))
   Customer {
     people: [researcher],
-    staff: [copy admin],  // They may see every user's data.
-    staff_only: ["/_calls/people/*", "/_calls/sample/*"],
-    refused: [(signed_out, "/_calls/account/me"), (newcomer, refused_while_waiting)],
+    staff: [copy admin, author, producer],  // They may see every user's data.
+    staff_only: [
+      "/_calls/people/*", "/_calls/sample/*", "/_calls/reviews/approve",
+      "/_calls/reviews/send_back",
+    ],
+    refused: [
+      (signed_out, "/_calls/account/me"),
+      (newcomer, refused_while_waiting),
+      (narrator, refused_to_narrator),
+    ],
     leavers: [(leaver, admin.new_call(Server.people.set_disabled(leaver_id, true)))],
   }
 }

@@ -55,6 +55,26 @@ pub fn Request.new(place_id: Str, proposal: Proposal, user_id: Str, at: Moment) 
   }
 }
 
+// Gives whichever approval is due.
+pub fn Request.approve(edit self, user_id: Str, at: Moment) {
+  require @stage.is_pending()
+
+  if @stage is :with_producer(author_id) {
+    @move_to(:approved(author_id, user_id), Event { act: :gave_final_approval, user_id, at })
+  } else {
+    @move_to(:with_producer(user_id), Event { act: :gave_first_approval, user_id, at })
+  }
+}
+
+pub fn Request.send_back(edit self, objection: Objection, user_id: Str, at: Moment) {
+  @move_to(:returned(objection), Event { act: :returned(objection), user_id, at })
+}
+
+fn Request.move_to(edit self, take stage: Stage, take event: Event) {
+  @stage = stage
+  @history.push(event)
+}
+
 pub data RequestIndexes { pending: store.Index<Text> }
 
 pub RequestIndexes is store.Indexes<Text, Private<Request>> {

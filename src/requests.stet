@@ -1,6 +1,5 @@
 // Requests, as those who may see them are shown them.
 import server/backend { User }
-import ../share/pronunciation { Pronunciation }
 import ./access { Opened }
 import ./account
 import ./book { PlaceKind }
@@ -32,17 +31,13 @@ pub data Summary {
   status: Status,
   researcher: Text,
   updated: Moment,
+  is_your_turn: Bool,
 }
 
 pub data Happening { act: Act, person: Text, at: Moment }
 
 // `examples` are the first few lines that mention the name.
-pub data Detail {
-  summary: Summary,
-  in_force: Pronunciation?,
-  examples: List<Text>,
-  history: List<Happening>,
-}
+pub data Detail { summary: Summary, examples: List<Text>, history: List<Happening> }
 
 const max_examples = 2
 
@@ -50,18 +45,21 @@ const max_examples = 2
 export query list(user: User, db: State) -> List<Summary> {
   access.permit(user, :see_requests)
   access.requests(db, user)
-    .map(opened => summary(db, opened))
+    .map(opened => summary(db, user, opened))
     .sorted_by(it => it.updated)
     .reversed()
 }
 
+export query waiting_count(user: User, db: State) -> Int {
+  access.permit(user, :see_requests)
+  access.requests(db, user).count(opened => access.is_waiting_for(user, opened))
+}
+
 export query detail(user: User, db: State, id: Text) -> Detail {
   opened = access.request(db, user, id)
-  place_id = opened.request.place_id
-  lines = db.lines_about(place_id).sorted_by(line => (line.chapter, line.page))
+  lines = db.lines_about(opened.request.place_id).sorted_by(line => (line.chapter, line.page))
   Detail {
-    summary: summary(db, opened),
-    in_force: db.pronunciation_of(place_id),
+    summary: summary(db, user, opened),
     examples: lines[..min(lines.size, max_examples)].map(line => Text(line.text)),
     history: opened.request.history.map(event => Happening {
       act: event.act,
@@ -71,7 +69,7 @@ export query detail(user: User, db: State, id: Text) -> Detail {
   }
 }
 
-fn summary(db: State, opened: Opened) -> Summary {
+fn summary(db: State, user: User, opened: Opened) -> Summary {
   Opened { id, owner, request: saved } = opened
   place = db.place(saved.place_id)
   Summary {
@@ -82,5 +80,6 @@ fn summary(db: State, opened: Opened) -> Summary {
     status: status_of(saved.stage),
     researcher: account.name_of(db, owner),
     updated: saved.history.last()?.at else panic("a request's history begins when it's sent"),
+    is_your_turn: access.is_waiting_for(user, opened),
   }
 }

@@ -15,7 +15,7 @@ test "the author sees each request, and what was heard" with test_tabs {
     wait(1m)
     _ = crew.ask("Keigh Fell", "keeth-FEL")
     wait(15s)
-    expect tab.texts(css(".request-row .spoken")) == ["keeth-FEL", "CHOW-lee"]
+    expect tab.texts(css(".request-row .spoken")) == ["CHOW-lee", "keeth-FEL"]
 
     tab.click("Cholverley")
     expect tab.is_visible("Told to Rhona by Tom at the ford") and tab.is_visible("With the author")

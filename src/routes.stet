@@ -8,6 +8,7 @@ import ./names
 import ./people
 import ./requests
 import ./reset
+import ./reviews
 import ./roadside
 import ./sample
 import ./state { database }
@@ -27,6 +28,7 @@ pub fn add(edit router: backend.Router) {
   people.add_routes(edit router)
   requests.add_routes(edit router)
   reset.add_routes(edit router)
+  reviews.add_routes(edit router)
   roadside.add_routes(edit router)
   sample.add_routes(edit router)
   backend.add_sign_out(edit router, database)

@@ -1,9 +1,12 @@
 // The people and the book that scenes start from.
+import calls { ExportCall, Seen }
+import json { Json }
 import server/scenarios { TestClient }
 import ../share/pronunciation
 import ./account { signed_in }
 import ./names
 import ./people { invited }
+import ./reviews { Case }
 import ./roadside { Answers }
 import ./sample
 
@@ -42,4 +45,30 @@ pub fn answers(written: Str) -> Answers {
 // Has the researcher make a request, and returns its id.
 pub fn Team.ask(self, name: Str, written: Str) -> Text {
   @researcher.send(Server.roadside.submit(@place_id(name), answers(written)))
+}
+
+// Takes a request all the way to final approval.
+pub fn Team.settle(self, name: Str, written: Str) {
+  id = @ask(name, written)
+  @author.send(approval(@author, id))
+  @producer.send(approval(@producer, id))
+}
+
+pub fn case_seen_by(person: TestClient, id: Str) -> Case {
+  person.send(Server.reviews.review(id)).case
+}
+
+// These two give the call that a person's page would make, if it showed the request as it is now.
+pub fn approval(person: TestClient, id: Str) -> ExportCall<()> {
+  Server.reviews.approve(Seen.of(case_seen_by(person, id)))
+}
+
+pub fn rejection(person: TestClient, id: Str) -> ExportCall<()> {
+  Server.reviews.send_back(Seen.of(case_seen_by(person, id)), :second_opinion, "")
+}
+
+// Returns what a person is told when a call is refused, or "" if it isn't.
+pub fn refusal<T: Owned + Copy + Json>(person: TestClient, call: ExportCall<T>) -> Text {
+  _ = person.send(call) catch error { return error.message }
+  ""
 }

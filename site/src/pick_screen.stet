@@ -43,9 +43,17 @@ view PickScreen(edit search: Text = "") at "/ask" in Shell {
   </div>
 }
 
+// If she has a request under way for the name, that's where she's taken.
+fn address_of(choice: Choice) -> Href {
+  match choice.standing {
+    :returned(id) | :pending(id) => "/requests/{id}"
+    else => "/ask/{choice.id}"
+  }
+}
+
 view ChoiceRow(choice: Choice) {
   <li>
-    <a class="tile" href="/ask/{choice.id}" aria-label={choice.name}>
+    <a class="tile" href={address_of(choice)} aria-label={choice.name}>
       <span class="grow">
         <strong class="place-name">{choice.name}</strong>
         if choice.in_force is some(in_force) {

@@ -4,13 +4,24 @@ import ../../src/requests { Happening, Status }
 
 table tone(status: Status) -> Literal {
   :with_author   => "hue-1"
-  :with_producer => "hue-2"
+  :with_producer => "hue-5"
   :approved      => "success"
   :returned      => "warning"
   :withdrawn     => "muted"
 }
 
 pub view StatusBadge(status: Status) { <span class="badge {tone(status)}">{status.label}</span> }
+
+// Says why a request was returned, if that's the last thing that happened to it.
+pub view LatestObjection(history: [Happening]) {
+  if history.last() is some(latest) and latest.act is :returned(objection) {
+    <div class="objection">
+      <p>"{latest.person} returned this"</p>
+      <strong>{objection.reason.label}</strong>
+      if not objection.note.is_blank() { <p>"“{objection.note.trim()}”"</p> }
+    </div>
+  }
+}
 
 pub view History(history: [Happening]) {
   <ol class="history">

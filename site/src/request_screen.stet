@@ -1,19 +1,28 @@
 // One request: what was heard, where the book says it, and what has happened to it.
 import icons { Icon }
-import ../../src/requests { Detail }
+import ../../src/requests { Summary }
+import ../../src/reviews { Case }
+import ./cost_card { CostCard }
+import ./decision { Decision }
 import ./parts { Quotation, Spoken }
-import ./request_parts { History, StatusBadge }
+import ./request_parts { History, LatestObjection, StatusBadge }
 import ./shell { Shell }
 
 view RequestScreen(id: Text) at "/requests/{id}" in Shell {
   live detail = await Server.requests.detail(id)
+  live review = await Server.reviews.review(id)
   live summary = @detail.summary
 
   <title>{@summary.name}</title>
   <a class="back-link" href="/requests"><Icon name={icons.arrow_left}/>"All requests"</a>
   <div class="columns">
     <div class="wide stack">
-      <Heard detail={@detail}/>
+      <LatestObjection history={@detail.history}/>
+      <Heard summary={@summary} case={@review.case}/>
+      if @review.case.cost is some(cost) {
+        <CostCard cost={cost} is_in_force={@review.case.status is :approved}/>
+      }
+      <Decision review={@review} researcher={@summary.researcher}/>
     </div>
     <aside class="stack">
       if not @detail.examples.is_empty() { <h2>"In the book"</h2> }
@@ -24,21 +33,20 @@ view RequestScreen(id: Text) at "/requests/{id}" in Shell {
   </div>
 }
 
-view Heard(detail: Detail) {
-  live summary = detail.summary
-
+// What's drawn here comes from the case, since that's what a decision is checked against.
+view Heard(summary: Summary, case: Case) {
   <article class="card stack heard">
     <div class="row">
-      <h1>{@summary.name}</h1>
-      <span class="muted">{@summary.kind.label}</span>
-      <span class="end"><StatusBadge status={@summary.status}/></span>
+      <h1>{summary.name}</h1>
+      <span class="muted">{summary.kind.label}</span>
+      <span class="end"><StatusBadge status={case.status}/></span>
     </div>
-    <Spoken pronunciation={@summary.proposal.pronunciation} class="huge"/>
-    <p>"Told to {@summary.researcher} by " <strong>{@summary.proposal.source}</strong></p>
-    <p class="in-force muted">
-      match detail.in_force {
+    <Spoken pronunciation={case.proposal.pronunciation} class="huge"/>
+    <p>"Told to {summary.researcher} by " <strong>{case.proposal.source}</strong></p>
+    <p class="muted">
+      match case.in_force {
         none => "This name has no pronunciation in force."
-        some(current) if current == @summary.proposal.pronunciation => "This is in force."
+        some(current) if current == case.proposal.pronunciation => "This is in force."
         some(current) => "In force now: {current.text()}"
       }
     </p>

@@ -8,15 +8,19 @@ import ./shell { Shell }
 
 view RequestsScreen() at "/requests" in Shell {
   live all = await Server.requests.list()
-  live open = @all.filter(it => it.status is not :approved | :withdrawn)
+  live yours = @all.filter(it => it.is_your_turn).reversed()  // The longest wait comes first.
+  live open = @all.filter(it => not it.is_your_turn and it.status is not :approved | :withdrawn)
   live finished = @all.filter(it => it.status is :approved | :withdrawn)
 
   <title>"Requests"</title>
   <h1>"Requests"</h1>
   if @all.is_empty() {
     <p class="empty"><Icon name={icons.inbox}/>"Nothing has been sent from the road yet."</p>
+  } else if @yours.is_empty() {
+    <p class="muted">"Nothing is waiting for you."</p>
   }
-  <RequestList heading="On their way" requests={@open} class="requests-open"/>
+  <RequestList heading="Waiting for you" requests={@yours} class="requests-yours"/>
+  <RequestList heading="With someone else" requests={@open} class="requests-open"/>
   <RequestList heading="Finished" requests={@finished} class="requests-finished"/>
 }
 

@@ -3,6 +3,7 @@ import avatar { Avatar }
 import icons { Icon }
 import router
 import ../../src/account
+import ../../src/requests
 import ./layout { Layout }
 
 pub view Shell(children: view()) in Layout {
@@ -20,7 +21,7 @@ pub view Shell(children: view()) in Layout {
           <NavLink section="ask"><Icon name={icons.map_pin}/>"Ask"</NavLink>
         }
         if @me.allowed.has(:see_requests) {
-          <NavLink section="requests"><Icon name={icons.inbox}/>"Requests"</NavLink>
+          <NavLink section="requests"><Icon name={icons.inbox}/>"Requests" <WaitingCount/></NavLink>
         }
         if @me.allowed.has(:read_book) {
           <NavLink section="names"><Icon name={icons.book_a}/>"Names"</NavLink>
@@ -43,4 +44,10 @@ view NavLink(section: Str, children: view()) {
   <a href="/{section}" aria-current={if router.segments().first() == section { "page" }}>
     children()
   </a>
+}
+
+view WaitingCount() {
+  live count = Server.requests.waiting_count()
+
+  if @count is some(waiting) and waiting > 0 { <span class="badge count">{waiting}</span> }
 }

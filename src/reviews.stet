@@ -1,0 +1,94 @@
+// Approving and returning requests.
+import calls { Seen }
+import server/backend { Tx, User }
+import ../share/pronunciation { Pronunciation }
+import ./access { Opened }
+import ./costs { Cost }
+import ./request { InForce, Note, Objection, Proposal, Reason }
+import ./requests { Status }
+import ./state { State }
+
+// All that a decision rests on. The page passes back the one that it showed, and the decision is
+// refused if any of it has changed. `cost` is none for someone who isn't shown it.
+pub data Case {
+  id: Text,
+  proposal: Proposal,
+  status: Status,
+  in_force: Pronunciation?,
+  cost: Cost?,
+}
+
+// `obstacle` says why someone whose turn it is can't approve the request.
+pub data Review { case: Case, may_approve: Bool, may_return: Bool, obstacle: Text? }
+
+const has_changed = "This has changed since you saw it. Look again before you decide."
+
+export query review(user: User, db: State, id: Text) -> Review {
+  opened = access.request(db, user, id)
+  refusal = access.decision_refusal(user, opened, :approve)
+  Review {
+    case: case_of(db, user, opened),
+    may_approve: refusal is none,
+    may_return: access.decision_refusal(user, opened, :send_back) is none,
+    obstacle: if access.is_reviewer_of(user, opened.request.stage) { refusal } else { none },
+  }
+}
+
+export mutation approve(user: User, edit db: State, edit tx: Tx, seen: Seen<Case>) {
+  id = seen.value.id
+  opened = access.request_to_decide(db, user, id, :approve)
+  seen.check_unchanged(case_of(db, user, opened), has_changed)
+
+  var changed = opened.request
+  changed.approve(user.id, tx.now)
+  if changed.stage is :approved(_, _) {
+    in_force = InForce {
+      pronunciation: changed.proposal.pronunciation,
+      request_id: id,
+      since: tx.now,
+    }
+
+    db.in_force.put(changed.place_id, in_force)
+  }
+
+  db.put_request(id, opened.owner, changed)
+}
+
+export mutation send_back(
+  user: User,
+  edit db: State,
+  edit tx: Tx,
+  seen: Seen<Case>,
+  reason: Reason,
+  note: Note,
+) {
+  opened = access.request_to_decide(db, user, seen.value.id, :send_back)
+  seen.check_unchanged(case_of(db, user, opened), has_changed)
+  if reason is :other and note.is_blank() {
+    fail calls.invalid("Say what's wrong, so that the researcher knows what to ask.", field: "note")
+  }
+
+  var changed = opened.request
+  changed.send_back(Objection { reason, note }, user.id, tx.now)
+  db.put_request(opened.id, opened.owner, changed)
+}
+
+fn case_of(db: State, user: User, opened: Opened) -> Case {
+  saved = opened.request
+  in_force = db.pronunciation_of(saved.place_id)
+  is_live = saved.stage.is_pending()
+    or (saved.stage is :approved(_, _) and in_force == saved.proposal.pronunciation)
+  cost = if is_live and access.allowed(user).has(:see_costs) {
+    costs.of(db, saved.place_id, saved.proposal.pronunciation)
+  } else {
+    none
+  }
+
+  Case {
+    id: opened.id,
+    proposal: saved.proposal,
+    status: requests.status_of(saved.stage),
+    in_force,
+    cost,
+  }
+}
