@@ -45,6 +45,9 @@
 .interview > footer { position: sticky; bottom: 0; display: flex; gap: 0.75rem; margin-top: auto; padding-block: 0.75rem 1rem; background: #fff }
 .interview > footer .primary { flex: 1 }
 
+.owner-buttons { max-width: none }
+.owner-buttons > * { width: 100% }
+
 .syllables { display: grid; gap: 0.6rem }
 .roadside .syllables button { min-height: 5rem; font-size: 2.4rem }
 .roadside .syllables button[aria-pressed=true] { border-width: 6px; text-transform: uppercase }

@@ -74,6 +74,25 @@ pub fn requests(db: State, user: User) -> List<Opened> {
   db.requests.all().to_list().filter_map(((id, stored)) => open_request(user, id, stored))
 }
 
+pub fn own_requests(db: State, user: User) -> List<Opened> {
+  requests(db, user).filter(opened => opened.owner == user.id)
+}
+
+// Returns why the user may not edit or withdraw this request, or none if they may.
+pub fn change_refusal(user: User, opened: Opened) -> Text? {
+  if opened.owner != user.id { return "Only whoever made a request can change it." }
+  if opened.request.stage.is_closed() { return whereabouts(opened.request.stage) }
+  none
+}
+
+pub fn request_to_change(db: State, user: User, id: Str) -> Opened {
+  opened = request(db, user, id)
+  if change_refusal(user, opened) is some(reason) { fail calls.forbidden(reason) }
+  opened
+}
+
+// ## Decisions
+
 pub type Verdict = approve | send_back
 
 // Whether a request at this stage is waiting for someone in the user's role.

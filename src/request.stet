@@ -55,6 +55,19 @@ pub fn Request.new(place_id: Str, proposal: Proposal, user_id: Str, at: Moment) 
   }
 }
 
+// Sends a request back to the start, unless it's pending and nothing about it has changed.
+pub fn Request.revise(edit self, proposal: Proposal, user_id: Str, at: Moment) {
+  is_edit = proposal != @proposal
+  if @stage.is_pending() and not is_edit { return }
+  act: Act = if @stage.is_pending() { :edited(proposal) } else { :sent(proposal) }
+  @proposal = proposal
+  @move_to(:with_author, Event { act, user_id, at })
+}
+
+pub fn Request.withdraw(edit self, user_id: Str, at: Moment) {
+  @move_to(:withdrawn, Event { act: :withdrew, user_id, at })
+}
+
 // Gives whichever approval is due.
 pub fn Request.approve(edit self, user_id: Str, at: Moment) {
   require @stage.is_pending()

@@ -37,7 +37,12 @@ pub data Summary {
 pub data Happening { act: Act, person: Text, at: Moment }
 
 // `examples` are the first few lines that mention the name.
-pub data Detail { summary: Summary, examples: List<Text>, history: List<Happening> }
+pub data Detail {
+  summary: Summary,
+  examples: List<Text>,
+  history: List<Happening>,
+  may_change: Bool,
+}
 
 const max_examples = 2
 
@@ -66,6 +71,7 @@ export query detail(user: User, db: State, id: Text) -> Detail {
       person: account.name_of(db, event.user_id),
       at: event.at,
     }),
+    may_change: access.change_refusal(user, opened) is none,
   }
 }
 

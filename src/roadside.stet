@@ -28,13 +28,17 @@ const max_recent_sources = 3
 // Gives the names in the order that the walk reaches them.
 export query choices(user: User, db: State) -> List<Choice> {
   access.permit(user, :make_requests)
-  own = access.requests(db, user)
+  own = access.own_requests(db, user)
   db.places_along_route().map(place_id => choice(db, own, place_id))
 }
 
 export query prompt(user: User, db: State, place_id: Text) -> Prompt {
   access.permit(user, :make_requests)
-  own = access.requests(db, user)
+  prompt_for(db, user, place_id)
+}
+
+pub fn prompt_for(db: State, user: User, place_id: Str) -> Prompt {
+  own = access.own_requests(db, user)
   Prompt { choice: choice(db, own, place_id), recent_sources: recent_sources(own) }
 }
 
@@ -54,7 +58,7 @@ export mutation submit(
   id
 }
 
-fn proposal_for(db: State, place_id: Str, answers: Answers) -> Proposal {
+pub fn proposal_for(db: State, place_id: Str, answers: Answers) -> Proposal {
   name = db.place(place_id).name
   heard = pronunciation.heard(answers.sounds, answers.stress)
     else fail calls.invalid("Tap the syllable that's stressed.")
@@ -65,7 +69,7 @@ fn proposal_for(db: State, place_id: Str, answers: Answers) -> Proposal {
   Proposal { pronunciation: heard, source: answers.source }
 }
 
-fn check_none_pending(db: State, place_id: Str) {
+pub fn check_none_pending(db: State, place_id: Str) {
   if db.has_pending_request(place_id) {
     fail calls.invalid("A request for {db.place(place_id).name} is already waiting for approval.")
   }

@@ -9,6 +9,7 @@ import ./people
 import ./requests
 import ./reset
 import ./reviews
+import ./revisions
 import ./roadside
 import ./sample
 import ./state { database }
@@ -29,6 +30,7 @@ pub fn add(edit router: backend.Router) {
   requests.add_routes(edit router)
   reset.add_routes(edit router)
   reviews.add_routes(edit router)
+  revisions.add_routes(edit router)
   roadside.add_routes(edit router)
   sample.add_routes(edit router)
   backend.add_sign_out(edit router, database)

@@ -7,7 +7,7 @@ import ../../src/roadside { Answers }
 import ./layout { Layout }
 import ./questions { Question, Step }
 
-view Roadside(children: view()) in Layout {
+pub view Roadside(children: view()) in Layout {
   <main class="sunlight light roadside">children()</main>
 }
 

@@ -6,6 +6,7 @@ import ./cost_card { CostCard }
 import ./decision { Decision }
 import ./parts { Quotation, Spoken }
 import ./request_parts { History, LatestObjection, StatusBadge }
+import ./revise_screen { OwnerButtons }
 import ./shell { Shell }
 
 view RequestScreen(id: Text) at "/requests/{id}" in Shell {
@@ -22,6 +23,7 @@ view RequestScreen(id: Text) at "/requests/{id}" in Shell {
       if @review.case.cost is some(cost) {
         <CostCard cost={cost} is_in_force={@review.case.status is :approved}/>
       }
+      if @detail.may_change { <OwnerButtons case={@review.case}/> }
       <Decision review={@review} researcher={@summary.researcher}/>
     </div>
     <aside class="stack">

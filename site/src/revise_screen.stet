@@ -1,0 +1,60 @@
+// Editing a request asks the same questions as making one, with the earlier answers filled in.
+import calls
+import drafts
+import editing { Draft }
+import router
+import widgets/dialog
+import ../../src/revisions
+import ../../src/reviews { Case }
+import ./ask_screens { Roadside }
+import ./questions { Question, Step }
+
+view ReviseScreen(id: Text, step: Step = :sounds) at "/requests/{id}/edit" in Roadside {
+  live revision = await Server.revisions.begin(id)
+  var draft = Draft.of(@revision.answers)
+  live shown = questions.reachable(step, @draft)
+
+  <title>{@revision.prompt.choice.name}</title>
+  <form
+    class="interview"
+    edits={edit @draft}
+    key={id}
+    on.submit={
+      if @shown.next() is some(next) { return questions.go_to(next) }
+      await Server.revisions.save(id, form)
+      router.replace("/requests/{id}")
+    }
+  >
+    <drafts.Autosave name="answers"/>
+    <Question step={@shown} prompt={@revision.prompt} draft={edit @draft}>
+      if @revision.has_approval and @shown is :sounds | :confirm {
+        <p class="notice">"The author has approved this. Any change clears that approval."</p>
+      }
+    </Question>
+  </form>
+}
+
+// What a researcher can do with a request of her own that's still open.
+pub view OwnerButtons(case: Case) {
+  live decision = calls.deciding_on(case.proposal)
+
+  <div class="roadside stack owner-buttons">
+    <a class="button primary" href="/requests/{case.id}/edit">
+      if case.status is :returned { "Fix and send again" } else { "Edit" }
+    </a>
+    <button
+      on.click={
+        if await dialog.confirm(
+          "Withdraw this request?",
+          accept: "Yes, withdraw it",
+          decline: "Keep it",
+          is_destructive: true,
+        ) {
+          await Server.revisions.withdraw(case.id, @decision.seen)
+        }
+      }
+    >
+      "Withdraw"
+    </button>
+  </div>
+}

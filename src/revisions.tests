@@ -1,0 +1,139 @@
+import test_tabs { css }
+import server/scenarios { becomes_true }
+import ./main { play }
+import ./people { invited }
+import ./roadside
+import ./team { approval, case_seen_by, refusal, rejection }
+
+with scenarios
+
+pub fn change(id: Str, from: Str, to: Str) -> calls.ExportCall<Answers> {
+  Server.revisions.save(id, Edit.of(team.answers(from), team.answers(to)))
+}
+
+test "an edit clears the author's approval, after a warning" with test_tabs {
+  play(() => {
+    crew = team.assemble()
+    id = crew.ask("Cholverley", "CHOW-lee")
+    crew.author.send(approval(crew.author, id))
+    late_approval = approval(crew.producer, id)
+
+    tab = crew.researcher.open_tab("/")
+    tab.click("Cholverley")
+    tab.click("Edit")
+    expect tab.is_visible("The author has approved this. Any change clears that approval.")
+    expect tab.value("How does it sound?") == "chow lee"
+    roadside.answer(tab, "chum lee", "chum", "The postman")
+    tab.click("Send")
+    expect tab.is_visible("With the author") and tab.texts(css(".spoken")) == ["CHUM-lee"]
+    expect tab.texts(css(".history p"))[2]
+      == "Rhona changed it to CHUM-lee, told by The postman. Any approval was cleared"
+    expect refusal(crew.producer, late_approval) == "This request is waiting for the author."
+  })
+}
+
+test "changing only who told her clears it too, but changing nothing doesn't" {
+  play(() => {
+    crew = team.assemble()
+    (id, was) = (crew.ask("Cholverley", "CHOW-lee"), team.answers("CHOW-lee"))
+    crew.author.send(approval(crew.author, id))
+    _ = crew.researcher.send(Server.revisions.save(id, Edit.of(was, Answers {
+      ..was,
+      sounds: "Chow-lee ",
+    })))
+
+    expect case_seen_by(crew.author, id).status is :with_producer
+    _ = crew.researcher.send(Server.revisions.save(id, Edit.of(was, Answers {
+      ..was,
+      source: "The postman",
+    })))
+
+    expect case_seen_by(crew.author, id).status is :with_author
+  })
+}
+
+test "a returned request can be sent again as it was, and starts over" with test_tabs {
+  play(() => {
+    crew = team.assemble()
+    id = crew.ask("Cholverley", "CHOW-lee")
+    crew.author.send(approval(crew.author, id))
+    crew.producer.send(rejection(crew.producer, id))
+    tab = crew.researcher.open_tab("/requests/{id}")
+    expect tab.texts(css("nav .badge")) == ["1"]
+    tab.click("Fix and send again")
+    for _ in 0..3 { tab.click("Next") }
+    tab.click("Send")
+    expect tab.is_visible("With the author") and tab.count(css(".objection")) == 0
+  })
+}
+
+test "it can't be sent again while another request for the name is pending" {
+  play(() => {
+    crew = team.assemble()
+    id = crew.ask("Cholverley", "CHOW-lee")
+    crew.author.send(rejection(crew.author, id))
+    _ = crew.ask("Cholverley", "CHUM-lee")
+    expect refusal(crew.researcher, change(id, "CHOW-lee", "chow-LEE"))
+      == "A request for Cholverley is already waiting for approval."
+  })
+}
+
+test "an author isn't taken to approve an edit that they haven't seen" with test_tabs {
+  play(() => {
+    crew = team.assemble()
+    id = crew.ask("Cholverley", "CHOW-lee")
+    tab = crew.author.open_tab("/requests/{id}")
+    tab.set_network(:late_request(2s))
+    tab.click("Approve")
+    _ = crew.researcher.send(change(id, "CHOW-lee", "chow-LEE"))
+    expect becomes_true(20s, () => tab.has_text(css("body"), "changed since"))
+    expect case_seen_by(crew.author, id).status is :with_author
+    expect becomes_true(20s, () => tab.texts(css(".spoken")) == ["chow-LEE"])
+  })
+}
+
+test "an edit that comes after final approval is refused, and explained" with test_tabs {
+  play(() => {
+    crew = team.assemble()
+    id = crew.ask("Cholverley", "CHOW-lee")
+    crew.author.send(approval(crew.author, id))
+    tab = crew.researcher.open_tab("/requests/{id}/edit")
+    roadside.answer(tab, "chum lee", "chum", "The postman")
+    crew.producer.send(approval(crew.producer, id))
+    tab.click("Send")
+    expect tab.has_text(css("body"), "This request has already been approved.")
+    expect case_seen_by(crew.author, id).in_force?.text() == "CHOW-lee"
+  })
+}
+
+test "withdrawing a request frees its name, and is final" with test_tabs {
+  play(() => {
+    crew = team.assemble()
+    id = crew.ask("Cholverley", "CHOW-lee")
+    late_approval = approval(crew.author, id)
+    tab = crew.researcher.open_tab("/requests/{id}")
+    tab.click("Withdraw")
+    tab.click("Yes, withdraw it")
+    expect tab.is_visible("Withdrawn") and not tab.is_visible("Edit")
+    expect refusal(crew.author, late_approval) == "This request has been withdrawn."
+    expect refusal(crew.researcher, change(id, "CHOW-lee", "CHUM-lee"))
+      == "This request has been withdrawn."
+    _ = crew.ask("Cholverley", "CHUM-lee")
+  })
+}
+
+test "nobody else can edit or withdraw it" with test_tabs {
+  play(() => {
+    (crew, (bo, _)) = (team.assemble(), invited("Bo", :researcher))
+    id = crew.ask("Cholverley", "CHOW-lee")
+    withdrawing = Server.revisions.withdraw(id, Seen.of(case_seen_by(crew.author, id).proposal))
+    expect crew.author.open_tab("/requests/{id}").count(css(".owner-buttons")) == 0
+    for other in [crew.author, crew.producer, crew.admin] {
+      expect refusal(other, withdrawing) == "Only whoever made a request can change it."
+      expect refusal(other, change(id, "CHOW-lee", "CHUM-lee"))
+        == "Only whoever made a request can change it."
+    }
+
+    expect refusal(bo, withdrawing) == "There's no such request."
+  })
+}
