@@ -86,6 +86,19 @@ aside.stack h2:not(:first-child) { margin-top: 1rem }
 .script { padding: 0; list-style: none }
 .script > li { display: flex; flex-wrap: wrap; align-items: baseline; gap: 0.4rem 1rem; padding-block: 0.9rem; border-top: 1px solid var(--border) }
 .script .page { min-width: 3.2rem; font-variant-numeric: tabular-nums }
+.script > li, .script .quotation { margin: 0 }
+.script .spoken { font-size: 1.25rem; line-height: 1.7 }
+.line-actions { align-self: center; margin-inline-start: auto }
+.retakes h2 { margin: 0; font: 700 1.4rem / 1.2 var(--font-heading) }
+.retakes h2 a { color: inherit; text-decoration: none }
+.retakes h2 a:hover { text-decoration: underline }
+.retakes .script { margin: 0.9rem 0 -0.9rem }
+
+/* The pronunciation list */
+.name-table .spoken { font-size: 1.4rem; line-height: 2 }
+.name-table .badge { text-decoration: none }
+.unsettled { display: grid; grid-template-columns: repeat(auto-fill, minmax(9.5rem, 1fr)); gap: 0.6rem; padding: 0; list-style: none }
+.unsettled li { display: grid; margin: 0; padding: 0.6rem 0.9rem; border: 1px dashed var(--input); border-radius: var(--radius); overflow-wrap: anywhere }
 
 /* Signing in */
 .welcome { display: grid; grid-template-columns: repeat(auto-fit, minmax(min(26rem, 100%), 1fr)); min-height: 100dvh }

@@ -83,6 +83,6 @@ fn make_request(researcher: TestClient, name: Str) -> Text {
   researcher.send(Server.roadside.submit(free.id, Answers {
     sounds: "kee fel",
     stress: 0,
-    source: name,
+    source: "A friend of {name}",
   }))
 }

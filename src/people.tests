@@ -58,7 +58,7 @@ test "a newcomer sees nothing of the book until they have a role" with scenarios
     expect tab.is_visible("You've joined. An admin now has to give you a role.")
     admin = signed_in("admin")
     admin.send(Server.people.set_role(id_of(admin, "ann"), :narrator))
-    expect becomes_true(15s, () => tab.is_visible(role(:heading, "Pronunciation list")))
+    expect becomes_true(15s, () => tab.is_visible(role(:heading, "No chapter needs a retake")))
   })
 }
 

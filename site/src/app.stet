@@ -12,6 +12,7 @@ import ./pick_screen
 import ./request_screen
 import ./requests_screen
 import ./reset_screens
+import ./retakes_screen
 import ./revise_screen
 import ./script_screen
 import ./sign_in { SignInForm }

@@ -32,6 +32,9 @@ view ChapterRow(chapter: Summary) {
     <a class="tile" href="/chapters/{chapter.number}" aria-label="Chapter {chapter.number}">
       <span class="chapter-number">{chapter.number}</span>
       <h2 class="grow">{chapter.title}</h2>
+      if chapter.retakes > 0 {
+        <span class="badge warning">{chapter.retakes.with_noun("retake", "retakes")}</span>
+      }
       <span class="chapter-progress">
         <small>"{chapter.recorded} of {chapter.lines} recorded"</small>
         <progress

@@ -10,7 +10,7 @@ table first_screen(role: Role) -> Href? {
   :researcher          => "/ask"
   :author or :producer => "/requests"
   :admin               => "/chapters"
-  else                 => "/names"
+  :narrator            => "/retakes"
 }
 
 view HomeScreen() at "/" in Shell {

@@ -1,7 +1,8 @@
 // One chapter's lines, in the order that they're read.
 import icons { Icon }
-import ../../src/chapters { ScriptLine }
-import ./parts { Quotation }
+import ../../src/chapters
+import ../../src/takes { Progress }
+import ./line_row { LineRow }
 import ./shell { Shell }
 
 view ScriptScreen(number: Int) at "/chapters/{number}" in Shell {
@@ -20,18 +21,17 @@ view ScriptScreen(number: Int) at "/chapters/{number}" in Shell {
     <p class="empty">"This chapter has no place names in it."</p>
   }
   <ol class="script">
-    for line in @script.lines { <LineRow line={line}/> }
+    for line in @script.lines {
+      <LineRow line={line}><ProgressMark progress={line.progress}/></LineRow>
+    }
   </ol>
 }
 
-view LineRow(line: ScriptLine) {
-  <li>
-    <span class="page muted">"p. {line.page}"</span>
-    <div class="grow"><Quotation text={line.text} name={line.name}/></div>
-    if line.is_recorded {
-      <span class="status success">"Recorded"</span>
-    } else {
-      <span class="status">"To record"</span>
-    }
-  </li>
+view ProgressMark(progress: Progress) {
+  match progress {
+    :to_record => <span class="status">"To record"</span>
+    :provisional => <span class="status primary">"Recorded"</span>
+    :good => <span class="status success">"Matches"</span>
+    :retake => <span class="status warning">"Needs a retake"</span>
+  }
 }

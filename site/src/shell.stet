@@ -24,6 +24,9 @@ pub view Shell(children: view()) in Layout {
           <NavLink section="requests"><Icon name={icons.inbox}/>"Requests" <WaitingCount/></NavLink>
         }
         if @me.allowed.has(:read_book) {
+          if not @is_outdoors {
+            <NavLink section="retakes"><Icon name={icons.mic}/>"Retakes"</NavLink>
+          }
           <NavLink section="names"><Icon name={icons.book_a}/>"Names"</NavLink>
           <NavLink section="chapters"><Icon name={icons.book_open}/>"Chapters"</NavLink>
         }

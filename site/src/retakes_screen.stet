@@ -1,0 +1,54 @@
+// The narrator's first screen names the chapters that need retakes.
+import icons { Icon }
+import locale
+import ../../src/chapters { Script }
+import ./line_row { LineRow }
+import ./shell { Shell }
+
+view RetakesScreen() at "/retakes" in Shell {
+  live scripts = await Server.chapters.retakes()
+  live total = @scripts.sum(script => script.lines.size)
+
+  <title>"Retakes"</title>
+  if @scripts.is_empty() {
+    <div class="empty">
+      <Icon name={icons.circle_check}/>
+      <h1>"No chapter needs a retake"</h1>
+      <p>
+        "When a pronunciation is approved, any line that's recorded another way will be listed here."
+      </p>
+      <a class="button" href="/names">"See the pronunciation list"</a>
+    </div>
+  } else {
+    <hgroup>
+      <h1>{headline(@scripts)}</h1>
+      <p>
+        "{@total.with_noun("line", "lines")} to record again, with the approved pronunciation under each."
+      </p>
+    </hgroup>
+    for script in @scripts key script.summary.number { <ChapterRetakes script={script}/> }
+  }
+}
+
+fn headline(scripts: [Script]) -> Text {
+  numbers = locale.list(scripts.map(script => "{script.summary.number}"))
+  if scripts.size == 1 {
+    "Chapter {numbers} needs retakes"
+  } else {
+    "Chapters {numbers} need retakes"
+  }
+}
+
+view ChapterRetakes(script: Script) {
+  live number = script.summary.number
+
+  <article class="card retakes">
+    <div class="row">
+      <h2><a href="/chapters/{@number}">"{@number}. {script.summary.title}"</a></h2>
+      <span class="badge warning">{script.lines.size.with_noun("line", "lines")}</span>
+    </div>
+    <ol class="script">
+      for line in script.lines { <LineRow line={line}></LineRow> }
+    </ol>
+  </article>
+}
