@@ -39,3 +39,5 @@ Everyone signs in, and has one role.
 - Saving a pending request without changing anything isn't an edit, so its approval stays.
 - The author isn't shown what a request would cost in retakes, since they judge only whether it's right.
 - A line belongs to one name. A sentence with two names in it is entered once for each.
+- The narrator marks a line as said in the way that's in force, and can undo its latest mark. What was on tape before isn't shown to the narrator, since it may never have been approved.
+- If an earlier pronunciation is approved again, the lines that still have it stop being retakes.

@@ -12,6 +12,7 @@ pub table Action | refusal: Str {
   see_requests   | "Requests are only for the researcher, the author and the producer."
   see_costs      | "Only the producer sees what a request would cost."
   make_requests  | "Only a researcher can make a request."
+  record         | "Only the narrator can say what's been recorded."
   load_sample    | "Only an admin can load the sample book."
   manage_people  | "Only an admin can manage people."
 }
@@ -24,6 +25,7 @@ table may(role: Role, action: Action) -> Bool {
   _                   | :see_requests                  => true
   :researcher         | :make_requests                 => true
   :producer or :admin | :see_costs                     => true
+  :narrator           | :record                        => true
   :admin              | :load_sample or :manage_people => true
   _                   | _                              => false
 }

@@ -38,7 +38,10 @@ test "only an admin can tell what a member's email address is" with scenarios {
 
 // What a role may use comes after `except`, so that a route that's added later is refused too.
 const refused_while_waiting = "/_calls/* except {own_account}"
-const refused_to_narrator = "/_calls/* except {own_account} /_calls/chapters/* /_calls/names/*"
+
+const refused_to_narrator =
+  "/_calls/* except {own_account} /_calls/booth/* /_calls/chapters/* /_calls/names/*"
+
 const own_account = "/_calls/account/* /_calls/reset/* /_calls/session /_calls/sign_out"
 
 fn play_with_book(scene: fn()) {
@@ -62,9 +65,9 @@ fn set_up_users(name: Str) -> Customer {
   author.send(team.rejection(author, returned))
   Customer {
     people: [researcher],
-    staff: [copy admin, author, producer],  // They may see every user's data.
+    staff: [copy admin, author, producer, copy narrator],  // They may see every user's data.
     staff_only: [
-      "/_calls/people/*", "/_calls/sample/*", "/_calls/reviews/approve",
+      "/_calls/people/*", "/_calls/booth/*", "/_calls/sample/*", "/_calls/reviews/approve",
       "/_calls/reviews/send_back",
     ],
     refused: [

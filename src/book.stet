@@ -1,6 +1,7 @@
 // The book that's being recorded.
 import server/store
 import ../share/pronunciation { Pronunciation }
+import ./takes
 
 // A form shows the message that follows each `where`.
 pub type PlaceName = Text
@@ -28,8 +29,24 @@ pub data Place { name: PlaceName, kind: PlaceKind }
 // force, and nobody noted how.
 pub type Recording = unrecorded | guessed | said(Pronunciation)
 
-// A sentence that mentions a place.
-pub data Line { chapter: Int, page: Page, place_id: Text, text: LineText, recording: Recording }
+// A sentence that mentions a place. `earlier` is what was on tape before the narrator last marked
+// it.
+pub data Line {
+  chapter: Int,
+  page: Page,
+  place_id: Text,
+  text: LineText,
+  recording: Recording,
+  earlier: Recording? = none,
+}
+
+// Notes that the line has been read with this pronunciation in force. One that didn't need reading
+// is left alone.
+pub fn Line.record(edit self, in_force: Pronunciation?) {
+  if takes.progress(@recording, in_force) is :good | :provisional { return }
+  @earlier = @recording
+  @recording = if in_force is some(said) { :said(said) } else { :guessed }
+}
 
 pub data LineIndexes { chapter: store.Index<Int>, place: store.Index<Text> }
 

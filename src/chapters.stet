@@ -18,6 +18,7 @@ pub data ScriptLine {
   name: Text,
   say: Pronunciation?,
   progress: Progress,
+  can_undo: Bool,
 }
 
 pub data Script { summary: Summary, lines: List<ScriptLine> }
@@ -63,5 +64,6 @@ pub fn script_line(db: State, id: Str, line: Line) -> ScriptLine {
     name: db.place(line.place_id).name,
     say,
     progress: takes.progress(line.recording, say),
+    can_undo: line.earlier is not none,
   }
 }

@@ -7,6 +7,7 @@ import server/saved_state
 import server/store
 import ../share/pronunciation { Pronunciation }
 import ./book { Line, LineIndexes, Place, Title }
+import ./book_rules
 import ./request { InForce, Request, RequestIndexes }
 import ./request_rules
 import ./roles { Role }
@@ -54,19 +55,26 @@ pub State is saved_state.Stored {
   // This runs after every change, whichever mutation or sign-up made it. If a rule is broken,
   // nothing is saved.
   fn rules(before: State, after: State, edit tx: saved_state.Tx) {
-    State { user_names, title, chapters, places, lines, requests: _, in_force: _ } = after
+    State { user_names, title: _, chapters: _, places: _, lines: _, requests: _, in_force: _ } =
+      after
     role = roles.with_rank(tx.role)
 
     only_own_name = user_names.all_changes(before.user_names, (id, _, _) => id == tx.user_id)
     tx.guard_rule("only an admin can set someone else's name", only_own_name or role is :admin)
 
-    is_same_book = title == before.title
-      and chapters.all_changes(before.chapters, (_, _, _) => false)
-      and places.all_changes(before.places, (_, _, _) => false)
-      and lines.all_changes(before.lines, (_, _, _) => false)
     tx.guard_rule(
       "only a producer or an admin edits the book",
-      is_same_book or role is :producer | :admin,
+      book_rules.only_editors_edit(before, after, role),
+    )
+
+    tx.guard_rule(
+      "only the narrator changes what's on tape",
+      book_rules.only_narrator_records(before, after, role),
+    )
+
+    tx.guard_rule(
+      "a line is marked with the pronunciation in force",
+      book_rules.takes_follow_the_list(before, after),
     )
 
     tx.guard_rule(
@@ -126,6 +134,10 @@ pub fn State.chapter_title(self, number: Int) -> Title {
 
 pub fn State.place(self, id: Str) -> Place {
   @places.get(id) else fail calls.not_found("That name isn't in the book.")
+}
+
+pub fn State.line(self, id: Str) -> Line {
+  @lines.get(id) else fail calls.not_found("That line has been removed from the book.")
 }
 
 // Gives a chapter's lines, with their ids, in the order that they're read.

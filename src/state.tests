@@ -1,8 +1,25 @@
 // These tests break each rule in `State.rules` on purpose. The mutations never do, so nothing else
 // would notice if a rule were weakened or removed.
+import ./book { Recording }
 
+const as_read = Pronunciation { syllables: ["fel"], stress: 0 }
+const as_listed = Pronunciation { syllables: ["fayl"], stress: 0 }
+
+fn line(recording: Recording) -> Line {
+  Line { chapter: 1, page: 1, place_id: "fell", text: "Fell", recording }
+}
+
+// Starts from a book with one line, which needs a retake.
 fn is_allowed(user_id: Str, role: Role, make_edit: fn(edit State)) -> Bool {
-  before = State {}
+  var before = State {}
+  before.places.put("fell", Place { name: "Fell", kind: :hill })
+  before.lines.put("1", line(:said(as_read)))
+  before.in_force.put("fell", InForce {
+    pronunciation: as_listed,
+    request_id: "1",
+    since: Moment.epoch(),
+  })
+
   var after = copy before, tx = saved_state.fake_tx(user_id, Moment.epoch(), role.rank())
   make_edit(edit after)
   saved_state.run_rules(before, after, edit tx)
@@ -15,7 +32,25 @@ test "only an admin can set someone else's name" (role: Role) {
 }
 
 test "only a producer or an admin edits the book" (role: Role) {
-  place = Place { name: "Keigh Fell", kind: :hill }
-  expect is_allowed("ann", role, db => db.places.put("keigh", place))
-    == (role is :producer | :admin)
+  is_editor = role is :producer | :admin
+  expect is_allowed("ann", role, db => db.places.put("pike", Place { name: "Pike", kind: :hill }))
+    == is_editor
+  expect is_allowed("ann", role, db => db.chapters.put(1, "Salt")) == is_editor
+  expect is_allowed("ann", role, db => { db.title = "Salt" }) == is_editor
+  expect is_allowed("ann", role, db => db.lines.put("2", line(:unrecorded))) == is_editor
+  expect is_allowed("ann", role, db => db.lines.put("1", Line { ..line(:said(as_read)), page: 2 }))
+    == is_editor
+}
+
+test "only the narrator changes what's on tape" (role: Role) {
+  expect is_allowed("ann", role, db => db.lines.put("1", line(:said(as_listed))))
+    == (role is :narrator)
+  expect not is_allowed("ann", role, db => db.lines.put("2", line(:guessed)))
+  expect not is_allowed("ann", role, db => db.lines.remove("1"))
+}
+
+test "a line is marked with the pronunciation in force" {
+  recording: Recording =
+    each(:guessed, :unrecorded, :said(Pronunciation { syllables: ["ful"], stress: 0 }))
+  expect not is_allowed("ned", :narrator, db => db.lines.put("1", line(recording)))
 }

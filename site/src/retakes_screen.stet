@@ -1,11 +1,14 @@
 // The narrator's first screen names the chapters that need retakes.
 import icons { Icon }
 import locale
+import ../../src/account
 import ../../src/chapters { Script }
+import ./booth_buttons { RecordButton, RecordLineButton }
 import ./line_row { LineRow }
 import ./shell { Shell }
 
 view RetakesScreen() at "/retakes" in Shell {
+  live me = await Server.account.me()
   live scripts = await Server.chapters.retakes()
   live total = @scripts.sum(script => script.lines.size)
 
@@ -26,7 +29,9 @@ view RetakesScreen() at "/retakes" in Shell {
         "{@total.with_noun("line", "lines")} to record again, with the approved pronunciation under each."
       </p>
     </hgroup>
-    for script in @scripts key script.summary.number { <ChapterRetakes script={script}/> }
+    for script in @scripts key script.summary.number {
+      <ChapterRetakes script={script} may_record={@me.allowed.has(:record)}/>
+    }
   }
 }
 
@@ -39,16 +44,29 @@ fn headline(scripts: [Script]) -> Text {
   }
 }
 
-view ChapterRetakes(script: Script) {
+view ChapterRetakes(script: Script, may_record: Bool) {
   live number = script.summary.number
 
   <article class="card retakes">
     <div class="row">
       <h2><a href="/chapters/{@number}">"{@number}. {script.summary.title}"</a></h2>
       <span class="badge warning">{script.lines.size.with_noun("line", "lines")}</span>
+      if may_record and script.lines.size > 1 {
+        <RecordButton
+          lines={script.lines}
+          class="end ghost"
+          aria-label="Mark all retaken in chapter {@number}"
+        >
+          "Mark all retaken"
+        </RecordButton>
+      }
     </div>
     <ol class="script">
-      for line in script.lines { <LineRow line={line}></LineRow> }
+      for line in script.lines {
+        <LineRow line={line}>
+          if may_record { <RecordLineButton line={line}/> }
+        </LineRow>
+      }
     </ol>
   </article>
 }

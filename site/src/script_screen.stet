@@ -1,13 +1,18 @@
 // One chapter's lines, in the order that they're read.
 import icons { Icon }
-import ../../src/chapters
+import ../../src/account
+import ../../src/chapters { ScriptLine }
 import ../../src/takes { Progress }
+import ./booth_buttons { RecordButton, RecordLineButton, UndoButton }
 import ./line_row { LineRow }
 import ./shell { Shell }
 
 view ScriptScreen(number: Int) at "/chapters/{number}" in Shell {
+  live me = await Server.account.me()
   live script = await Server.chapters.script(number)
   live summary = @script.summary
+  live unrecorded = @script.lines.filter(line => line.progress is :to_record)
+  live may_record = @me.allowed.has(:record)
 
   <title>"Chapter {number}"</title>
   <a class="back-link" href="/chapters"><Icon name={icons.arrow_left}/>"All chapters"</a>
@@ -16,15 +21,31 @@ view ScriptScreen(number: Int) at "/chapters/{number}" in Shell {
       <h1>"{number}. {@summary.title}"</h1>
       <p>"{@summary.recorded} of {@summary.lines.with_noun("line", "lines")} recorded"</p>
     </hgroup>
+    if @may_record and @unrecorded.size > 1 {
+      <RecordButton lines={@unrecorded} class="primary">
+        "Mark {@unrecorded.size} lines recorded"
+      </RecordButton>
+    }
   </header>
   if @script.lines.is_empty() {
     <p class="empty">"This chapter has no place names in it."</p>
   }
   <ol class="script">
     for line in @script.lines {
-      <LineRow line={line}><ProgressMark progress={line.progress}/></LineRow>
+      <LineRow line={line}>
+        <ProgressMark progress={line.progress}/>
+        if @may_record { <LineButtons line={line}/> }
+      </LineRow>
     }
   </ol>
+}
+
+view LineButtons(line: ScriptLine) {
+  if line.progress is :to_record | :retake {
+    <RecordLineButton line={line}/>
+  } else if line.can_undo {
+    <UndoButton line={line}/>
+  }
 }
 
 view ProgressMark(progress: Progress) {

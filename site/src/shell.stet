@@ -3,6 +3,7 @@ import avatar { Avatar }
 import icons { Icon }
 import router
 import ../../src/account
+import ../../src/chapters
 import ../../src/requests
 import ./layout { Layout }
 
@@ -25,7 +26,9 @@ pub view Shell(children: view()) in Layout {
         }
         if @me.allowed.has(:read_book) {
           if not @is_outdoors {
-            <NavLink section="retakes"><Icon name={icons.mic}/>"Retakes"</NavLink>
+            <NavLink section="retakes">
+              <Icon name={icons.mic}/>"Retakes" if @me.allowed.has(:record) { <RetakeCount/> }
+            </NavLink>
           }
           <NavLink section="names"><Icon name={icons.book_a}/>"Names"</NavLink>
           <NavLink section="chapters"><Icon name={icons.book_open}/>"Chapters"</NavLink>
@@ -50,7 +53,17 @@ view NavLink(section: Str, children: view()) {
 }
 
 view WaitingCount() {
-  live count = Server.requests.waiting_count()
+  live waiting = Server.requests.waiting_count()
 
-  if @count is some(waiting) and waiting > 0 { <span class="badge count">{waiting}</span> }
+  <Count number={@waiting else 0}/>
+}
+
+view RetakeCount() {
+  live contents = Server.chapters.contents()
+
+  <Count number={@contents?.chapters.sum(chapter => chapter.retakes) else 0}/>
+}
+
+view Count(number: Int) {
+  if number > 0 { <span class="badge count">{number}</span> }
 }

@@ -1,0 +1,41 @@
+// The rules about the book and its recording, which `State.rules` tests after every change.
+import ./book { Line }
+import ./roles { Role }
+import ./state { State }
+
+pub fn only_editors_edit(before: State, after: State, role: Role) -> Bool {
+  are_same_lines = after.lines.all_changes(before.lines, (_, old_line, new_line) => {
+    old_line is some(was) and new_line is some(now) and is_same_writing(was, now)
+  })
+
+  role is :producer | :admin
+    or (after.title == before.title
+      and after.chapters.all_changes(before.chapters, (_, _, _) => false)
+      and after.places.all_changes(before.places, (_, _, _) => false)
+      and are_same_lines)
+}
+
+fn is_same_writing(was: Line, now: Line) -> Bool {
+  (was.chapter, was.page, was.place_id, was.text) == (now.chapter, now.page, now.place_id, now.text)
+}
+
+// Only the sample book, which needs an empty server, arrives with lines on tape.
+pub fn only_narrator_records(before: State, after: State, role: Role) -> Bool {
+  after.lines.all_changes(before.lines, (_, old_line, new_line) => {
+    (was, now) = (old_line?.recording else :unrecorded, new_line?.recording else :unrecorded)
+    was == now or role is :narrator or (old_line is none and not before.has_book())
+  })
+}
+
+// A line is marked as said in the way that's in force, or else its last mark is taken back.
+pub fn takes_follow_the_list(before: State, after: State) -> Bool {
+  after.lines.all_changes(before.lines, (_, old_line, new_line) => {
+    (some(was), some(now)) = (old_line, new_line) else return true
+    is_as_listed = match after.in_force.get(now.place_id) {
+      some(in_force) => now.recording == :said(in_force.pronunciation)
+      none => now.recording == :guessed
+    }
+
+    is_as_listed or now.recording == was.recording or was.earlier == now.recording
+  })
+}

@@ -1,0 +1,107 @@
+import test_tabs { css }
+import server/scenarios { TestClient, wait }
+import ./main { play }
+import ./team { approval, case_seen_by, refusal }
+
+with scenarios
+
+// Gives the call that would mark all of a chapter's lines, as the narrator sees them now.
+pub fn recording_of(narrator: TestClient, chapter: Int) -> calls.ExportCall<()> {
+  Server.booth.record(Seen.of(narrator.send(Server.chapters.script(chapter)).lines))
+}
+
+pub fn retake_pages(person: TestClient) -> List<Int> {
+  person.send(Server.chapters.retakes()).flat_map(script => script.lines.map(line => line.page))
+}
+
+test "the narrator works through the retakes, by the line or by the chapter" with test_tabs {
+  play(() => {
+    crew = team.assemble()
+    crew.settle("Ulverhaugh", "OOL-ver-huff")
+    tab = crew.narrator.open_tab("/")
+    expect tab.texts(css("nav .badge")) == ["4"]
+    tab.click("Mark retaken: Ulverhaugh on page 22")
+    expect tab.is_visible("Chapter 1 needs retakes") and tab.texts(css("nav .badge")) == ["3"]
+    tab.click("Mark all retaken in chapter 1")
+    expect tab.is_visible("No chapter needs a retake")
+  })
+}
+
+test "undoing a slip brings its retake back" with test_tabs {
+  play(() => {
+    crew = team.assemble()
+    crew.settle("Marlsthwaite", "MAR-slit")
+    tab = crew.narrator.open_tab("/chapters/1")
+    expect not tab.is_visible("Undo: Marlsthwaite on page 14")
+    tab.click("Mark retaken: Marlsthwaite on page 14")
+    expect retake_pages(crew.narrator) == [23]
+    tab.click("Undo: Marlsthwaite on page 14")
+    expect retake_pages(crew.narrator) == [14, 23]
+    line = copy crew.narrator.send(Server.chapters.script(1)).lines[4]
+    expect refusal(crew.narrator, Server.booth.undo(Seen.of(line)))
+      == "That line has nothing to undo."
+  })
+}
+
+test "a line that's read before its name is approved becomes a retake" with test_tabs {
+  play(() => {
+    crew = team.assemble()
+    crew.settle("Sleaghyll", "SLEE-gil")
+    tab = crew.narrator.open_tab("/chapters/6")
+    tab.click("Mark 4 lines recorded")
+    expect tab.texts(css(".script .status")) == ["Recorded", "Matches", "Matches", "Recorded"]
+    expect tab.is_visible("4 of 4 lines recorded")
+    crew.settle("Quernhowe", "KWER-noo")
+    expect retake_pages(crew.narrator) == [106]
+  })
+}
+
+test "a retake in a way that has just been replaced isn't counted as done" with test_tabs {
+  play(() => {
+    crew = team.assemble()
+    crew.settle("Marlsthwaite", "MAR-slit")
+    tab = crew.narrator.open_tab("/retakes")
+    tab.set_network(:late_request(5s))
+    tab.click("Mark retaken: Marlsthwaite on page 14")
+    crew.settle("Marlsthwaite", "MAH-slut")
+    wait(10s)
+    expect tab.has_text(css("body"), "changed since you saw them")
+    expect retake_pages(crew.narrator) == [14, 23]
+  })
+}
+
+test "the producer isn't held to a cost that has gone up since she saw it" {
+  play(() => {
+    crew = team.assemble()
+    id = crew.ask("Sleaghyll", "SLEE-gil")
+    crew.author.send(approval(crew.author, id))
+    while_free = approval(crew.producer, id)
+    crew.narrator.send(recording_of(crew.narrator, 6))
+    expect refusal(crew.producer, while_free)
+      == "This has changed since you saw it. Look again before you decide."
+    expect case_seen_by(crew.producer, id).cost?.retakes == 2
+  })
+}
+
+test "marking a line again doesn't lose how it was said" {
+  play(() => {
+    crew = team.assemble()
+    crew.narrator.send(recording_of(crew.narrator, 2))
+    crew.settle("Keigh Fell", "KEE-fel")
+    expect retake_pages(crew.narrator).is_empty()
+  })
+}
+
+test "only the narrator marks lines" with test_tabs {
+  play(() => {
+    crew = team.assemble()
+    crew.settle("Marlsthwaite", "MAR-slit")
+    for other in [crew.admin, crew.researcher, crew.author, crew.producer] {
+      expect other.open_tab(each("/retakes", "/chapters/1"))
+          .count(css(".script button, .retakes button"))
+        == 0
+      expect refusal(other, recording_of(other, 1))
+        == "Only the narrator can say what's been recorded."
+    }
+  })
+}
