@@ -10,24 +10,34 @@ const has_changed =
 
 // Marks lines as recorded, or retaken, in the way that the narrator's screen said to say them. If
 // another pronunciation has come into force since, that's refused, or it would hide a retake.
-export mutation record(user: User, edit db: State, seen: Seen<List<ScriptLine>>) {
+// Returns the lines as they now are, which is what `undo` takes.
+export mutation record(
+  user: User,
+  edit db: State,
+  seen: Seen<List<ScriptLine>>,
+) -> List<ScriptLine> {
   access.permit(user, :record)
-  seen.check_unchanged(seen.value.map(line => current(db, line.id)), has_changed)
+  seen.check_unchanged(current(db, seen.value), has_changed)
   for shown in seen.value {
     var line = db.line(shown.id)
     line.record(db.pronunciation_of(line.place_id))
     db.lines.put(shown.id, line)
   }
+
+  current(db, seen.value)
 }
 
-// Takes back a line's latest mark, so that a slip of the finger can't lose a retake.
-export mutation undo(user: User, edit db: State, seen: Seen<ScriptLine>) {
+// Takes back each line's latest mark, so that a slip of the finger can't lose a retake.
+export mutation undo(user: User, edit db: State, seen: Seen<List<ScriptLine>>) {
   access.permit(user, :record)
-  id = seen.value.id
-  seen.check_unchanged(current(db, id))
-  var line = db.line(id)
-  line.recording = line.earlier.take() else fail calls.invalid("That line has nothing to undo.")
-  db.lines.put(id, line)
+  seen.check_unchanged(current(db, seen.value), has_changed)
+  for shown in seen.value {
+    var line = db.line(shown.id)
+    line.recording = line.earlier.take() else fail calls.invalid("That line has nothing to undo.")
+    db.lines.put(shown.id, line)
+  }
 }
 
-fn current(db: State, id: Str) -> ScriptLine { chapters.script_line(db, id, db.line(id)) }
+fn current(db: State, shown: [ScriptLine]) -> List<ScriptLine> {
+  shown.map(line => chapters.script_line(db, line.id, db.line(line.id)))
+}

@@ -6,7 +6,7 @@ import ./team { approval, case_seen_by, refusal }
 with scenarios
 
 // Gives the call that would mark all of a chapter's lines, as the narrator sees them now.
-pub fn recording_of(narrator: TestClient, chapter: Int) -> calls.ExportCall<()> {
+pub fn recording_of(narrator: TestClient, chapter: Int) -> calls.ExportCall<List<ScriptLine>> {
   Server.booth.record(Seen.of(narrator.send(Server.chapters.script(chapter)).lines))
 }
 
@@ -24,6 +24,9 @@ test "the narrator works through the retakes, by the line or by the chapter" wit
     expect tab.is_visible("Chapter 1 needs retakes") and tab.texts(css("nav .badge")) == ["3"]
     tab.click("Mark all retaken in chapter 1")
     expect tab.is_visible("No chapter needs a retake")
+    expect tab.is_visible("Marked 3 lines as recorded.")
+    tab.click("Undo")
+    expect retake_pages(crew.narrator) == [3, 4, 9]
   })
 }
 
@@ -37,8 +40,8 @@ test "undoing a slip brings its retake back" with test_tabs {
     expect retake_pages(crew.narrator) == [23]
     tab.click("Undo: Marlsthwaite on page 14")
     expect retake_pages(crew.narrator) == [14, 23]
-    line = copy crew.narrator.send(Server.chapters.script(1)).lines[4]
-    expect refusal(crew.narrator, Server.booth.undo(Seen.of(line)))
+    lines = crew.narrator.send(Server.chapters.script(1)).lines.filter(line => line.page == 14)
+    expect refusal(crew.narrator, Server.booth.undo(Seen.of(lines)))
       == "That line has nothing to undo."
   })
 }
@@ -76,7 +79,7 @@ test "the producer isn't held to a cost that has gone up since she saw it" {
     id = crew.ask("Sleaghyll", "SLEE-gil")
     crew.author.send(approval(crew.author, id))
     while_free = approval(crew.producer, id)
-    crew.narrator.send(recording_of(crew.narrator, 6))
+    _ = crew.narrator.send(recording_of(crew.narrator, 6))
     expect refusal(crew.producer, while_free)
       == "This has changed since you saw it. Look again before you decide."
     expect case_seen_by(crew.producer, id).cost?.retakes == 2
@@ -86,7 +89,7 @@ test "the producer isn't held to a cost that has gone up since she saw it" {
 test "marking a line again doesn't lose how it was said" {
   play(() => {
     crew = team.assemble()
-    crew.narrator.send(recording_of(crew.narrator, 2))
+    _ = crew.narrator.send(recording_of(crew.narrator, 2))
     crew.settle("Keigh Fell", "KEE-fel")
     expect retake_pages(crew.narrator).is_empty()
   })

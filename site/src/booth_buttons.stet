@@ -1,14 +1,23 @@
 // The narrator's buttons, for marking lines as recorded.
-import calls
+import calls { Seen }
 import icons { Icon }
+import widgets/toasts
 import ../../src/booth
 import ../../src/chapters { ScriptLine }
+
+// A retake leaves the screen once it's marked, so this has to outlast its row.
+action offer_undo(marked: List<ScriptLine>) {
+  restart if running
+
+  notice = "Marked {marked.size.with_noun("line", "lines")} as recorded."
+  if await toasts.show_with_button(notice, "Undo") { await Server.booth.undo(Seen.of(marked)) }
+}
 
 // Marks several lines at once. The children are its label.
 pub view RecordButton(lines: List<ScriptLine>, children: view(), ...button) {
   live decision = calls.deciding_on(lines)
 
-  <button on.click={await Server.booth.record(@decision.seen)} ...>
+  <button on.click={offer_undo(await Server.booth.record(@decision.seen))} ...>
     <Icon name={icons.check}/>
     children()
   </button>
@@ -23,7 +32,8 @@ pub view RecordLineButton(line: ScriptLine) {
 }
 
 pub view UndoButton(line: ScriptLine) {
-  live decision = calls.deciding_on(line)
+  live lines: List<ScriptLine> = [line]
+  live decision = calls.deciding_on(@lines)
 
   <button
     class="ghost"
