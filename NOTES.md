@@ -41,3 +41,6 @@ Everyone signs in, and has one role.
 - A line belongs to one name. A sentence with two names in it is entered once for each.
 - The narrator marks a line as said in the way that's in force, and can undo its latest mark. What was on tape before isn't shown to the narrator, since it may never have been approved.
 - If an earlier pronunciation is approved again, the lines that still have it stop being retakes.
+- A name is in the book once, whatever its capitals or spacing. It can be removed only if it has no lines and has never been asked about.
+- A line has to contain its name, and can be removed only until it's recorded. A new chapter goes at the end, and can be renamed but not removed.
+- The sample book can be loaded only while there are no chapters and no names.

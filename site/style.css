@@ -94,6 +94,12 @@ aside.stack h2:not(:first-child) { margin-top: 1rem }
 .retakes h2 a:hover { text-decoration: underline }
 .retakes .script { margin: 0.9rem 0 -0.9rem }
 
+.book-editor h2 { margin: 0 }
+.book-editor h2:not(:first-child) { margin-top: 1rem }
+.book-editor .chapter-number { font-size: 1.4rem }
+.book-editor input { width: 100% }
+.book-editor select { width: auto }
+
 /* The pronunciation list */
 .name-table .spoken { font-size: 1.4rem; line-height: 2 }
 .name-table .badge { text-decoration: none }

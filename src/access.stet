@@ -13,6 +13,7 @@ pub table Action | refusal: Str {
   see_costs      | "Only the producer sees what a request would cost."
   make_requests  | "Only a researcher can make a request."
   record         | "Only the narrator can say what's been recorded."
+  edit_book      | "Only a producer or an admin can edit the book."
   load_sample    | "Only an admin can load the sample book."
   manage_people  | "Only an admin can manage people."
 }
@@ -24,7 +25,7 @@ table may(role: Role, action: Action) -> Bool {
   :narrator           | :see_requests                  => false
   _                   | :see_requests                  => true
   :researcher         | :make_requests                 => true
-  :producer or :admin | :see_costs                     => true
+  :producer or :admin | :see_costs or :edit_book       => true
   :narrator           | :record                        => true
   :admin              | :load_sample or :manage_people => true
   _                   | _                              => false

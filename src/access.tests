@@ -67,8 +67,8 @@ fn set_up_users(name: Str) -> Customer {
     people: [researcher],
     staff: [copy admin, author, producer, copy narrator],  // They may see every user's data.
     staff_only: [
-      "/_calls/people/*", "/_calls/booth/*", "/_calls/sample/*", "/_calls/reviews/approve",
-      "/_calls/reviews/send_back",
+      "/_calls/people/*", "/_calls/booth/*", "/_calls/manuscript/*", "/_calls/sample/*",
+      "/_calls/reviews/approve", "/_calls/reviews/send_back",
     ],
     refused: [
       (signed_out, "/_calls/account/me"),

@@ -1,4 +1,5 @@
 // The book that's being recorded.
+import unicode
 import server/store
 import ../share/pronunciation { Pronunciation }
 import ./takes
@@ -24,6 +25,13 @@ pub table PlaceKind | label: Str {
 }
 
 pub data Place { name: PlaceName, kind: PlaceKind }
+
+pub data PlaceIndexes { name: store.Index<Text> }
+
+pub PlaceIndexes is store.Indexes<Text, Place> {
+  // A name that was entered twice could be given two pronunciations.
+  fn add_keys(edit self, _id: Text, place: Place) { @name.add_unique(unicode.name_key(place.name)) }
+}
 
 // What's on tape for a line. It's `guessed` if it was read while the name had no pronunciation in
 // force, and nobody noted how.

@@ -39,3 +39,23 @@ pub fn takes_follow_the_list(before: State, after: State) -> Bool {
     is_as_listed or now.recording == was.recording or was.earlier == now.recording
   })
 }
+
+pub fn lines_belong(before: State, after: State) -> Bool {
+  after.lines.all_new_values(
+    before.lines,
+    line => line.chapter,
+    number => after.chapters.has(number),
+  ) and after.lines.all_new_values(before.lines, line => line.place_id, id => after.places.has(id))
+}
+
+pub fn used_rows_stay(before: State, after: State) -> Bool {
+  places_stay = after.places.all_changes(before.places, (id, _, place) => {
+    place is not none
+      or (after.lines.count_by(it => it.place, id) == 0
+        and after.requests.count_by(it => it.place, id) == 0)
+  })
+
+  places_stay and after.chapters.all_changes(before.chapters, (number, _, title) => {
+    title is not none or after.lines.count_by(it => it.chapter, number) == 0
+  })
+}

@@ -99,10 +99,9 @@ test "only the narrator marks lines" with test_tabs {
   play(() => {
     crew = team.assemble()
     crew.settle("Marlsthwaite", "MAR-slit")
+    address = each("/retakes", "/chapters/1")
     for other in [crew.admin, crew.researcher, crew.author, crew.producer] {
-      expect other.open_tab(each("/retakes", "/chapters/1"))
-          .count(css(".script button, .retakes button"))
-        == 0
+      expect other.open_tab(address).count(css(".script button, .retakes button")) == 0
       expect refusal(other, recording_of(other, 1))
         == "Only the narrator can say what's been recorded."
     }

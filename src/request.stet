@@ -88,12 +88,13 @@ fn Request.move_to(edit self, take stage: Stage, take event: Event) {
   @history.push(event)
 }
 
-pub data RequestIndexes { pending: store.Index<Text> }
+pub data RequestIndexes { place: store.Index<Text>, pending: store.Index<Text> }
 
 pub RequestIndexes is store.Indexes<Text, Private<Request>> {
   // The store refuses a change that would leave a name with two pending requests.
   fn add_keys(edit self, _id: Text, stored: Private<Request>) {
     request = stored.read_for_index(@pending)
+    @place.add(request.place_id)
     if request.stage.is_pending() { @pending.add_unique(request.place_id) }
   }
 }

@@ -5,6 +5,7 @@ import ./account
 import ./account_mail
 import ./booth
 import ./chapters
+import ./manuscript
 import ./names
 import ./people
 import ./requests
@@ -27,6 +28,7 @@ pub fn add(edit router: backend.Router) {
   account.add_routes(edit router)
   booth.add_routes(edit router)
   chapters.add_routes(edit router)
+  manuscript.add_routes(edit router)
   names.add_routes(edit router)
   people.add_routes(edit router)
   requests.add_routes(edit router)

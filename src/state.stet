@@ -6,7 +6,7 @@ import server/private_rows { Private }
 import server/saved_state
 import server/store
 import ../share/pronunciation { Pronunciation }
-import ./book { Line, LineIndexes, Place, Title }
+import ./book { Line, LineIndexes, Place, PlaceIndexes, Title }
 import ./book_rules
 import ./request { InForce, Request, RequestIndexes }
 import ./request_rules
@@ -22,9 +22,9 @@ pub type State {
   pub user_names: store.Table<Text, UserName> = store.Table(),
 
   pub title: Title = "Untitled book",
-  pub chapters: store.Table<Int, Title> = store.Table(),                            // by number
-  pub places: store.Table<Text, Place> = store.Table(),                             // by id
-  pub lines: store.Table<Text, Line, store.InMemory, LineIndexes> = store.Table(),  // by id
+  pub chapters: store.Table<Int, Title> = store.Table(),                               // by number
+  pub places: store.Table<Text, Place, store.InMemory, PlaceIndexes> = store.Table(),  // by id
+  pub lines: store.Table<Text, Line, store.InMemory, LineIndexes> = store.Table(),     // by id
 
   // By id.
   pub requests: store.Table<Text, Private<Request>, store.InMemory, RequestIndexes> = store.Table(),
@@ -120,6 +120,18 @@ pub State is saved_state.Stored {
     tx.guard_rule(
       "a return leaves the retakes as they were",
       request_rules.returns_leave_retakes(before, after),
+    )
+  }
+
+  // These are also tested on all the saved rows, when a new release starts.
+  fn invariants(before: State, after: State, edit checks: saved_state.Checks) {
+    checks.guard_rule(
+      "a line's chapter and name are in the book",
+      book_rules.lines_belong(before, after),
+    )
+    checks.guard_rule(
+      "a chapter or a name that's in use stays",
+      book_rules.used_rows_stay(before, after),
     )
   }
 }

@@ -13,6 +13,7 @@ fn line(recording: Recording) -> Line {
 fn is_allowed(user_id: Str, role: Role, make_edit: fn(edit State)) -> Bool {
   var before = State {}
   before.places.put("fell", Place { name: "Fell", kind: :hill })
+  before.chapters.put(1, "Setting Out")
   before.lines.put("1", line(:said(as_read)))
   before.in_force.put("fell", InForce {
     pronunciation: as_listed,
@@ -53,4 +54,19 @@ test "a line is marked with the pronunciation in force" {
   recording: Recording =
     each(:guessed, :unrecorded, :said(Pronunciation { syllables: ["ful"], stress: 0 }))
   expect not is_allowed("ned", :narrator, db => db.lines.put("1", line(recording)))
+}
+
+test "no line is left without its chapter or its name" {
+  expect not is_allowed("ann", :admin, db => db.lines.put("2", Line {
+    ..line(:unrecorded),
+    chapter: 2,
+  }))
+
+  expect not is_allowed("ann", :admin, db => db.lines.put("2", Line {
+    ..line(:unrecorded),
+    place_id: "pike",
+  }))
+
+  expect not is_allowed("ann", :admin, db => db.chapters.remove(1))
+  expect not is_allowed("ann", :admin, db => db.places.remove("fell"))
 }

@@ -4,6 +4,7 @@ import site
 import ./layout { Layout, Welcome }
 import ./account_screen
 import ./ask_screens
+import ./book_screen
 import ./chapters_screen
 import ./home_screen
 import ./names_screen

@@ -1,5 +1,6 @@
 // The book's contents, with each chapter's progress.
 import icons { Icon }
+import ../../src/access { Action }
 import ../../src/account
 import ../../src/chapters { Summary }
 import ../../src/sample
@@ -18,12 +19,15 @@ view ChaptersScreen() at "/chapters" in Shell {
         <h1>{@contents.title}</h1>
         <p>"Lines with a place name in them: {@recorded} of {@lines} recorded"</p>
       </hgroup>
+      if @me.allowed.has(:edit_book) {
+        <a class="button" href="/chapters/edit"><Icon name={icons.pencil}/>"Edit the book"</a>
+      }
     </header>
     <ol class="tiles">
       for chapter in @contents.chapters { <ChapterRow chapter={chapter}/> }
     </ol>
   } else {
-    <NoBook may_load={@me.allowed.has(:load_sample)}/>
+    <NoBook allowed={@me.allowed}/>
   }
 }
 
@@ -47,15 +51,16 @@ view ChapterRow(chapter: Summary) {
   </li>
 }
 
-view NoBook(may_load: Bool) {
+view NoBook(allowed: [Action]) {
   <div class="empty">
     <Icon name={icons.book_open}/>
     <h1>"There's no book yet"</h1>
-    if may_load {
+    if allowed.has(:load_sample) {
       <p>"The sample is a walking memoir with twelve awkward names, and it's half recorded."</p>
       <button class="primary" on.click={await Server.sample.load()}>"Load the sample book"</button>
     } else {
       <p>"It will be here once it has been added."</p>
     }
+    if allowed.has(:edit_book) { <a class="button" href="/chapters/edit">"Enter your own"</a> }
   </div>
 }

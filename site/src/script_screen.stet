@@ -4,6 +4,7 @@ import ../../src/account
 import ../../src/chapters { ScriptLine }
 import ../../src/takes { Progress }
 import ./booth_buttons { RecordButton, RecordLineButton, UndoButton }
+import ./line_editing { NewLineForm, RemoveLineButton }
 import ./line_row { LineRow }
 import ./shell { Shell }
 
@@ -13,6 +14,7 @@ view ScriptScreen(number: Int) at "/chapters/{number}" in Shell {
   live summary = @script.summary
   live unrecorded = @script.lines.filter(line => line.progress is :to_record)
   live may_record = @me.allowed.has(:record)
+  live may_edit = @me.allowed.has(:edit_book)
 
   <title>"Chapter {number}"</title>
   <a class="back-link" href="/chapters"><Icon name={icons.arrow_left}/>"All chapters"</a>
@@ -35,9 +37,11 @@ view ScriptScreen(number: Int) at "/chapters/{number}" in Shell {
       <LineRow line={line}>
         <ProgressMark progress={line.progress}/>
         if @may_record { <LineButtons line={line}/> }
+        if @may_edit and line.progress is :to_record { <RemoveLineButton line={line}/> }
       </LineRow>
     }
   </ol>
+  if @may_edit { <NewLineForm chapter={number}/> }
 }
 
 view LineButtons(line: ScriptLine) {

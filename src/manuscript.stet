@@ -1,0 +1,96 @@
+// Editing the book: its title, chapters, names and lines.
+import calls { Edit }
+import text_search
+import unicode
+import server/backend { Tx, User }
+import ./access
+import ./book { Line, LineText, Page, Place, PlaceKind, PlaceName, Title }
+import ./state { State }
+
+export query book_title(user: User, db: State) -> Title {
+  access.permit(user, :edit_book)
+  db.title
+}
+
+export mutation set_title(user: User, edit db: State, change: Edit<Title>) -> Title {
+  access.permit(user, :edit_book)
+  db.title = change.over(db.title)
+  db.title
+}
+
+export mutation add_chapter(user: User, edit db: State, title: Title) {
+  access.permit(user, :edit_book)
+  db.chapters.insert(db.chapters.size() + 1, title)
+}
+
+export mutation rename_chapter(
+  user: User,
+  edit db: State,
+  number: Int,
+  title: Edit<Title>,
+) -> Title {
+  access.permit(user, :edit_book)
+  renamed = title.over(db.chapter_title(number))
+  db.chapters.put(number, renamed)
+  renamed
+}
+
+export mutation add_place(
+  user: User,
+  edit db: State,
+  edit tx: Tx,
+  name: PlaceName,
+  kind: PlaceKind,
+) {
+  access.permit(user, :edit_book)
+  tidied = PlaceName.of(unicode.words(name).join(" "))
+    else fail calls.invalid("Enter a name.", field: "name")
+  if db.places.find(it => it.name, unicode.name_key(tidied)) is not none {
+    fail calls.invalid("That name is in the book already.", field: "name")
+  }
+
+  db.places.insert(tx.new_id(), Place { name: tidied, kind })
+}
+
+export mutation remove_place(user: User, edit db: State, id: Text) {
+  access.permit(user, :edit_book)
+  name = db.place(id).name
+  if db.lines.count_by(it => it.place, id) > 0 {
+    fail calls.invalid("{name} has lines in the book, so it has to stay.")
+  }
+
+  if db.requests.count_by(it => it.place, id) > 0 {
+    fail calls.invalid("{name} has been asked about, so it has to stay.")
+  }
+
+  db.places.remove(id)
+}
+
+export mutation add_line(
+  user: User,
+  edit db: State,
+  edit tx: Tx,
+  chapter: Int,
+  place_id: Text,
+  page: Page,
+  text: LineText,
+) {
+  access.permit(user, :edit_book)
+  _ = db.chapter_title(chapter)
+  name = db.place(place_id).name
+  if not text_search.contains(text, name) {
+    fail calls.invalid("That line doesn't mention {name}.", field: "text")
+  }
+
+  db.lines.insert(tx.new_id(), Line { chapter, page, place_id, text, recording: :unrecorded })
+}
+
+// A line's words never change, so its id says all that the person saw.
+export mutation remove_line(user: User, edit db: State, id: Text) {
+  access.permit(user, :edit_book)
+  if db.line(id).recording is not :unrecorded {
+    fail calls.invalid("That line has been recorded, so it has to stay.")
+  }
+
+  db.lines.remove(id)
+}

@@ -1,0 +1,97 @@
+import test_tabs { css }
+import server/scenarios
+import ./chapters
+import ./main { play }
+import ./people { invited }
+import ./team { refusal }
+
+with scenarios
+
+test "a producer enters a book of her own" with test_tabs {
+  play(() => {
+    tab = invited("Priya", :producer).0.open_tab("/chapters")
+    tab.click("Enter your own")
+    tab.type("Book's title", "Downhill")
+    tab.click("Save: Book's title")
+    tab.type("Next chapter's title", "Seting Out")
+    tab.click("Add chapter")
+    tab.type("Title of chapter 1", "Setting Out")
+    tab.click("Save: Title of chapter 1")
+    tab.type("New name", "Aughill")
+    tab.click("Add name")
+
+    tab.click("All chapters")
+    expect tab.texts(css("h1, .tile h2")) == ["Downhill", "Setting Out"]
+    tab.click("Chapter 1")
+    tab.click("Add a line to this chapter")
+    tab.type(css("select"), "Aughill")
+    tab.type("Page", "2")
+    tab.type(css("textarea"), "It was raining.")
+    tab.click("Add line")
+    expect tab.is_visible("That line doesn't mention Aughill.")
+    tab.type(css("textarea"), "Aughill is on Aughill.")
+    tab.click("Add line")
+    expect tab.texts(css(".quotation")) == ["Aughill is on Aughill."]
+      and tab.count(css(".quotation b")) == 2
+
+    tab.click("Remove: Aughill on page 2")
+    tab.click("Remove")
+    expect tab.is_visible("This chapter has no place names in it.")
+    tab.visit("/chapters/edit")
+    tab.click("Remove Aughill")
+    expect not tab.is_visible("Aughill")
+  })
+}
+
+test "a name can't be entered twice, however it's typed" {
+  play(() => {
+    adding = Server.manuscript.add_place(each("Keigh Fell", " keigh  FELL "), :hamlet)
+    expect refusal(team.assemble().producer, adding) == "That name is in the book already."
+  })
+}
+
+test "nothing that's on tape or has been asked about can be removed" {
+  play(() => {
+    crew = team.assemble()
+    recorded = copy crew.producer.send(Server.chapters.script(1)).lines[0]
+    expect refusal(crew.producer, Server.manuscript.remove_line(recorded.id))
+      == "That line has been recorded, so it has to stay."
+    expect refusal(crew.producer, Server.manuscript.remove_place(crew.place_id("Quernhowe")))
+      == "Quernhowe has lines in the book, so it has to stay."
+
+    crew.producer.send(Server.manuscript.add_place("Aughill", :hill))
+    _ = crew.ask("Aughill", "AF-il")
+    expect refusal(crew.producer, Server.manuscript.remove_place(crew.place_id("Aughill")))
+      == "Aughill has been asked about, so it has to stay."
+  })
+}
+
+test "a line needs a chapter and a name that exist" {
+  play(() => {
+    crew = team.assemble()
+    (chapter, place_id) = each((8, crew.place_id("Quernhowe")), (7, "nowhere"))
+    expect crew.producer.send(Server.manuscript.add_line(chapter, place_id, 1, "Quernhowe")) fails e
+      and e.kind is :not_found
+  })
+}
+
+test "nobody else can edit the book" with test_tabs {
+  play(() => {
+    crew = team.assemble()
+    quernhowe = crew.place_id("Quernhowe")
+    line = copy crew.admin.send(Server.chapters.script(7)).lines[0]
+    for other in [crew.researcher, crew.author, crew.narrator] {
+      refusals = [
+        refusal(other, Server.manuscript.set_title(Edit.of("The Salt Road Home", "Mine"))),
+        refusal(other, Server.manuscript.add_chapter("Mine")),
+        refusal(other, Server.manuscript.rename_chapter(7, Edit.of("Salt", "Mine"))),
+        refusal(other, Server.manuscript.add_place("Aughill", :hill)),
+        refusal(other, Server.manuscript.remove_place(quernhowe)),
+        refusal(other, Server.manuscript.add_line(7, quernhowe, 1, "Quernhowe")),
+        refusal(other, Server.manuscript.remove_line(line.id)),
+      ]
+      expect refusals.all(message => message == "Only a producer or an admin can edit the book.")
+      expect not other.open_tab("/chapters").is_visible("Edit the book")
+    }
+  })
+}
