@@ -8,12 +8,10 @@ const max_letters = 12
 // says whether two pronunciations are the same.
 pub data Pronunciation { syllables: List<Text>, stress: Int } where 0 <= stress < syllables.size
 
-// What a researcher types, such as "uh ver uh" or "uh-ver-uh".
-pub type Sounds = Text
-  where it.size <= 500 and problem_with(it) is none, "Type up to 8 syllables, using only letters."
-
-// Returns none if there's no syllable at `stress`.
-pub fn heard(sounds: Sounds, stress: Int) -> Pronunciation? {
+// Reads what a researcher types, such as "uh ver uh" or "uh-ver-uh". Returns none if that has a
+// problem, or if there's no syllable at `stress`.
+pub fn heard(sounds: Str, stress: Int) -> Pronunciation? {
+  if problem_with(sounds) is not none { return none }
   syllables = syllables_of(sounds)
   if 0 <= stress < syllables.size { Pronunciation { syllables, stress } } else { none }
 }
@@ -63,5 +61,5 @@ pub fn Pronunciation.text(self) -> Text {
 // Reads what `text` writes.
 pub fn from_text(text: Str) -> Pronunciation? {
   stress = try text.split('-').list().find_where(part => part != unicode.lower(part))
-  heard(try Sounds.of(text), stress)
+  heard(text, stress)
 }

@@ -30,8 +30,8 @@ test "each mistake is explained" {
 test "a pronunciation is read back from its text and its sounds" (picks: List<u8>, stress: u8) {
   choices: [Str] = ["uh", "Ver", "thwayt", "l'n", "ô"]
   typed = picks.map(pick => Text(choices[pick % 5])).join(" ")
-  sounds = Sounds.of(typed) else return
-  original = heard(sounds, Int(stress) % picks.size) else panic("that syllable exists")
+  if not (1 <= picks.size <= 8) { return }
+  original = heard(typed, Int(stress) % picks.size) else panic("that syllable exists")
   expect from_text(original.text()) == original
   expect heard(original.sounds(), original.stress) == original
 }

@@ -2,6 +2,7 @@
 import calls { Seen }
 import server/backend { User }
 import ./access
+import ./book { Line }
 import ./chapters { ScriptLine }
 import ./state { State }
 
@@ -31,11 +32,13 @@ export mutation record(
 export mutation undo(user: User, edit db: State, seen: Seen<List<ScriptLine>>) {
   access.permit(user, :record)
   seen.check_unchanged(current(db, seen.value), has_changed)
-  for shown in seen.value {
-    var line = db.line(shown.id)
-    line.recording = line.earlier.take() else fail calls.invalid("That line has nothing to undo.")
-    db.lines.put(shown.id, line)
-  }
+  restored = seen.value.map(shown => (shown.id, undone(db.line(shown.id))))
+  for (id, line) in restored { db.lines.put(id, line) }
+}
+
+fn undone(line: Line) -> Line {
+  recording = line.earlier else fail calls.invalid("That line has nothing to undo.")
+  Line { ..line, recording, earlier: none }
 }
 
 fn current(db: State, shown: [ScriptLine]) -> List<ScriptLine> {

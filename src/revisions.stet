@@ -26,12 +26,13 @@ export mutation save(
   id: Text,
   change: Edit<Answers>,
 ) -> Answers {
-  var changed = access.request_to_change(db, user, id).request
-  answers = change.over(answers_of(changed.proposal))
+  opened = access.request_to_change(db, user, id)
+  answers = change.over(answers_of(opened.request.proposal))
+  var changed = opened.request
   proposal = roadside.proposal_for(db, changed.place_id, answers)
   if not changed.stage.is_pending() { roadside.check_none_pending(db, changed.place_id) }
   changed.revise(proposal, user.id, tx.now)
-  db.put_request(id, user.id, changed)
+  db.put_request(id, opened.owner, changed)
   answers_of(proposal)
 }
 

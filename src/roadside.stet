@@ -1,7 +1,7 @@
 // What a researcher does: pick a name, and send how the locals say it.
 import calls
 import server/backend { Tx, User }
-import ../share/pronunciation { Pronunciation, Sounds }
+import ../share/pronunciation { Pronunciation }
 import ./access { Opened }
 import ./book { PlaceKind }
 import ./request { Proposal, Request, Source }
@@ -21,7 +21,7 @@ pub data Choice {
 // `recent_sources` lets her name someone again with one tap.
 pub data Prompt { choice: Choice, recent_sources: List<Text> }
 
-pub data Answers { sounds: Sounds, stress: Int, source: Source }
+pub data Answers { sounds: Text, stress: Int, source: Source }
 
 const max_recent_sources = 3
 
@@ -54,12 +54,13 @@ export mutation submit(
   proposal = proposal_for(db, place_id, answers)
   check_none_pending(db, place_id)
   id = tx.new_id()
-  db.put_request(id, user.id, Request(place_id, proposal, user.id, tx.now))
+  db.add_request(id, user.id, Request(place_id, proposal, user.id, tx.now))
   id
 }
 
 pub fn proposal_for(db: State, place_id: Str, answers: Answers) -> Proposal {
   name = db.place(place_id).name
+  if pronunciation.problem_with(answers.sounds) is some(problem) { fail calls.invalid(problem) }
   heard = pronunciation.heard(answers.sounds, answers.stress)
     else fail calls.invalid("Tap the syllable that's stressed.")
   if db.pronunciation_of(place_id) == heard {

@@ -115,6 +115,11 @@ test "the server refuses what the page wouldn't send" {
       stress: 2,
     })) fails e and e.message == "Tap the syllable that's stressed."
 
+    expect team.refusal(crew.researcher, Server.roadside.submit(keigh, Answers {
+      ..good,
+      sounds: "k33",
+    })) == "Use only letters, with a space between syllables."
+
     expect crew.researcher.send(Server.roadside.submit("nowhere", good)) fails e
       and e.kind is :not_found
     for other in [crew.admin, crew.author, crew.producer, crew.narrator] {

@@ -12,24 +12,26 @@ export mutation load(user: User, edit db: State, edit tx: Tx) {
   if db.has_book() { fail calls.invalid("There's a book here already.") }
 
   db.title = sample_book.title
-  for index, chapter in sample_book.chapters { db.chapters.put(index + 1, chapter.title) }
-  for (name, kind) in sample_book.places {
-    place_id = tx.new_id()
-    db.places.insert(place_id, Place { name, kind })
-    for line in lines_that_mention(name, place_id) { db.lines.insert(tx.new_id(), line) }
+  for (name, kind) in sample_book.places { db.places.insert(tx.new_id(), Place { name, kind }) }
+  for index, chapter in sample_book.chapters {
+    db.chapters.put(index + 1, chapter.title)
+    for (page, text) in chapter.lines { add_lines(edit db, edit tx, index + 1, page, text) }
   }
 }
 
-fn lines_that_mention(name: Str, place_id: Str) -> List<Line> {
-  var lines = List<Line>()
-  for index, chapter in sample_book.chapters {
-    for (page, text) in chapter.lines {
-      if not text.contains(name) { continue }
-      lines.push(Line { chapter: index + 1, page, place_id, text, recording: logged(name, page) })
-    }
+// Adds a line for each name that the text mentions.
+fn add_lines(edit db: State, edit tx: Tx, chapter: Int, page: Int, text: Str) {
+  for place_id in db.places.all().keys() {
+    name = db.place(place_id).name
+    if not text.contains(name) { continue }
+    db.lines.insert(tx.new_id(), Line {
+      chapter,
+      page,
+      place_id,
+      text,
+      recording: logged(name, page),
+    })
   }
-
-  lines
 }
 
 fn logged(name: Str, page: Int) -> Recording {

@@ -53,92 +53,113 @@ pub State is saved_state.Stored {
   staff_role = Role.admin.rank()  // The lowest rank for an export that takes `Staff`.
 
   // This runs after every change, whichever mutation or sign-up made it. If a rule is broken,
-  // nothing is saved.
+  // nothing is saved. `proved require` has the prover show that no mutation can break it.
   fn rules(before: State, after: State, edit tx: saved_state.Tx) {
     State { user_names, title: _, chapters: _, places: _, lines: _, requests: _, in_force: _ } =
       after
     role = roles.with_rank(tx.role)
 
     only_own_name = user_names.all_changes(before.user_names, (id, _, _) => id == tx.user_id)
-    tx.guard_rule("only an admin can set someone else's name", only_own_name or role is :admin)
+    kept_names = tx.keeps_rule(
+      "only an admin can set someone else's name",
+      only_own_name or tx.role >= Role.admin.rank(),
+    )
+    proved require kept_names
 
-    tx.guard_rule(
+    kept_editors = tx.keeps_rule(
       "only a producer or an admin edits the book",
       book_rules.only_editors_edit(before, after, role),
     )
+    proved require kept_editors
 
-    tx.guard_rule(
+    kept_narrator_only = tx.keeps_rule(
       "only the narrator changes what's on tape",
       book_rules.only_narrator_records(before, after, role),
     )
+    proved require kept_narrator_only
 
-    tx.guard_rule(
+    kept_listed_takes = tx.keeps_rule(
       "a line is marked with the pronunciation in force",
       book_rules.takes_follow_the_list(before, after),
     )
+    proved require kept_listed_takes
 
-    tx.guard_rule(
+    kept_records = tx.keeps_rule(
       "a request is kept, and a closed one never changes",
       request_rules.are_kept(before, after),
     )
+    proved require kept_records
 
-    tx.guard_rule(
+    kept_beginnings = tx.keeps_rule(
       "a request goes from a researcher to the author",
       request_rules.begin_with_researcher(before, after, role),
     )
+    proved require kept_beginnings
 
-    tx.guard_rule(
+    kept_ownership = tx.keeps_rule(
       "only its researcher edits or withdraws a request",
       request_rules.only_owner_edits(before, after, tx.user_id),
     )
+    proved require kept_ownership
 
-    tx.guard_rule(
+    kept_cleared_approvals = tx.keeps_rule(
       "an edit clears a request's approvals",
       request_rules.edits_clear_approvals(before, after),
     )
+    proved require kept_cleared_approvals
 
-    tx.guard_rule(
+    kept_order = tx.keeps_rule(
       "the author decides, and then the producer",
       request_rules.are_decided_in_order(before, after, tx.user_id, role),
     )
+    proved require kept_order
 
-    tx.guard_rule(
+    kept_independence = tx.keeps_rule(
       "nobody approves their own request, or gives both approvals",
       request_rules.approvers_are_independent(before, after, tx.user_id),
     )
+    proved require kept_independence
 
-    tx.guard_rule(
+    kept_only_approved = tx.keeps_rule(
       "only final approval changes what's in force",
       request_rules.only_approval_puts_in_force(before, after),
     )
+    proved require kept_only_approved
 
-    tx.guard_rule(
+    kept_always_in_force = tx.keeps_rule(
       "final approval puts a pronunciation in force",
       request_rules.approval_puts_in_force(before, after),
     )
+    proved require kept_always_in_force
 
-    tx.guard_rule(
+    kept_harmless_returns = tx.keeps_rule(
       "a return leaves the retakes as they were",
       request_rules.returns_leave_retakes(before, after),
     )
+    proved require kept_harmless_returns
   }
 
   // These are also tested on all the saved rows, when a new release starts.
   fn invariants(before: State, after: State, edit checks: saved_state.Checks) {
-    checks.guard_rule(
+    kept_lines = checks.keeps_rule(
       "a line's chapter and name are in the book",
       book_rules.lines_belong(before, after),
     )
-    checks.guard_rule(
+    proved require kept_lines
+
+    kept_used_rows = checks.keeps_rule(
       "a chapter or a name that's in use stays",
       book_rules.used_rows_stay(before, after),
     )
+    proved require kept_used_rows
   }
 }
 
 // ## Reading the book
 
-pub fn State.has_book(self) -> Bool { @chapters.size() > 0 or @places.size() > 0 }
+pub fn State.has_book(self) -> Bool {
+  @chapters.size() > 0 or @places.size() > 0 or @lines.size() > 0
+}
 
 pub fn State.chapter_title(self, number: Int) -> Title {
   @chapters.get(number) else fail calls.not_found("The book has no chapter {number}.")
@@ -177,6 +198,10 @@ pub fn State.pronunciation_of(self, place_id: Str) -> Pronunciation? {
 
 pub fn State.has_pending_request(self, place_id: Str) -> Bool {
   @requests.count_by(it => it.pending, place_id) > 0
+}
+
+pub fn State.add_request(edit self, id: Str, owner: Str, take request: Request) {
+  @requests.insert(id, Private(owner, request))
 }
 
 pub fn State.put_request(edit self, id: Str, owner: Str, take request: Request) {

@@ -10,6 +10,8 @@ action offer_undo(marked: List<ScriptLine>) {
   restart if running
 
   notice = "Marked {marked.size.with_noun("line", "lines")} as recorded."
+
+  // allow(unchecked-edit): these are the lines as they were marked, and no refresh changes them.
   if await toasts.show_with_button(notice, "Undo") { await Server.booth.undo(Seen.of(marked)) }
 }
 

@@ -2,7 +2,7 @@
 import editing { Draft }
 import icons { Icon }
 import router
-import ../../share/pronunciation { Sounds }
+import ../../share/pronunciation
 import ../../src/roadside { Answers, Prompt }
 import ./parts { Spoken }
 
@@ -21,7 +21,7 @@ pub fn go_to(step: Step) { router.push("?step={step.name}") }
 
 fn is_answered(step: Step, draft: Draft<Answers>) -> Bool {
   match step {
-    :sounds => draft.sounds.value() is not none
+    :sounds => pronunciation.problem_with(draft.sounds.text()) is none
     :stress => heard(draft) is not none
     :source => draft.source.value() is not none
     :confirm => true
@@ -29,7 +29,7 @@ fn is_answered(step: Step, draft: Draft<Answers>) -> Bool {
 }
 
 fn heard(draft: Draft<Answers>) -> pronunciation.Pronunciation? {
-  pronunciation.heard(try draft.sounds.value(), try draft.stress.value())
+  pronunciation.heard(draft.sounds.text(), try draft.stress.value())
 }
 
 // An address can't skip a question that has no answer yet.
@@ -51,7 +51,7 @@ pub view Question(step: Step, prompt: Prompt, edit draft: Draft<Answers>, childr
   </header>
   children()
   <h1 id="question">{step.question}</h1>
-  <div class="stack" on.input={stay_at(step)} on.click={stay_at(step)}>
+  <div class="stack" role="presentation" on.input={stay_at(step)} on.click={stay_at(step)}>
     match step {
       :sounds => <SoundsField draft={edit @draft}/>
       :stress => <StressPicker draft={edit @draft}/>
