@@ -1,0 +1,81 @@
+// What happens when people act at the same moment, or the server fails in the middle.
+import tasks
+import server/scenarios
+import ./booth
+import ./main { play }
+import ./people { invited }
+import ./requests
+import ./revisions
+import ./roadside
+import ./team { approval, case_seen_by, refusal, rejection }
+
+with scenarios
+
+test "of three researchers who send the same name at once, one gets through" {
+  play(() => {
+    crew = team.assemble()
+    researchers = [copy crew.researcher, invited("Bo", :researcher).0, invited("Cy", :researcher).0]
+    sending = Server.roadside.submit(crew.place_id("Quernhowe"), team.answers("KWER-noo"))
+    simulate(only: [], () => {
+      refusals = tasks.map_index(3, i => refusal(researchers[i], sending))
+      told = "A request for Quernhowe is already waiting for approval."
+      expect refusals.sorted() == ["", told, told]
+      expect crew.author.send(Server.requests.list()).size == 1
+    })
+  })
+}
+
+test "when an edit races final approval, what's in force is only ever what both approved" {
+  play(() => {
+    crew = team.assemble()
+    id = crew.ask("Cholverley", "CHOW-lee")
+    crew.author.send(approval(crew.author, id))
+    (approving, editing) =
+      (approval(crew.producer, id), revisions.change(id, "CHOW-lee", "CHUM-lee"))
+    simulate(only: [], () => {
+      refusals = tasks.map_index(2, i => {
+        if i == 0 { refusal(crew.producer, approving) } else { refusal(crew.researcher, editing) }
+      })
+
+      case = case_seen_by(crew.producer, id)
+      if refusals[0].is_empty() {
+        expect refusals[1] == "This request has already been approved."
+        expect case.in_force?.text() == "CHOW-lee" and case.status is :approved
+      } else {
+        expect refusals == ["This request is waiting for the author.", ""]
+        expect case.in_force is none and case.status is :with_author
+      }
+    })
+  })
+}
+
+test "when one producer approves as another returns, only one of them counts" {
+  play(() => {
+    (crew, (bo, _)) = (team.assemble(), invited("Bo", :producer))
+    id = crew.ask("Marlsthwaite", "MAR-slit")
+    crew.author.send(approval(crew.author, id))
+    (producers, verdicts) =
+      ([copy crew.producer, copy bo], [approval(crew.producer, id), rejection(bo, id)])
+    simulate(only: [], () => {
+      refusals = tasks.map_index(2, i => refusal(producers[i], verdicts[i]))
+      expect refusals.count(message => message.is_empty()) == 1
+      expected: List<Int> = if refusals[0].is_empty() { [14, 23] } else { [] }
+      expect booth.retake_pages(crew.narrator) == expected
+    })
+  })
+}
+
+test "final approval is saved once and whole, even if the server crashes or its disk fails" {
+  set_time_limit(2m)
+  play(() => {
+    crew = team.assemble()
+    id = crew.ask("Marlsthwaite", "MAR-slit")
+    crew.author.send(approval(crew.author, id))
+    (producer, approving) =
+      (crew.producer.with_header("idempotency-key", "once"), approval(crew.producer, id))
+    _ = simulate(() => producer.post_call(approving))
+    producer.send(approving)
+    expect booth.retake_pages(crew.narrator) == [14, 23]
+    expect crew.producer.send(Server.requests.detail(id)).history.size == 3
+  })
+}
