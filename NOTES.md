@@ -37,7 +37,9 @@ Everyone signs in, and has one role.
 - A request is returned with a reason from a short list, and a note. The note is required if the reason is "Something else".
 - A returned request isn't pending. Its researcher can send it again, changed or not, and it starts over with the author.
 - Saving a pending request without changing anything isn't an edit, so its approval stays.
-- The author isn't shown what a request would cost in retakes, since they judge only whether it's right.
+- The author isn't shown what a request would cost in retakes, and can't give that as a reason, since they judge only whether it's right.
+- Someone whose role changes can still edit or withdraw a request that they made, unless they become a narrator or lose their role.
+- A researcher's screens are black on white, even on a phone that's set to dark.
 - A line belongs to one name. A sentence with two names in it is entered once for each.
 - The narrator marks a line as said in the way that's in force, and can undo its latest mark. What was on tape before isn't shown to the narrator, since it may never have been approved.
 - If an earlier pronunciation is approved again, the lines that still have it stop being retakes.

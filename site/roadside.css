@@ -1,14 +1,20 @@
 /* A researcher reads these screens in full sun, with one thumb. So they're black on white whatever
    the phone's theme, with no gray text, thick edges and large targets. */
 :root:has(.sunlight) {
+  color-scheme: light;
   --font-size: 1.25rem;
   --background: #fff;
   --foreground: #000;
   --muted-foreground: #1c1c1c;
   --border: #000;
   --input: #000;
+  --primary-text: #000;
 }
 
+.sunlight .badge:not(.count) { border: 2px solid #000; color: #000; font-size: 1.1rem; font-weight: 700 }
+.sunlight .back-link { font-weight: 700 }
+.sunlight .quotation { font-size: 1.35rem }
+:root:has(.sunlight) dialog button { min-height: 3.5rem }
 .sunlight > header nav a { color: #000; font-size: 1rem; font-weight: 700 }
 .sunlight > header nav a[aria-current] { text-decoration: underline 3px; text-underline-offset: 0.25em }
 
@@ -29,6 +35,10 @@
 .roadside button:disabled { border-style: dashed; background: #fff; color: #444; opacity: 1 }
 .roadside button.primary:disabled { background: #fff; color: #444 }
 
+.signal-notice { padding: 0.5rem 1rem; background: #000; color: #fff; font-size: 1.1rem }
+.roadside .signal-notice button { min-height: 2.75rem; padding-block: 0; font-size: 1.1rem }
+.signal-notice:empty, .notice:empty { display: none }
+
 .interview { display: flex; flex-direction: column; align-items: stretch; gap: 1rem; min-height: 100dvh; padding: 1rem 1rem 0 }
 .interview > * { margin: 0; align-self: stretch }
 .interview p { overflow-wrap: anywhere }
@@ -42,7 +52,7 @@
 .interview .sent-mark { width: 5rem; height: 5rem; margin-top: 12vh; color: var(--signpost) }
 
 /* The buttons stay under the thumb. */
-.interview > footer { position: sticky; bottom: 0; display: flex; gap: 0.75rem; margin-top: auto; padding-block: 0.75rem 1rem; background: #fff }
+.interview > footer { order: 1; position: sticky; bottom: 0; display: flex; gap: 0.75rem; margin-top: auto; padding-block: 0.75rem 1rem; background: #fff }
 .interview > footer .primary { flex: 1 }
 
 .owner-buttons { max-width: none }

@@ -41,6 +41,7 @@ h2 { font-size: 1.4rem }
 /* Requests */
 .request-row .place-name { display: block }
 .request-row .spoken { font-size: 1.4rem }
+.request-row > .grow:first-child { flex-basis: 10rem }
 .request-status { min-width: 9rem }
 .heard > .row { align-items: baseline }
 .heard > *, .heard h1, aside.stack > * { margin: 0 }
@@ -82,29 +83,35 @@ aside.stack h2:not(:first-child) { margin-top: 1rem }
 
 /* Chapters */
 .chapter-number { min-width: 1.5rem; font: 700 1.9rem / 1 var(--font-heading); color: var(--primary-text) }
-.chapter-progress { display: grid; gap: 0.25rem; width: 10rem; color: var(--muted-foreground) }
+.chapter-progress { display: grid; gap: 0.25rem; width: 10rem; margin-inline-start: auto; color: var(--muted-foreground) }
 .script { padding: 0; list-style: none }
 .script > li { display: flex; flex-wrap: wrap; align-items: baseline; gap: 0.4rem 1rem; padding-block: 0.9rem; border-top: 1px solid var(--border) }
 .script .page { min-width: 3.2rem; font-variant-numeric: tabular-nums }
 .script > li, .script .quotation { margin: 0 }
 .script .spoken { font-size: 1.25rem; line-height: 1.7 }
 .line-actions { align-self: center; margin-inline-start: auto }
+.line-actions .status { min-width: 8.5rem; order: 1 }
 .retakes h2 { margin: 0; font: 700 1.4rem / 1.2 var(--font-heading) }
 .retakes h2 a { color: inherit; text-decoration: none }
 .retakes h2 a:hover { text-decoration: underline }
 .retakes .script { margin: 0.9rem 0 -0.9rem }
 
-.book-editor h2 { margin: 0 }
+.book-editor > * { gap: 0.75rem }
+.book-editor > * > * { margin: 0 }
 .book-editor h2:not(:first-child) { margin-top: 1rem }
-.book-editor .chapter-number { font-size: 1.4rem }
+.book-editor .chapter-number { align-self: center; font-size: 1.4rem }
 .book-editor input { width: 100% }
 .book-editor select { width: auto }
 
+details.card form { max-width: 32rem; padding-block: 0.5rem }
+
 /* The pronunciation list */
-.name-table .spoken { font-size: 1.4rem; line-height: 2 }
+.name-search { width: 18rem; max-width: 100% }
+.name-table td { vertical-align: middle }
+.name-table .spoken { font-size: 1.4rem; line-height: 1.4; white-space: normal }
 .name-table .badge { text-decoration: none }
-.unsettled { display: grid; grid-template-columns: repeat(auto-fill, minmax(9.5rem, 1fr)); gap: 0.6rem; padding: 0; list-style: none }
-.unsettled li { display: grid; margin: 0; padding: 0.6rem 0.9rem; border: 1px dashed var(--input); border-radius: var(--radius); overflow-wrap: anywhere }
+.unsettled { display: grid; grid-template-columns: repeat(auto-fill, minmax(min(11rem, 45%), 1fr)); gap: 0.6rem; padding: 0; list-style: none }
+.unsettled li { display: grid; align-content: start; margin: 0; padding: 0.6rem 0.9rem; border: 1px dashed var(--input); border-radius: var(--radius); overflow-wrap: anywhere }
 
 /* Signing in */
 .welcome { display: grid; grid-template-columns: repeat(auto-fit, minmax(min(26rem, 100%), 1fr)); min-height: 100dvh }

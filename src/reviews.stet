@@ -64,6 +64,10 @@ export mutation send_back(
 ) {
   opened = access.request_to_decide(db, user, seen.value.id, :send_back)
   seen.check_unchanged(case_of(db, user, opened), has_changed)
+  if reason is :too_costly and opened.request.stage is :with_author {
+    fail calls.invalid("Weighing the retakes is for the producer. Choose another reason.")
+  }
+
   if reason is :other and note.is_blank() {
     fail calls.invalid("Say what's wrong, so that the researcher knows what to ask.", field: "note")
   }

@@ -58,9 +58,13 @@ test "the producer sees how many lines are recorded another way, and where" with
 test "a request is returned with a reason, which the researcher is shown" with test_tabs {
   play(() => {
     crew = team.assemble()
-    tab = crew.author.open_tab("/requests/{crew.ask("Cholverley", "chow-LEE")}")
+    id = crew.ask("Cholverley", "chow-LEE")
+    tab = crew.author.open_tab("/requests/{id}")
     tab.click("Return it")
     expect not tab.is_visible("It isn't worth the retakes")
+    too_costly = Server.reviews.send_back(Seen.of(case_seen_by(crew.author, id)), :too_costly, "")
+    expect refusal(crew.author, too_costly)
+      == "Weighing the retakes is for the producer. Choose another reason."
     tab.click("Something else")
     tab.click("Return to Rhona")
     expect tab.is_visible("Say what's wrong, so that the researcher knows what to ask.")
@@ -134,10 +138,12 @@ test "nor does it let one person give both approvals" with test_tabs {
   })
 }
 
-test "what's already in force can't be asked for again" {
+test "what's already in force can't be asked for again" with test_tabs {
   play(() => {
     crew = team.assemble()
     crew.settle("Cholverley", "CHOW-lee")
+    expect crew.researcher.open_tab("/ask/{crew.place_id("Cholverley")}")
+      .is_visible("Approved already as CHOW-lee")
     again = Server.roadside.submit(crew.place_id("Cholverley"), team.answers("CHOW-lee"))
     expect refusal(crew.researcher, again)
       == "Cholverley is already said that way, so there's nothing to approve."

@@ -2,13 +2,18 @@
 import drafts
 import editing { Draft }
 import icons { Icon }
+import notices { Notices }
 import router
 import ../../src/roadside { Answers }
 import ./layout { Layout }
 import ./questions { Question, Step }
 
 pub view Roadside(children: view()) in Layout {
-  <main class="sunlight light roadside">children()</main>
+  <main class="sunlight light roadside">
+    // Left to itself, a warning about a lost signal would cover the buttons.
+    <Notices status class="signal-notice"/>
+    children()
+  </main>
 }
 
 view AskScreen(place_id: Text, step: Step = :sounds) at "/ask/{place_id}" in Roadside {
@@ -27,12 +32,12 @@ view AskScreen(place_id: Text, step: Step = :sounds) at "/ask/{place_id}" in Roa
       router.replace("/sent")
     }
   >
-    <drafts.Autosave name="answers"/>
     <Question step={@shown} prompt={@prompt} draft={edit @draft}>
       if @shown is :sounds and @prompt.choice.standing is :pending(_) | :pending_for_another {
         <p class="notice">"A request for this name is already waiting for approval."</p>
       }
     </Question>
+    <drafts.Autosave name="answers"/>
   </form>
 }
 

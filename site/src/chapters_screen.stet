@@ -1,5 +1,6 @@
 // The book's contents, with each chapter's progress.
 import icons { Icon }
+import widgets/toasts
 import ../../src/access { Action }
 import ../../src/account
 import ../../src/chapters { Summary }
@@ -57,7 +58,15 @@ view NoBook(allowed: [Action]) {
     <h1>"There's no book yet"</h1>
     if allowed.has(:load_sample) {
       <p>"The sample is a walking memoir with twelve awkward names, and it's half recorded."</p>
-      <button class="primary" on.click={await Server.sample.load()}>"Load the sample book"</button>
+      <button
+        class="primary"
+        on.click={
+          await Server.sample.load()
+          toasts.show("The book is loaded. Next, invite the team from People.", kind: :success)
+        }
+      >
+        "Load the sample book"
+      </button>
     } else {
       <p>"It will be here once it has been added."</p>
     }

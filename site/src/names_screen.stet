@@ -26,7 +26,9 @@ view NamesScreen() at "/names" in Shell {
         "{@approved.size} of {@entries.size.with_noun("name", "names")} approved. Stress the syllable in capitals."
       </p>
     </hgroup>
-    if not @approved.is_empty() { <data_table.Search table={@table} label="Find a name"/> }
+    if not @approved.is_empty() {
+      <data_table.Search table={@table} label="Find a name" class="name-search"/>
+    }
   </header>
   <data_table.Table
     table={@table}

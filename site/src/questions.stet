@@ -1,6 +1,7 @@
 // The questions that a researcher answers about a name, one to a screen.
 import editing { Draft }
 import icons { Icon }
+import notices { Notices }
 import router
 import ../../share/pronunciation
 import ../../src/roadside { Answers, Prompt }
@@ -59,6 +60,10 @@ pub view Question(step: Step, prompt: Prompt, edit draft: Draft<Answers>, childr
       :confirm => <ReadBack draft={@draft}/>
     }
   </div>
+  if step is :sounds and prompt.choice.in_force is some(in_force) {
+    <p>"Approved already as " <Spoken pronunciation={in_force}/></p>
+  }
+  <Notices class="notice"/>
   <footer>
     <button
       type="button"

@@ -4,7 +4,7 @@ import ../../src/requests { Happening, Status }
 
 table tone(status: Status) -> Literal {
   :with_author   => "hue-1"
-  :with_producer => "hue-5"
+  :with_producer => "hue-3"
   :approved      => "success"
   :returned      => "warning"
   :withdrawn     => "muted"

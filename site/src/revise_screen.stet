@@ -25,12 +25,12 @@ view ReviseScreen(id: Text, step: Step = :sounds) at "/requests/{id}/edit" in Ro
       router.replace("/requests/{id}")
     }
   >
-    <drafts.Autosave name="answers"/>
     <Question step={@shown} prompt={@revision.prompt} draft={edit @draft}>
       if @revision.has_approval and @shown is :sounds | :confirm {
         <p class="notice">"The author has approved this. Any change clears that approval."</p>
       }
     </Question>
+    <drafts.Autosave name="answers"/>
   </form>
 }
 
