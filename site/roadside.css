@@ -9,12 +9,14 @@
   --border: #000;
   --input: #000;
   --primary-text: #000;
+  --dialog-button-height: 3.5rem;
 }
+
+.confirm-buttons button { min-height: var(--dialog-button-height, 2.25rem) }
 
 .sunlight .badge:not(.count) { border: 2px solid #000; color: #000; font-size: 1.1rem; font-weight: 700 }
 .sunlight .back-link { font-weight: 700 }
 .sunlight .quotation { font-size: 1.35rem }
-:root:has(.sunlight) dialog button { min-height: 3.5rem }
 .sunlight > header nav a { color: #000; font-size: 1rem; font-weight: 700 }
 .sunlight > header nav a[aria-current] { text-decoration: underline 3px; text-underline-offset: 0.25em }
 

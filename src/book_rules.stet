@@ -59,3 +59,11 @@ pub fn used_rows_stay(before: State, after: State) -> Bool {
     title is not none or after.lines.count_by(it => it.chapter, number) == 0
   })
 }
+
+// Otherwise an undo could put anything on tape.
+pub fn undo_only_goes_back(before: State, after: State) -> Bool {
+  after.lines.all_changes(before.lines, (_, old_line, new_line) => {
+    earlier = new_line?.earlier else return true
+    old_line?.recording == earlier or old_line?.earlier == earlier
+  })
+}

@@ -84,6 +84,12 @@ pub State is saved_state.Stored {
     )
     proved require kept_listed_takes
 
+    kept_undo = tx.keeps_rule(
+      "an undo goes back to what was on tape",
+      book_rules.undo_only_goes_back(before, after),
+    )
+    proved require kept_undo
+
     kept_records = tx.keeps_rule(
       "a request is kept, and a closed one never changes",
       request_rules.are_kept(before, after),

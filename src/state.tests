@@ -56,6 +56,19 @@ test "a line is marked with the pronunciation in force" {
   expect not is_allowed("ned", :narrator, db => db.lines.put("1", line(recording)))
 }
 
+test "an undo goes back to what was on tape" {
+  retaken = line(:said(as_listed))
+  expect is_allowed("ned", :narrator, db => db.lines.put("1", Line {
+    ..retaken,
+    earlier: :said(as_read),
+  }))
+
+  expect not is_allowed("ned", :narrator, db => db.lines.put("1", Line {
+    ..retaken,
+    earlier: :guessed,
+  }))
+}
+
 test "no line is left without its chapter or its name" {
   expect not is_allowed("ann", :admin, db => db.lines.put("2", Line {
     ..line(:unrecorded),
