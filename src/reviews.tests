@@ -149,3 +149,16 @@ test "what's already in force can't be asked for again" with test_tabs {
       == "Cholverley is already said that way, so there's nothing to approve."
   })
 }
+
+test "a request that has been replaced says what's in force now, and has no retakes"
+    with test_tabs {
+  play(() => {
+    crew = team.assemble()
+    first = crew.ask("Cholverley", "CHOW-lee")
+    for person in [crew.author, crew.producer] { person.send(approval(person, first)) }
+    crew.settle("Cholverley", "CHUM-lee")
+    tab = crew.producer.open_tab("/requests/{first}")
+    expect tab.texts(css(".spoken")) == ["CHOW-lee"] and tab.is_visible("In force now: CHUM-lee")
+    expect tab.count(css(".cost")) == 0
+  })
+}

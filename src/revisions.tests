@@ -92,6 +92,18 @@ test "an author isn't taken to approve an edit that they haven't seen" with test
   })
 }
 
+test "nor is it returned or withdrawn from a screen that hasn't seen the edit" {
+  play(() => {
+    crew = team.assemble()
+    id = crew.ask("Cholverley", "CHOW-lee")
+    returning = rejection(crew.author, id)
+    withdrawing = Server.revisions.withdraw(id, Seen.of(case_seen_by(crew.researcher, id).proposal))
+    _ = crew.researcher.send(change(id, "CHOW-lee", "chow-LEE"))
+    expect crew.author.send(returning) fails e and e.code == "changed_elsewhere"
+    expect crew.researcher.send(withdrawing) fails e and e.code == "changed_elsewhere"
+  })
+}
+
 test "an edit that comes after final approval is refused, and explained" with test_tabs {
   play(() => {
     crew = team.assemble()
@@ -119,6 +131,9 @@ test "withdrawing a request frees its name, and is final" with test_tabs {
     expect refusal(crew.researcher, change(id, "CHOW-lee", "CHUM-lee"))
       == "This request has been withdrawn."
     _ = crew.ask("Cholverley", "CHUM-lee")
+    tab.click("All requests")
+    expect tab.texts(css(".requests-open .spoken")) == ["CHUM-lee"]
+    expect tab.texts(css(".requests-finished .spoken")) == ["CHOW-lee"]
   })
 }
 

@@ -61,8 +61,11 @@ test "she can't go on without an answer, and new sounds need a new stress" with 
 test "someone she has asked before is one tap away" with test_tabs {
   play(() => {
     crew = team.assemble()
-    _ = crew.ask("Keigh Fell", "KEETH-fel")
-    tab = crew.researcher.open_tab("/ask/{crew.place_id("Quernhowe")}")
+    crew.settle("Keigh Fell", "KEETH-fel")
+    _ = crew.ask("Sleaghyll", "SLEE-gil")
+    tab = crew.researcher.open_tab("/ask")
+    expect names_in(tab, "settled") == ["Keigh Fell"] and tab.texts(css(".spoken")) == ["KEETH-fel"]
+    tab.click("Quernhowe")
     tab.type(role(:field), "kwer noo")
     tab.click("Next")
     tab.click("kwer")
