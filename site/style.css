@@ -18,6 +18,8 @@ h2 { font-size: 1.4rem }
 .columns { align-items: start }
 
 .account-link { color: inherit; text-decoration: none; line-height: 1.2; flex-wrap: nowrap }
+.account-name { max-width: 9rem; overflow: hidden; text-overflow: ellipsis; white-space: nowrap }
+@media (40rem < width < 62rem) { .account-name { display: none } }  /* The links need the room. */
 .account-link small { display: block; color: var(--muted-foreground) }
 
 .grow { flex: 1 1 12rem; min-width: 0 }

@@ -86,7 +86,14 @@ test "her answers outlast a lost signal and a reload, and are sent once" with te
     wait(1m)
     expect tab.has_text(css("body"), "can't be reached")
     tab.set_network(:ok)
-    tab.reload()
+    if each(true, false) {
+      tab.reload()
+    } else {
+      tab.visit("/ask")
+      tab.click("Wymersham")
+      for _ in 0..3 { tab.click("Next") }
+    }
+
     expect tab.texts(css(".spoken")) == ["WIM-zum"]
     tab.set_network(:lost_reply(1))
     tab.click("Send")

@@ -39,7 +39,7 @@ pub view Shell(children: view()) in Layout {
       </nav>
       <a class="account-link row" href="/account" aria-label="Account">
         <Avatar name={@me.name}/>
-        <span>{@me.name} <small>{@me.role.label}</small></span>
+        <span class="account-name">{@me.name} <small>{@me.role.label}</small></span>
       </a>
     </header>
     <main class="flow">children()</main>
