@@ -31,14 +31,41 @@ table may(role: Role, action: Action) -> Bool {
   _                   | _                              => false
 }
 
+// This is the table in NOTES.md, read by action. It names each role that may, so a role that's
+// added later gets nothing by accident.
+spec fn notes_allow(role: Role, action: Action) -> Bool {
+  match action {
+    :read_book => role is :narrator | :researcher | :author | :producer | :admin
+    :see_requests => role is :researcher | :author | :producer | :admin
+    :see_costs | :edit_book => role is :producer | :admin
+    :make_requests => role is :researcher
+    :record => role is :narrator
+    :load_sample | :manage_people => role is :admin
+  }
+}
+
+claim every role: Role {
+  every action: Action { may(role, action) == notes_allow(role, action) }
+}
+
+// A stranger who joins gets nothing, the narrator sees no request, and the author sees no cost.
+claim every action: Action { not may(:waiting, action) }
+claim not may(:narrator, :see_requests) and not may(:author, :see_costs)
+
 pub fn role_of(user: User) -> Role { roles.with_rank(user.role) }
+
+pub spec fn is_entitled(user: User, action: Action) -> Bool { notes_allow(role_of(user), action) }
 
 // The page draws its links and buttons from this, so it offers only what the server would allow.
 pub fn allowed(user: User) -> List<Action> {
+  claim every action: Action { result.has(action) == is_entitled(user, action) }
+
   Action.all.filter(action => may(role_of(user), action))
 }
 
 pub fn permit(user: User, action: Action) {
+  claim succeeds == is_entitled(user, action)
+
   if not may(role_of(user), action) { fail calls.forbidden(action.refusal) }
 }
 

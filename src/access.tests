@@ -1,3 +1,5 @@
+import calls { ExportCall }
+import json { Json }
 import server/access_test { Customer }
 import server/scenarios { TestClient, anonymous }
 import server/two_worlds
@@ -8,6 +10,11 @@ import ./requests
 import ./roadside { Answers }
 import ./sample
 import ./team
+import ./chapters
+import ./names
+import ./reviews
+import ./revisions
+import ./manuscript
 
 // This fails if a user can see or change what's another's, or use what isn't for their role. It
 // finds each export by itself. What the team is meant to share is listed here.
@@ -22,7 +29,47 @@ test "each route keeps users apart" with scenarios {
   ])
 }
 
-// The test above lets a `:shared` route send anything. This one plays a scene twice, changing only
+// The claims say that no other role is answered. This says that each role that should be is.
+test "each role is answered by just the queries that it may use" with scenarios {
+  play(() => {
+    crew = team.assemble()
+    (id, place_id) = (crew.ask("Cholverley", "CHOW-lee"), crew.place_id("Quernhowe"))
+    people = [
+      ("waiting", joined("wendy")),
+      ("narrator", copy crew.narrator),
+      ("researcher", copy crew.researcher),
+      ("author", copy crew.author),
+      ("producer", copy crew.producer),
+      ("admin", copy crew.admin),
+    ]
+
+    (readers, insiders) =
+      ("narrator researcher author producer admin", "researcher author producer admin")
+    expect answered(people, Server.chapters.contents()) == readers
+    expect answered(people, Server.chapters.script(1)) == readers
+    expect answered(people, Server.chapters.retakes()) == readers
+    expect answered(people, Server.names.list()) == readers
+    expect answered(people, Server.requests.list()) == insiders
+    expect answered(people, Server.requests.waiting_count()) == insiders
+    expect answered(people, Server.requests.detail(id)) == insiders
+    expect answered(people, Server.reviews.review(id)) == insiders
+    expect answered(people, Server.revisions.begin(id)) == "researcher"
+    expect answered(people, Server.roadside.choices()) == "researcher"
+    expect answered(people, Server.roadside.prompt(place_id)) == "researcher"
+    expect answered(people, Server.manuscript.book_title()) == "producer admin"
+    expect answered(people, Server.people.list()) == "admin"
+
+    shown_cost = people[2..].filter(person => team.case_seen_by(person.1, id).cost is not none)
+    expect shown_cost.map(person => person.0) == ["producer", "admin"]
+  })
+}
+
+fn answered<T: Owned + Copy + Json>(people: [(Str, TestClient)], call: ExportCall<T>) -> Text {
+  served = people.filter(person => team.refusal(person.1, call).is_empty())
+  served.map(person => person.0).join(" ")
+}
+
+// The first test lets a `:shared` route send anything. This one plays a scene twice, changing only
 // a secret, and fails if any route then sends an outsider something different.
 test "only an admin can tell what a member's email address is" with scenarios {
   set_time_limit(5m)

@@ -17,6 +17,8 @@ export mutation record(
   edit db: State,
   seen: Seen<List<ScriptLine>>,
 ) -> List<ScriptLine> {
+  claim if succeeds { access.is_entitled(user, :record) }
+
   access.permit(user, :record)
   seen.check_unchanged(current(db, seen.value), has_changed)
   for shown in seen.value {
@@ -30,6 +32,8 @@ export mutation record(
 
 // Takes back each line's latest mark, so that a slip of the finger can't lose a retake.
 export mutation undo(user: User, edit db: State, seen: Seen<List<ScriptLine>>) {
+  claim if succeeds { access.is_entitled(user, :record) }
+
   access.permit(user, :record)
   seen.check_unchanged(current(db, seen.value), has_changed)
   restored = seen.value.map(shown => (shown.id, undone(db.line(shown.id))))

@@ -24,18 +24,24 @@ pub data ScriptLine {
 pub data Script { summary: Summary, lines: List<ScriptLine> }
 
 export query contents(user: User, db: State) -> Contents {
+  claim if succeeds { access.is_entitled(user, :read_book) }
+
   access.permit(user, :read_book)
   chapters = db.chapters.all().keys().map(number => script_of(db, number).summary)
   Contents { title: db.title, has_book: db.has_book(), chapters }
 }
 
 export query script(user: User, db: State, number: Int) -> Script {
+  claim if succeeds { access.is_entitled(user, :read_book) }
+
   access.permit(user, :read_book)
   script_of(db, number)
 }
 
 // Gives the chapters that need retakes, each with just the lines to record again.
 export query retakes(user: User, db: State) -> List<Script> {
+  claim if succeeds { access.is_entitled(user, :read_book) }
+
   access.permit(user, :read_book)
   var scripts = db.chapters.all().keys().map(number => script_of(db, number))
   for edit chapter in scripts { chapter.lines.retain(line => line.progress is :retake) }

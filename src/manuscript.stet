@@ -8,6 +8,8 @@ import ./book { Line, LineText, Page, Place, PlaceKind, PlaceName, Title }
 import ./state { State }
 
 export query book_title(user: User, db: State) -> Title {
+  claim if succeeds { access.is_entitled(user, :edit_book) }
+
   access.permit(user, :edit_book)
   db.title
 }

@@ -20,6 +20,8 @@ pub data Entry {
 pub Entry is fields.Fields
 
 export query list(user: User, db: State) -> List<Entry> {
+  claim if succeeds { access.is_entitled(user, :read_book) }
+
   access.permit(user, :read_book)
   db.places.all().keys().map(id => entry(db, id))
 }

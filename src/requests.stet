@@ -48,6 +48,8 @@ const max_examples = 2
 
 // Gives the one that changed last first.
 export query list(user: User, db: State) -> List<Summary> {
+  claim if succeeds { access.is_entitled(user, :see_requests) }
+
   access.permit(user, :see_requests)
   access.requests(db, user)
     .map(opened => summary(db, user, opened))
@@ -56,11 +58,15 @@ export query list(user: User, db: State) -> List<Summary> {
 }
 
 export query waiting_count(user: User, db: State) -> Int {
+  claim if succeeds { access.is_entitled(user, :see_requests) }
+
   access.permit(user, :see_requests)
   access.requests(db, user).count(opened => access.is_waiting_for(user, opened))
 }
 
 export query detail(user: User, db: State, id: Text) -> Detail {
+  claim if succeeds { access.is_entitled(user, :see_requests) }
+
   opened = access.request(db, user, id)
   lines = db.lines_about(opened.request.place_id).sorted_by(line => (line.chapter, line.page))
   Detail {

@@ -24,6 +24,9 @@ pub data Review { case: Case, may_approve: Bool, may_return: Bool, obstacle: Tex
 const has_changed = "This has changed since you saw it. Look again before you decide."
 
 export query review(user: User, db: State, id: Text) -> Review {
+  claim if succeeds { access.is_entitled(user, :see_requests) }
+  claim if succeeds and result.case.cost is not none { access.is_entitled(user, :see_costs) }
+
   opened = access.request(db, user, id)
   refusal = access.decision_refusal(user, opened, :approve)
   Review {

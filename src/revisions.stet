@@ -11,6 +11,8 @@ import ./state { State }
 pub data Revision { prompt: Prompt, answers: Answers, has_approval: Bool }
 
 export query begin(user: User, db: State, id: Text) -> Revision {
+  claim if succeeds { access.is_entitled(user, :see_requests) }
+
   saved = access.request_to_change(db, user, id).request
   Revision {
     prompt: roadside.prompt_for(db, user, saved.place_id),

@@ -27,12 +27,16 @@ const max_recent_sources = 3
 
 // Gives the names in the order that the walk reaches them.
 export query choices(user: User, db: State) -> List<Choice> {
+  claim if succeeds { access.is_entitled(user, :make_requests) }
+
   access.permit(user, :make_requests)
   own = access.own_requests(db, user)
   db.places_along_route().map(place_id => choice(db, own, place_id))
 }
 
 export query prompt(user: User, db: State, place_id: Text) -> Prompt {
+  claim if succeeds { access.is_entitled(user, :make_requests) }
+
   access.permit(user, :make_requests)
   prompt_for(db, user, place_id)
 }

@@ -31,3 +31,13 @@ pub table with_rank(rank: Int) -> Role {
 }
 
 claim every role: Role { with_rank(role.rank()) == role }
+
+// Someone who joins by themselves has rank 0. Neither that nor an unknown rank gives them a role.
+claim with_rank(0) is :waiting
+
+claim every rank: Int {
+  with_rank(rank) is :waiting or with_rank(rank).rank() == rank
+}
+
+// An export that takes `Staff` lets in the admin's rank and any above it.
+claim every role: Role { role is :admin or role.rank() < Role.admin.rank() }

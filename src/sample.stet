@@ -8,6 +8,8 @@ import ./sample_book
 import ./state { State }
 
 export mutation load(user: User, edit db: State, edit tx: Tx) {
+  claim if succeeds { access.is_entitled(user, :load_sample) }
+
   access.permit(user, :load_sample)
   if db.has_book() { fail calls.invalid("There's a book here already.") }
 
