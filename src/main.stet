@@ -17,8 +17,13 @@ import ./people
 import ./routes
 import ./state { database }
 
-// Only these two can look inside a saved request. This doesn't cover a copy of what's in one.
-claim never uses private_rows.read_as except [access.open_request, state.State.rules]
+// Only `open_request` and the rules can look inside a saved request. This doesn't cover a copy of
+// what's in one.
+claim never uses private_rows.read_as except [
+  access.open_request,
+  state.State.rules,
+  state.State.invariants,
+]
 
 fn main() {
   system.private_file_modes()  // so that this machine's other users can't read what it saves

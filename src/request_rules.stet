@@ -103,3 +103,34 @@ pub fn returns_leave_retakes(before: State, after: State) -> Bool {
     and after.lines.all_changes(before.lines, (_, _, _) => false)
   every_step(before, after, step => are_same or step.now.stage is not :returned(_))
 }
+
+// A request that begins to wait, whether it's new or sent again, is the only one for its name.
+pub fn wait_alone(before: State, after: State) -> Bool {
+  after.requests.all_new_values(
+    before.requests,
+    row => pending_place(row),
+    place => if place is some(id) { has_just_one_pending(after, id) } else { true },
+  )
+}
+
+fn has_just_one_pending(db: State, place_id: Text) -> Bool {
+  // This speaks of the rows themselves, so a slip in their index can't hide a second one.
+  claim every first: Text {
+    every second: Text {
+      if result and is_pending_for(db, first, place_id) and is_pending_for(db, second, place_id) {
+        first == second
+      }
+    }
+  }
+
+  db.requests.count_by(it => it.pending, place_id) == 1
+}
+
+pub spec fn is_pending_for(db: State, id: Text, place_id: Str) -> Bool {
+  pending_place(db.requests.row(id)) == place_id
+}
+
+fn pending_place(stored: Private<Request>?) -> Text? {
+  saved = try opened(stored)
+  if saved.stage is :with_author | :with_producer(_) { saved.place_id } else { none }
+}

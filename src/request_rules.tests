@@ -137,3 +137,25 @@ test "a return leaves the retakes as they were" {
       db.lines.put("1", line)
     })
 }
+
+test "a name has at most one request pending" {
+  rule = "a name has at most one request pending"
+  (stage, broken) = each(
+    (Stage.with_author, rule),
+    (with_producer, rule),
+    (returned, ""),
+    (approved, ""),
+    (Stage.withdrawn, ""),
+  )
+  expect broken_rule(stage, "rhona", :researcher, db => put(edit db, :with_author, id: "2"))
+    == broken
+}
+
+test "nor does a returned request come back while another is pending" {
+  var before = State {}
+  put(edit before, returned)
+  put(edit before, with_producer, id: "2")
+  var after = copy before
+  put(edit after, :with_author)
+  expect not wait_alone(before, after)
+}

@@ -5,6 +5,7 @@ import ../share/pronunciation { Pronunciation }
 import ./access { Opened }
 import ./book { PlaceKind }
 import ./request { Proposal, Request, Source }
+import ./request_rules
 import ./state { State }
 
 // What a name needs from this researcher. The ids are those of her own requests.
@@ -75,6 +76,9 @@ pub fn proposal_for(db: State, place_id: Str, answers: Answers) -> Proposal {
 }
 
 pub fn check_none_pending(db: State, place_id: Str) {
+  // A name is free again as soon as its request is approved, returned or withdrawn.
+  claim fails == any id: Text { request_rules.is_pending_for(db, id, place_id) }
+
   if db.has_pending_request(place_id) {
     fail calls.invalid("A request for {db.place(place_id).name} is already waiting for approval.")
   }

@@ -158,6 +158,12 @@ pub State is saved_state.Stored {
       book_rules.used_rows_stay(before, after),
     )
     proved require kept_used_rows
+
+    kept_one_pending = checks.keeps_rule(
+      "a name has at most one request pending",
+      request_rules.wait_alone(before, after),
+    )
+    proved require kept_one_pending
   }
 }
 
