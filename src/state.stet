@@ -8,6 +8,7 @@ import server/store
 import ../share/pronunciation { Pronunciation }
 import ./book { Line, LineIndexes, Place, PlaceIndexes, Title }
 import ./book_rules
+import ./book_spec
 import ./request { InForce, Request, RequestIndexes }
 import ./request_rules
 import ./roles { Role }
@@ -187,7 +188,11 @@ pub fn State.line(self, id: Str) -> Line {
 
 // Gives a chapter's lines, with their ids, in the order that they're read.
 pub fn State.lines_in(self, chapter: Int) -> List<(Text, Line)> {
-  @lines.all_with_key(it => it.chapter, chapter).to_list().sorted_by(((_, line)) => line.page)
+  claim is_permutation(result, book_spec.in_chapter(self, chapter))
+
+  rows = @lines.all_with_key(it => it.chapter, chapter).to_list()
+  proof book_spec.same_rows(rows, book_spec.in_chapter(self, chapter))
+  rows.sorted_by(((_, line)) => line.page)
 }
 
 // Gives the places' ids in the order that the book first mentions them.
@@ -199,7 +204,19 @@ pub fn State.places_along_route(self) -> List<Text> {
 }
 
 pub fn State.lines_about(self, place_id: Str) -> List<Line> {
-  @lines.all_with_key(it => it.place, place_id).values()
+  claim is_permutation(result, book_spec.about(self, place_id))
+
+  rows = @lines.all_with_key(it => it.place, place_id).to_list()
+  proof book_spec.same_rows(rows, book_spec.rows_about(self, place_id))
+  var lines = List<Line>()
+  spec found = rows
+  for at, (_, line) in take rows {
+    invariant identical(lines, found[..at].map(row => row.1))
+
+    lines.push(line)
+  }
+
+  lines
 }
 
 pub fn State.pronunciation_of(self, place_id: Str) -> Pronunciation? {
