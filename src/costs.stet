@@ -1,6 +1,7 @@
 // What a pronunciation costs in studio time, which the producer weighs before final approval.
 import ../share/pronunciation { Pronunciation }
 import ./book { Line }
+import ./book_spec { about, is_unlike }
 import ./state { State }
 import ./takes
 
@@ -18,22 +19,39 @@ pub data Cost {
 }
 
 pub fn of(db: State, place_id: Str, wanted: Pronunciation) -> Cost {
+  claim if succeeds { is_true_cost(result, about(db, place_id), wanted) }
+
   lines = db.lines_about(place_id)
   tally = takes.tally(lines, wanted)
   chapters = tally.retakes_by_chapter.map((number, count) => {
     ChapterCost { number, title: db.chapter_title(number), lines: count }
   })
 
-  Cost {
+  prove every chapter in chapters {
+    tally.retakes_by_chapter.get(chapter.number) == chapter.lines
+  }
+
+  prove every line in lines {
+    if is_unlike(line, wanted) { tally.retakes_by_chapter.has(line.chapter) }
+  }
+
+  prove are_true_chapters(chapters, lines, wanted)
+  cost = Cost {
     retakes: tally.retakes,
     good: tally.good,
     to_record: tally.to_record,
     chapters: chapters.sorted_by(chapter => chapter.number),
     other_ways: other_ways(lines, wanted),
   }
+
+  prove are_true_chapters(cost.chapters, lines, wanted)
+  proof order_is_ignored(cost, lines, about(db, place_id), wanted)
+  cost
 }
 
 fn other_ways(lines: [Line], wanted: Pronunciation) -> List<OtherWay> {
+  claim are_true_ways(result, lines, wanted)
+
   var counts = Map<Pronunciation?, Int>()
   for line in lines {
     if takes.progress(line.recording, wanted) is not :retake { continue }
@@ -42,4 +60,57 @@ fn other_ways(lines: [Line], wanted: Pronunciation) -> List<OtherWay> {
   }
 
   counts.map((said, count) => OtherWay { said, lines: count })
+}
+
+// ## What the claims above mean
+
+// `lines` are all of a name's lines.
+pub spec fn is_true_cost(cost: Cost, lines: [Line], wanted: Pronunciation) -> Bool {
+  cost.retakes == lines.count(line => is_unlike(line, wanted))
+    and cost.good == lines.count(line => line.recording == :said(wanted))
+    and cost.to_record == lines.count(line => line.recording == :unrecorded)
+    and are_true_chapters(cost.chapters, lines, wanted)
+    and are_true_ways(cost.other_ways, lines, wanted)
+}
+
+// Each chapter that has a line to retake is there once, with its count, and no other is.
+spec fn are_true_chapters(chapters: [ChapterCost], lines: [Line], wanted: Pronunciation) -> Bool {
+  chapters.all_distinct(chapter => chapter.number)
+    and (every line in lines {
+      if is_unlike(line, wanted) {
+        any chapter in chapters { chapter.number == line.chapter }
+      }
+    })
+    and (every chapter in chapters {
+      0
+        < chapter.lines
+        == lines.count(line => line.chapter == chapter.number and is_unlike(line, wanted))
+    })
+}
+
+// Each other way that's on tape is there once, with its count, and no other is.
+spec fn are_true_ways(ways: [OtherWay], lines: [Line], wanted: Pronunciation) -> Bool {
+  ways.all_distinct(way => way.said)
+    and (every line in lines {
+      if is_unlike(line, wanted) {
+        any way in ways { is_said_as(line, way.said) }
+      }
+    })
+    and (every way in ways {
+      way.said != wanted and 0 < way.lines == lines.count(line => is_said_as(line, way.said))
+    })
+}
+
+spec fn is_said_as(line: Line, said: Pronunciation?) -> Bool {
+  if said is some(known) { line.recording == :said(known) } else { line.recording == :guessed }
+}
+
+proof fn order_is_ignored(cost: Cost, a: [Line], b: [Line], wanted: Pronunciation) {
+  require is_permutation(a, b) and is_true_cost(cost, a, wanted)
+
+  claim is_true_cost(cost, b, wanted)
+
+  permutation_has_same_items(a, b)
+  prove are_true_chapters(cost.chapters, b, wanted)
+  prove are_true_ways(cost.other_ways, b, wanted)
 }

@@ -16,6 +16,9 @@ fn opened(stored: Private<Request>?) -> Request? {
   row.read(private_rows.read_as(row.owner))
 }
 
+// For claims, which never run.
+pub spec fn saved_request(db: State, id: Str) -> Request? { opened(db.requests.row(id)) }
+
 fn every_step(before: State, after: State, rule: fn(Step) -> Bool) -> Bool {
   after.requests.all_changes(before.requests, (_, old_row, new_row) => {
     row = new_row else return true

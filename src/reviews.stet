@@ -3,8 +3,10 @@ import calls { Seen }
 import server/backend { Tx, User }
 import ../share/pronunciation { Pronunciation }
 import ./access { Opened }
+import ./book_spec { about, in_force_for }
 import ./costs { Cost }
 import ./request { InForce, Note, Objection, Proposal, Reason }
+import ./request_rules { saved_request }
 import ./requests { Status }
 import ./state { State }
 
@@ -26,6 +28,7 @@ const has_changed = "This has changed since you saw it. Look again before you de
 export query review(user: User, db: State, id: Text) -> Review {
   claim if succeeds { access.is_entitled(user, :see_requests) }
   claim if succeeds and result.case.cost is not none { access.is_entitled(user, :see_costs) }
+  claim if succeeds { result.case.id == id and is_true_case(db, user, result.case) }
 
   opened = access.request(db, user, id)
   refusal = access.decision_refusal(user, opened, :approve)
@@ -81,6 +84,10 @@ export mutation send_back(
 }
 
 fn case_of(db: State, user: User, opened: Opened) -> Case {
+  claim if succeeds and saved_request(db, opened.id) == opened.request {
+    result.id == opened.id and is_true_case(db, user, result)
+  }
+
   saved = opened.request
   in_force = db.pronunciation_of(saved.place_id)
   is_live = saved.stage.is_pending()
@@ -98,4 +105,20 @@ fn case_of(db: State, user: User, opened: Opened) -> Case {
     in_force,
     cost,
   }
+}
+
+// Whether a case is how its request, its name and that name's lines now stand.
+spec fn is_true_case(db: State, user: User, case: Case) -> Bool {
+  saved = saved_request(db, case.id) else return false
+  has_true_cost = match case.cost {
+    some(cost) => access.is_entitled(user, :see_costs)
+      and costs.is_true_cost(cost, about(db, saved.place_id), saved.proposal.pronunciation)
+    none =>
+      not (access.is_entitled(user, :see_costs) and saved.stage is :with_author | :with_producer(_))
+  }
+
+  case.proposal == saved.proposal
+    and case.status == requests.status_of(saved.stage)
+    and case.in_force == in_force_for(db, saved.place_id)
+    and has_true_cost
 }

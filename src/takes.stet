@@ -2,6 +2,7 @@
 // on tape and what's in force, so they can't fall out of step with either.
 import ../share/pronunciation { Pronunciation }
 import ./book { Line, Recording }
+import ./book_spec { is_unlike }
 
 // A line is `provisional` if it's on tape, but its name has no pronunciation in force yet.
 pub type Progress = to_record | provisional | good | retake
@@ -36,6 +37,7 @@ pub data Tally {
 pub fn tally(lines: [Line], wanted: Pronunciation) -> Tally {
   claim result.to_record + result.good + result.retakes == lines.size
   claim result.to_record == lines.count(line => line.recording == :unrecorded)
+  claim result.retakes == lines.count(line => is_unlike(line, wanted))
   claim result.good == lines.count(line => line.recording == :said(wanted))
 
   // It names just the chapters that have a line to retake, and says how many each has.
@@ -61,9 +63,5 @@ pub fn tally(lines: [Line], wanted: Pronunciation) -> Tally {
 }
 
 spec fn retakes_in(lines: [Line], chapter: Int, wanted: Pronunciation) -> Int {
-  lines.count(
-    line => line.chapter == chapter
-      and line.recording != :unrecorded
-      and line.recording != :said(wanted)
-  )
+  lines.count(line => line.chapter == chapter and is_unlike(line, wanted))
 }
