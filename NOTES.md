@@ -40,7 +40,7 @@ Everyone signs in, and has one role.
 - The author isn't shown what a request would cost in retakes, and can't give that as a reason, since they judge only whether it's right.
 - Someone whose role changes can still edit or withdraw a request that they made, unless they become a narrator or lose their role.
 - A researcher's screens are black on white, even on a phone that's set to dark.
-- A line belongs to one name. A sentence with two names in it is entered once for each.
+- A line belongs to one name, and neither that nor its words ever change. A sentence with two names in it is entered once for each.
 - The narrator marks a line as said in the way that's in force, and can undo its latest mark. What was on tape before isn't shown to the narrator, since it may never have been approved.
 - If an earlier pronunciation is approved again, the lines that still have it stop being retakes.
 - A name is in the book once, whatever its capitals or spacing. It can be removed only if it has no lines and has never been asked about.

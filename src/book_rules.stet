@@ -19,6 +19,15 @@ fn is_same_writing(was: Line, now: Line) -> Bool {
   (was.chapter, was.page, was.place_id, was.text) == (now.chapter, now.page, now.place_id, now.text)
 }
 
+// A recorded line that was given other words or another name would lose its retake, or gain a false
+// one. `remove_line` also relies on this, since it takes only an id.
+pub fn lines_keep_their_words(before: State, after: State) -> Bool {
+  after.lines.all_changes(before.lines, (_, old_line, new_line) => {
+    (some(was), some(now)) = (old_line, new_line) else return true
+    was.place_id == now.place_id and was.text == now.text
+  })
+}
+
 // Only the sample book, which needs an empty server, arrives with lines on tape.
 pub fn only_narrator_records(before: State, after: State, role: Role) -> Bool {
   after.lines.all_changes(before.lines, (_, old_line, new_line) => {

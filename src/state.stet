@@ -73,6 +73,12 @@ pub State is saved_state.Stored {
     )
     proved require kept_editors
 
+    kept_words = tx.keeps_rule(
+      "a line keeps its name and its words",
+      book_rules.lines_keep_their_words(before, after),
+    )
+    proved require kept_words
+
     kept_narrator_only = tx.keeps_rule(
       "only the narrator changes what's on tape",
       book_rules.only_narrator_records(before, after, role),

@@ -43,6 +43,19 @@ test "only a producer or an admin edits the book" (role: Role) {
     == is_editor
 }
 
+test "a line keeps its name and its words" {
+  saved = line(:said(as_read))
+  expect not is_allowed("ann", :admin, db => db.lines.put("1", Line {
+    ..saved,
+    text: "Fell again",
+  }))
+
+  expect not is_allowed("ann", :admin, db => {
+    db.places.put("pike", Place { name: "Pike", kind: :hill })
+    db.lines.put("1", Line { ..saved, place_id: "pike" })
+  })
+}
+
 test "only the narrator changes what's on tape" (role: Role) {
   expect is_allowed("ann", role, db => db.lines.put("1", line(:said(as_listed))))
     == (role is :narrator)
