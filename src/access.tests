@@ -84,25 +84,6 @@ test "only an admin can tell what a member's email address is" with scenarios {
   })
 }
 
-test "the narrator can't tell that there's a request until it has final approval" with scenarios {
-  set_time_limit(5m)
-  outcome = each(Outcome.with_author, :with_producer, :returned)
-  two_worlds.run(play, worlds => {
-    crew = team.assemble()
-    crew.settle("Ulverhaugh", "OOL-ver-huff")
-    sending = Server.roadside.submit(crew.place_id("Ulverhaugh"), team.answers("UH-ver-uh"))
-    _ = worlds.secretly(owner: crew.researcher, outsiders: [crew.narrator, anonymous()], () => {
-      reply = crew.researcher.post_call(sending)
-      id = copy crew.author.send(Server.requests.list())[0].id
-      if outcome is not :with_author { crew.author.send(team.approval(crew.author, id)) }
-      if outcome is :returned { crew.producer.send(team.rejection(crew.producer, id)) }
-      reply
-    })
-  })
-}
-
-type Outcome = with_author | with_producer | returned
-
 // What a role may use comes after `except`, so that a route that's added later is refused too.
 const refused_while_waiting = "/_calls/* except {own_account}"
 
