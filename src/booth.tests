@@ -1,5 +1,5 @@
 import test_tabs { css }
-import server/scenarios { TestClient, wait }
+import server/scenarios { TestClient, becomes_true, wait }
 import ./main { play }
 import ./team { approval, case_seen_by, refusal }
 
@@ -70,6 +70,32 @@ test "a retake in a way that has just been replaced isn't counted as done" with 
     wait(10s)
     expect tab.has_text(css("body"), "changed since you saw them")
     expect retake_pages(crew.narrator) == [14, 23]
+  })
+}
+
+// The page refreshes by itself, and the narrator may have read the line before it did.
+test "a pronunciation that changes under the narrator's eyes stops the first press" with test_tabs {
+  play(() => {
+    crew = team.assemble()
+    crew.settle("Marlsthwaite", "MAR-slit")
+    tab = crew.narrator.open_tab("/retakes")
+    crew.settle("Marlsthwaite", "MAH-slut")
+    expect becomes_true(15s, () => tab.texts(css(".spoken")) == ["MAH-slut", "MAH-slut"])
+    tab.click("Mark retaken: Marlsthwaite on page 14")
+    expect retake_pages(crew.narrator) == [14, 23]
+    tab.click("Mark retaken: Marlsthwaite on page 14")
+    expect retake_pages(crew.narrator) == [23]
+  })
+}
+
+test "so does a first pronunciation, for a line that was read as a guess" with test_tabs {
+  play(() => {
+    crew = team.assemble()
+    tab = crew.narrator.open_tab("/chapters/6")
+    crew.settle("Quernhowe", "KWER-noo")
+    expect becomes_true(15s, () => tab.texts(css(".spoken")) == ["KWER-noo"])
+    tab.click(each("Mark recorded: Quernhowe on page 106", "Mark 4 lines recorded"))
+    expect crew.narrator.send(Server.chapters.script(6)).summary.recorded == 0
   })
 }
 

@@ -1,9 +1,10 @@
 import test_tabs { css }
-import server/scenarios { wait }
+import server/scenarios { becomes_true, wait }
 import ./main { play }
 import ./people { invited }
 import ./roadside
 import ./team { approval, case_seen_by, refusal }
+import ./booth
 
 with scenarios
 
@@ -52,6 +53,33 @@ test "the producer sees how many lines are recorded another way, and where" with
     expect tab.texts(css(".cost-ways li")) == ["The narrator's own guess 3 lines"]
     tab.visit("/requests/{crew.ask("Keigh Fell", "KEE-fel")}")
     expect tab.is_visible("No lines are recorded another way")
+  })
+}
+
+test "each other way that's on tape has its own count" with test_tabs {
+  play(() => {
+    crew = team.assemble()
+    _ = crew.narrator.send(booth.recording_of(crew.narrator, 7))
+    tab = crew.producer.open_tab("/requests/{crew.ask("Ulverhaugh", "UH-ver-uh")}")
+    expect tab.texts(css(".cost-ways li"))
+      == ["UL-ver-haw 4 lines", "OOL-ver-huff 2 lines", "The narrator's own guess 1 line"]
+    expect tab.texts(css(".cost-chapters li span")) == ["3 lines", "1 line", "2 lines", "1 line"]
+  })
+}
+
+// The page refreshes by itself, so the server alone would take her press as meant for the new cost.
+test "a cost that changes under the producer's eyes stops her first press" with test_tabs {
+  play(() => {
+    crew = team.assemble()
+    id = crew.ask("Sleaghyll", "SLEE-gil")
+    crew.author.send(approval(crew.author, id))
+    tab = crew.producer.open_tab("/requests/{id}")
+    _ = crew.narrator.send(booth.recording_of(crew.narrator, 6))
+    expect becomes_true(15s, () => tab.is_visible("2 lines already recorded another way"))
+    tab.click("Give final approval")
+    expect case_seen_by(crew.producer, id).status is :with_producer
+    tab.click("Give final approval")
+    expect case_seen_by(crew.producer, id).status is :approved
   })
 }
 

@@ -65,6 +65,47 @@ test "when one producer approves as another returns, only one of them counts" {
   })
 }
 
+test "when a resent request races a new one for its name, only one is pending" {
+  play(() => {
+    (crew, (bo, _)) = (team.assemble(), invited("Bo", :researcher))
+    id = crew.ask("Quernhowe", "KWER-noo")
+    crew.author.send(rejection(crew.author, id))
+    resending = revisions.change(id, "KWER-noo", "kwer-NOO")
+    sending = Server.roadside.submit(crew.place_id("Quernhowe"), team.answers("KERN-how"))
+    simulate(only: [], () => {
+      refusals = tasks.map_index(2, i => {
+        if i == 0 { refusal(crew.researcher, resending) } else { refusal(bo, sending) }
+      })
+
+      expect refusals.sorted() == ["", "A request for Quernhowe is already waiting for approval."]
+      expect crew.author.send(Server.requests.waiting_count()) == 1
+    })
+  })
+}
+
+test "when the narrator's marks race final approval, the later one is told to look again" {
+  play(() => {
+    crew = team.assemble()
+    id = crew.ask("Sleaghyll", "SLEE-gil")
+    crew.author.send(approval(crew.author, id))
+    (approving, marking) = (approval(crew.producer, id), booth.recording_of(crew.narrator, 6))
+    simulate(only: [], () => {
+      refusals = tasks.map_index(2, i => {
+        if i == 0 { refusal(crew.producer, approving) } else { refusal(crew.narrator, marking) }
+      })
+
+      case = case_seen_by(crew.producer, id)
+      if refusals[0].is_empty() {
+        expect refusals[1].contains("changed since you saw them")
+        expect case.status is :approved and case.cost?.to_record == 2
+      } else {
+        expect refusals == ["This has changed since you saw it. Look again before you decide.", ""]
+        expect case.status is :with_producer and case.cost?.retakes == 2
+      }
+    })
+  })
+}
+
 test "final approval is saved once and whole, even if the server crashes or its disk fails" {
   set_time_limit(2m)
   play(() => {
