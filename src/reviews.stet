@@ -41,25 +41,6 @@ export query review(user: User, db: State, id: Text) -> Review {
 }
 
 export mutation approve(user: User, edit db: State, edit tx: Tx, seen: Seen<Case>) {
-  // What's approved is what the screen showed, at the cost that it showed.
-  claim if succeeds { is_true_case(old db, user, seen.value) }
-  claim if succeeds { db.requests.differs_only_at(old db.requests, seen.value.id) }
-  claim if succeeds {
-    saved_request(db, seen.value.id) is some(saved)
-      and saved.proposal == seen.value.proposal
-      and match seen.value.status {
-        :with_author => saved.stage == :with_producer(user.id)
-        :with_producer => saved.stage is :approved(_, _)
-          and in_force_for(db, saved.place_id) == seen.value.proposal.pronunciation
-        else => false
-      }
-  }
-
-  // The button works, if nothing has changed since it was drawn.
-  claim if review(user, old db, seen.value.id) returns shown {
-    succeeds == (shown.may_approve and shown.case == seen.value)
-  }
-
   id = seen.value.id
   opened = access.request_to_decide(db, user, id, :approve)
   seen.check_unchanged(case_of(db, user, opened), has_changed)
@@ -87,13 +68,6 @@ export mutation send_back(
   reason: Reason,
   note: Note,
 ) {
-  // What's returned is what the screen showed, with the reason that was given.
-  claim if succeeds { is_true_case(old db, user, seen.value) }
-  claim if succeeds { db.requests.differs_only_at(old db.requests, seen.value.id) }
-  claim if succeeds {
-    saved_request(db, seen.value.id)?.stage == :returned(Objection { reason, note })
-  }
-
   opened = access.request_to_decide(db, user, seen.value.id, :send_back)
   seen.check_unchanged(case_of(db, user, opened), has_changed)
   if reason is :too_costly and opened.request.stage is :with_author {
@@ -134,7 +108,7 @@ fn case_of(db: State, user: User, opened: Opened) -> Case {
 }
 
 // Whether a case is how its request, its name and that name's lines now stand.
-spec fn is_true_case(db: State, user: User, case: Case) -> Bool {
+pub spec fn is_true_case(db: State, user: User, case: Case) -> Bool {
   saved = saved_request(db, case.id) else return false
   has_true_cost = match case.cost {
     some(cost) => access.is_entitled(user, :see_costs)

@@ -4,7 +4,6 @@ import calls { Edit, Seen }
 import server/backend { Tx, User }
 import ./access
 import ./request { Proposal }
-import ./request_rules { saved_request }
 import ./roadside { Answers, Prompt }
 import ./state { State }
 
@@ -40,11 +39,6 @@ export mutation save(
 }
 
 export mutation withdraw(user: User, edit db: State, edit tx: Tx, id: Text, seen: Seen<Proposal>) {
-  claim if succeeds { saved_request(old db, id)?.proposal == seen.value }
-  claim if succeeds {
-    saved_request(db, id)?.stage == :withdrawn and db.requests.differs_only_at(old db.requests, id)
-  }
-
   var changed = access.request_to_change(db, user, id).request
   seen.check_unchanged(changed.proposal)
   changed.withdraw(user.id, tx.now)

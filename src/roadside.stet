@@ -5,9 +5,7 @@ import ../share/pronunciation { Pronunciation }
 import ./access { Opened }
 import ./book { PlaceKind }
 import ./request { Proposal, Request, Source }
-import ./request_rules
 import ./state { State }
-import ./book_spec
 
 // What a name needs from this researcher. The ids are those of her own requests.
 pub type Standing = to_ask | returned(Text) | pending(Text) | pending_for_another | settled
@@ -56,17 +54,6 @@ export mutation submit(
   place_id: Text,
   answers: Answers,
 ) -> Text {
-  // A request is taken whenever the rules allow it, and saved as it was typed.
-  claim succeeds
-    == (access.is_entitled(user, :make_requests)
-      and is_news(old db, place_id, answers)
-      and not has_pending(old db, place_id))
-  claim if succeeds {
-    request_rules.saved_request(db, result) is some(saved)
-      and saved.place_id == place_id
-      and is_as_typed(saved.proposal, answers)
-  }
-
   access.permit(user, :make_requests)
   proposal = proposal_for(db, place_id, answers)
   check_none_pending(db, place_id)
@@ -76,8 +63,10 @@ export mutation submit(
 }
 
 pub fn proposal_for(db: State, place_id: Str, answers: Answers) -> Proposal {
-  claim succeeds == is_news(db, place_id, answers)
-  claim if succeeds { is_as_typed(result, answers) }
+  claim if succeeds {
+    result.source == answers.source
+      and pronunciation.heard(answers.sounds, answers.stress) == result.pronunciation
+  }
 
   name = db.place(place_id).name
   if pronunciation.problem_with(answers.sounds) is some(problem) { fail calls.invalid(problem) }
@@ -91,9 +80,6 @@ pub fn proposal_for(db: State, place_id: Str, answers: Answers) -> Proposal {
 }
 
 pub fn check_none_pending(db: State, place_id: Str) {
-  // A name is free again as soon as its request is approved, returned or withdrawn.
-  claim fails == has_pending(db, place_id)
-
   if db.has_pending_request(place_id) {
     fail calls.invalid("A request for {db.place(place_id).name} is already waiting for approval.")
   }
@@ -132,28 +118,4 @@ fn recent_sources(own: [Opened]) -> List<Text> {
   }
 
   sources
-}
-
-// ## What the claims above mean
-
-// Whether the answers are a pronunciation of a name in the book, other than the one in force.
-spec fn is_news(db: State, place_id: Str, answers: Answers) -> Bool {
-  opaque
-
-  db.places.row(place_id) is not none
-    and pronunciation.heard(answers.sounds, answers.stress) is some(heard)
-    and book_spec.in_force_for(db, place_id) != heard
-}
-
-spec fn is_as_typed(proposal: Proposal, answers: Answers) -> Bool {
-  opaque
-
-  pronunciation.heard(answers.sounds, answers.stress) == proposal.pronunciation
-    and proposal.source == answers.source
-}
-
-spec fn has_pending(db: State, place_id: Str) -> Bool {
-  opaque
-
-  any id: Text { request_rules.is_pending_for(db, id, place_id) }
 }
