@@ -30,6 +30,13 @@ export query review(user: User, db: State, id: Text) -> Review {
   claim if succeeds and result.case.cost is not none { access.is_entitled(user, :see_costs) }
   claim if succeeds { result.case.id == id and is_true_case(db, user, result.case) }
 
+  // It offers just the decisions that `decision_refusal` is proved to allow.
+  claim if succeeds and db.requests.row(id) is some(row) and saved_request(db, id) is some(saved) {
+    asked = Opened { id, owner: row.owner, request: saved }
+    result.may_approve == (access.decision_refusal(user, asked, :approve) is none)
+      and result.may_return == (access.decision_refusal(user, asked, :send_back) is none)
+  }
+
   opened = access.request(db, user, id)
   refusal = access.decision_refusal(user, opened, :approve)
   Review {
