@@ -82,7 +82,9 @@ spec fn are_true_chapters(chapters: [ChapterCost], lines: [Line], wanted: Pronun
       }
     })
     and (every chapter in chapters {
-      chapter.lines > 0 and chapter.lines == lines.count(line => line.chapter == chapter.number and is_unlike(line, wanted))
+      chapter.lines > 0
+        and chapter.lines
+          == lines.count(line => line.chapter == chapter.number and is_unlike(line, wanted))
     })
 }
 
@@ -95,7 +97,9 @@ spec fn are_true_ways(ways: [OtherWay], lines: [Line], wanted: Pronunciation) ->
       }
     })
     and (every way in ways {
-      way.said != wanted and way.lines > 0 and way.lines == lines.count(line => is_said_as(line, way.said))
+      way.said != wanted
+        and way.lines > 0
+        and way.lines == lines.count(line => is_said_as(line, way.said))
     })
 }
 
