@@ -99,6 +99,29 @@ test "so does a first pronunciation, for a line that was read as a guess" with t
   })
 }
 
+test "so does one that came long ago, while the narrator was reading the chapter" with test_tabs {
+  play(() => {
+    crew = team.assemble()
+    tab = crew.narrator.open_tab("/chapters/6")
+    crew.settle("Quernhowe", "KWER-noo")
+    wait(15m)
+    tab.click("Mark recorded: Pen Gwaelog on page 93")
+    tab.click("Mark recorded: Quernhowe on page 106")
+    expect tab.texts(css(".script .status")) == ["Recorded", "To record", "To record", "To record"]
+  })
+}
+
+test "the narrator can mark one line, and then the rest of its chapter" with test_tabs {
+  play(() => {
+    crew = team.assemble()
+    crew.settle("Ulverhaugh", "OOL-ver-huff")
+    tab = crew.narrator.open_tab("/retakes")
+    tab.click("Mark retaken: Ulverhaugh on page 3")
+    tab.click("Mark all retaken in chapter 1")
+    expect retake_pages(crew.narrator) == [22]
+  })
+}
+
 test "the producer isn't held to a cost that has gone up since she saw it" {
   play(() => {
     crew = team.assemble()
