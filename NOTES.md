@@ -42,6 +42,7 @@ Everyone signs in, and has one role.
 - A researcher's screens are black on white, even on a phone that's set to dark.
 - A line belongs to one name, and neither that nor its words ever change. A sentence with two names in it is entered once for each.
 - The narrator marks a line as said in the way that's in force, and can undo its latest mark. What was on tape before isn't shown to the narrator, since it may never have been approved.
+- If a line's pronunciation changes while the narrator's screen is open, or a line joins those that one button marks, the narrator is asked whether that's how they read it before it's marked.
 - If an earlier pronunciation is approved again, the lines that still have it stop being retakes.
 - A name is in the book once, whatever its capitals or spacing. It can be removed only if it has no lines and has never been asked about.
 - A line has to contain its name, and can be removed only until it's recorded. A new chapter goes at the end, and can be renamed but not removed.

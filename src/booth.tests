@@ -1,6 +1,7 @@
 import test_tabs { css }
 import server/scenarios { TestClient, becomes_true, wait }
 import ./main { play }
+import ./manuscript
 import ./team { approval, case_seen_by, refusal }
 
 with scenarios
@@ -82,8 +83,11 @@ test "a pronunciation that changes under the narrator's eyes stops the first pre
     crew.settle("Marlsthwaite", "MAH-slut")
     expect becomes_true(15s, () => tab.texts(css(".spoken")) == ["MAH-slut", "MAH-slut"])
     tab.click("Mark retaken: Marlsthwaite on page 14")
+    expect tab.is_visible("Marlsthwaite on page 14: MAH-slut.")
+    tab.click("Not yet")
     expect retake_pages(crew.narrator) == [14, 23]
     tab.click("Mark retaken: Marlsthwaite on page 14")
+    tab.click("Yes, that's how I read it")
     expect retake_pages(crew.narrator) == [23]
   })
 }
@@ -108,6 +112,33 @@ test "so does one that came long ago, while the narrator was reading the chapter
     tab.click("Mark recorded: Pen Gwaelog on page 93")
     tab.click("Mark recorded: Quernhowe on page 106")
     expect tab.texts(css(".script .status")) == ["Recorded", "To record", "To record", "To record"]
+  })
+}
+
+test "so does a line that has been added to those that a button marks" with test_tabs {
+  play(() => {
+    crew = team.assemble()
+    tab = crew.narrator.open_tab("/chapters/6")
+    crew.producer.send(Server.manuscript.add_line(6, crew.place_id("Quernhowe"), 107, "Quernhowe!"))
+    wait(15s)
+    tab.click("Mark 5 lines recorded")
+    expect tab.is_visible("Quernhowe on page 107: no approved pronunciation yet.")
+    expect crew.narrator.send(Server.chapters.script(6)).summary.recorded == 0
+  })
+}
+
+test "a yes covers only the pronunciation that was asked about" with test_tabs {
+  play(() => {
+    crew = team.assemble()
+    tab = crew.narrator.open_tab("/chapters/6")
+    crew.settle("Quernhowe", "KWER-noo")
+    wait(15s)
+    tab.click("Mark recorded: Quernhowe on page 106")
+    crew.settle("Quernhowe", "KERN-how")
+    wait(15s)
+    tab.click("Yes, that's how I read it")
+    expect tab.has_text(css("body"), "changed since you saw them")
+    expect crew.narrator.send(Server.chapters.script(6)).summary.recorded == 0
   })
 }
 

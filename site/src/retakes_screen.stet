@@ -45,6 +45,7 @@ fn headline(scripts: [Script]) -> Text {
 }
 
 view ChapterRetakes(script: Script, may_record: Bool) {
+  var first_shown = script.lines
   live number = script.summary.number
 
   <article class="card retakes">
@@ -54,6 +55,7 @@ view ChapterRetakes(script: Script, may_record: Bool) {
       if may_record and script.lines.size > 1 {
         <RecordButton
           lines={script.lines}
+          first_shown={@first_shown}
           class="end ghost"
           aria-label="Mark all retaken in chapter {@number}"
         >

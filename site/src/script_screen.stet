@@ -11,6 +11,7 @@ import ./shell { Shell }
 view ScriptScreen(number: Int) at "/chapters/{number}" in Shell {
   live me = await Server.account.me()
   live script = await Server.chapters.script(number)
+  var first_shown = @script.lines
   live summary = @script.summary
   live unrecorded = @script.lines.filter(line => line.progress is :to_record)
   live may_record = @me.allowed.has(:record)
@@ -24,7 +25,7 @@ view ScriptScreen(number: Int) at "/chapters/{number}" in Shell {
       <p>"{@summary.recorded} of {@summary.lines.with_noun("line", "lines")} recorded"</p>
     </hgroup>
     if @may_record and @unrecorded.size > 1 {
-      <RecordButton lines={@unrecorded} class="primary">
+      <RecordButton lines={@unrecorded} first_shown={@first_shown} class="primary">
         "Mark {@unrecorded.size} lines recorded"
       </RecordButton>
     }
