@@ -17,6 +17,10 @@ test "accented letters and apostrophes are allowed" {
   expect heard("Ê’n gwə log", 0)?.text() == "Ê'N-gwə-log"
 }
 
+test "an apostrophe is the same whichever way the phone curls it" {
+  expect heard(each("‘am let", "’am let", "ʼam let"), 0)?.text() == "'AM-let"
+}
+
 test "each mistake is explained" {
   expect problem_with(each("", " - ")) == "Type how it sounds."
   expect problem_with(each("kee 4", "kee, fel", "kee '", "🙂"))

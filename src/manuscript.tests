@@ -50,6 +50,25 @@ test "a name can't be entered twice, however it's typed" {
   })
 }
 
+test "nor by pasting it from the manuscript, with a curly apostrophe or a soft hyphen" {
+  play(() => {
+    producer = team.assemble().producer
+    producer.send(Server.manuscript.add_place("St Bee's Head", :hill))
+    adding = Server.manuscript.add_place(each("St Bee’s Head", "Ulver\u{ad}haugh"), :hill)
+    expect refusal(producer, adding) == "That name is in the book already."
+  })
+}
+
+test "a line can be pasted from a page where it broke in the middle of its name" with test_tabs {
+  play(() => {
+    crew = team.assemble()
+    keigh = crew.place_id("Keigh Fell")
+    adding = Server.manuscript.add_line(7, keigh, 130, "I think of Keigh \nFell.")
+    expect refusal(crew.producer, adding) == ""
+    expect crew.narrator.open_tab("/chapters/7").texts(css(".quotation b")).last() == "Keigh Fell"
+  })
+}
+
 test "nothing that's on tape or has been asked about can be removed" {
   play(() => {
     crew = team.assemble()
