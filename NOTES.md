@@ -44,6 +44,7 @@ Everyone signs in, and has one role.
 - The narrator marks a line as said in the way that's in force, and can undo its latest mark. What was on tape before isn't shown to the narrator, since it may never have been approved.
 - If a line's pronunciation changes while the narrator's screen is open, or a line joins those that one button marks, the narrator is asked whether that's how they read it before it's marked.
 - If an earlier pronunciation is approved again, the lines that still have it stop being retakes.
-- A name is in the book once, whatever its capitals or spacing. It can be removed only if it has no lines and has never been asked about.
+- Text is compared as it reads, whichever way its apostrophes curl, whichever dash it has, and whatever line breaks, extra spaces or invisible characters were pasted with it.
+- A name is in the book once, whatever its capitals. Another spelling is another name, so Newtown and New Town are two. A name can be removed only if it has no lines and has never been asked about.
 - A line has to contain its name, and can be removed only until it's recorded. A new chapter goes at the end, and can be renamed but not removed.
 - The sample book can be loaded only while there are no chapters and no names.

@@ -1,5 +1,6 @@
 // How a name sounds. The page reads what's typed with the same code as the server.
 import unicode
+import ./typography
 
 pub const max_syllables = 8
 const max_letters = 12
@@ -17,12 +18,9 @@ pub fn heard(sounds: Str, stress: Int) -> Pronunciation? {
 }
 
 pub fn syllables_of(typed: Str) -> List<Text> {
-  // A phone's keyboard curls an apostrophe by itself.
-  plain = unicode.lower(typed).replace("’", "'")
-  unicode.split_where(plain, is_divider).filter(part => not part.is_empty()).map(part => Text(part))
+  plain = unicode.lower(typography.plain(typed))
+  plain.replace("-", " ").words().list().map(part => Text(part))
 }
-
-fn is_divider(c: Char) -> Bool { c.is_space() or c is '-' | '–' | '—' | '\u{a0}' }
 
 // Returns what to tell the researcher, or none if this can be a pronunciation.
 pub fn problem_with(typed: Str) -> Text? {

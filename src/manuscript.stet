@@ -3,6 +3,7 @@ import calls { Edit }
 import text_search
 import unicode
 import server/backend { Tx, User }
+import ../share/typography
 import ./access
 import ./book { Line, LineText, Page, Place, PlaceKind, PlaceName, Title }
 import ./state { State }
@@ -45,14 +46,18 @@ export mutation add_place(
   kind: PlaceKind,
 ) {
   access.permit(user, :edit_book)
-  tidied = PlaceName.of(unicode.words(name).join(" "))
-    else fail calls.invalid("Enter a name.", field: "name")
-  if db.places.find(it => it.name, unicode.name_key(tidied)) is not none {
+  spelling = spelling_of(name)
+  if spelling.is_empty() { fail calls.invalid("Enter a name.", field: "name") }
+  if db.places.all().values().any(place => spelling_of(place.name) == spelling) {
     fail calls.invalid("That name is in the book already.", field: "name")
   }
 
-  db.places.insert(tx.new_id(), Place { name: tidied, kind })
+  db.places.insert(tx.new_id(), Place { name: typography.single_spaced(name), kind })
 }
+
+// Names with the same spelling are one name. This is looser than the key in `PlaceIndexes`, which
+// can't be widened: a server that had already saved two such names wouldn't start.
+fn spelling_of(name: Str) -> Text { unicode.name_key(typography.plain(name)) }
 
 export mutation remove_place(user: User, edit db: State, id: Text) {
   access.permit(user, :edit_book)
@@ -80,11 +85,17 @@ export mutation add_line(
   access.permit(user, :edit_book)
   _ = db.chapter_title(chapter)
   name = db.place(place_id).name
-  if not text_search.contains(text, name) {
+  if not text_search.contains(typography.plain(text), typography.plain(name)) {
     fail calls.invalid("That line doesn't mention {name}.", field: "text")
   }
 
-  db.lines.insert(tx.new_id(), Line { chapter, page, place_id, text, recording: :unrecorded })
+  db.lines.insert(tx.new_id(), Line {
+    chapter,
+    page,
+    place_id,
+    text: typography.single_spaced(text),
+    recording: :unrecorded,
+  })
 }
 
 // A line's words never change, so its id says all that the person saw.

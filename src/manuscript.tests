@@ -59,6 +59,13 @@ test "nor by pasting it from the manuscript, with a curly apostrophe or a soft h
   })
 }
 
+test "a name that can't be seen is refused, since every line would seem to mention it" {
+  play(() => {
+    adding = Server.manuscript.add_place("\u{ad} \u{200e}", :hill)
+    expect refusal(team.assemble().producer, adding) == "Enter a name."
+  })
+}
+
 test "a line can be pasted from a page where it broke in the middle of its name" with test_tabs {
   play(() => {
     crew = team.assemble()
