@@ -67,6 +67,20 @@ test "a returned request can be sent again as it was, and starts over" with test
   })
 }
 
+test "a return that comes while she's editing isn't undone before she has read it" with test_tabs {
+  play(() => {
+    crew = team.assemble()
+    id = crew.ask("Cholverley", "CHOW-lee")
+    crew.author.send(approval(crew.author, id))
+    tab = crew.researcher.open_tab("/requests/{id}/edit")
+    for _ in 0..3 { tab.click("Next") }
+    crew.producer.send(rejection(crew.producer, id))
+    tab.click("Send")
+    expect case_seen_by(crew.author, id).status is :returned
+    expect tab.has_text(css("body"), "Please ask another local")
+  })
+}
+
 test "it can't be sent again while another request for the name is pending" {
   play(() => {
     crew = team.assemble()
