@@ -81,6 +81,32 @@ test "a return that comes while she's editing isn't undone before she has read i
   })
 }
 
+test "whatever is decided while she's editing, she's shown it before her edit is taken"
+    with test_tabs {
+  set_time_limit(2m)
+  play(() => {
+    crew = team.assemble()
+    id = crew.ask("Cholverley", "CHOW-lee")
+    (approvals_before, is_returned) = each((0, false), (0, true), (1, true))
+    if approvals_before == 1 { crew.author.send(approval(crew.author, id)) }
+    tab = crew.researcher.open_tab("/requests/{id}/edit")
+    sounds = each("chow lee", "chow ver lee")
+    roadside.answer(tab, sounds, "chow", each("Tom at the ford", "The postman"))
+
+    reviewer = if approvals_before == 1 { crew.producer } else { crew.author }
+    reviewer.send(if is_returned { rejection(reviewer, id) } else { approval(reviewer, id) })
+    decided = case_seen_by(crew.author, id)
+    tab.click("Send")
+    expect case_seen_by(crew.author, id) == decided
+    news = if is_returned { "Please ask another local" } else { "The author has approved this." }
+    expect tab.has_text(css("body"), news)
+
+    tab.click("Send")
+    expect tab.address() == "/requests/{id}"
+    expect case_seen_by(crew.author, id).proposal.pronunciation.sounds() == sounds
+  })
+}
+
 test "it can't be sent again while another request for the name is pending" {
   play(() => {
     crew = team.assemble()

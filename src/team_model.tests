@@ -67,7 +67,8 @@ pub fn Model.verdict(self, who: Int, move: Move, seen: Model) -> Verdict {
     :revise(at, proposal) => {
       asked = @requests[at]
       if not @may_change(who, at) { return :refused }
-      if seen.requests[at].proposal != asked.proposal { return :stale }
+      shown = seen.requests[at]
+      if (shown.proposal, shown.status) != (asked.proposal, asked.status) { return :stale }
       done_if(
         @in_force[asked.name] != proposal.pronunciation
           and (is_pending(asked) or not @has_pending(asked.name))
