@@ -28,7 +28,7 @@ Everyone signs in, and has one role.
 7. Only whoever made a request can edit or withdraw it. Once it's approved or withdrawn, it never changes.
 8. A name has at most one request pending.
 9. Every recorded line either says its name in the way that's in force, or is listed as a retake. A name with nothing in force has no retakes.
-10. Nobody approves, returns or records something other than what their screen showed.
+10. Nobody approves, returns or records something other than what their screen showed, and no edit undoes an approval or a return that its screen didn't show.
 
 ## Other rules
 - A pronunciation has 1 to 8 syllables of up to 12 letters or apostrophes, and exactly one is stressed. Spaces and dashes both divide syllables, and capitals are ignored.

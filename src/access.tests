@@ -1,4 +1,4 @@
-import calls { ExportCall }
+import calls { Edit, ExportCall, Seen }
 import json { Json }
 import server/access_test { Customer }
 import server/scenarios { TestClient, anonymous }
@@ -111,6 +111,9 @@ fn set_up_users(name: Str) -> Customer {
   (approved, returned) = (make_request(researcher, name), make_request(researcher, name))
   author.send(team.approval(author, approved))
   author.send(team.rejection(author, returned))
+  shown = researcher.send(Server.revisions.begin(approved))
+  change = Edit.of(shown.answers, shown.answers)
+  _ = researcher.send(Server.revisions.save(approved, Seen.of(shown.response), change))
   Customer {
     people: [researcher],
     staff: [copy admin, author, producer, copy narrator],  // They may see every user's data.

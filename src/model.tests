@@ -68,9 +68,10 @@ fn make(crew: Team, edit id: Text, move: Move) {
         submitting = Server.roadside.submit(crew.place_id("Ulverhaugh"), team.answers(way.written))
         id = crew.researcher.send(submitting) catch _ { return }
       } else {
+        shown = crew.researcher.send(Server.revisions.begin(id)).response
         _ = refusal(
           crew.researcher,
-          revisions.change(id, case.proposal.pronunciation.text(), way.written),
+          revisions.change(id, case.proposal.pronunciation.text(), way.written, shown),
         )
       }
     }

@@ -17,7 +17,8 @@ fn meet(crew: Team, id: Str, fate: Fate) {
   crew.author.send(approval(crew.author, id))
   if fate is :returned | :sent_again { crew.producer.send(rejection(crew.producer, id)) }
   if fate is :edited | :sent_again {
-    _ = crew.researcher.send(revisions.change(id, "UH-ver-uh", "uh-VER-uh"))
+    shown = crew.researcher.send(Server.revisions.begin(id)).response
+    _ = crew.researcher.send(revisions.change(id, "UH-ver-uh", "uh-VER-uh", shown))
   }
 
   if fate is :withdrawn {

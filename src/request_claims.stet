@@ -1,7 +1,7 @@
 // What the mutations of a request promise their callers. Each function here makes just that call,
 // and nothing calls it. The claims aren't on the mutations themselves, since the proofs of
 // `State.rules` would then go by the claims, and fail to find what they need in the code.
-import calls { Seen }
+import calls { Edit, Seen }
 import server/backend { Tx, User }
 import ../share/pronunciation
 import ./access
@@ -9,7 +9,7 @@ import ./book_spec { in_force_for }
 import ./request { Note, Objection, Proposal, Reason }
 import ./request_rules { is_pending_for, saved_request }
 import ./reviews { Case, is_true_case }
-import ./revisions
+import ./revisions { Response }
 import ./roadside { Answers }
 import ./state { State }
 
@@ -78,6 +78,27 @@ pub fn send_back(
   }
 
   reviews.send_back(user, edit db, edit tx, seen, reason, note)
+}
+
+pub fn save(
+  user: User,
+  edit db: State,
+  edit tx: Tx,
+  id: Text,
+  seen: Seen<Response>,
+  change: Edit<Answers>,
+) -> Answers {
+  // An edit never undoes an approval or a return that the screen didn't show.
+  claim if succeeds {
+    saved_request(old db, id) is some(was) and match was.stage {
+      :with_author => seen.value == :awaited
+      :with_producer(_) => seen.value == :author_approved
+      :returned(objection) => seen.value == :returned(objection)
+      else => false
+    }
+  }
+
+  revisions.save(user, edit db, edit tx, id, seen, change)
 }
 
 pub fn withdraw(user: User, edit db: State, edit tx: Tx, id: Text, seen: Seen<Proposal>) {

@@ -3,12 +3,17 @@
 import calls { Edit, Seen }
 import server/backend { Tx, User }
 import ./access
-import ./request { Proposal }
+import ./request { Objection, Proposal, Stage }
 import ./roadside { Answers, Prompt }
 import ./state { State }
 
-// `has_approval` lets the page warn her before an edit clears it.
-pub data Revision { prompt: Prompt, answers: Answers, has_approval: Bool }
+// What the author and the producer have said so far. An edit undoes it, so the page shows it, and
+// passes back the one that it showed.
+pub type Response = awaited | author_approved | returned(Objection)
+
+pub data Revision { prompt: Prompt, answers: Answers, response: Response }
+
+const has_changed = "There's news of this request. Read it before you send this."
 
 export query begin(user: User, db: State, id: Text) -> Revision {
   claim if succeeds { access.is_entitled(user, :see_requests) }
@@ -17,7 +22,7 @@ export query begin(user: User, db: State, id: Text) -> Revision {
   Revision {
     prompt: roadside.prompt_for(db, user, saved.place_id),
     answers: answers_of(saved.proposal),
-    has_approval: saved.stage is :with_producer(_),
+    response: response_at(saved.stage),
   }
 }
 
@@ -26,10 +31,12 @@ export mutation save(
   edit db: State,
   edit tx: Tx,
   id: Text,
+  seen: Seen<Response>,
   change: Edit<Answers>,
 ) -> Answers {
   opened = access.request_to_change(db, user, id)
   answers = change.over(answers_of(opened.request.proposal))
+  seen.check_unchanged(response_at(opened.request.stage), has_changed)
   var changed = opened.request
   proposal = roadside.proposal_for(db, changed.place_id, answers)
   if not changed.stage.is_pending() { roadside.check_none_pending(db, changed.place_id) }
@@ -43,6 +50,12 @@ export mutation withdraw(user: User, edit db: State, edit tx: Tx, id: Text, seen
   seen.check_unchanged(changed.proposal)
   changed.withdraw(user.id, tx.now)
   db.put_request(id, user.id, changed)
+}
+
+table response_at(stage: Stage) -> Response {
+  :with_producer(_)    => :author_approved
+  :returned(objection) => :returned(objection)
+  else                 => :awaited
 }
 
 fn answers_of(proposal: Proposal) -> Answers {

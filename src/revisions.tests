@@ -7,8 +7,11 @@ import ./team { approval, case_seen_by, refusal, rejection }
 
 with scenarios
 
-pub fn change(id: Str, from: Str, to: Str) -> calls.ExportCall<Answers> {
-  Server.revisions.save(id, Edit.of(team.answers(from), team.answers(to)))
+// What a researcher is shown after `team.rejection`.
+pub const as_returned: Response = :returned(Objection { reason: :second_opinion, note: "" })
+
+pub fn change(id: Str, from: Str, to: Str, seen: Response = :awaited) -> calls.ExportCall<Answers> {
+  Server.revisions.save(id, Seen.of(seen), Edit.of(team.answers(from), team.answers(to)))
 }
 
 test "an edit clears the author's approval, after a warning" with test_tabs {
@@ -37,13 +40,14 @@ test "changing only who told her clears it too, but changing nothing doesn't" {
     crew = team.assemble()
     (id, was) = (crew.ask("Cholverley", "CHOW-lee"), team.answers("CHOW-lee"))
     crew.author.send(approval(crew.author, id))
-    _ = crew.researcher.send(Server.revisions.save(id, Edit.of(was, Answers {
+    seen = Seen.of(Response.author_approved)
+    _ = crew.researcher.send(Server.revisions.save(id, seen, Edit.of(was, Answers {
       ..was,
       sounds: "Chow-lee ",
     })))
 
     expect case_seen_by(crew.author, id).status is :with_producer
-    _ = crew.researcher.send(Server.revisions.save(id, Edit.of(was, Answers {
+    _ = crew.researcher.send(Server.revisions.save(id, seen, Edit.of(was, Answers {
       ..was,
       source: "The postman",
     })))
@@ -113,7 +117,7 @@ test "it can't be sent again while another request for the name is pending" {
     id = crew.ask("Cholverley", "CHOW-lee")
     crew.author.send(rejection(crew.author, id))
     _ = crew.ask("Cholverley", "CHUM-lee")
-    expect refusal(crew.researcher, change(id, "CHOW-lee", "chow-LEE"))
+    expect refusal(crew.researcher, change(id, "CHOW-lee", "chow-LEE", as_returned))
       == "A request for Cholverley is already waiting for approval."
   })
 }

@@ -4,7 +4,7 @@ import drafts
 import editing { Draft }
 import router
 import widgets/dialog
-import ../../src/revisions
+import ../../src/revisions { Response }
 import ../../src/reviews { Case }
 import ./ask_screens { Roadside }
 import ./questions { Question, Step }
@@ -12,6 +12,7 @@ import ./questions { Question, Step }
 view ReviseScreen(id: Text, step: Step = :sounds) at "/requests/{id}/edit" in Roadside {
   live revision = await Server.revisions.begin(id)
   var draft = Draft.of(@revision.answers)
+  live decision = calls.deciding_on(@revision.response)
   live shown = questions.reachable(step, @draft)
 
   <title>{@revision.prompt.choice.name}</title>
@@ -21,17 +22,25 @@ view ReviseScreen(id: Text, step: Step = :sounds) at "/requests/{id}/edit" in Ro
     key={id}
     on.submit={
       if @shown.next() is some(next) { return questions.go_to(next) }
-      await Server.revisions.save(id, form)
+      await Server.revisions.save(id, @decision.seen, form)
       router.replace("/requests/{id}")
     }
   >
     <Question step={@shown} prompt={@revision.prompt} draft={edit @draft}>
-      if @revision.has_approval and @shown is :sounds | :confirm {
-        <p class="notice">"The author has approved this. Any change clears that approval."</p>
-      }
+      if @shown is :sounds | :confirm { <ResponseNotice response={@revision.response}/> }
     </Question>
     <drafts.Autosave name="answers"/>
   </form>
+}
+
+view ResponseNotice(response: Response) {
+  match response {
+    :awaited => {}
+    :author_approved =>
+      <p class="notice">"The author has approved this. Any change clears that approval."</p>
+    :returned(objection) =>
+      <p class="notice">"Returned: {objection.reason.label}. {objection.note}"</p>
+  }
 }
 
 // What a researcher can do with a request of her own that's still open.
