@@ -76,6 +76,18 @@ test "someone she has asked before is one tap away" with test_tabs {
   })
 }
 
+test "a double tap on the last Next doesn't send what she hasn't read back" with test_tabs {
+  play(() => {
+    crew = team.assemble()
+    tab = crew.researcher.open_tab("/ask/{crew.place_id("Wymersham")}")
+    answer(tab, "wim zum", "wim", "The chapel keeper")
+    tab.click("Back")
+    tab.double_click("Next")
+    expect crew.author.send(Server.requests.list()).is_empty()
+    expect tab.is_visible("Is this right?")
+  })
+}
+
 test "her answers outlast a lost signal and a reload, and are sent once" with test_tabs {
   play(() => {
     crew = team.assemble()
