@@ -88,6 +88,34 @@ test "a double tap on the last Next doesn't send what she hasn't read back" with
   })
 }
 
+test "a double tap moves on by one screen, on any question of a request or an edit" with test_tabs {
+  set_time_limit(2m)
+  play(() => {
+    crew = team.assemble()
+    tab = crew.researcher.open_tab(
+      if each(true, false) {
+        "/ask/{crew.place_id("Wymersham")}"
+      } else {
+        "/requests/{crew.ask("Wymersham", "WY-mer-sham")}/edit"
+      }
+    )
+
+    answer(tab, "wim zum", "wim", "The chapel keeper")
+    for _ in 0..3 { tab.click("Back") }
+    saved = crew.author.send(Server.requests.list())
+    for question in ["Tap the stressed syllable", "Who told you?", "Is this right?"] {
+      tab.double_click("Next")
+      expect tab.texts(css("h1")) == [question]
+    }
+
+    expect crew.author.send(Server.requests.list()) == saved
+    tab.double_click("Send")
+    expect tab.is_visible("Sent to the author") or tab.is_visible("With the author")
+    expect crew.author.send(Server.requests.list()).map(it => it.proposal.pronunciation.text())
+      == ["WIM-zum"]
+  })
+}
+
 test "her answers outlast a lost signal and a reload, and are sent once" with test_tabs {
   play(() => {
     crew = team.assemble()
