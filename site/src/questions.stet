@@ -71,7 +71,8 @@ pub view Question(step: Step, prompt: Prompt, edit draft: Draft<Answers>, childr
     >
       "Back"
     </button>
-    <button class="primary" disabled={not is_answered(step, @draft)}>
+    // Each step has a button of its own, so that the page drops the second half of a double tap.
+    <button key={step} class="primary" disabled={not is_answered(step, @draft)}>
       if step is :confirm { "Send" } else { "Next" }
       <Icon name={icons.arrow_right}/>
     </button>
