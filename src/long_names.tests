@@ -1,9 +1,10 @@
 // Place names can be long and have no spaces, and a phone is narrow.
 import test_tabs { css }
 import server/scenarios
+import ./booth
 import ./main { play }
 import ./manuscript
-import ./team
+import ./team { approval }
 
 with scenarios, test_tabs
 
@@ -14,5 +15,41 @@ test "a long name fits on its request's screen" {
     tab = crew.researcher.open_tab("/requests/{crew.ask("Muckanaghederdauhaulia", "MUCK-an-ah")}")
     tab.resize(360, 700)
     expect not tab.overflows_horizontally(css("html"))
+  })
+}
+
+test "the longest name that's allowed fits on every screen that shows it" {
+  set_time_limit(2m)
+  play(() => {
+    (crew, name) = (team.assemble(), "Llanfairpw".repeat(6))
+    crew.producer.send(Server.manuscript.add_place(name, :village))
+    crew.producer.send(Server.manuscript.add_chapter(name))
+    place_id = crew.place_id(name)
+    crew.producer.send(Server.manuscript.add_line(8, place_id, 130, "I came to {name}."))
+    _ = crew.narrator.send(booth.recording_of(crew.narrator, 8))
+    crew.settle(name, "HLAN-vire")
+    id = crew.ask(name, "hlan-VIRE")
+    crew.author.send(approval(crew.author, id))
+
+    shared: List<Text> = ["/names", "/chapters", "/chapters/8", "/retakes"]
+    requests: List<Text> = ["/requests", "/requests/{id}"]
+    var too_wide = List<Text>()
+    for (person, addresses) in [
+      (
+        copy crew.researcher,
+        shared + requests + ["/ask", "/ask/{place_id}", "/requests/{id}/edit"],
+      ),
+      (copy crew.producer, shared + requests + ["/chapters/edit"]),
+      (copy crew.narrator, copy shared),
+    ] {
+      tab = person.open_tab("/")
+      tab.resize(360, 700)
+      for address in addresses {
+        tab.visit(address)
+        if tab.overflows_horizontally(css("html")) { too_wide.push(address) }
+      }
+    }
+
+    expect too_wide == []
   })
 }
