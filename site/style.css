@@ -11,6 +11,7 @@
   --highlighter: #ffd84d;
 }
 
+h1, h2, .counts a { overflow-wrap: anywhere }  /* A place name can be wider than a phone. */
 h1 { font-size: 2.1rem; line-height: 1.15 }
 h2 { font-size: 1.4rem }
 .brand { font-family: var(--font-heading); font-size: 1.4rem }
