@@ -5,7 +5,7 @@ Sayso keeps the place names in an audiobook sounding the same from start to fini
 ## Starting it
     ADMIN_EMAIL=you@example.com ADMIN_PASSWORD=a-long-password stet run --watch
 
-That needs Node 22.15 or later. Open http://127.0.0.1:8081, sign in as that admin, and load the sample book. At People, invite a researcher, an author, a producer and a narrator. Their invitations are printed in the terminal. Anyone can also join by themselves, and sees nothing until an admin gives them a role. Admins can demote or disable each other.
+That needs Node 22.15 or later. Open http://127.0.0.1:8081, sign in as that admin, and load the sample book. It can't be removed, so skip that on a server that's for a real book. At People, invite a researcher, an author, a producer and a narrator. Their invitations are printed in the terminal. Anyone can also join by themselves, and sees nothing until an admin gives them a role. Admins can demote or disable each other.
 
 The roadside screens need a signal to open a name and to send it. Answers that couldn't be sent stay on the phone as a draft, and she opens the name again to send them.
 
@@ -14,7 +14,7 @@ The roadside screens need a signal to open a name and to send it. Answers that c
 
 **No mutation can break these rules,** even one that's added later. Each is also checked at run time, on every change.
 - A request begins with a researcher, and is approved by an author and then by a producer. Nobody approves their own, or gives both approvals.
-- Only final approval changes a name's pronunciation, and it always puts the approved one in force. A name can't have two, since they're saved by name.
+- Only final approval changes a name's pronunciation, and it always puts the approved one in force. A name can't have two. That the same name can't be entered twice is only tested.
 - Only whoever made a request edits or withdraws it, and an edit clears its approvals. An approved or withdrawn request never changes.
 - A request that's made or sent again is the only one pending for its name.
 - Returning a request changes nothing that's in force or on tape.
@@ -28,7 +28,7 @@ The rest is proved of today's queries and mutations. A new one needs claims of i
 - A request is opened for an author, a producer, an admin or its own researcher, and never for a narrator. The compiler checks that no query can look inside one in another way.
 - A request's review has its cost only for a producer or an admin. What's on tape makes no difference to an author's review.
 
-**The lists that people act on.** Each is compared with the whole table of lines, whenever its query answers. That it does answer is only tested, and so are the chapters' titles and the order of a chapter's lines.
+**The lists that people act on.** Each is compared with the whole table of lines, whenever its query answers. That it does answer is only tested, and so are the chapters' titles, the order of a chapter's lines, and which lines offer Undo. The lists of requests, and the researcher's list of names, are only tested.
 - The narrator's retakes have every line whose name has a pronunciation in force, and that's on tape in another way or in a way that nobody noted. They have no other line.
 - A chapter's screen has all of its lines. Every chapter and every name is listed, with exact counts, and a name with just the chapters that mention it.
 - The producer gets a cost for each pending request. Its figures are exact: in total, for each chapter, and for each way under "On tape as".
@@ -38,22 +38,25 @@ The rest is proved of today's queries and mutations. A new one needs claims of i
 - Adding or changing a request makes no difference to the reply or the refusal when a narrator reads the book, marks a line, undoes a mark, or tries to open a request.
 - A recorded line looks the same in whichever way it's on tape, unless that's the way in force. That no other part of a reply gives the tape away is only tested.
 
-**Nobody acts on something other than what their screen showed.** That the page sends back what it showed is only tested, and so is refusing an edit that began from an older version.
+**Nobody acts on something other than what their screen showed.** That the page sends back what it showed is only tested, and so is its warning when something changes on an open screen.
 - An approval or a return goes through only if the proposal, its status, the pronunciation in force and any cost are still as they were shown. It changes no other request, and final approval puts in force the pronunciation that was shown.
 - A mark or an undo goes through only if each line's words, pronunciation and progress are still as they were shown. A mark records the pronunciation that was shown, an undo brings back what was there before, and no other line changes.
+- An edit goes through only if its screen showed any approval or return that it would undo. That it's saved as typed, and refused if she has edited it elsewhere meanwhile, is only tested.
 - A withdrawal goes through only if the proposal is still as it was shown.
 
 **Valid work is accepted.** A researcher's request is taken, and saved as she typed it, unless its name isn't in the book, has one pending or is already said that way, or the syllables can't be read. An author or a producer is offered a decision whenever it's their turn, apart from the two exceptions in the first rule, and an approval from an up-to-date screen goes through. That the other mutations accept what they should is only tested.
 
 ## What's only tested
-Besides what's named above, `stet test` covers the screens, reading typed syllables, accounts, people acting at once, lost replies and crashes. The race tests try only about ten orders each.
+Besides what's named above, `stet test` covers the screens, reading typed syllables, accounts, people acting at once, lost replies and crashes. The race tests try only about ten orders each. The tests of double taps and of fitting a phone need Chromium.
 - Nine people make random moves on a book with three names, and every list and figure is compared with a plain model after each. They ask, edit, withdraw, approve, return, record, undo, add and remove lines and change roles, also out of turn and from stale screens.
 - Scenes are played twice with a different secret, and every route has to tell the narrator the same. The secret is a request that's waiting, returned, edited, sent again or withdrawn, or how a line is on tape.
+- The narrator presses each button after every order of their own marks, an approval and a long wait, and has to be stopped just when someone else changed its lines.
+- Names, lines and syllables are set in random spaces, apostrophes, dashes and invisible characters, and have to be taken as the same.
 
 The app hasn't been tried on a real phone in real sunlight.
 
 ## Finding your way
-- src/state.stet has the saved data and lists the rules, which are in request_rules.stet and book_rules.stet. src/access.stet says who may do what, and src/takes.stet works out the retakes.
+- src/state.stet has the saved data and lists the rules, which are in request_rules.stet and book_rules.stet. src/access.stet says who may do what, src/takes.stet works out the retakes, and share/typography.stet says what text reads the same.
 - roadside, revisions, reviews, booth and manuscript.stet have the mutations, and site/src/ has the screens.
 - Most claims are on the queries and mutations, and compare them with book_spec.stet. The others are in request_claims.stet and privacy.stet. The model is in team_model.tests.
 - Run `stet accept` after changing a saved type.
