@@ -16,20 +16,22 @@ action offer_undo(marked: List<ScriptLine>) {
   if await toasts.show_with_button(notice, "Undo") { await Server.booth.undo(Seen.of(marked)) }
 }
 
-// The screen refreshes by itself, perhaps after a line has been read aloud. So the narrator is asked
-// about any line that isn't as it was first shown. `calls.deciding_on` won't do here: it forgets a
-// change after ten minutes, and takes the narrator's mark on another row for someone else's.
+// The screen refreshes by itself, perhaps after a line has been read aloud. So the narrator is
+// asked about any line that isn't as it was first shown. `calls.deciding_on` won't do here: it
+// forgets a change after ten minutes, and takes the narrator's mark on another row for someone
+// else's.
 fn mark(lines: List<ScriptLine>, first_shown: List<ScriptLine>) {
   changed = lines.filter(
     line => not first_shown.any(shown => shown.id == line.id and shown.say == line.say)
   )
 
-  is_sure = changed.is_empty() or await dialog.confirm(
-    "This has changed since you opened the screen. Is it how you read it?",
-    detail: changed.map(describe).join(" "),
-    accept: "Yes, that's how I read it",
-    decline: "Not yet",
-  )
+  is_sure = changed.is_empty()
+    or await dialog.confirm(
+      "This has changed since you opened the screen. Is it how you read it?",
+      detail: changed.map(describe).join(" "),
+      accept: "Yes, that's how I read it",
+      decline: "Not yet",
+    )
 
   // allow(unchecked-edit): these are the lines that were on the screen, and were asked about.
   if is_sure { offer_undo(await Server.booth.record(Seen.of(lines))) }

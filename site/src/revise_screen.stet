@@ -36,10 +36,12 @@ view ReviseScreen(id: Text, step: Step = :sounds) at "/requests/{id}/edit" in Ro
 view ResponseNotice(response: Response) {
   match response {
     :awaited => {}
-    :author_approved =>
-      <p class="notice">"The author has approved this. Any change clears that approval."</p>
-    :returned(objection) =>
-      <p class="notice">"Returned: {objection.reason.label}. {objection.note}"</p>
+    :author_approved => <p class="notice">
+      "The author has approved this. Any change clears that approval."
+    </p>
+    :returned(objection) => <p class="notice">
+      "Returned: {objection.reason.label}. {objection.note}"
+    </p>
   }
 }
 
