@@ -1,14 +1,8 @@
 # Notes
 
 ## Open questions about the spec
-- **May an author or a producer make a request?** The spec only has the researcher make them, so only researchers can. "Nobody approves their own request" then matters when someone's role changes.
-- **May two requests for one name wait at once?** The spec doesn't say. They can't, so that nobody approves one without knowing of the other.
-- **Is a line that was read before any pronunciation was approved "recorded another way"?** It's counted as one, unless the studio's log says that it matches. Checking a good line costs less than shipping a bad one.
 - **Should the researcher be able to work with no signal?** She can't open a name without one. Answers that fail to send stay on her phone, but nothing reminds her of them, and nothing sends them until she opens that name again. The alternative is to keep the names on the phone, and queue her answers.
 - **Should a mark ask how the line was read?** It records what's in force when it's pressed. The narrator is asked if that changed on an open screen, but not after a reload or on another day, so a line that was read earlier can be marked as matching when it doesn't.
-- **Can the book have two places with one name, or one place with two spellings?** Two Newtons have to share a pronunciation. "St Bees" and "St Bee's" are two names, and nothing keeps them sounding alike.
-- **Should mistakes in the book be removable?** The sample book, a chapter, a recorded line, and a misspelled name that has been asked about all stay for good.
-- **May a line that needs a retake be undone?** Its screen doesn't offer that, since one slip could hide the retake. So a line that was marked by mistake stays "recorded" once its name gets a new pronunciation.
 
 ## Rules that always hold
 Everyone signs in, and has one role.
@@ -24,7 +18,7 @@ Everyone signs in, and has one role.
 
 "The book" is its chapters, names and lines, the pronunciations in force, and the retakes.
 
-1. A request goes to the author, and then to the producer. Neither can be skipped.
+1. Only a researcher makes a request. It goes to the author, and then to the producer, and neither can be skipped.
 2. Nobody approves their own request, and nobody gives both approvals.
 3. A name has at most one pronunciation in force. It gets there only by final approval, which always puts it there.
 4. The narrator sees only approved pronunciations, and nothing of any request.
@@ -32,7 +26,7 @@ Everyone signs in, and has one role.
 6. Returning a request leaves the pronunciation in force, and its retakes, as they were.
 7. Only whoever made a request can edit or withdraw it. Once it's approved or withdrawn, it never changes.
 8. A name has at most one request pending.
-9. Every recorded line either says its name in the way that's in force, or is listed as a retake. A name with nothing in force has no retakes.
+9. Every recorded line either says its name in the way that's in force, or is listed as a retake. So a take that nobody noted is a retake once a pronunciation is in force. A name with nothing in force has no retakes.
 10. Nobody approves, returns or records something other than what their screen showed, and no edit undoes an approval or a return that its screen didn't show.
 
 ## Other rules
@@ -42,15 +36,18 @@ Everyone signs in, and has one role.
 - A request is returned with a reason from a short list, and a note. The note is required if the reason is "Something else".
 - A returned request isn't pending. Its researcher can send it again, changed or not, and it starts over with the author.
 - If she makes a new request for a name in place of a returned one, her list of names goes by the new one. The old one stays under Requests until she withdraws it.
+- An approval stands if all that its screen showed is true again by then, whatever has happened in between.
 - Saving a pending request without changing anything isn't an edit, so its approval stays.
 - The author isn't shown what a request would cost in retakes, and can't give that as a reason, since they judge only whether it's right.
 - Someone whose role changes can still edit or withdraw a request that they made, unless they become a narrator or lose their role.
 - A researcher's screens are black on white, even on a phone that's set to dark.
 - A line belongs to one name, and neither that nor its words ever change. A sentence with two names in it is entered once for each.
-- The narrator marks a line as said in the way that's in force, and can undo its latest mark unless it has since become a retake. What was on tape before isn't shown to the narrator, since it may never have been approved.
+- The narrator marks a line as said in the way that's in force, and can undo its latest mark. A retake's own row offers no Undo. What was on tape before isn't shown to the narrator, since it may never have been approved.
 - If a line's pronunciation changes while the narrator's screen is open, or a line joins those that one button marks, the narrator is asked whether that's how they read it before it's marked.
 - If an earlier pronunciation is approved again, the lines that still have it stop being retakes.
 - Text is compared as it reads, whichever way its apostrophes curl, whichever dash it has, and whatever line breaks, extra spaces or invisible characters were pasted with it.
-- A name is in the book once, whatever its capitals. Another spelling is another name, so Newtown and New Town are two. A name can be removed only if it has no lines and has never been asked about.
-- A line has to contain its name, even if only inside a longer word, and can be removed only until it's recorded. A new chapter goes at the end, and can be renamed but not removed.
+- A name is in the book once, whatever its capitals, so two places with one name share a pronunciation. Two spellings are two names, as Newtown and New Town are.
+- The sample book, chapters, recorded lines, and names that have lines or were asked about can't be removed.
+- A line has to contain its name, even if only inside a longer word.
+- A new chapter goes at the end, and can be renamed.
 - The sample book can be loaded only while there are no chapters and no names.
