@@ -127,6 +127,17 @@ test "so does a line that has been added to those that a button marks" with test
   })
 }
 
+test "a line that's marked late, after a reload, isn't taken to match" with test_tabs {
+  play(() => {
+    crew = team.assemble()
+    tab = crew.narrator.open_tab("/chapters/6")
+    crew.settle("Quernhowe", "KWER-noo")
+    tab.reload()
+    tab.click("Mark 4 lines recorded")
+    expect tab.texts(css(".script .status")) == ["To record", "To record", "To record", "To record"]
+  })
+}
+
 test "a yes covers only the pronunciation that was asked about" with test_tabs {
   play(() => {
     crew = team.assemble()
