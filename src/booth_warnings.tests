@@ -1,9 +1,12 @@
-// The narrator's screen refreshes by itself, perhaps after a line has been read aloud. So a press
-// has to be stopped if, and only if, someone else has changed what it would mark.
-import test_tabs { BrowserTab }
+// The program can't know when a line was read. So a press has to ask about each name that has a
+// pronunciation and no matching line in the chapter, or that has changed on the open screen. It
+// mustn't ask about any other, and saves nothing before it's answered.
+import test_tabs { BrowserTab, css, in_row }
 import server/scenarios { wait }
-import ./chapters
+import ./book { Page }
+import ./chapters { ScriptLine }
 import ./main { play }
+import ./manuscript
 import ./team { Team }
 
 with scenarios, test_tabs
@@ -32,48 +35,104 @@ const screens: List<Screen> = [
     ],
     changing: "Marlsthwaite",
   },
+  // The change makes two other lines of this chapter match.
+  Screen {
+    address: "/chapters/4",
+    chapter: 4,
+    buttons: [
+      "Mark recorded: Wymersham on page 67",
+      "Mark recorded: Wymersham on page 68",
+      "Mark recorded: Ulverhaugh on page 69",
+    ],
+    changing: "Ulverhaugh",
+  },
 ]
 
 type OwnWork = nothing_yet | marked | marked_and_undone
 type Approval = never_comes | before_own_work | after_own_work
+type Break = short | long | reload
 type Press = other_line | changing_line | all_lines
 
-fn left_to_mark(crew: Team, screen: Screen) -> Int {
-  lines = crew.narrator.send(Server.chapters.script(screen.chapter)).lines
-  lines.count(line => line.progress is :to_record | :retake)
+pub fn asked_names(tab: BrowserTab) -> List<Text> { tab.texts(css("dialog .place-name")) }
+
+// Answers the question, if there is one, with a yes for every name but those in `doubted`.
+pub fn answer(tab: BrowserTab, doubted: [Str] = []) {
+  asked = asked_names(tab)
+  for name in asked {
+    tab.click(in_row(name, if doubted.has(name) { "No, or not sure" } else { "Yes" }))
+  }
+
+  if not asked.is_empty() { tab.click("Save") }
+}
+
+fn lines_on(crew: Team, screen: Screen) -> List<ScriptLine> {
+  crew.narrator.send(Server.chapters.script(screen.chapter)).lines
 }
 
 fn work(tab: BrowserTab, screen: Screen, own_work: OwnWork) {
-  if own_work is not :nothing_yet { tab.click(screen.buttons[0]) }
+  if own_work is :nothing_yet { return }
+  tab.click(screen.buttons[0])
+  answer(tab)
   if own_work is :marked_and_undone { tab.click("Undo") }
 }
 
-test "a press is stopped just when a line's pronunciation has changed under the narrator's eyes" {
-  set_time_limit(5m)
+// Presses a button, and returns the lines that it's for.
+fn press_on(
+  tab: BrowserTab,
+  screen: Screen,
+  press: Press,
+  lines: [ScriptLine],
+) -> List<ScriptLine> {
+  if press is :all_lines {
+    is_retake = screen.address == "/retakes"
+    due = lines.filter(line => line.progress == if is_retake { :retake } else { :to_record })
+    tab.click(
+      if is_retake { "Mark all retaken in chapter 1" } else { "Mark {due.size} lines recorded" }
+    )
+    return due
+  }
+
+  button = screen.buttons[if press is :other_line { 1 } else { 2 }]
+  tab.click(button)
+  lines.filter(line => button.ends_with("{line.name} on page {line.page}"))
+}
+
+test "a press asks about just the names that may have been read in another way" {
+  set_time_limit(10m)
   play(() => {
     crew = team.assemble()
+    for (name, page) in [("Wymersham", 67), ("Wymersham", 68), ("Ulverhaugh", 69)] {
+      crew.producer.send(Server.manuscript.add_line(4, crew.place_id(name), Page(page), name))
+    }
+
     crew.settle("Ulverhaugh", "UH-ver-uh")
     crew.settle("Marlsthwaite", "MAR-slit")
-    screen = screens[each(0, 1)]
+    screen = screens[each(0..3)]
     tab = crew.narrator.open_tab(screen.address)
 
-    (approval, pause) = (Approval.all[each(0..3)], each(15s, 15m))
-    if approval is :before_own_work { crew.settle(screen.changing, "NOO-way") }
-    wait(pause)
+    (approval, pause) = (Approval.all[each(0..3)], Break.all[each(0..3)])
+    if approval is :before_own_work { crew.settle(screen.changing, "OOL-ver-huff") }
+    wait(if pause is :long { 15m } else { 15s })
     work(tab, screen, OwnWork.all[each(0..3)])
-    if approval is :after_own_work { crew.settle(screen.changing, "NOO-way") }
+    if approval is :after_own_work { crew.settle(screen.changing, "OOL-ver-huff") }
     wait(15s)
+    if pause is :reload { tab.reload() }
 
-    (left, press) = (left_to_mark(crew, screen), Press.all[each(0..3)])
-    tab.click(match press {
-      :other_line => screen.buttons[1]
-      :changing_line => screen.buttons[2]
-      :all_lines if screen.chapter == 6 => "Mark {left} lines recorded"
-      :all_lines => "Mark all retaken in chapter 1"
+    before = lines_on(crew, screen)
+    pressed = press_on(tab, screen, Press.all[each(0..3)], before)
+    has_seen_change = approval is not :never_comes and pause is not :reload
+    doubtful = pressed.filter(line => {
+      has_match = before.any(other => other.name == line.name and other.progress is :good)
+      (line.say is not none and not has_match) or (has_seen_change and line.name == screen.changing)
     })
 
-    is_stopped = approval is not :never_comes and press is not :other_line
-    marked = if is_stopped { 0 } else if press is :all_lines { left } else { 1 }
-    expect left_to_mark(crew, screen) == left - marked
+    expect (lines_on(crew, screen) == before) == not doubtful.is_empty()
+    expect asked_names(tab).sorted() == Set.of(doubtful.map(line => line.name)).keys().sorted()
+
+    answer(tab)
+    for at, line in lines_on(crew, screen) {
+      is_pressed = pressed.has(before[at])
+      expect if is_pressed { line.progress is :good | :provisional } else { line == before[at] }
+    }
   })
 }
