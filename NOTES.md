@@ -2,7 +2,6 @@
 
 ## Open questions about the spec
 - **Should the researcher be able to work with no signal?** She can't open a name without one. Answers that fail to send stay on her phone, but nothing reminds her of them, and nothing sends them until she opens that name again. The alternative is to keep the names on the phone, and queue her answers.
-- **Should a mark ask how the line was read?** It records what's in force when it's pressed. The narrator is asked if that changed on an open screen, but not after a reload or on another day, so a line that was read earlier can be marked as matching when it doesn't.
 
 ## Rules that always hold
 Everyone signs in, and has one role.
@@ -28,6 +27,7 @@ Everyone signs in, and has one role.
 8. A name has at most one request pending.
 9. Every recorded line either says its name in the way that's in force, or is listed as a retake. So a take that nobody noted is a retake once a pronunciation is in force. A name with nothing in force has no retakes.
 10. Nobody approves, returns or records something other than what their screen showed, and no edit undoes an approval or a return that its screen didn't show.
+11. A line never says "Matches" after the narrator answered "No, or not sure" for it, until it's marked again or that mark is undone.
 
 ## Other rules
 - A pronunciation has 1 to 8 syllables of up to 12 letters or apostrophes, and exactly one is stressed. Spaces and dashes both divide syllables, and capitals are ignored.
@@ -42,8 +42,11 @@ Everyone signs in, and has one role.
 - Someone whose role changes can still edit or withdraw a request that they made, unless they become a narrator or lose their role.
 - A researcher's screens are black on white, even on a phone that's set to dark.
 - A line belongs to one name, and neither that nor its words ever change. A sentence with two names in it is entered once for each.
-- The narrator marks a line as said in the way that's in force, and can undo its latest mark. A retake's own row offers no Undo. What was on tape before isn't shown to the narrator, since it may never have been approved.
-- If a line's pronunciation changes while the narrator's screen is open, or a line joins those that one button marks, the narrator is asked whether that's how they read it before it's marked.
+- Before a mark or a retake is saved, the narrator is asked about each name in the press that has a pronunciation in force, unless a line with that name in that chapter already matches. One question lists each such name once, with its pronunciation and the day that was approved, newest approval first. Each needs an answer, and cancelling saves nothing of the press.
+- "Yes", or not being asked, marks a name's lines as said in the way that's in force. "No, or not sure" marks them as on tape in a way that nobody noted, whatever was there before, so they need a retake.
+- If a name's pronunciation changes while the narrator's screen is open, even back to what it was, or a line joins those that one button marks, that name is always in the question. If it has no pronunciation in force, the only choices are "Yes" and cancelling.
+- A press can be undone from its notice straight afterwards, whatever the answers. Later, a line's own row undoes its latest mark, but a retake's row offers no Undo.
+- What was on tape before a mark isn't shown to the narrator, since it may never have been approved.
 - If an earlier pronunciation is approved again, the lines that still have it stop being retakes.
 - Text is compared as it reads, whichever way its apostrophes curl, whichever dash it has, and whatever line breaks, extra spaces or invisible characters were pasted with it.
 - A name is in the book once, whatever its capitals, so two places with one name share a pronunciation. Two spellings are two names, as Newtown and New Town are.

@@ -9,6 +9,8 @@ That needs Node 22.15 or later. Open http://127.0.0.1:8081, sign in as that admi
 
 The roadside screens need a signal to open a name and to send it. Answers that couldn't be sent stay on the phone as a draft, and she opens the name again to send them.
 
+The app can't know when a line was read. So it asks the narrator how a name was read, unless a line with that name in that chapter already matches. That has a limit: once one line matches, another that was read before the approval, and is marked late, is taken to match too. One answer also covers all of a name's lines in the press, so if they were read in different ways, answer "No, or not sure".
+
 ## What's proved
 `stet prove` shows all of this about the server, for any saved rows and any arguments. It takes the store's own code and sign-in on trust, and says nothing of a call that panics. Nothing is proved about the page.
 
@@ -19,7 +21,7 @@ The roadside screens need a signal to open a name and to send it. Answers that c
 - A request that's made or sent again is the only one pending for its name.
 - Returning a request changes nothing that's in force or on tape.
 - Only a producer or an admin edits the book. A line never changes its name or its words, and its chapter and its name stay in the book.
-- Once there's a book, only the narrator changes what's on tape, by marking a line with what's in force or by undoing a mark.
+- Once there's a book, only the narrator changes what's on tape, by marking a line with what's in force or as not noted, or by undoing a mark.
 
 The rest is proved of today's queries and mutations. A new one needs claims of its own.
 
@@ -38,9 +40,10 @@ The rest is proved of today's queries and mutations. A new one needs claims of i
 - Adding or changing a request makes no difference to the reply or the refusal when a narrator reads the book, marks a line, undoes a mark, or tries to open a request.
 - A recorded line looks the same in whichever way it's on tape, unless that's the way in force. That no other part of a reply gives the tape away is only tested.
 
-**Nobody acts on something other than what their screen showed.** That the page sends back what it showed is only tested, and so is its warning when something changes on an open screen.
+**Nobody acts on something other than what their screen showed.** That the page sends back what it showed is only tested, and so are the narrator's question and the warning when something changes on an open screen.
 - An approval or a return goes through only if the proposal, its status, the pronunciation in force and any cost are still as they were shown. It changes no other request, and final approval puts in force the pronunciation that was shown.
-- A mark or an undo goes through only if each line's words, pronunciation and progress are still as they were shown. A mark records the pronunciation that was shown, an undo brings back what was there before, and no other line changes.
+- A mark or an undo goes through only if each line's words, pronunciation and progress are still as they were shown. A mark records the pronunciation that was shown, unless the narrator answered "No, or not sure". An undo brings back what was there before, and no other line changes.
+- A marked line matches only if the narrator answered "Yes" for its name, or a line with that name in that chapter already matched. After "No, or not sure" it's on tape as not noted, which matches no pronunciation, and has a mark to undo.
 - An edit goes through only if its screen showed any approval or return that it would undo. That it's saved as typed, and refused if she has edited it elsewhere meanwhile, is only tested.
 - A withdrawal goes through only if the proposal is still as it was shown.
 
@@ -50,7 +53,7 @@ The rest is proved of today's queries and mutations. A new one needs claims of i
 Besides what's named above, `stet test` covers the screens, reading typed syllables, accounts, people acting at once, lost replies and crashes. The race tests try only about ten orders each. The tests of double taps and of fitting a phone need Chromium.
 - Nine people make random moves on a book with three names, and every list and figure is compared with a plain model after each. They ask, edit, withdraw, approve, return, record, undo, add and remove lines and change roles, also out of turn and from stale screens.
 - Scenes are played twice with a different secret, and every route has to tell the narrator the same. The secret is a request that's waiting, returned, edited, sent again or withdrawn, or how a line is on tape.
-- The narrator presses each button after every order of their own marks, an approval and a long wait, and has to be stopped just when someone else changed its lines.
+- The narrator presses each button after every order of their own marks, an approval, a long wait and a reload, and has to be asked about just the names that NOTES.md says.
 - Names, lines and syllables are set in random spaces, apostrophes, dashes and invisible characters, and have to be taken as the same.
 
 The app hasn't been tried on a real phone in real sunlight.

@@ -99,6 +99,14 @@ aside.stack h2:not(:first-child) { margin-top: 1rem }
 .retakes h2 a:hover { text-decoration: underline }
 .retakes .script { margin: 0.9rem 0 -0.9rem }
 
+/* The narrator's question */
+.how-read { width: 30rem }
+.how-read ul { margin: 0; padding: 0; list-style: none }
+.how-read li { display: grid; gap: 0.4rem; margin: 0; padding-block: 0.9rem; border-top: 1px solid var(--border) }
+.how-read :is(h2, p) { margin: 0 }
+.how-read .spoken { font-size: 1.25rem }
+.how-read button[aria-pressed=true] { border-color: #000; background: var(--highlighter); color: #000; font-weight: 700 }
+
 .book-editor > * { gap: 0.75rem }
 .book-editor > * > * { margin: 0 }
 .book-editor h2:not(:first-child) { margin-top: 1rem }

@@ -33,8 +33,8 @@ pub PlaceIndexes is store.Indexes<Text, Place> {
   fn add_keys(edit self, _id: Text, place: Place) { @name.add_unique(unicode.name_key(place.name)) }
 }
 
-// What's on tape for a line. It's `guessed` if it was read while the name had no pronunciation in
-// force, and nobody noted how.
+// What's on tape for a line. It's `guessed` if nobody noted how it was read, because the name had
+// no pronunciation in force or the narrator wasn't sure.
 pub type Recording = unrecorded | guessed | said(Pronunciation)
 
 // A sentence that mentions a place. `earlier` is what was on tape before the narrator last marked
@@ -54,6 +54,13 @@ pub fn Line.record(edit self, in_force: Pronunciation?) {
   if takes.progress(@recording, in_force) is :good | :provisional { return }
   @earlier = @recording
   @recording = if in_force is some(said) { :said(said) } else { :guessed }
+}
+
+// Notes that the line is on tape, but nobody knows how. Even if it was so already, this is a mark
+// that can be undone.
+pub fn Line.record_unnoted(edit self) {
+  @earlier = @recording
+  @recording = :guessed
 }
 
 pub data LineIndexes { chapter: store.Index<Int>, place: store.Index<Text> }

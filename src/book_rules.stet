@@ -36,7 +36,8 @@ pub fn only_narrator_records(before: State, after: State, role: Role) -> Bool {
   })
 }
 
-// A line is marked as said in the way that's in force, or else its last mark is taken back.
+// A line is marked as said in the way that's in force, or in a way that nobody noted, or else its
+// last mark is taken back.
 pub fn takes_follow_the_list(before: State, after: State) -> Bool {
   after.lines.all_changes(before.lines, (_, old_line, new_line) => {
     (some(was), some(now)) = (old_line, new_line) else return true
@@ -45,7 +46,8 @@ pub fn takes_follow_the_list(before: State, after: State) -> Bool {
       none => now.recording == :guessed
     }
 
-    is_as_listed or now.recording == was.recording or was.earlier == now.recording
+    is_unnoted = now.recording == :guessed and now.earlier == was.recording
+    is_as_listed or is_unnoted or now.recording == was.recording or was.earlier == now.recording
   })
 }
 

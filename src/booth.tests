@@ -1,19 +1,24 @@
-import test_tabs { css }
+import test_tabs { BrowserTab, css, in_row }
 import server/scenarios { TestClient, becomes_true, wait }
+import ./booth_warnings { answer, asked_names }
 import ./main { play }
 import ./manuscript
 import ./team { approval, case_seen_by, refusal }
 
 with scenarios
 
-// Gives the call that would mark all of a chapter's lines, as the narrator sees them now.
+// Gives the call that would mark all of a chapter's lines, as the narrator sees them now, with a
+// yes for each name.
 pub fn recording_of(narrator: TestClient, chapter: Int) -> calls.ExportCall<List<ScriptLine>> {
-  Server.booth.record(Seen.of(narrator.send(Server.chapters.script(chapter)).lines))
+  lines = narrator.send(Server.chapters.script(chapter)).lines
+  Server.booth.record(Seen.of(lines), Map.of(lines, line => (line.name, Answer.yes)))
 }
 
 pub fn retake_pages(person: TestClient) -> List<Int> {
   person.send(Server.chapters.retakes()).flat_map(script => script.lines.map(line => line.page))
 }
+
+fn statuses(tab: BrowserTab) -> List<Text> { tab.texts(css(".script .status")) }
 
 test "the narrator works through the retakes, by the line or by the chapter" with test_tabs {
   play(() => {
@@ -22,8 +27,10 @@ test "the narrator works through the retakes, by the line or by the chapter" wit
     tab = crew.narrator.open_tab("/")
     expect tab.texts(css("nav .badge")) == ["4"]
     tab.click("Mark retaken: Ulverhaugh on page 22")
+    answer(tab)
     expect tab.is_visible("Chapter 1 needs retakes") and tab.texts(css("nav .badge")) == ["3"]
     tab.click("Mark all retaken in chapter 1")
+    answer(tab)
     expect tab.is_visible("No chapter needs a retake")
     expect tab.is_visible("Marked 3 lines as recorded.")
     tab.click("Undo")
@@ -38,6 +45,7 @@ test "undoing a slip brings its retake back" with test_tabs {
     tab = crew.narrator.open_tab("/chapters/1")
     expect not tab.is_visible("Undo: Marlsthwaite on page 14")
     tab.click("Mark retaken: Marlsthwaite on page 14")
+    answer(tab)
     expect retake_pages(crew.narrator) == [23]
     tab.click("Undo: Marlsthwaite on page 14")
     expect retake_pages(crew.narrator) == [14, 23]
@@ -53,7 +61,8 @@ test "a line that's read before its name is approved becomes a retake" with test
     crew.settle("Sleaghyll", "SLEE-gil")
     tab = crew.narrator.open_tab("/chapters/6")
     tab.click("Mark 4 lines recorded")
-    expect tab.texts(css(".script .status")) == ["Recorded", "Matches", "Matches", "Recorded"]
+    answer(tab)
+    expect statuses(tab) == ["Recorded", "Matches", "Matches", "Recorded"]
     expect tab.is_visible("4 of 4 lines recorded")
     crew.settle("Quernhowe", "KWER-noo")
     expect retake_pages(crew.narrator) == [106]
@@ -67,6 +76,7 @@ test "a retake in a way that has just been replaced isn't counted as done" with 
     tab = crew.narrator.open_tab("/retakes")
     tab.set_network(:late_request(5s))
     tab.click("Mark retaken: Marlsthwaite on page 14")
+    answer(tab)
     crew.settle("Marlsthwaite", "MAH-slut")
     wait(10s)
     expect tab.has_text(css("body"), "changed since you saw them")
@@ -83,11 +93,15 @@ test "a pronunciation that changes under the narrator's eyes stops the first pre
     crew.settle("Marlsthwaite", "MAH-slut")
     expect becomes_true(15s, () => tab.texts(css(".spoken")) == ["MAH-slut", "MAH-slut"])
     tab.click("Mark retaken: Marlsthwaite on page 14")
-    expect tab.is_visible("Marlsthwaite on page 14: MAH-slut.")
-    tab.click("Not yet")
+    expect tab.texts(css("dialog li p")) == [
+      "Marlsthwaite MAH-slut",
+      "Approved Mar 1, 2027. Page 14.",
+      "This has changed since you opened the screen.",
+    ]
+    tab.click("Cancel")
     expect retake_pages(crew.narrator) == [14, 23]
     tab.click("Mark retaken: Marlsthwaite on page 14")
-    tab.click("Yes, that's how I read it")
+    answer(tab)
     expect retake_pages(crew.narrator) == [23]
   })
 }
@@ -111,7 +125,7 @@ test "so does one that came long ago, while the narrator was reading the chapter
     wait(15m)
     tab.click("Mark recorded: Pen Gwaelog on page 93")
     tab.click("Mark recorded: Quernhowe on page 106")
-    expect tab.texts(css(".script .status")) == ["Recorded", "To record", "To record", "To record"]
+    expect statuses(tab) == ["Recorded", "To record", "To record", "To record"]
   })
 }
 
@@ -122,7 +136,8 @@ test "so does a line that has been added to those that a button marks" with test
     crew.producer.send(Server.manuscript.add_line(6, crew.place_id("Quernhowe"), 107, "Quernhowe!"))
     wait(15s)
     tab.click("Mark 5 lines recorded")
-    expect tab.is_visible("Quernhowe on page 107: no approved pronunciation yet.")
+    expect asked_names(tab) == ["Quernhowe"]
+    expect tab.is_visible("No approved pronunciation yet. Pages 106 and 107.")
     expect crew.narrator.send(Server.chapters.script(6)).summary.recorded == 0
   })
 }
@@ -134,7 +149,148 @@ test "a line that's marked late, after a reload, isn't taken to match" with test
     crew.settle("Quernhowe", "KWER-noo")
     tab.reload()
     tab.click("Mark 4 lines recorded")
-    expect tab.texts(css(".script .status")) == ["To record", "To record", "To record", "To record"]
+    expect statuses(tab) == ["To record", "To record", "To record", "To record"]
+    expect asked_names(tab) == ["Quernhowe"]
+    answer(tab, doubted: ["Quernhowe"])
+    expect statuses(tab) == ["Recorded", "Recorded", "Recorded", "Needs a retake"]
+    expect tab.is_visible("Marked 4 lines as recorded. 1 needs a retake.")
+    retakes = crew.narrator.send(Server.chapters.retakes())
+    expect retakes.map(it => it.summary.number) == [6] and retake_pages(crew.narrator) == [106]
+    expect tab.is_visible("Undo: Sleaghyll on page 97")
+      and not tab.is_visible("Undo: Quernhowe on page 106")
+
+    tab.click(css("button:not([aria-label])", text: "Undo"))
+    expect statuses(tab) == ["To record", "To record", "To record", "To record"]
+    expect retake_pages(crew.narrator).is_empty()
+  })
+}
+
+test "one question lists each name, newest approval first, for an answer of its own"
+    with test_tabs {
+  play(() => {
+    crew = team.assemble()
+    crew.settle("Sleaghyll", "SLEE-gil")
+    (gap, day) = each((1m, 1), (48h, 3))
+    wait(gap)
+    crew.settle("Quernhowe", "KWER-noo")
+    tab = crew.narrator.open_tab("/chapters/6")
+    tab.click("Mark 4 lines recorded")
+    expect tab.texts(css("dialog li p")) == [
+      "Quernhowe KWER-noo",
+      "Approved Mar {day}, 2027. Page 106.",
+      "Sleaghyll SLEE-gil",
+      "Approved Mar 1, 2027. Pages 97 and 101.",
+    ]
+
+    tab.click(in_row("Quernhowe", "Yes"))
+    expect tab.is_disabled("Save")
+    if each(true, false) { tab.click("Cancel") } else { tab.press("escape") }
+    expect statuses(tab) == ["To record", "To record", "To record", "To record"]
+
+    tab.click("Mark 4 lines recorded")
+    expect tab.count(css("dialog [aria-pressed=true]")) == 0
+    answer(tab, doubted: ["Quernhowe"])
+    expect statuses(tab) == ["Recorded", "Matches", "Matches", "Needs a retake"]
+  })
+}
+
+test "the order goes by the approvals, and not by the pages" with test_tabs {
+  play(() => {
+    crew = team.assemble()
+    for name in ["Sleaghyll", "Quernhowe", "Pen Gwaelog"] {
+      crew.settle(name, "NOO-way")
+      wait(1m)
+    }
+
+    tab = crew.narrator.open_tab("/chapters/6")
+    tab.click("Mark 4 lines recorded")
+    expect asked_names(tab) == ["Pen Gwaelog", "Quernhowe", "Sleaghyll"]
+  })
+}
+
+test "nothing is asked once a line matches, or if nothing is in force" with test_tabs {
+  play(() => {
+    crew = team.assemble()
+    crew.settle("Sleaghyll", "SLEE-gil")
+    tab = crew.narrator.open_tab("/chapters/6")
+    tab.click("Mark recorded: Sleaghyll on page 97")
+    expect asked_names(tab) == ["Sleaghyll"]
+    answer(tab)
+    tab.click("Mark recorded: Sleaghyll on page 101")
+    tab.click("Mark recorded: Pen Gwaelog on page 93")
+    expect statuses(tab) == ["Recorded", "Matches", "Matches", "To record"]
+  })
+}
+
+test "a retake that the narrator isn't sure of replaces the old take, until it's undone"
+    with test_tabs {
+  play(() => {
+    crew = team.assemble()
+    crew.settle("Ulverhaugh", "OOL-ver-huff")
+    tab = crew.narrator.open_tab("/retakes")
+    tab.click("Mark retaken: Ulverhaugh on page 22")
+    answer(tab, doubted: ["Ulverhaugh"])
+    expect asked_names(tab).is_empty() and retake_pages(crew.narrator) == [3, 4, 9, 22]
+    is_undone = each(false, true)
+    if is_undone { tab.click("Undo") }
+    crew.settle("Ulverhaugh", "UL-ver-haw")
+    expected: List<Int> = if is_undone { [60, 66] } else { [22, 60, 66] }
+    expect retake_pages(crew.narrator) == expected
+    tab.visit("/chapters/1")
+    expect statuses(tab) == ["Matches", "Matches", "Recorded", "Matches", "Recorded"]
+  })
+}
+
+test "a press can be undone even if its lines were on tape unnoted already" with test_tabs {
+  play(() => {
+    crew = team.assemble()
+    crew.settle("Wymersham", "WIM-zum")
+    before = crew.narrator.send(Server.chapters.script(4))
+    tab = crew.narrator.open_tab("/retakes")
+    tab.click("Mark all retaken in chapter 4")
+    answer(tab, doubted: ["Wymersham"])
+    expect tab.is_visible("Marked 2 lines as recorded. 2 need retakes.")
+    expect crew.narrator.send(Server.chapters.script(4)).lines.count(line => line.can_undo) == 2
+    tab.click("Undo")
+    expect crew.narrator.send(Server.chapters.script(4)) == before
+  })
+}
+
+test "a pronunciation that changes and changes back on an open screen is asked about"
+    with test_tabs {
+  play(() => {
+    crew = team.assemble()
+    crew.settle("Sleaghyll", "SLEE-gil")
+    tab = crew.narrator.open_tab("/chapters/6")
+    tab.click("Mark recorded: Sleaghyll on page 97")
+    answer(tab)
+    for way in ["SLAY-gil", "SLEE-gil"] {
+      crew.settle("Sleaghyll", way)
+      wait(15s)
+    }
+
+    tab.click("Mark recorded: Sleaghyll on page 101")
+    expect asked_names(tab) == ["Sleaghyll"]
+  })
+}
+
+test "a mark that wasn't asked about is refused if the matching line has been undone"
+    with test_tabs {
+  play(() => {
+    crew = team.assemble()
+    crew.settle("Sleaghyll", "SLEE-gil")
+    tab = crew.narrator.open_tab("/chapters/6")
+    tab.click("Mark recorded: Sleaghyll on page 97")
+    answer(tab)
+    marked = crew.narrator.send(Server.chapters.script(6)).lines.filter(line => line.can_undo)
+    tab.set_network(:late_request(1s))
+    tab.click("Mark recorded: Sleaghyll on page 101")
+    crew.narrator.send(Server.booth.undo(Seen.of(marked)))
+    wait(5s)
+    expect tab.has_text(css("body"), "Press again, and say how you read it.")
+    expect statuses(tab) == ["To record", "To record", "To record", "To record"]
+    tab.click("Mark recorded: Sleaghyll on page 101")
+    expect asked_names(tab) == ["Sleaghyll"]
   })
 }
 
@@ -147,7 +303,7 @@ test "a yes covers only the pronunciation that was asked about" with test_tabs {
     tab.click("Mark recorded: Quernhowe on page 106")
     crew.settle("Quernhowe", "KERN-how")
     wait(15s)
-    tab.click("Yes, that's how I read it")
+    answer(tab)
     expect tab.has_text(css("body"), "changed since you saw them")
     expect crew.narrator.send(Server.chapters.script(6)).summary.recorded == 0
   })
@@ -159,6 +315,7 @@ test "the narrator can mark one line, and then the rest of its chapter" with tes
     crew.settle("Ulverhaugh", "OOL-ver-huff")
     tab = crew.narrator.open_tab("/retakes")
     tab.click("Mark retaken: Ulverhaugh on page 3")
+    answer(tab)
     tab.click("Mark all retaken in chapter 1")
     expect retake_pages(crew.narrator) == [22]
   })

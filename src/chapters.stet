@@ -10,19 +10,21 @@ import ./takes { Progress }
 pub data Summary { key number: Int, title: Text, lines: Int, recorded: Int, retakes: Int }
 pub data Contents { title: Text, has_book: Bool, chapters: List<Summary> }
 
-// `say` is the pronunciation in force. What's on tape is left out, since it may never have been
-// approved, and the narrator is shown only what has.
+// `say` is the pronunciation in force, which was approved at `since`. What's on tape is left out,
+// since it may never have been approved, and the narrator is shown only what has.
 pub data ScriptLine {
   key id: Text,
   page: Int,
   text: Text,
   name: Text,
   say: Pronunciation?,
+  since: Moment?,
   progress: Progress,
   can_undo: Bool,
 }
 
-pub data Script { summary: Summary, lines: List<ScriptLine> }
+// `matched` has each name that a line of the chapter matches for, even if `lines` leaves that out.
+pub data Script { summary: Summary, lines: List<ScriptLine>, matched: Set<Text> }
 
 export query contents(user: User, db: State) -> Contents {
   claim if succeeds { access.is_entitled(user, :read_book) }
@@ -105,7 +107,8 @@ fn script_of(db: State, number: Int) -> Script {
     retakes: lines.count(line => line.progress is :retake),
   }
 
-  Script { summary, lines }
+  matched = Set.of(lines.filter(line => line.progress is :good).map(line => line.name))
+  Script { summary, lines, matched }
 }
 
 pub fn script_line(db: State, id: Str, line: Line) -> ScriptLine {
@@ -118,6 +121,7 @@ pub fn script_line(db: State, id: Str, line: Line) -> ScriptLine {
     text: line.text,
     name: db.place(line.place_id).name,
     say,
+    since: db.in_force.get(line.place_id)?.since,
     progress: takes.progress(line.recording, say),
     can_undo: line.earlier is not none,
   }
@@ -162,6 +166,7 @@ pub spec fn shows(db: State, shown: ScriptLine, line: Line) -> Bool {
     and shown.text == line.text
     and db.places.row(line.place_id)?.name == shown.name
     and shown.say == in_force_for(db, line.place_id)
+    and shown.since == db.in_force.row(line.place_id)?.since
     and (shown.progress is :retake) == needs_retake(db, line)
     and (shown.progress is :to_record) == (line.recording == :unrecorded)
     and (shown.progress is :good) == (shown.say is some(right) and line.recording == :said(right))

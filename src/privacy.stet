@@ -91,6 +91,7 @@ pub fn marks_hide_requests(
   user: User,
   edit db: State,
   seen: Seen<List<ScriptLine>>,
+  answers: booth.Answers,
   id: Text,
   take other: Private<Request>,
 ) -> ProofOnly<Bool> fails nothing {
@@ -100,8 +101,8 @@ pub fn marks_hide_requests(
 
   // allow(lost-edit): this is the second world, which is only compared.
   changed.requests.put(id, other)
-  before = outcome(() => booth.record(user, edit db, seen))
-  after = outcome(() => booth.record(user, edit changed, seen))
+  before = outcome(() => booth.record(user, edit db, seen, answers))
+  after = outcome(() => booth.record(user, edit changed, seen, answers))
   proof_only(identical(before, after))
 }
 

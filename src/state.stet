@@ -86,7 +86,7 @@ pub State is saved_state.Stored {
     proved require kept_narrator_only
 
     kept_listed_takes = tx.keeps_rule(
-      "a line is marked with the pronunciation in force",
+      "a line is marked with the pronunciation in force, or as not noted",
       book_rules.takes_follow_the_list(before, after),
     )
     proved require kept_listed_takes

@@ -63,10 +63,12 @@ test "only the narrator changes what's on tape" (role: Role) {
   expect not is_allowed("ann", role, db => db.lines.remove("1"))
 }
 
-test "a line is marked with the pronunciation in force" {
+test "a line is marked with the pronunciation in force, or as not noted if that can be undone" {
   recording: Recording =
     each(:guessed, :unrecorded, :said(Pronunciation { syllables: ["ful"], stress: 0 }))
   expect not is_allowed("ned", :narrator, db => db.lines.put("1", line(recording)))
+  undoable = Line { ..line(recording), earlier: :said(as_read) }
+  expect is_allowed("ned", :narrator, db => db.lines.put("1", undoable)) == (recording is :guessed)
 }
 
 test "an undo goes back to what was on tape" {

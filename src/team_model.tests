@@ -1,6 +1,7 @@
 // A plain model of the whole app, written from NOTES.md. It borrows the server's types for its
 // replies, and none of the server's logic. team_play.tests compares the two.
 import ../share/pronunciation { Pronunciation }
+import ./booth { Answer }
 import ./chapters { Script, ScriptLine, Summary }
 import ./costs { ChapterCost, Cost, OtherWay }
 import ./request { Proposal }
@@ -38,6 +39,7 @@ pub data Model {
   requests: List<PlainRequest> = [],
   lines: List<PlainLine> = [],
   in_force: List<Pronunciation?> = [none, none, none],
+  since: List<Moment?> = [none, none, none],
 }
 
 pub type Move =
@@ -46,7 +48,7 @@ pub type Move =
   | withdraw(request: Int)
   | approve(request: Int)
   | send_back(request: Int)
-  | record(line_ids: List<Text>)
+  | record(line_ids: List<Text>, answers: List<Answer?>)  // An answer for each name, if it's asked.
   | undo(line_ids: List<Text>)
   | add_line(chapter: Int, page: Int, name: Int)
   | remove_line(line_id: Text)
@@ -86,10 +88,15 @@ pub fn Model.verdict(self, who: Int, move: Move, seen: Model) -> Verdict {
       if not @may_return(who, at) { return :refused }
       done_if_same(seen.case(who, at) == @case(who, at))
     }
-    :record(ids) | :undo(ids) => {
+    :record(ids, _) | :undo(ids) => {
       if role is not :narrator or @shown(ids).size < ids.size { return :refused }
       if seen.shown(ids) != @shown(ids) { return :stale }
-      done_if(move is :record(_) or @shown(ids).all(line => line.can_undo))
+      :record(_, answers) = move else return done_if(@shown(ids).all(line => line.can_undo))
+      done_if(
+        @lines.all(
+          line => not (ids.has(line.id) and @needs_asking(line) and answers[line.name] is none)
+        )
+      )
     }
     :add_line(_, _, _) => done_if(role is :producer | :admin)
     :remove_line(id) => done_if(
@@ -97,6 +104,13 @@ pub fn Model.verdict(self, who: Int, move: Move, seen: Model) -> Verdict {
     )
     :set_role(person, _) => done_if(role is :admin and person != who)
   }
+}
+
+fn Model.needs_asking(self, line: PlainLine) -> Bool {
+  right = @in_force[line.name] else return false
+  not @lines.any(
+    it => (it.name, it.chapter) == (line.name, line.chapter) and it.tape == :way(right)
+  )
 }
 
 fn done_if(is_allowed: Bool) -> Verdict {
@@ -135,8 +149,8 @@ pub fn Model.may_approve(self, who: Int, at: Int) -> Bool {
 
 // ## What it does
 
-// `new_id` is what the server called a new request or line.
-pub fn Model.apply(edit self, who: Int, move: Move, new_id: Str) {
+// `new_id` is what the server called a new request or line, and `now` is when it saved an approval.
+pub fn Model.apply(edit self, who: Int, move: Move, new_id: Str, now: Moment?) {
   match move {
     :submit(name, proposal) =>
       @requests.push(PlainRequest { id: new_id, owner: who, name, proposal })
@@ -152,12 +166,15 @@ pub fn Model.apply(edit self, who: Int, move: Move, new_id: Str) {
     } else {
       @requests[at].status = :approved
       @in_force[@requests[at].name] = @requests[at].proposal.pronunciation
+      @since[@requests[at].name] = now
     }
     :send_back(at) => @requests[at].status = :returned
-    :record(ids) => for edit line in @lines {
+    :record(ids, answers) => for edit line in @lines {
       read_as: Tape = if @in_force[line.name] is some(way) { :way(way) } else { :guess }
       is_due = line.tape is :blank or (read_as is :way(_) and line.tape != read_as)
-      if ids.has(line.id) and is_due {
+      if ids.has(line.id) and answers[line.name] == :not_sure {
+        line = PlainLine { ..line, tape: :guess, earlier: line.tape }
+      } else if ids.has(line.id) and is_due {
         line = PlainLine { ..line, tape: read_as, earlier: line.tape }
       }
     }
@@ -192,6 +209,7 @@ fn Model.script_line(self, line: PlainLine) -> ScriptLine {
     text: sentence_about(line.name),
     name: place_names[line.name],
     say,
+    since: @since[line.name],
     progress,
     can_undo: line.earlier is not none,
   }
@@ -215,7 +233,8 @@ pub fn Model.script(self, number: Int) -> Script {
     retakes: lines.count(line => line.progress is :retake),
   }
 
-  Script { summary, lines }
+  matched = lines.filter_map(line => if line.progress is :good { some(line.name) } else { none })
+  Script { summary, lines, matched: Set.of(matched) }
 }
 
 pub fn Model.case(self, who: Int, at: Int) -> Case {

@@ -15,7 +15,7 @@ import ./manuscript
 import ./names
 import ./revisions
 import ./reviews
-import ./booth
+import ./booth { Answer }
 import ./chapters
 import ./requests
 
@@ -33,6 +33,8 @@ const ways: List<Pronunciation> = [
   Pronunciation { syllables: ["af", "il"], stress: 1 },
   Pronunciation { syllables: ["oh"], stress: 0 },
 ]
+
+const replies: List<Answer?> = [none, :yes, :yes, :not_sure]
 
 // The first person is the admin, whose role never changes.
 data Studio { people: List<TestClient>, person_ids: List<Text>, place_ids: List<Text> }
@@ -109,7 +111,7 @@ fn choose_move(edit rng: random.Rng, seen: Model, roll: Int) -> Move {
   match roll {
     63..=73 => :remove_line(ids[0])
     74..=82 => :undo(ids)
-    else => :record(ids)
+    else => :record(ids, List.filled_by(place_names.size, _ => pick(edit rng, replies)))
   }
 }
 
@@ -168,7 +170,14 @@ fn Studio.send(self, who: Int, move: Move, seen: Model, now: Model) -> Text {
     :approve(at) => person.send(Server.reviews.approve(Seen.of(seen.case(who, at))))
     :send_back(at) =>
       person.send(Server.reviews.send_back(Seen.of(seen.case(who, at)), :second_opinion, ""))
-    :record(ids) => _ = person.send(Server.booth.record(Seen.of(seen.shown(ids))))
+    :record(ids, by_name) => {
+      var given = booth.Answers()
+      for name, reply in by_name {
+        if reply is some(answer) { given[place_names[name]] = answer }
+      }
+
+      _ = person.send(Server.booth.record(Seen.of(seen.shown(ids)), given))
+    }
     :undo(ids) => person.send(Server.booth.undo(Seen.of(seen.shown(ids))))
     :add_line(chapter, page, name) => {
       person.send(
@@ -195,6 +204,12 @@ fn Studio.make(self, who: Int, move: Move, seen: Model, now: Model) -> (Verdict,
   }
 
   (:done, new_id)
+}
+
+// When an approval was saved, by its request's history.
+fn Studio.time_of(self, move: Move, model: Model) -> Moment? {
+  :approve(at) = move else return none
+  @people[0].send(Server.requests.detail(model.requests[at].id)).history.last()?.at
 }
 
 // ## Comparing the screens
@@ -254,7 +269,8 @@ fn Studio.check_requests(self, who: Int, model: Model) {
 // ## The tests
 
 // Ten kinds of move are each done and refused, six can be stale, and there are two kinds of retake.
-const kinds_of_outcome = 10 * 2 + 6 + 2
+// A narrator's mark can also be refused for lack of an answer.
+const kinds_of_outcome = 10 * 2 + 6 + 2 + 1
 
 // Returns each kind of outcome that it met, such as "approve stale". It stops once it has met them
 // all.
@@ -268,13 +284,17 @@ fn play_moves(seed: Int, max_moves: Int) -> Set<Text> {
     seen = history[history.size - 1 - age]
     (verdict, new_id) = studio.make(who, move, seen, model)
     expect (who, move, verdict) == (who, move, model.verdict(who, move, seen))
-    if verdict is :done { model.apply(who, move, new_id) }
+    if verdict is :done { model.apply(who, move, new_id, studio.time_of(move, model)) }
     for viewer in [0, rng.below(usual_roles.size)] {
       studio.check_book(viewer, model)
       studio.check_requests(viewer, model)
     }
 
     happened.add("{kind_of(move)} {verdict.name}")
+    if move is :record(ids, _) and verdict is :refused and model.roles[who] is :narrator {
+      if model.shown(ids).size == ids.size { happened.add("record unanswered") }
+    }
+
     for line in model.lines {
       if model.shown([line.id])[0].progress is :retake {
         happened.add(if line.tape is :guess { "retake of a guess" } else { "retake of a way" })
@@ -294,7 +314,7 @@ table kind_of(move: Move) -> Str {
   :withdraw(_)       => "withdraw"
   :approve(_)        => "approve"
   :send_back(_)      => "send_back"
-  :record(_)         => "record"
+  :record(_, _)      => "record"
   :undo(_)           => "undo"
   :add_line(_, _, _) => "add_line"
   :remove_line(_)    => "remove_line"

@@ -1,66 +1,78 @@
 // The narrator's buttons, for marking lines as recorded.
 import calls { Seen }
 import icons { Icon }
-import widgets/dialog
 import widgets/toasts
-import ../../src/booth
+import ../../src/booth { Answers }
 import ../../src/chapters { ScriptLine }
+import ./booth_question { Doubt, HowWasItRead }
 
 // A retake leaves the screen once it's marked, so this has to outlast its row.
 action offer_undo(marked: List<ScriptLine>) {
   restart if running
 
-  notice = "Marked {marked.size.with_noun("line", "lines")} as recorded."
+  var notice = "Marked {marked.size.with_noun("line", "lines")} as recorded."
+  retakes = marked.count(line => line.progress is :retake)
+  if retakes > 0 {
+    notice.add(" {retakes.with_noun("needs a retake", "need retakes")}.")
+  }
 
   // allow(unchecked-edit): these are the lines as they were marked, and no refresh changes them.
   if await toasts.show_with_button(notice, "Undo") { await Server.booth.undo(Seen.of(marked)) }
 }
 
-// The screen refreshes by itself, perhaps after a line has been read aloud. So the narrator is
-// asked about any line that isn't as it was first shown. `calls.deciding_on` won't do here: it
-// forgets a change after ten minutes, and takes the narrator's mark on another row for someone
-// else's.
-fn mark(lines: List<ScriptLine>, first_shown: List<ScriptLine>) {
-  changed = lines.filter(
-    line => not first_shown.any(shown => shown.id == line.id and shown.say == line.say)
-  )
-
-  is_sure = changed.is_empty()
-    or await dialog.confirm(
-      "This has changed since you opened the screen. Is it how you read it?",
-      detail: changed.map(describe).join(" "),
-      accept: "Yes, that's how I read it",
-      decline: "Not yet",
-    )
-
+fn mark(lines: List<ScriptLine>, answers: Answers) {
   // allow(unchecked-edit): these are the lines that were on the screen, and were asked about.
-  if is_sure { offer_undo(await Server.booth.record(Seen.of(lines))) }
+  offer_undo(await Server.booth.record(Seen.of(lines), answers))
 }
 
-fn describe(line: ScriptLine) -> Text {
-  "{line.name} on page {line.page}: {line.say?.text() else "no approved pronunciation yet"}."
-}
+// The lines as they were when a button was pressed, since the answers cover nothing that came
+// later.
+data Press { lines: List<ScriptLine>, doubts: List<Doubt> }
 
-// Marks several lines at once. The children are its label.
+// Marks several lines of one chapter at once. The children are its label.
 pub view RecordButton(
   lines: List<ScriptLine>,
   first_shown: List<ScriptLine>,
+  matched: Set<Text>,
   children: view(),
   ...button,
 ) {
-  <button on.click={await mark(lines, first_shown)} ...>
+  var asking: Press? = none
+
+  <button
+    on.click={
+      doubts = booth_question.doubts(lines, first_shown, matched)
+      if doubts.is_empty() {
+        await mark(lines, Answers())
+      } else {
+        @asking = Press { lines, doubts }
+      }
+    }
+    ...
+  >
     <Icon name={icons.check}/>
     children()
   </button>
+  if @asking is some(press) {
+    <HowWasItRead
+      doubts={press.doubts}
+      on.answer={
+        await mark(press.lines, value)
+        if @asking == press { @asking = none }
+      }
+      on.cancel={@asking = none}
+    />
+  }
 }
 
-pub view RecordLineButton(line: ScriptLine) {
+pub view RecordLineButton(line: ScriptLine, matched: Set<Text>) {
   var first_shown: List<ScriptLine> = [line]
   live label = if line.progress is :retake { "Mark retaken" } else { "Mark recorded" }
 
   <RecordButton
     lines={[line]}
     first_shown={@first_shown}
+    matched={matched}
     aria-label="{@label}: {line.name} on page {line.page}"
   >
     {@label}

@@ -56,6 +56,7 @@ view ChapterRetakes(script: Script, may_record: Bool) {
         <RecordButton
           lines={script.lines}
           first_shown={@first_shown}
+          matched={script.matched}
           class="end ghost"
           aria-label="Mark all retaken in chapter {@number}"
         >
@@ -66,7 +67,7 @@ view ChapterRetakes(script: Script, may_record: Bool) {
     <ol class="script">
       for line in script.lines {
         <LineRow line={line}>
-          if may_record { <RecordLineButton line={line}/> }
+          if may_record { <RecordLineButton line={line} matched={script.matched}/> }
         </LineRow>
       }
     </ol>

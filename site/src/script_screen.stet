@@ -25,7 +25,12 @@ view ScriptScreen(number: Int) at "/chapters/{number}" in Shell {
       <p>"{@summary.recorded} of {@summary.lines.with_noun("line", "lines")} recorded"</p>
     </hgroup>
     if @may_record and @unrecorded.size > 1 {
-      <RecordButton lines={@unrecorded} first_shown={@first_shown} class="primary">
+      <RecordButton
+        lines={@unrecorded}
+        first_shown={@first_shown}
+        matched={@script.matched}
+        class="primary"
+      >
         "Mark {@unrecorded.size} lines recorded"
       </RecordButton>
     }
@@ -37,7 +42,7 @@ view ScriptScreen(number: Int) at "/chapters/{number}" in Shell {
     for line in @script.lines {
       <LineRow line={line}>
         <ProgressMark progress={line.progress}/>
-        if @may_record { <LineButtons line={line}/> }
+        if @may_record { <LineButtons line={line} matched={@script.matched}/> }
         if @may_edit and line.progress is :to_record { <RemoveLineButton line={line}/> }
       </LineRow>
     }
@@ -45,9 +50,9 @@ view ScriptScreen(number: Int) at "/chapters/{number}" in Shell {
   if @may_edit { <NewLineForm chapter={number}/> }
 }
 
-view LineButtons(line: ScriptLine) {
+view LineButtons(line: ScriptLine, matched: Set<Text>) {
   if line.progress is :to_record | :retake {
-    <RecordLineButton line={line}/>
+    <RecordLineButton line={line} matched={matched}/>
   } else if line.can_undo {
     <UndoButton line={line}/>
   }
