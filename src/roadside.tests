@@ -17,7 +17,7 @@ pub fn answer(tab: BrowserTab, sounds: Str, stressed: Str, source: Str) {
   tab.click("Next")
 }
 
-fn names_in(tab: BrowserTab, group: Str) -> List<Text> {
+pub fn names_in(tab: BrowserTab, group: Str) -> List<Text> {
   tab.texts(css(".choices-{group} .place-name"))
 }
 
