@@ -1,12 +1,15 @@
 // Answers that a researcher hasn't sent are on her phone alone, so her list has to remind her.
-import test_tabs { BrowserTab, css }
+import calls { Seen }
+import test_tabs { BrowserTab, css, role }
 import server/scenarios { wait }
 import ./account { sign_in_by_form }
 import ./main { play }
+import ./manuscript
 import ./people { invited }
 import ./requests
+import ./revisions
 import ./roadside { answer, names_in }
-import ./team
+import ./team { Team, approval, case_seen_by, rejection }
 
 with scenarios, test_tabs
 
@@ -58,5 +61,120 @@ test "answers that couldn't be sent are first in her list, and in nobody else's"
       == ["WIM-zum"]
     expect tab.texts(css("h2")) == ["Still to ask", "Waiting for approval"]
     expect names_in(tab, "pending") == ["Wymersham"]
+  })
+}
+
+// ## Any answers, whatever happens to their name
+
+// What the answers are for, how far she gets with them, and what happens before she's back.
+type Purpose = new_request | edit_of_pending | edit_of_returned
+type Reach = first_question | last_question | failed_send | failed_send_of_the_same
+type Meanwhile = nothing | reload | someone_else_acts | made_unsendable
+
+fn groups_with(tab: BrowserTab, name: Str) -> List<Text> {
+  groups: List<Text> = ["unsent", "returned", "to_ask", "pending", "settled"]
+  groups.flat_map(group => names_in(tab, group).filter(it => it == name).map(_ => copy group))
+}
+
+// Returns the id of the request that she's editing, if she is.
+fn begin(crew: Team, tab: BrowserTab, purpose: Purpose) -> Text? {
+  if purpose is :new_request {
+    tab.click("Aughill")
+    return none
+  }
+
+  id = crew.ask("Aughill", "OR-gil")
+  if purpose is :edit_of_returned { crew.author.send(rejection(crew.author, id)) }
+  tab.visit("/requests/{id}/edit")
+  id
+}
+
+fn leave_unsent(tab: BrowserTab, reach: Reach) {
+  match reach {
+    :first_question => tab.type(role(:field), "af il")
+    :last_question | :failed_send => answer(tab, "af il", "af", "The postman")
+    :failed_send_of_the_same => for _ in 0..3 { tab.click("Next") }
+  }
+
+  if reach is :failed_send | :failed_send_of_the_same {
+    tab.set_network(:offline)
+    tab.click("Send")
+    wait(1m)
+    expect tab.is_visible(kept)
+    tab.set_network(:ok)
+    wait(1m)
+  }
+
+  for _ in 0..if reach is :first_question { 1 } else { 4 } { tab.click("Back") }
+}
+
+fn let_happen(crew: Team, meanwhile: Meanwhile, purpose: Purpose, id: Str) {
+  match (meanwhile, purpose) {
+    (:nothing | :reload, _) => {}
+    (:someone_else_acts, :edit_of_pending) => crew.author.send(rejection(crew.author, id))
+    (:someone_else_acts, _) => _ = invited("Bo", :researcher).0
+      .send(Server.roadside.submit(crew.place_id("Aughill"), team.answers("OW-gil")))
+    (:made_unsendable, :new_request) =>
+      crew.producer.send(Server.manuscript.remove_place(crew.place_id("Aughill")))
+    (:made_unsendable, :edit_of_pending) => for person in [crew.author, crew.producer] {
+      person.send(approval(person, id))
+    }
+    (:made_unsendable, :edit_of_returned) => crew.researcher.send(
+      Server.revisions.withdraw(id, Seen.of(case_seen_by(crew.researcher, id).proposal))
+    )
+  }
+}
+
+test "answers stay under Not sent yet, and only there, until they're sent or discarded" {
+  set_time_limit(5m)
+  play(() => {
+    crew = team.assemble()
+    crew.producer.send(Server.manuscript.add_place("Aughill", :hill))
+    (purpose, reach) = (each(Purpose.all), each(Reach.all))
+    if (purpose, reach) is (:new_request, :failed_send_of_the_same) { return }
+    tab = crew.researcher.open_tab("/ask")
+    id = begin(crew, tab, purpose)
+    leave_unsent(tab, reach)
+    expect groups_with(tab, "Aughill") == ["unsent"]
+
+    meanwhile = each(Meanwhile.all)
+    let_happen(crew, meanwhile, purpose, id else "")
+    saved = crew.author.send(Server.requests.list())
+    if meanwhile is :reload { tab.reload() }
+    wait(1m)
+    is_removed = (meanwhile, purpose) is (:made_unsendable, :new_request)
+    name = if is_removed { "A name that has been removed" } else { "Aughill" }
+    expect groups_with(tab, name) == ["unsent"]
+
+    if each(false, true) {
+      tab.click(name)
+      if meanwhile is not :made_unsendable {
+        if reach is :first_question {
+          answer(tab, tab.value("How does it sound?"), "af", "The postman")
+          tab.click("Send")
+        } else {
+          send_as_kept(tab)
+        }
+      }
+
+      tab.visit("/ask")
+      is_blocked = meanwhile is :someone_else_acts and purpose is not :edit_of_pending
+      if not is_blocked and meanwhile is not :made_unsendable {
+        expect groups_with(tab, name) == ["pending"] and not tab.is_visible("Not sent yet")
+        expect crew.author.send(Server.requests.list()).map(it => it.proposal.pronunciation.text())
+          == [if reach is :failed_send_of_the_same { "OR-gil" } else { "AF-il" }]
+        return
+      }
+    }
+
+    tab.click("Discard answers for {name}")
+    tab.click("Keep them")
+    expect groups_with(tab, name) == ["unsent"]
+    tab.click("Discard answers for {name}")
+    tab.click("Yes, discard them")
+    expect not tab.is_visible("Not sent yet")
+    tab.reload()
+    expect not tab.is_visible("Not sent yet") and groups_with(tab, name).size == Int(not is_removed)
+    expect crew.author.send(Server.requests.list()) == saved
   })
 }
