@@ -1,7 +1,7 @@
 # Notes
 
 ## Open questions about the spec
-- **Should the researcher be able to work with no signal?** She can't open a name without one. Answers that fail to send stay on her phone, but nothing reminds her of them, and nothing sends them until she opens that name again. The alternative is to keep the names on the phone, and queue her answers.
+- **Is six months long enough to keep unsent answers?** Rule 12 has no time limit, but Stet's drafts, which hold the answers, are erased once nobody has opened them for six months. Seeing them in her list doesn't count. Keeping them for ever would take storage of the app's own, in place of the part that also stops a lost reply from sending them twice.
 
 ## Rules that always hold
 Everyone signs in, and has one role.
@@ -28,6 +28,7 @@ Everyone signs in, and has one role.
 9. Every recorded line either says its name in the way that's in force, or is listed as a retake. So a take that nobody noted is a retake once a pronunciation is in force. A name with nothing in force has no retakes.
 10. Nobody approves, returns or records something other than what their screen showed, and no edit undoes an approval or a return that its screen didn't show.
 11. A line never says "Matches" after the narrator answered "No, or not sure" for it, until it's marked again or that mark is undone.
+12. Unsent answers stay in the researcher's list until they're sent or she discards them, and nobody else sees them.
 
 ## Other rules
 - A pronunciation has 1 to 8 syllables of up to 12 letters or apostrophes, and exactly one is stressed. Spaces and dashes both divide syllables, and capitals are ignored.
@@ -40,6 +41,10 @@ Everyone signs in, and has one role.
 - Saving a pending request without changing anything isn't an edit, so its approval stays.
 - The author isn't shown what a request would cost in retakes, and can't give that as a reason, since they judge only whether it's right.
 - Someone whose role changes can still edit or withdraw a request that they made, unless they become a narrator or lose their role.
+- Her list begins with "Not sent yet", which has each name for which this phone holds unsent answers of hers, finished or not, for a request or an edit. That name is in no other group meanwhile. An edit counts once she has changed something or pressed Send.
+- She opens unsent answers from that group, and sends them under the usual rules. She discards them there, after confirming, even if they can no longer be sent. If their name has left the book, they're listed as "A name that has been removed".
+- A Send that fails for lack of a signal tells her that her answers are kept, unless the phone couldn't store them. Opening a name needs a signal, and nothing is sent by itself.
+- If the signal went in the middle of a Send, and the app is next opened days later, it can't tell whether the answers arrived. They stay under "Not sent yet", and she's asked when she opens them.
 - A researcher's screens are black on white, even on a phone that's set to dark.
 - A line belongs to one name, and neither that nor its words ever change. A sentence with two names in it is entered once for each.
 - Before a mark or a retake is saved, the narrator is asked about each name in the press that has a pronunciation in force, unless a line with that name in that chapter already matches. One question lists each such name once, with its pronunciation and the day that was approved, newest approval first. Each needs an answer, and cancelling saves nothing of the press.

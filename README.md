@@ -7,7 +7,7 @@ Sayso keeps the place names in an audiobook sounding the same from start to fini
 
 That needs Node 22.15 or later. Open http://127.0.0.1:8081, sign in as that admin, and load the sample book. It can't be removed, so skip that on a server that's for a real book. At People, invite a researcher, an author, a producer and a narrator. Their invitations are printed in the terminal. Anyone can also join by themselves, and sees nothing until an admin gives them a role. Admins can demote or disable each other.
 
-The roadside screens need a signal to open a name and to send it. Answers that couldn't be sent stay on the phone as a draft, and she opens the name again to send them.
+The roadside screens need a signal to open a name and to send it. Answers that she hasn't sent stay on the phone, under "Not sent yet" at the top of her list, where she opens them to send them, or discards them. The phone erases any that nobody has opened for six months.
 
 The app can't know when a line was read. So it asks the narrator how a name was read, unless a line with that name in that chapter already matches. That has a limit: once one line matches, another that was read before the approval, and is marked late, is taken to match too. One answer also covers all of a name's lines in the press, so if they were read in different ways, answer "No, or not sure".
 
@@ -54,6 +54,7 @@ Besides what's named above, `stet test` covers the screens, reading typed syllab
 - Nine people make random moves on a book with three names, and every list and figure is compared with a plain model after each. They ask, edit, withdraw, approve, return, record, undo, add and remove lines and change roles, also out of turn and from stale screens.
 - Scenes are played twice with a different secret, and every route has to tell the narrator the same. The secret is a request that's waiting, returned, edited, sent again or withdrawn, or how a line is on tape.
 - The narrator presses each button after every order of their own marks, an approval, a long wait and a reload, and has to be asked about just the names that NOTES.md says.
+- A request, an edit and a resend are each left unsent at each stage, and have to stay under "Not sent yet" whatever then happens to the name. Another researcher on the same phone mustn't see them.
 - Names, lines and syllables are set in random spaces, apostrophes, dashes and invisible characters, and have to be taken as the same.
 
 The app hasn't been tried on a real phone in real sunlight.

@@ -26,7 +26,7 @@
 .roadside input { width: 100%; min-height: 3.75rem; border: 3px solid #000; font-size: 1.5rem; font-weight: 700 }
 .roadside .tile { flex-wrap: nowrap; min-height: 4.5rem; padding: 0.6rem 1rem; border-width: 3px }
 .roadside .tile .place-name { display: block; font-size: 1.8rem }
-.roadside .choices-returned .tile, .roadside .notice { background: var(--highlighter) }
+.roadside :is(.choices-unsent, .choices-returned) .tile, .roadside .notice { background: var(--highlighter) }
 .roadside .notice { padding: 0.75rem 1rem; border: 3px solid #000; border-radius: var(--radius); overflow-wrap: anywhere }
 .roadside :is(button, .button) {
   height: auto; min-height: 4rem; padding: 0.5rem 1.25rem; border: 3px solid #000;
@@ -56,6 +56,13 @@
 /* The buttons stay under the thumb. */
 .interview > footer { order: 1; position: sticky; bottom: 0; display: flex; gap: 0.75rem; margin-top: auto; padding-block: 0.75rem 1rem; background: #fff }
 .interview > footer .primary { flex: 1 }
+
+.choices-unsent li { display: grid; gap: 0.4rem; overflow-wrap: anywhere }
+.roadside .choices-unsent button { justify-self: end; min-height: 3rem; padding-block: 0; font-size: 1.2rem }
+
+/* A kept draft's last button would discard it at one stray tap. Her list does that, after asking.
+   If it's in doubt whether the draft arrived, the buttons ask her which, and have to stay. */
+.roadside:not(.in-doubt) .draft > button:not(:has(+ button)) { display: none }
 
 .owner-buttons { max-width: none }
 .owner-buttons > * { width: 100% }

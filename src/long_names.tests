@@ -1,5 +1,5 @@
 // Place names can be long and have no spaces, and a phone is narrow.
-import test_tabs { css }
+import test_tabs { css, role }
 import server/scenarios
 import ./booth
 import ./main { play }
@@ -51,5 +51,24 @@ test "the longest name that's allowed fits on every screen that shows it" {
     }
 
     expect too_wide == []
+  })
+}
+
+test "it fits among her unsent answers, and in the narrator's question" {
+  play(() => {
+    (crew, name) = (team.assemble(), "Llanfairpw".repeat(6))
+    crew.producer.send(Server.manuscript.add_place(name, :village))
+    crew.producer.send(Server.manuscript.add_line(7, crew.place_id(name), 130, name))
+    crew.settle(name, "HLAN-vire")
+    phone = crew.researcher.open_tab("/ask/{crew.place_id(name)}")
+    phone.resize(360, 700)
+    phone.type(role(:field), name)
+    phone.click("Back")
+    expect phone.is_visible("Not sent yet") and not phone.overflows_horizontally(css("html"))
+
+    tab = crew.narrator.open_tab("/chapters/7")
+    tab.resize(360, 700)
+    tab.click("Mark recorded: {name} on page 130")
+    expect not tab.overflows_horizontally(css("dialog"))
   })
 }

@@ -10,12 +10,15 @@ import ./state { State }
 // What a name needs from this researcher. The ids are those of her own requests.
 pub type Standing = to_ask | returned(Text) | pending(Text) | pending_for_another | settled
 
+// `own_requests` has the ids of all her requests for the name, since her phone may hold an edit of
+// any.
 pub data Choice {
   key id: Text,
   name: Text,
   kind: PlaceKind,
   standing: Standing,
   in_force: Pronunciation?,
+  own_requests: List<Text>,
 }
 
 // `recent_sources` lets her name someone again with one tap.
@@ -87,13 +90,14 @@ pub fn check_none_pending(db: State, place_id: Str) {
 
 fn choice(db: State, own: [Opened], place_id: Str) -> Choice {
   place = db.place(place_id)
-  standing = standing_of(db, own.filter(it => it.request.place_id == place_id), place_id)
+  asked = own.filter(it => it.request.place_id == place_id)
   Choice {
     id: place_id,
     name: place.name,
     kind: place.kind,
-    standing,
+    standing: standing_of(db, asked, place_id),
     in_force: db.pronunciation_of(place_id),
+    own_requests: asked.map(it => it.id),
   }
 }
 

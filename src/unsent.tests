@@ -64,6 +64,136 @@ test "answers that couldn't be sent are first in her list, and in nobody else's"
   })
 }
 
+test "an edit that she left can be discarded after the request is approved" {
+  play(() => {
+    crew = team.assemble()
+    id = crew.ask("Cholverley", "CHOW-lee")
+    tab = crew.researcher.open_tab("/ask")
+    tab.click("Cholverley")
+    tab.click("Edit")
+    tab.type(role(:field), "chum lee")
+    tab.click("Back")
+    expect groups_with(tab, "Cholverley") == ["unsent"]
+    for person in [crew.author, crew.producer] { person.send(approval(person, id)) }
+    wait(15s)
+    expect groups_with(tab, "Cholverley") == ["unsent"] and tab.is_visible("Edit: chum lee")
+    tab.click("Discard answers for Cholverley")
+    tab.click("Yes, discard them")
+    expect groups_with(tab, "Cholverley") == ["settled"]
+      and tab.texts(css(".spoken")) == ["CHOW-lee"]
+  })
+}
+
+test "a name that she only looked at isn't held, and a search covers those that are" {
+  play(() => {
+    crew = team.assemble()
+    tab = crew.researcher.open_tab("/requests/{crew.ask("Cholverley", "CHOW-lee")}/edit")
+    tab.click("Next")
+    tab.visit("/ask")
+    for name in ["Quernhowe", "Wymersham", "Sleaghyll"] {
+      tab.click(name)
+      if name != "Sleaghyll" { tab.type(role(:field), "w") }
+      tab.click("Back")
+    }
+
+    expect names_in(tab, "unsent").sorted() == ["Quernhowe", "Wymersham"]
+    tab.type("Find a name", "wym")
+    expect tab.texts(css("h2, .place-name")) == ["Not sent yet", "Wymersham"]
+  })
+}
+
+test "a name with a request and an edit unsent is listed once, and each is discarded by itself" {
+  play(() => {
+    crew = team.assemble()
+    id = crew.ask("Cholverley", "CHOW-lee")
+    crew.author.send(rejection(crew.author, id))
+    tab = crew.researcher.open_tab("/ask/{crew.place_id("Cholverley")}")
+    tab.type(role(:field), "chum lee")
+    tab.visit("/requests/{id}/edit")
+    tab.type(role(:field), "chol lee")
+    tab.click("Back")
+    expect groups_with(tab, "Cholverley") == ["unsent"]
+    expect tab.is_visible("New request: chum lee") and tab.is_visible("Edit: chol lee")
+    tab.click("Discard answers for Cholverley (2)")
+    tab.click("Yes, discard them")
+    expect groups_with(tab, "Cholverley") == ["unsent"] and tab.count(css(".choices-unsent a")) == 1
+  })
+}
+
+test "no single tap on her questions discards kept answers, even with two tabs" {
+  play(() => {
+    crew = team.assemble()
+    address = "/ask/{crew.place_id("Wymersham")}"
+    tab = crew.researcher.open_tab(address)
+    tab.type(role(:field), "wim zum")
+    tab.reload()
+    expect tab.is_visible("You typed this earlier, and it hasn't been saved.")
+    expect tab.texts(css("button")) == ["Back", "Next"]
+    expect crew.researcher.open_tab(address).texts(css("button"))
+      == ["Back", "Next", "Continue here"]
+  })
+}
+
+// The signal goes just as she sends Wymersham. Returns her list, when she next opens the app.
+fn come_back_after(crew: Team, time: Duration, has_arrived: Bool) -> BrowserTab {
+  tab = crew.researcher.open_tab("/ask/{crew.place_id("Wymersham")}")
+  answer(tab, "wim zum", "wim", "The chapel keeper")
+  tab.set_network(if has_arrived { :lost_reply(1) } else { :lost_request(1) })
+  tab.click("Send")
+  tab.set_network(:offline)
+  wait(1m)
+  expect tab.is_visible(kept)
+  tab.close()
+  wait(time)
+
+  later = crew.researcher.open_tab("/ask")
+  later.set_network(:ok)
+  later.visit("/ask")
+  wait(1m)
+  later
+}
+
+test "if the signal goes as she sends, her list has the answers unless they arrived" {
+  play(() => {
+    (crew, has_arrived) = (team.assemble(), each(false, true))
+    later = come_back_after(crew, 1h, has_arrived)
+    expect groups_with(later, "Wymersham") == [if has_arrived { "pending" } else { "unsent" }]
+    expect crew.author.send(Server.requests.list()).size == Int(has_arrived)
+  })
+}
+
+test "days later nobody can tell if they arrived, and she can still send or discard them" {
+  play(() => {
+    (crew, has_arrived) = (team.assemble(), each(false, true))
+    tab = come_back_after(crew, 100h, has_arrived)
+    if has_arrived {
+      tab.click("Discard answers for Wymersham")
+      tab.click("Yes, discard them")
+    } else {
+      tab.click("Wymersham")
+      tab.click("It wasn't saved")
+      send_as_kept(tab)
+      tab.click("Next name")
+    }
+
+    expect groups_with(tab, "Wymersham") == ["pending"]
+    expect crew.author.send(Server.requests.list()).size == 1
+  })
+}
+
+test "she isn't told that answers are kept if the phone couldn't store them" {
+  play(() => {
+    crew = team.assemble()
+    tab = crew.researcher.open_tab("/ask/{crew.place_id("Wymersham")}")
+    tab.set_storage_full(true)
+    answer(tab, "wim zum", "wim", "The chapel keeper")
+    tab.set_network(:offline)
+    tab.click("Send")
+    wait(1m)
+    expect tab.has_text(css("body"), "can't be reached") and not tab.is_visible(kept)
+  })
+}
+
 // ## Any answers, whatever happens to their name
 
 // What the answers are for, how far she gets with them, and what happens before she's back.

@@ -9,7 +9,9 @@ import ./layout { Layout }
 import ./questions { Question, Step }
 
 pub view Roadside(children: view()) in Layout {
-  <main class="sunlight light roadside">
+  live is_in_doubt = drafts.all.any(it => it.has_form and it.status is :checking | :may_be_saved)
+
+  <main class="sunlight light roadside" class.in-doubt={@is_in_doubt}>
     // Left to itself, a warning about a lost signal would cover the buttons.
     <Notices status class="signal-notice"/>
     children()

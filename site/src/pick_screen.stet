@@ -1,9 +1,11 @@
 // The researcher's first question: which name is this about?
+import drafts
 import icons { Icon }
 import text_search
 import ../../src/roadside { Choice, Standing }
 import ./parts { Spoken }
 import ./shell { Shell }
+import ./unsent { UnsentRow }
 
 table Group | heading: Str {
   returned  | "Returned to you"
@@ -22,6 +24,9 @@ table group_of(standing: Standing) -> Group {
 view PickScreen(edit search: Text = "") at "/ask" in Shell {
   live choices = await Server.roadside.choices()
   live found = @choices.filter(choice => text_search.contains(choice.name, @search.trim()))
+  live held = unsent.by_name(drafts.on_other_screens(), @choices)
+  live found_held = @held.filter(it => text_search.contains(it.name, @search.trim()))
+  live others = @found.filter(choice => not @held.any(it => it.place_id == choice.id))
 
   <title>"Which name?"</title>
   <div class="roadside stack">
@@ -29,11 +34,17 @@ view PickScreen(edit search: Text = "") at "/ask" in Shell {
     <input type="search" aria-label="Find a name" placeholder="Find a name" value={edit @search}/>
     if @choices.is_empty() {
       <p class="empty">"The book has no names yet."</p>
-    } else if @found.is_empty() {
+    } else if @found.is_empty() and @found_held.is_empty() {
       <p class="empty">"No name in the book has “{@search.trim()}” in it."</p>
     }
+    if not @found_held.is_empty() {
+      <h2>"Not sent yet"</h2>
+      <ul class="tiles choices-unsent">
+        for name in @found_held { <UnsentRow unsent={name}/> }
+      </ul>
+    }
     for group in Group.all {
-      members = @found.filter(choice => group_of(choice.standing) == group)
+      members = @others.filter(choice => group_of(choice.standing) == group)
       if members.is_empty() { continue }
       <h2>{group.heading}</h2>
       <ul class="tiles choices-{group.name}">

@@ -6,6 +6,7 @@ import router
 import ../../share/pronunciation
 import ../../src/roadside { Answers, Prompt }
 import ./parts { Spoken }
+import ./unsent { KeptNotice }
 
 pub table Step | question: Str {
   sounds       | "How does it sound?"
@@ -63,6 +64,7 @@ pub view Question(step: Step, prompt: Prompt, edit draft: Draft<Answers>, childr
   if step is :sounds and prompt.choice.in_force is some(in_force) {
     <p>"Approved already as " <Spoken pronunciation={in_force}/></p>
   }
+  <KeptNotice/>
   <Notices class="notice"/>
   <footer>
     <button

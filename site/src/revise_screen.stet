@@ -22,6 +22,10 @@ view ReviseScreen(id: Text, step: Step = :sounds) at "/requests/{id}/edit" in Ro
     key={id}
     on.submit={
       if @shown.next() is some(next) { return questions.go_to(next) }
+
+      // Only a change is kept as a draft, and she may be sending a returned request again as it
+      // was. A space at the end changes nothing for the server.
+      if not drafts.exists("answers") { @draft.sounds.set("{@draft.sounds.text()} ") }
       await Server.revisions.save(id, @decision.seen, form)
       router.replace("/requests/{id}")
     }
