@@ -76,6 +76,27 @@ test "a line can be pasted from a page where it broke in the middle of its name"
   })
 }
 
+test "a name isn't found inside another word" with test_tabs {
+  play(() => {
+    crew = team.assemble()
+    crew.producer.send(Server.manuscript.add_place("Ure", :water))
+    lines: List<Text> = [
+      "I was sure of the way.",
+      "We slept at Urebank.",
+      "THE URE-SIDE PATH",
+      "I was sure of the Ure’s far bank.",
+    ]
+    refusals = lines.map(
+      text => refusal(crew.producer, Server.manuscript.add_line(7, crew.place_id("Ure"), 1, text))
+    )
+
+    refused = "That line doesn't mention Ure."
+    expect refusals == [refused, refused, "", ""]
+    expect crew.narrator.open_tab("/chapters/7").texts(css(".quotation b"))[..3]
+      == ["URE", "Ure", "Quernhowe"]
+  })
+}
+
 test "nothing that's on tape or has been asked about can be removed" {
   play(() => {
     crew = team.assemble()
