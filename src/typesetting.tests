@@ -1,7 +1,9 @@
 // Text comes from manuscripts and phones, which set the same words in different characters. What
 // reads the same has to be taken as the same, wherever the app compares it.
+import test_tabs { css }
 import server/scenarios
 import ../share/pronunciation
+import ../share/typography
 import ./account { signed_in }
 import ./main { play }
 import ./manuscript
@@ -59,5 +61,37 @@ test "a name is in the book once, and is found in its lines, however each is typ
     for other in ["St Bees-le-Môr", "St Bee's-le-Mor", "St Bee's le Môr"] {
       expect refusal(admin, Server.manuscript.add_place(typeset(other, second), :hamlet)) == ""
     }
+  })
+}
+
+// What may come directly before or after a name.
+const joiners: [Str] = ["s", "B", "7", "ô", "ж", "山", "٣"]
+const dividers: [Str] = ["", " ", "-", "'", ",", "(", "”", "_"]
+
+// Each place in a line has the name written differently, to show which are in bold.
+const spellings: [Str] = ["Ure's Môr", "URE'S MOR", "ure's môr"]
+
+test "a line mentions a name, in bold, just where no letter or digit touches it" (
+  sides: [(u8, u8); 3],
+  picks: Picks,
+) with scenarios, test_tabs {
+  set_time_limit(2m)
+  neighbors = joiners + dividers
+  var words = List<Text>(), mentions = List<Text>()
+  for at, (left, right) in sides {
+    (before, after) = (neighbors[left % neighbors.size], neighbors[right % neighbors.size])
+    words.push("{before}{spellings[at]}{after}")
+    if dividers.has(before) and dividers.has(after) { mentions.push(spellings[at]) }
+  }
+
+  play(() => {
+    admin = signed_in("admin")
+    admin.send(Server.manuscript.add_chapter("Setting Out"))
+    admin.send(Server.manuscript.add_place(spellings[0], :water))
+    id = copy admin.send(Server.names.list())[0].id
+    told = refusal(admin, Server.manuscript.add_line(1, id, 1, typeset(words.join(" "), picks)))
+    expect told == if mentions.is_empty() { "That line doesn't mention Ure's Môr." } else { "" }
+    expect admin.open_tab("/chapters/1").texts(css(".quotation b")).map(it => typography.plain(it))
+      == mentions
   })
 }
