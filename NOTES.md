@@ -56,6 +56,6 @@ Everyone signs in, and has one role.
 - Text is compared as it reads, whichever way its apostrophes curl, whichever dash it has, and whatever line breaks, extra spaces or invisible characters were pasted with it.
 - A name is in the book once, whatever its capitals, so two places with one name share a pronunciation. Two spellings are two names, as Newtown and New Town are.
 - The sample book, chapters, recorded lines, and names that have lines or were asked about can't be removed.
-- A line has to contain its name, even if only inside a longer word.
+- A new line has to mention its name, whatever its capitals and accents. It does so only where no letter or digit comes directly before or after the name, and only those places are in bold. A line that was saved without such a place stays, with nothing in bold.
 - A new chapter goes at the end, and can be renamed.
 - The sample book can be loaded only while there are no chapters and no names.

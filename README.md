@@ -55,12 +55,12 @@ Besides what's named above, `stet test` covers the screens, reading typed syllab
 - Scenes are played twice with a different secret, and every route has to tell the narrator the same. The secret is a request that's waiting, returned, edited, sent again or withdrawn, or how a line is on tape.
 - The narrator presses each button after every order of their own marks, an approval, a long wait and a reload, and has to be asked about just the names that NOTES.md says.
 - A request, an edit and a resend are each left unsent at each stage, and have to stay under "Not sent yet" whatever then happens to the name. Another researcher on the same phone mustn't see them.
-- Names, lines and syllables are set in random spaces, apostrophes, dashes and invisible characters, and have to be taken as the same.
+- Names, lines and syllables are set in random spaces, apostrophes, dashes and invisible characters, and have to be taken as the same. A name is also set between random letters, digits and punctuation, and has to be found and put in bold just where it stands alone.
 
 The app hasn't been tried on a real phone in real sunlight.
 
 ## Finding your way
-- src/state.stet has the saved data and lists the rules, which are in request_rules.stet and book_rules.stet. src/access.stet says who may do what, src/takes.stet works out the retakes, and share/typography.stet says what text reads the same.
+- src/state.stet has the saved data and lists the rules, which are in request_rules.stet and book_rules.stet. src/access.stet says who may do what, src/takes.stet works out the retakes, share/typography.stet says what text reads the same, and share/mentions.stet finds a name in a line.
 - roadside, revisions, reviews, booth and manuscript.stet have the mutations, and site/src/ has the screens.
 - Most claims are on the queries and mutations, and compare them with book_spec.stet. The others are in request_claims.stet and privacy.stet. The model is in team_model.tests.
 - Run `stet accept` after changing a saved type.

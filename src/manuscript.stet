@@ -1,8 +1,8 @@
 // Editing the book: its title, chapters, names and lines.
 import calls { Edit }
-import text_search
 import unicode
 import server/backend { Tx, User }
+import ../share/mentions
 import ../share/typography
 import ./access
 import ./book { Line, LineText, Page, Place, PlaceKind, PlaceName, Title }
@@ -85,7 +85,7 @@ export mutation add_line(
   access.permit(user, :edit_book)
   _ = db.chapter_title(chapter)
   name = db.place(place_id).name
-  if not text_search.contains(typography.plain(text), typography.plain(name)) {
+  if mentions.find(typography.plain(text), typography.plain(name)).is_empty() {
     fail calls.invalid("That line doesn't mention {name}.", field: "text")
   }
 

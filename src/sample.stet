@@ -1,6 +1,7 @@
 // Loads the sample book into a new server.
 import calls
 import server/backend { Tx, User }
+import ../share/mentions
 import ../share/pronunciation
 import ./access
 import ./book { Line, Place, Recording }
@@ -25,7 +26,7 @@ export mutation load(user: User, edit db: State, edit tx: Tx) {
 fn add_lines(edit db: State, edit tx: Tx, chapter: Int, page: Int, text: Str) {
   for place_id in db.places.all().keys() {
     name = db.place(place_id).name
-    if not text.contains(name) { continue }
+    if mentions.find(text, name).is_empty() { continue }
     db.lines.insert(tx.new_id(), Line {
       chapter,
       page,

@@ -1,10 +1,10 @@
 // Small pieces that several screens draw.
-import text_search
+import ../../share/mentions
 import ../../share/pronunciation { Pronunciation }
 
 // A line from the book, with the place's name marked in it.
 pub view Quotation(text: Str, name: Str) {
-  live spans = text_search.find_all(text, name)
+  live spans = mentions.find(text, name)
 
   <p class="quotation">
     for i, span in @spans key i {
