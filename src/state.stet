@@ -240,5 +240,10 @@ pub fn State.add_request(edit self, id: Str, owner: Str, take request: Request) 
 }
 
 pub fn State.put_request(edit self, id: Str, owner: Str, take request: Request) {
+  // The proof that a request which is sent again waits alone starts from this.
+  claim if request.stage.is_pending() and not (old self).has_pending_request(request.place_id) {
+    @requests.count_by(it => it.pending, request.place_id) == 1
+  }
+
   @requests.put(id, Private(owner, request))
 }

@@ -22,7 +22,7 @@ pub fn by_name(kept: [drafts.Summary], choices: [Choice]) -> List<Unsent> {
   var names = Map<Text, Unsent>()
   for draft in kept {
     id = id_in(draft)
-    choice = choices.first_where(it => it.id == id or it.own_requests.has(id))
+    choice: read Choice? = choices.first_where(it => it.id == id or it.own_requests.has(id))
     (place_id, name) = (choice?.id else id, choice?.name else "A name that has been removed")
     names.get_or_insert(place_id, Unsent { place_id, name, drafts: [] }).drafts.push(draft)
   }
