@@ -41,7 +41,7 @@ Everyone signs in, and has one role.
 - Saving a pending request without changing anything isn't an edit, so its approval stays.
 - The author isn't shown what a request would cost in retakes, and can't give that as a reason, since they judge only whether it's right.
 - Someone whose role changes can still edit or withdraw a request that they made, unless they become a narrator or lose their role.
-- Her list begins with "Not sent yet", which has each name for which this phone holds unsent answers of hers, finished or not, for a request or an edit. That name is in no other group meanwhile. An edit counts once she has changed something or pressed Send.
+- A researcher's list begins with "Not sent yet", which has each name for which this phone holds unsent answers of hers, finished or not, for a request or an edit. That name is in no other group meanwhile. An edit counts once she has changed something or pressed Send.
 - She opens unsent answers from that group, and sends them under the usual rules. She discards them there, after confirming, even if they can no longer be sent. If their name has left the book, they're listed as "A name that has been removed".
 - A Send that fails for lack of a signal tells her that her answers are kept, unless the phone couldn't store them. Opening a name needs a signal, and nothing is sent by itself.
 - If the signal went in the middle of a Send, and the app is next opened days later, it can't tell whether the answers arrived. They stay under "Not sent yet", and she's asked when she opens them.
@@ -49,7 +49,7 @@ Everyone signs in, and has one role.
 - A line belongs to one name, and neither that nor its words ever change. A sentence with two names in it is entered once for each.
 - Before a mark or a retake is saved, the narrator is asked about each name in the press that has a pronunciation in force, unless a line with that name in that chapter already matches. One question lists each such name once, with its pronunciation and the day that was approved, newest approval first. Each needs an answer, and cancelling saves nothing of the press.
 - "Yes", or not being asked, marks a name's lines as said in the way that's in force. "No, or not sure" marks them as on tape in a way that nobody noted, whatever was there before, so they need a retake.
-- If a name's pronunciation changes while the narrator's screen is open, even back to what it was, or a line joins those that one button marks, that name is always in the question. If it has no pronunciation in force, the only choices are "Yes" and cancelling.
+- If a name's pronunciation changes while a button that marks it is on the narrator's screen, even back to what it was, or a line joins those that one button marks, that name is always in the question. If it has no pronunciation in force, the only choices are "Yes" and cancelling. A button that the change itself brought, as for a new retake, follows the usual rule.
 - A press can be undone from its notice straight afterwards, whatever the answers. Later, a line's own row undoes its latest mark, but a retake's row offers no Undo.
 - What was on tape before a mark isn't shown to the narrator, since it may never have been approved.
 - If an earlier pronunciation is approved again, the lines that still have it stop being retakes.
