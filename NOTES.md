@@ -1,7 +1,7 @@
 # Notes
 
 ## Open questions about the spec
-- **Is six months long enough to keep unsent answers?** Rule 12 has no time limit, but Stet's drafts, which hold the answers, are erased once nobody has opened them for six months. Seeing them in her list doesn't count. Keeping them for ever would take storage of the app's own, in place of the part that also stops a lost reply from sending them twice.
+- **Is "From St. Bride's we went back to St. Bride's." one line, or two?** By the rule for sentences it's three of them, and each mention runs across an end. Today mentions of one name that share a sentence share a line, so it's one line, whole. Giving each just its own two sentences would list two overlapping pieces, and count two retakes.
 
 ## Rules that always hold
 Everyone signs in, and has one role.
@@ -11,11 +11,11 @@ Everyone signs in, and has one role.
 | Waiting for a role | Their own name | Nothing |
 | Researcher | The book, and their own requests | Make a request, and edit or withdraw their own |
 | Author | The book, and every request | Give the first approval, or return a request that's waiting for it |
-| Producer | The book, every request, and how many lines each would have retaken | Give the final approval, or return a request that's waiting for it. Edit the book |
-| Narrator | The book | Mark lines as recorded or retaken |
+| Producer | The book, its chapters' texts, every request, and how many lines each would have retaken | Give the final approval, or return a request that's waiting for it. Edit the book |
+| Narrator | The book | Mark lines as recorded or retaken, and confirm that one which is no longer in the text is off the tape |
 | Admin | What a producer sees, and everyone's accounts | Give roles, load the sample book, and edit the book |
 
-"The book" is its chapters, names and lines, the pronunciations in force, and the retakes.
+"The book" is its chapters, names and lines, the pronunciations in force, and the retakes. Editing it includes pasting a chapter's text.
 
 1. Only a researcher makes a request. It goes to the author, and then to the producer, and neither can be skipped.
 2. Nobody approves their own request, and nobody gives both approvals.
@@ -28,7 +28,10 @@ Everyone signs in, and has one role.
 9. Every recorded line either says its name in the way that's in force, or is listed as a retake. So a take that nobody noted is a retake once a pronunciation is in force. A name with nothing in force has no retakes.
 10. Nobody approves, returns or records something other than what their screen showed, and no edit undoes an approval or a return that its screen didn't show.
 11. A line never says "Matches" after the narrator answered "No, or not sure" for it, until it's marked again or that mark is undone.
-12. Unsent answers stay in the researcher's list until they're sent or she discards them, and nobody else sees them.
+12. Unsent answers stay in the researcher's list until they're sent, she discards them, or six months pass without her opening them. Nobody else sees them.
+13. In a chapter with a text, every mention of every name has its line, in whichever order the names and texts came. Any other line there is on tape, and marked "No longer in the text".
+14. Saving a text or a name never loses a retake, changes how an existing line is on tape, or makes a new line match.
+15. Saving the same text again changes nothing.
 
 ## Other rules
 - A pronunciation has 1 to 8 syllables of up to 12 letters or apostrophes, and exactly one is stressed. Spaces and dashes both divide syllables, and capitals are ignored.
@@ -46,7 +49,7 @@ Everyone signs in, and has one role.
 - A Send that fails for lack of a signal tells her that her answers are kept, unless the phone couldn't store them. Opening a name needs a signal, and nothing is sent by itself.
 - If the signal went in the middle of a Send, and the app is next opened days later, it can't tell whether the answers arrived. They stay under "Not sent yet", and she's asked when she opens them.
 - A researcher's screens are black on white, even on a phone that's set to dark.
-- A line belongs to one name, and neither that nor its words ever change. A sentence with two names in it is entered once for each.
+- A line belongs to one name, and neither that nor its words ever change. A sentence with two names in it has a line for each.
 - Before a mark or a retake is saved, the narrator is asked about each name in the press that has a pronunciation in force, unless a line with that name in that chapter already matches. One question lists each such name once, with its pronunciation and the day that was approved, newest approval first. Each needs an answer, and cancelling saves nothing of the press.
 - "Yes", or not being asked, marks a name's lines as said in the way that's in force. "No, or not sure" marks them as on tape in a way that nobody noted, whatever was there before, so they need a retake.
 - If a name's pronunciation changes while a button that marks it is on the narrator's screen, even back to what it was, or a line joins those that one button marks, that name is always in the question. If it has no pronunciation in force, the only choices are "Yes" and cancelling. A button that the change itself brought, as for a new retake, follows the usual rule.
@@ -55,7 +58,22 @@ Everyone signs in, and has one role.
 - If an earlier pronunciation is approved again, the lines that still have it stop being retakes.
 - Text is compared as it reads, whichever way its apostrophes curl, whichever dash it has, and whatever line breaks, extra spaces or invisible characters were pasted with it.
 - A name is in the book once, whatever its capitals, so two places with one name share a pronunciation. Two spellings are two names, as Newtown and New Town are.
-- The sample book, chapters, recorded lines, and names that have lines or were asked about can't be removed.
+- The sample book, chapters and their texts can't be removed, and a recorded line can't be removed by hand.
+- A name can be removed with all its lines, typed or found, after confirming, unless it was ever asked about or one of them is on tape. That's refused if its number of lines has changed since it was shown.
 - A new line has to mention its name, whatever its capitals and accents. It does so only where no letter or digit comes directly before or after the name, and only those places are in bold. A line that was saved without such a place stays, with nothing in bold.
 - A new chapter goes at the end, and can be renamed.
 - The sample book can be loaded only while there are no chapters and no names.
+
+### A chapter's text
+- A text has up to 100,000 characters. A marker such as [p. 93] begins a page from 1 to 9999, even in mid-sentence, and is no part of the words. The text begins with one, and pages rise. A row that has only a marker isn't blank.
+- A sentence ends at a blank line. It also ends after a full stop, question mark or exclamation mark, with any closing quotes or brackets, where a space or line break follows, unless a small letter comes next. It has up to 2,000 characters, once its markers and extra spaces are out.
+- A text that breaks those rules is refused, with where, and what was typed is kept.
+- Each sentence gives one line for each name that it mentions, even inside a longer name. In a text, a mention wholly in small letters doesn't count, and isn't in bold, if the name has a capital.
+- A mention that runs across a sentence's end, even a blank line, takes both sentences as its line.
+- A line's page is the one on which it begins. Lines are listed in the text's order, and within a sentence by where each name first comes, the shorter first.
+- Adding a name finds its lines in every text. A chapter with a text has no lines added or removed by hand.
+- A line whose name and words are found again keeps what's on tape and its Undo, and takes its new page. Repeats pair up in the order that they're listed. Words are compared as they read, whichever way their quotes curl, and the line keeps its own typesetting.
+- A line that isn't found is removed, unless it's on tape. Then it stays, listed last and marked "No longer in the text", and counts as before in retakes and costs. It can't be marked or undone, and "Mark all retaken" leaves it out. The narrator can confirm that it's off the tape, which removes it. If a later text has it again, it's an ordinary line.
+- A new line from a chapter's first text, or for a new name, counts as on tape in a way that nobody noted if any line of that chapter is on tape, even one that's no longer in the text. Every other new line is "To record".
+- A preview comes before saving a text, or a name that a text mentions. It lists the lines that would be new, and says which count as on tape. A text's also lists those that would be removed or left on tape, including any that were left before, and counts those kept. Cancelling saves nothing.
+- If any of that has changed by the time it's confirmed, or someone else has changed a text that it's about, nothing is saved and there's a fresh preview.
