@@ -15,6 +15,7 @@ import ./names
 import ./reviews
 import ./revisions
 import ./manuscript
+import ./texts
 
 // This fails if a user can see or change what's another's, or use what isn't for their role. It
 // finds each export by itself. What the team is meant to share is listed here.
@@ -57,6 +58,8 @@ test "each role is answered by just the queries that it may use" with scenarios 
     expect answered(people, Server.roadside.choices()) == "researcher"
     expect answered(people, Server.roadside.prompt(place_id)) == "researcher"
     expect answered(people, Server.manuscript.book_title()) == "producer admin"
+    expect answered(people, Server.texts.open(1)) == "producer admin"
+    expect answered(people, Server.texts.preview(1, "[p. 1]")) == "producer admin"
     expect answered(people, Server.people.list()) == "admin"
 
     shown_cost = people[2..].filter(person => team.case_seen_by(person.1, id).cost is not none)
@@ -119,6 +122,7 @@ fn set_up_users(name: Str) -> Customer {
     staff: [copy admin, author, producer, copy narrator],  // They may see every user's data.
     staff_only: [
       "/_calls/people/*", "/_calls/booth/*", "/_calls/manuscript/*", "/_calls/sample/*",
+      "/_calls/texts/*",
       "/_calls/reviews/approve", "/_calls/reviews/send_back",
     ],
     refused: [

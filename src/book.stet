@@ -11,6 +11,7 @@ pub type PlaceName = Text
 pub type Title = Text
   where not it.is_blank() and it.char_count() <= 100, "Enter a title of up to 100 characters."
 
+// A line that's typed by hand. One that's found in a text may be longer.
 pub type LineText = Text
   where not it.is_blank() and it.char_count() <= 500, "Enter a line of up to 500 characters."
 
@@ -37,15 +38,31 @@ pub PlaceIndexes is store.Indexes<Text, Place> {
 // no pronunciation in force or the narrator wasn't sure.
 pub type Recording = unrecorded | guessed | said(Pronunciation)
 
+// A chapter's whole text, as it was pasted. `revision` counts the times that it has changed.
+pub data ChapterText { text: Text, revision: Int }
+
+// A line is `typed` until its chapter has a text. Then it's `found`, with where its name first comes
+// among the chapter's words, or else `dropped`, if it's on tape but no longer in the text.
+pub type Origin = typed | found(start: Int, end: Int) | dropped
+
 // A sentence that mentions a place. `earlier` is what was on tape before the narrator last marked
 // it.
 pub data Line {
   chapter: Int,
   page: Page,
   place_id: Text,
-  text: LineText,
+  text: Text,
   recording: Recording,
   earlier: Recording? = none,
+  origin: Origin = :typed,
+}
+
+// A chapter's lines are listed by this.
+pub fn Line.rank(self) -> (Int, Int, Int) {
+  match @origin {
+    :found(start, end) => (0, start, end)
+    :typed | :dropped => (1, Int(@page), 0)
+  }
 }
 
 // Notes that the line has been read with this pronunciation in force. One that didn't need reading

@@ -12,11 +12,13 @@ pub fn only_editors_edit(before: State, after: State, role: Role) -> Bool {
     or (after.title == before.title
       and after.chapters.all_changes(before.chapters, (_, _, _) => false)
       and after.places.all_changes(before.places, (_, _, _) => false)
+      and after.texts.all_changes(before.texts, (_, _, _) => false)
       and are_same_lines)
 }
 
 fn is_same_writing(was: Line, now: Line) -> Bool {
   (was.chapter, was.page, was.place_id, was.text) == (now.chapter, now.page, now.place_id, now.text)
+    and was.origin == now.origin
 }
 
 // A recorded line that was given other words or another name would lose its retake, or gain a false
@@ -28,12 +30,23 @@ pub fn lines_keep_their_words(before: State, after: State) -> Bool {
   })
 }
 
-// Only the sample book, which needs an empty server, arrives with lines on tape.
+// Only the sample book, which needs an empty server, arrives with lines that are on tape in a known
+// way.
 pub fn only_narrator_records(before: State, after: State, role: Role) -> Bool {
   after.lines.all_changes(before.lines, (_, old_line, new_line) => {
     (was, now) = (old_line?.recording else :unrecorded, new_line?.recording else :unrecorded)
-    was == now or role is :narrator or (old_line is none and not before.has_book())
+    was == now
+      or role is :narrator
+      or (old_line is none and not before.has_book())
+      or (old_line is none and new_line is some(line) and may_have_been_read(before, after, line))
   })
+}
+
+// A line from a chapter's first text, or for a new name, may have been read before it was found.
+fn may_have_been_read(before: State, after: State, line: Line) -> Bool {
+  line.recording is :guessed
+    and after.texts.has(line.chapter)
+    and not (before.texts.has(line.chapter) and before.places.has(line.place_id))
 }
 
 // A line is marked as said in the way that's in force, or in a way that nobody noted, or else its

@@ -21,10 +21,11 @@ pub data ScriptLine {
   since: Moment?,
   progress: Progress,
   can_undo: Bool,
+  is_dropped: Bool,  // It's on tape, but no longer in the text.
 }
 
 // `matched` has each name that a line of the chapter matches for, even if `lines` leaves that out.
-pub data Script { summary: Summary, lines: List<ScriptLine>, matched: Set<Text> }
+pub data Script { summary: Summary, lines: List<ScriptLine>, matched: Set<Text>, has_text: Bool }
 
 export query contents(user: User, db: State) -> Contents {
   claim if succeeds { access.is_entitled(user, :read_book) }
@@ -108,7 +109,7 @@ fn script_of(db: State, number: Int) -> Script {
   }
 
   matched = Set.of(lines.filter(line => line.progress is :good).map(line => line.name))
-  Script { summary, lines, matched }
+  Script { summary, lines, matched, has_text: db.texts.has(number) }
 }
 
 pub fn script_line(db: State, id: Str, line: Line) -> ScriptLine {
@@ -124,6 +125,7 @@ pub fn script_line(db: State, id: Str, line: Line) -> ScriptLine {
     since: db.in_force.get(line.place_id)?.since,
     progress: takes.progress(line.recording, say),
     can_undo: line.earlier is not none,
+    is_dropped: line.origin is :dropped,
   }
 }
 
@@ -164,6 +166,7 @@ spec fn is_true_line(db: State, shown: ScriptLine, chapter: Int) -> Bool {
 pub spec fn shows(db: State, shown: ScriptLine, line: Line) -> Bool {
   shown.page == line.page
     and shown.text == line.text
+    and shown.is_dropped == (line.origin is :dropped)
     and db.places.row(line.place_id)?.name == shown.name
     and shown.say == in_force_for(db, line.place_id)
     and shown.since == db.in_force.row(line.place_id)?.since

@@ -5,7 +5,7 @@ import ./book { Page, Place }
 import ./sentences { Sentence }
 
 // `mention` is where its name first comes, among all of the chapter's words.
-pub data Found { place_id: Text, page: Page, text: Text, mention: Span }
+pub data Found { place_id: Text, name: Text, page: Page, text: Text, mention: Span }
 
 // Gives a line for each of these names in each sentence that mentions it, in the text's order.
 pub fn lines(text: Str, places: [(Text, Place)]) -> List<Found> {
@@ -15,6 +15,7 @@ pub fn lines(text: Str, places: [(Text, Place)]) -> List<Found> {
   found = places.flat_map(((place_id, place)) => {
     runs(prose.find(place.name), starts).map(run => Found {
       place_id,
+      name: place.name,
       page: parts[run.first].page,
       text: words[starts[run.first]..starts[run.last + 1] - 1],
       mention: run.mention,

@@ -84,6 +84,7 @@ export mutation add_line(
 ) {
   access.permit(user, :edit_book)
   _ = db.chapter_title(chapter)
+  check_has_no_text(db, chapter)
   name = db.place(place_id).name
   if mentions.find(typography.plain(text), typography.plain(name)).is_empty() {
     fail calls.invalid("That line doesn't mention {name}.", field: "text")
@@ -101,9 +102,17 @@ export mutation add_line(
 // A line's words never change, so its id says all that the person saw.
 export mutation remove_line(user: User, edit db: State, id: Text) {
   access.permit(user, :edit_book)
-  if db.line(id).recording is not :unrecorded {
+  line = db.line(id)
+  check_has_no_text(db, line.chapter)
+  if line.recording is not :unrecorded {
     fail calls.invalid("That line has been recorded, so it has to stay.")
   }
 
   db.lines.remove(id)
+}
+
+fn check_has_no_text(db: State, chapter: Int) {
+  if db.texts.has(chapter) {
+    fail calls.invalid("This chapter's lines come from its text, so change that instead.")
+  }
 }

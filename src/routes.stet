@@ -15,6 +15,7 @@ import ./revisions
 import ./roadside
 import ./sample
 import ./state { database }
+import ./texts
 
 // To keep one user from filling the server, add `calls_per_tenant` (`stet doc OVERLOAD`).
 pub fn config() -> http.Config {
@@ -37,6 +38,7 @@ pub fn add(edit router: backend.Router) {
   revisions.add_routes(edit router)
   roadside.add_routes(edit router)
   sample.add_routes(edit router)
+  texts.add_routes(edit router)
   backend.add_sign_out(edit router, database)
   router.background(() => account_mail.send_codes(database))
   router.background(() => account_mail.send_links(database))

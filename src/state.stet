@@ -6,7 +6,7 @@ import server/private_rows { Private }
 import server/saved_state
 import server/store
 import ../share/pronunciation { Pronunciation }
-import ./book { Line, LineIndexes, Place, PlaceIndexes, Title }
+import ./book { ChapterText, Line, LineIndexes, Place, PlaceIndexes, Title }
 import ./book_rules
 import ./book_spec
 import ./request { InForce, Request, RequestIndexes }
@@ -17,7 +17,7 @@ import ./roles { Role }
 pub type UserName = Text
   where not it.is_blank() and it.char_count() <= 100, "Enter a name of up to 100 characters."
 
-// Requests are private, since the narrator mustn't see them. The whole team may see the rest.
+// Requests are private, since the narrator mustn't see them.
 pub type State {
   // By user id. Show these to others, and not email addresses.
   pub user_names: store.Table<Text, UserName> = store.Table(),
@@ -32,6 +32,9 @@ pub type State {
 
   // By the place's id, so that a name can't have two.
   pub in_force: store.Table<Text, InForce> = store.Table(),
+
+  // By the chapter's number. Only those who edit the book may read these.
+  pub texts: store.Table<Int, ChapterText> = store.Table(),
 }
 
 pub State is store.Tables
@@ -56,8 +59,17 @@ pub State is saved_state.Stored {
   // This runs after every change, whichever mutation or sign-up made it. If a rule is broken,
   // nothing is saved. `proved require` has the prover show that no mutation can break it.
   fn rules(before: State, after: State, edit tx: saved_state.Tx) {
-    State { user_names, title: _, chapters: _, places: _, lines: _, requests: _, in_force: _ } =
-      after
+    State {
+      user_names,
+      title: _,
+      chapters: _,
+      places: _,
+      lines: _,
+      requests: _,
+      in_force: _,
+      texts: _,
+    } = after
+
     role = roles.with_rank(tx.role)
 
     only_own_name = user_names.all_changes(before.user_names, (id, _, _) => id == tx.user_id)
@@ -188,6 +200,11 @@ pub fn State.place(self, id: Str) -> Place {
   @places.get(id) else fail calls.not_found("That name isn't in the book.")
 }
 
+// It's 0 if the chapter has no text.
+pub fn State.revision_of(self, chapter: Int) -> Int {
+  @texts.read(chapter, saved => saved.revision) else 0
+}
+
 pub fn State.line(self, id: Str) -> Line {
   @lines.get(id) else fail calls.not_found("That line has been removed from the book.")
 }
@@ -198,7 +215,7 @@ pub fn State.lines_in(self, chapter: Int) -> List<(Text, Line)> {
 
   rows = @lines.all_with_key(it => it.chapter, chapter).to_list()
   proof book_spec.same_rows(rows, book_spec.in_chapter(self, chapter))
-  rows.sorted_by(((_, line)) => line.page)
+  rows.sorted_by(((_, line)) => line.rank())
 }
 
 // Gives the places' ids in the order that the book first mentions them.

@@ -4,6 +4,7 @@ import ./book { Recording }
 
 const as_read = Pronunciation { syllables: ["fel"], stress: 0 }
 const as_listed = Pronunciation { syllables: ["fayl"], stress: 0 }
+const pasted = ChapterText { text: "[p. 1] Fell", revision: 1 }
 
 fn line(recording: Recording) -> Line {
   Line { chapter: 1, page: 1, place_id: "fell", text: "Fell", recording }
@@ -97,4 +98,21 @@ test "no line is left without its chapter or its name" {
 
   expect not is_allowed("ann", :admin, db => db.chapters.remove(1))
   expect not is_allowed("ann", :admin, db => db.places.remove("fell"))
+}
+
+test "only a producer or an admin gives a chapter a text, or moves a line in it" (role: Role) {
+  is_editor = role is :producer | :admin
+  expect is_allowed("ann", role, db => db.texts.put(1, pasted)) == is_editor
+  expect is_allowed("ann", role, db => db.lines.put("1", Line {
+    ..line(:said(as_read)),
+    origin: :dropped,
+  })) == is_editor
+}
+
+test "a first text's new line may be on tape, but only in a way that nobody noted" {
+  recording: Recording = each(:guessed, :said(as_listed))
+  expect is_allowed("ann", :producer, db => {
+    db.texts.put(1, pasted)
+    db.lines.put("2", line(recording))
+  }) == (recording is :guessed)
 }

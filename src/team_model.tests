@@ -212,6 +212,7 @@ fn Model.script_line(self, line: PlainLine) -> ScriptLine {
     since: @since[line.name],
     progress,
     can_undo: line.earlier is not none,
+    is_dropped: false,
   }
 }
 
@@ -234,7 +235,7 @@ pub fn Model.script(self, number: Int) -> Script {
   }
 
   matched = lines.filter_map(line => if line.progress is :good { some(line.name) } else { none })
-  Script { summary, lines, matched: Set.of(matched) }
+  Script { summary, lines, matched: Set.of(matched), has_text: false }
 }
 
 pub fn Model.case(self, who: Int, at: Int) -> Case {
