@@ -92,6 +92,7 @@ aside.stack h2:not(:first-child) { margin-top: 1rem }
 .script .page { min-width: 3.2rem; font-variant-numeric: tabular-nums }
 .script > li, .script .quotation { margin: 0 }
 .script .spoken { font-size: 1.25rem; line-height: 1.7 }
+.script .dropped { margin: 0 0 0.3rem }
 .line-actions { align-self: center; margin-inline-start: auto }
 .line-actions .status { min-width: 8.5rem; order: 1 }
 .retakes h2 { margin: 0; font: 700 1.4rem / 1.2 var(--font-heading) }

@@ -5,7 +5,11 @@ import ./state { State }
 
 pub fn only_editors_edit(before: State, after: State, role: Role) -> Bool {
   are_same_lines = after.lines.all_changes(before.lines, (_, old_line, new_line) => {
-    old_line is some(was) and new_line is some(now) and is_same_writing(was, now)
+    was = old_line else return false
+
+    // The narrator removes a line that's no longer in the text, once it's off the tape.
+    now = new_line else return role is :narrator and was.origin is :dropped
+    is_same_writing(was, now)
   })
 
   role is :producer | :admin
@@ -62,6 +66,14 @@ pub fn takes_follow_the_list(before: State, after: State) -> Bool {
     is_unnoted = now.recording == :guessed and now.earlier == was.recording
     is_as_listed or is_unnoted or now.recording == was.recording or was.earlier == now.recording
   })
+}
+
+pub fn dropped_lines_are_on_tape(before: State, after: State) -> Bool {
+  after.lines.all_new_values(
+    before.lines,
+    line => line.origin is :dropped and line.recording is :unrecorded,
+    is_stray => not is_stray,
+  )
 }
 
 pub fn lines_belong(before: State, after: State) -> Bool {

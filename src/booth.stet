@@ -54,6 +54,7 @@ export mutation record(
 
   access.permit(user, :record)
   seen.check_unchanged(current(db, seen.value), has_changed)
+  check_in_text(seen.value)
   if not are_answered(db, seen.value, answers) {
     fail calls.invalid("No line with that name matches now. Press again, and say how you read it.")
   }
@@ -105,6 +106,7 @@ export mutation undo(user: User, edit db: State, seen: Seen<List<ScriptLine>>) {
 
   access.permit(user, :record)
   seen.check_unchanged(current(db, seen.value), has_changed)
+  check_in_text(seen.value)
   restored = seen.value.map(shown => (shown.id, undone(db.line(shown.id))))
   for done, (id, line) in restored {
     invariant are_undone(old db, db, seen.value[..done])
@@ -116,6 +118,21 @@ export mutation undo(user: User, edit db: State, seen: Seen<List<ScriptLine>>) {
 fn undone(line: Line) -> Line {
   recording = line.earlier else fail calls.invalid("That line has nothing to undo.")
   Line { ..line, recording, earlier: none }
+}
+
+// The narrator confirms that a line which is no longer in the text is off the tape too.
+export mutation confirm_off_tape(user: User, edit db: State, seen: Seen<ScriptLine>) {
+  access.permit(user, :record)
+  id = seen.value.id
+  seen.check_unchanged(chapters.script_line(db, id, db.line(id)), has_changed)
+  if not seen.value.is_dropped { fail calls.invalid("That line is still in the text.") }
+  db.lines.remove(id)
+}
+
+fn check_in_text(lines: [ScriptLine]) {
+  if lines.any(line => line.is_dropped) {
+    fail calls.invalid("That line is no longer in the text, so it can only be taken off the tape.")
+  }
 }
 
 fn current(db: State, shown: [ScriptLine]) -> List<ScriptLine> {

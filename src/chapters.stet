@@ -124,7 +124,7 @@ pub fn script_line(db: State, id: Str, line: Line) -> ScriptLine {
     say,
     since: db.in_force.get(line.place_id)?.since,
     progress: takes.progress(line.recording, say),
-    can_undo: line.earlier is not none,
+    can_undo: line.earlier is not none and line.origin is not :dropped,
     is_dropped: line.origin is :dropped,
   }
 }

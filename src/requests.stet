@@ -36,10 +36,13 @@ pub data Summary {
 
 pub data Happening { act: Act, person: Text, at: Moment }
 
+// `is_prose` says that it was found in a chapter's text.
+pub data Example { text: Text, is_prose: Bool }
+
 // `examples` are the first few lines that mention the name.
 pub data Detail {
   summary: Summary,
-  examples: List<Text>,
+  examples: List<Example>,
   history: List<Happening>,
   may_change: Bool,
 }
@@ -68,10 +71,15 @@ export query detail(user: User, db: State, id: Text) -> Detail {
   claim if succeeds { access.is_entitled(user, :see_requests) }
 
   opened = access.request(db, user, id)
-  lines = db.lines_about(opened.request.place_id).sorted_by(line => (line.chapter, line.page))
+  lines = db.lines_about(opened.request.place_id)
+    .filter(line => line.origin is not :dropped)
+    .sorted_by(line => (line.chapter, line.rank()))
   Detail {
     summary: summary(db, user, opened),
-    examples: lines[..min(lines.size, max_examples)].map(line => Text(line.text)),
+    examples: lines[..min(lines.size, max_examples)].map(line => Example {
+      text: line.text,
+      is_prose: line.origin is not :typed,
+    }),
     history: opened.request.history.map(event => Happening {
       act: event.act,
       person: account.name_of(db, event.user_id),

@@ -172,6 +172,12 @@ pub State is saved_state.Stored {
     )
     proved require kept_lines
 
+    kept_dropped_lines = checks.keeps_rule(
+      "a line that's no longer in the text is on tape",
+      book_rules.dropped_lines_are_on_tape(before, after),
+    )
+    proved require kept_dropped_lines
+
     kept_used_rows = checks.keeps_rule(
       "a chapter or a name that's in use stays",
       book_rules.used_rows_stay(before, after),

@@ -12,6 +12,15 @@ fn line(recording: Recording) -> Line {
 
 // Starts from a book with one line, which needs a retake.
 fn is_allowed(user_id: Str, role: Role, make_edit: fn(edit State)) -> Bool {
+  is_allowed_after(_ => {}, user_id, role, make_edit)
+}
+
+fn is_allowed_after(
+  set_up: fn(edit State),
+  user_id: Str,
+  role: Role,
+  make_edit: fn(edit State),
+) -> Bool {
   var before = State {}
   before.places.put("fell", Place { name: "Fell", kind: :hill })
   before.chapters.put(1, "Setting Out")
@@ -22,6 +31,7 @@ fn is_allowed(user_id: Str, role: Role, make_edit: fn(edit State)) -> Bool {
     since: Moment.epoch(),
   })
 
+  set_up(edit before)
   var after = copy before, tx = saved_state.fake_tx(user_id, Moment.epoch(), role.rank())
   make_edit(edit after)
   saved_state.run_rules(before, after, edit tx)
@@ -115,4 +125,27 @@ test "a first text's new line may be on tape, but only in a way that nobody note
     db.texts.put(1, pasted)
     db.lines.put("2", line(recording))
   }) == (recording is :guessed)
+}
+
+test "a later text's new line isn't on tape, unless its name is new" {
+  place_id = each("fell", "pike")
+  expect is_allowed_after(db => db.texts.put(1, pasted), "ann", :producer, db => {
+    db.places.put("pike", Place { name: "Pike", kind: :hill })
+    db.lines.put("2", Line { ..line(:guessed), place_id })
+  }) == (place_id == "pike")
+}
+
+test "a line that's no longer in the text stays on tape, until the narrator removes it" (
+  role: Role,
+) {
+  dropped = Line { ..line(:guessed), earlier: :unrecorded, origin: :dropped }
+  expect is_allowed_after(db => db.lines.put("2", dropped), "ann", role, db => db.lines.remove("2"))
+    == (role is :narrator)
+  undone = Line { ..dropped, recording: :unrecorded, earlier: none }
+  expect not is_allowed_after(
+    db => db.lines.put("2", dropped),
+    "ann",
+    role,
+    db => db.lines.put("2", undone),
+  )
 }

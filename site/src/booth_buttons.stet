@@ -1,6 +1,7 @@
 // The narrator's buttons, for marking lines as recorded.
 import calls { Seen }
 import icons { Icon }
+import widgets/dialog
 import widgets/toasts
 import ../../src/booth { Answers }
 import ../../src/chapters { ScriptLine }
@@ -90,5 +91,27 @@ pub view UndoButton(line: ScriptLine) {
   >
     <Icon name={icons.undo_2}/>
     "Undo"
+  </button>
+}
+
+// This is the only choice for a line that's no longer in the text.
+pub view OffTapeButton(line: ScriptLine) {
+  live decision = calls.deciding_on(line)
+
+  <button
+    aria-label="Off the tape: {line.name} on page {line.page}"
+    on.click={
+      if await dialog.confirm(
+        "Is this line off the tape?",
+        detail: line.text,
+        accept: "Yes, remove it",
+        is_destructive: true,
+      ) {
+        await Server.booth.confirm_off_tape(@decision.seen)
+      }
+    }
+  >
+    <Icon name={icons.scissors}/>
+    "Off the tape"
   </button>
 }

@@ -1,10 +1,11 @@
 // Small pieces that several screens draw.
-import ../../share/mentions
+import ../../share/mentions { Prose }
 import ../../share/pronunciation { Pronunciation }
 
-// A line from the book, with the place's name marked in it.
-pub view Quotation(text: Str, name: Str) {
-  live spans = mentions.find(text, name)
+// A line from the book, with the place's name marked in it. In a chapter that has a text it's
+// prose, where "hope" isn't a mention of Hope.
+pub view Quotation(text: Str, name: Str, is_prose: Bool) {
+  live spans = if is_prose { Prose(text).find(name) } else { mentions.find(text, name) }
 
   <p class="quotation">
     for i, span in @spans key i {

@@ -3,7 +3,7 @@ import icons { Icon }
 import locale
 import ../../src/account
 import ../../src/chapters { Script }
-import ./booth_buttons { RecordButton, RecordLineButton }
+import ./booth_buttons { OffTapeButton, RecordButton, RecordLineButton }
 import ./line_row { LineRow }
 import ./shell { Shell }
 
@@ -45,16 +45,17 @@ fn headline(scripts: [Script]) -> Text {
 }
 
 view ChapterRetakes(script: Script, may_record: Bool) {
-  var first_shown = script.lines
+  live to_mark = script.lines.filter(line => not line.is_dropped)
+  var first_shown = @to_mark
   live number = script.summary.number
 
   <article class="card retakes">
     <div class="row">
       <h2><a href="/chapters/{@number}">"{@number}. {script.summary.title}"</a></h2>
       <span class="badge warning">{script.lines.size.with_noun("line", "lines")}</span>
-      if may_record and script.lines.size > 1 {
+      if may_record and @to_mark.size > 1 {
         <RecordButton
-          lines={script.lines}
+          lines={@to_mark}
           first_shown={@first_shown}
           matched={script.matched}
           class="end ghost"
@@ -66,8 +67,12 @@ view ChapterRetakes(script: Script, may_record: Bool) {
     </div>
     <ol class="script">
       for line in script.lines {
-        <LineRow line={line}>
-          if may_record { <RecordLineButton line={line} matched={script.matched}/> }
+        <LineRow line={line} has_text={script.has_text}>
+          if may_record and line.is_dropped {
+            <OffTapeButton line={line}/>
+          } else if may_record {
+            <RecordLineButton line={line} matched={script.matched}/>
+          }
         </LineRow>
       }
     </ol>

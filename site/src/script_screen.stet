@@ -3,7 +3,7 @@ import icons { Icon }
 import ../../src/account
 import ../../src/chapters { ScriptLine }
 import ../../src/takes { Progress }
-import ./booth_buttons { RecordButton, RecordLineButton, UndoButton }
+import ./booth_buttons { OffTapeButton, RecordButton, RecordLineButton, UndoButton }
 import ./line_editing { NewLineForm, RemoveLineButton }
 import ./line_row { LineRow }
 import ./shell { Shell }
@@ -16,6 +16,7 @@ view ScriptScreen(number: Int) at "/chapters/{number}" in Shell {
   live unrecorded = @script.lines.filter(line => line.progress is :to_record)
   live may_record = @me.allowed.has(:record)
   live may_edit = @me.allowed.has(:edit_book)
+  live may_type_lines = @may_edit and not @script.has_text
 
   <title>"Chapter {number}"</title>
   <a class="back-link" href="/chapters"><Icon name={icons.arrow_left}/>"All chapters"</a>
@@ -40,18 +41,20 @@ view ScriptScreen(number: Int) at "/chapters/{number}" in Shell {
   }
   <ol class="script">
     for line in @script.lines {
-      <LineRow line={line}>
+      <LineRow line={line} has_text={@script.has_text}>
         <ProgressMark progress={line.progress}/>
         if @may_record { <LineButtons line={line} matched={@script.matched}/> }
-        if @may_edit and line.progress is :to_record { <RemoveLineButton line={line}/> }
+        if @may_type_lines and line.progress is :to_record { <RemoveLineButton line={line}/> }
       </LineRow>
     }
   </ol>
-  if @may_edit { <NewLineForm chapter={number}/> }
+  if @may_type_lines { <NewLineForm chapter={number}/> }
 }
 
 view LineButtons(line: ScriptLine, matched: Set<Text>) {
-  if line.progress is :to_record | :retake {
+  if line.is_dropped {
+    <OffTapeButton line={line}/>
+  } else if line.progress is :to_record | :retake {
     <RecordLineButton line={line} matched={matched}/>
   } else if line.can_undo {
     <UndoButton line={line}/>
