@@ -76,4 +76,4 @@ Everyone signs in, and has one role.
 - A line that isn't found is removed, unless it's on tape. Then it stays, listed last and marked "No longer in the text", and counts as before in retakes and costs. It's still one of its chapter's lines, but a request's screen doesn't quote it. It can't be marked or undone, and "Mark all retaken" leaves it out. The narrator can confirm that it's off the tape, which removes it. If a later text has it again, it's an ordinary line.
 - A new line from a chapter's first text, or for a new name, counts as on tape in a way that nobody noted if any line of that chapter is on tape, even one that's no longer in the text. Every other new line is "To record".
 - A preview comes before saving a text, or a name that a text mentions. It lists the lines that would be new, and says which count as on tape. A text's also lists those that would be removed or left on tape, including any that were left before, and counts those kept. Cancelling saves nothing.
-- If any of that has changed by the time it's confirmed, or someone else has changed a text that it's about, nothing is saved and there's a fresh preview.
+- If any of that has changed by the time it's confirmed, or someone else has changed a text that it's about, nothing is saved and there's a fresh preview. The preview also warns if the text that it would replace has changed since she began typing.

@@ -117,6 +117,17 @@ aside.stack h2:not(:first-child) { margin-top: 1rem }
 
 details.card form { max-width: 32rem; padding-block: 0.5rem }
 
+/* A chapter's text, and what saving would do */
+.chapter-text { max-width: 50rem }
+.chapter-text textarea { height: 55dvh; field-sizing: fixed; font: 1.1rem / 1.5 var(--font-heading) }
+.chapter-text .field-error { overflow-wrap: anywhere }
+.preview { width: 50rem; overflow-wrap: anywhere }
+.preview form { display: flex; flex-direction: column; max-width: none; max-height: 80dvh }
+.preview :is(h2, h3, p) { margin: 0 }
+.preview-lines { display: grid; gap: 0.4rem; overflow-y: auto }
+.preview .script { margin: 0 }
+.preview .page { min-width: 7rem }
+
 /* The pronunciation list */
 .name-search { width: 18rem; max-width: 100% }
 .name-table td { vertical-align: middle }

@@ -41,8 +41,8 @@ pub type Recording = unrecorded | guessed | said(Pronunciation)
 // A chapter's whole text, as it was pasted. `revision` counts the times that it has changed.
 pub data ChapterText { text: Text, revision: Int }
 
-// A line is `typed` until its chapter has a text. Then it's `found`, with where its name first comes
-// among the chapter's words, or else `dropped`, if it's on tape but no longer in the text.
+// A line is `typed` until its chapter has a text. Then it's `found`, with where its name first
+// comes among the chapter's words, or else `dropped`, if it's on tape but no longer in the text.
 pub type Origin = typed | found(start: Int, end: Int) | dropped
 
 // A sentence that mentions a place. `earlier` is what was on tape before the narrator last marked

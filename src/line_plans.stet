@@ -15,7 +15,8 @@ pub data Plan {
 }
 
 pub fn for_text(db: State, chapter: Int, text: Str) -> Plan {
-  found = numbered(finding.lines(text, db.places.all().to_list()), it => wording(it.place_id, it.text))
+  found =
+    numbered(finding.lines(text, db.places.all().to_list()), it => wording(it.place_id, it.text))
   rows = numbered(db.lines_in(chapter), ((_, line)) => wording(line.place_id, line.text))
   Plan {
     chapter,

@@ -12,7 +12,8 @@ pub data PreviewLine { chapter: Int, page: Int, name: Text, text: Text, is_on_ta
 PreviewLine is Json
 
 // `revisions` are those of the saved texts that this is about. A preview can run to megabytes, so
-// the page confirms it by sending back `stamp`, which is a hash of the rest and of what's to be saved.
+// the page confirms it by sending back `stamp`, which is a hash of the rest and of what's to be
+// saved.
 pub data Preview {
   kept: Int,
   added: List<PreviewLine>,

@@ -16,6 +16,7 @@ import ./reset_screens
 import ./retakes_screen
 import ./revise_screen
 import ./script_screen
+import ./text_screen
 import ./sign_in { SignInForm }
 
 const config = site.Config { stylesheets: ["style.css", "roadside.css"] }

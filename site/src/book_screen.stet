@@ -19,7 +19,7 @@ view BookScreen() at "/chapters/edit" in Shell {
   <hgroup>
     <h1>"Edit the book"</h1>
     <p>
-      "Add the chapters and the names here. Then open a chapter to add the lines that mention them."
+      "Add the chapters and the names here. Then open a chapter to paste its text, or to type its lines."
     </p>
   </hgroup>
   <div class="columns book-editor">

@@ -28,7 +28,9 @@ view RequestScreen(id: Text) at "/requests/{id}" in Shell {
     </div>
     <aside class="stack">
       if not @detail.examples.is_empty() { <h2>"In the book"</h2> }
-      for i, example in @detail.examples key i { <Quotation text={example.text} name={@summary.name} is_prose={example.is_prose}/> }
+      for i, example in @detail.examples key i {
+        <Quotation text={example.text} name={@summary.name} is_prose={example.is_prose}/>
+      }
       <h2>"History"</h2>
       <History history={@detail.history}/>
     </aside>

@@ -35,6 +35,12 @@ view ScriptScreen(number: Int) at "/chapters/{number}" in Shell {
         "Mark {@unrecorded.size} lines recorded"
       </RecordButton>
     }
+    if @may_edit {
+      <a class="button" href="/chapters/{number}/text">
+        <Icon name={icons.file_text}/>
+        if @script.has_text { "Revise the text" } else { "Paste the text" }
+      </a>
+    }
   </header>
   if @script.lines.is_empty() {
     <p class="empty">"This chapter has no place names in it."</p>
