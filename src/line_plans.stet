@@ -1,7 +1,7 @@
 // Works out how a chapter's lines have to change to fit its text, and changes them.
 import server/backend { Tx }
 import ../share/typography
-import ./book { Line, Origin }
+import ./book { Line, Origin, Place }
 import ./finding { Found }
 import ./state { State }
 
@@ -25,6 +25,17 @@ pub fn for_text(db: State, chapter: Int, text: Str) -> Plan {
     kept: found.filter_map((key, line) => rows.get(key).map(((id, _)) => (id, line))),
     missing: rows.filter((key, _) => not found.has(key)).values(),
   }
+}
+
+// Gives a plan for each chapter whose text mentions a name that isn't in the book yet.
+pub fn for_place(db: State, place_id: Str, place: Place) -> List<Plan> {
+  plans = db.texts.all().to_list().map(((chapter, saved)) => Plan {
+    chapter,
+    added: finding.lines(saved.text, [(place_id, place)]),
+    are_added_on_tape: has_begun(db, chapter),
+  })
+
+  plans.filter(plan => not plan.added.is_empty())
 }
 
 // A line's name, and its words as they read.

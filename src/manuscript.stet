@@ -1,11 +1,13 @@
 // Editing the book: its title, chapters, names and lines.
-import calls { Edit }
+import calls { Edit, Seen }
 import unicode
 import server/backend { Tx, User }
 import ../share/mentions
 import ../share/typography
 import ./access
 import ./book { Line, LineText, Page, Place, PlaceKind, PlaceName, Title }
+import ./line_plans
+import ./previews { Preview }
 import ./state { State }
 
 export query book_title(user: User, db: State) -> Title {
@@ -38,21 +40,40 @@ export mutation rename_chapter(
   renamed
 }
 
+export query preview_place(user: User, db: State, name: PlaceName, kind: PlaceKind) -> Preview {
+  claim if succeeds { access.is_entitled(user, :edit_book) }
+
+  access.permit(user, :edit_book)
+  place = new_place(db, name, kind)
+  previews.of(db, line_plans.for_place(db, "", place), place.name)
+}
+
+// A name that no text mentions needs no preview, and so no stamp.
 export mutation add_place(
   user: User,
   edit db: State,
   edit tx: Tx,
   name: PlaceName,
   kind: PlaceKind,
+  // allow(unchecked-edit): this default says that nothing was shown.
+  stamp: Seen<Text> = Seen.of(""),
 ) {
   access.permit(user, :edit_book)
+  (id, place) = (tx.new_id(), new_place(db, name, kind))
+  plans = line_plans.for_place(db, id, place)
+  stamp.check_unchanged(previews.of(db, plans, place.name).stamp, previews.has_changed)
+  db.places.insert(id, place)
+  for plan in plans { line_plans.carry_out(edit db, edit tx, plan) }
+}
+
+fn new_place(db: State, name: PlaceName, kind: PlaceKind) -> Place {
   spelling = spelling_of(name)
   if spelling.is_empty() { fail calls.invalid("Enter a name.", field: "name") }
   if db.places.all().values().any(place => spelling_of(place.name) == spelling) {
     fail calls.invalid("That name is in the book already.", field: "name")
   }
 
-  db.places.insert(tx.new_id(), Place { name: typography.single_spaced(name), kind })
+  Place { name: typography.single_spaced(name), kind }
 }
 
 // Names with the same spelling are one name. This is looser than the key in `PlaceIndexes`, which

@@ -13,7 +13,7 @@ PreviewLine is Json
 
 // `revisions` are those of the saved texts that this is about. A preview can run to megabytes, so
 // the page confirms it by sending back `stamp`, which is a hash of the rest and of what's to be
-// saved.
+// saved. That's empty if it isn't about any text.
 pub data Preview {
   kept: Int,
   added: List<PreviewLine>,
@@ -35,6 +35,7 @@ pub fn of(db: State, plans: [Plan], to_save: Str) -> Preview {
     revisions: plans.map(plan => db.revision_of(plan.chapter)),
   }
 
+  if plans.is_empty() { return preview }
   Preview { ..preview, stamp: codec.hex(sha256.sha256(json.encode(preview) + to_save)) }
 }
 

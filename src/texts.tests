@@ -21,6 +21,12 @@ pub fn paste(crew: Team, chapter: Int, text: Str) -> Preview {
   shown
 }
 
+// Adds a name, after confirming its preview.
+pub fn add_name(person: TestClient, name: Str) {
+  shown = person.send(Server.manuscript.preview_place(name, :hill))
+  person.send(Server.manuscript.add_place(name, :hill, Seen.of(shown.stamp)))
+}
+
 // The sentences of a chapter's lines in the sample, each after a marker for its page.
 pub fn own_sentences(chapter: Int) -> Text {
   sample_book.chapters[chapter - 1].lines.map(((page, text)) => "[p. {page}] {text}").join(" ")

@@ -2,11 +2,12 @@
 import calls
 import editing { Draft }
 import icons { Icon }
-import ../../src/book { PlaceKind, Title }
+import ../../src/book { Title }
 import ../../src/chapters { Summary }
 import ../../src/manuscript
 import ../../src/names { Entry }
 import ./layout { Field }
+import ./place_editing { NewPlaceForm }
 import ./shell { Shell }
 
 view BookScreen() at "/chapters/edit" in Shell {
@@ -81,24 +82,6 @@ view NewChapterForm() {
       />
     </div>
     <button>"Add chapter"</button>
-  </form>
-}
-
-view NewPlaceForm() {
-  <form
-    class="row"
-    on.submit={
-      await Server.manuscript.add_place(form)
-      form.reset()
-    }
-  >
-    <div class="grow">
-      <input name="name" aria-label="New name" placeholder="New name" required/>
-    </div>
-    <select name="kind" aria-label="Kind of place">
-      for kind in PlaceKind.all { <option value={kind.name}>{kind.label}</option> }
-    </select>
-    <button>"Add name"</button>
   </form>
 }
 

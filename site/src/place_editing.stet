@@ -1,0 +1,55 @@
+// The producer's and the admin's controls for the book's names.
+import calls { Seen }
+import ../../src/book { Place, PlaceKind }
+import ../../src/manuscript
+import ../../src/previews { Preview }
+import ./preview_dialog { PreviewDialog }
+
+data Proposed { place: Place, preview: Preview, is_again: Bool }
+
+pub view NewPlaceForm() {
+  var name = ""
+  var kind = PlaceKind.hill
+  var proposed: Proposed? = none
+
+  // A name that no text mentions is saved at once.
+  fn propose(place: Place, is_again: Bool) {
+    preview = await Server.manuscript.preview_place(place.name, place.kind)
+    shown = Proposed { place, preview, is_again }
+    if preview.added.is_empty() and not is_again { await save(shown) } else { @proposed = shown }
+  }
+
+  fn save(shown: Proposed) {
+    // allow(unchecked-edit): this is the preview that's on the screen, and no refresh changes it.
+    stamp = Seen.of(shown.preview.stamp)
+    await Server.manuscript.add_place(shown.place.name, shown.place.kind, stamp) catch error {
+      if error.code != "changed_elsewhere" { fail error }
+      return await propose(shown.place, is_again: true)
+    }
+
+    @proposed = none
+    @name = ""
+    @kind = :hill
+  }
+
+  <form class="row" on.submit={await propose(form, is_again: false)}>
+    <div class="grow">
+      <input name="name" value={edit @name} aria-label="New name" placeholder="New name" required/>
+    </div>
+    <select name="kind" value={edit @kind} aria-label="Kind of place">
+      for choice in PlaceKind.all { <option value={choice.name}>{choice.label}</option> }
+    </select>
+    <button>"Add name"</button>
+  </form>
+  if @proposed is some(shown) {
+    <PreviewDialog
+      title="Add {shown.place.name}?"
+      preview={shown.preview}
+      is_again={shown.is_again}
+      on.save={await save(shown)}
+      on.cancel={@proposed = none}
+    >
+      if shown.preview.added.is_empty() { <p>"No text mentions it now."</p> }
+    </PreviewDialog>
+  }
+}

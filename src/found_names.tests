@@ -1,0 +1,116 @@
+// Adding and removing names, once chapters have texts.
+import calls { Seen }
+import test_tabs { BrowserTab, css }
+import server/scenarios
+import ./booth
+import ./main { play }
+import ./manuscript
+import ./names
+import ./previews
+import ./team { Team, approval, case_seen_by, refusal }
+import ./text_screen { listed }
+import ./texts { add_name, lines_of, mark, own_sentences, paste }
+
+with scenarios
+
+fn with_hope_in_the_texts() -> Team {
+  crew = team.assemble()
+  _ = paste(crew, 2, "{own_sentences(2)} [p. 32] I hope to sleep at Hope. I hope it is dry.")
+  _ = paste(crew, 7, "{own_sentences(7)} [p. 125] Hope was a long way back.")
+  crew
+}
+
+fn adding_hope(crew: Team) -> BrowserTab {
+  tab = crew.producer.open_tab("/chapters/edit")
+  tab.type("New name", "Hope")
+  tab.type("Kind of place", "Village")
+  tab.click("Add name")
+  tab
+}
+
+fn has_hope(crew: Team) -> Bool {
+  crew.narrator.send(Server.names.list()).any(it => it.name == "Hope" and it.kind is :village)
+}
+
+test "a new name's lines are found in every text" with test_tabs {
+  play(() => {
+    crew = with_hope_in_the_texts()
+    tab = adding_hope(crew)
+    expect listed(tab) == [
+      "New: 2 lines", "Ch. 2, p. 32", "Hope", "Counts as on tape", "Ch. 7, p. 125", "Hope",
+      "To record",
+    ]
+    expect tab.texts(css("dialog .quotation"))
+      == ["I hope to sleep at Hope.", "Hope was a long way back."]
+    tab.click("Cancel")
+    expect not has_hope(crew) and lines_of(crew, 2).size == 5
+    tab.click("Add name")
+    tab.click("Save")
+    expect has_hope(crew) and tab.value("New name") == "" and tab.count(css("dialog")) == 0
+    expect crew.narrator.open_tab("/chapters/2").texts(css(".quotation b"))[4..]
+      == ["Yeault Water", "Hope"]
+
+    id = crew.ask("Hope", "HOHP")
+    cost = case_seen_by(crew.producer, id).cost else panic("a producer sees the cost")
+    expect (cost.retakes, cost.to_record) == (1, 1) and cost.chapters.map(it => it.number) == [2]
+    for person in [crew.author, crew.producer] { person.send(approval(person, id)) }
+    expect booth.retake_pages(crew.narrator) == [32]
+  })
+}
+
+test "if its preview is out of date, the name isn't saved and there's a fresh one" with test_tabs {
+  play(() => {
+    crew = with_hope_in_the_texts()
+    tab = adding_hope(crew)
+    _ = mark(crew, 7, 112)
+    tab.click("Save")
+    expect not has_hope(crew) and tab.count(css("dialog .alert")) == 1
+    expect tab.texts(css("dialog .status")) == ["Counts as on tape", "Counts as on tape"]
+
+    for chapter in [2, 7] { _ = paste(crew, chapter, own_sentences(chapter)) }
+    tab.click("Save")
+    expect not has_hope(crew) and tab.is_visible("No text mentions it now.")
+    tab.click("Save")
+    expect has_hope(crew)
+  })
+}
+
+test "a name that a text mentions can't be added without a preview of that text" {
+  play(() => {
+    crew = with_hope_in_the_texts()
+    expect refusal(crew.producer, Server.manuscript.add_place("Hope", :hill))
+      == previews.has_changed
+
+    stamp = Seen.of(crew.producer.send(Server.manuscript.preview_place("Hope", :hill)).stamp)
+    chapter = each(6, 7)
+    _ = paste(
+      crew,
+      chapter,
+      "{own_sentences(chapter)} {if chapter == 7 { "[p. 125] Hope was a long way back." } else { "" }} It rained.",
+    )
+    expect refusal(crew.producer, Server.manuscript.add_place("Hope", :hill, stamp))
+      == if chapter == 7 { previews.has_changed } else { "" }
+  })
+}
+
+fn with_chapter_8(are_names_first: Bool) -> Team {
+  crew = team.assemble()
+  crew.producer.send(Server.manuscript.add_chapter("Afterwards"))
+  text = "[p. 130] We ate at St. Bride’s. It was shut.\n\nKEIGH FELL AGAIN\n\nIt rained."
+  if not are_names_first { _ = paste(crew, 8, text) }
+  for name in ["St. Bride's", "Keigh"] { add_name(crew.producer, name) }
+  if are_names_first { _ = paste(crew, 8, text) }
+  crew
+}
+
+test "the lines are the same whether the names or the text came first" {
+  play(() => {
+    crew = with_chapter_8(each(true, false))
+    expect lines_of(crew, 8).map(line => (line.name, line.text)) == [
+      ("St. Bride's", "We ate at St. Bride’s."),
+      ("Keigh", "KEIGH FELL AGAIN"),
+      ("Keigh Fell", "KEIGH FELL AGAIN"),
+    ]
+    expect lines_of(crew, 1).size == 5 and lines_of(crew, 2).size == 5
+  })
+}
