@@ -1,7 +1,7 @@
 // Adding and removing names, once chapters have texts.
 import calls { Seen }
 import test_tabs { BrowserTab, css }
-import server/scenarios
+import server/scenarios { wait }
 import ./booth
 import ./main { play }
 import ./manuscript
@@ -112,5 +112,42 @@ test "the lines are the same whether the names or the text came first" {
       ("Keigh Fell", "KEIGH FELL AGAIN"),
     ]
     expect lines_of(crew, 1).size == 5 and lines_of(crew, 2).size == 5
+  })
+}
+
+test "a name is removed with its lines, after confirming, if none is on tape" with test_tabs {
+  play(() => {
+    crew = with_chapter_8(true)
+    tab = crew.producer.open_tab("/chapters/edit")
+    tab.click("Remove Keigh")
+    expect tab.is_visible("Its 1 line will be removed too.")
+    tab.click("Cancel")
+    expect lines_of(crew, 8).size == 3
+    tab.click("Remove Keigh")
+    tab.click("Remove")
+    expect lines_of(crew, 8).map(line => line.name) == ["St. Bride's", "Keigh Fell"]
+
+    expect not tab.is_visible("Remove Keigh Fell")
+    expect refusal(
+      crew.producer,
+      Server.manuscript.remove_place(crew.place_id("Keigh Fell"), Seen.of(4)),
+    ) == "Keigh Fell has lines on tape, so it has to stay."
+
+    // Its lines were typed.
+    tab.click("Remove Quernhowe")
+    tab.click("Remove")
+    expect lines_of(crew, 6).size == 3 and lines_of(crew, 7).size == 3
+  })
+}
+
+test "it isn't removed with more lines than she was told of" with test_tabs {
+  play(() => {
+    crew = with_chapter_8(true)
+    tab = crew.producer.open_tab("/chapters/edit")
+    tab.click("Remove Keigh")
+    _ = paste(crew, 8, "[p. 130] Keigh. Keigh again.")
+    wait(each(0s, 1m))
+    tab.click("Remove")
+    expect lines_of(crew, 8).size == 2
   })
 }

@@ -80,17 +80,21 @@ fn new_place(db: State, name: PlaceName, kind: PlaceKind) -> Place {
 // can't be widened: a server that had already saved two such names wouldn't start.
 fn spelling_of(name: Str) -> Text { unicode.name_key(typography.plain(name)) }
 
-export mutation remove_place(user: User, edit db: State, id: Text) {
+// Removes a name and its lines. `lines` is how many of those the person was told of.
+export mutation remove_place(user: User, edit db: State, id: Text, lines: Seen<Int>) {
   access.permit(user, :edit_book)
   name = db.place(id).name
-  if db.lines.count_by(it => it.place, id) > 0 {
-    fail calls.invalid("{name} has lines in the book, so it has to stay.")
+  rows = db.lines.all_with_key(it => it.place, id).to_list()
+  if rows.any(((_, line)) => line.recording is not :unrecorded) {
+    fail calls.invalid("{name} has lines on tape, so it has to stay.")
   }
 
   if db.requests.count_by(it => it.place, id) > 0 {
     fail calls.invalid("{name} has been asked about, so it has to stay.")
   }
 
+  lines.check_unchanged(rows.size)
+  for (line_id, _) in rows { db.lines.remove(line_id) }
   db.places.remove(id)
 }
 

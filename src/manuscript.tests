@@ -39,6 +39,7 @@ test "a producer enters a book of her own" with test_tabs {
     expect tab.is_visible("This chapter has no place names in it.")
     tab.visit("/chapters/edit")
     tab.click("Remove Aughill")
+    tab.click("Remove")
     expect not tab.is_visible("Aughill")
   })
 }
@@ -103,13 +104,17 @@ test "nothing that's on tape or has been asked about can be removed" {
     recorded = copy crew.producer.send(Server.chapters.script(1)).lines[0]
     expect refusal(crew.producer, Server.manuscript.remove_line(recorded.id))
       == "That line has been recorded, so it has to stay."
-    expect refusal(crew.producer, Server.manuscript.remove_place(crew.place_id("Quernhowe")))
-      == "Quernhowe has lines in the book, so it has to stay."
+    expect refusal(
+      crew.producer,
+      Server.manuscript.remove_place(crew.place_id("Brougha Pike"), Seen.of(3)),
+    ) == "Brougha Pike has lines on tape, so it has to stay."
 
     crew.producer.send(Server.manuscript.add_place("Aughill", :hill))
     _ = crew.ask("Aughill", "AF-il")
-    expect refusal(crew.producer, Server.manuscript.remove_place(crew.place_id("Aughill")))
-      == "Aughill has been asked about, so it has to stay."
+    expect refusal(
+      crew.producer,
+      Server.manuscript.remove_place(crew.place_id("Aughill"), Seen.of(0)),
+    ) == "Aughill has been asked about, so it has to stay."
   })
 }
 
@@ -133,7 +138,7 @@ test "nobody else can edit the book" with test_tabs {
         refusal(other, Server.manuscript.add_chapter("Mine")),
         refusal(other, Server.manuscript.rename_chapter(7, Edit.of("Salt", "Mine"))),
         refusal(other, Server.manuscript.add_place("Aughill", :hill)),
-        refusal(other, Server.manuscript.remove_place(quernhowe)),
+        refusal(other, Server.manuscript.remove_place(quernhowe, Seen.of(2))),
         refusal(other, Server.manuscript.add_line(7, quernhowe, 1, "Quernhowe")),
         refusal(other, Server.manuscript.remove_line(line.id)),
       ]

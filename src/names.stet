@@ -15,6 +15,8 @@ pub data Entry {
   say: Pronunciation?,
   since: Moment?,
   chapters: List<Int>,
+  lines: Int,
+  recorded: Int,
   retakes: Int,
 }
 
@@ -45,6 +47,8 @@ fn entry(db: State, id: Str) -> Entry {
     say,
     since: db.in_force.get(id)?.since,
     chapters: db.chapters.all().keys().filter(number => lines.any(line => line.chapter == number)),
+    lines: lines.size,
+    recorded: lines.count(line => line.recording is not :unrecorded),
     retakes: lines.count(line => takes.progress(line.recording, say) is :retake),
   }
 }
@@ -53,6 +57,8 @@ spec fn is_true_entry(db: State, listed: Entry) -> Bool {
   lines = about(db, listed.id)
   db.places.row(listed.id)?.name == listed.name
     and listed.say == in_force_for(db, listed.id)
+    and listed.lines == lines.size
+    and listed.recorded == lines.count(line => line.recording != :unrecorded)
     and listed.retakes == lines.count(line => needs_retake(db, line))
     and every number: Int {
       listed.chapters.has(number)

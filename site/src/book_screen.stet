@@ -7,7 +7,7 @@ import ../../src/chapters { Summary }
 import ../../src/manuscript
 import ../../src/names { Entry }
 import ./layout { Field }
-import ./place_editing { NewPlaceForm }
+import ./place_editing { NewPlaceForm, RemovePlaceButton }
 import ./shell { Shell }
 
 view BookScreen() at "/chapters/edit" in Shell {
@@ -88,15 +88,7 @@ view NewChapterForm() {
 view PlaceRow(entry: Entry) {
   <li>
     <div>{entry.name} <small>{entry.kind.label}</small></div>
-    if entry.chapters.is_empty() {
-      <span class="badge">"No lines yet"</span>
-      <button
-        class="ghost"
-        aria-label="Remove {entry.name}"
-        on.click={await Server.manuscript.remove_place(entry.id)}
-      >
-        "Remove"
-      </button>
-    }
+    if entry.lines == 0 { <span class="badge">"No lines yet"</span> }
+    if entry.recorded == 0 { <RemovePlaceButton entry={entry}/> }
   </li>
 }

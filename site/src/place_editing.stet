@@ -1,7 +1,9 @@
 // The producer's and the admin's controls for the book's names.
 import calls { Seen }
+import widgets/dialog
 import ../../src/book { Place, PlaceKind }
 import ../../src/manuscript
+import ../../src/names { Entry }
 import ../../src/previews { Preview }
 import ./preview_dialog { PreviewDialog }
 
@@ -52,4 +54,29 @@ pub view NewPlaceForm() {
       if shown.preview.added.is_empty() { <p>"No text mentions it now."</p> }
     </PreviewDialog>
   }
+}
+
+pub view RemovePlaceButton(entry: Entry) {
+  live decision = calls.deciding_on(entry.lines)
+
+  <button
+    class="ghost"
+    aria-label="Remove {entry.name}"
+    on.click={
+      if await dialog.confirm(
+        "Remove {entry.name}?",
+        detail: if entry.lines == 0 {
+          "It has no lines."
+        } else {
+          "Its {entry.lines.with_noun("line", "lines")} will be removed too."
+        },
+        accept: "Remove",
+        is_destructive: true,
+      ) {
+        await Server.manuscript.remove_place(entry.id, @decision.seen)
+      }
+    }
+  >
+    "Remove"
+  </button>
 }
