@@ -7,6 +7,9 @@ import ./people { invited }
 import ./requests
 import ./revisions
 import ./roadside
+import ./manuscript
+import ./previews
+import ./texts { border_text, lines_of, own_sentences, saving }
 import ./team { approval, case_seen_by, refusal, rejection }
 
 with scenarios
@@ -118,5 +121,65 @@ test "final approval is saved once and whole, even if the server crashes or its 
     producer.send(approving)
     expect booth.retake_pages(crew.narrator) == [14, 23]
     expect crew.producer.send(Server.requests.detail(id)).history.size == 3
+  })
+}
+
+test "of two texts that are confirmed at once, one is saved" {
+  play(() => {
+    crew = team.assemble()
+    (people, drafts) =
+      ([copy crew.producer, copy crew.admin], [border_text.text(), own_sentences(6)])
+    confirming = [saving(people[0], 6, drafts[0]), saving(people[1], 6, drafts[1])]
+    simulate(only: [], () => {
+      refusals = tasks.map_index(2, i => refusal(people[i], confirming[i]))
+      expect refusals.sorted() == ["", previews.has_changed]
+      winner = Int(refusals[1].is_empty())
+      expect crew.admin.send(Server.texts.open(6)).text == drafts[winner]
+      expect lines_of(crew, 6).size == [5, 4][winner]
+    })
+  })
+}
+
+test "when a text races a name that it mentions, the later one needs a fresh preview" {
+  play(() => {
+    crew = team.assemble()
+    confirming = [
+      saving(crew.producer, 6, "[p. 1] We slept at Hope."),
+      Server.manuscript.add_place("Hope", :village),
+    ]
+    people = [copy crew.producer, copy crew.admin]
+    simulate(only: [], () => {
+      expect tasks.map_index(2, i => refusal(people[i], confirming[i])).sorted()
+        == ["", previews.has_changed]
+    })
+  })
+}
+
+test "when a text that drops a line races its mark, nothing on tape is lost" {
+  play(() => {
+    crew = team.assemble()
+    (confirming, marking) =
+      (saving(crew.producer, 6, "[p. 1]"), booth.recording_of(crew.narrator, 6))
+    simulate(only: [], () => {
+      refusals = tasks.map_index(2, i => {
+        if i == 0 { refusal(crew.producer, confirming) } else { refusal(crew.narrator, marking) }
+      })
+
+      expect refusals.count(message => message.is_empty()) == 1
+      expect lines_of(crew, 6).size == if refusals[1].is_empty() { 4 } else { 0 }
+    })
+  })
+}
+
+test "a text and its lines are saved once and whole, even if the server crashes or its disk fails" {
+  set_time_limit(2m)
+  play(() => {
+    crew = team.assemble()
+    (producer, confirming) =
+      (crew.producer.with_header("idempotency-key", "once"), saving(crew.producer, 6, border_text))
+    _ = simulate(() => producer.post_call(confirming))
+    producer.send(confirming)
+    expect crew.admin.send(Server.texts.open(6)).text == border_text
+    expect lines_of(crew, 6).map(line => line.page) == [93, 98, 98, 98, 98]
   })
 }
