@@ -27,7 +27,9 @@ pub fn config() -> http.Config {
 // A file's add_routes serves its queries and mutations.
 pub fn add(edit router: backend.Router) {
   account.add_routes(edit router)
-  booth.add_routes(edit router)
+
+  // A press sends back each line that it marks, and one text can have tens of thousands.
+  router.with(http.Options { max_body: 8 << 20 }, group => booth.add_routes(edit group))
   chapters.add_routes(edit router)
   manuscript.add_routes(edit router)
   names.add_routes(edit router)

@@ -1,5 +1,5 @@
-// A plain model of chapters' texts, written from NOTES.md. It never reads a text: each is built from
-// passages whose lines were worked out by hand. text_play.tests compares it with the server.
+// A plain model of chapters' texts, written from NOTES.md. It never reads a text: each is built
+// from passages whose lines were worked out by hand. text_play.tests compares it with the server.
 import ./takes { Progress }
 
 pub const names: List<Text> = ["Cark", "Cark Fell", "Hope", "St. Bride's"]
