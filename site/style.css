@@ -11,7 +11,7 @@
   --highlighter: #ffd84d;
 }
 
-h1, h2, .counts a { overflow-wrap: anywhere }  /* A place name can be wider than a phone. */
+h1, h2, .counts a, dialog.confirm { overflow-wrap: anywhere }  /* A place name can be wider than a phone. */
 h1 { font-size: 2.1rem; line-height: 1.15 }
 h2 { font-size: 1.4rem }
 .brand { font-family: var(--font-heading); font-size: 1.4rem }
@@ -109,7 +109,7 @@ aside.stack h2:not(:first-child) { margin-top: 1rem }
 .how-read button[aria-pressed=true] { border-color: #000; background: var(--highlighter); color: #000; font-weight: 700 }
 
 .book-editor > * { gap: 0.75rem }
-.book-editor > * > * { margin: 0 }
+.book-editor > * > :not(dialog) { margin: 0 }
 .book-editor h2:not(:first-child) { margin-top: 1rem }
 .book-editor .chapter-number { align-self: center; font-size: 1.4rem }
 .book-editor input { width: 100% }

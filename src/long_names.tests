@@ -5,6 +5,7 @@ import ./booth
 import ./main { play }
 import ./manuscript
 import ./team { approval }
+import ./texts
 
 with scenarios, test_tabs
 
@@ -39,7 +40,7 @@ test "the longest name that's allowed fits on every screen that shows it" {
         copy crew.researcher,
         shared + requests + ["/ask", "/ask/{place_id}", "/requests/{id}/edit"],
       ),
-      (copy crew.producer, shared + requests + ["/chapters/edit"]),
+      (copy crew.producer, shared + requests + ["/chapters/edit", "/chapters/8/text"]),
       (copy crew.narrator, copy shared),
     ] {
       tab = person.open_tab("/")
@@ -70,5 +71,31 @@ test "it fits among her unsent answers, and in the narrator's question" {
     tab.resize(360, 700)
     tab.click("Mark recorded: {name} on page 130")
     expect not tab.overflows_horizontally(css("dialog"))
+  })
+}
+
+test "it fits in a preview, in a refusal, and in a line that's no longer in the text" {
+  play(() => {
+    (crew, name) = (team.assemble(), "Llanfairpw".repeat(6))
+    _ = texts.paste(crew, 1, "[p. 1] {name}.")
+    tab = crew.producer.open_tab("/chapters/edit")
+    tab.resize(360, 700)
+    tab.type("New name", name)
+    tab.click("Add name")
+    expect not tab.overflows_horizontally(css("dialog"))
+      and not tab.overflows_horizontally(css(".preview-lines"))
+    tab.click("Save")
+
+    tab.visit("/chapters/1/text")
+    tab.type("The chapter's text", name)
+    tab.click("Preview")
+    expect tab.count(css(".field-error")) == 1 and not tab.overflows_horizontally(css("html"))
+
+    _ = texts.paste(crew, 1, "[p. 1]")
+    phone = crew.narrator.open_tab("/chapters/1")
+    phone.resize(360, 700)
+    expect not phone.overflows_horizontally(css("html"))
+    phone.click("Off the tape: {name} on page 1")
+    expect not phone.overflows_horizontally(css("dialog"))
   })
 }

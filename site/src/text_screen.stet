@@ -74,5 +74,9 @@ view TextScreen(number: Int) at "/chapters/{number}/text" in Shell {
 fn counts(preview: Preview) -> Text {
   Preview { kept, added, removed, left_on_tape, .. } = preview
   others = [(added.size, "new"), (removed.size, "removed"), (left_on_tape.size, "left on tape")]
-  "{kept} kept" + others.filter(it => it.0 > 0).map(((count, what)) => ", {count} {what}").join("")
+  "{kept.with_commas()} kept"
+    + others
+      .filter(it => it.0 > 0)
+      .map(((count, what)) => ", {count.with_commas()} {what}")
+      .join("")
 }
