@@ -60,10 +60,10 @@ export mutation add_place(
 ) {
   access.permit(user, :edit_book)
   (id, place) = (tx.new_id(), new_place(db, name, kind))
-  plans = line_plans.for_place(db, id, place)
-  stamp.check_unchanged(previews.of(db, plans, place.name).stamp, previews.has_changed)
+  plan = line_plans.for_place(db, id, place)
+  stamp.check_unchanged(previews.of(db, plan, place.name).stamp, previews.has_changed)
   db.places.insert(id, place)
-  for plan in plans { line_plans.carry_out(edit db, edit tx, plan) }
+  line_plans.carry_out(edit db, edit tx, plan)
 }
 
 fn new_place(db: State, name: PlaceName, kind: PlaceKind) -> Place {

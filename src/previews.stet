@@ -2,7 +2,7 @@
 import codec
 import json { Json }
 import sha256
-import ./line_plans { Plan }
+import ./line_plans { Addition, Plan }
 import ./state { State }
 
 pub const has_changed = "Something has changed since that preview, so nothing was saved."
@@ -25,36 +25,32 @@ pub data Preview {
 
 Preview is Json
 
-pub fn of(db: State, plans: [Plan], to_save: Str) -> Preview {
-  missing = plans.flat_map(plan => missing_lines(db, plan))
+pub fn of(db: State, plan: Plan, to_save: Str) -> Preview {
+  missing = plan.fates.filter((_, fate) => fate is none).keys().map(id => missing_line(db, id))
   preview = Preview {
-    kept: plans.sum(plan => plan.kept.size),
-    added: plans.flat_map(added_lines),
+    kept: plan.fates.size - missing.size,
+    added: plan.added.map(added_line),
     removed: missing.filter(line => not line.is_on_tape),
     left_on_tape: missing.filter(line => line.is_on_tape),
-    revisions: plans.map(plan => db.revision_of(plan.chapter)),
+    revisions: plan.chapters.map(chapter => db.revision_of(chapter)),
   }
 
-  if plans.is_empty() { return preview }
+  if plan.chapters.is_empty() { return preview }
   Preview { ..preview, stamp: codec.hex(sha256.sha256(json.encode(preview) + to_save)) }
 }
 
-fn added_lines(plan: Plan) -> List<PreviewLine> {
-  plan.added.map(found => PreviewLine {
-    chapter: plan.chapter,
-    page: found.page,
-    name: found.name,
-    text: found.text,
-    is_on_tape: plan.are_added_on_tape,
-  })
+fn added_line(added: Addition) -> PreviewLine {
+  Addition { chapter, found, is_on_tape } = added
+  PreviewLine { chapter, page: found.page, name: found.name, text: found.text, is_on_tape }
 }
 
-fn missing_lines(db: State, plan: Plan) -> List<PreviewLine> {
-  plan.missing.map(((_, line)) => PreviewLine {
+fn missing_line(db: State, id: Str) -> PreviewLine {
+  line = db.line(id)
+  PreviewLine {
     chapter: line.chapter,
     page: line.page,
     name: db.place(line.place_id).name,
     text: line.text,
     is_on_tape: line.recording is not :unrecorded,
-  })
+  }
 }

@@ -26,7 +26,7 @@ export query preview(user: User, db: State, number: Int, text: Text) -> Preview 
 
   access.permit(user, :edit_book)
   _ = db.chapter_title(number)
-  previews.of(db, [line_plans.for_text(db, number, text)], text)
+  previews.of(db, line_plans.for_text(db, number, text), text)
 }
 
 export mutation save(
@@ -40,7 +40,7 @@ export mutation save(
   access.permit(user, :edit_book)
   _ = db.chapter_title(number)
   plan = line_plans.for_text(db, number, text)
-  stamp.check_unchanged(previews.of(db, [plan], text).stamp, previews.has_changed)
+  stamp.check_unchanged(previews.of(db, plan, text).stamp, previews.has_changed)
   if db.texts.get(number)?.text != text {
     db.texts.put(number, ChapterText { text, revision: db.revision_of(number) + 1 })
   }
