@@ -21,6 +21,10 @@ pub spec fn in_chapter(db: State, number: Int) -> [(Text, Line)] {
   db.lines.entries().filter(row => row.1.chapter == number)
 }
 
+pub spec fn is_begun(db: State, number: Int) -> Bool {
+  any (_, line) in in_chapter(db, number) { line.recording != :unrecorded }
+}
+
 pub spec fn rows_about(db: State, place_id: Str) -> [(Text, Line)] {
   db.lines.entries().filter(row => row.1.place_id == place_id)
 }

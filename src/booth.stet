@@ -54,7 +54,6 @@ export mutation record(
 
   access.permit(user, :record)
   seen.check_unchanged(current(db, seen.value), has_changed)
-  check_in_text(seen.value)
   if not are_answered(db, seen.value, answers) {
     fail calls.invalid("No line with that name matches now. Press again, and say how you read it.")
   }
@@ -92,7 +91,7 @@ fn are_answered(db: State, lines: [ScriptLine], answers: Answers) -> Bool {
 }
 
 fn as_read(db: State, shown: ScriptLine, answers: Answers) -> Line {
-  var line = db.line(shown.id)
+  var line = line_in_text(db, shown.id)
   if answers.get(shown.name) == :not_sure { line.record_unnoted() } else { line.record(shown.say) }
   line
 }
@@ -106,8 +105,7 @@ export mutation undo(user: User, edit db: State, seen: Seen<List<ScriptLine>>) {
 
   access.permit(user, :record)
   seen.check_unchanged(current(db, seen.value), has_changed)
-  check_in_text(seen.value)
-  restored = seen.value.map(shown => (shown.id, undone(db.line(shown.id))))
+  restored = seen.value.map(shown => (shown.id, undone(line_in_text(db, shown.id))))
   for done, (id, line) in restored {
     invariant are_undone(old db, db, seen.value[..done])
 
@@ -129,10 +127,13 @@ export mutation confirm_off_tape(user: User, edit db: State, seen: Seen<ScriptLi
   db.lines.remove(id)
 }
 
-fn check_in_text(lines: [ScriptLine]) {
-  if lines.any(line => line.is_dropped) {
+fn line_in_text(db: State, id: Str) -> Line {
+  line = db.line(id)
+  if line.origin is :dropped {
     fail calls.invalid("That line is no longer in the text, so it can only be taken off the tape.")
   }
+
+  line
 }
 
 fn current(db: State, shown: [ScriptLine]) -> List<ScriptLine> {

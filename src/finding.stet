@@ -9,6 +9,12 @@ pub data Found { place_id: Text, name: Text, page: Page, text: Text, mention: Sp
 
 // Gives a line for each of these names in each sentence that mentions it, in the text's order.
 pub fn lines(text: Str, places: [(Text, Place)]) -> List<Found> {
+  claim if succeeds {
+    every line in result {
+      any (id, _) in places { id == line.place_id }
+    }
+  }
+
   parts = sentences.of(text)
   words = parts.map(sentence => sentence.words[..]).join(" ")
   (prose, starts) = (Prose(words), starts_of(parts))

@@ -80,12 +80,12 @@ fn new_place(db: State, name: PlaceName, kind: PlaceKind) -> Place {
 // can't be widened: a server that had already saved two such names wouldn't start.
 fn spelling_of(name: Str) -> Text { unicode.name_key(typography.plain(name)) }
 
-// Removes a name and its lines. `lines` is how many of those the person was told of.
-export mutation remove_place(user: User, edit db: State, id: Text, lines: Seen<Int>) {
+// Removes a name and its lines. `count` is how many of those the person was told of.
+export mutation remove_place(user: User, edit db: State, id: Text, count: Seen<Int>) {
   access.permit(user, :edit_book)
   name = db.place(id).name
-  rows = db.lines.all_with_key(it => it.place, id).to_list()
-  if rows.any(((_, line)) => line.recording is not :unrecorded) {
+  lines = db.lines_about(id)
+  if lines.any(line => line.recording is not :unrecorded) {
     fail calls.invalid("{name} has lines on tape, so it has to stay.")
   }
 
@@ -93,8 +93,8 @@ export mutation remove_place(user: User, edit db: State, id: Text, lines: Seen<I
     fail calls.invalid("{name} has been asked about, so it has to stay.")
   }
 
-  lines.check_unchanged(rows.size)
-  for (line_id, _) in rows { db.lines.remove(line_id) }
+  count.check_unchanged(lines.size)
+  db.remove_lines_about(id)
   db.places.remove(id)
 }
 

@@ -40,6 +40,8 @@ fn entry(db: State, id: Str) -> Entry {
   claim if succeeds { result.id == id and is_true_entry(db, result) }
 
   (place, lines, say) = (db.place(id), db.lines_about(id), db.pronunciation_of(id))
+  prove lines.count(line => takes.progress(line.recording, say) is :retake)
+    == lines.count(line => needs_retake(db, line))
   Entry {
     id,
     name: place.name,

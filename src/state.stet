@@ -248,6 +248,27 @@ pub fn State.lines_about(self, place_id: Str) -> List<Line> {
   lines
 }
 
+pub fn State.remove_lines_about(edit self, place_id: Str) {
+  claim identical(self, State { ..old self, lines: @lines })
+  claim @lines.count_by(it => it.place, place_id) == 0
+  claim every id: Text {
+    was = (old self).lines.row(id)
+    @lines.row(id) == if was?.place_id == place_id { none } else { was }
+  }
+
+  ids = @lines.all_with_key(it => it.place, place_id).keys()
+  for done, id in ids {
+    invariant every it: Text {
+      @lines.row(it) == if ids[..done].has(it) { none } else { (old self).lines.row(it) }
+    }
+
+    @lines.remove(id)
+  }
+
+  spec left = @lines.rows_with(it => it.place, place_id).keys()
+  prove if left.size > 0 { @lines.row(left[0])?.place_id == place_id }
+}
+
 pub fn State.pronunciation_of(self, place_id: Str) -> Pronunciation? {
   @in_force.get(place_id)?.pronunciation
 }
