@@ -52,6 +52,10 @@ export mutation record(
     }
   }
 
+  claim if succeeds {
+    every shown in seen.value { not shown.is_dropped }
+  }
+
   access.permit(user, :record)
   seen.check_unchanged(current(db, seen.value), has_changed)
   if not are_answered(db, seen.value, answers) {
@@ -101,6 +105,10 @@ export mutation undo(user: User, edit db: State, seen: Seen<List<ScriptLine>>) {
   claim if succeeds { access.is_entitled(user, :record) }
   claim if succeeds {
     are_current(old db, seen.value) and are_undone(old db, db, seen.value)
+  }
+
+  claim if succeeds {
+    every shown in seen.value { not shown.is_dropped }
   }
 
   access.permit(user, :record)

@@ -29,7 +29,24 @@ pub fn for_text(db: State, chapter: Int, text: Str) -> Plan {
     }
   }
 
-  (new, fates) = pair_up(db.lines_in(chapter), finding.lines(text, db.places.all().to_list()))
+  claim if succeeds and finding.lines(text, db.places.entries()) returns lines {
+    every found in lines {
+      (any added in result.added { added.found == found })
+        or any id: Text { result.fates.get(id) == some(some(found)) }
+    }
+  }
+
+  claim if succeeds and finding.lines(text, db.places.entries()) returns lines {
+    (every added in result.added { lines.has(added.found) }) and every id: Text {
+      if result.fates.get(id) is some(some(found)) {
+        lines.has(found) and db.lines.row(id) is some(line) and reads_as(line, found)
+      }
+    }
+  }
+
+  rows = db.lines_in(chapter)
+  proof permutation_distinct(rows, book_spec.in_chapter(db, chapter), row => row.0)
+  (new, fates) = pair_up(rows, finding.lines(text, db.places.all().to_list()))
   is_on_tape = not db.texts.has(chapter) and has_begun(db, chapter)
   Plan {
     chapters: [chapter],
@@ -50,8 +67,17 @@ pub fn for_place(db: State, place_id: Str, place: Place) -> Plan {
     }
   }
 
+  claim if succeeds {
+    every chapter: Int {
+      if db.chapters.row(chapter) is not none { covers(db, result, chapter, (place_id, place)) }
+    }
+  }
+
   var plan = Plan {}
-  for chapter in db.chapters.all().keys() {
+  chapters = db.chapters.all().keys()
+  for done, chapter in chapters {
+    invariant every it in chapters[..done] { covers(db, plan, it, (place_id, place)) }
+
     saved = db.texts.get(chapter) else continue
     new = finding.lines(saved.text, [(place_id, place)])
     if new.is_empty() { continue }
@@ -77,9 +103,7 @@ type Wording = (Text, Text)
 // This also counts the lines before it that have the same, so that repeats pair up in order.
 type Key = (Wording, Int)
 
-fn wording(place_id: Str, text: Str) -> Wording {
-  (place_id, typography.plain(text).replace("“", "\"").replace("”", "\""))
-}
+fn as_read(text: Str) -> Text { typography.plain(text).replace("“", "\"").replace("”", "\"") }
 
 fn next_key(edit counts: Map<Wording, Int>, words: Wording) -> Key {
   count = counts.get(words) else 0
@@ -88,13 +112,19 @@ fn next_key(edit counts: Map<Wording, Int>, words: Wording) -> Key {
 }
 
 fn by_key(lines: [Found]) -> Map<Key, Found> {
+  claim result.values() == lines
   claim every key, found in result {
-    lines.has(found) and key.0 == wording(found.place_id, found.text)
+    lines.has(found) and key.0 == (found.place_id, as_read(found.text))
   }
 
   var keyed = Map<Key, Found>(), counts = Map<Wording, Int>()
-  for found in lines {
-    keyed[next_key(edit counts, wording(found.place_id, found.text))] = found
+  for done, found in lines {
+    invariant keyed.values() == lines[..done]
+    invariant every key, it in keyed {
+      key.0 == (it.place_id, as_read(it.text)) and key.1 < (counts.get(key.0) else 0)
+    }
+
+    keyed[next_key(edit counts, (found.place_id, as_read(found.text)))] = found
   }
 
   keyed
@@ -102,6 +132,16 @@ fn by_key(lines: [Found]) -> Map<Key, Found> {
 
 // Returns the lines that are new, and what becomes of each row.
 fn pair_up(rows: [(Text, Line)], lines: [Found]) -> (List<Found>, Fates) {
+  proved require rows.all_distinct(row => row.0)
+
+  claim every found in lines {
+    result.0.has(found) or any id: Text { result.1.get(id) == some(some(found)) }
+  }
+
+  claim every (id, line) in rows {
+    if result.1.get(id) is some(some(found)) { lines.has(found) and reads_as(line, found) }
+  }
+
   claim every found in result.0 { lines.has(found) }
   claim every id: Text {
     result.1.has(id) == any row in rows { row.0 == id }
@@ -109,8 +149,19 @@ fn pair_up(rows: [(Text, Line)], lines: [Found]) -> (List<Found>, Fates) {
 
   keyed = by_key(lines)
   var fates = Fates(), ids = Map<Key, Text>(), counts = Map<Wording, Int>()
-  for (id, line) in rows {
-    key = next_key(edit counts, wording(line.place_id, line.text))
+  for done, (id, line) in rows {
+    invariant every it: Text {
+      fates.has(it) == any row in rows[..done] { row.0 == it }
+    }
+
+    invariant every key, it in ids { fates.get(it) == some(keyed.get(key)) }
+    invariant every (it, was) in rows[..done] {
+      if fates.get(it) is some(some(found)) { lines.has(found) and reads_as(was, found) }
+    }
+
+    key = next_key(edit counts, (line.place_id, as_read(line.text)))
+    prove not fates.has(id)
+    prove if keyed.get(key) is some(found) { lines.has(found) and reads_as(line, found) }
     ids[key] = id
     fates[id] = keyed.get(key)
   }
@@ -196,3 +247,26 @@ fn new_line(added: Addition) -> Line {
 }
 
 fn origin_of(found: Found) -> Origin { :found(found.mention.start, found.mention.end) }
+
+// ## What the claims above mean
+
+spec fn covers(db: State, plan: Plan, chapter: Int, place: (Text, Place)) -> Bool {
+  if db.texts.row(chapter) is some(saved) and finding.lines(saved.text, [place]) returns lines {
+    every found in lines {
+      any added in plan.added { added.chapter == chapter and added.found == found }
+    }
+  } else {
+    true
+  }
+}
+
+spec fn reads_as(line: Line, found: Found) -> Bool {
+  line.place_id == found.place_id
+    and (line.text == found.text or as_read(line.text) == as_read(found.text))
+}
+
+pub spec fn is_line_of(line: Line, found: Found) -> Bool {
+  reads_as(line, found)
+    and line.page == found.page
+    and line.origin == :found(found.mention.start, found.mention.end)
+}

@@ -18,6 +18,7 @@ import ./privacy
 import ./request_claims
 import ./routes
 import ./state { database }
+import ./text_claims
 
 // Only `open_request` and the rules can look inside a saved request. This doesn't cover a copy of
 // what's in one.

@@ -125,6 +125,25 @@ pub fn undos_hide_requests(
   proof_only(identical(before, after))
 }
 
+// Nor does it to the reply when a line is taken off the tape.
+pub fn removals_hide_requests(
+  user: User,
+  edit db: State,
+  seen: Seen<ScriptLine>,
+  id: Text,
+  take other: Private<Request>,
+) -> ProofOnly<Bool> fails nothing {
+  claim result
+
+  var changed = copy db
+
+  // allow(lost-edit): this is the second world, which is only compared.
+  changed.requests.put(id, other)
+  before = outcome(() => booth.confirm_off_tape(user, edit db, seen))
+  after = outcome(() => booth.confirm_off_tape(user, edit changed, seen))
+  proof_only(identical(before, after))
+}
+
 // A line looks the same however it's on tape, and whatever was there before, as long as that isn't
 // the way that's in force.
 pub fn line_hides_tape(
