@@ -6,6 +6,7 @@ import ./main { play }
 import ./manuscript
 import ./people { invited }
 import ./team { Team, approval, case_seen_by, rejection }
+import ./texts
 
 with scenarios
 
@@ -78,6 +79,21 @@ test "the narrator can't tell how a line that needs a retake is on tape" {
     crew.settle("Quernhowe", "KWER-noo")
     _ = crew.narrator.send(booth.recording_of(crew.narrator, 6))
     expect booth.retake_pages(crew.narrator) == [112]
+  })
+}
+
+test "only those who edit the book can tell what a text says between its lines" {
+  set_time_limit(10m)
+  two_worlds.run(play, worlds => {
+    crew = team.assemble()
+    _ = worlds.secretly_either(
+      owner: crew.producer,
+      outsiders: [crew.narrator, crew.researcher, crew.author, anonymous()],
+      () => crew.producer.post_call(texts.saving(crew.producer, 6, "[p. 1] It rained. Quernhowe.")),
+      () => crew.producer.post_call(
+        texts.saving(crew.producer, 6, "[p. 1] He was the thief. Quernhowe. Oh.")
+      ),
+    )
   })
 }
 

@@ -2,7 +2,7 @@
 import calls { Seen }
 import test_tabs { BrowserTab, css, role }
 import server/scenarios { wait }
-import ./account { sign_in_by_form }
+import ./account { sign_in_by_form, signed_in }
 import ./main { play }
 import ./manuscript
 import ./people { invited }
@@ -306,5 +306,20 @@ test "answers stay under Not sent yet, and only there, until they're sent or dis
     tab.reload()
     expect not tab.is_visible("Not sent yet") and groups_with(tab, name).size == Int(not is_removed)
     expect crew.author.send(Server.requests.list()) == saved
+  })
+}
+
+test "answers that she doesn't open are kept for six months" {
+  set_time_limit(2m)
+  play(() => {
+    tab = team.assemble().researcher.open_tab("/ask")
+    tab.click("Wymersham")
+    tab.type(role(:field), "wim zum")
+    tab.click("Back")
+    tab.close()
+    days = each(180, 200)
+    wait(24h * days)
+    later = signed_in("rhona").open_tab("/ask")
+    expect later.is_visible("Not sent yet") == (days == 180)
   })
 }
