@@ -4,7 +4,7 @@ import unicode
 import ../share/typography
 import ./book { Page }
 
-pub const max_text_chars = 100_000
+const max_text_chars = 100_000
 const max_sentence_chars = 2_000
 const excerpt_chars = 40
 
@@ -55,13 +55,14 @@ fn marker(text: Str) -> (Str, Str)? {
   (digits, try without_gap(rest).strip_prefix("]"))
 }
 
+fn page_number(digits: Str) -> Page? { Page.of(try digits.to_int()) }
+
 fn without_gap(text: Str) -> Str {
   unicode.split_prefix_where(text, c => c.is_space() or typography.plain_char(c) is none).1
 }
 
 fn Reader.turn_page(edit self, digits: Str, here: Str) {
-  page = Page.of(digits.to_int() else 0)
-    else fail refusal("Pages go from 1 to 9999. See “{excerpt(here)}”")
+  page = page_number(digits) else fail refusal("Pages go from 1 to 9999. See “{excerpt(here)}”")
   if @page is some(last) and page <= last {
     fail refusal("Pages have to rise, but page {page} follows page {last}. See “{excerpt(here)}”")
   }
