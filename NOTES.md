@@ -60,7 +60,7 @@ Everyone signs in, and has one role.
 - A name is in the book once, whatever its capitals, so two places with one name share a pronunciation. Two spellings are two names, as Newtown and New Town are.
 - The sample book, chapters and their texts can't be removed, and a recorded line can't be removed by hand.
 - A name can be removed with all its lines, typed or found, after confirming, unless it was ever asked about or one of them is on tape. That's refused if its number of lines has changed since it was shown.
-- A new line has to mention its name, whatever its capitals and accents. It does so only where no letter or digit comes directly before or after the name, and only those places are in bold. A line that was saved without such a place stays, with nothing in bold.
+- A line that's typed has to mention its name, whatever its capitals and accents. It does so only where no letter or digit comes directly before or after the name, and only those places are in bold. A line that was saved without such a place stays, with nothing in bold.
 - A new chapter goes at the end, and can be renamed.
 - The sample book can be loaded only while there are no chapters and no names.
 

@@ -11,6 +11,25 @@ The roadside screens need a signal to open a name and to send it. Answers that s
 
 The app can't know when a line was read. So it asks the narrator how a name was read, unless a line with that name in that chapter already matches. That has a limit: once one line matches, another that was read before the approval, and is marked late, is taken to match too. One answer also covers all of a name's lines in the press, so if they were read in different ways, answer "No, or not sure".
 
+## Pasting a chapter
+A producer or an admin opens a chapter, presses "Paste the text", and begins each page with a marker such as [p. 93]. A preview shows what that would do to its lines. From then on the chapter's lines come from its text, and a new name's are found by themselves. The rules are simple, so they have limits.
+
+**Sentences**
+- An abbreviation ends a sentence unless a small letter comes next, so "Mr. Hale met us at Cark" gives the line "Hale met us at Cark". A name that spans the break, as St. Bride's does, joins the two parts for its own line only.
+- Nothing ends at "…", a colon, or another script's stop such as "。", or at a stop that's followed by a footnote's number. A heading with no stop needs a blank line after it. So does a sentence that's followed by a small letter.
+- Only [p. 93], with any spaces or a capital P, is a marker. [p. iv] and [pp. 3-4] are words. A marker isn't a space, so "Pen[p. 4]Gwaelog" reads "PenGwaelog", and a blank line beside one still ends the sentence.
+- Changing any word, capital or punctuation mark in a sentence makes it another line. If the old one is on tape, it stays until the narrator confirms that it's off.
+
+**Mentions**
+- They go by spelling, and not by meaning. "Hope springs eternal" mentions Hope, "Keigh Fell" mentions Keigh, and names that differ only in their accents mention each other. Such a line can't be removed while the text has it.
+- A name is missed if it's misspelled, has letters added as in "Ulverhaughs", is hyphenated across a row, or is wholly in small letters when it has a capital. A place that isn't among the names has no lines.
+
+**New lines**
+- The app can't know what has been read. If any line of a chapter is on tape, all the new lines of its first text, or of a new name, count as on tape, even on pages that the narrator hasn't reached. They say "Recorded", or need a retake if their name has a pronunciation, and there's no Undo for that.
+- If none is, they're "To record", even if the chapter has been read. So is every new line of a later text, even where only a comma changed, or where the first text was just part of the chapter. Paste a chapter whole.
+
+Each line holds its own copy of its sentence, so only a contrived text meets the server's limits. One press marks up to 8 MB of lines, which is over 20,000 ordinary ones. With 400 names in each of 50 sentences of 2,000 characters, a text was saved, but the preview of rewording them all was refused as too large.
+
 ## What's proved
 `stet prove` shows all of this about the server, for any saved rows and any arguments. It takes the store's own code and sign-in on trust, and says nothing of a call that panics. Nothing is proved about the page.
 
@@ -20,13 +39,13 @@ The app can't know when a line was read. So it asks the narrator how a name was 
 - Only whoever made a request edits or withdraws it, and an edit clears its approvals. An approved or withdrawn request never changes.
 - A request that's made or sent again is the only one pending for its name.
 - Returning a request changes nothing that's in force or on tape.
-- Only a producer or an admin edits the book. A line never changes its name or its words, and its chapter and its name stay in the book.
-- Once there's a book, only the narrator changes what's on tape, by marking a line with what's in force or as not noted, or by undoing a mark.
+- Only a producer or an admin edits the book or its texts, except that the narrator can remove a line that's no longer in the text. Such a line is always on tape. A line never changes its name or its words, and its chapter and its name stay in the book.
+- Once there's a book, only the narrator changes what's on tape, by marking a line with what's in force or as not noted, by undoing a mark, or by removing such a line. The one exception is that a new line from a chapter's first text, or for a new name, may begin on tape as not noted.
 
 The rest is proved of today's queries and mutations. A new one needs claims of its own.
 
 **Who may see what**
-- Each role is allowed just the kinds of action that NOTES.md gives it. No query of the book or of requests answers a role that may not use it, so someone with no role gets none of them. That only an admin manages people is only tested.
+- Each role is allowed just the kinds of action that NOTES.md gives it. No query of the book, its texts or requests answers a role that may not use it, so someone with no role gets none of them. That only an admin manages people is only tested.
 - A request is opened for an author, a producer, an admin or its own researcher, and never for a narrator. The compiler checks that no query can look inside one in another way.
 - A request's review has its cost only for a producer or an admin. What's on tape makes no difference to an author's review.
 
@@ -35,15 +54,25 @@ The rest is proved of today's queries and mutations. A new one needs claims of i
 - A chapter's screen has all of its lines. Every chapter and every name is listed, with exact counts, and a name with just the chapters that mention it.
 - The producer gets a cost for each pending request. Its figures are exact: in total, for each chapter, and for each way under "On tape as".
 
+**Saving a text or a name.** These begin from the lines that are found. Dividing a text into sentences, finding the mentions and telling which words read the same are only tested.
+- No retake is lost, a line that stays keeps what's on tape and its Undo, one that goes wasn't on tape, and no new line matches.
+- After a text is saved, each line that's found in it is in the chapter, on its page. Any other there is on tape, and marked as no longer in the text. No other chapter's lines change.
+- A new name gets each line that's found for it in every text, and no existing line changes.
+- A new line counts as on tape just if it's from a first text or for a new name, and its chapter had a line on tape.
+- Removing a name removes just its own lines, none of which is on tape, and only if they're as many as were shown.
+- It's only tested that a line which is found again is kept and not replaced, that repeats pair up in order, that saving the same text again changes nothing, and that such a chapter's lines can't be added or removed by hand.
+
 **What the narrator can learn.** These say nothing of how long a reply takes.
 - Every pronunciation in the list, in a chapter or among the retakes is the one in force for its name.
-- Adding or changing a request makes no difference to the reply or the refusal when a narrator reads the book, marks a line, undoes a mark, or tries to open a request.
+- Adding or changing a request makes no difference to the reply or the refusal when a narrator reads the book, marks a line, undoes a mark, takes a line off the tape, or tries to open a request.
 - A recorded line looks the same in whichever way it's on tape, unless that's the way in force. That no other part of a reply gives the tape away is only tested.
 
 **Nobody acts on something other than what their screen showed.** That the page sends back what it showed is only tested, and so are the narrator's question and the warning when something changes on an open screen.
 - An approval or a return goes through only if the proposal, its status, the pronunciation in force and any cost are still as they were shown. It changes no other request, and final approval puts in force the pronunciation that was shown.
 - A mark or an undo goes through only if each line's words, pronunciation and progress are still as they were shown. A mark records the pronunciation that was shown, unless the narrator answered "No, or not sure". An undo brings back what was there before, and no other line changes.
 - A marked line matches only if the narrator answered "Yes" for its name, or a line with that name in that chapter already matched. After "No, or not sure" it's on tape as not noted, which matches no pronunciation, and has a mark to undo.
+- A line that's no longer in the text can't be marked or undone. Taking it off the tape goes through only if it's still as it was shown, and removes no other.
+- A text is saved only if a fresh preview has the same hash as the one that was confirmed. What a preview lists, that its hash covers all of that, and the same check for a name are only tested.
 - An edit goes through only if its screen showed any approval or return that it would undo. That it's saved as typed, and refused if she has edited it elsewhere meanwhile, is only tested.
 - A withdrawal goes through only if the proposal is still as it was shown.
 
@@ -52,7 +81,9 @@ The rest is proved of today's queries and mutations. A new one needs claims of i
 ## What's only tested
 Besides what's named above, `stet test` covers the screens, reading typed syllables, accounts, people acting at once, lost replies and crashes. The race tests try only about ten orders each. The tests of double taps and of fitting a phone need Chromium.
 - Nine people make random moves on a book with three names, and every list and figure is compared with a plain model after each. They ask, edit, withdraw, approve, return, record, undo, add and remove lines and change roles, also out of turn and from stale screens.
-- Scenes are played twice with a different secret, and every route has to tell the narrator the same. The secret is a request that's waiting, returned, edited, sent again or withdrawn, or how a line is on tape.
+- Texts and names are saved, revised and removed in random orders, among marks and approvals and often from stale previews. Every line and preview is compared with a second model, whose sentences and mentions were worked out by hand.
+- test/large_book.py, which needs Python 3, gives the built server 400 names and 30 texts of 60,000 characters. It times previewing and saving a name and the longest texts, and compares everything after a restart.
+- Scenes are played twice with a different secret, and every route has to tell the narrator the same. The secret is a request that's waiting, returned, edited, sent again or withdrawn, or how a line is on tape. What a text says between its lines is kept from the researcher and the author too.
 - The narrator presses each button after every order of their own marks, an approval, a long wait and a reload, and has to be asked about just the names that NOTES.md says.
 - A request, an edit and a resend are each left unsent at each stage, and have to stay under "Not sent yet" whatever then happens to the name. Another researcher on the same phone mustn't see them.
 - Names, lines and syllables are set in random spaces, apostrophes, dashes and invisible characters, and have to be taken as the same. A name is also set between random letters, digits and punctuation, and has to be found and put in bold just where it stands alone.
@@ -61,11 +92,12 @@ The app hasn't been tried on a real phone in real sunlight.
 
 ## Finding your way
 - src/state.stet has the saved data and lists the rules, which are in request_rules.stet and book_rules.stet. src/access.stet says who may do what, src/takes.stet works out the retakes, share/typography.stet says what text reads the same, and share/mentions.stet finds a name in a line.
-- roadside, revisions, reviews, booth and manuscript.stet have the mutations, and site/src/ has the screens.
-- Most claims are on the queries and mutations, and compare them with book_spec.stet. The others are in request_claims.stet and privacy.stet. The model is in team_model.tests.
+- src/sentences.stet divides a text, finding.stet finds its lines, and line_plans.stet fits the saved lines to those.
+- roadside, revisions, reviews, booth, texts and manuscript.stet have the mutations, and site/src/ has the screens.
+- Most claims are on the queries and mutations, and compare them with book_spec.stet. The others are in request_claims.stet, text_claims.stet and privacy.stet. The models are in team_model.tests and text_model.tests.
 - Run `stet accept` after changing a saved type.
 
-The pronunciation list is Stet's data table, and the dialogs, toasts and menus are its widgets. The other lists are rows of links or of prose, with no columns to sort. The researcher picks a name from large buttons and not from a combobox, whose small popup needs the keyboard. There are no tabs, since each screen shows one thing.
+The pronunciation list is Stet's data table, and the dialogs, toasts and menus are its widgets. The other lists are rows of links or of prose, with no columns to sort. The researcher picks a name from large buttons and not from a combobox, whose small popup needs the keyboard. There are no tabs, since each screen shows one thing. A chapter's text is prose, so it's edited in a plain field and not in code_view's. Its preview isn't a diff_view, since it lists lines and what's on tape, and not changed words.
 
 ## Putting it online
 Stet's pages are experimental, and `stet doc KNOWN.pages` lists their known bugs.
