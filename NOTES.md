@@ -1,7 +1,8 @@
 # Notes
 
 ## Open questions about the spec
-- **Is "From St. Bride's we went back to St. Bride's." one line, or two?** By the rule for sentences it's three of them, and each mention runs across an end. Today mentions of one name that share a sentence share a line, so it's one line, whole. Giving each just its own two sentences would list two overlapping pieces, and count two retakes.
+- **Should a corrected name keep the lines that a chapter's text spells in the old way?** The ticket's cases have only typed lines, which all stay. In a chapter with a text, rule 13 decides today. Such a line is removed, or if it's on tape it's marked "No longer in the text", though its sentence is still there. Its retake stays, but can't be marked until the text and the name agree. A preview says so first. Keeping them as ordinary lines would mean changing rules 13 and 15.
+- **Do the lines that a new spelling finds count as on tape?** Today they do if their chapter has a line on tape, as a new name's would, since otherwise one that has been read would miss its retake. The cost is that a line which was "To record" can come back as on tape, if its name is corrected and then corrected back.
 
 ## Rules that always hold
 Everyone signs in, and has one role.
@@ -15,7 +16,7 @@ Everyone signs in, and has one role.
 | Narrator | The book | Mark lines as recorded or retaken, and confirm that one which is no longer in the text is off the tape |
 | Admin | What a producer sees, and everyone's accounts | Give roles, load the sample book, and edit the book |
 
-"The book" is its chapters, names and lines, the pronunciations in force, and the retakes. Editing it includes pasting a chapter's text.
+"The book" is its chapters, names and lines, the pronunciations in force, and the retakes. Editing it includes pasting a chapter's text, and correcting a name.
 
 1. Only a researcher makes a request. It goes to the author, and then to the producer, and neither can be skipped.
 2. Nobody approves their own request, and nobody gives both approvals.
@@ -32,6 +33,8 @@ Everyone signs in, and has one role.
 13. In a chapter with a text, every mention of every name has its line, in whichever order the names and texts came. Any other line there is on tape, and marked "No longer in the text".
 14. Saving a text or a name never loses a retake, changes how an existing line is on tape, or makes a new line match.
 15. Saving the same text again changes nothing.
+16. Correcting a name never changes a pronunciation in force, or loses a request, an approval or a retake.
+17. A name is in the book once, whatever its capitals.
 
 ## Other rules
 - A pronunciation has 1 to 8 syllables of up to 12 letters or apostrophes, and exactly one is stressed. Spaces and dashes both divide syllables, and capitals are ignored.
@@ -57,7 +60,7 @@ Everyone signs in, and has one role.
 - What was on tape before a mark isn't shown to the narrator, since it may never have been approved.
 - If an earlier pronunciation is approved again, the lines that still have it stop being retakes.
 - Text is compared as it reads, whichever way its apostrophes curl, whichever dash it has, and whatever line breaks, extra spaces or invisible characters were pasted with it.
-- A name is in the book once, whatever its capitals, so two places with one name share a pronunciation. Two spellings are two names, as Newtown and New Town are.
+- Two places with one name share a pronunciation. Two spellings are two names, as Newtown and New Town are.
 - The sample book, chapters and their texts can't be removed, and a recorded line can't be removed by hand.
 - A name can be removed with all its lines, typed or found, after confirming, unless it was ever asked about or one of them is on tape. That's refused if its number of lines has changed since it was shown.
 - A line that's typed has to mention its name, whatever its capitals and accents. It does so only where no letter or digit comes directly before or after the name, and only those places are in bold. A line that was saved without such a place stays, with nothing in bold.
@@ -69,11 +72,19 @@ Everyone signs in, and has one role.
 - A sentence ends at a blank line. It also ends after a full stop, question mark or exclamation mark, with any closing quotes or brackets, where a space or line break follows, unless a small letter comes next. It has up to 2,000 characters, once its markers and extra spaces are out.
 - A text that breaks those rules is refused, with where, and what was typed is kept.
 - Each sentence gives one line for each name that it mentions, even inside a longer name. In a text, a mention wholly in small letters doesn't count, and isn't in bold, if the name has a capital.
-- A mention that runs across a sentence's end, even a blank line, takes both sentences as its line.
+- A mention that runs across a sentence's end, even a blank line, takes both sentences as its line. Mentions of one name that share a sentence share a line, so "From St. Bride's we went back to St. Bride's." is one line, whole.
 - A line's page is the one on which it begins. Lines are listed in the text's order, and within a sentence by where each name first comes, the shorter first.
 - Adding a name finds its lines in every text. A chapter with a text has no lines added or removed by hand.
 - A line whose name and words are found again keeps what's on tape and its Undo, and takes its new page. Repeats pair up in the order that they're listed. Words are compared as they read, whichever way their quotes curl, and the line keeps its own typesetting.
 - A line that isn't found is removed, unless it's on tape. Then it stays, listed last and marked "No longer in the text", and counts as before in retakes and costs. It's still one of its chapter's lines, but a request's screen doesn't quote it. It can't be marked or undone, and "Mark all retaken" leaves it out. The narrator can confirm that it's off the tape, which removes it. If a later text has it again, it's an ordinary line.
-- A new line from a chapter's first text, or for a new name, counts as on tape in a way that nobody noted if any line of that chapter is on tape, even one that's no longer in the text. Every other new line is "To record".
+- A new line from a chapter's first text, or for a new name or spelling, counts as on tape in a way that nobody noted if any line of that chapter is on tape, even one that's no longer in the text. Every other new line is "To record".
 - A preview comes before saving a text, or a name that a text mentions. It lists the lines that would be new, and says which count as on tape. A text's also lists those that would be removed or left on tape, including any that were left before, and counts those kept. Cancelling saves nothing.
 - If any of that has changed by the time it's confirmed, or someone else has changed a text that it's about, nothing is saved and there's a fresh preview. The preview also warns if the text that it would replace has changed since she began typing.
+
+### Correcting a name
+- A name's spelling and kind can be corrected at any time. The new spelling follows the rules for a new name, but may differ from the old in just its capitals or accents. A refusal keeps what was typed.
+- It's still the same name, with its pronunciation and day of approval, its requests and any unsent answers. Every screen has the new spelling and kind, even for older requests, and the old spelling is free for a new name.
+- A line's words aren't rewritten, and bold goes by the new spelling. In a chapter with no text, all of the name's lines stay.
+- In a chapter with a text, a new spelling has the name's lines found again, by the rules above. A preview comes first if any line would be new, removed or left on tape.
+- Saving without a change does nothing. If the spelling or the kind is no longer what it was when she began typing, nothing is saved, and she's told.
+- An approval, a return, a mark or an undo is stopped if its screen showed the name as it was before a correction. A researcher's answers aren't.
