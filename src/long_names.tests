@@ -2,6 +2,7 @@
 import test_tabs { css, role }
 import server/scenarios
 import ./booth
+import ./corrections
 import ./main { play }
 import ./manuscript
 import ./team { approval }
@@ -97,5 +98,17 @@ test "it fits in a preview, in a refusal, and in a line that's no longer in the 
     expect not phone.overflows_horizontally(css("html"))
     phone.click("Off the tape: {name} on page 1")
     expect not phone.overflows_horizontally(css("dialog"))
+  })
+}
+
+test "it fits in a correction that someone else's has overtaken, with the choice of which to keep" {
+  play(() => {
+    (crew, name) = (team.assemble(), "Llanfairpw".repeat(6))
+    tab = corrections.typing(crew.producer, "Quernhowe", "Quernhow")
+    tab.resize(360, 700)
+    _ = crew.admin.send(corrections.correcting(crew, "Quernhowe", name))
+    corrections.save(tab)
+    expect tab.is_visible("Keep mine") and not tab.overflows_horizontally(css("html"))
+    expect not tab.overflows_horizontally(css(".correction .grow > small"))
   })
 }

@@ -66,10 +66,35 @@ export mutation add_place(
   line_plans.carry_out(edit db, edit tx, plan)
 }
 
-fn new_place(db: State, name: PlaceName, kind: PlaceKind) -> Place {
+// A name and its kind, as a screen shows them.
+pub data Naming { name: PlaceName, kind: PlaceKind }
+
+export mutation correct_place(
+  user: User,
+  edit db: State,
+  id: Text,
+  change: Edit<Naming>,
+) -> Naming {
+  access.permit(user, :edit_book)
+  place = corrected(db, id, change)
+  db.places.put(id, place)
+  Naming { name: place.name, kind: place.kind }
+}
+
+const was_corrected = "Someone else has corrected this name since you began, so nothing was saved."
+
+fn corrected(db: State, id: Str, change: Edit<Naming>) -> Place {
+  saved = db.place(id)
+  Naming { name, kind } = change.over(Naming { name: saved.name, kind: saved.kind }, was_corrected)
+  if name == saved.name { Place { name, kind } } else { new_place(db, name, kind, replacing: id) }
+}
+
+fn new_place(db: State, name: PlaceName, kind: PlaceKind, replacing: Str? = none) -> Place {
   spelling = spelling_of(name)
   if spelling.is_empty() { fail calls.invalid("Enter a name.", field: "name") }
-  if db.places.all().values().any(place => spelling_of(place.name) == spelling) {
+  if db.places.all()
+      .to_list()
+      .any(((id, place)) => replacing != id and spelling_of(place.name) == spelling) {
     fail calls.invalid("That name is in the book already.", field: "name")
   }
 

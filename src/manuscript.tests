@@ -1,6 +1,7 @@
 import test_tabs { css }
 import server/scenarios
 import ./chapters
+import ./corrections
 import ./main { play }
 import ./people { invited }
 import ./team { refusal }
@@ -138,6 +139,7 @@ test "nobody else can edit the book" with test_tabs {
         refusal(other, Server.manuscript.add_chapter("Mine")),
         refusal(other, Server.manuscript.rename_chapter(7, Edit.of("Salt", "Mine"))),
         refusal(other, Server.manuscript.add_place("Aughill", :hill)),
+        refusal(other, corrections.correcting(crew, "Quernhowe", "Quernhow")),
         refusal(other, Server.manuscript.remove_place(quernhowe, Seen.of(2))),
         refusal(other, Server.manuscript.add_line(7, quernhowe, 1, "Quernhowe")),
         refusal(other, Server.manuscript.remove_line(line.id)),

@@ -4,10 +4,10 @@ import editing { Draft }
 import icons { Icon }
 import ../../src/book { Title }
 import ../../src/chapters { Summary }
-import ../../src/manuscript
+import ../../src/manuscript { Naming }
 import ../../src/names { Entry }
 import ./layout { Field }
-import ./place_editing { NewPlaceForm, RemovePlaceButton }
+import ./place_editing { CorrectionForm, NewPlaceForm, RemovePlaceButton }
 import ./shell { Shell }
 
 view BookScreen() at "/chapters/edit" in Shell {
@@ -86,9 +86,16 @@ view NewChapterForm() {
 }
 
 view PlaceRow(entry: Entry) {
+  var is_correcting = false
+
   <li>
-    <div>{entry.name} <small>{entry.kind.label}</small></div>
-    if entry.lines == 0 { <span class="badge">"No lines yet"</span> }
-    if entry.recorded == 0 { <RemovePlaceButton entry={entry}/> }
+    if @is_correcting {
+      <CorrectionForm id={entry.id} place={Naming { name: entry.name, kind: entry.kind }} on.close={@is_correcting = false}/>
+    } else {
+      <div>{entry.name} <small>{entry.kind.label}</small></div>
+      if entry.lines == 0 { <span class="badge">"No lines yet"</span> }
+      if entry.recorded == 0 { <RemovePlaceButton entry={entry}/> }
+      <button class="ghost" aria-label="Correct {entry.name}" on.click={@is_correcting = true}>"Correct"</button>
+    }
   </li>
 }

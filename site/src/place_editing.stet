@@ -1,8 +1,9 @@
 // The producer's and the admin's controls for the book's names.
-import calls { Seen }
+import calls { Edit, Seen }
+import editing { Draft }
 import widgets/dialog
 import ../../src/book { Place, PlaceKind }
-import ../../src/manuscript
+import ../../src/manuscript { Naming }
 import ../../src/names { Entry }
 import ../../src/previews { Preview }
 import ./preview_dialog { PreviewDialog }
@@ -38,9 +39,7 @@ pub view NewPlaceForm() {
     <div class="grow">
       <input name="name" value={edit @name} aria-label="New name" placeholder="New name" required/>
     </div>
-    <select name="kind" value={edit @kind} aria-label="Kind of place">
-      for choice in PlaceKind.all { <option value={choice.name}>{choice.label}</option> }
-    </select>
+    <select name="kind" value={edit @kind} aria-label="Kind of place"><KindOptions/></select>
     <button>"Add name"</button>
   </form>
   if @proposed is some(shown) {
@@ -54,6 +53,31 @@ pub view NewPlaceForm() {
       if shown.preview.added.is_empty() { <p>"No text mentions it now."</p> }
     </PreviewDialog>
   }
+}
+
+view KindOptions() {
+  for choice in PlaceKind.all { <option value={choice.name}>{choice.label}</option> }
+}
+
+pub view CorrectionForm(id: Text, place: Naming, on.close) {
+  var draft = Draft.of(place)
+
+  <form
+    class="row correction"
+    edits={edit @draft}
+    key={id}
+    on.submit={
+      await Server.manuscript.correct_place(id, form)
+      await on.close()
+    }
+  >
+    <div class="grow">
+      <input name="name" aria-label="Spelling of {place.name}" value={edit @draft.name} required autofocus/>
+    </div>
+    <select aria-label="Kind of {place.name}" value={edit @draft.kind}><KindOptions/></select>
+    <button aria-label="Save: {place.name}">"Save"</button>
+    <button type="button" aria-label="Cancel: {place.name}" on.click={on.close()}>"Cancel"</button>
+  </form>
 }
 
 pub view RemovePlaceButton(entry: Entry) {

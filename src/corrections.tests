@@ -1,0 +1,237 @@
+// Correcting a name's spelling and its kind.
+import calls { Edit, ExportCall }
+import test_tabs { BrowserTab, css }
+import server/scenarios { TestClient, kill, start, wait }
+import ./account { joined }
+import ./booth { retake_pages }
+import ./main { play }
+import ./manuscript { Naming }
+import ./names { Entry }
+import ./requests
+import ./roadside
+import ./team { Team, approval, refusal }
+import ./texts { lines_of }
+
+with scenarios, test_tabs
+
+pub const was_corrected =
+  "Someone else has corrected this name since you began, so nothing was saved."
+
+const has_heard =
+  "That wasn't saved, because this has changed since you opened it. Please check it and try again."
+
+fn entries(crew: Team) -> List<Entry> { crew.narrator.send(Server.names.list()) }
+
+pub fn saved_place(crew: Team, id: Str) -> Naming {
+  entry = copy (entries(crew).first_where(it => it.id == id) else panic("no such name"))
+  Naming { name: entry.name, kind: entry.kind }
+}
+
+// Gives the call that would correct a name's spelling, from a screen that shows it as it is now.
+pub fn correcting(crew: Team, from: Str, to: Str) -> ExportCall<Naming> {
+  id = crew.place_id(from)
+  was = saved_place(crew, id)
+  Server.manuscript.correct_place(id, Edit.of(was, Naming { ..was, name: to }))
+}
+
+// Leaves the new spelling typed, and not yet saved.
+pub fn typing(person: TestClient, from: Str, to: Str) -> BrowserTab {
+  tab = person.open_tab("/chapters/edit")
+  tab.click("Correct {from}")
+  tab.type("Spelling of {from}", to)
+  tab
+}
+
+pub fn save(tab: BrowserTab) { tab.click(css(".correction button", text: "Save")) }
+
+fn bold_in(crew: Team, chapter: Int) -> List<Text> {
+  crew.narrator.open_tab("/chapters/{chapter}").texts(css(".quotation b"))
+}
+
+test "a corrected name keeps its pronunciation and its request, and frees its old spelling" {
+  play(() => {
+    crew = team.assemble()
+    crew.producer.send(Server.manuscript.add_place("Auhgill", :hill))
+    id = crew.place_id("Auhgill")
+    request = crew.ask("Auhgill", "AW-gil")
+    for person in [crew.author, crew.producer] { person.send(approval(person, request)) }
+    history = copy crew.author.send(Server.requests.detail(request)).history
+    wait(24h)
+    tab = typing(crew.producer, "Auhgill", "Aughill")
+    tab.type("Kind of Auhgill", "Hamlet")
+    save(tab)
+    expect tab.is_visible("Correct Aughill") and tab.count(css(".correction")) == 0
+
+    expect refusal(crew.producer, Server.manuscript.add_line(7, id, 1, "We came to Aughill.")) == ""
+    crew.producer.send(Server.manuscript.add_place("Auhgill", :hill))
+    if each(false, true) {
+      kill()
+      start([])
+    }
+
+    expect refusal(crew.producer, Server.manuscript.add_line(7, id, 2, "We came to Auhgill."))
+      == "That line doesn't mention Aughill."
+    sheet = crew.narrator.open_tab("/names")
+    expect sheet.texts(css("tbody td")) == ["Aughill", "AW-gil", "7", "Mar 1, 2027", "0"]
+    expect sheet.texts(css(".unsettled strong")).has("Auhgill") and crew.place_id("Auhgill") != id
+
+    desk = crew.author.open_tab("/requests")
+    expect desk.texts(css(".place-name")) == ["Aughill"]
+    desk.click("Aughill")
+    expect desk.texts(css(".heard .row > *")) == ["Aughill", "Hamlet", "Approved"]
+    expect crew.author.send(Server.requests.detail(request)).history == history
+  })
+}
+
+test "its lines keep their words and what's on tape, and bold goes by the new spelling" {
+  play(() => {
+    crew = team.assemble()
+    crew.settle("Ulverhaugh", "UL-ver-haw")
+    save(typing(crew.admin, "Ulverhaugh", "Ulverhalgh"))
+    lines = [1, 2, 4, 7].flat_map(it => lines_of(crew, it)).filter(it => it.name == "Ulverhalgh")
+    expect lines.map(line => line.page) == [3, 4, 9, 22, 60, 66, 124]
+    expect lines.map(line => line.progress)
+      == [:good, :good, :good, :good, :retake, :retake, :to_record]
+    expect retake_pages(crew.narrator) == [60, 66]
+    expect lines.all(line => line.text.contains("Ulverhaugh"))
+    expect bold_in(crew, 1) == ["Keigh Fell", "Marlsthwaite"]
+
+    save(typing(crew.admin, "Ulverhalgh", "Ulverhaugh"))
+    expect bold_in(crew, 1)
+      == ["Ulverhaugh", "Ulverhaugh", "Keigh Fell", "Ulverhaugh", "Marlsthwaite"]
+  })
+}
+
+test "a pending request keeps the author's approval" {
+  play(() => {
+    crew = team.assemble()
+    crew.author.send(approval(crew.author, crew.ask("Pen Gwaelog", "pen-GWY-log")))
+    tab = typing(crew.producer, "Pen Gwaelog", "Pen Gwaelôg")
+    save(tab)
+    tab.visit("/requests")
+    expect tab.texts(css(".requests-yours .place-name")) == ["Pen Gwaelôg"]
+    tab.click("Pen Gwaelôg")
+    expect tab.texts(css(".heard .row > *")) == ["Pen Gwaelôg", "Hill", "With the producer"]
+    expect tab.is_visible("No lines are recorded another way")
+      and tab.is_visible("2 not recorded yet")
+    tab.click("Give final approval")
+    expect crew.narrator.open_tab("/names").texts(css("tbody td"))[..2]
+      == ["Pen Gwaelôg", "pen-GWY-log"]
+    expect bold_in(crew, 5).last() == "Pen Gwaelog" and bold_in(crew, 6).first() == "Pen Gwaelog"
+  })
+}
+
+test "a spelling is refused as a new name would be, and what was typed is kept" {
+  play(() => {
+    crew = team.assemble()
+    before = entries(crew)
+    (typed, message) = each(
+      ("keigh fell".text(), "That name is in the book already."),
+      ("Ulver\u{ad}haugh ".text(), "That name is in the book already."),
+      ("\u{ad}".text(), "Enter a name."),
+      (" ".text(), "Enter a name of up to 60 characters."),
+      ("".text(), "Enter a name of up to 60 characters."),
+      ("a".repeat(61), "Enter a name of up to 60 characters."),
+    )
+    tab = typing(crew.producer, "Quernhowe", typed)
+    tab.type("Kind of Quernhowe", "Landmark")
+    save(tab)
+    expect tab.texts(css(".correction .field-error")) == [message]
+    expect (tab.value("Spelling of Quernhowe"), tab.value("Kind of Quernhowe"))
+      == (typed, "landmark")
+
+    adding = crew.admin.open_tab("/chapters/edit")
+    adding.type("New name", typed)
+    adding.click("Add name")
+    expect adding.texts(css(".field-error")) == [message] and entries(crew) == before
+  })
+}
+
+test "just its capitals or its kind can change" {
+  play(() => {
+    crew = team.assemble()
+    (keigh, quernhowe) = (crew.place_id("Keigh Fell"), crew.place_id("Quernhowe"))
+    tab = typing(crew.producer, "Keigh Fell", each("KEIGH FELL", " KEIGH  FELL "))
+    save(tab)
+    tab.click("Correct Quernhowe")
+    tab.type("Kind of Quernhowe", "Landmark")
+    save(tab)
+    expect saved_place(crew, keigh) == Naming { name: "KEIGH FELL", kind: :hill }
+    expect saved_place(crew, quernhowe) == Naming { name: "Quernhowe", kind: :landmark }
+  })
+}
+
+test "saving without a change does nothing, and nor does cancelling" {
+  play(() => {
+    crew = team.assemble()
+    before = entries(crew)
+    tab = typing(crew.producer, "Quernhowe", "Quernhow")
+    tab.click("Cancel: Quernhowe")
+    tab.click("Correct Quernhowe")
+    expect tab.value("Spelling of Quernhowe") == "Quernhowe"
+    save(tab)
+    expect entries(crew) == before and tab.count(css(".correction")) == 0
+  })
+}
+
+test "a researcher's unsent answers can still be sent" {
+  play(() => {
+    crew = team.assemble()
+    phone = crew.researcher.open_tab("/ask")
+    phone.click("Quernhowe")
+    roadside.answer(phone, "kwer noo", "kwer", "A shepherd")
+    for _ in 0..4 { phone.click("Back") }
+    save(typing(crew.producer, "Quernhowe", "Quernhow"))
+    wait(15s)
+    expect roadside.names_in(phone, "unsent") == ["Quernhow"]
+    phone.click("Quernhow")
+    for _ in 0..3 { phone.click("Next") }
+    phone.click("Send")
+    expect crew.author.open_tab("/").texts(css(".requests-yours :is(.place-name, .spoken)"))
+      == ["Quernhow", "KWER-noo"]
+  })
+}
+
+test "if someone else has corrected it since she began, nothing is saved and she's told" {
+  play(() => {
+    crew = team.assemble()
+    id = crew.place_id("Sleaghyll")
+    tab = typing(crew.producer, "Sleaghyll", "Sleaghill")
+    save(typing(crew.admin, "Sleaghyll", "Sleagill"))
+
+    // The server refuses it, unless her page has heard of the change by then.
+    (delay, message) = each((0s, was_corrected), (1m, has_heard))
+    wait(delay)
+    save(tab)
+    expect saved_place(crew, id).name == "Sleagill"
+    expect tab.value(css(".correction input")) == "Sleaghill"
+    expect tab.is_visible(message) and tab.has_text(css(".correction"), "changed to “Sleagill”")
+  })
+}
+
+test "that goes for a change to just its kind too, which her next press keeps" {
+  play(() => {
+    crew = team.assemble()
+    id = crew.place_id("Sleaghyll")
+    tab = typing(crew.producer, "Sleaghyll", "Sleaghill")
+    other = typing(crew.admin, "Sleaghyll", "Sleaghyll")
+    other.type("Kind of Sleaghyll", "Village")
+    save(other)
+    wait(each(0s, 1m))
+    save(tab)
+    expect saved_place(crew, id).name == "Sleaghyll" and tab.count(css(".form-error")) == 1
+    save(tab)
+    expect saved_place(crew, id) == Naming { name: "Sleaghill", kind: :village }
+  })
+}
+
+test "nobody else is offered a correction, or can make one" {
+  play(() => {
+    crew = team.assemble()
+    for other in [copy crew.researcher, copy crew.author, copy crew.narrator, joined("wendy")] {
+      expect not other.open_tab("/chapters/edit").screen().contains("Correct")
+      expect refusal(other, correcting(crew, "Quernhowe", "Quernhow"))
+        == "Only a producer or an admin can edit the book."
+    }
+  })
+}
