@@ -11,6 +11,7 @@ import ./roadside { Answers }
 import ./sample
 import ./team
 import ./chapters
+import ./corrected_texts
 import ./names
 import ./reviews
 import ./revisions
@@ -59,6 +60,8 @@ test "each role is answered by just the queries that it may use" with scenarios 
     expect answered(people, Server.roadside.prompt(place_id)) == "researcher"
     expect answered(people, Server.manuscript.book_title()) == "producer admin"
     expect answered(people, Server.manuscript.preview_place("Ure", :water)) == "producer admin"
+    expect answered(people, corrected_texts.previewing(crew, "Quernhowe", "Quernhow"))
+      == "producer admin"
     expect answered(people, Server.texts.open(1)) == "producer admin"
     expect answered(people, Server.texts.preview(1, "[p. 1]")) == "producer admin"
     expect answered(people, Server.people.list()) == "admin"

@@ -46,11 +46,13 @@ pub fn only_narrator_records(before: State, after: State, role: Role) -> Bool {
   })
 }
 
-// A line from a chapter's first text, or for a new name, may have been read before it was found.
+// A line from a chapter's first text, or for a new name or spelling, may have been read before it
+// was found.
 fn may_have_been_read(before: State, after: State, line: Line) -> Bool {
+  is_same_spelling = before.places.get(line.place_id)?.name == after.places.get(line.place_id)?.name
   line.recording is :guessed
     and after.texts.has(line.chapter)
-    and not (before.texts.has(line.chapter) and before.places.has(line.place_id))
+    and not (before.texts.has(line.chapter) and is_same_spelling)
 }
 
 // A line is marked as said in the way that's in force, or in a way that nobody noted, or else its

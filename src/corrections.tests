@@ -1,5 +1,5 @@
 // Correcting a name's spelling and its kind.
-import calls { Edit, ExportCall }
+import calls { Edit, ExportCall, Seen }
 import test_tabs { BrowserTab, css }
 import server/scenarios { TestClient, kill, start, wait }
 import ./account { joined }
@@ -27,11 +27,14 @@ pub fn saved_place(crew: Team, id: Str) -> Naming {
   Naming { name: entry.name, kind: entry.kind }
 }
 
-// Gives the call that would correct a name's spelling, from a screen that shows it as it is now.
-pub fn correcting(crew: Team, from: Str, to: Str) -> ExportCall<Naming> {
-  id = crew.place_id(from)
-  was = saved_place(crew, id)
-  Server.manuscript.correct_place(id, Edit.of(was, Naming { ..was, name: to }))
+// Gives a change of spelling, from a screen that shows the name as it is now.
+pub fn respelling(crew: Team, from: Str, to: Str) -> Edit<Naming> {
+  was = saved_place(crew, crew.place_id(from))
+  Edit.of(was, Naming { ..was, name: to })
+}
+
+pub fn correcting(crew: Team, from: Str, to: Str, stamp: Str = "") -> ExportCall<Naming> {
+  Server.manuscript.correct_place(crew.place_id(from), respelling(crew, from, to), Seen.of(stamp))
 }
 
 // Leaves the new spelling typed, and not yet saved.

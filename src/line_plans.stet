@@ -55,7 +55,7 @@ pub fn for_text(db: State, chapter: Int, text: Str) -> Plan {
   }
 }
 
-// This is for a name that isn't in the book yet.
+// This is for a name that isn't in the book yet, or that's being corrected.
 pub fn for_place(db: State, place_id: Str, place: Place) -> Plan {
   claim if succeeds { result.fates.is_empty() }
   claim if succeeds {
@@ -74,16 +74,19 @@ pub fn for_place(db: State, place_id: Str, place: Place) -> Plan {
   }
 
   var plan = Plan {}
+  if db.places.get(place_id)?.name == place.name { return plan }
   chapters = db.chapters.all().keys()
   for done, chapter in chapters {
     invariant every it in chapters[..done] { covers(db, plan, it, (place_id, place)) }
 
     saved = db.texts.get(chapter) else continue
-    new = finding.lines(saved.text, [(place_id, place)])
-    if new.is_empty() { continue }
+    rows = db.lines_in(chapter).filter(((_, line)) => line.place_id == place_id)
+    (new, fates) = pair_up(rows, finding.lines(saved.text, [(place_id, place)]))
+    if new.is_empty() and fates.is_empty() { continue }
     is_on_tape = has_begun(db, chapter)
     plan.chapters.push(chapter)
     plan.added += new.map(found => Addition { chapter, found, is_on_tape })
+    for id, fate in fates { plan.fates[id] = fate }
   }
 
   plan

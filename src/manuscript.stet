@@ -69,15 +69,30 @@ export mutation add_place(
 // A name and its kind, as a screen shows them.
 pub data Naming { name: PlaceName, kind: PlaceKind }
 
+export query preview_correction(user: User, db: State, id: Text, change: Edit<Naming>) -> Preview {
+  claim if succeeds { access.is_entitled(user, :edit_book) }
+
+  access.permit(user, :edit_book)
+  place = corrected(db, id, change)
+  previews.of(db, line_plans.for_place(db, id, place), place.name)
+}
+
+// A correction that touches no line of a text needs no preview, and so no stamp.
 export mutation correct_place(
   user: User,
   edit db: State,
+  edit tx: Tx,
   id: Text,
   change: Edit<Naming>,
+  // allow(unchecked-edit): this default says that nothing was shown.
+  stamp: Seen<Text> = Seen.of(""),
 ) -> Naming {
   access.permit(user, :edit_book)
   place = corrected(db, id, change)
+  plan = line_plans.for_place(db, id, place)
+  stamp.check_unchanged(previews.of(db, plan, place.name).stamp, previews.has_changed)
   db.places.put(id, place)
+  line_plans.carry_out(edit db, edit tx, plan)
   Naming { name: place.name, kind: place.kind }
 }
 

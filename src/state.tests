@@ -135,6 +135,14 @@ test "a later text's new line isn't on tape, unless its name is new" {
   }) == (place_id == "pike")
 }
 
+test "or has a new spelling, and not just a new kind" {
+  name = each("Fell", "Fel")
+  expect is_allowed_after(db => db.texts.put(1, pasted), "ann", :producer, db => {
+    db.places.put("fell", Place { name, kind: :hamlet })
+    db.lines.put("2", line(:guessed))
+  }) == (name == "Fel")
+}
+
 test "a line that's no longer in the text stays on tape, until the narrator removes it" (
   role: Role,
 ) {

@@ -1,6 +1,7 @@
 // The producer's and the admin's controls for the book's names.
 import calls { Edit, Seen }
 import editing { Draft }
+import form_state
 import widgets/dialog
 import ../../src/book { Place, PlaceKind }
 import ../../src/manuscript { Naming }
@@ -59,17 +60,37 @@ view KindOptions() {
   for choice in PlaceKind.all { <option value={choice.name}>{choice.label}</option> }
 }
 
+data Correction { change: Edit<Naming>, preview: Preview, is_again: Bool }
+
 pub view CorrectionForm(id: Text, place: Naming, on.close) {
   var draft = Draft.of(place)
+  var proposed: Correction? = none
+
+  // It's first sent with no stamp, and is previewed if the server refuses that. Only a refused
+  // mutation, and not a query, brings someone else's correction into the form.
+  fn save(change: Edit<Naming>, stamp: Text?) {
+    // allow(unchecked-edit): this is the preview that's on the screen, and no refresh changes it.
+    await Server.manuscript.correct_place(id, change, Seen.of(stamp else "")) catch error {
+      if error.code != "changed_elsewhere" { fail error }
+      return await propose(change, is_again: stamp is not none)
+    }
+
+    await on.close()
+  }
+
+  // If it's the name that has changed, the preview is refused too, and that says why.
+  fn propose(change: Edit<Naming>, is_again: Bool) {
+    preview = await Server.manuscript.preview_correction(id, change)
+    listed = preview.added.size + preview.removed.size + preview.left_on_tape.size
+    if listed == 0 and not is_again { return await save(change, preview.stamp) }
+    @proposed = Correction { change, preview, is_again }
+  }
 
   <form
     class="row correction"
     edits={edit @draft}
     key={id}
-    on.submit={
-      await Server.manuscript.correct_place(id, form)
-      await on.close()
-    }
+    on.submit={await save(form, stamp: none)}
   >
     <div class="grow">
       <input name="name" aria-label="Spelling of {place.name}" value={edit @draft.name} required autofocus/>
@@ -78,6 +99,19 @@ pub view CorrectionForm(id: Text, place: Naming, on.close) {
     <button aria-label="Save: {place.name}">"Save"</button>
     <button type="button" aria-label="Cancel: {place.name}" on.click={on.close()}>"Cancel"</button>
   </form>
+  if @proposed is some(shown) {
+    <PreviewDialog
+      title="Correct {place.name} to {form_state.typed(shown.change).name}?"
+      preview={shown.preview}
+      is_again={shown.is_again}
+      on.save={await save(shown.change, shown.preview.stamp)}
+      on.cancel={@proposed = none}
+    >
+      <p>
+        "No text is rewritten. Where one has only the old spelling, that line counts as no longer in the text."
+      </p>
+    </PreviewDialog>
+  }
 }
 
 pub view RemovePlaceButton(entry: Entry) {
