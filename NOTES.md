@@ -62,7 +62,7 @@ Everyone signs in, and has one role.
 - Text is compared as it reads, whichever way its apostrophes curl, whichever dash it has, and whatever line breaks, extra spaces or invisible characters were pasted with it.
 - Two places with one name share a pronunciation. Two spellings are two names, as Newtown and New Town are.
 - The sample book, chapters and their texts can't be removed, and a recorded line can't be removed by hand.
-- A name can be removed with all its lines, typed or found, after confirming, unless it was ever asked about or one of them is on tape. That's refused if its number of lines has changed since it was shown.
+- A name can be removed with all its lines, typed or found, after confirming, unless it was ever asked about or one of them is on tape. That's refused if its spelling or its number of lines has changed since it was shown.
 - A line that's typed has to mention its name, whatever its capitals and accents. It does so only where no letter or digit comes directly before or after the name, and only those places are in bold. A line that was saved without such a place stays, with nothing in bold.
 - A new chapter goes at the end, and can be renamed.
 - The sample book can be loaded only while there are no chapters and no names.

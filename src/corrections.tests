@@ -4,6 +4,7 @@ import test_tabs { BrowserTab, css }
 import server/scenarios { TestClient, kill, start, wait }
 import ./account { joined }
 import ./booth { retake_pages }
+import ./booth_warnings
 import ./main { play }
 import ./manuscript { Naming }
 import ./names { Entry }
@@ -236,5 +237,57 @@ test "nobody else is offered a correction, or can make one" {
       expect refusal(other, correcting(crew, "Quernhowe", "Quernhow"))
         == "Only a producer or an admin can edit the book."
     }
+  })
+}
+
+// ## Screens that still show the old name
+
+test "nobody decides on a request for a name other than the one that they were shown" {
+  play(() => {
+    crew = team.assemble()
+    id = crew.ask("Quernhowe", "KWER-noo")
+    (tab, returning) = (crew.author.open_tab("/requests/{id}"), team.rejection(crew.author, id))
+    change = Edit.of(
+      Naming { name: "Quernhowe", kind: :hill },
+      each(Naming { name: "Quarnhill", kind: :hill }, Naming { name: "Quernhowe", kind: :water }),
+    )
+    _ = crew.admin.send(Server.manuscript.correct_place(crew.place_id("Quernhowe"), change))
+    expect refusal(crew.author, returning)
+      == "This has changed since you saw it. Look again before you decide."
+    wait(each(0s, 15s))
+    tab.click("Approve")
+    expect team.case_seen_by(crew.author, id).status is :with_author
+    tab.click("Approve")
+    expect team.case_seen_by(crew.author, id).status is :with_producer
+  })
+}
+
+// The narrator's answers go by spelling, so they could otherwise be taken for another name's.
+test "the narrator's answer isn't saved if its name was corrected during the question" {
+  play(() => {
+    crew = team.assemble()
+    crew.settle("Wymersham", "WIM-zum")
+    tab = crew.narrator.open_tab("/chapters/4")
+    tab.click("Mark retaken: Wymersham on page 63")
+    _ = crew.admin.send(correcting(crew, "Wymersham", "Wimersham"))
+    _ = crew.admin.send(correcting(crew, "Cholverley", "Wymersham"))
+    booth_warnings.answer(tab)
+    expect retake_pages(crew.narrator) == [63, 66, 72]
+    tab.click("Cancel")
+    tab.click("Mark retaken: Wimersham on page 63")
+    booth_warnings.answer(tab)
+    expect retake_pages(crew.narrator) == [66, 72]
+  })
+}
+
+test "a misspelled name isn't removed if someone has just corrected it" {
+  play(() => {
+    crew = team.assemble()
+    tab = crew.producer.open_tab("/chapters/edit")
+    tab.click("Remove Quernhowe")
+    _ = crew.admin.send(correcting(crew, "Quernhowe", "Quernhow"))
+    wait(each(0s, 15s))
+    tab.click("Remove")
+    expect entries(crew).any(entry => entry.name == "Quernhow" and entry.lines == 2)
   })
 }

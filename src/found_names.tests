@@ -130,7 +130,7 @@ test "a name is removed with its lines, after confirming, if none is on tape" wi
     expect not tab.is_visible("Remove Keigh Fell")
     expect refusal(
       crew.producer,
-      Server.manuscript.remove_place(crew.place_id("Keigh Fell"), Seen.of(4)),
+      Server.manuscript.remove_place(crew.place_id("Keigh Fell"), Seen.of(("Keigh Fell", 4))),
     ) == "Keigh Fell has lines on tape, so it has to stay."
 
     // Its lines were typed.

@@ -120,8 +120,8 @@ fn new_place(db: State, name: PlaceName, kind: PlaceKind, replacing: Str? = none
 // can't be widened: a server that had already saved two such names wouldn't start.
 fn spelling_of(name: Str) -> Text { unicode.name_key(typography.plain(name)) }
 
-// Removes a name and its lines. `count` is how many of those the person was told of.
-export mutation remove_place(user: User, edit db: State, id: Text, count: Seen<Int>) {
+// Removes a name and its lines. `seen` has the spelling that was shown, and the number of lines.
+export mutation remove_place(user: User, edit db: State, id: Text, seen: Seen<(Text, Int)>) {
   access.permit(user, :edit_book)
   name = db.place(id).name
   lines = db.lines_about(id)
@@ -133,7 +133,7 @@ export mutation remove_place(user: User, edit db: State, id: Text, count: Seen<I
     fail calls.invalid("{name} has been asked about, so it has to stay.")
   }
 
-  count.check_unchanged(lines.size)
+  seen.check_unchanged((name, lines.size))
   db.remove_lines_about(id)
   db.places.remove(id)
 }

@@ -107,14 +107,14 @@ test "nothing that's on tape or has been asked about can be removed" {
       == "That line has been recorded, so it has to stay."
     expect refusal(
       crew.producer,
-      Server.manuscript.remove_place(crew.place_id("Brougha Pike"), Seen.of(3)),
+      Server.manuscript.remove_place(crew.place_id("Brougha Pike"), Seen.of(("Brougha Pike", 3))),
     ) == "Brougha Pike has lines on tape, so it has to stay."
 
     crew.producer.send(Server.manuscript.add_place("Aughill", :hill))
     _ = crew.ask("Aughill", "AF-il")
     expect refusal(
       crew.producer,
-      Server.manuscript.remove_place(crew.place_id("Aughill"), Seen.of(0)),
+      Server.manuscript.remove_place(crew.place_id("Aughill"), Seen.of(("Aughill", 0))),
     ) == "Aughill has been asked about, so it has to stay."
   })
 }
@@ -140,7 +140,7 @@ test "nobody else can edit the book" with test_tabs {
         refusal(other, Server.manuscript.rename_chapter(7, Edit.of("Salt", "Mine"))),
         refusal(other, Server.manuscript.add_place("Aughill", :hill)),
         refusal(other, corrections.correcting(crew, "Quernhowe", "Quernhow")),
-        refusal(other, Server.manuscript.remove_place(quernhowe, Seen.of(2))),
+        refusal(other, Server.manuscript.remove_place(quernhowe, Seen.of(("Quernhowe", 2)))),
         refusal(other, Server.manuscript.add_line(7, quernhowe, 1, "Quernhowe")),
         refusal(other, Server.manuscript.remove_line(line.id)),
       ]

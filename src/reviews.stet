@@ -3,6 +3,7 @@ import calls { Seen }
 import server/backend { Tx, User }
 import ../share/pronunciation { Pronunciation }
 import ./access { Opened }
+import ./book { PlaceKind }
 import ./book_spec { about, in_force_for }
 import ./costs { Cost }
 import ./request { InForce, Note, Objection, Proposal, Reason }
@@ -14,6 +15,8 @@ import ./state { State }
 // refused if any of it has changed. `cost` is none for someone who isn't shown it.
 pub data Case {
   id: Text,
+  name: Text,
+  kind: PlaceKind,
   proposal: Proposal,
   status: Status,
   in_force: Pronunciation?,
@@ -105,8 +108,11 @@ fn case_of(db: State, user: User, opened: Opened) -> Case {
     none
   }
 
+  place = db.place(saved.place_id)
   Case {
     id: opened.id,
+    name: place.name,
+    kind: place.kind,
     proposal: saved.proposal,
     status: requests.status_of(saved.stage),
     in_force,
@@ -124,7 +130,10 @@ pub spec fn is_true_case(db: State, user: User, case: Case) -> Bool {
       not (access.is_entitled(user, :see_costs) and saved.stage is :with_author | :with_producer(_))
   }
 
-  case.proposal == saved.proposal
+  db.places.row(saved.place_id) is some(place)
+    and case.name == place.name
+    and case.kind == place.kind
+    and case.proposal == saved.proposal
     and case.status == requests.status_of(saved.stage)
     and case.in_force == in_force_for(db, saved.place_id)
     and has_true_cost

@@ -248,7 +248,15 @@ pub fn Model.case(self, who: Int, at: Int) -> Case {
     none
   }
 
-  Case { id: asked.id, proposal: asked.proposal, status: asked.status, in_force, cost }
+  Case {
+    id: asked.id,
+    name: place_names[asked.name],
+    kind: :hill,
+    proposal: asked.proposal,
+    status: asked.status,
+    in_force,
+    cost,
+  }
 }
 
 pub fn Model.cost(self, name: Int, wanted: Pronunciation) -> Cost {

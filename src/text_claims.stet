@@ -104,9 +104,11 @@ pub fn add_place(
   manuscript.add_place(user, edit db, edit tx, name, kind, stamp)
 }
 
-pub fn remove_place(user: User, edit db: State, id: Text, count: Seen<Int>) {
+pub fn remove_place(user: User, edit db: State, id: Text, seen: Seen<(Text, Int)>) {
+  claim if succeeds { (old db).places.row(id)?.name == seen.value.0 }
+
   // Just that name's lines go. There are as many as were shown, and none is on tape.
-  claim if succeeds { book_spec.about(old db, id).size == count.value }
+  claim if succeeds { book_spec.about(old db, id).size == seen.value.1 }
   claim if succeeds {
     every line_id: Text {
       if (old db).lines.row(line_id) is some(was) and was.place_id == id {
@@ -117,7 +119,7 @@ pub fn remove_place(user: User, edit db: State, id: Text, count: Seen<Int>) {
     }
   }
 
-  manuscript.remove_place(user, edit db, id, count)
+  manuscript.remove_place(user, edit db, id, seen)
 }
 
 pub fn confirm_off_tape(user: User, edit db: State, seen: Seen<ScriptLine>) {

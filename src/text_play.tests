@@ -149,7 +149,7 @@ fn Game.change_a_name(edit self, name: Int, chapter: Int) {
       count = @all_lines().count(line => line.name == names[name])
       @attempt(
         "remove",
-        Server.manuscript.remove_place(id, Seen.of(count)),
+        Server.manuscript.remove_place(id, Seen.of((names[name], count))),
         @model.remove_name(name),
       )
     }

@@ -244,8 +244,9 @@ fn let_happen(crew: Team, meanwhile: Meanwhile, purpose: Purpose, id: Str) {
     (:someone_else_acts, :edit_of_pending) => crew.author.send(rejection(crew.author, id))
     (:someone_else_acts, _) => _ = invited("Bo", :researcher).0
       .send(Server.roadside.submit(crew.place_id("Aughill"), team.answers("OW-gil")))
-    (:made_unsendable, :new_request) =>
-      crew.producer.send(Server.manuscript.remove_place(crew.place_id("Aughill"), Seen.of(0)))
+    (:made_unsendable, :new_request) => crew.producer.send(
+      Server.manuscript.remove_place(crew.place_id("Aughill"), Seen.of(("Aughill", 0)))
+    )
     (:made_unsendable, :edit_of_pending) => for person in [crew.author, crew.producer] {
       person.send(approval(person, id))
     }

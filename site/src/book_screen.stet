@@ -90,12 +90,18 @@ view PlaceRow(entry: Entry) {
 
   <li>
     if @is_correcting {
-      <CorrectionForm id={entry.id} place={Naming { name: entry.name, kind: entry.kind }} on.close={@is_correcting = false}/>
+      <CorrectionForm
+        id={entry.id}
+        place={Naming { name: entry.name, kind: entry.kind }}
+        on.close={@is_correcting = false}
+      />
     } else {
       <div>{entry.name} <small>{entry.kind.label}</small></div>
       if entry.lines == 0 { <span class="badge">"No lines yet"</span> }
       if entry.recorded == 0 { <RemovePlaceButton entry={entry}/> }
-      <button class="ghost" aria-label="Correct {entry.name}" on.click={@is_correcting = true}>"Correct"</button>
+      <button class="ghost" aria-label="Correct {entry.name}" on.click={@is_correcting = true}>
+        "Correct"
+      </button>
     }
   </li>
 }

@@ -93,7 +93,13 @@ pub view CorrectionForm(id: Text, place: Naming, on.close) {
     on.submit={await save(form, stamp: none)}
   >
     <div class="grow">
-      <input name="name" aria-label="Spelling of {place.name}" value={edit @draft.name} required autofocus/>
+      <input
+        name="name"
+        aria-label="Spelling of {place.name}"
+        value={edit @draft.name}
+        required
+        autofocus
+      />
     </div>
     <select aria-label="Kind of {place.name}" value={edit @draft.kind}><KindOptions/></select>
     <button aria-label="Save: {place.name}">"Save"</button>
@@ -115,7 +121,7 @@ pub view CorrectionForm(id: Text, place: Naming, on.close) {
 }
 
 pub view RemovePlaceButton(entry: Entry) {
-  live decision = calls.deciding_on(entry.lines)
+  live decision = calls.deciding_on((entry.name, entry.lines))
 
   <button
     class="ghost"

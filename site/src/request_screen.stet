@@ -41,8 +41,8 @@ view RequestScreen(id: Text) at "/requests/{id}" in Shell {
 view Heard(summary: Summary, case: Case) {
   <article class="card stack heard">
     <div class="row">
-      <h1>{summary.name}</h1>
-      <span class="muted">{summary.kind.label}</span>
+      <h1>{case.name}</h1>
+      <span class="muted">{case.kind.label}</span>
       <span class="end"><StatusBadge status={case.status}/></span>
     </div>
     <Spoken pronunciation={case.proposal.pronunciation} class="huge"/>
