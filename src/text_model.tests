@@ -45,7 +45,7 @@ pub data Model {
   lines_made: Int = 0,
 }
 
-pub type Proposal = text(chapter: Int, draft: Draft) | name(Int)
+pub type Proposal = text(chapter: Int, draft: Draft) | name(Int) | correction(from: Int, to: Int)
 
 // A line's chapter, page, name and words, and whether it's on tape.
 pub type Listed = (Int, Int, Text, Text, Bool)
@@ -89,9 +89,39 @@ pub fn Model.save(edit self, proposal: Proposal) -> Outcome {
         outcome.added += added
       }
     }
+    :correction(from, to) => outcome = @correct(from, to)
   }
 
   outcome
+}
+
+// A name's position stands for its spelling, so all that it has moves to the new position.
+fn Model.correct(edit self, from: Int, to: Int) -> Outcome {
+  @is_in_book.swap(from, to)
+  @approvals.swap(from, to)
+  var outcome = Outcome {}
+  for chapter in 0..@chapters.size {
+    had = @chapters[chapter].lines.count(line => line.name == from)
+    for edit line in @chapters[chapter].lines {
+      if line.name == from { line.name = to }
+    }
+
+    draft = copy (@chapters[chapter].draft else continue)
+    fitted = @fit(chapter, draft, may_be_read: true)
+    (removed, left) = (as_before(fitted.removed, from, to), as_before(fitted.left, from, to))
+    if had + fitted.added.size > 0 { outcome.changes_seen.push(@chapters[chapter].changes) }
+    outcome.kept += had - removed.size - left.size
+    outcome.added += fitted.added
+    outcome.removed += removed
+    outcome.left += left
+  }
+
+  outcome
+}
+
+// Gives just the corrected name's lines, under its old spelling.
+fn as_before(lines: [Listed], from: Int, to: Int) -> List<Listed> {
+  lines.filter(it => it.2 == names[to]).map(it => (it.0, it.1, names[from], it.3, it.4))
 }
 
 fn Model.fit(edit self, chapter: Int, draft: Draft, may_be_read: Bool) -> Outcome {

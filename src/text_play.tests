@@ -1,11 +1,15 @@
-// Texts and names are saved in random orders, among the narrator's work, and often from a preview
-// that's out of date. After each move, the server has to agree with text_model.tests.
+// Texts, names and corrections are saved in random orders, among the narrator's work, and often
+// from a preview that's out of date. After each move, the server has to agree with
+// text_model.tests.
 import calls { ExportCall, Seen }
+import json { Json }
 import random
 import server/scenarios
 import ./account { signed_in }
 import ./booth { Answer }
 import ./chapters { ScriptLine }
+import ./corrected_texts
+import ./corrections
 import ./main { play }
 import ./manuscript
 import ./people { invited }
@@ -60,6 +64,8 @@ fn written(draft: Draft) -> Text {
 fn Game.choose_proposal(edit self) -> Proposal {
   (name, chapter) = (@rng.below(names.size), @rng.below(2))
   if not @model.is_in_book[name] and @rng.below(2) == 0 { return :name(name) }
+  from = @rng.below(names.size)
+  if not @model.is_in_book[name] and @model.is_in_book[from] { return :correction(from, name) }
   var draft = Draft(), page = 1
   for _ in 0..@rng.below(6) {
     page += @rng.below(2)
@@ -77,6 +83,8 @@ fn Game.preview(self, proposal: Proposal) -> Pending {
   got = match proposal {
     :text(chapter, draft) => @crew.producer.send(Server.texts.preview(chapter + 1, written(draft)))
     :name(name) => @crew.producer.send(Server.manuscript.preview_place(names[name], :hill))
+    :correction(from, to) =>
+      @crew.producer.send(corrected_texts.previewing(@crew, names[from], names[to]))
   }
 
   var model = copy @model
@@ -88,6 +96,11 @@ fn Game.preview(self, proposal: Proposal) -> Pending {
 
 fn Game.confirm(edit self, pending: Pending) {
   if pending.proposal is :name(name) and @model.is_in_book[name] { return }
+  if pending.proposal is :correction(from, to)
+      and (@model.is_in_book[to] or not @model.is_in_book[from]) {
+    return
+  }
+
   (before, stamp) = (@all_lines(), Seen.of(pending.stamp))
   var model = copy @model
   outcome = model.save(pending.proposal)
@@ -97,6 +110,13 @@ fn Game.confirm(edit self, pending: Pending) {
       @attempt("text", Server.texts.save(chapter + 1, written(draft), stamp), is_current)
     :name(name) =>
       @attempt("name", Server.manuscript.add_place(names[name], :hill, stamp), is_current)
+    :correction(from, to) => {
+      call = corrections.correcting(@crew, names[from], names[to], pending.stamp)
+      @attempt("correction", call, is_current)
+      if is_current and not outcome.added.is_empty() { @happened.add("correction added") }
+      if is_current and not outcome.removed.is_empty() { @happened.add("correction removed") }
+      if is_current and not outcome.left.is_empty() { @happened.add("correction left") }
+    }
   }
 
   if is_current { @model = model }
@@ -126,10 +146,15 @@ fn check_no_harm(before: [ScriptLine], after: [ScriptLine]) {
 
 fn Game.all_lines(self) -> List<ScriptLine> { lines_of(@crew, 1) + lines_of(@crew, 2) }
 
-fn Game.attempt(edit self, kind: Str, call: ExportCall<()>, is_allowed: Bool) {
+fn Game.attempt<T: Owned + Copy + Json>(
+  edit self,
+  kind: Str,
+  call: ExportCall<T>,
+  is_allowed: Bool,
+) {
   person = if kind is "undo" | "off tape" { copy @crew.narrator } else { copy @crew.producer }
   @happened.add("{kind} {is_allowed}")
-  person.send(call) catch error {
+  _ = person.send(call) catch error {
     // A 500 would mean that only `State.rules` had stopped it.
     expect not is_allowed and error.status != 500
     return
@@ -225,6 +250,7 @@ test "twenty games match it too, and have each move done and refused" {
     })
   }
 
-  // There are six kinds of move, and a line has to come back to the text.
-  expect happened.size == 6 * 2 + 1
+  // There are seven kinds of move, a line has to come back to the text, and a correction can do
+  // three things to a line.
+  expect happened.size == 7 * 2 + 1 + 3
 }

@@ -2,6 +2,8 @@
 import tasks
 import server/scenarios
 import ./booth
+import ./corrected_texts
+import ./corrections { correcting }
 import ./main { play }
 import ./people { invited }
 import ./requests
@@ -181,5 +183,49 @@ test "a text and its lines are saved once and whole, even if the server crashes 
     producer.send(confirming)
     expect crew.admin.send(Server.texts.open(6)).text == border_text
     expect lines_of(crew, 6).map(line => line.page) == [93, 98, 98, 98, 98]
+  })
+}
+
+test "of two corrections of one name at once, one is saved" {
+  play(() => {
+    crew = team.assemble()
+    (people, spellings) = ([copy crew.producer, copy crew.admin], ["Sleaghill", "Sleagill"])
+    (id, sending) =
+      (crew.place_id("Sleaghyll"), spellings.map(to => correcting(crew, "Sleaghyll", to)))
+    simulate(only: [], () => {
+      refusals = tasks.map_index(2, i => refusal(people[i], sending[i]))
+      expect refusals.sorted() == ["", corrections.was_corrected]
+      expect crew.place_id(spellings[Int(refusals[1].is_empty())]) == id
+    })
+  })
+}
+
+test "when two corrections and a new name race for one spelling, one gets it" {
+  play(() => {
+    crew = team.assemble()
+    sending = [correcting(crew, "Sleaghyll", "Hope"), correcting(crew, "Quernhowe", "HOPE")]
+    adding = Server.manuscript.add_place("hope", :village)
+    simulate(only: [], () => {
+      refusals = tasks.map_index(3, i => {
+        if i < 2 { refusal(crew.producer, sending[i]) } else { refusal(crew.admin, adding) }
+      })
+
+      told = "That name is in the book already."
+      expect refusals.sorted() == ["", told, told]
+    })
+  })
+}
+
+test "a correction and its lines are saved once and whole, even if the server crashes" {
+  set_time_limit(2m)
+  play(() => {
+    crew = team.assemble()
+    _ = texts.paste(crew, 6, "[p. 1] Quernhowe. [p. 2] Quernhow.")
+    shown = crew.producer.send(corrected_texts.previewing(crew, "Quernhowe", "Quernhow"))
+    producer = crew.producer.with_header("idempotency-key", "once")
+    confirming = correcting(crew, "Quernhowe", "Quernhow", shown.stamp)
+    _ = simulate(() => producer.post_call(confirming))
+    _ = producer.send(confirming)
+    expect lines_of(crew, 6).map(line => (line.page, line.name)) == [(2, "Quernhow")]
   })
 }
