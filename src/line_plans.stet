@@ -57,7 +57,6 @@ pub fn for_text(db: State, chapter: Int, text: Str) -> Plan {
 
 // This is for a name that isn't in the book yet, or that's being corrected.
 pub fn for_place(db: State, place_id: Str, place: Place) -> Plan {
-  claim if succeeds { result.fates.is_empty() }
   claim if succeeds {
     every added in result.added {
       db.chapters.row(added.chapter) is not none
@@ -67,9 +66,19 @@ pub fn for_place(db: State, place_id: Str, place: Place) -> Plan {
     }
   }
 
-  claim if succeeds {
+  claim if succeeds and db.places.row(place_id)?.name != place.name {
     every chapter: Int {
       if db.chapters.row(chapter) is not none { covers(db, result, chapter, (place_id, place)) }
+    }
+  }
+
+  claim if succeeds { is_sound(db, result, (place_id, place)) }
+  claim if succeeds and db.places.row(place_id)?.name == place.name { result.added.is_empty() }
+  claim if succeeds {
+    every id: Text {
+      result.fates.has(id)
+        == (db.places.row(place_id)?.name != place.name
+          and is_in_texts(db, id, place_id, db.chapters.entries().map(row => row.0)))
     }
   }
 
@@ -78,18 +87,55 @@ pub fn for_place(db: State, place_id: Str, place: Place) -> Plan {
   chapters = db.chapters.all().keys()
   for done, chapter in chapters {
     invariant every it in chapters[..done] { covers(db, plan, it, (place_id, place)) }
+    invariant every id: Text {
+      plan.fates.has(id) == is_in_texts(db, id, place_id, chapters[..done])
+    }
+
+    invariant is_sound(db, plan, (place_id, place))
 
     saved = db.texts.get(chapter) else continue
-    rows = db.lines_in(chapter).filter(((_, line)) => line.place_id == place_id)
+    rows = rows_about(db, chapter, place_id)
     (new, fates) = pair_up(rows, finding.lines(saved.text, [(place_id, place)]))
     if new.is_empty() and fates.is_empty() { continue }
     is_on_tape = has_begun(db, chapter)
     plan.chapters.push(chapter)
     plan.added += new.map(found => Addition { chapter, found, is_on_tape })
-    for id, fate in fates { plan.fates[id] = fate }
+    add_fates(edit plan.fates, fates)
   }
 
   plan
+}
+
+fn rows_about(db: State, chapter: Int, place_id: Str) -> List<(Text, Line)> {
+  claim result.all_distinct(row => row.0)
+  claim every (id, line) in result { db.lines.row(id) == line }
+  claim every id: Text {
+    (any row in result { row.0 == id })
+      == (db.places.row(place_id) is not none
+        and db.lines.row(id) is some(line)
+        and line.chapter == chapter
+        and line.place_id == place_id)
+  }
+
+  if not db.places.has(place_id) { return [] }
+  rows = db.lines_in(chapter)
+  proof permutation_distinct(rows, book_spec.in_chapter(db, chapter), row => row.0)
+  rows.filter(((_, line)) => line.place_id == place_id)
+}
+
+fn add_fates(edit fates: Fates, more: Fates) {
+  claim every id: Text {
+    fates.get(id) == if more.has(id) { more.get(id) } else { (old fates).get(id) }
+  }
+
+  for id, fate in more {
+    invariant every it: Text {
+      fates.get(it)
+        == if more.has(it) and not _rest.has(it) { more.get(it) } else { (old fates).get(it) }
+    }
+
+    fates[id] = fate
+  }
 }
 
 fn has_begun(db: State, chapter: Int) -> Bool {
@@ -256,11 +302,41 @@ fn origin_of(found: Found) -> Origin { :found(found.mention.start, found.mention
 spec fn covers(db: State, plan: Plan, chapter: Int, place: (Text, Place)) -> Bool {
   if db.texts.row(chapter) is some(saved) and finding.lines(saved.text, [place]) returns lines {
     every found in lines {
-      any added in plan.added { added.chapter == chapter and added.found == found }
+      (any added in plan.added { added.chapter == chapter and added.found == found })
+        or any id: Text {
+          plan.fates.get(id) == some(some(found)) and db.lines.row(id)?.chapter == chapter
+        }
     }
   } else {
     true
   }
+}
+
+// Each line that it adds or keeps is one that's found for this name.
+spec fn is_sound(db: State, plan: Plan, place: (Text, Place)) -> Bool {
+  (every added in plan.added { is_found(db, added.chapter, place, added.found) })
+    and every id: Text {
+      if plan.fates.get(id) is some(some(found)) {
+        db.lines.row(id) is some(line)
+          and reads_as(line, found)
+          and is_found(db, line.chapter, place, found)
+      }
+    }
+}
+
+spec fn is_found(db: State, chapter: Int, place: (Text, Place), found: Found) -> Bool {
+  db.texts.row(chapter) is some(saved)
+    and finding.lines(saved.text, [place]) returns lines
+    and lines.has(found)
+}
+
+// Whether a line is this name's, and in one of these chapters that has a text.
+spec fn is_in_texts(db: State, id: Str, place_id: Str, chapters: [Int]) -> Bool {
+  db.places.row(place_id) is not none
+    and db.lines.row(id) is some(line)
+    and line.place_id == place_id
+    and chapters.has(line.chapter)
+    and db.texts.row(line.chapter) is not none
 }
 
 spec fn reads_as(line: Line, found: Found) -> Bool {

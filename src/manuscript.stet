@@ -105,6 +105,16 @@ fn corrected(db: State, id: Str, change: Edit<Naming>) -> Place {
 }
 
 fn new_place(db: State, name: PlaceName, kind: PlaceKind, replacing: Str? = none) -> Place {
+  claim if succeeds {
+    every (id, other) in db.places.entries() {
+      replacing == id or spelling_of(other.name) != spelling_of(name)
+    }
+  }
+
+  claim if succeeds {
+    result.name == typography.single_spaced(name) and result.kind == kind
+  }
+
   spelling = spelling_of(name)
   if spelling.is_empty() { fail calls.invalid("Enter a name.", field: "name") }
   if db.places.all()

@@ -1,14 +1,15 @@
 // What the mutations that find or remove lines promise their callers. Each function here makes just
 // that call, and nothing calls it. request_claims.stet says why the claims stand apart.
-import calls { Seen }
+import calls { Edit, Seen }
 import server/backend { Tx, User }
+import ../share/typography
 import ./book { Line, PlaceKind, PlaceName }
 import ./book_spec { is_begun, needs_retake }
 import ./booth
 import ./chapters { ScriptLine }
 import ./finding { Found }
 import ./line_plans { is_line_of }
-import ./manuscript
+import ./manuscript { Naming }
 import ./state { State }
 import ./texts
 
@@ -102,6 +103,76 @@ pub fn add_place(
   }
 
   manuscript.add_place(user, edit db, edit tx, name, kind, stamp)
+}
+
+pub fn correct_place(
+  user: User,
+  edit db: State,
+  edit tx: Tx,
+  place_id: Text,
+  change: Edit<Naming>,
+  stamp: Seen<Text>,
+) -> Naming {
+  // Only this name and its lines change, and so no pronunciation, request, approval or text does.
+  claim if succeeds {
+    identical(db, State { ..old db, places: db.places, lines: db.lines })
+  }
+
+  claim if succeeds { db.places.differs_only_at((old db).places, place_id) }
+  claim if succeeds { does_no_harm(old db, db) }
+
+  // It's saved only over the spelling and the kind that she began from.
+  claim if succeeds {
+    (old db).places.row(place_id) is some(was)
+      and change.over(Naming { name: was.name, kind: was.kind }) returns typed
+      and db.places.row(place_id) is some(now)
+      and now.kind == typed.kind
+      and now.name
+        == if typed.name == was.name { was.name } else { typography.single_spaced(typed.name) }
+  }
+
+  // A line changes only if it's this name's, its chapter has a text, and the spelling is new.
+  claim if succeeds {
+    every id: Text {
+      (was, now) = ((old db).lines.row(id), db.lines.row(id))
+      was == now
+        or ((was else now) is some(line)
+          and line.place_id == place_id
+          and db.texts.row(line.chapter) is not none
+          and db.places.row(place_id)?.name != (old db).places.row(place_id)?.name)
+    }
+  }
+
+  // Every line that's found for a new spelling in a chapter's text is in that chapter.
+  claim if succeeds
+      and db.places.row(place_id) is some(place)
+      and (old db).places.row(place_id)?.name != place.name {
+    every number: Int {
+      if db.chapters.row(number) is not none
+          and db.texts.row(number) is some(saved)
+          and finding.lines(saved.text, [(place_id, place)]) returns lines {
+        has_lines(db, number, lines)
+      }
+    }
+  }
+
+  // Any other of its lines there is on tape, and marked as no longer in the text.
+  claim if succeeds
+      and db.places.row(place_id) is some(place)
+      and (old db).places.row(place_id)?.name != place.name {
+    every id: Text {
+      if db.lines.row(id) is some(line)
+          and line.place_id == place_id
+          and db.chapters.row(line.chapter) is not none
+          and db.texts.row(line.chapter) is some(saved)
+          and finding.lines(saved.text, [(place_id, place)]) returns lines {
+        (line.origin is :dropped and line.recording != :unrecorded)
+          or any found in lines { is_line_of(line, found) }
+      }
+    }
+  }
+
+  manuscript.correct_place(user, edit db, edit tx, place_id, change, stamp)
 }
 
 pub fn remove_place(user: User, edit db: State, id: Text, seen: Seen<(Text, Int)>) {
