@@ -111,6 +111,14 @@ def run(data):
         admin.timed("texts/save", number=1, text=text, stamp=preview["stamp"])
         assert len(admin.timed("chapters/script", number=1)["lines"]) == lines
 
+    # These keep, remove and then find again its 20,027 lines.
+    for was, now, counts in [("Ure", "URE", (20_027, 0, 0)), ("URE", "Yore", (0, 20_027, 0)), ("Yore", "Ure", (0, 0, 20_027))]:
+        [place] = [entry["id"] for entry in admin.call("names/list") if entry["name"] == was]
+        change = {"was": {"name": was, "kind": "water"}, "now": {"name": now, "kind": "water"}}
+        preview = admin.timed("manuscript/preview_correction", id=place, change=change)
+        assert (preview["kept"], len(preview["removed"]), len(preview["added"])) == counts
+        admin.timed("manuscript/correct_place", id=place, change=change, stamp=preview["stamp"])
+
     before = whole_book(admin)
     assert [len(script["lines"]) for _, script in before[1:]] == [150] * 29
     server.kill()
