@@ -30,17 +30,22 @@ A producer or an admin opens a chapter, presses "Paste the text", and begins eac
 
 Each line holds its own copy of its sentence, so only a contrived text meets the server's limits. One press marks up to 8 MB of lines, which is over 20,000 ordinary ones. With 400 names in each of 50 sentences of 2,000 characters, a text was saved, but the preview of rewording them all was refused as too large.
 
+## Correcting a name
+At "Edit the book", a producer or an admin presses Correct beside a name to change its spelling or its kind. It keeps its pronunciation, its requests and its typed lines.
+
+No text is rewritten, and a text's lines go by the new spelling, so a preview lists any that would change. Its mentions get lines as a new name's would. A line that has only the old spelling is removed, or left on tape as "No longer in the text". Correcting the name back restores those that were on tape, but the removed ones come back as new lines, which may count as on tape.
+
 ## What's proved
 `stet prove` shows all of this about the server, for any saved rows and any arguments. It takes the store's own code and sign-in on trust, and says nothing of a call that panics. Nothing is proved about the page.
 
 **No mutation can break these rules,** even one that's added later. Each is also checked at run time, on every change.
 - A request begins with a researcher, and is approved by an author and then by a producer. Nobody approves their own, or gives both approvals.
-- Only final approval changes a name's pronunciation, and it always puts the approved one in force. A name can't have two. That the same name can't be entered twice is only tested.
+- Only final approval changes a name's pronunciation, and it always puts the approved one in force. A name can't have two.
 - Only whoever made a request edits or withdraws it, and an edit clears its approvals. An approved or withdrawn request never changes.
 - A request that's made or sent again is the only one pending for its name.
 - Returning a request changes nothing that's in force or on tape.
 - Only a producer or an admin edits the book or its texts, except that the narrator can remove a line that's no longer in the text. Such a line is always on tape. A line never changes its name or its words, and its chapter and its name stay in the book.
-- Once there's a book, only the narrator changes what's on tape, by marking a line with what's in force or as not noted, by undoing a mark, or by removing such a line. The one exception is that a new line from a chapter's first text, or for a new name, may begin on tape as not noted.
+- Once there's a book, only the narrator changes what's on tape, by marking a line with what's in force or as not noted, by undoing a mark, or by removing such a line. The one exception is that a new line from a chapter's first text, or for a new name or spelling, may begin on tape as not noted.
 
 The rest is proved of today's queries and mutations. A new one needs claims of its own.
 
@@ -54,12 +59,14 @@ The rest is proved of today's queries and mutations. A new one needs claims of i
 - A chapter's screen has all of its lines. Every chapter and every name is listed, with exact counts, and a name with just the chapters that mention it.
 - The producer gets a cost for each pending request. Its figures are exact: in total, for each chapter, and for each way under "On tape as".
 
-**Saving a text or a name.** These begin from the lines that are found. Dividing a text into sentences, finding the mentions and telling which words read the same are only tested.
+**Saving a text, a name or a correction.** These begin from the lines that are found. Dividing a text into sentences, finding the mentions and telling which words read the same are only tested.
 - No retake is lost, a line that stays keeps what's on tape and its Undo, one that goes wasn't on tape, and no new line matches.
 - After a text is saved, each line that's found in it is in the chapter, on its page. Any other there is on tape, and marked as no longer in the text. No other chapter's lines change.
 - A new name gets each line that's found for it in every text, and no existing line changes.
-- A new line counts as on tape just if it's from a first text or for a new name, and its chapter had a line on tape.
-- Removing a name removes just its own lines, none of which is on tape, and only if they're as many as were shown.
+- A correction changes only that name and its lines, and so no pronunciation, request, approval or text. Its lines change only if the spelling does, and only in chapters with a text. There, it has each line that's found for the new spelling, and any other is on tape and marked as no longer in the text.
+- A new name or spelling is refused if it compares the same as another name. That the comparison ignores capitals and typesetting is only tested.
+- Apart from a correction's, a new line counts as on tape just if it's from a first text or for a new name, and its chapter had a line on tape. That a new spelling's go by the same rule is only tested.
+- Removing a name removes just its own lines, none of which is on tape, and only if its spelling and their number are as they were shown.
 - It's only tested that a line which is found again is kept and not replaced, that repeats pair up in order, that saving the same text again changes nothing, and that such a chapter's lines can't be added or removed by hand.
 
 **What the narrator can learn.** These say nothing of how long a reply takes.
@@ -68,11 +75,12 @@ The rest is proved of today's queries and mutations. A new one needs claims of i
 - A recorded line looks the same in whichever way it's on tape, unless that's the way in force. That no other part of a reply gives the tape away is only tested.
 
 **Nobody acts on something other than what their screen showed.** That the page sends back what it showed is only tested, and so are the narrator's question and the warning when something changes on an open screen.
-- An approval or a return goes through only if the proposal, its status, the pronunciation in force and any cost are still as they were shown. It changes no other request, and final approval puts in force the pronunciation that was shown.
+- An approval or a return goes through only if the name, its kind, the proposal, its status, the pronunciation in force and any cost are still as they were shown. It changes no other request, and final approval puts in force the pronunciation that was shown.
 - A mark or an undo goes through only if each line's words, pronunciation and progress are still as they were shown. A mark records the pronunciation that was shown, unless the narrator answered "No, or not sure". An undo brings back what was there before, and no other line changes.
 - A marked line matches only if the narrator answered "Yes" for its name, or a line with that name in that chapter already matched. After "No, or not sure" it's on tape as not noted, which matches no pronunciation, and has a mark to undo.
 - A line that's no longer in the text can't be marked or undone. Taking it off the tape goes through only if it's still as it was shown, and removes no other.
-- A text is saved only if a fresh preview has the same hash as the one that was confirmed. What a preview lists, that its hash covers all of that, and the same check for a name are only tested.
+- A text is saved only if a fresh preview has the same hash as the one that was confirmed. What a preview lists, that its hash covers all of that, and the same check for a name or a correction are only tested.
+- A correction is saved only if the name still has the spelling and the kind that she began from.
 - An edit goes through only if its screen showed any approval or return that it would undo. That it's saved as typed, and refused if she has edited it elsewhere meanwhile, is only tested.
 - A withdrawal goes through only if the proposal is still as it was shown.
 
@@ -81,8 +89,8 @@ The rest is proved of today's queries and mutations. A new one needs claims of i
 ## What's only tested
 Besides what's named above, `stet test` covers the screens, reading typed syllables, accounts, people acting at once, lost replies and crashes. The race tests try only about ten orders each. The tests of double taps and of fitting a phone need Chromium.
 - Nine people make random moves on a book with three names, and every list and figure is compared with a plain model after each. They ask, edit, withdraw, approve, return, record, undo, add and remove lines and change roles, also out of turn and from stale screens.
-- Texts and names are saved, revised and removed in random orders, among marks and approvals and often from stale previews. Every line and preview is compared with a second model, whose sentences and mentions were worked out by hand.
-- test/large_book.py, which needs Python 3, gives the built server 400 names and 30 texts of 60,000 characters. It times previewing and saving a name and the longest texts, and compares everything after a restart.
+- Texts and names are saved, revised, corrected and removed in random orders, among marks and approvals and often from stale previews. Every line and preview is compared with a second model, whose sentences and mentions were worked out by hand.
+- test/large_book.py, which needs Python 3, gives the built server 400 names and 30 texts of 60,000 characters. It times previewing and saving a name, the longest texts and corrections of a name with 20,000 lines, and compares everything after a restart.
 - Scenes are played twice with a different secret, and every route has to tell the narrator the same. The secret is a request that's waiting, returned, edited, sent again or withdrawn, or how a line is on tape. What a text says between its lines is kept from the researcher and the author too.
 - The narrator presses each button after every order of their own marks, an approval, a long wait and a reload, and has to be asked about just the names that NOTES.md says.
 - A request, an edit and a resend are each left unsent at each stage, and have to stay under "Not sent yet" whatever then happens to the name. Another researcher on the same phone mustn't see them.
