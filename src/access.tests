@@ -121,6 +121,9 @@ fn set_up_users(name: Str) -> Customer {
   shown = researcher.send(Server.revisions.begin(approved))
   change = Edit.of(shown.answers, shown.answers)
   _ = researcher.send(Server.revisions.save(approved, Seen.of(shown.response), change))
+  entry = copy producer.send(Server.names.list())[0]
+  naming = manuscript.Naming { name: entry.name, kind: entry.kind }
+  _ = producer.send(Server.manuscript.preview_correction(entry.id, Edit.of(naming, naming)))
   Customer {
     people: [researcher],
     staff: [copy admin, author, producer, copy narrator],  // They may see every user's data.
