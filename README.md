@@ -36,58 +36,64 @@ At "Edit the book", a producer or an admin presses Correct beside a name to chan
 No text is rewritten, and a text's lines go by the new spelling, so a preview lists any that would change. Its mentions get lines as a new name's would. A line that has only the old spelling is removed, or left on tape as "No longer in the text". Correcting the name back restores those that were on tape, but the removed ones come back as new lines, which may count as on tape.
 
 ## What's proved
-`stet prove` shows all of this about the server, for any saved rows and any arguments. It takes the store's own code and sign-in on trust, and says nothing of a call that panics. Nothing is proved about the page.
+`stet prove` shows all of this about the server, for any saved rows and any arguments. It takes the store's own code and sign-in on trust, and says nothing of a call that panics. Three limits apply throughout.
+- Nothing is proved about the page, such as what it shows, what it sends back, or the unsent answers that it keeps.
+- The proofs are about lines, and what the app has noted of the tape. A mention that has no line gets no retake. Dividing a text into sentences, finding its mentions and telling which words read the same are only tested.
+- Each proof says what's true if a call goes through. That it does go through is only tested, apart from what's under "Valid work is accepted".
 
-**No mutation can break these rules,** even one that's added later. Each is also checked at run time, on every change.
+**No change to the saved data can break these rules,** even by code that's added later. Each is also checked at run time, on every change.
 - A request begins with a researcher, and is approved by an author and then by a producer. Nobody approves their own, or gives both approvals.
 - Only final approval changes a name's pronunciation, and it always puts the approved one in force. A name can't have two.
 - Only whoever made a request edits or withdraws it, and an edit clears its approvals. An approved or withdrawn request never changes.
 - A request that's made or sent again is the only one pending for its name.
 - Returning a request changes nothing that's in force or on tape.
-- Only a producer or an admin edits the book or its texts, except that the narrator can remove a line that's no longer in the text. Such a line is always on tape. A line never changes its name or its words, and its chapter and its name stay in the book.
+- Only a producer or an admin edits the book or its texts, except that the narrator can remove a line that's no longer in the text. Such a line is always on tape. A line keeps its words, and always belongs to the same name, though that name's spelling may be corrected. Its chapter and its name stay in the book.
 - Once there's a book, only the narrator changes what's on tape, by marking a line with what's in force or as not noted, by undoing a mark, or by removing such a line. The one exception is that a new line from a chapter's first text, or for a new name or spelling, may begin on tape as not noted.
 
-The rest is proved of today's queries and mutations. A new one needs claims of its own.
+The rest is proved of the calls that the server has today. A new one needs claims of its own.
 
 **Who may see what**
 - Each role is allowed just the kinds of action that NOTES.md gives it. No query of the book, its texts or requests answers a role that may not use it, so someone with no role gets none of them. That only an admin manages people is only tested.
 - A request is opened for an author, a producer, an admin or its own researcher, and never for a narrator. The compiler checks that no query can look inside one in another way.
 - A request's review has its cost only for a producer or an admin. What's on tape makes no difference to an author's review.
 
-**The lists that people act on.** Each is compared with the whole table of lines, whenever its query answers. That it does answer is only tested, and so are the chapters' titles, the order of a chapter's lines, and which lines offer Undo. The lists of requests, and the researcher's list of names, are only tested.
+**The lists that people act on.** Some details are only tested: the chapters' titles, the order of a chapter's lines, which lines offer Undo, and the kinds and days of approval in the pronunciation list. So are the lists of requests, and the researcher's list of names.
 - The narrator's retakes have every line whose name has a pronunciation in force, and that's on tape in another way or in a way that nobody noted. They have no other line.
-- A chapter's screen has all of its lines. Every chapter and every name is listed, with exact counts, and a name with just the chapters that mention it.
+- A chapter's screen has all of its lines. Every chapter and every name is listed, with exact counts, and a name with just the chapters that have a line for it.
 - The producer gets a cost for each pending request. Its figures are exact: in total, for each chapter, and for each way under "On tape as".
 
-**Saving a text, a name or a correction.** These begin from the lines that are found. Dividing a text into sentences, finding the mentions and telling which words read the same are only tested.
-- No retake is lost, a line that stays keeps what's on tape and its Undo, one that goes wasn't on tape, and no new line matches.
+**Saving a text, a name or a correction**
+- No retake is lost, though its line may be marked as no longer in the text, and then can't be marked retaken.
+- A line that stays keeps what's on tape and its Undo, one that goes wasn't on tape, and no new line matches.
 - After a text is saved, each line that's found in it is in the chapter, on its page. Any other there is on tape, and marked as no longer in the text. No other chapter's lines change.
 - A new name gets each line that's found for it in every text, and no existing line changes.
 - A correction changes only that name and its lines, and so no pronunciation, request, approval or text. Its lines change only if the spelling does, and only in chapters with a text. There, it has each line that's found for the new spelling, and any other is on tape and marked as no longer in the text.
-- A new name or spelling is refused if it compares the same as another name. That the comparison ignores capitals and typesetting is only tested.
-- Apart from a correction's, a new line counts as on tape just if it's from a first text or for a new name, and its chapter had a line on tape. That a new spelling's go by the same rule is only tested.
+- A name is in the book once. What's proved is that the check for a duplicate looks at every other name. It's only tested that adding and correcting use that check, and that it ignores capitals and typesetting. It misses the Turkish capitals of i and ı, so İzmir and izmir are two names.
+- A new line from a first text, or for a new name, counts as on tape just if its chapter had a line on tape. A line that's new in a revised text never does. For a corrected spelling, that rule is only tested.
 - Removing a name removes just its own lines, none of which is on tape, and only if its spelling and their number are as they were shown.
-- It's only tested that a line which is found again is kept and not replaced, that repeats pair up in order, that saving the same text again changes nothing, and that such a chapter's lines can't be added or removed by hand.
+- It's only tested that a line which is found again is kept, and isn't replaced or doubled, and that saving the same text again changes nothing. It's also only tested that a repeated sentence's takes pair up in order, and that a chapter with a text has no lines added or removed by hand.
 
 **What the narrator can learn.** These say nothing of how long a reply takes.
 - Every pronunciation in the list, in a chapter or among the retakes is the one in force for its name.
 - Adding or changing a request makes no difference to the reply or the refusal when a narrator reads the book, marks a line, undoes a mark, takes a line off the tape, or tries to open a request.
 - A recorded line looks the same in whichever way it's on tape, unless that's the way in force. That no other part of a reply gives the tape away is only tested.
 
-**Nobody acts on something other than what their screen showed.** That the page sends back what it showed is only tested, and so are the narrator's question and the warning when something changes on an open screen.
+**Nobody acts on something other than what their screen showed.** The server goes by what the page says that it showed. The narrator's question, and the warning when something changes on an open screen, are only tested.
 - An approval or a return goes through only if the name, its kind, the proposal, its status, the pronunciation in force and any cost are still as they were shown. It changes no other request, and final approval puts in force the pronunciation that was shown.
 - A mark or an undo goes through only if each line's words, pronunciation and progress are still as they were shown. A mark records the pronunciation that was shown, unless the narrator answered "No, or not sure". An undo brings back what was there before, and no other line changes.
 - A marked line matches only if the narrator answered "Yes" for its name, or a line with that name in that chapter already matched. After "No, or not sure" it's on tape as not noted, which matches no pronunciation, and has a mark to undo.
 - A line that's no longer in the text can't be marked or undone. Taking it off the tape goes through only if it's still as it was shown, and removes no other.
-- A text is saved only if a fresh preview has the same hash as the one that was confirmed. What a preview lists, that its hash covers all of that, and the same check for a name or a correction are only tested.
+- A text is saved only if a fresh preview has the same fingerprint as the one that was confirmed. It's only tested that a preview lists the right lines, that any change to them changes its fingerprint, and that a name or a correction is checked in the same way.
 - A correction is saved only if the name still has the spelling and the kind that she began from.
-- An edit goes through only if its screen showed any approval or return that it would undo. That it's saved as typed, and refused if she has edited it elsewhere meanwhile, is only tested.
+- An edit goes through only if its screen showed any approval or return that it would undo. That it's saved as typed, and refused if she has edited it elsewhere meanwhile, is only tested. If she leaves an edit unsent on one device and edits on another, the page can mix the two and send that.
 - A withdrawal goes through only if the proposal is still as it was shown.
 
-**Valid work is accepted.** A researcher's request is taken, and saved as she typed it, unless its name isn't in the book, has one pending or is already said that way, or the syllables can't be read. An author or a producer is offered a decision whenever it's their turn, apart from the two exceptions in the first rule, and an approval from an up-to-date screen goes through. That the other mutations accept what they should is only tested.
+**Valid work is accepted**
+- A researcher's request is taken unless its name isn't in the book, has one pending or is already said that way, or the syllables can't be read. It's saved with her syllables, her stress and who told her. Reading the syllables from what she typed is only tested.
+- An author or a producer who opens a request on their turn is offered its approval, unless they made it or gave its first approval. An approval from an up-to-date screen goes through.
 
 ## What's only tested
-Besides what's named above, `stet test` covers the screens, reading typed syllables, accounts, people acting at once, lost replies and crashes. The race tests try only about ten orders each. The tests of double taps and of fitting a phone need Chromium.
+Besides what's named above, `stet test` covers the screens, accounts, people acting at once, lost replies and crashes. The race tests try only about ten orders each. The tests of double taps and of fitting a phone need Chromium.
 - Nine people make random moves on a book with three names, and every list and figure is compared with a plain model after each. They ask, edit, withdraw, approve, return, record, undo, add and remove lines and change roles, also out of turn and from stale screens.
 - Texts and names are saved, revised, corrected and removed in random orders, among marks and approvals and often from stale previews. Every line and preview is compared with a second model, whose sentences and mentions were worked out by hand.
 - test/large_book.py, which needs Python 3, gives the built server 400 names and 30 texts of 60,000 characters. It times previewing and saving a name, the longest texts and corrections of a name with 20,000 lines, and compares everything after a restart.
