@@ -3,7 +3,7 @@ import test_tabs { BrowserTab, css, role }
 import server/scenarios
 import ./main { play }
 import ./roadside { answer }
-import ./team { Team, case_seen_by }
+import ./team { Team, approval, case_seen_by, rejection }
 
 with scenarios, test_tabs
 
@@ -71,5 +71,90 @@ test "if she only changed who told her, that stays with the sounds that she left
       and phone.is_visible(was_edited)
     phone.click("Send")
     expect with_author(crew, id) == "KWER-noo Told by Ann"
+  })
+}
+
+// ## Any two edits
+
+// An edit of KWER-noo, told by "Tom at the ford".
+data Given { sounds: Text = "kwer noo", stressed: Text = "kwer", source: Text = "Tom at the ford" }
+
+const on_the_phone: List<Given> = [
+  Given { sounds: "kwor nuh", stressed: "kwor" },
+  Given { stressed: "noo" },
+  Given { source: "Ann" },
+]
+
+// The last two change what the phone does in the same way, and change the request back again.
+const on_the_laptop: List<List<Given>> = [
+  [Given { sounds: "kwer uh noo" }],
+  [Given { source: "Bo" }],
+  [Given { sounds: "kern how ee", stressed: "ee", source: "Bo" }],
+  [Given { stressed: "noo" }],
+  [Given { source: "Bo" }, Given {}],
+]
+
+type Before = pending | approved_by_author | returned
+type Meanwhile = stays | is_pocketed | goes_back_a_question | reloads | goes_to_list
+
+fn give(tab: BrowserTab, given: Given) { answer(tab, given.sounds, given.stressed, given.source) }
+
+test "whatever she edits on each device, one Send is stopped, and the next saves what she left" {
+  set_time_limit(10m)
+  play(() => {
+    crew = team.assemble()
+    id = crew.ask("Quernhowe", "KWER-noo")
+    match each(Before.all) {
+      :pending => {}
+      :approved_by_author => crew.author.send(approval(crew.author, id))
+      :returned => crew.author.send(rejection(crew.author, id))
+    }
+
+    (phone, meanwhile) = (editing_on("phone", crew, id), each(Meanwhile.all))
+    give(phone, on_the_phone[each(0..3)])
+    left = read_back(phone)
+    if meanwhile is :goes_to_list { go_to_list(phone) }
+    if meanwhile is :is_pocketed { phone.hide() }
+    for given in on_the_laptop[each(0..5)] {
+      laptop = editing_on("laptop", crew, id)
+      give(laptop, given)
+      laptop.click("Send")
+    }
+
+    match meanwhile {
+      :stays => {}
+      :is_pocketed => phone.show()
+      :goes_back_a_question => for button in ["Back", "Next"] { phone.click(button) }
+      :reloads => phone.reload()
+      :goes_to_list => open_unsent(phone)
+    }
+
+    saved = case_seen_by(crew.author, id)
+    expect read_back(phone) == left
+    phone.click("Send")
+    expect case_seen_by(crew.author, id) == saved and read_back(phone) == left
+    expect phone.texts(role(:alert)) == [was_edited]
+    phone.click("Send")
+    expect with_author(crew, id) == left and phone.address() == "/requests/{id}"
+    phone.visit("/ask")
+    expect not phone.is_visible("Not sent yet")
+  })
+}
+
+test "an edit from elsewhere doesn't change the questions that she has already passed" {
+  play(() => {
+    crew = team.assemble()
+    id = crew.ask("Quernhowe", "KWER-noo")
+    phone = editing_on("phone", crew, id)
+    phone.click("Next")
+    laptop = editing_on("laptop", crew, id)
+    answer(laptop, "kwor nuh", "nuh", "Tom at the ford")
+    laptop.click("Send")
+    phone.click("Next")
+    phone.type(role(:field), "Ann")
+    phone.click("Next")
+    expect read_back(phone) == "KWER-noo Told by Ann"
+    phone.click("Send")
+    expect phone.is_visible(was_edited)
   })
 }
