@@ -35,6 +35,7 @@ Everyone signs in, and has one role.
 15. Saving the same text again changes nothing.
 16. Correcting a name never changes a pronunciation in force, or loses a request, an approval or a retake.
 17. A name is in the book once, whatever its capitals.
+18. What a researcher sends is the answers that she gave, and never a mix of two edits.
 
 ## Other rules
 - A pronunciation has 1 to 8 syllables of up to 12 letters or apostrophes, and exactly one is stressed. Spaces and dashes both divide syllables, and capitals are ignored.
@@ -48,6 +49,8 @@ Everyone signs in, and has one role.
 - The author isn't shown what a request would cost in retakes, and can't give that as a reason, since they judge only whether it's right.
 - Someone whose role changes can still edit or withdraw a request that they made, unless they become a narrator or lose their role.
 - A researcher's list begins with "Not sent yet", which has each name for which this phone holds unsent answers of hers, finished or not, for a request or an edit. That name is in no other group meanwhile. An edit counts once she has changed something or pressed Send.
+- An edit's sounds, stress and who told her stay together, as they were when she opened it and as she changed them. If she has edited the request elsewhere since then, even back to what it was, her first Send saves nothing and says so. The next saves what's read back to her.
+- An unsent edit from before rule 18 doesn't say what it began from. It opens over the request as that is now, and its first Send is stopped if the request has ever been edited.
 - She opens unsent answers from that group, and sends them under the usual rules. She discards them there, after confirming, even if they can no longer be sent. If their name has left the book, they're listed as "A name that has been removed".
 - A Send that fails for lack of a signal tells her that her answers are kept, unless the phone couldn't store them. Opening a name needs a signal, and nothing is sent by itself.
 - If the signal went in the middle of a Send, and the app is next opened days later, it can't tell whether the answers arrived. They stay under "Not sent yet", and she's asked when she opens them.

@@ -85,7 +85,7 @@ The rest is proved of the calls that the server has today. A new one needs claim
 - A line that's no longer in the text can't be marked or undone. Taking it off the tape goes through only if it's still as it was shown, and removes no other.
 - A text is saved only if a fresh preview has the same fingerprint as the one that was confirmed. It's only tested that a preview lists the right lines, that any change to them changes its fingerprint, and that a name or a correction is checked in the same way.
 - A correction is saved only if the name still has the spelling and the kind that she began from.
-- An edit goes through only if its screen showed any approval or return that it would undo. That it's saved as typed, and refused if she has edited it elsewhere meanwhile, is only tested. If she leaves an edit unsent on one device and edits on another, the page can mix the two and send that.
+- An edit goes through only if its screen showed any approval or return that it would undo. It's saved with all the answers that were sent, and only over the version of the request that the page names. Counting those versions is only tested, and so is that the page keeps her answers together.
 - A withdrawal goes through only if the proposal is still as it was shown.
 
 **Valid work is accepted**
@@ -100,6 +100,7 @@ Besides what's named above, `stet test` covers the screens, accounts, people act
 - Scenes are played twice with a different secret, and every route has to tell the narrator the same. The secret is a request that's waiting, returned, edited, sent again or withdrawn, or how a line is on tape. What a text says between its lines is kept from the researcher and the author too.
 - The narrator presses each button after every order of their own marks, an approval, a long wait and a reload, and has to be asked about just the names that NOTES.md says.
 - A request, an edit and a resend are each left unsent at each stage, and have to stay under "Not sent yet" whatever then happens to the name. Another researcher on the same phone mustn't see them.
+- An edit of each answer waits on a phone, in five ways, while she edits the request on a laptop. Its read-back mustn't change, one Send has to be stopped, and the next has to save it.
 - Names, lines and syllables are set in random spaces, apostrophes, dashes and invisible characters, and have to be taken as the same. A name is also set between random letters, digits and punctuation, and has to be found and put in bold just where it stands alone.
 
 The app hasn't been tried on a real phone in real sunlight.

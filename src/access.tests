@@ -119,8 +119,9 @@ fn set_up_users(name: Str) -> Customer {
   author.send(team.approval(author, approved))
   author.send(team.rejection(author, returned))
   shown = researcher.send(Server.revisions.begin(approved))
-  change = Edit.of(shown.answers, shown.answers)
-  _ = researcher.send(Server.revisions.save(approved, Seen.of(shown.response), change))
+  researcher.send(
+    Server.revisions.save(approved, Seen.of(shown.response), Seen.of(0), shown.versions[0])
+  )
   entry = copy producer.send(Server.names.list())[0]
   naming = manuscript.Naming { name: entry.name, kind: entry.kind }
   _ = producer.send(Server.manuscript.preview_correction(entry.id, Edit.of(naming, naming)))

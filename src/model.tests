@@ -68,11 +68,9 @@ fn make(crew: Team, edit id: Text, move: Move) {
         submitting = Server.roadside.submit(crew.place_id("Ulverhaugh"), team.answers(way.written))
         id = crew.researcher.send(submitting) catch _ { return }
       } else {
-        shown = crew.researcher.send(Server.revisions.begin(id)).response
-        _ = refusal(
-          crew.researcher,
-          revisions.change(id, case.proposal.pronunciation.text(), way.written, shown),
-        )
+        shown = crew.researcher.send(Server.revisions.begin(id))
+        editing = revisions.change(id, way.written, shown.response, shown.versions.size - 1)
+        _ = refusal(crew.researcher, editing)
       }
     }
     :author_approves => _ = refusal(crew.author, approval(crew.author, id))

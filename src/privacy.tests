@@ -19,7 +19,7 @@ fn meet(crew: Team, id: Str, fate: Fate) {
   if fate is :returned | :sent_again { crew.producer.send(rejection(crew.producer, id)) }
   if fate is :edited | :sent_again {
     shown = crew.researcher.send(Server.revisions.begin(id)).response
-    _ = crew.researcher.send(revisions.change(id, "UH-ver-uh", "uh-VER-uh", shown))
+    crew.researcher.send(revisions.change(id, "uh-VER-uh", shown))
   }
 
   if fate is :withdrawn {

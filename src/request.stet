@@ -55,6 +55,18 @@ pub fn Request.new(place_id: Str, proposal: Proposal, user_id: Str, at: Moment) 
   }
 }
 
+// Gives what it proposed at first, and after each change.
+pub fn Request.versions(self) -> List<Proposal> {
+  var versions = List<Proposal>()
+  for event in @history {
+    if event.act is :sent(proposal) | :edited(proposal) and versions.last() != proposal {
+      versions.push(proposal)
+    }
+  }
+
+  versions
+}
+
 // Sends a request back to the start, unless it's pending and nothing about it has changed.
 pub fn Request.revise(edit self, proposal: Proposal, user_id: Str, at: Moment) {
   is_edit = proposal != @proposal

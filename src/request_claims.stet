@@ -1,7 +1,7 @@
 // What the mutations of a request promise their callers. Each function here makes just that call,
 // and nothing calls it. The claims aren't on the mutations themselves, since the proofs of
 // `State.rules` would then go by the claims, and fail to find what they need in the code.
-import calls { Edit, Seen }
+import calls { Seen }
 import server/backend { Tx, User }
 import ../share/pronunciation
 import ./access
@@ -86,8 +86,18 @@ pub fn save(
   edit tx: Tx,
   id: Text,
   seen: Seen<Response>,
-  change: Edit<Answers>,
-) -> Answers {
+  version: Seen<Int>,
+  answers: Answers,
+) {
+  // An edit is saved whole, and never over a version that she didn't know of.
+  claim if succeeds {
+    saved_request(db, id) is some(saved) and is_as_typed(saved.proposal, answers)
+  }
+
+  claim if succeeds {
+    saved_request(old db, id)?.versions().size == version.value + 1
+  }
+
   // An edit never undoes an approval or a return that the screen didn't show.
   claim if succeeds {
     saved_request(old db, id) is some(was) and match was.stage {
@@ -98,7 +108,7 @@ pub fn save(
     }
   }
 
-  revisions.save(user, edit db, edit tx, id, seen, change)
+  revisions.save(user, edit db, edit tx, id, seen, version, answers)
 }
 
 pub fn withdraw(user: User, edit db: State, edit tx: Tx, id: Text, seen: Seen<Proposal>) {

@@ -1,6 +1,6 @@
 // A researcher's second thoughts: editing a request, sending a returned one again, or withdrawing
 // it.
-import calls { Edit, Seen }
+import calls { Seen }
 import server/backend { Tx, User }
 import ./access
 import ./request { Objection, Proposal, Stage }
@@ -11,7 +11,9 @@ import ./state { State }
 // passes back the one that it showed.
 pub type Response = awaited | author_approved | returned(Objection)
 
-pub data Revision { prompt: Prompt, answers: Answers, response: Response }
+// `versions` has her answers as she first sent them, and after each change. An edit begins from one
+// of them, which is known by its position.
+pub data Revision { prompt: Prompt, versions: List<Answers>, response: Response }
 
 const has_changed = "There's news of this request. Read it before you send this."
 
@@ -21,28 +23,29 @@ export query begin(user: User, db: State, id: Text) -> Revision {
   saved = access.request_to_change(db, user, id).request
   Revision {
     prompt: roadside.prompt_for(db, user, saved.place_id),
-    answers: answers_of(saved.proposal),
+    versions: saved.versions().map(answers_of),
     response: response_at(saved.stage),
   }
 }
 
+// `version` is the one that she means to replace.
 export mutation save(
   user: User,
   edit db: State,
   edit tx: Tx,
   id: Text,
   seen: Seen<Response>,
-  change: Edit<Answers>,
-) -> Answers {
+  version: Seen<Int>,
+  answers: Answers,
+) {
   opened = access.request_to_change(db, user, id)
-  answers = change.over(answers_of(opened.request.proposal))
+  version.check_unchanged(opened.request.versions().size - 1)
   seen.check_unchanged(response_at(opened.request.stage), has_changed)
   var changed = opened.request
   proposal = roadside.proposal_for(db, changed.place_id, answers)
   if not changed.stage.is_pending() { roadside.check_none_pending(db, changed.place_id) }
   changed.revise(proposal, user.id, tx.now)
   db.put_request(id, opened.owner, changed)
-  answers_of(proposal)
 }
 
 export mutation withdraw(user: User, edit db: State, edit tx: Tx, id: Text, seen: Seen<Proposal>) {

@@ -10,8 +10,13 @@ with scenarios
 // What a researcher is shown after `team.rejection`.
 pub const as_returned: Response = :returned(Objection { reason: :second_opinion, note: "" })
 
-pub fn change(id: Str, from: Str, to: Str, seen: Response = :awaited) -> calls.ExportCall<Answers> {
-  Server.revisions.save(id, Seen.of(seen), Edit.of(team.answers(from), team.answers(to)))
+pub fn change(
+  id: Str,
+  to: Str,
+  seen: Response = :awaited,
+  version: Int = 0,
+) -> calls.ExportCall<()> {
+  Server.revisions.save(id, Seen.of(seen), Seen.of(version), team.answers(to))
 }
 
 test "an edit clears the author's approval, after a warning" with test_tabs {
@@ -41,16 +46,16 @@ test "changing only who told her clears it too, but changing nothing doesn't" {
     (id, was) = (crew.ask("Cholverley", "CHOW-lee"), team.answers("CHOW-lee"))
     crew.author.send(approval(crew.author, id))
     seen = Seen.of(Response.author_approved)
-    _ = crew.researcher.send(Server.revisions.save(id, seen, Edit.of(was, Answers {
+    crew.researcher.send(Server.revisions.save(id, seen, Seen.of(0), Answers {
       ..was,
       sounds: "Chow-lee ",
-    })))
+    }))
 
     expect case_seen_by(crew.author, id).status is :with_producer
-    _ = crew.researcher.send(Server.revisions.save(id, seen, Edit.of(was, Answers {
+    crew.researcher.send(Server.revisions.save(id, seen, Seen.of(0), Answers {
       ..was,
       source: "The postman",
-    })))
+    }))
 
     expect case_seen_by(crew.author, id).status is :with_author
   })
@@ -117,7 +122,7 @@ test "it can't be sent again while another request for the name is pending" {
     id = crew.ask("Cholverley", "CHOW-lee")
     crew.author.send(rejection(crew.author, id))
     _ = crew.ask("Cholverley", "CHUM-lee")
-    expect refusal(crew.researcher, change(id, "CHOW-lee", "chow-LEE", as_returned))
+    expect refusal(crew.researcher, change(id, "chow-LEE", as_returned))
       == "A request for Cholverley is already waiting for approval."
   })
 }
@@ -129,7 +134,7 @@ test "an author isn't taken to approve an edit that they haven't seen" with test
     tab = crew.author.open_tab("/requests/{id}")
     tab.set_network(:late_request(2s))
     tab.click("Approve")
-    _ = crew.researcher.send(change(id, "CHOW-lee", "chow-LEE"))
+    crew.researcher.send(change(id, "chow-LEE"))
     expect becomes_true(20s, () => tab.has_text(css("body"), "changed since"))
     expect case_seen_by(crew.author, id).status is :with_author
     expect becomes_true(20s, () => tab.texts(css(".spoken")) == ["chow-LEE"])
@@ -142,7 +147,7 @@ test "nor is it returned or withdrawn from a screen that hasn't seen the edit" {
     id = crew.ask("Cholverley", "CHOW-lee")
     returning = rejection(crew.author, id)
     withdrawing = Server.revisions.withdraw(id, Seen.of(case_seen_by(crew.researcher, id).proposal))
-    _ = crew.researcher.send(change(id, "CHOW-lee", "chow-LEE"))
+    crew.researcher.send(change(id, "chow-LEE"))
     expect crew.author.send(returning) fails e and e.code == "changed_elsewhere"
     expect crew.researcher.send(withdrawing) fails e and e.code == "changed_elsewhere"
   })
@@ -172,8 +177,7 @@ test "withdrawing a request frees its name, and is final" with test_tabs {
     tab.click("Yes, withdraw it")
     expect tab.is_visible("Withdrawn") and not tab.is_visible("Edit")
     expect refusal(crew.author, late_approval) == "This request has been withdrawn."
-    expect refusal(crew.researcher, change(id, "CHOW-lee", "CHUM-lee"))
-      == "This request has been withdrawn."
+    expect refusal(crew.researcher, change(id, "CHUM-lee")) == "This request has been withdrawn."
     _ = crew.ask("Cholverley", "CHUM-lee")
     tab.click("All requests")
     expect tab.texts(css(".requests-open .spoken")) == ["CHUM-lee"]
@@ -189,8 +193,7 @@ test "nobody else can edit or withdraw it" with test_tabs {
     expect crew.author.open_tab("/requests/{id}").count(css(".owner-buttons")) == 0
     for other in [crew.author, crew.producer, crew.admin] {
       expect refusal(other, withdrawing) == "Only whoever made a request can change it."
-      expect refusal(other, change(id, "CHOW-lee", "CHUM-lee"))
-        == "Only whoever made a request can change it."
+      expect refusal(other, change(id, "CHUM-lee")) == "Only whoever made a request can change it."
     }
 
     expect refusal(bo, withdrawing) == "There's no such request."

@@ -32,6 +32,7 @@ pub data PlainRequest {
   proposal: Proposal,
   status: Status = :with_author,
   first_approver: Int? = none,
+  edits: Int = 0,
 }
 
 pub data Model {
@@ -70,7 +71,7 @@ pub fn Model.verdict(self, who: Int, move: Move, seen: Model) -> Verdict {
       asked = @requests[at]
       if not @may_change(who, at) { return :refused }
       shown = seen.requests[at]
-      if (shown.proposal, shown.status) != (asked.proposal, asked.status) { return :stale }
+      if (shown.edits, shown.status) != (asked.edits, asked.status) { return :stale }
       done_if(
         @in_force[asked.name] != proposal.pronunciation
           and (is_pending(asked) or not @has_pending(asked.name))
@@ -157,6 +158,7 @@ pub fn Model.apply(edit self, who: Int, move: Move, new_id: Str, now: Moment?) {
     :revise(at, proposal) => {
       edit asked = @requests[at]
       if is_pending(asked) and asked.proposal == proposal { return }
+      if asked.proposal != proposal { asked.edits += 1 }
       asked = PlainRequest { ..asked, proposal, status: :with_author, first_approver: none }
     }
     :withdraw(at) => @requests[at].status = :withdrawn

@@ -155,14 +155,14 @@ fn Studio.send(self, who: Int, move: Move, seen: Model, now: Model) -> Text {
     :submit(name, proposal) =>
       return person.send(Server.roadside.submit(@place_ids[name], answers(proposal)))
     :revise(at, proposal) => {
-      change = Edit.of(answers(seen.requests[at].proposal), answers(proposal))
+      (id, version) = (seen.requests[at].id, Seen.of(seen.requests[at].edits))
       response: revisions.Response = match seen.requests[at].status {
         :with_producer => :author_approved
         :returned => revisions.as_returned
         else => :awaited
       }
 
-      _ = person.send(Server.revisions.save(seen.requests[at].id, Seen.of(response), change))
+      person.send(Server.revisions.save(id, Seen.of(response), version, answers(proposal)))
     }
     :withdraw(at) => person.send(
       Server.revisions.withdraw(seen.requests[at].id, Seen.of(seen.requests[at].proposal))

@@ -36,7 +36,7 @@ test "when an edit races final approval, what's in force is only ever what both 
     id = crew.ask("Cholverley", "CHOW-lee")
     crew.author.send(approval(crew.author, id))
     (approving, editing) =
-      (approval(crew.producer, id), revisions.change(id, "CHOW-lee", "CHUM-lee", :author_approved))
+      (approval(crew.producer, id), revisions.change(id, "CHUM-lee", :author_approved))
     simulate(only: [], () => {
       refusals = tasks.map_index(2, i => {
         if i == 0 { refusal(crew.producer, approving) } else { refusal(crew.researcher, editing) }
@@ -75,7 +75,7 @@ test "when a resent request races a new one for its name, only one is pending" {
     (crew, (bo, _)) = (team.assemble(), invited("Bo", :researcher))
     id = crew.ask("Quernhowe", "KWER-noo")
     crew.author.send(rejection(crew.author, id))
-    resending = revisions.change(id, "KWER-noo", "kwer-NOO", revisions.as_returned)
+    resending = revisions.change(id, "kwer-NOO", revisions.as_returned)
     sending = Server.roadside.submit(crew.place_id("Quernhowe"), team.answers("KERN-how"))
     simulate(only: [], () => {
       refusals = tasks.map_index(2, i => {

@@ -2,6 +2,7 @@
 import test_tabs { BrowserTab, css, role }
 import server/scenarios
 import ./main { play }
+import ./revisions
 import ./roadside { answer }
 import ./team { Team, approval, case_seen_by, rejection }
 
@@ -104,18 +105,19 @@ test "whatever she edits on each device, one Send is stopped, and the next saves
   play(() => {
     crew = team.assemble()
     id = crew.ask("Quernhowe", "KWER-noo")
-    match each(Before.all) {
+    (mine, other, pause) = (each(0..3), each(0..5), each(0..5))
+    match Before.all[(mine + other + pause) % 3] {
       :pending => {}
       :approved_by_author => crew.author.send(approval(crew.author, id))
       :returned => crew.author.send(rejection(crew.author, id))
     }
 
-    (phone, meanwhile) = (editing_on("phone", crew, id), each(Meanwhile.all))
-    give(phone, on_the_phone[each(0..3)])
+    (phone, meanwhile) = (editing_on("phone", crew, id), Meanwhile.all[pause])
+    give(phone, on_the_phone[mine])
     left = read_back(phone)
     if meanwhile is :goes_to_list { go_to_list(phone) }
     if meanwhile is :is_pocketed { phone.hide() }
-    for given in on_the_laptop[each(0..5)] {
+    for given in on_the_laptop[other] {
       laptop = editing_on("laptop", crew, id)
       give(laptop, given)
       laptop.click("Send")
@@ -133,7 +135,7 @@ test "whatever she edits on each device, one Send is stopped, and the next saves
     expect read_back(phone) == left
     phone.click("Send")
     expect case_seen_by(crew.author, id) == saved and read_back(phone) == left
-    expect phone.texts(role(:alert)) == [was_edited]
+    expect phone.texts(css(".notice [role=alert]")) == [was_edited]
     phone.click("Send")
     expect with_author(crew, id) == left and phone.address() == "/requests/{id}"
     phone.visit("/ask")
@@ -156,5 +158,53 @@ test "an edit from elsewhere doesn't change the questions that she has already p
     expect read_back(phone) == "KWER-noo Told by Ann"
     phone.click("Send")
     expect phone.is_visible(was_edited)
+  })
+}
+
+test "her own Send, whose reply was lost, isn't taken for an edit from elsewhere" {
+  play(() => {
+    crew = team.assemble()
+    id = crew.ask("Quernhowe", "KWER-noo")
+    phone = editing_on("phone", crew, id)
+    answer(phone, "kwor nuh", "nuh", "Ann")
+    phone.set_network(:lost_reply(1))
+    phone.click("Send")
+    phone.reload()
+    expect read_back(phone) == "kwor-NUH Told by Ann"
+
+    phone.click("Back")
+    phone.type(role(:field), "Bo")
+    phone.visit("/ask")
+    open_unsent(phone)
+    phone.click("Send")
+    expect with_author(crew, id) == "kwor-NUH Told by Bo"
+  })
+}
+
+// ## Drafts from an earlier release
+
+// What that release stored for a change of who told her, to "Ann".
+const earlier_draft = `{"id":"earlier","place":"/requests/REQUEST/edit#answers",`
+  + `"path":"/requests/REQUEST/edit","key":"REQUEST[]","presets":[],"changes":[[["source"],`
+  + `"{\"kind\":\"text\",\"isOptional\":false,\"names\":[],\"parts\":[],\"rowKey\":null,\"hasPassword\":false}",`
+  + `[0,"Tom at the ford","Tom at the ford",null,false,[]],[0,"Ann","Ann",null,false,[]]]],`
+  + `"fields":{"source":[{"label":"","text":"Ann"}]},"changedAt":1803891600771}`
+
+test "they still open, and one Send is stopped if the request has ever been edited" {
+  play(() => {
+    (crew, is_edited) = (team.assemble(), each(false, true))
+    id = crew.ask("Quernhowe", "KWER-noo")
+    if is_edited { crew.researcher.send(revisions.change(id, "KWOR-nuh")) }
+    phone = crew.researcher.open_tab("/ask")
+    phone.store(:unsent, "stet-draft/earlier", earlier_draft.replace("REQUEST", id))
+    phone.reload()
+    open_unsent(phone)
+    shown = read_back(phone)
+    expect shown == if is_edited { "KWOR-nuh Told by Ann" } else { "KWER-noo Told by Ann" }
+    phone.click("Send")
+    expect phone.is_visible(was_edited) == is_edited
+    if is_edited { phone.click("Send") }
+    phone.visit("/ask")
+    expect with_author(crew, id) == shown and not phone.is_visible("Not sent yet")
   })
 }

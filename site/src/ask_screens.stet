@@ -7,11 +7,10 @@ import router
 import ../../src/roadside { Answers }
 import ./layout { Layout }
 import ./questions { Question, Step }
+import ./unsent
 
 pub view Roadside(children: view()) in Layout {
-  live is_in_doubt = drafts.all.any(it => it.has_form and it.status is :checking | :may_be_saved)
-
-  <main class="sunlight light roadside" class.in-doubt={@is_in_doubt}>
+  <main class="sunlight light roadside" class.in-doubt={unsent.is_in_doubt}>
     // Left to itself, a warning about a lost signal would cover the buttons.
     <Notices status class="signal-notice"/>
     children()

@@ -9,6 +9,9 @@ import ../../src/roadside { Choice }
 // A name can have several drafts, as for a new request and for an edit, or from two tabs.
 pub data Unsent { key place_id: Text, name: Text, drafts: List<drafts.Summary> }
 
+// Whether this screen's answers were sent before it opened, and may or may not have arrived.
+pub live is_in_doubt = drafts.all.any(it => it.has_form and it.status is :checking | :may_be_saved)
+
 // The path is "/ask/PLACE" or "/requests/REQUEST/edit".
 fn id_in(draft: drafts.Summary) -> Text { draft.path.split('/').list()[2] }
 
