@@ -52,6 +52,19 @@ test "a name can't be entered twice, however it's typed" {
   })
 }
 
+test "nor with an okina for its apostrophe, minus signs for its hyphens, or curly quotes" {
+  play(() => {
+    producer = team.assemble().producer
+    for name in ["Ka‘ena".text(), "Pen-y-ghent", `The "Nab"`] {
+      producer.send(Server.manuscript.add_place(name, :hill))
+    }
+
+    again = each("Ka\u{2bb}ena", "Pen\u{2212}y\u{2212}ghent", "The “Nab”")
+    expect refusal(producer, Server.manuscript.add_place(again, :hill))
+      == "That name is in the book already."
+  })
+}
+
 test "nor by pasting it from the manuscript, with a curly apostrophe or a soft hyphen" {
   play(() => {
     producer = team.assemble().producer

@@ -61,6 +61,19 @@ test "changing only who told her clears it too, but changing nothing doesn't" {
   })
 }
 
+test "nor does the space that a phone's keyboard adds after who told her" with test_tabs {
+  play(() => {
+    crew = team.assemble()
+    id = crew.ask("Cholverley", "CHOW-lee")
+    crew.author.send(approval(crew.author, id))
+    approved = case_seen_by(crew.author, id)
+    tab = crew.researcher.open_tab("/requests/{id}/edit")
+    roadside.answer(tab, "chow lee", "chow", "Tom at the ford ")
+    tab.click("Send")
+    expect tab.address() == "/requests/{id}" and case_seen_by(crew.author, id) == approved
+  })
+}
+
 test "a returned request can be sent again as it was, and starts over" with test_tabs {
   play(() => {
     crew = team.assemble()

@@ -111,6 +111,33 @@ test "a line that's found again keeps its mark and its Undo, however it's typese
   })
 }
 
+// Text from a PDF may have "fi" as one character.
+fn with_ligature(text: Str) -> Text { text.replace("filled", "\u{fb01}lled") }
+
+test "a ligature doesn't cost a good take" {
+  play(() => {
+    crew = team.assemble()
+    crew.settle("Marlsthwaite", "MARLZ-thwayt")
+    expect outline(paste(crew, 1, with_ligature(own_sentences(1))))
+      == "kept 5, new [], removed [], left []"
+    expect lines_of(crew, 1).filter(line => line.page == 14).map(line => line.progress) == [:good]
+    expect booth.retake_pages(crew.narrator) == []
+  })
+}
+
+test "nor does it stop a retake from being marked" {
+  play(() => {
+    crew = team.assemble()
+    crew.settle("Marlsthwaite", "MAR-slit")
+    _ = paste(crew, 1, own_sentences(1))
+    expect outline(paste(crew, 1, with_ligature(own_sentences(1))))
+      == "kept 5, new [], removed [], left []"
+    expect booth.retake_pages(crew.narrator) == [14, 23]
+    _ = mark(crew, 1, 14)
+    expect booth.retake_pages(crew.narrator) == [23]
+  })
+}
+
 test "repeats pair up in order" {
   play(() => {
     crew = team.assemble()
