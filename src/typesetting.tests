@@ -1,6 +1,8 @@
 // Text comes from manuscripts and phones, which set the same words in different characters. What
 // reads the same has to be taken as the same, wherever the app compares it.
+import calls { Seen }
 import test_tabs { css }
+import text_search
 import server/scenarios
 import ../share/pronunciation
 import ../share/typography
@@ -8,25 +10,38 @@ import ./account { signed_in }
 import ./main { play }
 import ./manuscript
 import ./names
-import ./team { refusal }
+import ./revisions
+import ./roadside { Answers }
+import ./team { approval, case_seen_by, refusal }
+import ./texts { lines_of, outline, paste }
 
 type Picks = [u8; 24]
 
 const spaces: [Str] = [" ", "  ", "\n", " \r\n", "\t", "\u{a0}", "\u{202f}", "\u{2009}"]
-const apostrophes: [Str] = ["'", "’", "‘", "ʼ"]
-const dashes: [Str] = ["-", "\u{2010}", "\u{2011}", "–", "—"]
+const apostrophes: [Str] = ["'", "’", "‘", "ʼ", "\u{2bb}", "‛", "′"]
+const quotes: [Str] = ["\"", "“", "”", "„", "\u{2033}"]
+const dashes: [Str] = ["-", "\u{2010}", "\u{2011}", "–", "—", "\u{2212}"]
+
+const ligatures: [(Str, Str)] = [
+  ("ffi", "ﬃ"), ("ffl", "ﬄ"), ("ff", "ﬀ"), ("fi", "ﬁ"), ("fl", "ﬂ"), ("st", "ﬅ"), ("st", "ﬆ"),
+]
 
 // Most letters are followed by nothing, and the rest by something that can't be seen.
 const unseen: [Str] = ["", "", "", "", "", "\u{ad}", "\u{200b}", "\u{2060}", "\u{200e}"]
 
 // Sets the text in other characters, without changing how it reads.
 fn typeset(text: Str, picks: Picks) -> Text {
-  var set = ""
-  for c in text.chars {
+  var joined = Text(text), set = ""
+  for at, (letters, ligature) in ligatures {
+    if picks[at] % 2 == 0 { joined = joined.replace(letters, ligature) }
+  }
+
+  for c in joined.chars {
     pick = Int(picks[set.size % picks.size])
     set.add(match c {
       ' ' => spaces[pick % spaces.size]
       '\'' => apostrophes[pick % apostrophes.size]
+      '"' => quotes[pick % quotes.size]
       '-' => dashes[pick % dashes.size]
       'ô' if pick % 2 == 1 => "o\u{302}"
       else => "{c}{unseen[pick % unseen.size]}"
@@ -37,8 +52,8 @@ fn typeset(text: Str, picks: Picks) -> Text {
 }
 
 test "a pronunciation is the same however it's typeset" (picks: Picks) {
-  expect pronunciation.heard(typeset("'am l'n-gwô", picks), 1)
-    == pronunciation.Pronunciation { syllables: ["'am", "l'n", "gwô"], stress: 1 }
+  expect pronunciation.heard(typeset("'am l'n-gwô stiff", picks), 1)
+    == pronunciation.Pronunciation { syllables: ["'am", "l'n", "gwô", "stiff"], stress: 1 }
 }
 
 test "a name is in the book once, and is found in its lines, however each is typeset" (
@@ -61,6 +76,69 @@ test "a name is in the book once, and is found in its lines, however each is typ
     for other in ["St Bees-le-Môr", "St Bee's-le-Mor", "St Bee's le Môr"] {
       expect refusal(admin, Server.manuscript.add_place(typeset(other, second), :hamlet)) == ""
     }
+  })
+}
+
+// The search for mentions has its own idea of these marks. If it took one that the rest of the app
+// didn't, two names could share a word.
+test "any character that's searched as an apostrophe, a quote or a dash is compared as one" {
+  for code in 0..=0xffff {
+    c = Char.of(code) else continue
+    mark = text_search.fold("{c}")
+    if mark is "'" | "\"" | "-" { expect typography.plain("{c}") == mark }
+  }
+}
+
+const stiff_text = `"It's a stiff, baffling walk to Sheffield's Môr - at first." Off to Westcliff.`
+const stiff_names: [Str] = ["Sheffield's Môr", "Westcliff"]
+
+test "a text's lines are found and kept, however it and its names are typeset" (
+  names: Picks,
+  first: Picks,
+  second: Picks,
+) with scenarios {
+  play(() => {
+    crew = team.assemble()
+    for name in stiff_names { texts.add_name(crew.producer, typeset(name, names)) }
+    _ = paste(crew, 7, "[p. 1] {typeset(stiff_text, first)}")
+    marked = texts.mark(crew, 7, 1)
+    expect outline(paste(crew, 7, "[p. 1] {typeset(stiff_text, second)}"))
+      == "kept 2, new [], removed [], left []"
+    expect lines_of(crew, 7) == marked
+    for name in stiff_names {
+      expect refusal(crew.producer, Server.manuscript.add_place(typeset(name, second), :hill))
+        == "That name is in the book already."
+    }
+  })
+}
+
+test "æ and œ are letters, and not typesetting" with scenarios {
+  play(() => {
+    (crew, (joined, apart)) = (team.assemble(), each(("æ", "ae"), ("œ", "oe")))
+    _ = paste(crew, 7, "[p. 1] Quernhowe is C{apart}sar's.")
+    expect outline(paste(crew, 7, "[p. 1] Quernhowe is C{joined}sar's."))
+      == "kept 0, new [1], removed [1], left []"
+    for letters in [joined, apart] { texts.add_name(crew.producer, "C{letters}r") }
+  })
+}
+
+test "answers that read the same aren't an edit, however they're typeset" (
+  first: Picks,
+  second: Picks,
+) with scenarios {
+  answers = [first, second].map(picks => Answers {
+    sounds: typeset("l'n-stiff", picks),
+    stress: 0,
+    source: typeset(`Fay's "first" mate - at the office `, picks),
+  })
+
+  play(() => {
+    crew = team.assemble()
+    id = crew.researcher.send(Server.roadside.submit(crew.place_id("Quernhowe"), answers[0]))
+    crew.author.send(approval(crew.author, id))
+    (approved, seen) = (case_seen_by(crew.author, id), Seen.of(revisions.Response.author_approved))
+    crew.researcher.send(Server.revisions.save(id, seen, Seen.of(0), answers[1]))
+    expect case_seen_by(crew.author, id) == approved
   })
 }
 
