@@ -34,8 +34,9 @@ Everyone signs in, and has one role.
 14. Saving a text or a name never loses a retake, changes how an existing line is on tape, or makes a new line match.
 15. Saving the same text again changes nothing.
 16. Correcting a name never changes a pronunciation in force, or loses a request, an approval or a retake.
-17. A name is in the book once, whatever its capitals.
+17. A name is in the book once, whatever its capitals or typesetting.
 18. What a researcher sends is the answers that she gave, and never a mix of two edits.
+19. Typesetting never makes the same words count as changed.
 
 ## Other rules
 - A pronunciation has 1 to 8 syllables of up to 12 letters or apostrophes, and exactly one is stressed. Spaces and dashes both divide syllables, and capitals are ignored.
@@ -45,7 +46,7 @@ Everyone signs in, and has one role.
 - A returned request isn't pending. Its researcher can send it again, changed or not, and it starts over with the author.
 - If she makes a new request for a name in place of a returned one, her list of names goes by the new one. The old one stays under Requests until she withdraws it.
 - An approval stands if all that its screen showed is true again by then, whatever has happened in between.
-- Saving a pending request without changing anything isn't an edit, so its approval stays.
+- Saving a pending request without changing anything isn't an edit, so its approval stays. Nor is changing just the spaces or the typesetting of who told her.
 - The author isn't shown what a request would cost in retakes, and can't give that as a reason, since they judge only whether it's right.
 - Someone whose role changes can still edit or withdraw a request that they made, unless they become a narrator or lose their role.
 - A researcher's list begins with "Not sent yet", which has each name for which this phone holds unsent answers of hers, finished or not, for a request or an edit. That name is in no other group meanwhile. An edit counts once she has changed something or pressed Send.
@@ -62,7 +63,7 @@ Everyone signs in, and has one role.
 - A press can be undone from its notice straight afterwards, whatever the answers. Later, a line's own row undoes its latest mark, but a retake's row offers no Undo.
 - What was on tape before a mark isn't shown to the narrator, since it may never have been approved.
 - If an earlier pronunciation is approved again, the lines that still have it stop being retakes.
-- Text is compared as it reads, whichever way its apostrophes curl, whichever dash it has, and whatever line breaks, extra spaces or invisible characters were pasted with it.
+- Text is compared as it reads, whichever way its apostrophes and quotes curl, whichever dash it has, and whatever line breaks, extra spaces or invisible characters were pasted with it. An okina or a prime reads as an apostrophe, and a minus sign as a dash. A ligature from U+FB00 to U+FB06 reads as its separate letters, but æ and œ don't.
 - Two places with one name share a pronunciation. Two spellings are two names, as Newtown and New Town are.
 - The sample book, chapters and their texts can't be removed, and a recorded line can't be removed by hand.
 - A name can be removed with all its lines, typed or found, after confirming, unless it was ever asked about or one of them is on tape. That's refused if its spelling or its number of lines has changed since it was shown.
@@ -78,7 +79,7 @@ Everyone signs in, and has one role.
 - A mention that runs across a sentence's end, even a blank line, takes both sentences as its line. Mentions of one name that share a sentence share a line, so "From St. Bride's we went back to St. Bride's." is one line, whole.
 - A line's page is the one on which it begins. Lines are listed in the text's order, and within a sentence by where each name first comes, the shorter first.
 - Adding a name finds its lines in every text. A chapter with a text has no lines added or removed by hand.
-- A line whose name and words are found again keeps what's on tape and its Undo, and takes its new page. Repeats pair up in the order that they're listed. Words are compared as they read, whichever way their quotes curl, and the line keeps its own typesetting.
+- A line whose name and words are found again keeps what's on tape and its Undo, and takes its new page. Repeats pair up in the order that they're listed. Words are compared as they read, and the line keeps its own typesetting.
 - A line that isn't found is removed, unless it's on tape. Then it stays, listed last and marked "No longer in the text", and counts as before in retakes and costs. It's still one of its chapter's lines, but a request's screen doesn't quote it. It can't be marked or undone, and "Mark all retaken" leaves it out. The narrator can confirm that it's off the tape, which removes it. If a later text has it again, it's an ordinary line.
 - A new line from a chapter's first text, or for a new name or spelling, counts as on tape in a way that nobody noted if any line of that chapter is on tape, even one that's no longer in the text. Every other new line is "To record".
 - A preview comes before saving a text, or a name that a text mentions. It lists the lines that would be new, and says which count as on tape. A text's also lists those that would be removed or left on tape, including any that were left before, and counts those kept. Cancelling saves nothing.

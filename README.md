@@ -18,7 +18,7 @@ A producer or an admin opens a chapter, presses "Paste the text", and begins eac
 - An abbreviation ends a sentence unless a small letter comes next, so "Mr. Hale met us at Cark" gives the line "Hale met us at Cark". A name that spans the break, as St. Bride's does, joins the two parts for its own line only.
 - Nothing ends at "…", a colon, or another script's stop such as "。", or at a stop that's followed by a footnote's number. A heading with no stop needs a blank line after it. So does a sentence that's followed by a small letter.
 - Only [p. 93], with any spaces or a capital P, is a marker. [p. iv] and [pp. 3-4] are words. A marker isn't a space, so "Pen[p. 4]Gwaelog" reads "PenGwaelog", and a blank line beside one still ends the sentence.
-- Changing any word, capital or punctuation mark in a sentence makes it another line. If the old one is on tape, it stays until the narrator confirms that it's off.
+- Changing any word, capital or punctuation mark in a sentence makes it another line. If the old one is on tape, it stays until the narrator confirms that it's off. Curly quotes, dashes and ligatures such as ﬁ aren't changes, but æ for ae is, and so is … for three stops.
 
 **Mentions**
 - They go by spelling, and not by meaning. "Hope springs eternal" mentions Hope, "Keigh Fell" mentions Keigh, and names that differ only in their accents mention each other. Such a line can't be removed while the text has it.
@@ -85,7 +85,7 @@ The rest is proved of the calls that the server has today. A new one needs claim
 - A line that's no longer in the text can't be marked or undone. Taking it off the tape goes through only if it's still as it was shown, and removes no other.
 - A text is saved only if a fresh preview has the same fingerprint as the one that was confirmed. It's only tested that a preview lists the right lines, that any change to them changes its fingerprint, and that a name or a correction is checked in the same way.
 - A correction is saved only if the name still has the spelling and the kind that she began from.
-- An edit goes through only if its screen showed any approval or return that it would undo. It's saved with all the answers that were sent, and only over the version of the request that the page names. Counting those versions is only tested, and so is that the page keeps her answers together.
+- An edit goes through only if its screen showed any approval or return that it would undo. It's saved with all the answers that were sent, and only over the version of the request that the page names. If they read the same as a pending request's, that stays as it was, with its approval. Counting the versions is only tested, and so is that the page keeps her answers together.
 - A withdrawal goes through only if the proposal is still as it was shown.
 
 **Valid work is accepted**
@@ -101,7 +101,7 @@ Besides what's named above, `stet test` covers the screens, accounts, people act
 - The narrator presses each button after every order of their own marks, an approval, a long wait and a reload, and has to be asked about just the names that NOTES.md says.
 - A request, an edit and a resend are each left unsent at each stage, and have to stay under "Not sent yet" whatever then happens to the name. Another researcher on the same phone mustn't see them.
 - An edit of each answer waits on a phone, in five ways, while she edits the request on a laptop. Its read-back mustn't change, one Send has to be stopped, and the next has to save it.
-- Names, lines and syllables are set in random spaces, apostrophes, dashes and invisible characters, and have to be taken as the same. A name is also set between random letters, digits and punctuation, and has to be found and put in bold just where it stands alone.
+- Names, lines, texts, syllables and who told her are set in random spaces, apostrophes, quotes, dashes, ligatures and invisible characters, and have to be taken as the same. A name is also set between random letters, digits and punctuation, and has to be found and put in bold just where it stands alone.
 
 The app hasn't been tried on a real phone in real sunlight.
 

@@ -30,7 +30,7 @@ fn find_where(text: Str, name: Str, counts: fn(Str) -> Bool) -> List<Span> {
 fn retyped(text: Str) -> (Text, List<Size>) {
   var typed = "", origins = List<Size>()
   for (at, c) in unicode.char_indices(text) {
-    typed.push_char(typography.plain_char(c) else continue)
+    typography.add_plain(edit typed, c)
     origins.grow_by(typed.size - origins.size, at)
   }
 
@@ -113,7 +113,7 @@ expect Prose("Bee \u{306} Bee").find("Bee \u{306}") == [Span { start: 0, end: 6 
 expect Prose("").find("Ure").is_empty() and Prose("Ure").find("").is_empty()
 
 // These overlap, touch, and change their size or vanish when they're folded.
-const pieces = "Bee|bee|BÉE|Be\u{ad}e|e\u{301}| | | | |-|’|'|.|ß|SS|İ|й|\u{306}|Σ|ς|山"
+const pieces = "Bee|bee|BÉE|Be\u{ad}e|e\u{301}| | | | |-|’|'|.|ß|SS|ﬆ|st|İ|й|\u{306}|Σ|ς|山"
 
 fn joined(picks: [u8]) -> Text {
   choices = pieces.split('|').list()

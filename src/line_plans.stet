@@ -1,6 +1,6 @@
 // Works out how the book's lines have to change to fit its texts, and changes them.
 import server/backend { Tx }
-import ../share/typography
+import ../share/typography { plain }
 import ./book { Line, Origin, Place }
 import ./book_spec
 import ./finding { Found }
@@ -152,8 +152,6 @@ type Wording = (Text, Text)
 // This also counts the lines before it that have the same, so that repeats pair up in order.
 type Key = (Wording, Int)
 
-fn as_read(text: Str) -> Text { typography.plain(text).replace("“", "\"").replace("”", "\"") }
-
 fn next_key(edit counts: Map<Wording, Int>, words: Wording) -> Key {
   count = counts.get(words) else 0
   counts[words] = count + 1
@@ -163,17 +161,17 @@ fn next_key(edit counts: Map<Wording, Int>, words: Wording) -> Key {
 fn by_key(lines: [Found]) -> Map<Key, Found> {
   claim result.values() == lines
   claim every key, found in result {
-    lines.has(found) and key.0 == (found.place_id, as_read(found.text))
+    lines.has(found) and key.0 == (found.place_id, plain(found.text))
   }
 
   var keyed = Map<Key, Found>(), counts = Map<Wording, Int>()
   for done, found in lines {
     invariant keyed.values() == lines[..done]
     invariant every key, it in keyed {
-      key.0 == (it.place_id, as_read(it.text)) and key.1 < (counts.get(key.0) else 0)
+      key.0 == (it.place_id, plain(it.text)) and key.1 < (counts.get(key.0) else 0)
     }
 
-    keyed[next_key(edit counts, (found.place_id, as_read(found.text)))] = found
+    keyed[next_key(edit counts, (found.place_id, plain(found.text)))] = found
   }
 
   keyed
@@ -208,7 +206,7 @@ fn pair_up(rows: [(Text, Line)], lines: [Found]) -> (List<Found>, Fates) {
       if fates.get(it) is some(some(found)) { lines.has(found) and reads_as(was, found) }
     }
 
-    key = next_key(edit counts, (line.place_id, as_read(line.text)))
+    key = next_key(edit counts, (line.place_id, plain(line.text)))
     prove not fates.has(id)
     prove if keyed.get(key) is some(found) { lines.has(found) and reads_as(line, found) }
     ids[key] = id
@@ -341,7 +339,7 @@ spec fn is_in_texts(db: State, id: Str, place_id: Str, chapters: [Int]) -> Bool 
 
 spec fn reads_as(line: Line, found: Found) -> Bool {
   line.place_id == found.place_id
-    and (line.text == found.text or as_read(line.text) == as_read(found.text))
+    and (line.text == found.text or plain(line.text) == plain(found.text))
 }
 
 pub spec fn is_line_of(line: Line, found: Found) -> Bool {

@@ -2,6 +2,7 @@
 import server/private_rows { Private }
 import server/store
 import ../share/pronunciation { Pronunciation }
+import ../share/typography
 
 pub type Source = Text
   where not it.is_blank() and it.char_count() <= 200, "Say who told you, in up to 200 characters."
@@ -10,6 +11,11 @@ pub type Note = Text where it.char_count() <= 500, "Keep the note to 500 charact
 
 // What the researcher heard, and from whom.
 pub data Proposal { pronunciation: Pronunciation, source: Source }
+
+fn Proposal.reads_as(self, other: Proposal) -> Bool {
+  @pronunciation == other.pronunciation
+    and typography.plain(@source) == typography.plain(other.source)
+}
 
 pub table Reason | label: Str {
   wrong_sounds   | "The sounds aren't right"
@@ -59,7 +65,8 @@ pub fn Request.new(place_id: Str, proposal: Proposal, user_id: Str, at: Moment) 
 pub fn Request.versions(self) -> List<Proposal> {
   var versions = List<Proposal>()
   for event in @history {
-    if event.act is :sent(proposal) | :edited(proposal) and versions.last() != proposal {
+    if event.act is :sent(proposal) | :edited(proposal)
+        and versions.last()?.reads_as(proposal) != true {
       versions.push(proposal)
     }
   }
@@ -69,8 +76,7 @@ pub fn Request.versions(self) -> List<Proposal> {
 
 // Sends a request back to the start, unless it's pending and nothing about it has changed.
 pub fn Request.revise(edit self, proposal: Proposal, user_id: Str, at: Moment) {
-  is_edit = proposal != @proposal
-  if @stage.is_pending() and not is_edit { return }
+  if @stage.is_pending() and proposal.reads_as(@proposal) { return }
   act: Act = if @stage.is_pending() { :edited(proposal) } else { :sent(proposal) }
   @proposal = proposal
   @move_to(:with_author, Event { act, user_id, at })

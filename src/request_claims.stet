@@ -4,6 +4,7 @@
 import calls { Seen }
 import server/backend { Tx, User }
 import ../share/pronunciation
+import ../share/typography
 import ./access
 import ./book_spec { in_force_for }
 import ./request { Note, Objection, Proposal, Reason }
@@ -91,11 +92,18 @@ pub fn save(
 ) {
   // An edit is saved whole, and never over a version that she didn't know of.
   claim if succeeds {
-    saved_request(db, id) is some(saved) and is_as_typed(saved.proposal, answers)
+    saved_request(db, id) is some(saved) and reads_as_typed(saved.proposal, answers)
   }
 
   claim if succeeds {
     saved_request(old db, id)?.versions().size == version.value + 1
+  }
+
+  // Answers that read the same leave a pending request, and so its approval, as it was.
+  claim if saved_request(old db, id) is some(was)
+      and was.stage.is_pending()
+      and reads_as_typed(was.proposal, answers) {
+    saved_request(db, id) == was
   }
 
   // An edit never undoes an approval or a return that the screen didn't show.
@@ -132,6 +140,11 @@ spec fn is_news(db: State, place_id: Str, answers: Answers) -> Bool {
 spec fn is_as_typed(proposal: Proposal, answers: Answers) -> Bool {
   pronunciation.heard(answers.sounds, answers.stress) == proposal.pronunciation
     and proposal.source == answers.source
+}
+
+spec fn reads_as_typed(proposal: Proposal, answers: Answers) -> Bool {
+  pronunciation.heard(answers.sounds, answers.stress) == proposal.pronunciation
+    and typography.plain(proposal.source) == typography.plain(answers.source)
 }
 
 spec fn has_pending(db: State, place_id: Str) -> Bool {

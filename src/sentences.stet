@@ -105,7 +105,7 @@ fn Reader.add(edit self, c: Char, here: Str) {
 
 // Straight after a full stop, a quote closes whichever way it curls, as “ does in German.
 fn is_closer(c: Char) -> Bool {
-  c is '"' | '\'' | 'ʼ'
+  typography.plain_char(c) is some('"' | '\'')
     or unicode.category(c) is :close_punctuation | :initial_punctuation | :final_punctuation
 }
 
