@@ -65,6 +65,21 @@ test "nor with an okina for its apostrophe, minus signs for its hyphens, or curl
   })
 }
 
+test "nor with another of I, i, İ and ı, though other accents make another name" {
+  play(() => {
+    crew = team.assemble()
+    for name in ["Kızılcahamam".text(), "İzmir", "Môn", "Mon"] {
+      crew.producer.send(Server.manuscript.add_place(name, :village))
+    }
+
+    again = Server.manuscript.add_place(each("KIZILCAHAMAM", "Kizilcahamam", "IZMIR"), :village)
+    expect refusal(crew.producer, again) == "That name is in the book already."
+    expect refusal(crew.producer, corrections.correcting(crew, "Quernhowe", "izmir"))
+      == "That name is in the book already."
+    expect refusal(crew.producer, corrections.correcting(crew, "İzmir", "İZMİR")) == ""
+  })
+}
+
 test "nor by pasting it from the manuscript, with a curly apostrophe or a soft hyphen" {
   play(() => {
     producer = team.assemble().producer
