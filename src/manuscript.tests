@@ -89,6 +89,50 @@ test "nor by pasting it from the manuscript, with a curly apostrophe or a soft h
   })
 }
 
+fn book_with(names: [Str]) -> State {
+  var db = State {}
+  for name in names { db.places.put(name, Place { name, kind: :hill }) }
+  db
+}
+
+fn is_taken(db: State, name: Str) -> Bool {
+  _ = new_place(db, name, :hill) catch _ { return true }
+  false
+}
+
+// The name in capitals and in small letters, as most languages have them and as Turkish does.
+fn recased(name: Str) -> List<Text> {
+  [
+    unicode.upper(name),
+    unicode.lower(name),
+    unicode.upper(name.replace("i", "İ")),
+    unicode.lower(name.replace("I", "ı").replace("İ", "i")),
+  ]
+}
+
+test "no letter's capital makes another name, whether or not its accents are typed apart" {
+  for code in 0..0x20000 {
+    c = Char.of(code) else continue
+    if not unicode.is_upper(c) and not unicode.is_lower(c) { continue }
+    db = book_with(["A{c}"])
+    for again in recased("A{c}") + recased(unicode.nfd("A{c}")) {
+      expect is_taken(db, again) and is_taken(db, unicode.nfd(again))
+    }
+  }
+}
+
+test "any other accent on an i, and a dot on another letter, does make another name" {
+  expect not is_taken(book_with(["Zin"]), each("Zín", "ZÎN", "Zïn", "Zịn", "Żin", "Ziṅ"))
+}
+
+test "a book that already has such a pair keeps both, and either can be corrected" {
+  db = book_with(["Kızıl", "KIZIL"])
+  was = Naming { name: each("Kızıl", "KIZIL"), kind: :hill }
+  for now in [Naming { ..was, kind: :village }, Naming { ..was, name: "Kızılca" }] {
+    expect corrected(db, was.name, Edit.of(was, now)) == Place { name: now.name, kind: now.kind }
+  }
+}
+
 test "a name that can't be seen is refused, since every line would seem to mention it" {
   play(() => {
     adding = Server.manuscript.add_place("\u{ad} \u{200e}", :hill)
