@@ -64,7 +64,7 @@ Everyone signs in, and has one role.
 - What was on tape before a mark isn't shown to the narrator, since it may never have been approved.
 - If an earlier pronunciation is approved again, the lines that still have it stop being retakes.
 - Text is compared as it reads, whichever way its apostrophes and quotes curl, whichever dash it has, and whatever line breaks, extra spaces or invisible characters were pasted with it. An okina or a prime reads as an apostrophe, and a minus sign as a dash. A ligature from U+FB00 to U+FB06 reads as its separate letters, but æ and œ don't.
-- Two places with one name share a pronunciation. Two spellings are two names, as Newtown and New Town are.
+- Two places with one name share a pronunciation. Two spellings are two names, as Newtown and New Town are. Rule 17 is applied when a name is added or corrected, so a book keeps any pair that an earlier release let in.
 - The sample book, chapters and their texts can't be removed, and a recorded line can't be removed by hand.
 - A name can be removed with all its lines, typed or found, after confirming, unless it was ever asked about or one of them is on tape. That's refused if its spelling or its number of lines has changed since it was shown.
 - A line that's typed has to mention its name, whatever its capitals and accents. It does so only where no letter or digit comes directly before or after the name, and only those places are in bold. A line that was saved without such a place stays, with nothing in bold.

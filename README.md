@@ -30,7 +30,9 @@ A producer or an admin opens a chapter, presses "Paste the text", and begins eac
 
 Each line holds its own copy of its sentence, so only a contrived text meets the server's limits. One press marks up to 8 MB of lines, which is over 20,000 ordinary ones. With 400 names in each of 50 sentences of 2,000 characters, a text was saved, but the preview of rewording them all was refused as too large.
 
-## Correcting a name
+## Adding and correcting a name
+A name is refused if the book has it already, in other capitals or typesetting. Accents count, so Môn and Mon are two names. The app can't know a name's language, so it counts I, i, İ and ı as one letter, and two Turkish names that differ only in those can't both be added. A book that already has such a pair keeps both.
+
 At "Edit the book", a producer or an admin presses Correct beside a name to change its spelling or its kind. It keeps its pronunciation, its requests and its typed lines.
 
 No text is rewritten, and a text's lines go by the new spelling, so a preview lists any that would change. Its mentions get lines as a new name's would. A line that has only the old spelling is removed, or left on tape as "No longer in the text". Correcting the name back restores those that were on tape, but the removed ones come back as new lines, which may count as on tape.
@@ -68,7 +70,7 @@ The rest is proved of the calls that the server has today. A new one needs claim
 - After a text is saved, each line that's found in it is in the chapter, on its page. Any other there is on tape, and marked as no longer in the text. No other chapter's lines change.
 - A new name gets each line that's found for it in every text, and no existing line changes.
 - A correction changes only that name and its lines, and so no pronunciation, request, approval or text. Its lines change only if the spelling does, and only in chapters with a text. There, it has each line that's found for the new spelling, and any other is on tape and marked as no longer in the text.
-- A name is in the book once. What's proved is that the check for a duplicate looks at every other name. It's only tested that adding and correcting use that check, and that it ignores capitals and typesetting. It misses the Turkish capitals of i and ı, so İzmir and izmir are two names.
+- A name is in the book once. What's proved is that the check for a duplicate looks at every other name. It's only tested that adding and correcting use that check, and that it ignores capitals and typesetting.
 - A new line from a first text, or for a new name, counts as on tape just if its chapter had a line on tape. A line that's new in a revised text never does. For a corrected spelling, that rule is only tested.
 - Removing a name removes just its own lines, none of which is on tape, and only if its spelling and their number are as they were shown.
 - It's only tested that a line which is found again is kept, and isn't replaced or doubled, and that saving the same text again changes nothing. It's also only tested that a repeated sentence's takes pair up in order, and that a chapter with a text has no lines added or removed by hand.

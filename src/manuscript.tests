@@ -111,14 +111,19 @@ fn recased(name: Str) -> List<Text> {
 }
 
 test "no letter's capital makes another name, whether or not its accents are typed apart" {
+  var let_in = List<Text>()
   for code in 0..0x20000 {
     c = Char.of(code) else continue
     if not unicode.is_upper(c) and not unicode.is_lower(c) { continue }
     db = book_with(["A{c}"])
     for again in recased("A{c}") + recased(unicode.nfd("A{c}")) {
-      expect is_taken(db, again) and is_taken(db, unicode.nfd(again))
+      if not is_taken(db, again) or not is_taken(db, unicode.nfd(again)) {
+        let_in.push("{code.hex(4)} {again}")
+      }
     }
   }
+
+  expect let_in == []
 }
 
 test "any other accent on an i, and a dot on another letter, does make another name" {
