@@ -1,12 +1,14 @@
 // On a small phone, whatever stops a press has to be in sight, with no scrolling.
 import calls { Seen }
-import test_tabs { BrowserTab, css }
-import server/scenarios
+import test_tabs { BrowserTab, css, in_row }
+import server/scenarios { wait }
 import ./main { play }
+import ./manuscript
 import ./people { invited }
 import ./reviews
+import ./revisions
 import ./roadside { answer }
-import ./team { Team, case_seen_by }
+import ./team { Team, approval, case_seen_by }
 
 with scenarios, test_tabs
 
@@ -18,14 +20,16 @@ fn return_with_longest_note(crew: Team, id: Str) {
   crew.author.send(Server.reviews.send_back(seen, :second_opinion, longest_note))
 }
 
-// Whether all of it is in a window of 360 by 640, and clear of any buttons that stay in place.
-fn is_in_sight(tab: BrowserTab, message: Str) -> Bool {
-  box = tab.bounding_box(css("[role=alert], [role=status]", text: message))
-  0.0 <= box.x
-    and box.x + box.width <= 360.0
-    and 0.0 <= box.y
-    and box.y + box.height <= 640.0
-    and not tab.bounding_boxes(css("footer > button")).any(it => it.overlaps(box))
+// All of the message has to be in the window, with nothing over it.
+fn expect_in_sight(tab: BrowserTab, message: Str) {
+  target = css(":is([role=alert], [role=status]):not(:has([role]))", showing: message)
+  box = tab.bounding_box(target)
+  expect 0.0 <= box.x and box.x + box.width <= 360.0
+  expect 0.0 <= box.y and box.y + box.height <= 640.0
+
+  // This fails if something else is there. A test's pointer would scroll to get at it.
+  for y in [1.0, box.height / 2.0, box.height - 1.0] { tab.point_at(target, box.width / 2.0, y) }
+  expect tab.bounding_box(target) == box
 }
 
 test "a refused Send says why, even under the longest note" {
@@ -40,7 +44,135 @@ test "a refused Send says why, even under the longest note" {
     _ = invited("Bo", :researcher).0
       .send(Server.roadside.submit(crew.place_id("Quernhowe"), team.answers("KERN-how")))
     phone.click("Send")
-    expect is_in_sight(phone, "A request for Quernhowe is already waiting for approval.")
+    expect_in_sight(phone, "A request for Quernhowe is already waiting for approval.")
     expect phone.texts(css(".huge, .huge + p")) == ["KWOR-nuh", "Told by Ann at the farm"]
+  })
+}
+
+// ## Whatever stops a Send
+
+table Obstacle     | reason: Str {
+  other_request    | "is already waiting for approval."
+  in_force         | "is already said that way"
+  news             | "There's news of this request."
+  edited_elsewhere | "You've edited this request elsewhere"
+  slow_signal      | "Waiting for the server."
+  no_signal        | "The server can't be reached."
+  no_reply         | "This may or may not have been saved."
+}
+
+fn put_in_the_way(crew: Team, phone: BrowserTab, obstacle: Obstacle, name: Str, id: Str) {
+  match obstacle {
+    :other_request => _ = crew.ask(name, "KERN-how")
+    :in_force => crew.settle(name, "KWOR-nuh")
+    :news => return_with_longest_note(crew, id)
+    :edited_elsewhere => {
+      response = crew.researcher.send(Server.revisions.begin(id)).response
+      crew.researcher.send(revisions.change(id, "KERN-how", response))
+    }
+    :slow_signal | :no_signal => phone.set_network(:offline)
+    :no_reply => phone.set_network(:lost_reply(1_000))
+  }
+}
+
+test "any reason is in sight, with the longest name, note and informant, wherever she's scrolled" {
+  set_time_limit(5m)
+  play(() => {
+    (crew, name) = (team.assemble(), "W".repeat(60))
+    crew.producer.send(Server.manuscript.add_place(name, :village))
+    (obstacle, is_edit) = (each(Obstacle.all), each(true, false))
+    if not is_edit and obstacle is :news | :edited_elsewhere { return }
+    id = crew.ask(name, "HLAN-vire")
+    if obstacle is not :news { return_with_longest_note(crew, id) }
+    phone = crew.researcher.open_tab(
+      if is_edit { "/requests/{id}/edit" } else { "/ask/{crew.place_id(name)}" }
+    )
+    phone.resize(360, 640)
+    answer(phone, "kwor nuh", "kwor", longest_note.first_chars(200))
+    put_in_the_way(crew, phone, obstacle, name, id)
+    phone.scroll_by("Send", 0.0, each(-5_000.0, 5_000.0))
+    phone.click("Send")
+    wait(if obstacle is :slow_signal { 6s } else { 1m })
+    expect_in_sight(phone, obstacle.reason)
+  })
+}
+
+test "so is one that closes her questions" {
+  play(() => {
+    crew = team.assemble()
+    id = crew.ask("Quernhowe", "KWER-noo")
+    return_with_longest_note(crew, id)
+    phone = crew.researcher.open_tab("/requests/{id}/edit?step=confirm")
+    phone.resize(360, 640)
+    phone.scroll_by("Send", 0.0, 5_000.0)
+    crew.researcher.send(
+      Server.revisions.withdraw(id, Seen.of(case_seen_by(crew.author, id).proposal))
+    )
+    phone.click("Send")
+    expect_in_sight(phone, "This request has been withdrawn.")
+  })
+}
+
+// ## Everyone else's presses
+
+type Form = new_line | new_name | text_preview | return_note | how_it_was_read | one_mark
+
+// Gives the button that would save it.
+fn fill_in(crew: Team, tab: BrowserTab, form: Form) -> Text {
+  match form {
+    :new_line => {
+      tab.visit("/chapters/1")
+      tab.click("Add a line to this chapter")
+      tab.type(css("select"), "Quernhowe")
+      tab.type("Page", "2")
+      tab.type(css("textarea"), "It was Quernhowe.")
+      "Add line"
+    }
+    :new_name => {
+      tab.visit("/chapters/edit")
+      tab.type("New name", "Aughill")
+      "Add name"
+    }
+    :text_preview => {
+      tab.visit("/chapters/1/text")
+      tab.paste("The chapter's text", "[p. 1] {"On to Quernhowe. ".repeat(20)}")
+      tab.click("Preview")
+      "Save"
+    }
+    :return_note => {
+      id = crew.ask("Ulverhaugh", "UH-ver-uh")
+      crew.author.send(approval(crew.author, id))
+      tab.visit("/requests/{id}")
+      tab.click("Return it")
+      tab.click("Please ask another local")
+      "Return to Rhona"
+    }
+    :how_it_was_read => {
+      names: [Str] = ["Pen Gwaelog", "Sleaghyll", "Quernhowe"]
+      for name in names { crew.settle(name, "EN-ee") }
+      tab.visit("/chapters/6")
+      tab.click("Mark 4 lines recorded")
+      for name in names { tab.click(in_row(name, "Yes")) }
+      "Save"
+    }
+    :one_mark => {
+      tab.visit("/chapters/6")
+      "Mark recorded: Quernhowe on page 106"
+    }
+  }
+}
+
+test "a press that fails for lack of a signal says so in sight, on the other screens too" {
+  set_time_limit(5m)
+  play(() => {
+    (crew, form) = (team.assemble(), each(Form.all))
+    person = if form is :how_it_was_read | :one_mark { crew.narrator } else { crew.producer }
+    tab = person.open_tab("/")
+    tab.resize(360, 640)
+    button = fill_in(crew, tab, form)
+    tab.set_network(:offline)
+    tab.click(button)
+    wait(1m)
+    expect_in_sight(tab, "The server can't be reached.")
   })
 }
