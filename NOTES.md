@@ -37,6 +37,7 @@ Everyone signs in, and has one role.
 17. A name is in the book once, whatever its capitals or typesetting.
 18. What a researcher sends is the answers that she gave, and never a mix of two edits.
 19. Typesetting never makes the same words count as changed.
+20. Whatever stops a press, its reason is in sight without scrolling, in a window as small as 360 by 640.
 
 ## Other rules
 - A pronunciation has 1 to 8 syllables of up to 12 letters or apostrophes, and exactly one is stressed. Spaces and dashes both divide syllables, and capitals are ignored.

@@ -53,9 +53,11 @@
 .interview .problem { color: #8a0000; font-weight: 800 }
 .interview .sent-mark { width: 5rem; height: 5rem; margin-top: 12vh; color: var(--signpost) }
 
-/* The buttons stay under the thumb. */
-.interview > footer { order: 1; position: sticky; bottom: 0; display: flex; gap: 0.75rem; margin-top: auto; padding-block: 0.75rem 1rem; background: #fff }
-.interview > footer .primary { flex: 1 }
+/* The buttons stay under the thumb, with any answer to a press just above them. */
+.interview > footer { order: 1; position: sticky; bottom: 0; display: flex; flex-wrap: wrap; gap: 0.5rem 0.75rem; margin-top: auto; padding-block: 0.75rem 1rem; background: #fff }
+.interview > footer > :is(.notice, .signal-notice) { flex: 1 0 100%; margin: 0 }
+.interview > footer > .refusal { border: 6px solid #8a0000; background: #fff }
+.interview > footer .primary { flex: 1; white-space: nowrap }
 
 .choices-unsent li { display: grid; gap: 0.4rem; overflow-wrap: anywhere }
 .roadside .choices-unsent button { justify-self: end; min-height: 3rem; padding-block: 0; font-size: 1.2rem }

@@ -31,6 +31,11 @@ h2 { font-size: 1.4rem }
 .spoken mark { padding: 0 0.15em; border-radius: 0.2em; background: var(--highlighter); color: #000; font-weight: 800 }
 .spoken.huge { font-size: clamp(2.4rem, 6vw, 3.6rem); line-height: 1.25; letter-spacing: -0.01em }
 
+/* A form's error is scrolled to the window's foot, where a warning about the signal or a phone's
+   links would cover it. */
+:root:has(.form-error) #notices { inset-block: 0.5rem auto }
+.form-error, .field-error { scroll-margin-bottom: 4.5rem }
+
 /* A list whose rows are links */
 .tiles { display: grid; gap: 0.6rem; padding: 0; list-style: none }
 .tile {

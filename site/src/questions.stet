@@ -64,9 +64,11 @@ pub view Question(step: Step, prompt: Prompt, edit draft: Draft<Answers>, childr
   if step is :sounds and prompt.choice.in_force is some(in_force) {
     <p>"Approved already as " <Spoken pronunciation={in_force}/></p>
   }
-  <KeptNotice/>
-  <Notices class="notice"/>
+  // This stays in the window, so whatever stops a Send is in sight, however long the screen is.
   <footer>
+    if step is :confirm { <Notices status class="signal-notice"/> }
+    <KeptNotice/>
+    <Notices class="notice refusal"/>
     <button
       type="button"
       on.click={if step.previous() is some(earlier) { go_to(earlier) } else { router.push("/ask") }}
