@@ -1,11 +1,11 @@
 // Leaving warns of a change that may be lost, and never of one that's known to be saved.
 import test_tabs { BrowserTab, css }
 import server/scenarios { wait }
-import ./booth_warnings
 import ./corrections
 import ./main { play }
-import ./team { Team }
-import ./texts { lines_of, own_sentences, paste }
+import ./presses { Press }
+import ./team
+import ./texts { own_sentences, paste }
 
 with scenarios, test_tabs
 
@@ -61,5 +61,75 @@ test "a correction that was saved after its preview isn't called doubtful" {
     corrections.save(tab)
     tab.click(css("dialog button", text: "Save"))
     expect tab.is_visible("Correct Quernhow") and warnings(tab) == []
+  })
+}
+
+// ## Any press
+
+type Exit = reloads | closes_the_tab | signs_out
+
+test "once any press is saved, nothing doubts it, and she can leave at once" {
+  set_time_limit(10m)
+  play(() => {
+    (crew, press) = (team.assemble(), each(Press.all))
+    (tab, button) = presses.ready(crew, press)
+    tab.click(button)
+    wait(3s)
+    expect warnings(tab) == [] and tab.count(css(".form-error, .field-error, dialog")) == 0
+    match each(Exit.all) {
+      :reloads => {
+        tab.reload()
+        expect warnings(tab) == []
+      }
+      :closes_the_tab => {
+        address = tab.address()
+        tab.close()
+        later = presses.person(crew, press).open_tab(address)
+        expect warnings(later) == [] and later.browser_messages() == []
+        return
+      }
+      :signs_out => {
+        if press is :request { tab.click("Next name") }
+        tab.click("Account")
+        tab.click("Sign out")
+        expect tab.is_visible("Sign in")
+      }
+    }
+
+    expect tab.browser_messages() == []
+  })
+}
+
+test "nor is it doubted if its reply was lost, or if it was stopped the first time" {
+  set_time_limit(10m)
+  play(() => {
+    (crew, press) = (team.assemble(), each(Press.all))
+    (tab, button) = presses.ready(crew, press)
+    if presses.overtake(crew, press) {
+      tab.click(button)
+      wait(3s)
+    }
+
+    tab.set_network(:lost_reply(1))
+    tab.click(button)
+    wait(5s)
+    expect warnings(tab) == [] and tab.count(css(".form-error, .refusal, dialog")) == 0
+    tab.reload()
+    expect warnings(tab) == [] and tab.browser_messages() == []
+  })
+}
+
+// A Send is kept on the phone, so unsent.tests has what she's told of that.
+test "leaving while any other is unanswered is asked about" {
+  set_time_limit(10m)
+  play(() => {
+    press = each(Press.all)
+    if press is :request | :request_edit { return }
+    (tab, button) = presses.ready(team.assemble(), press)
+    tab.set_network(:offline)
+    tab.click(button)
+    wait(1s)
+    tab.reload()
+    expect tab.browser_messages() == ["Leave site?"]
   })
 }

@@ -1,14 +1,15 @@
 // On a small phone, whatever stops a press has to be in sight, with no scrolling.
 import calls { Seen }
-import test_tabs { BrowserTab, css, in_row }
+import test_tabs { BrowserTab, css }
 import server/scenarios { wait }
 import ./main { play }
 import ./manuscript
 import ./people { invited }
+import ./presses { Press }
 import ./reviews
 import ./revisions
 import ./roadside { answer }
-import ./team { Team, approval, case_seen_by }
+import ./team { Team, case_seen_by }
 
 with scenarios, test_tabs
 
@@ -113,63 +114,12 @@ test "so is one that closes her questions" {
   })
 }
 
-// ## Everyone else's presses
+// ## Every other press
 
-type Form = new_line | new_name | text_preview | return_note | how_it_was_read | one_mark
-
-// Gives the button that would save it.
-fn fill_in(crew: Team, tab: BrowserTab, form: Form) -> Text {
-  match form {
-    :new_line => {
-      tab.visit("/chapters/1")
-      tab.click("Add a line to this chapter")
-      tab.type(css("select"), "Quernhowe")
-      tab.type("Page", "2")
-      tab.type(css("textarea"), "It was Quernhowe.")
-      "Add line"
-    }
-    :new_name => {
-      tab.visit("/chapters/edit")
-      tab.type("New name", "Aughill")
-      "Add name"
-    }
-    :text_preview => {
-      tab.visit("/chapters/1/text")
-      tab.paste("The chapter's text", "[p. 1] {"On to Quernhowe. ".repeat(20)}")
-      tab.click("Preview")
-      "Save"
-    }
-    :return_note => {
-      id = crew.ask("Ulverhaugh", "UH-ver-uh")
-      crew.author.send(approval(crew.author, id))
-      tab.visit("/requests/{id}")
-      tab.click("Return it")
-      tab.click("Please ask another local")
-      "Return to Rhona"
-    }
-    :how_it_was_read => {
-      names: [Str] = ["Pen Gwaelog", "Sleaghyll", "Quernhowe"]
-      for name in names { crew.settle(name, "EN-ee") }
-      tab.visit("/chapters/6")
-      tab.click("Mark 4 lines recorded")
-      for name in names { tab.click(in_row(name, "Yes")) }
-      "Save"
-    }
-    :one_mark => {
-      tab.visit("/chapters/6")
-      "Mark recorded: Quernhowe on page 106"
-    }
-  }
-}
-
-test "a press that fails for lack of a signal says so in sight, on the other screens too" {
-  set_time_limit(5m)
+test "a press that fails for lack of a signal says so in sight, on every screen" {
+  set_time_limit(10m)
   play(() => {
-    (crew, form) = (team.assemble(), each(Form.all))
-    person = if form is :how_it_was_read | :one_mark { crew.narrator } else { crew.producer }
-    tab = person.open_tab("/")
-    tab.resize(360, 640)
-    button = fill_in(crew, tab, form)
+    (tab, button) = presses.ready(team.assemble(), each(Press.all))
     tab.set_network(:offline)
     tab.click(button)
     wait(1m)
