@@ -38,6 +38,7 @@ Everyone signs in, and has one role.
 18. What a researcher sends is the answers that she gave, and never a mix of two edits.
 19. Typesetting never makes the same words count as changed.
 20. Whatever stops a press, its reason is in sight without scrolling, in a window as small as 360 by 640.
+21. A change that the app knows is saved is never called doubtful, and never holds up leaving or signing out. Leaving while one is unanswered is asked about, unless it's a Send that the phone has kept.
 
 ## Other rules
 - A pronunciation has 1 to 8 syllables of up to 12 letters or apostrophes, and exactly one is stressed. Spaces and dashes both divide syllables, and capitals are ignored.

@@ -104,6 +104,7 @@ Besides what's named above, `stet test` covers the screens, accounts, people act
 - A request, an edit and a resend are each left unsent at each stage, and have to stay under "Not sent yet" whatever then happens to the name. Another researcher on the same phone mustn't see them.
 - An edit of each answer waits on a phone, in five ways, while she edits the request on a laptop. Its read-back mustn't change, one Send has to be stopped, and the next has to save it.
 - In a window of 360 by 640, each reason for a stopped Send has to be in sight and uncovered, with the longest name and note. So does a lost signal, for each kind of press that changes the book or a request.
+- After each of those presses is saved, nothing may doubt it, even after a lost reply or on leaving at once. Leaving before it's answered has to be asked about.
 - Names, lines, texts, syllables and who told her are set in random spaces, apostrophes, quotes, dashes, ligatures and invisible characters, and have to be taken as the same. A name is also set between random letters, digits and punctuation, and has to be found and put in bold just where it stands alone.
 
 The app hasn't been tried on a real phone in real sunlight.

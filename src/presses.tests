@@ -1,6 +1,8 @@
 // Each kind of press that changes the book or a request, for tests of what a screen then says.
+import calls { Edit }
 import test_tabs { BrowserTab, css, in_row }
 import server/scenarios { TestClient }
+import ./manuscript { Naming }
 import ./requests
 import ./revisions
 import ./roadside { answer }
@@ -8,30 +10,30 @@ import ./roles { Role }
 import ./team { Team, approval }
 import ./texts { own_sentences, paste }
 
-pub table Press | by: Role {
-  request | :researcher
-  request_edit | :researcher
-  withdrawal | :researcher
-  final_approval | :producer
-  return_with_note | :producer
-  title | :producer
-  new_chapter | :producer
-  new_line | :producer
-  line_removal | :producer
-  chapter_text | :producer
-  new_name | :producer
-  found_name | :producer
-  name_removal | :producer
-  correction | :producer
+pub table Press        | by: Role {
+  request              | :researcher
+  request_edit         | :researcher
+  withdrawal           | :researcher
+  final_approval       | :producer
+  return_with_note     | :producer
+  title                | :producer
+  new_chapter          | :producer
+  new_line             | :producer
+  line_removal         | :producer
+  chapter_text         | :producer
+  new_name             | :producer
+  found_name           | :producer
+  name_removal         | :producer
+  correction           | :producer
   correction_in_a_text | :producer
   previewed_correction | :producer
-  mark | :narrator
-  mark_all | :narrator
-  retake | :narrator
-  retake_all | :narrator
-  undo_in_notice | :narrator
-  undo_in_row | :narrator
-  off_the_tape | :narrator
+  mark                 | :narrator
+  mark_all             | :narrator
+  retake               | :narrator
+  retake_all           | :narrator
+  undo_in_notice       | :narrator
+  undo_in_row          | :narrator
+  off_the_tape         | :narrator
 }
 
 pub fn person(crew: Team, press: Press) -> TestClient {
@@ -59,6 +61,11 @@ pub fn overtake(crew: Team, press: Press) -> Bool {
     }
     :chapter_text => _ = paste(crew, 1, "[p. 2] It rained.")
     :found_name => _ = paste(crew, 7, "[p. 2] On to Aughill.")
+    :correction | :correction_in_a_text => {
+      was = Naming { name: "Quernhowe", kind: :hill }
+      change = Edit.of(was, Naming { ..was, kind: :water })
+      _ = crew.admin.send(Server.manuscript.correct_place(crew.place_id("Quernhowe"), change))
+    }
     :previewed_correction => _ = texts.mark(crew, 6, 106)
     else => return false
   }
@@ -142,7 +149,10 @@ fn prepare(crew: Team, tab: BrowserTab, press: Press) -> Text {
       if press is not :correction { _ = paste(crew, 6, own_sentences(6)) }
       tab.visit("/chapters/edit")
       tab.click("Correct Quernhowe")
-      tab.type("Spelling of Quernhowe", if press is :previewed_correction { "Quernhow" } else { "QUERNHOWE" })
+      tab.type(
+        "Spelling of Quernhowe",
+        if press is :previewed_correction { "Quernhow" } else { "QUERNHOWE" },
+      )
       if press is not :previewed_correction { return "Save: Quernhowe" }
       tab.click("Save: Quernhowe")
       in_dialog("Save")
@@ -164,7 +174,13 @@ fn prepare(crew: Team, tab: BrowserTab, press: Press) -> Text {
     :retake | :retake_all => {
       crew.settle("Ulverhaugh", "OOL-ver-huff")
       tab.visit("/retakes")
-      tab.click(if press is :retake { "Mark retaken: Ulverhaugh on page 3" } else { "Mark all retaken in chapter 1" })
+      tab.click(
+        if press is :retake {
+          "Mark retaken: Ulverhaugh on page 3"
+        } else {
+          "Mark all retaken in chapter 1"
+        }
+      )
       tab.click("Yes")
       in_dialog("Save")
     }

@@ -7,23 +7,36 @@ import ../../src/booth { Answers }
 import ../../src/chapters { ScriptLine }
 import ./booth_question { Doubt, HowWasItRead }
 
-// A retake leaves the screen once it's marked, so this has to outlast its row.
-action offer_undo(marked: List<ScriptLine>) {
-  restart if running
+// The lines of the latest press, as they were saved, and how many presses there have been.
+var marked: List<ScriptLine> = []
+var presses = 0
 
-  var notice = "Marked {marked.size.with_noun("line", "lines")} as recorded."
-  retakes = marked.count(line => line.progress is :retake)
+// A retake leaves the screen once it's marked, so this has to outlast its row. It's a task, since
+// an action that waits before a save makes leaving warn that the change may be lost.
+task offer_undo {
+  run while @presses > 0
+  restart on @presses
+
+  var notice = "Marked {@marked.size.with_noun("line", "lines")} as recorded."
+  retakes = @marked.count(line => line.progress is :retake)
   if retakes > 0 {
     notice.add(" {retakes.with_noun("needs a retake", "need retakes")}.")
   }
 
+  if await toasts.show_with_button(notice, "Undo") { undo(@marked) }
+}
+
+action undo(lines: List<ScriptLine>) {
+  overlap if running
+
   // allow(unchecked-edit): these are the lines as they were marked, and no refresh changes them.
-  if await toasts.show_with_button(notice, "Undo") { await Server.booth.undo(Seen.of(marked)) }
+  await Server.booth.undo(Seen.of(lines))
 }
 
 fn mark(lines: List<ScriptLine>, answers: Answers) {
   // allow(unchecked-edit): these are the lines that were on the screen, and were asked about.
-  offer_undo(await Server.booth.record(Seen.of(lines), answers))
+  @marked = await Server.booth.record(Seen.of(lines), answers)
+  @presses += 1
 }
 
 // The lines as they were when a button was pressed, since the answers cover nothing that came

@@ -66,31 +66,36 @@ pub view CorrectionForm(id: Text, place: Naming, on.close) {
   var draft = Draft.of(place)
   var proposed: Correction? = none
 
-  // It's first sent with no stamp, and is previewed if the server refuses that. Only a refused
-  // mutation, and not a query, brings someone else's correction into the form.
-  fn save(change: Edit<Naming>, stamp: Text?) {
-    // allow(unchecked-edit): this is the preview that's on the screen, and no refresh changes it.
-    await Server.manuscript.correct_place(id, change, Seen.of(stamp else "")) catch error {
-      if error.code != "changed_elsewhere" { fail error }
-      return await propose(change, is_again: stamp is not none)
+  // The preview comes first, even if it won't be shown. After a refused save in the same press, the
+  // form would take what was typed for unsaved, and warn of it as it closed.
+  fn propose(change: Edit<Naming>, is_again: Bool) {
+    preview = await Server.manuscript.preview_correction(id, change) catch error {
+      if is_again or error.code != "changed_elsewhere" { fail error }
+
+      // Only a refused mutation, and not a query, brings someone else's correction into the form.
+      return await save(change, stamp: "")
     }
 
-    await on.close()
-  }
-
-  // If it's the name that has changed, the preview is refused too, and that says why.
-  fn propose(change: Edit<Naming>, is_again: Bool) {
-    preview = await Server.manuscript.preview_correction(id, change)
     listed = preview.added.size + preview.removed.size + preview.left_on_tape.size
     if listed == 0 and not is_again { return await save(change, preview.stamp) }
     @proposed = Correction { change, preview, is_again }
+  }
+
+  fn save(change: Edit<Naming>, stamp: Text) {
+    // allow(unchecked-edit): this is the preview that's on the screen, and no refresh changes it.
+    await Server.manuscript.correct_place(id, change, Seen.of(stamp)) catch error {
+      if error.code != "changed_elsewhere" { fail error }
+      return await propose(change, is_again: true)
+    }
+
+    await on.close()
   }
 
   <form
     class="row correction"
     edits={edit @draft}
     key={id}
-    on.submit={await save(form, stamp: none)}
+    on.submit={await propose(form, is_again: false)}
   >
     <div class="grow">
       <input

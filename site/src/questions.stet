@@ -64,6 +64,7 @@ pub view Question(step: Step, prompt: Prompt, edit draft: Draft<Answers>, childr
   if step is :sounds and prompt.choice.in_force is some(in_force) {
     <p>"Approved already as " <Spoken pronunciation={in_force}/></p>
   }
+
   // This stays in the window, so whatever stops a Send is in sight, however long the screen is.
   <footer>
     if step is :confirm { <Notices status class="signal-notice"/> }
