@@ -120,6 +120,7 @@ aside.stack h2:not(:first-child) { margin-top: 1rem }
 .book-editor input { width: 100% }
 .book-editor select { width: auto }
 .book-editor .list > li > div { flex-basis: 6rem }  /* Leaves a phone room for both buttons. */
+.place-buttons { display: flex; margin-inline-start: auto }
 .correction { flex: 1; min-width: 0; overflow-wrap: anywhere }
 .correction small { overflow: visible; white-space: normal }  /* A list would cut a field's message short. */
 .correction .field-error { color: var(--destructive) }

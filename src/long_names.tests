@@ -112,3 +112,19 @@ test "it fits in a correction that someone else's has overtaken, with the choice
     expect not tab.overflows_horizontally(css(".correction .grow > small"))
   })
 }
+
+test "on a phone, each name's Correct is on the right, and beside any Remove" {
+  play(() => {
+    crew = team.assemble()
+    for name in ["Aughill".text(), "Llanfairpw".repeat(6)] {
+      crew.producer.send(Server.manuscript.add_place(name, :village))
+    }
+
+    tab = crew.producer.open_tab("/chapters/edit")
+    tab.resize(360, 640)
+    usual = tab.bounding_box("Correct Ulverhaugh")
+    expect tab.bounding_boxes(css("button", text: "Correct")).all(box => box.x == usual.x)
+    expect tab.bounding_box("Correct Pen Gwaelog").y == tab.bounding_box("Remove Pen Gwaelog").y
+    expect not tab.overflows_horizontally(css("html"))
+  })
+}

@@ -98,10 +98,12 @@ view PlaceRow(entry: Entry) {
     } else {
       <div>{entry.name} <small>{entry.kind.label}</small></div>
       if entry.lines == 0 { <span class="badge">"No lines yet"</span> }
-      if entry.recorded == 0 { <RemovePlaceButton entry={entry}/> }
-      <button class="ghost" aria-label="Correct {entry.name}" on.click={@is_correcting = true}>
-        "Correct"
-      </button>
+      <span class="place-buttons">
+        if entry.recorded == 0 { <RemovePlaceButton entry={entry}/> }
+        <button class="ghost" aria-label="Correct {entry.name}" on.click={@is_correcting = true}>
+          "Correct"
+        </button>
+      </span>
     }
   </li>
 }
