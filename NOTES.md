@@ -1,8 +1,7 @@
 # Notes
 
 ## Open questions about the spec
-- **Should a corrected name keep the lines that a chapter's text spells in the old way?** The ticket's cases have only typed lines, which all stay. In a chapter with a text, rule 13 decides today. Such a line is removed, or if it's on tape it's marked "No longer in the text", though its sentence is still there. Its retake stays, but can't be marked until the text and the name agree. A preview says so first. Keeping them as ordinary lines would mean changing rules 13 and 15.
-- **Do the lines that a new spelling finds count as on tape?** Today they do if their chapter has a line on tape, as a new name's would, since otherwise one that has been read would miss its retake. The cost is that a line which was "To record" can come back as on tape, if its name is corrected and then corrected back.
+None.
 
 ## Rules that always hold
 Everyone signs in, and has one role.
@@ -91,6 +90,6 @@ Everyone signs in, and has one role.
 - A name's spelling and kind can be corrected at any time. The new spelling follows the rules for a new name, but may differ from the old in just its capitals or accents. A refusal keeps what was typed.
 - It's still the same name, with its pronunciation and day of approval, its requests and any unsent answers. Every screen has the new spelling and kind, even for older requests, and the old spelling is free for a new name.
 - A line's words aren't rewritten, and bold goes by the new spelling. In a chapter with no text, all of the name's lines stay.
-- In a chapter with a text, a new spelling has the name's lines found again, by the rules above. A preview comes first if any line would be new, removed or left on tape.
+- In a chapter with a text, a new spelling has the name's lines found again, by the rules above. So a line that has only the old spelling is removed, or left on tape as "No longer in the text", and a new spelling's lines count as on tape as a new name's do. A preview comes first if any line would be new, removed or left on tape.
 - Saving without a change does nothing. If the spelling or the kind is no longer what it was when she began typing, nothing is saved, and she's told.
 - An approval, a return, a mark or an undo is stopped if its screen showed the name as it was before a correction. A researcher's answers aren't.

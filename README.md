@@ -17,7 +17,7 @@ A producer or an admin opens a chapter, presses "Paste the text", and begins eac
 **Sentences**
 - An abbreviation ends a sentence unless a small letter comes next, so "Mr. Hale met us at Cark" gives the line "Hale met us at Cark". A name that spans the break, as St. Bride's does, joins the two parts for its own line only.
 - Nothing ends at "…", a colon, or another script's stop such as "。", or at a stop that's followed by a footnote's number. A heading with no stop needs a blank line after it. So does a sentence that's followed by a small letter.
-- Only [p. 93], with any spaces or a capital P, is a marker. [p. iv] and [pp. 3-4] are words. A marker isn't a space, so "Pen[p. 4]Gwaelog" reads "PenGwaelog", and a blank line beside one still ends the sentence.
+- Only [p. 93], with any spaces round its number or a capital P, is a marker. [ p. 93], [p. iv] and [pp. 3-4] are words. A marker isn't a space, so "Pen[p. 4]Gwaelog" reads "PenGwaelog", and a blank line beside one still ends the sentence.
 - Changing any word, capital or punctuation mark in a sentence makes it another line. If the old one is on tape, it stays until the narrator confirms that it's off. Curly quotes, dashes and ligatures such as ﬁ aren't changes, but æ for ae is, and so is … for three stops.
 
 **Mentions**
