@@ -33,7 +33,8 @@ h2 { font-size: 1.4rem }
 
 /* A form's error is scrolled to the window's foot, where a warning about the signal or a phone's
    links would cover it. */
-:root:has(.form-error) #notices { inset-block: 0.5rem auto }
+:root:has(.form-error) { --notices-inset: 0.5rem auto }
+#notices { inset-block: var(--notices-inset, revert-layer) }
 .form-error, .field-error { scroll-margin-bottom: 4.5rem }
 
 /* A list whose rows are links */
