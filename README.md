@@ -103,8 +103,8 @@ Besides what's named above, `stet test` covers the screens, accounts, people act
 - The narrator presses each button after every order of their own marks, an approval, a long wait and a reload, and has to be asked about just the names that NOTES.md says.
 - A request, an edit and a resend are each left unsent at each stage, and have to stay under "Not sent yet" whatever then happens to the name. Another researcher on the same phone mustn't see them.
 - An edit of each answer waits on a phone, in five ways, while she edits the request on a laptop. Its read-back mustn't change, one Send has to be stopped, and the next has to save it.
-- In a window of 360 by 640, each reason for a stopped Send has to be in sight and uncovered, with the longest name and note. So does a lost signal, for each kind of press that changes the book or a request.
-- After each of those presses is saved, nothing may doubt it, even after a lost reply or on leaving at once. Leaving before it's answered has to be asked about.
+- In a window of 360 by 640, eight reasons for a stopped Send each have to be in sight and uncovered, under the longest note. So does a lost signal, for each kind of press that changes the book or a request.
+- After each of those presses is saved, nothing may doubt it, even after a lost reply or on leaving at once. Leaving before it's answered has to be asked about, except for a Send, which the phone keeps.
 - Names, lines, texts, syllables and who told her are set in random spaces, apostrophes, quotes, dashes, ligatures and invisible characters, and have to be taken as the same. A name is also set between random letters, digits and punctuation, and has to be found and put in bold just where it stands alone.
 
 The app hasn't been tried on a real phone in real sunlight.
@@ -113,7 +113,7 @@ The app hasn't been tried on a real phone in real sunlight.
 - src/state.stet has the saved data and lists the rules, which are in request_rules.stet and book_rules.stet. src/access.stet says who may do what, src/takes.stet works out the retakes, share/typography.stet says what text reads the same, and share/mentions.stet finds a name in a line.
 - src/sentences.stet divides a text, finding.stet finds its lines, and line_plans.stet fits the saved lines to those.
 - roadside, revisions, reviews, booth, texts and manuscript.stet have the mutations, and site/src/ has the screens.
-- Most claims are on the queries and mutations, and compare them with book_spec.stet. The others are in request_claims.stet, text_claims.stet and privacy.stet. The models are in team_model.tests and text_model.tests.
+- Most claims are on the queries and mutations, and compare them with book_spec.stet. The others are in request_claims.stet, text_claims.stet and privacy.stet. The models are in team_model.tests and text_model.tests. Add a new button that saves to presses.tests, which has it tried with no signal and before leaving.
 - Run `stet accept` after changing a saved type.
 
 The pronunciation list is Stet's data table, and the dialogs, toasts and menus are its widgets. The other lists are rows of links or of prose, with no columns to sort. The researcher picks a name from large buttons and not from a combobox, whose small popup needs the keyboard. There are no tabs, since each screen shows one thing. A chapter's text is prose, so it's edited in a plain field and not in code_view's. Its preview isn't a diff_view, since it lists lines and what's on tape, and not changed words.

@@ -181,6 +181,22 @@ test "her own Send, whose reply was lost, isn't taken for an edit from elsewhere
   })
 }
 
+test "nor is one that she has just sent from the same screen" {
+  play(() => {
+    crew = team.assemble()
+    id = crew.ask("Quernhowe", "KWER-noo")
+    phone = crew.researcher.open_tab("/requests/{id}")
+    for (before, sounds) in [("kwer noo", "kwer nuh"), ("kwer nuh", "kwer noo")] {
+      phone.click("Edit")
+      expect phone.value(role(:field)) == before
+      answer(phone, sounds, "kwer", "Ann")
+      phone.click("Send")
+    }
+
+    expect with_author(crew, id) == "KWER-noo Told by Ann"
+  })
+}
+
 // ## Drafts from an earlier release
 
 // What that release stored for a change of who told her, to "Ann".
