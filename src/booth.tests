@@ -38,6 +38,19 @@ test "the narrator works through the retakes, by the line or by the chapter" wit
   })
 }
 
+test "two marks in a row have one notice, which undoes the later" with test_tabs {
+  play(() => {
+    tab = team.assemble().narrator.open_tab("/chapters/6")
+    tab.click("Mark recorded: Pen Gwaelog on page 93")
+    wait(2s)
+    tab.click("Mark recorded: Quernhowe on page 106")
+    expect tab.screen().split_text("Marked ").list().size == 2
+    expect tab.is_visible("Marked 1 line as recorded.")
+    tab.click("Undo")
+    expect statuses(tab) == ["Recorded", "To record", "To record", "To record"]
+  })
+}
+
 test "undoing a slip brings its retake back" with test_tabs {
   play(() => {
     crew = team.assemble()

@@ -140,3 +140,19 @@ test "nor is it if someone else corrects the name during the preview" {
       and tab.value("Spelling of A Quern") == "Quernhow"
   })
 }
+
+test "if someone else takes the new spelling during the preview, that stays open and says so" {
+  play(() => {
+    crew = team.assemble()
+    _ = paste(crew, 6, texts.own_sentences(6))
+    tab = typing(crew.producer, "Quernhowe", "Quernhow")
+    save(tab)
+    expect listed(tab) == ["Removed: 1 line", "Ch. 6, p. 106", "Quernhowe"]
+    texts.add_name(crew.admin, "Quernhow")
+    tab.click(css("dialog button", text: "Save"))
+    expect tab.has_text(css("dialog"), "That name is in the book already.")
+    tab.click(css("dialog button", text: "Cancel"))
+    expect tab.value("Spelling of Quernhowe") == "Quernhow" and tab.count(css("dialog")) == 0
+    expect lines_of(crew, 6).filter(it => it.page == 106).map(it => it.name) == ["Quernhowe"]
+  })
+}

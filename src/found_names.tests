@@ -16,7 +16,7 @@ with scenarios
 fn with_hope_in_the_texts() -> Team {
   crew = team.assemble()
   _ = paste(crew, 2, "{own_sentences(2)} [p. 32] I hope to sleep at Hope. I hope it is dry.")
-  _ = paste(crew, 7, "{own_sentences(7)} [p. 125] Hope was a long way back.")
+  _ = paste(crew, 7, texts.hope_text())
   crew
 }
 
@@ -72,6 +72,21 @@ test "if its preview is out of date, the name isn't saved and there's a fresh on
     expect not has_hope(crew) and tab.is_visible("No text mentions it now.")
     tab.click("Save")
     expect has_hope(crew)
+  })
+}
+
+test "if someone else adds the name during its preview, that stays open and says so"
+    with test_tabs {
+  play(() => {
+    crew = team.assemble()
+    _ = paste(crew, 7, texts.hope_text())
+    tab = adding_hope(crew)
+    add_name(crew.admin, "HOPE")
+    tab.click("Save")
+    expect tab.has_text(css("dialog"), "That name is in the book already.")
+    tab.click("Cancel")
+    expect tab.value("New name") == "Hope" and tab.count(css("dialog")) == 0
+    expect lines_of(crew, 7).filter(line => line.page == 125).map(line => line.name) == ["HOPE"]
   })
 }
 

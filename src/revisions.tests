@@ -212,3 +212,23 @@ test "nobody else can edit or withdraw it" with test_tabs {
     expect refusal(bo, withdrawing) == "There's no such request."
   })
 }
+
+test "a researcher who becomes an author can still edit her request, but not as a narrator"
+    with test_tabs {
+  play(() => {
+    (crew, (bo, bo_id)) = (team.assemble(), invited("Bo", :researcher))
+    id = bo.send(Server.roadside.submit(crew.place_id("Quernhowe"), team.answers("KWER-noo")))
+    crew.author.send(approval(crew.author, id))
+    crew.admin.send(Server.people.set_role(bo_id, :author))
+    tab = bo.open_tab("/requests/{id}")
+    tab.click("Edit")
+    roadside.answer(tab, "kwor nuh", "kwor", "Tom at the ford")
+    tab.click("Send")
+    expect tab.is_visible("With the author") and tab.texts(css(".spoken")) == ["KWOR-nuh"]
+    expect tab.is_visible("You made this request, so someone else has to decide on it.")
+
+    crew.admin.send(Server.people.set_role(bo_id, :narrator))
+    tab.visit("/requests/{id}/edit")
+    expect tab.is_visible("Requests are only for the researcher, the author and the producer.")
+  })
+}

@@ -4,6 +4,7 @@ import ./main { play }
 import ./people { invited }
 import ./requests
 import ./team { Team }
+import ./texts
 
 with scenarios
 
@@ -73,6 +74,35 @@ test "someone she has asked before is one tap away" with test_tabs {
     tab.click("Tom at the ford")
     tab.click("Next")
     expect tab.is_visible("Told by Tom at the ford")
+  })
+}
+
+test "she's offered the last three people who told her, each once" with test_tabs {
+  play(() => {
+    crew = team.assemble()
+    choices = crew.researcher.send(Server.roadside.choices())
+    for at, source in ["Ann".text(), "Bo", "Cy", "Ann", "Di"] {
+      given = Answers { sounds: "kee fel", stress: 0, source }
+      _ = crew.researcher.send(Server.roadside.submit(choices[at].id, given))
+    }
+
+    tab = crew.researcher.open_tab("/ask/{choices[5].id}")
+    tab.type(role(:field), "bruh pyke")
+    for button in ["Next", "bruh", "Next"] { tab.click(button) }
+    expect tab.texts(css("h1, .stack > button")) == ["Who told you?", "Di", "Ann", "Cy"]
+  })
+}
+
+test "a name with no lines is last in her list, until a text says where the walk reaches it"
+    with test_tabs {
+  play(() => {
+    crew = team.assemble()
+    texts.add_name(crew.producer, "Aughill")
+    tab = crew.researcher.open_tab("/ask")
+    expect names_in(tab, "to_ask")[11..] == ["Saltmarishe", "Aughill"]
+    _ = texts.paste(crew, 1, "[p. 2] We set out from Aughill. {texts.own_sentences(1)}")
+    tab.reload()
+    expect names_in(tab, "to_ask")[..2] == ["Aughill", "Ulverhaugh"]
   })
 }
 

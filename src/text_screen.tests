@@ -89,6 +89,24 @@ test "if the narrator marks a line meanwhile, nothing is saved and there's a fre
   })
 }
 
+test "if a name that the text mentions is added meanwhile, the fresh preview has its line" {
+  play(() => {
+    crew = team.assemble()
+    tab = crew.producer.open_tab("/chapters/7/text")
+    tab.type(field, texts.hope_text())
+    tab.click("Preview")
+    expect counts(tab) == "4 kept"
+    texts.add_name(crew.admin, "Hope")
+    tab.click("Save")
+    expect crew.admin.send(Server.texts.open(7)).text == "" and counts(tab) == "4 kept, 1 new"
+    expect tab.has_text(css("dialog .alert"), "Something has changed")
+    tab.click("Save")
+    expect tab.count(css(".script li")) == 5
+    expect tab.texts(css(".script li:last-child :is(.page, b, .status)"))
+      == ["p. 125", "Hope", "To record"]
+  })
+}
+
 const overwrites =
   "Someone else has changed this chapter's text since you began. Saving puts yours in its place."
 

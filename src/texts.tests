@@ -58,6 +58,8 @@ pub const border_text = """
   Gwaelog, and Pen Gwaelog looked back.
   """
 
+pub fn hope_text() -> Text { "{own_sentences(7)} [p. 125] Hope was a long way back." }
+
 test "a pasted text's lines take the place of those that were typed" {
   play(() => {
     crew = team.assemble()

@@ -1,6 +1,6 @@
 // A researcher may have an edit unsent on her phone while she edits the same request elsewhere.
 import test_tabs { BrowserTab, css, role }
-import server/scenarios
+import server/scenarios { wait }
 import ./main { play }
 import ./revisions
 import ./roadside { answer }
@@ -72,6 +72,26 @@ test "if she only changed who told her, that stays with the sounds that she left
       and phone.is_visible(was_edited)
     phone.click("Send")
     expect with_author(crew, id) == "KWER-noo Told by Ann"
+  })
+}
+
+test "sending a returned request again as it was isn't an edit, and stops no Send on her phone" {
+  play(() => {
+    crew = team.assemble()
+    id = crew.ask("Quernhowe", "KWER-noo")
+    phone = editing_on("phone", crew, id)
+    answer(phone, "kwor nuh", "kwor", "Ann")
+    go_to_list(phone)
+    crew.author.send(rejection(crew.author, id))
+    laptop = editing_on("laptop", crew, id)
+    for _ in 0..3 { laptop.click("Next") }
+    laptop.click("Send")
+    expect laptop.is_visible("With the author")
+
+    wait(1m)
+    open_unsent(phone)
+    phone.click("Send")
+    expect with_author(crew, id) == "KWOR-nuh Told by Ann"
   })
 }
 
@@ -222,5 +242,21 @@ test "they still open, and one Send is stopped if the request has ever been edit
     if is_edited { phone.click("Send") }
     phone.visit("/ask")
     expect with_author(crew, id) == shown and not phone.is_visible("Not sent yet")
+  })
+}
+
+test "a stored edit whose name has a version opens over that version" {
+  play(() => {
+    (crew, version) = (team.assemble(), each(0, 1))
+    id = crew.ask("Quernhowe", "KWER-noo")
+    crew.researcher.send(revisions.change(id, "KWOR-nuh"))
+    phone = crew.researcher.open_tab("/ask")
+    stored = earlier_draft.replace("REQUEST", id).replace("#answers", "#answers {version}")
+    phone.store(:unsent, "stet-draft/earlier", stored)
+    phone.reload()
+    open_unsent(phone)
+    expect read_back(phone) == ["KWER-noo Told by Ann", "KWOR-nuh Told by Ann"][version]
+    phone.click("Send")
+    expect phone.is_visible(was_edited) == (version == 0)
   })
 }
