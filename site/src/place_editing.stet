@@ -1,55 +1,44 @@
 // The producer's and the admin's controls for the book's names.
-import calls { Edit, Seen }
+import calls { Edit }
 import editing { Draft }
-import form_state
 import widgets/dialog
 import ../../src/book { Place, PlaceKind }
 import ../../src/manuscript { Naming }
 import ../../src/names { Entry }
-import ../../src/previews { Preview }
 import ./preview_dialog { PreviewDialog }
-
-data Proposed { place: Place, preview: Preview, is_again: Bool }
+import ./previewing { Outcome, Previewed }
 
 pub view NewPlaceForm() {
   var name = ""
   var kind = PlaceKind.hill
-  var proposed: Proposed? = none
+  var asking: Previewed? = none
 
-  // A name that no text mentions is saved at once.
-  fn propose(place: Place, is_again: Bool) {
-    preview = await Server.manuscript.preview_place(place.name, place.kind)
-    shown = Proposed { place, preview, is_again }
-    if preview.added.is_empty() and not is_again { await save(shown) } else { @proposed = shown }
-  }
+  fn add(place: Place) { show(await previewing.save_or_ask(:new_place(place))) }
 
-  fn save(shown: Proposed) {
-    // allow(unchecked-edit): this is the preview that's on the screen, and no refresh changes it.
-    stamp = Seen.of(shown.preview.stamp)
-    await Server.manuscript.add_place(shown.place.name, shown.place.kind, stamp) catch error {
-      if error.code != "changed_elsewhere" { fail error }
-      return await propose(shown.place, is_again: true)
+  fn show(outcome: Outcome) {
+    match outcome {
+      :to_confirm(previewed) => @asking = previewed
+      :saved => {
+        @asking = none
+        @name = ""
+        @kind = :hill
+      }
     }
-
-    @proposed = none
-    @name = ""
-    @kind = :hill
   }
 
-  <form class="row" on.submit={await propose(form, is_again: false)}>
+  <form class="row" on.submit={await add(form)}>
     <div class="grow">
       <input name="name" value={edit @name} aria-label="New name" placeholder="New name" required/>
     </div>
     <select name="kind" value={edit @kind} aria-label="Kind of place"><KindOptions/></select>
     <button>"Add name"</button>
   </form>
-  if @proposed is some(shown) {
+  if @asking is some(shown) {
     <PreviewDialog
-      title="Add {shown.place.name}?"
-      preview={shown.preview}
-      is_again={shown.is_again}
-      on.save={await save(shown)}
-      on.cancel={@proposed = none}
+      title="Add {shown.change.typed()}?"
+      shown={shown}
+      on.save={show(await previewing.confirm(shown))}
+      on.cancel={@asking = none}
     >
       if shown.preview.added.is_empty() { <p>"No text mentions it now."</p> }
     </PreviewDialog>
@@ -60,43 +49,22 @@ view KindOptions() {
   for choice in PlaceKind.all { <option value={choice.name}>{choice.label}</option> }
 }
 
-data Correction { change: Edit<Naming>, preview: Preview, is_again: Bool }
-
 pub view CorrectionForm(id: Text, place: Naming, on.close) {
   var draft = Draft.of(place)
-  var proposed: Correction? = none
+  var asking: Previewed? = none
 
-  // The preview comes first, even if it won't be shown. After a refused save in the same press, the
-  // form would take what was typed for unsaved, and warn of it as it closed.
-  fn propose(change: Edit<Naming>, is_again: Bool) {
-    preview = await Server.manuscript.preview_correction(id, change) catch error {
-      if is_again or error.code != "changed_elsewhere" { fail error }
-
-      // Only a refused mutation, and not a query, brings someone else's correction into the form.
-      return await save(change, stamp: "")
-    }
-
-    listed = preview.added.size + preview.removed.size + preview.left_on_tape.size
-    if listed == 0 and not is_again { return await save(change, preview.stamp) }
-    @proposed = Correction { change, preview, is_again }
+  fn correct(edited: Edit<Naming>) {
+    await show(await previewing.save_or_ask(:correction(id, edited)))
   }
 
-  fn save(change: Edit<Naming>, stamp: Text) {
-    // allow(unchecked-edit): this is the preview that's on the screen, and no refresh changes it.
-    await Server.manuscript.correct_place(id, change, Seen.of(stamp)) catch error {
-      if error.code != "changed_elsewhere" { fail error }
-      return await propose(change, is_again: true)
+  fn show(outcome: Outcome) {
+    match outcome {
+      :to_confirm(previewed) => @asking = previewed
+      :saved => await on.close()
     }
-
-    await on.close()
   }
 
-  <form
-    class="row correction"
-    edits={edit @draft}
-    key={id}
-    on.submit={await propose(form, is_again: false)}
-  >
+  <form class="row correction" edits={edit @draft} key={id} on.submit={await correct(form)}>
     <div class="grow">
       <input
         name="name"
@@ -110,13 +78,12 @@ pub view CorrectionForm(id: Text, place: Naming, on.close) {
     <button aria-label="Save: {place.name}">"Save"</button>
     <button type="button" aria-label="Cancel: {place.name}" on.click={on.close()}>"Cancel"</button>
   </form>
-  if @proposed is some(shown) {
+  if @asking is some(shown) {
     <PreviewDialog
-      title="Correct {place.name} to {form_state.typed(shown.change).name}?"
-      preview={shown.preview}
-      is_again={shown.is_again}
-      on.save={await save(shown.change, shown.preview.stamp)}
-      on.cancel={@proposed = none}
+      title="Correct {place.name} to {shown.change.typed()}?"
+      shown={shown}
+      on.save={await show(await previewing.confirm(shown))}
+      on.cancel={@asking = none}
     >
       <p>
         "No text is rewritten. Where one has only the old spelling, that line counts as no longer in the text."

@@ -1,21 +1,17 @@
 // Shows what saving a text or a name would do to the book's lines, and asks whether to go on.
 import widgets/dialog
-import ../../src/previews { Preview, PreviewLine }
+import ../../src/previews { PreviewLine }
 import ./parts { Quotation }
+import ./previewing { Previewed }
 
-// `is_again` says that an earlier preview was confirmed too late. The children go above the lines.
-pub view PreviewDialog(
-  title: Str,
-  preview: Preview,
-  is_again: Bool,
-  on.save,
-  on.cancel,
-  children: view(),
-) {
+// The children go above the lines.
+pub view PreviewDialog(title: Str, shown: Previewed, on.save, on.cancel, children: view()) {
+  preview = shown.preview
+
   <dialog.AlertDialog class="preview" aria-labelledby="preview" on.close={on.cancel()}>
     <form key={preview.stamp} on.submit={await on.save()}>
       <h2 id="preview">{title}</h2>
-      if is_again {
+      if shown.is_again {
         <p class="alert warning" role="alert">
           "Something has changed since your last preview, so nothing was saved. This one is fresh."
         </p>

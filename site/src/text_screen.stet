@@ -1,39 +1,36 @@
 // Where a producer or an admin pastes a chapter's text, or revises it.
-import calls { Seen }
 import icons { Icon }
 import router
 import widgets/toasts
 import ../../src/previews { Preview }
 import ../../src/texts
 import ./preview_dialog { PreviewDialog }
+import ./previewing { Outcome, Previewed }
 import ./shell { Shell }
-
-data Proposed { text: Text, preview: Preview, is_again: Bool }
 
 view TextScreen(number: Int) at "/chapters/{number}/text" in Shell {
   live saved = await Server.texts.open(number)
-  var proposed: Proposed? = none
+  var asking: Previewed? = none
 
   // The field follows the saved text until it's typed in or previewed. This is its revision then.
   var began_from: Int? = none
 
   fn begin() { @began_from = @began_from else @saved.revision }
 
-  fn propose(text: Text, is_again: Bool) {
+  // Unlike a name's, a text's preview is shown even if it lists no line.
+  fn preview(text: Text) {
     begin()
-    preview = await Server.texts.preview(number, text)
-    @proposed = Proposed { text, preview, is_again }
+    @asking = await previewing.preview(:text(number, text))
   }
 
-  fn save(shown: Proposed) {
-    // allow(unchecked-edit): this is the preview that's on the screen, and no refresh changes it.
-    await Server.texts.save(number, shown.text, Seen.of(shown.preview.stamp)) catch error {
-      if error.code != "changed_elsewhere" { fail error }
-      return await propose(shown.text, is_again: true)
+  fn show(outcome: Outcome) {
+    match outcome {
+      :to_confirm(previewed) => @asking = previewed
+      :saved => {
+        toasts.show("The text is saved.", kind: :success)
+        router.push("/chapters/{number}")
+      }
     }
-
-    toasts.show("The text is saved.", kind: :success)
-    router.push("/chapters/{number}")
   }
 
   <title>"Text of chapter {number}"</title>
@@ -44,7 +41,7 @@ view TextScreen(number: Int) at "/chapters/{number}/text" in Shell {
       "Begin each page, including the first, with a marker such as [p. 93]. The lines are found from the text, and you'll see them before it's saved."
     </p>
   </hgroup>
-  <form class="chapter-text" key={number} on.submit={await propose(form, is_again: false)}>
+  <form class="chapter-text" key={number} on.submit={await preview(form)}>
     <div>
       <label>
         "The chapter's text"
@@ -53,15 +50,14 @@ view TextScreen(number: Int) at "/chapters/{number}/text" in Shell {
     </div>
     <footer><button class="primary">"Preview"</button></footer>
   </form>
-  if @proposed is some(shown) {
+  if @asking is some(shown) {
     <PreviewDialog
       title="Save this text?"
-      preview={shown.preview}
-      is_again={shown.is_again}
-      on.save={await save(shown)}
-      on.cancel={@proposed = none}
+      shown={shown}
+      on.save={show(await previewing.confirm(shown))}
+      on.cancel={@asking = none}
     >
-      if shown.preview.revisions.first() != @began_from and shown.text != @saved.text {
+      if shown.preview.revisions.first() != @began_from and shown.change.typed() != @saved.text {
         <p class="alert warning">
           "Someone else has changed this chapter's text since you began. Saving puts yours in its place."
         </p>
