@@ -1,12 +1,14 @@
 // One request: what was heard, where the book says it, and what has happened to it.
+import calls
 import icons { Icon }
+import widgets/dialog
 import ../../src/requests { Summary }
 import ../../src/reviews { Case }
+import ../../src/revisions
 import ./cost_card { CostCard }
 import ./decision { Decision }
 import ./parts { Quotation, Spoken }
 import ./request_parts { History, LatestObjection, StatusBadge }
-import ./revise_screen { OwnerButtons }
 import ./shell { Shell }
 
 view RequestScreen(id: Text) at "/requests/{id}" in Shell {
@@ -55,4 +57,29 @@ view Heard(summary: Summary, case: Case) {
       }
     </p>
   </article>
+}
+
+// What a researcher can do with a request of her own that's still open.
+view OwnerButtons(case: Case) {
+  live decision = calls.deciding_on(case.proposal)
+
+  <div class="roadside stack owner-buttons">
+    <a class="button primary" href="/requests/{case.id}/edit">
+      if case.status is :returned { "Fix and send again" } else { "Edit" }
+    </a>
+    <button
+      on.click={
+        if await dialog.confirm(
+          "Withdraw this request?",
+          accept: "Yes, withdraw it",
+          decline: "Keep it",
+          is_destructive: true,
+        ) {
+          await Server.revisions.withdraw(case.id, @decision.seen)
+        }
+      }
+    >
+      "Withdraw"
+    </button>
+  </div>
 }
