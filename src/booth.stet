@@ -11,11 +11,11 @@ import ./state { State }
 const has_changed =
   "These lines, or how to say them, have changed since you saw them. Check them first."
 
-// What the narrator answers when asked whether a name was read in the way that's in force.
-pub type Answer = yes | not_sure
+// Whether the narrator says that a name was read in the way that's in force.
+pub type Reading = yes | not_sure
 
 // By name.
-pub type Answers = Map<Text, Answer>
+pub type Readings = Map<Text, Reading>
 
 // Marks lines as recorded, or retaken, in the way that the narrator's screen said to say them,
 // unless the narrator isn't sure of that. If another pronunciation has come into force since,
@@ -25,7 +25,7 @@ export mutation record(
   user: User,
   edit db: State,
   seen: Seen<List<ScriptLine>>,
-  answers: Answers,
+  answers: Readings,
 ) -> List<ScriptLine> {
   claim if succeeds { access.is_entitled(user, :record) }
   claim if succeeds { are_current(old db, seen.value) and are_current(db, result) }
@@ -74,7 +74,7 @@ export mutation record(
 
 // A name that has a pronunciation needs an answer, unless a line with it in the same chapter
 // matches.
-fn are_answered(db: State, lines: [ScriptLine], answers: Answers) -> Bool {
+fn are_answered(db: State, lines: [ScriptLine], answers: Readings) -> Bool {
   claim result == every shown in lines { answers.has(shown.name) or needs_no_answer(db, shown) }
 
   var matched = Set<(Int, Text)>()
@@ -94,7 +94,7 @@ fn are_answered(db: State, lines: [ScriptLine], answers: Answers) -> Bool {
   true
 }
 
-fn as_read(db: State, shown: ScriptLine, answers: Answers) -> Line {
+fn as_read(db: State, shown: ScriptLine, answers: Readings) -> Line {
   var line = line_in_text(db, shown.id)
   if answers.get(shown.name) == :not_sure { line.record_unnoted() } else { line.record(shown.say) }
   line
@@ -172,14 +172,14 @@ spec fn needs_no_answer(db: State, shown: ScriptLine) -> Bool {
 }
 
 // Each of these lines is now on tape as its screen and the answers said, and no other has changed.
-spec fn are_marked(before: State, after: State, lines: [ScriptLine], answers: Answers) -> Bool {
+spec fn are_marked(before: State, after: State, lines: [ScriptLine], answers: Readings) -> Bool {
   leaves_others(before, after, lines) and every shown in lines {
     before.lines.row(shown.id) is some(was)
       and after.lines.row(shown.id) == marked(was, shown.say, answers.get(shown.name))
   }
 }
 
-spec fn marked(was: Line, say: Pronunciation?, answer: Answer?) -> Line {
+spec fn marked(was: Line, say: Pronunciation?, answer: Reading?) -> Line {
   if answer == :not_sure {
     return Line { ..was, recording: :guessed, earlier: was.recording }
   }

@@ -11,7 +11,7 @@ with scenarios
 // yes for each name.
 pub fn recording_of(narrator: TestClient, chapter: Int) -> calls.ExportCall<List<ScriptLine>> {
   lines = narrator.send(Server.chapters.script(chapter)).lines
-  Server.booth.record(Seen.of(lines), Map.of(lines, line => (line.name, Answer.yes)))
+  Server.booth.record(Seen.of(lines), Map.of(lines, line => (line.name, Reading.yes)))
 }
 
 pub fn retake_pages(person: TestClient) -> List<Int> {

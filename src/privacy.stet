@@ -91,7 +91,7 @@ pub fn marks_hide_requests(
   user: User,
   edit db: State,
   seen: Seen<List<ScriptLine>>,
-  answers: booth.Answers,
+  answers: booth.Readings,
   id: Text,
   take other: Private<Request>,
 ) -> ProofOnly<Bool> fails nothing {

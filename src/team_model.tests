@@ -1,7 +1,7 @@
 // A plain model of the whole app, written from NOTES.md. It borrows the server's types for its
 // replies, and none of the server's logic. team_play.tests compares the two.
 import ../share/pronunciation { Pronunciation }
-import ./booth { Answer }
+import ./booth { Reading }
 import ./chapters { Script, ScriptLine, Summary }
 import ./costs { ChapterCost, Cost, OtherWay }
 import ./request { Proposal }
@@ -49,7 +49,8 @@ pub type Move =
   | withdraw(request: Int)
   | approve(request: Int)
   | send_back(request: Int)
-  | record(line_ids: List<Text>, answers: List<Answer?>)  // An answer for each name, if it's asked.
+  // An answer for each name, if it's asked.
+  | record(line_ids: List<Text>, answers: List<Reading?>)
   | undo(line_ids: List<Text>)
   | add_line(chapter: Int, page: Int, name: Int)
   | remove_line(line_id: Text)

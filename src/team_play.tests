@@ -15,7 +15,7 @@ import ./manuscript
 import ./names
 import ./revisions
 import ./reviews
-import ./booth { Answer }
+import ./booth { Reading }
 import ./chapters
 import ./requests
 
@@ -34,7 +34,7 @@ const ways: List<Pronunciation> = [
   Pronunciation { syllables: ["oh"], stress: 0 },
 ]
 
-const replies: List<Answer?> = [none, :yes, :yes, :not_sure]
+const replies: List<Reading?> = [none, :yes, :yes, :not_sure]
 
 // The first person is the admin, whose role never changes.
 data Studio { people: List<TestClient>, person_ids: List<Text>, place_ids: List<Text> }
@@ -171,7 +171,7 @@ fn Studio.send(self, who: Int, move: Move, seen: Model, now: Model) -> Text {
     :send_back(at) =>
       person.send(Server.reviews.send_back(Seen.of(seen.case(who, at)), :second_opinion, ""))
     :record(ids, by_name) => {
-      var given = booth.Answers()
+      var given = booth.Readings()
       for name, reply in by_name {
         if reply is some(answer) { given[place_names[name]] = answer }
       }

@@ -6,7 +6,7 @@ import json { Json }
 import random
 import server/scenarios
 import ./account { signed_in }
-import ./booth { Answer }
+import ./booth { Reading }
 import ./chapters { ScriptLine }
 import ./corrected_texts
 import ./corrections
@@ -201,7 +201,7 @@ fn Game.work_on_a_line(edit self, chapter: Int) {
       @model.take_off_tape(chapter, at),
     )
     else => {
-      marking = Server.booth.record(seen, Map.of(lines, line => (line.name, Answer.yes)))
+      marking = Server.booth.record(seen, Map.of(lines, line => (line.name, Reading.yes)))
       expect team.refusal(@crew.narrator, marking).is_empty() == @model.mark(chapter, at)
     }
   }

@@ -8,13 +8,13 @@ import ./previews { Preview }
 import ./state { State }
 
 // A chapter that has no text has "", at revision 0.
-pub data Opened { title: Text, text: Text, revision: Int }
+pub data EditableText { title: Text, text: Text, revision: Int }
 
-export query open(user: User, db: State, number: Int) -> Opened {
+export query open(user: User, db: State, number: Int) -> EditableText {
   claim if succeeds { access.is_entitled(user, :edit_book) }
 
   access.permit(user, :edit_book)
-  Opened {
+  EditableText {
     title: db.chapter_title(number),
     text: db.texts.get(number)?.text else "",
     revision: db.revision_of(number),

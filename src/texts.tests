@@ -39,7 +39,7 @@ pub fn lines_of(crew: Team, chapter: Int) -> List<ScriptLine> {
 // Has the narrator mark the lines on one page.
 pub fn mark(crew: Team, chapter: Int, page: Int) -> List<ScriptLine> {
   lines = lines_of(crew, chapter).filter(line => line.page == page)
-  answers = Map.of(lines, line => (line.name, booth.Answer.yes))
+  answers = Map.of(lines, line => (line.name, booth.Reading.yes))
   crew.narrator.send(Server.booth.record(Seen.of(lines), answers))
 }
 

@@ -3,7 +3,7 @@ import calls { Seen }
 import icons { Icon }
 import widgets/dialog
 import widgets/toasts
-import ../../src/booth { Answers }
+import ../../src/booth { Readings }
 import ../../src/chapters { ScriptLine }
 import ./booth_question { Doubt, HowWasItRead }
 
@@ -33,7 +33,7 @@ action undo(lines: List<ScriptLine>) {
   await Server.booth.undo(Seen.of(lines))
 }
 
-fn mark(lines: List<ScriptLine>, answers: Answers) {
+fn mark(lines: List<ScriptLine>, answers: Readings) {
   // allow(unchecked-edit): these are the lines that were on the screen, and were asked about.
   @marked = await Server.booth.record(Seen.of(lines), answers)
   @presses += 1
@@ -57,7 +57,7 @@ pub view RecordButton(
     on.click={
       doubts = booth_question.doubts(lines, first_shown, matched)
       if doubts.is_empty() {
-        await mark(lines, Answers())
+        await mark(lines, Readings())
       } else {
         @asking = Press { lines, doubts }
       }

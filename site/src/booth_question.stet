@@ -1,7 +1,7 @@
 // The program can't know when a line was read, so the narrator is asked how.
 import locale
 import widgets/dialog
-import ../../src/booth { Answers }
+import ../../src/booth { Readings }
 import ../../src/chapters { ScriptLine }
 import ./parts { Spoken }
 
@@ -30,8 +30,8 @@ pub fn doubts(lines: [ScriptLine], first_shown: [ScriptLine], matched: Set<Text>
     .reversed()
 }
 
-pub view HowWasItRead(doubts: [Doubt], on.answer: Answers, on.cancel) {
-  var answers = Answers()
+pub view HowWasItRead(doubts: [Doubt], on.answer: Readings, on.cancel) {
+  var answers = Readings()
 
   <dialog.AlertDialog class="how-read" aria-labelledby="how-read" on.close={on.cancel()}>
     <form on.submit={await on.answer(@answers)}>
@@ -49,7 +49,7 @@ pub view HowWasItRead(doubts: [Doubt], on.answer: Answers, on.cancel) {
   </dialog.AlertDialog>
 }
 
-view DoubtRow(doubt: Doubt, edit answers: Answers) {
+view DoubtRow(doubt: Doubt, edit answers: Readings) {
   live name = doubt.line.name
   live pages = locale.list(doubt.pages.map(page => "{page}"))
 
