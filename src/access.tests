@@ -4,6 +4,7 @@ import server/access_test { Customer }
 import server/scenarios { TestClient, anonymous }
 import server/two_worlds
 import ./account { joined, signed_in }
+import ./book { Place }
 import ./main { play }
 import ./people { invited }
 import ./requests
@@ -123,8 +124,8 @@ fn set_up_users(name: Str) -> Customer {
     Server.revisions.save(approved, Seen.of(shown.response), Seen.of(0), shown.versions[0])
   )
   entry = copy producer.send(Server.names.list())[0]
-  naming = manuscript.Naming { name: entry.name, kind: entry.kind }
-  _ = producer.send(Server.manuscript.preview_correction(entry.id, Edit.of(naming, naming)))
+  place = Place { name: entry.name, kind: entry.kind }
+  _ = producer.send(Server.manuscript.preview_correction(entry.id, Edit.of(place, place)))
   Customer {
     people: [researcher],
     staff: [copy admin, author, producer, copy narrator],  // They may see every user's data.

@@ -1,4 +1,5 @@
 // The book that's being recorded.
+import json { Json }
 import unicode
 import server/store
 import ../share/pronunciation { Pronunciation }
@@ -26,6 +27,9 @@ pub table PlaceKind | label: Str {
 }
 
 pub data Place { name: PlaceName, kind: PlaceKind }
+
+// A correction sends one whole, so it can hold nothing private.
+pub Place is Json
 
 pub data PlaceIndexes { name: store.Index<Text> }
 

@@ -2,6 +2,7 @@
 import calls { ExportCall }
 import test_tabs { css }
 import server/scenarios { wait }
+import ./book { Place }
 import ./booth { retake_pages }
 import ./corrections { correcting, respelling, save, saved_place, typing }
 import ./main { play }
@@ -90,7 +91,7 @@ test "a correction that keeps every line needs no preview" {
     tab = typing(crew.producer, "Quernhowe", name)
     tab.type("Kind of Quernhowe", "Landmark")
     save(tab)
-    expect saved_place(crew, id) == manuscript.Naming { name, kind: :landmark }
+    expect saved_place(crew, id) == Place { name, kind: :landmark }
     expect lines_of(crew, 6).map(it => (it.id, it.progress))
       == before.map(it => (it.id, it.progress))
   })

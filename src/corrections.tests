@@ -3,10 +3,11 @@ import calls { Edit, ExportCall, Seen }
 import test_tabs { BrowserTab, css }
 import server/scenarios { TestClient, kill, start, wait }
 import ./account { joined }
+import ./book { Place }
 import ./booth { retake_pages }
 import ./booth_warnings
 import ./main { play }
-import ./manuscript { Naming }
+import ./manuscript
 import ./names { Entry }
 import ./requests
 import ./roadside
@@ -23,18 +24,18 @@ const has_heard =
 
 fn entries(crew: Team) -> List<Entry> { crew.narrator.send(Server.names.list()) }
 
-pub fn saved_place(crew: Team, id: Str) -> Naming {
+pub fn saved_place(crew: Team, id: Str) -> Place {
   entry = copy (entries(crew).first_where(it => it.id == id) else panic("no such name"))
-  Naming { name: entry.name, kind: entry.kind }
+  Place { name: entry.name, kind: entry.kind }
 }
 
 // Gives a change of spelling, from a screen that shows the name as it is now.
-pub fn respelling(crew: Team, from: Str, to: Str) -> Edit<Naming> {
+pub fn respelling(crew: Team, from: Str, to: Str) -> Edit<Place> {
   was = saved_place(crew, crew.place_id(from))
-  Edit.of(was, Naming { ..was, name: to })
+  Edit.of(was, Place { ..was, name: to })
 }
 
-pub fn correcting(crew: Team, from: Str, to: Str, stamp: Str = "") -> ExportCall<Naming> {
+pub fn correcting(crew: Team, from: Str, to: Str, stamp: Str = "") -> ExportCall<Place> {
   Server.manuscript.correct_place(crew.place_id(from), respelling(crew, from, to), Seen.of(stamp))
 }
 
@@ -160,8 +161,8 @@ test "just its capitals or its kind can change" {
     tab.click("Correct Quernhowe")
     tab.type("Kind of Quernhowe", "Landmark")
     save(tab)
-    expect saved_place(crew, keigh) == Naming { name: "KEIGH FELL", kind: :hill }
-    expect saved_place(crew, quernhowe) == Naming { name: "Quernhowe", kind: :landmark }
+    expect saved_place(crew, keigh) == Place { name: "KEIGH FELL", kind: :hill }
+    expect saved_place(crew, quernhowe) == Place { name: "Quernhowe", kind: :landmark }
   })
 }
 
@@ -225,7 +226,7 @@ test "that goes for a change to just its kind too, which her next press keeps" {
     save(tab)
     expect saved_place(crew, id).name == "Sleaghyll" and tab.count(css(".form-error")) == 1
     save(tab)
-    expect saved_place(crew, id) == Naming { name: "Sleaghill", kind: :village }
+    expect saved_place(crew, id) == Place { name: "Sleaghill", kind: :village }
   })
 }
 
@@ -248,8 +249,8 @@ test "nobody decides on a request for a name other than the one that they were s
     id = crew.ask("Quernhowe", "KWER-noo")
     (tab, returning) = (crew.author.open_tab("/requests/{id}"), team.rejection(crew.author, id))
     change = Edit.of(
-      Naming { name: "Quernhowe", kind: :hill },
-      each(Naming { name: "Quarnhill", kind: :hill }, Naming { name: "Quernhowe", kind: :water }),
+      Place { name: "Quernhowe", kind: :hill },
+      each(Place { name: "Quarnhill", kind: :hill }, Place { name: "Quernhowe", kind: :water }),
     )
     _ = crew.admin.send(Server.manuscript.correct_place(crew.place_id("Quernhowe"), change))
     expect refusal(crew.author, returning)

@@ -66,10 +66,8 @@ export mutation add_place(
   line_plans.carry_out(edit db, edit tx, plan)
 }
 
-// A name and its kind, as a screen shows them.
-pub data Naming { name: PlaceName, kind: PlaceKind }
-
-export query preview_correction(user: User, db: State, id: Text, change: Edit<Naming>) -> Preview {
+// allow(mass-assignment): whoever edits the book may set all of a Place.
+export query preview_correction(user: User, db: State, id: Text, change: Edit<Place>) -> Preview {
   claim if succeeds { access.is_entitled(user, :edit_book) }
 
   access.permit(user, :edit_book)
@@ -78,29 +76,32 @@ export query preview_correction(user: User, db: State, id: Text, change: Edit<Na
 }
 
 // A correction that touches no line of a text needs no preview, and so no stamp.
+// allow(mass-assignment): whoever edits the book may set all of a Place.
 export mutation correct_place(
   user: User,
   edit db: State,
   edit tx: Tx,
   id: Text,
-  change: Edit<Naming>,
+  change: Edit<Place>,
   // allow(unchecked-edit): this default says that nothing was shown.
   stamp: Seen<Text> = Seen.of(""),
-) -> Naming {
+) -> Place {
   access.permit(user, :edit_book)
   place = corrected(db, id, change)
   plan = line_plans.for_place(db, id, place)
   stamp.check_unchanged(previews.of(db, plan, place.name).stamp, previews.has_changed)
   db.places.put(id, place)
   line_plans.carry_out(edit db, edit tx, plan)
-  Naming { name: place.name, kind: place.kind }
+  place
 }
 
 const was_corrected = "Someone else has corrected this name since you began, so nothing was saved."
 
-fn corrected(db: State, id: Str, change: Edit<Naming>) -> Place {
+fn corrected(db: State, id: Str, change: Edit<Place>) -> Place {
   saved = db.place(id)
-  Naming { name, kind } = change.over(Naming { name: saved.name, kind: saved.kind }, was_corrected)
+
+  // This lists the fields, so that one which is added to Place isn't set by a caller unnoticed.
+  Place { name, kind } = change.over(saved, was_corrected)
   if name == saved.name { Place { name, kind } } else { new_place(db, name, kind, replacing: id) }
 }
 

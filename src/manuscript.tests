@@ -132,9 +132,9 @@ test "any other accent on an i, and a dot on another letter, does make another n
 
 test "a book that already has such a pair keeps both, and either can be corrected" {
   db = book_with(["Kızıl", "KIZIL"])
-  was = Naming { name: each("Kızıl", "KIZIL"), kind: :hill }
-  for now in [Naming { ..was, kind: :village }, Naming { ..was, name: "Kızılca" }] {
-    expect corrected(db, was.name, Edit.of(was, now)) == Place { name: now.name, kind: now.kind }
+  was = Place { name: each("Kızıl", "KIZIL"), kind: :hill }
+  for now in [Place { ..was, kind: :village }, Place { ..was, name: "Kızılca" }] {
+    expect corrected(db, was.name, Edit.of(was, now)) == now
   }
 }
 

@@ -2,7 +2,8 @@
 import calls { Edit }
 import test_tabs { BrowserTab, css, in_row }
 import server/scenarios { TestClient }
-import ./manuscript { Naming }
+import ./book { Place }
+import ./manuscript
 import ./requests
 import ./revisions
 import ./roadside { answer }
@@ -62,8 +63,8 @@ pub fn overtake(crew: Team, press: Press) -> Bool {
     :chapter_text => _ = paste(crew, 1, "[p. 2] It rained.")
     :found_name => _ = paste(crew, 7, "[p. 2] On to Aughill.")
     :correction | :correction_in_a_text => {
-      was = Naming { name: "Quernhowe", kind: :hill }
-      change = Edit.of(was, Naming { ..was, kind: :water })
+      was = Place { name: "Quernhowe", kind: :hill }
+      change = Edit.of(was, Place { ..was, kind: :water })
       _ = crew.admin.send(Server.manuscript.correct_place(crew.place_id("Quernhowe"), change))
     }
     :previewed_correction => _ = texts.mark(crew, 6, 106)

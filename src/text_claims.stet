@@ -3,13 +3,13 @@
 import calls { Edit, Seen }
 import server/backend { Tx, User }
 import ../share/typography
-import ./book { Line, PlaceKind, PlaceName }
+import ./book { Line, Place, PlaceKind, PlaceName }
 import ./book_spec { is_begun, needs_retake }
 import ./booth
 import ./chapters { ScriptLine }
 import ./finding { Found }
 import ./line_plans { is_line_of }
-import ./manuscript { Naming }
+import ./manuscript
 import ./state { State }
 import ./texts
 
@@ -110,9 +110,9 @@ pub fn correct_place(
   edit db: State,
   edit tx: Tx,
   place_id: Text,
-  change: Edit<Naming>,
+  change: Edit<Place>,
   stamp: Seen<Text>,
-) -> Naming {
+) -> Place {
   // Only this name and its lines change, and so no pronunciation, request, approval or text does.
   claim if succeeds {
     identical(db, State { ..old db, places: db.places, lines: db.lines })
@@ -124,7 +124,7 @@ pub fn correct_place(
   // It's saved only over the spelling and the kind that she began from.
   claim if succeeds {
     (old db).places.row(place_id) is some(was)
-      and change.over(Naming { name: was.name, kind: was.kind }) returns typed
+      and change.over(was) returns typed
       and db.places.row(place_id) is some(now)
       and now.kind == typed.kind
       and now.name

@@ -2,9 +2,9 @@
 import calls
 import editing { Draft }
 import icons { Icon }
-import ../../src/book { Title }
+import ../../src/book { Place, Title }
 import ../../src/chapters { Summary }
-import ../../src/manuscript { Naming }
+import ../../src/manuscript
 import ../../src/names { Entry }
 import ./layout { Field }
 import ./place_editing { CorrectionForm, NewPlaceForm, RemovePlaceButton }
@@ -92,7 +92,7 @@ view PlaceRow(entry: Entry) {
     if @is_correcting {
       <CorrectionForm
         id={entry.id}
-        place={Naming { name: entry.name, kind: entry.kind }}
+        place={Place { name: entry.name, kind: entry.kind }}
         on.close={@is_correcting = false}
       />
     } else {

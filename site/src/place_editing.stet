@@ -3,7 +3,7 @@ import calls { Edit }
 import editing { Draft }
 import widgets/dialog
 import ../../src/book { Place, PlaceKind }
-import ../../src/manuscript { Naming }
+import ../../src/manuscript
 import ../../src/names { Entry }
 import ./preview_dialog { PreviewDialog }
 import ./previewing { Outcome, Previewed }
@@ -49,11 +49,11 @@ view KindOptions() {
   for choice in PlaceKind.all { <option value={choice.name}>{choice.label}</option> }
 }
 
-pub view CorrectionForm(id: Text, place: Naming, on.close) {
+pub view CorrectionForm(id: Text, place: Place, on.close) {
   var draft = Draft.of(place)
   var asking: Previewed? = none
 
-  fn correct(edited: Edit<Naming>) {
+  fn correct(edited: Edit<Place>) {
     await show(await previewing.save_or_ask(:correction(id, edited)))
   }
 

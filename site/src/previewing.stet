@@ -2,14 +2,14 @@
 import calls { Edit, Seen }
 import form_state
 import ../../src/book { Place }
-import ../../src/manuscript { Naming }
+import ../../src/manuscript
 import ../../src/previews { Preview }
 import ../../src/texts
 
 const changed_elsewhere = "changed_elsewhere"
 const no_stamp = ""
 
-pub type Change = new_place(Place) | correction(id: Text, Edit<Naming>) | text(chapter: Int, Text)
+pub type Change = new_place(Place) | correction(id: Text, Edit<Place>) | text(chapter: Int, Text)
 
 // Gives the name or the text that would be saved.
 pub fn Change.typed(self) -> Text {
