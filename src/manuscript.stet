@@ -1,9 +1,8 @@
 // Editing the book: its title, chapters, names and lines.
 import calls { Edit, Seen }
-import unicode
 import server/backend { Tx, User }
 import ../share/mentions
-import ../share/typography
+import ../share/typography { spelling_of }
 import ./access
 import ./book { Line, LineText, Page, Place, PlaceKind, PlaceName, Title }
 import ./line_plans
@@ -126,22 +125,6 @@ fn new_place(db: State, name: PlaceName, kind: PlaceKind, replacing: Str? = none
 
   Place { name: typography.single_spaced(name), kind }
 }
-
-// Names with the same spelling are one name. This is looser than the key in `PlaceIndexes`, which
-// can't be widened: a server that had already saved two such names wouldn't start.
-fn spelling_of(name: Str) -> Text {
-  var spelling = "", is_on_i = false
-  for c in unicode.nfd(typography.plain(unicode.name_key(name))).chars {
-    // Turkish pairs i with İ and ı with I, and a name's language isn't known, so all four are i.
-    if unicode.category(c) is not :nonspacing_mark { is_on_i = c is 'i' | 'ı' }
-    if is_on_i and c == dot_above { continue }
-    spelling.push_char(if c == 'ı' { 'i' } else { c })
-  }
-
-  spelling
-}
-
-const dot_above = '\u{307}'
 
 // Removes a name and its lines. `seen` has the spelling that was shown, and the number of lines.
 export mutation remove_place(user: User, edit db: State, id: Text, seen: Seen<(Text, Int)>) {

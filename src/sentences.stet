@@ -58,7 +58,7 @@ fn marker(text: Str) -> (Str, Str)? {
 fn page_number(digits: Str) -> Page? { Page.of(try digits.to_int()) }
 
 fn without_gap(text: Str) -> Str {
-  unicode.split_prefix_where(text, c => c.is_space() or typography.plain_char(c) is none).1
+  unicode.split_prefix_where(text, c => c.is_space() or typography.is_invisible(c)).1
 }
 
 fn Reader.turn_page(edit self, digits: Str, here: Str) {
@@ -81,8 +81,8 @@ fn Reader.break_row(edit self) {
 }
 
 fn Reader.add(edit self, c: Char, here: Str) {
-  is_unseen = typography.plain_char(c) is none
-  if is_unseen and @gap is not :nothing { return }
+  is_invisible = typography.is_invisible(c)
+  if is_invisible and @gap is not :nothing { return }
 
   page = @page else fail refusal("{needs_marker} It now begins “{excerpt(here)}”")
   if @gap is :blank_line or (@gap is :space and @is_after_stop and not unicode.is_lower(c)) {
@@ -98,14 +98,14 @@ fn Reader.add(edit self, c: Char, here: Str) {
     words.push_char(c)
   }
 
-  @is_after_stop = c is '.' | '?' | '!' or (@is_after_stop and (is_unseen or is_closer(c)))
+  @is_after_stop = c is '.' | '?' | '!' or (@is_after_stop and (is_invisible or is_closer(c)))
   @gap = :nothing
   @is_row_blank = false
 }
 
 // Straight after a full stop, a quote closes whichever way it curls, as “ does in German.
 fn is_closer(c: Char) -> Bool {
-  typography.plain_char(c) is some('"' | '\'')
+  typography.plain_char(c) is '"' | '\''
     or unicode.category(c) is :close_punctuation | :initial_punctuation | :final_punctuation
 }
 
