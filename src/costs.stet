@@ -20,33 +20,57 @@ pub data Cost {
 
 pub fn of(db: State, place_id: Str, wanted: Pronunciation) -> Cost {
   claim if succeeds { is_true_cost(result, about(db, place_id), wanted) }
+  claim if succeeds {
+    result.retakes + result.good + result.to_record == about(db, place_id).size
+  }
 
   lines = db.lines_about(place_id)
-  tally = takes.tally(lines, wanted)
-  chapters = tally.retakes_by_chapter.map((number, count) => {
+  chapters = chapter_costs(db, lines, wanted)
+  retakes = chapters.sum(chapter => chapter.lines)
+  to_record = lines.count(line => line.recording is :unrecorded)
+  good = lines.size - retakes - to_record
+  cost = Cost { retakes, good, to_record, chapters, other_ways: other_ways(lines, wanted) }
+  proof order_is_ignored(cost, lines, about(db, place_id), wanted)
+  cost
+}
+
+fn chapter_costs(db: State, lines: [Line], wanted: Pronunciation) -> List<ChapterCost> {
+  claim if succeeds { are_true_chapters(result, lines, wanted) }
+  claim if succeeds {
+    result.sum(it => it.lines) == lines.count(line => is_unlike(line, wanted))
+  }
+
+  counts = retakes_by_chapter(lines, wanted)
+  chapters = counts.map((number, count) => {
     ChapterCost { number, title: db.chapter_title(number), lines: count }
   })
 
-  prove every chapter in chapters {
-    tally.retakes_by_chapter.get(chapter.number) == chapter.lines
-  }
-
+  prove every chapter in chapters { counts.get(chapter.number) == chapter.lines }
   prove every line in lines {
-    if is_unlike(line, wanted) { tally.retakes_by_chapter.has(line.chapter) }
+    if is_unlike(line, wanted) { counts.has(line.chapter) }
   }
 
   prove are_true_chapters(chapters, lines, wanted)
-  cost = Cost {
-    retakes: tally.retakes,
-    good: tally.good,
-    to_record: tally.to_record,
-    chapters: chapters.sorted_by(chapter => chapter.number),
-    other_ways: other_ways(lines, wanted),
+  chapters.sorted_by(chapter => chapter.number)
+}
+
+fn retakes_by_chapter(lines: [Line], wanted: Pronunciation) -> Map<Int, Int> {
+  // It names just the chapters that have a line to retake, and says how many each has.
+  claim every chapter: Int {
+    (result.get(chapter) else 0) == retakes_in(lines, chapter, wanted)
   }
 
-  prove are_true_chapters(cost.chapters, lines, wanted)
-  proof order_is_ignored(cost, lines, about(db, place_id), wanted)
-  cost
+  claim every _, count in result { count > 0 }
+  claim result.values().sum() == lines.count(line => is_unlike(line, wanted))
+
+  var counts = Map<Int, Int>()
+  for line in lines {
+    if takes.progress(line.recording, wanted) is :retake {
+      counts.get_or_insert(line.chapter, 0) += 1
+    }
+  }
+
+  counts
 }
 
 fn other_ways(lines: [Line], wanted: Pronunciation) -> List<OtherWay> {
@@ -82,10 +106,12 @@ spec fn are_true_chapters(chapters: [ChapterCost], lines: [Line], wanted: Pronun
       }
     })
     and (every chapter in chapters {
-      chapter.lines > 0
-        and chapter.lines
-          == lines.count(line => line.chapter == chapter.number and is_unlike(line, wanted))
+      chapter.lines > 0 and chapter.lines == retakes_in(lines, chapter.number, wanted)
     })
+}
+
+spec fn retakes_in(lines: [Line], chapter: Int, wanted: Pronunciation) -> Int {
+  lines.count(line => line.chapter == chapter and is_unlike(line, wanted))
 }
 
 // Each other way that's on tape is there once, with its count, and no other is.
