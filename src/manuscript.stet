@@ -6,6 +6,7 @@ import ../share/typography { spelling_of }
 import ./access
 import ./book { Line, LineText, Page, Place, PlaceKind, PlaceName, Title }
 import ./line_plans
+import ./line_saving
 import ./previews { Preview }
 import ./state { State }
 
@@ -62,7 +63,7 @@ export mutation add_place(
   plan = line_plans.for_place(db, id, place)
   stamp.check_unchanged(previews.of(db, plan, place.name).stamp, previews.has_changed)
   db.places.insert(id, place)
-  line_plans.carry_out(edit db, edit tx, plan)
+  line_saving.carry_out(edit db, edit tx, plan)
 }
 
 // allow(mass-assignment): whoever edits the book may set all of a Place.
@@ -90,7 +91,7 @@ export mutation correct_place(
   plan = line_plans.for_place(db, id, place)
   stamp.check_unchanged(previews.of(db, plan, place.name).stamp, previews.has_changed)
   db.places.put(id, place)
-  line_plans.carry_out(edit db, edit tx, plan)
+  line_saving.carry_out(edit db, edit tx, plan)
   place
 }
 

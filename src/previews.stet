@@ -26,7 +26,7 @@ pub data Preview {
 Preview is Json
 
 pub fn of(db: State, plan: Plan, to_save: Str) -> Preview {
-  missing = plan.fates.filter((_, fate) => fate is none).keys().map(id => missing_line(db, id))
+  missing = plan.fates.filter((_, fate) => fate is :missing).keys().map(id => missing_line(db, id))
   preview = Preview {
     kept: plan.fates.size - missing.size,
     added: plan.added.map(added_line),

@@ -8,8 +8,8 @@ import ./book_spec { is_begun, needs_retake }
 import ./booth
 import ./chapters { ScriptLine }
 import ./finding { Found }
-import ./line_plans { is_line_of }
 import ./manuscript
+import ./plan_spec { is_line_of }
 import ./state { State }
 import ./texts
 

@@ -4,6 +4,7 @@ import server/backend { Tx, User }
 import ./access
 import ./book { ChapterText }
 import ./line_plans
+import ./line_saving
 import ./previews { Preview }
 import ./state { State }
 
@@ -45,5 +46,5 @@ export mutation save(
     db.texts.put(number, ChapterText { text, revision: db.revision_of(number) + 1 })
   }
 
-  line_plans.carry_out(edit db, edit tx, plan)
+  line_saving.carry_out(edit db, edit tx, plan)
 }
