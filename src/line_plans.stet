@@ -3,7 +3,7 @@ import ./book { Line, Place }
 import ./book_spec
 import ./finding { Found }
 import ./pairing { Fates, pair_up }
-import ./plan_spec { covers, is_in_texts, is_sound, reads_as }
+import ./plan_spec { adds_in_texts, covers, covers_book, is_in_texts, is_sound, reads_as }
 import ./state { State }
 
 pub data Addition { chapter: Int, found: Found, is_on_tape: Bool }
@@ -52,37 +52,46 @@ pub fn for_text(db: State, chapter: Int, text: Str) -> Plan {
   }
 }
 
-// This is for a name that isn't in the book yet, or that's being corrected.
-pub fn for_place(db: State, place_id: Str, place: Place) -> Plan {
-  claim if succeeds {
-    every added in result.added {
-      db.chapters.row(added.chapter) is not none
-        and db.texts.row(added.chapter) is not none
-        and added.found.place_id == place_id
-        and added.is_on_tape == book_spec.is_begun(db, added.chapter)
-    }
-  }
-
-  claim if succeeds and db.places.row(place_id)?.name != place.name {
-    every chapter: Int {
-      if db.chapters.row(chapter) is not none { covers(db, result, chapter, (place_id, place)) }
-    }
-  }
-
+// A new name has no lines to pair. `place_id` is only passed on to the lines that are found.
+pub fn for_new_place(db: State, place_id: Str, place: Place) -> Plan {
+  claim if succeeds { adds_in_texts(db, result, place_id) and result.fates.is_empty() }
+  claim if succeeds { covers_book(db, result, (place_id, place)) }
   claim if succeeds { is_sound(db, result, (place_id, place)) }
-  claim if succeeds and db.places.row(place_id)?.name == place.name { result.added.is_empty() }
+
+  var plan = Plan {}
+  chapters = db.chapters.all().keys()
+  for done, chapter in chapters {
+    invariant adds_in_texts(db, plan, place_id) and plan.fates.is_empty()
+    invariant every it in chapters[..done] { covers(db, plan, it, (place_id, place)) }
+    invariant is_sound(db, plan, (place_id, place))
+
+    saved = db.texts.get(chapter) else continue
+    new = finding.lines(saved.text, [(place_id, place)])
+    if not new.is_empty() { plan.add_chapter(db, chapter, new) }
+  }
+
+  plan
+}
+
+// `place` is the name as it's corrected. Only a new spelling has its lines found again.
+pub fn for_correction(db: State, place_id: Str, place: Place) -> Plan {
+  spec is_respelled = db.places.row(place_id)?.name != place.name
+  claim if succeeds { adds_in_texts(db, result, place_id) }
+  claim if succeeds and is_respelled { covers_book(db, result, (place_id, place)) }
+  claim if succeeds { is_sound(db, result, (place_id, place)) }
+  claim if succeeds and not is_respelled { result.added.is_empty() }
   claim if succeeds {
     every id: Text {
       result.fates.has(id)
-        == (db.places.row(place_id)?.name != place.name
-          and is_in_texts(db, id, place_id, db.chapters.entries().map(row => row.0)))
+        == (is_respelled and is_in_texts(db, id, place_id, db.chapters.entries().map(row => row.0)))
     }
   }
 
   var plan = Plan {}
-  if db.places.get(place_id)?.name == place.name { return plan }
+  if db.place(place_id).name == place.name { return plan }
   chapters = db.chapters.all().keys()
   for done, chapter in chapters {
+    invariant adds_in_texts(db, plan, place_id)
     invariant every it in chapters[..done] { covers(db, plan, it, (place_id, place)) }
     invariant every id: Text {
       plan.fates.has(id) == is_in_texts(db, id, place_id, chapters[..done])
@@ -91,30 +100,32 @@ pub fn for_place(db: State, place_id: Str, place: Place) -> Plan {
     invariant is_sound(db, plan, (place_id, place))
 
     saved = db.texts.get(chapter) else continue
-    rows = rows_about(db, chapter, place_id)
+    rows = rows_to_pair(db, chapter, place_id)
     (new, fates) = pair_up(rows, finding.lines(saved.text, [(place_id, place)]))
     if new.is_empty() and fates.is_empty() { continue }
-    is_on_tape = has_begun(db, chapter)
-    plan.chapters.push(chapter)
-    plan.added += new.map(found => Addition { chapter, found, is_on_tape })
+    plan.add_chapter(db, chapter, new)
     add_fates(edit plan.fates, fates)
   }
 
   plan
 }
 
-fn rows_about(db: State, chapter: Int, place_id: Str) -> List<(Text, Line)> {
+// A name's new lines may have been read already, if their chapter has been begun.
+fn Plan.add_chapter(edit self, db: State, chapter: Int, new: [Found]) {
+  is_on_tape = has_begun(db, chapter)
+  @chapters.push(chapter)
+  @added += new.map(found => Addition { chapter, found, is_on_tape })
+}
+
+// Gives one name's lines in one chapter.
+fn rows_to_pair(db: State, chapter: Int, place_id: Str) -> List<(Text, Line)> {
   claim result.all_distinct(row => row.0)
   claim every (id, line) in result { db.lines.row(id) == line }
   claim every id: Text {
     (any row in result { row.0 == id })
-      == (db.places.row(place_id) is not none
-        and db.lines.row(id) is some(line)
-        and line.chapter == chapter
-        and line.place_id == place_id)
+      == (db.lines.row(id) is some(line) and line.chapter == chapter and line.place_id == place_id)
   }
 
-  if not db.places.has(place_id) { return [] }
   rows = db.lines_in(chapter)
   proof permutation_distinct(rows, book_spec.in_chapter(db, chapter), row => row.0)
   rows.filter(((_, line)) => line.place_id == place_id)

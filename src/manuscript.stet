@@ -40,12 +40,15 @@ export mutation rename_chapter(
   renamed
 }
 
+// A name gets its id when it's saved. A preview shows no ids, so its stamp is the same without one.
+const no_id_yet = ""
+
 export query preview_place(user: User, db: State, name: PlaceName, kind: PlaceKind) -> Preview {
   claim if succeeds { access.is_entitled(user, :edit_book) }
 
   access.permit(user, :edit_book)
   place = new_place(db, name, kind)
-  previews.of(db, line_plans.for_place(db, "", place), place.name)
+  previews.of(db, line_plans.for_new_place(db, no_id_yet, place), place.name)
 }
 
 // A name that no text mentions needs no preview, and so no stamp.
@@ -60,7 +63,7 @@ export mutation add_place(
 ) {
   access.permit(user, :edit_book)
   (id, place) = (tx.new_id(), new_place(db, name, kind))
-  plan = line_plans.for_place(db, id, place)
+  plan = line_plans.for_new_place(db, id, place)
   stamp.check_unchanged(previews.of(db, plan, place.name).stamp, previews.has_changed)
   db.places.insert(id, place)
   line_saving.carry_out(edit db, edit tx, plan)
@@ -72,7 +75,7 @@ export query preview_correction(user: User, db: State, id: Text, change: Edit<Pl
 
   access.permit(user, :edit_book)
   place = corrected(db, id, change)
-  previews.of(db, line_plans.for_place(db, id, place), place.name)
+  previews.of(db, line_plans.for_correction(db, id, place), place.name)
 }
 
 // A correction that touches no line of a text needs no preview, and so no stamp.
@@ -88,7 +91,7 @@ export mutation correct_place(
 ) -> Place {
   access.permit(user, :edit_book)
   place = corrected(db, id, change)
-  plan = line_plans.for_place(db, id, place)
+  plan = line_plans.for_correction(db, id, place)
   stamp.check_unchanged(previews.of(db, plan, place.name).stamp, previews.has_changed)
   db.places.put(id, place)
   line_saving.carry_out(edit db, edit tx, plan)

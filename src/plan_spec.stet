@@ -2,12 +2,30 @@
 // that code, apart from finding a text's lines and telling which words read the same.
 import ../share/typography { plain }
 import ./book { Line, Place }
+import ./book_spec { is_begun }
 import ./finding { Found }
 import ./line_plans { Addition, Plan }
 import ./pairing { Fate }
 import ./state { State }
 
 // ## Planning
+
+// Each line that it adds is this name's, in a chapter with a text. It's on tape just if that chapter
+// has a line on tape.
+pub spec fn adds_in_texts(db: State, plan: Plan, place_id: Str) -> Bool {
+  every added in plan.added {
+    db.chapters.row(added.chapter) is not none
+      and db.texts.row(added.chapter) is not none
+      and added.found.place_id == place_id
+      and added.is_on_tape == is_begun(db, added.chapter)
+  }
+}
+
+pub spec fn covers_book(db: State, plan: Plan, place: (Text, Place)) -> Bool {
+  every chapter: Int {
+    if db.chapters.row(chapter) is not none { covers(db, plan, chapter, place) }
+  }
+}
 
 // Each line that's found for this name in this chapter is added or kept.
 pub spec fn covers(db: State, plan: Plan, chapter: Int, place: (Text, Place)) -> Bool {
@@ -43,8 +61,7 @@ spec fn is_found(db: State, chapter: Int, place: (Text, Place), found: Found) ->
 
 // Whether a line is this name's, and in one of these chapters that has a text.
 pub spec fn is_in_texts(db: State, id: Str, place_id: Str, chapters: [Int]) -> Bool {
-  db.places.row(place_id) is not none
-    and db.lines.row(id) is some(line)
+  db.lines.row(id) is some(line)
     and line.place_id == place_id
     and chapters.has(line.chapter)
     and db.texts.row(line.chapter) is not none
