@@ -114,6 +114,7 @@ aside.stack h2:not(:first-child) { margin-top: 1rem }
 .how-read .spoken { font-size: 1.25rem }
 .how-read button[aria-pressed=true] { border-color: #000; background: var(--highlighter); color: #000; font-weight: 700 }
 
+/* Editing the book */
 .book-editor > * { gap: 0.75rem }
 .book-editor > * > :not(dialog) { margin: 0 }
 .book-editor h2:not(:first-child) { margin-top: 1rem }
