@@ -1,6 +1,6 @@
 import test_tabs { BrowserTab, css, in_row }
 import server/scenarios { TestClient, becomes_true, wait }
-import ./booth_warnings { answer, asked_names }
+import ./booth_question { answer, asked_names }
 import ./main { play }
 import ./manuscript
 import ./team { approval, case_seen_by, refusal }

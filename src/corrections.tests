@@ -5,7 +5,7 @@ import server/scenarios { TestClient, kill, start, wait }
 import ./account { joined }
 import ./book { Place }
 import ./booth { retake_pages }
-import ./booth_warnings
+import ./booth_question
 import ./main { play }
 import ./manuscript
 import ./names { Entry }
@@ -272,11 +272,11 @@ test "the narrator's answer isn't saved if its name was corrected during the que
     tab.click("Mark retaken: Wymersham on page 63")
     _ = crew.admin.send(correcting(crew, "Wymersham", "Wimersham"))
     _ = crew.admin.send(correcting(crew, "Cholverley", "Wymersham"))
-    booth_warnings.answer(tab)
+    booth_question.answer(tab)
     expect retake_pages(crew.narrator) == [63, 66, 72]
     tab.click("Cancel")
     tab.click("Mark retaken: Wimersham on page 63")
-    booth_warnings.answer(tab)
+    booth_question.answer(tab)
     expect retake_pages(crew.narrator) == [66, 72]
   })
 }

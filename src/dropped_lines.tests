@@ -3,7 +3,7 @@ import calls { Seen }
 import test_tabs { css }
 import server/scenarios { wait }
 import ./booth { retake_pages }
-import ./booth_warnings { answer, asked_names }
+import ./booth_question { answer, asked_names }
 import ./main { play }
 import ./team { Team, case_seen_by, refusal }
 import ./texts { lines_of, mark, outline, own_sentences, paste }

@@ -1,5 +1,6 @@
-// A plain model of the whole app, written from NOTES.md. It borrows the server's types for its
-// replies, and none of the server's logic. team_play.tests compares the two.
+// A plain model of roles, requests, typed lines and their recording, written from NOTES.md. It
+// borrows the server's types for its replies, and none of the server's logic. team_play.tests
+// compares the two. Texts and corrections are in text_model.tests.
 import ../share/pronunciation { Pronunciation }
 import ./booth { Reading }
 import ./chapters { Script, ScriptLine, Summary }

@@ -1,4 +1,6 @@
-// Plays generated sequences of moves about one name, and compares the server with a plain model.
+// Plays generated moves about the sample book's Ulverhaugh, and compares the server with a plain
+// model. team_model.tests starts from an empty book, so only this has lines that are on tape in
+// known ways which nobody has approved. A list of moves that fails here is also shrunk.
 import calls { Seen }
 import server/scenarios
 import ./booth

@@ -1,6 +1,6 @@
-// The program can't know when a line was read. So a press has to ask about each name that has a
-// pronunciation and no matching line in the chapter, or that has changed on the open screen. It
-// mustn't ask about any other, and saves nothing before it's answered.
+// The narrator's question. The program can't know when a line was read, so a press has to ask about
+// each name that has a pronunciation and no matching line in the chapter, or that has changed on
+// the open screen. It mustn't ask about any other, and saves nothing before it's answered.
 import test_tabs { BrowserTab, css, in_row }
 import server/scenarios { wait }
 import ./book { Page }
