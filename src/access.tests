@@ -3,21 +3,21 @@ import json { Json }
 import server/access_test { Customer }
 import server/scenarios { TestClient, anonymous }
 import server/two_worlds
-import ./account { joined, signed_in }
 import ./book { Place }
-import ./main { play }
-import ./people { invited }
-import ./requests
-import ./roadside { Answers }
-import ./sample
-import ./team
 import ./chapters
-import ./corrected_texts
+import ./main { play }
+import ./manuscript
 import ./names
+import ./people
+import ./requests
 import ./reviews
 import ./revisions
-import ./manuscript
+import ./roadside { Answers }
+import ./sample
 import ./texts
+import ./helpers/accounts { invited, joined, signed_in }
+import ./helpers/respelling { correction_preview }
+import ./helpers/team { approval, case_seen_by, refusal, rejection }
 
 // This fails if a user can see or change what's another's, or use what isn't for their role. It
 // finds each export by itself. What the team is meant to share is listed here.
@@ -61,19 +61,18 @@ test "each role is answered by just the queries that it may use" with scenarios 
     expect answered(people, Server.roadside.prompt(place_id)) == "researcher"
     expect answered(people, Server.manuscript.book_title()) == "producer admin"
     expect answered(people, Server.manuscript.preview_place("Ure", :water)) == "producer admin"
-    expect answered(people, corrected_texts.previewing(crew, "Quernhowe", "Quernhow"))
-      == "producer admin"
+    expect answered(people, correction_preview(crew, "Quernhowe", "Quernhow")) == "producer admin"
     expect answered(people, Server.texts.open(1)) == "producer admin"
     expect answered(people, Server.texts.preview(1, "[p. 1]")) == "producer admin"
     expect answered(people, Server.people.list()) == "admin"
 
-    shown_cost = people[2..].filter(person => team.case_seen_by(person.1, id).cost is not none)
+    shown_cost = people[2..].filter(person => case_seen_by(person.1, id).cost is not none)
     expect shown_cost.map(person => person.0) == ["producer", "admin"]
   })
 }
 
 fn answered<T: Owned + Copy + Json>(people: [(Str, TestClient)], call: ExportCall<T>) -> Text {
-  served = people.filter(person => team.refusal(person.1, call).is_empty())
+  served = people.filter(person => refusal(person.1, call).is_empty())
   served.map(person => person.0).join(" ")
 }
 
@@ -117,8 +116,8 @@ fn set_up_users(name: Str) -> Customer {
   (narrator, _) = invited("narrator-{name}", :narrator)
   (leaver, leaver_id) = invited("left-{name}", :admin)
   (approved, returned) = (make_request(researcher, name), make_request(researcher, name))
-  author.send(team.approval(author, approved))
-  author.send(team.rejection(author, returned))
+  author.send(approval(author, approved))
+  author.send(rejection(author, returned))
   shown = researcher.send(Server.revisions.begin(approved))
   researcher.send(
     Server.revisions.save(approved, Seen.of(shown.response), Seen.of(0), shown.versions[0])

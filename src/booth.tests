@@ -1,22 +1,11 @@
 import test_tabs { BrowserTab, css, in_row }
-import server/scenarios { TestClient, becomes_true, wait }
-import ./booth_question { answer, asked_names }
+import server/scenarios { becomes_true, wait }
 import ./main { play }
 import ./manuscript
-import ./team { approval, case_seen_by, refusal }
+import ./helpers/recording { asked_names, recording_of, retake_pages, say_how_read }
+import ./helpers/team { approval, case_seen_by, refusal }
 
 with scenarios
-
-// Gives the call that would mark all of a chapter's lines, as the narrator sees them now, with a
-// yes for each name.
-pub fn recording_of(narrator: TestClient, chapter: Int) -> calls.ExportCall<List<ScriptLine>> {
-  lines = narrator.send(Server.chapters.script(chapter)).lines
-  Server.booth.record(Seen.of(lines), Map.of(lines, line => (line.name, Reading.yes)))
-}
-
-pub fn retake_pages(person: TestClient) -> List<Int> {
-  person.send(Server.chapters.retakes()).flat_map(script => script.lines.map(line => line.page))
-}
 
 fn statuses(tab: BrowserTab) -> List<Text> { tab.texts(css(".script .status")) }
 
@@ -27,10 +16,10 @@ test "the narrator works through the retakes, by the line or by the chapter" wit
     tab = crew.narrator.open_tab("/")
     expect tab.texts(css("nav .badge")) == ["4"]
     tab.click("Mark retaken: Ulverhaugh on page 22")
-    answer(tab)
+    say_how_read(tab)
     expect tab.is_visible("Chapter 1 needs retakes") and tab.texts(css("nav .badge")) == ["3"]
     tab.click("Mark all retaken in chapter 1")
-    answer(tab)
+    say_how_read(tab)
     expect tab.is_visible("No chapter needs a retake")
     expect tab.is_visible("Marked 3 lines as recorded.")
     tab.click("Undo")
@@ -58,7 +47,7 @@ test "undoing a slip brings its retake back" with test_tabs {
     tab = crew.narrator.open_tab("/chapters/1")
     expect not tab.is_visible("Undo: Marlsthwaite on page 14")
     tab.click("Mark retaken: Marlsthwaite on page 14")
-    answer(tab)
+    say_how_read(tab)
     expect retake_pages(crew.narrator) == [23]
     tab.click("Undo: Marlsthwaite on page 14")
     expect retake_pages(crew.narrator) == [14, 23]
@@ -74,7 +63,7 @@ test "a line that's read before its name is approved becomes a retake" with test
     crew.settle("Sleaghyll", "SLEE-gil")
     tab = crew.narrator.open_tab("/chapters/6")
     tab.click("Mark 4 lines recorded")
-    answer(tab)
+    say_how_read(tab)
     expect statuses(tab) == ["Recorded", "Matches", "Matches", "Recorded"]
     expect tab.is_visible("4 of 4 lines recorded")
     crew.settle("Quernhowe", "KWER-noo")
@@ -89,7 +78,7 @@ test "a retake in a way that has just been replaced isn't counted as done" with 
     tab = crew.narrator.open_tab("/retakes")
     tab.set_network(:late_request(5s))
     tab.click("Mark retaken: Marlsthwaite on page 14")
-    answer(tab)
+    say_how_read(tab)
     crew.settle("Marlsthwaite", "MAH-slut")
     wait(10s)
     expect tab.has_text(css("body"), "changed since you saw them")
@@ -114,7 +103,7 @@ test "a pronunciation that changes under the narrator's eyes stops the first pre
     tab.click("Cancel")
     expect retake_pages(crew.narrator) == [14, 23]
     tab.click("Mark retaken: Marlsthwaite on page 14")
-    answer(tab)
+    say_how_read(tab)
     expect retake_pages(crew.narrator) == [23]
   })
 }
@@ -164,7 +153,7 @@ test "a line that's marked late, after a reload, isn't taken to match" with test
     tab.click("Mark 4 lines recorded")
     expect statuses(tab) == ["To record", "To record", "To record", "To record"]
     expect asked_names(tab) == ["Quernhowe"]
-    answer(tab, doubted: ["Quernhowe"])
+    say_how_read(tab, doubted: ["Quernhowe"])
     expect statuses(tab) == ["Recorded", "Recorded", "Recorded", "Needs a retake"]
     expect tab.is_visible("Marked 4 lines as recorded. 1 needs a retake.")
     retakes = crew.narrator.send(Server.chapters.retakes())
@@ -202,7 +191,7 @@ test "one question lists each name, newest approval first, for an answer of its 
 
     tab.click("Mark 4 lines recorded")
     expect tab.count(css("dialog [aria-pressed=true]")) == 0
-    answer(tab, doubted: ["Quernhowe"])
+    say_how_read(tab, doubted: ["Quernhowe"])
     expect statuses(tab) == ["Recorded", "Matches", "Matches", "Needs a retake"]
   })
 }
@@ -228,7 +217,7 @@ test "nothing is asked once a line matches, or if nothing is in force" with test
     tab = crew.narrator.open_tab("/chapters/6")
     tab.click("Mark recorded: Sleaghyll on page 97")
     expect asked_names(tab) == ["Sleaghyll"]
-    answer(tab)
+    say_how_read(tab)
     tab.click("Mark recorded: Sleaghyll on page 101")
     tab.click("Mark recorded: Pen Gwaelog on page 93")
     expect statuses(tab) == ["Recorded", "Matches", "Matches", "To record"]
@@ -242,7 +231,7 @@ test "a retake that the narrator isn't sure of replaces the old take, until it's
     crew.settle("Ulverhaugh", "OOL-ver-huff")
     tab = crew.narrator.open_tab("/retakes")
     tab.click("Mark retaken: Ulverhaugh on page 22")
-    answer(tab, doubted: ["Ulverhaugh"])
+    say_how_read(tab, doubted: ["Ulverhaugh"])
     expect asked_names(tab).is_empty() and retake_pages(crew.narrator) == [3, 4, 9, 22]
     is_undone = each(false, true)
     if is_undone { tab.click("Undo") }
@@ -261,7 +250,7 @@ test "a press can be undone even if its lines were on tape unnoted already" with
     before = crew.narrator.send(Server.chapters.script(4))
     tab = crew.narrator.open_tab("/retakes")
     tab.click("Mark all retaken in chapter 4")
-    answer(tab, doubted: ["Wymersham"])
+    say_how_read(tab, doubted: ["Wymersham"])
     expect tab.is_visible("Marked 2 lines as recorded. 2 need retakes.")
     expect crew.narrator.send(Server.chapters.script(4)).lines.count(line => line.can_undo) == 2
     tab.click("Undo")
@@ -276,7 +265,7 @@ test "a pronunciation that changes and changes back on an open screen is asked a
     crew.settle("Sleaghyll", "SLEE-gil")
     tab = crew.narrator.open_tab("/chapters/6")
     tab.click("Mark recorded: Sleaghyll on page 97")
-    answer(tab)
+    say_how_read(tab)
     for way in ["SLAY-gil", "SLEE-gil"] {
       crew.settle("Sleaghyll", way)
       wait(15s)
@@ -294,7 +283,7 @@ test "a mark that wasn't asked about is refused if the matching line has been un
     crew.settle("Sleaghyll", "SLEE-gil")
     tab = crew.narrator.open_tab("/chapters/6")
     tab.click("Mark recorded: Sleaghyll on page 97")
-    answer(tab)
+    say_how_read(tab)
     marked = crew.narrator.send(Server.chapters.script(6)).lines.filter(line => line.can_undo)
     tab.set_network(:late_request(1s))
     tab.click("Mark recorded: Sleaghyll on page 101")
@@ -316,7 +305,7 @@ test "a yes covers only the pronunciation that was asked about" with test_tabs {
     tab.click("Mark recorded: Quernhowe on page 106")
     crew.settle("Quernhowe", "KERN-how")
     wait(15s)
-    answer(tab)
+    say_how_read(tab)
     expect tab.has_text(css("body"), "changed since you saw them")
     expect crew.narrator.send(Server.chapters.script(6)).summary.recorded == 0
   })
@@ -328,7 +317,7 @@ test "the narrator can mark one line, and then the rest of its chapter" with tes
     crew.settle("Ulverhaugh", "OOL-ver-huff")
     tab = crew.narrator.open_tab("/retakes")
     tab.click("Mark retaken: Ulverhaugh on page 3")
-    answer(tab)
+    say_how_read(tab)
     tab.click("Mark all retaken in chapter 1")
     expect retake_pages(crew.narrator) == [22]
   })

@@ -1,13 +1,14 @@
 // The narrator's question. The program can't know when a line was read, so a press has to ask about
 // each name that has a pronunciation and no matching line in the chapter, or that has changed on
 // the open screen. It mustn't ask about any other, and saves nothing before it's answered.
-import test_tabs { BrowserTab, css, in_row }
+import test_tabs { BrowserTab }
 import server/scenarios { wait }
 import ./book { Page }
 import ./chapters { ScriptLine }
 import ./main { play }
 import ./manuscript
-import ./team { Team }
+import ./helpers/recording { asked_names, say_how_read }
+import ./helpers/team { Team }
 
 with scenarios, test_tabs
 
@@ -51,19 +52,7 @@ const screens: List<Screen> = [
 type OwnWork = nothing_yet | marked | marked_and_undone
 type Approval = never_comes | before_own_work | after_own_work
 type Break = short | long | reload
-type Press = other_line | changing_line | all_lines
-
-pub fn asked_names(tab: BrowserTab) -> List<Text> { tab.texts(css("dialog .place-name")) }
-
-// Answers the question, if there is one, with a yes for every name but those in `doubted`.
-pub fn answer(tab: BrowserTab, doubted: [Str] = []) {
-  asked = asked_names(tab)
-  for name in asked {
-    tab.click(in_row(name, if doubted.has(name) { "No, or not sure" } else { "Yes" }))
-  }
-
-  if not asked.is_empty() { tab.click("Save") }
-}
+type Button = other_line | changing_line | all_lines
 
 fn lines_on(crew: Team, screen: Screen) -> List<ScriptLine> {
   crew.narrator.send(Server.chapters.script(screen.chapter)).lines
@@ -72,7 +61,7 @@ fn lines_on(crew: Team, screen: Screen) -> List<ScriptLine> {
 fn work(tab: BrowserTab, screen: Screen, own_work: OwnWork) {
   if own_work is :nothing_yet { return }
   tab.click(screen.buttons[0])
-  answer(tab)
+  say_how_read(tab)
   if own_work is :marked_and_undone { tab.click("Undo") }
 }
 
@@ -80,7 +69,7 @@ fn work(tab: BrowserTab, screen: Screen, own_work: OwnWork) {
 fn press_on(
   tab: BrowserTab,
   screen: Screen,
-  press: Press,
+  press: Button,
   lines: [ScriptLine],
 ) -> List<ScriptLine> {
   if press is :all_lines {
@@ -119,7 +108,7 @@ test "a press asks about just the names that may have been read in another way" 
     if pause is :reload { tab.reload() }
 
     before = lines_on(crew, screen)
-    pressed = press_on(tab, screen, Press.all[each(0..3)], before)
+    pressed = press_on(tab, screen, Button.all[each(0..3)], before)
     has_seen_change = approval is not :never_comes and pause is not :reload
     doubtful = pressed.filter(line => {
       has_match = before.any(other => other.name == line.name and other.progress is :good)
@@ -129,7 +118,7 @@ test "a press asks about just the names that may have been read in another way" 
     expect (lines_on(crew, screen) == before) == not doubtful.is_empty()
     expect asked_names(tab).sorted() == Set.of(doubtful.map(line => line.name)).keys().sorted()
 
-    answer(tab)
+    say_how_read(tab)
     for at, line in lines_on(crew, screen) {
       is_pressed = pressed.has(before[at])
       expect if is_pressed { line.progress is :good | :provisional } else { line == before[at] }

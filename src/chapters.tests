@@ -1,10 +1,9 @@
 import test_tabs { css }
 import server/scenarios
-import ./account { signed_in }
 import ./main { play }
-import ./people { invited }
 import ./sample
-import ./team
+import ./helpers/accounts { invited, signed_in }
+import ./helpers/team
 
 test "the admin loads the sample book, once" with scenarios, test_tabs {
   play(() => {

@@ -1,22 +1,18 @@
 // Correcting a name, once chapters have texts.
-import calls { ExportCall }
 import test_tabs { css }
 import server/scenarios { wait }
 import ./book { Place }
-import ./booth { retake_pages }
-import ./corrections { correcting, respelling, save, saved_place, typing }
 import ./main { play }
-import ./manuscript
-import ./previews { Preview }
-import ./team { Team, refusal }
-import ./text_screen { listed }
-import ./texts { lines_of, mark, paste }
+import ./previews
+import ./texts
+import ./helpers/pasting { add_name, outline, own_sentences, paste_text, preview_rows }
+import ./helpers/recording { lines_of, mark_page, retake_pages }
+import ./helpers/respelling {
+  correcting, correction_preview, save_correction, saved_place, type_correction, was_corrected,
+}
+import ./helpers/team { Team, refusal }
 
 with scenarios, test_tabs
-
-pub fn previewing(crew: Team, from: Str, to: Str) -> ExportCall<Preview> {
-  Server.manuscript.preview_correction(crew.place_id(from), respelling(crew, from, to))
-}
 
 const both_ways = """
   [p. 1] I saw Quernhowe. [p. 2] I climbed Quernhowe. [p. 3] Quernhow is by Sleaghyll.
@@ -26,11 +22,11 @@ const both_ways = """
 // Pages 1 and 4 are on tape, and page 1 needs a retake. None of chapter 7 is on tape.
 fn with_both_spellings() -> Team {
   crew = team.assemble()
-  _ = paste(crew, 6, both_ways)
-  _ = paste(crew, 7, "[p. 9] Quernhow was behind me.")
-  _ = mark(crew, 6, 1)
+  _ = paste_text(crew, 6, both_ways)
+  _ = paste_text(crew, 7, "[p. 9] Quernhow was behind me.")
+  _ = mark_page(crew, 6, 1)
   crew.settle("Quernhowe", "KWER-noo")
-  _ = mark(crew, 6, 4)
+  _ = mark_page(crew, 6, 4)
   crew
 }
 
@@ -38,10 +34,10 @@ test "a new spelling has its lines found again in every text, after a preview" {
   play(() => {
     crew = with_both_spellings()
     before = lines_of(crew, 6)
-    tab = typing(crew.producer, "Quernhowe", "Quernhow")
-    save(tab)
+    tab = type_correction(crew.producer, "Quernhowe", "Quernhow")
+    save_correction(tab)
     expect tab.is_visible("Correct Quernhowe to Quernhow?")
-    expect listed(tab) == [
+    expect preview_rows(tab) == [
       "New: 2 lines", "Ch. 6, p. 3", "Quernhow", "Counts as on tape", "Ch. 7, p. 9", "Quernhow",
       "To record", "Removed: 1 line", "Ch. 6, p. 2", "Quernhowe", "Left on tape: 1 line",
       "Ch. 6, p. 1", "Quernhowe",
@@ -49,7 +45,7 @@ test "a new spelling has its lines found again in every text, after a preview" {
     tab.click(css("dialog button", text: "Cancel"))
     expect lines_of(crew, 6) == before and tab.value("Spelling of Quernhowe") == "Quernhow"
 
-    save(tab)
+    save_correction(tab)
     tab.set_network(each(:ok, :lost_reply(1)))
     tab.click(css("dialog button", text: "Save"))
     wait(1m)
@@ -62,7 +58,7 @@ test "a new spelling has its lines found again in every text, after a preview" {
     expect lines_of(crew, 7).map(it => it.progress) == [:to_record]
 
     expect crew.admin.send(Server.texts.open(6)).text == both_ways
-    _ = paste(crew, 6, both_ways)
+    _ = paste_text(crew, 6, both_ways)
     expect lines_of(crew, 6) == after
   })
 }
@@ -71,10 +67,10 @@ test "correcting it back makes the lines that were left on tape ordinary again" 
   play(() => {
     crew = team.assemble()
     crew.settle("Ulverhaugh", "UL-ver-haw")
-    for chapter in [1, 4] { _ = paste(crew, chapter, texts.own_sentences(chapter)) }
+    for chapter in [1, 4] { _ = paste_text(crew, chapter, own_sentences(chapter)) }
     before = lines_of(crew, 1) + lines_of(crew, 4)
     for (from, to) in [("Ulverhaugh", "Ulverhalgh"), ("Ulverhalgh", "Ulverhaugh")] {
-      shown = crew.admin.send(previewing(crew, from, to))
+      shown = crew.admin.send(correction_preview(crew, from, to))
       _ = crew.admin.send(correcting(crew, from, to, shown.stamp))
       expect retake_pages(crew.narrator) == [60, 66]
     }
@@ -88,9 +84,9 @@ test "a correction that keeps every line needs no preview" {
     crew = with_both_spellings()
     (id, before) = (crew.place_id("Quernhowe"), lines_of(crew, 6))
     name = each("Quernhowe", "QUERNHOWE", "Quernhôwe")
-    tab = typing(crew.producer, "Quernhowe", name)
+    tab = type_correction(crew.producer, "Quernhowe", name)
     tab.type("Kind of Quernhowe", "Landmark")
-    save(tab)
+    save_correction(tab)
     expect saved_place(crew, id) == Place { name, kind: :landmark }
     expect lines_of(crew, 6).map(it => (it.id, it.progress))
       == before.map(it => (it.id, it.progress))
@@ -100,9 +96,9 @@ test "a correction that keeps every line needs no preview" {
 test "but capitals can decide what's a mention" {
   play(() => {
     crew = team.assemble()
-    _ = paste(crew, 7, "[p. 1] I hope it is dry. [p. 2] We came to Hope.")
-    texts.add_name(crew.producer, "hope")
-    expect texts.outline(crew.producer.send(previewing(crew, "hope", "Hope")))
+    _ = paste_text(crew, 7, "[p. 1] I hope it is dry. [p. 2] We came to Hope.")
+    add_name(crew.producer, "hope")
+    expect outline(crew.producer.send(correction_preview(crew, "hope", "Hope")))
       == "kept 1, new [], removed [1], left []"
   })
 }
@@ -112,9 +108,9 @@ test "without a preview that's up to date, it isn't saved" {
     crew = with_both_spellings()
     id = crew.place_id("Quernhowe")
     expect refusal(crew.producer, correcting(crew, "Quernhowe", "Quernhow")) == previews.has_changed
-    tab = typing(crew.producer, "Quernhowe", "Quernhow")
-    save(tab)
-    _ = mark(crew, 6, 2)
+    tab = type_correction(crew.producer, "Quernhowe", "Quernhow")
+    save_correction(tab)
+    _ = mark_page(crew, 6, 2)
     tab.click(css("dialog button", text: "Save"))
     expect saved_place(crew, id).name == "Quernhowe" and tab.count(css("dialog .alert")) == 1
     expect tab.texts(css("dialog h3")) == ["New: 2 lines", "Left on tape: 2 lines"]
@@ -127,15 +123,15 @@ test "nor is it if someone else corrects the name during the preview" {
   play(() => {
     crew = with_both_spellings()
     id = crew.place_id("Quernhowe")
-    tab = typing(crew.producer, "Quernhowe", "Quernhow")
-    save(tab)
+    tab = type_correction(crew.producer, "Quernhowe", "Quernhow")
+    save_correction(tab)
 
     // This one also moves its row to the top of her list.
-    shown = crew.admin.send(previewing(crew, "Quernhowe", "A Quern"))
+    shown = crew.admin.send(correction_preview(crew, "Quernhowe", "A Quern"))
     _ = crew.admin.send(correcting(crew, "Quernhowe", "A Quern", shown.stamp))
     wait(each(0s, 1m))
     tab.click(css("dialog button", text: "Save"))
-    expect tab.has_text(css("dialog"), corrections.was_corrected)
+    expect tab.has_text(css("dialog"), was_corrected)
     tab.click(css("dialog button", text: "Cancel"))
     expect saved_place(crew, id).name == "A Quern"
       and tab.value("Spelling of A Quern") == "Quernhow"
@@ -145,11 +141,11 @@ test "nor is it if someone else corrects the name during the preview" {
 test "if someone else takes the new spelling during the preview, that stays open and says so" {
   play(() => {
     crew = team.assemble()
-    _ = paste(crew, 6, texts.own_sentences(6))
-    tab = typing(crew.producer, "Quernhowe", "Quernhow")
-    save(tab)
-    expect listed(tab) == ["Removed: 1 line", "Ch. 6, p. 106", "Quernhowe"]
-    texts.add_name(crew.admin, "Quernhow")
+    _ = paste_text(crew, 6, own_sentences(6))
+    tab = type_correction(crew.producer, "Quernhowe", "Quernhow")
+    save_correction(tab)
+    expect preview_rows(tab) == ["Removed: 1 line", "Ch. 6, p. 106", "Quernhowe"]
+    add_name(crew.admin, "Quernhow")
     tab.click(css("dialog button", text: "Save"))
     expect tab.has_text(css("dialog"), "That name is in the book already.")
     tab.click(css("dialog button", text: "Cancel"))

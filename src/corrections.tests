@@ -1,53 +1,26 @@
 // Correcting a name's spelling and its kind.
-import calls { Edit, ExportCall, Seen }
-import test_tabs { BrowserTab, css }
-import server/scenarios { TestClient, kill, start, wait }
-import ./account { joined }
+import calls { Edit }
+import test_tabs { css }
+import server/scenarios { kill, start, wait }
 import ./book { Place }
-import ./booth { retake_pages }
-import ./booth_question
 import ./main { play }
 import ./manuscript
 import ./names { Entry }
 import ./requests
-import ./roadside
-import ./team { Team, approval, refusal }
-import ./texts { lines_of }
+import ./helpers/accounts { joined }
+import ./helpers/phone { give_answers, names_in }
+import ./helpers/recording { lines_of, retake_pages, say_how_read }
+import ./helpers/respelling {
+  correcting, save_correction, saved_place, type_correction, was_corrected,
+}
+import ./helpers/team { Team, approval, case_seen_by, refusal, rejection }
 
 with scenarios, test_tabs
-
-pub const was_corrected =
-  "Someone else has corrected this name since you began, so nothing was saved."
 
 const has_heard =
   "That wasn't saved, because this has changed since you opened it. Please check it and try again."
 
 fn entries(crew: Team) -> List<Entry> { crew.narrator.send(Server.names.list()) }
-
-pub fn saved_place(crew: Team, id: Str) -> Place {
-  entry = copy (entries(crew).first_where(it => it.id == id) else panic("no such name"))
-  Place { name: entry.name, kind: entry.kind }
-}
-
-// Gives a change of spelling, from a screen that shows the name as it is now.
-pub fn respelling(crew: Team, from: Str, to: Str) -> Edit<Place> {
-  was = saved_place(crew, crew.place_id(from))
-  Edit.of(was, Place { ..was, name: to })
-}
-
-pub fn correcting(crew: Team, from: Str, to: Str, stamp: Str = "") -> ExportCall<Place> {
-  Server.manuscript.correct_place(crew.place_id(from), respelling(crew, from, to), Seen.of(stamp))
-}
-
-// Leaves the new spelling typed, and not yet saved.
-pub fn typing(person: TestClient, from: Str, to: Str) -> BrowserTab {
-  tab = person.open_tab("/chapters/edit")
-  tab.click("Correct {from}")
-  tab.type("Spelling of {from}", to)
-  tab
-}
-
-pub fn save(tab: BrowserTab) { tab.click(css(".correction button", text: "Save")) }
 
 fn bold_in(crew: Team, chapter: Int) -> List<Text> {
   crew.narrator.open_tab("/chapters/{chapter}").texts(css(".quotation b"))
@@ -62,9 +35,9 @@ test "a corrected name keeps its pronunciation and its request, and frees its ol
     for person in [crew.author, crew.producer] { person.send(approval(person, request)) }
     history = copy crew.author.send(Server.requests.detail(request)).history
     wait(24h)
-    tab = typing(crew.producer, "Auhgill", "Aughill")
+    tab = type_correction(crew.producer, "Auhgill", "Aughill")
     tab.type("Kind of Auhgill", "Hamlet")
-    save(tab)
+    save_correction(tab)
     expect tab.is_visible("Correct Aughill") and tab.count(css(".correction")) == 0
 
     expect refusal(crew.producer, Server.manuscript.add_line(7, id, 1, "We came to Aughill.")) == ""
@@ -92,7 +65,7 @@ test "its lines keep their words and what's on tape, and bold goes by the new sp
   play(() => {
     crew = team.assemble()
     crew.settle("Ulverhaugh", "UL-ver-haw")
-    save(typing(crew.admin, "Ulverhaugh", "Ulverhalgh"))
+    save_correction(type_correction(crew.admin, "Ulverhaugh", "Ulverhalgh"))
     lines = [1, 2, 4, 7].flat_map(it => lines_of(crew, it)).filter(it => it.name == "Ulverhalgh")
     expect lines.map(line => line.page) == [3, 4, 9, 22, 60, 66, 124]
     expect lines.map(line => line.progress)
@@ -101,7 +74,7 @@ test "its lines keep their words and what's on tape, and bold goes by the new sp
     expect lines.all(line => line.text.contains("Ulverhaugh"))
     expect bold_in(crew, 1) == ["Keigh Fell", "Marlsthwaite"]
 
-    save(typing(crew.admin, "Ulverhalgh", "Ulverhaugh"))
+    save_correction(type_correction(crew.admin, "Ulverhalgh", "Ulverhaugh"))
     expect bold_in(crew, 1)
       == ["Ulverhaugh", "Ulverhaugh", "Keigh Fell", "Ulverhaugh", "Marlsthwaite"]
   })
@@ -111,8 +84,8 @@ test "a pending request keeps the author's approval" {
   play(() => {
     crew = team.assemble()
     crew.author.send(approval(crew.author, crew.ask("Pen Gwaelog", "pen-GWY-log")))
-    tab = typing(crew.producer, "Pen Gwaelog", "Pen Gwaelôg")
-    save(tab)
+    tab = type_correction(crew.producer, "Pen Gwaelog", "Pen Gwaelôg")
+    save_correction(tab)
     tab.visit("/requests")
     expect tab.texts(css(".requests-yours .place-name")) == ["Pen Gwaelôg"]
     tab.click("Pen Gwaelôg")
@@ -138,9 +111,9 @@ test "a spelling is refused as a new name would be, and what was typed is kept" 
       ("".text(), "Enter a name of up to 60 characters."),
       ("a".repeat(61), "Enter a name of up to 60 characters."),
     )
-    tab = typing(crew.producer, "Quernhowe", typed)
+    tab = type_correction(crew.producer, "Quernhowe", typed)
     tab.type("Kind of Quernhowe", "Landmark")
-    save(tab)
+    save_correction(tab)
     expect tab.texts(css(".correction .field-error")) == [message]
     expect (tab.value("Spelling of Quernhowe"), tab.value("Kind of Quernhowe"))
       == (typed, "landmark")
@@ -156,11 +129,11 @@ test "just its capitals or its kind can change" {
   play(() => {
     crew = team.assemble()
     (keigh, quernhowe) = (crew.place_id("Keigh Fell"), crew.place_id("Quernhowe"))
-    tab = typing(crew.producer, "Keigh Fell", each("KEIGH FELL", " KEIGH  FELL "))
-    save(tab)
+    tab = type_correction(crew.producer, "Keigh Fell", each("KEIGH FELL", " KEIGH  FELL "))
+    save_correction(tab)
     tab.click("Correct Quernhowe")
     tab.type("Kind of Quernhowe", "Landmark")
-    save(tab)
+    save_correction(tab)
     expect saved_place(crew, keigh) == Place { name: "KEIGH FELL", kind: :hill }
     expect saved_place(crew, quernhowe) == Place { name: "Quernhowe", kind: :landmark }
   })
@@ -170,11 +143,11 @@ test "saving without a change does nothing, and nor does cancelling" {
   play(() => {
     crew = team.assemble()
     before = entries(crew)
-    tab = typing(crew.producer, "Quernhowe", "Quernhow")
+    tab = type_correction(crew.producer, "Quernhowe", "Quernhow")
     tab.click("Cancel: Quernhowe")
     tab.click("Correct Quernhowe")
     expect tab.value("Spelling of Quernhowe") == "Quernhowe"
-    save(tab)
+    save_correction(tab)
     expect entries(crew) == before and tab.count(css(".correction")) == 0
   })
 }
@@ -184,11 +157,11 @@ test "a researcher's unsent answers can still be sent" {
     crew = team.assemble()
     phone = crew.researcher.open_tab("/ask")
     phone.click("Quernhowe")
-    roadside.answer(phone, "kwer noo", "kwer", "A shepherd")
+    give_answers(phone, "kwer noo", "kwer", "A shepherd")
     for _ in 0..4 { phone.click("Back") }
-    save(typing(crew.producer, "Quernhowe", "Quernhow"))
+    save_correction(type_correction(crew.producer, "Quernhowe", "Quernhow"))
     wait(15s)
-    expect roadside.names_in(phone, "unsent") == ["Quernhow"]
+    expect names_in(phone, "unsent") == ["Quernhow"]
     phone.click("Quernhow")
     for _ in 0..3 { phone.click("Next") }
     phone.click("Send")
@@ -201,13 +174,13 @@ test "if someone else has corrected it since she began, nothing is saved and she
   play(() => {
     crew = team.assemble()
     id = crew.place_id("Sleaghyll")
-    tab = typing(crew.producer, "Sleaghyll", "Sleaghill")
-    save(typing(crew.admin, "Sleaghyll", "Sleagill"))
+    tab = type_correction(crew.producer, "Sleaghyll", "Sleaghill")
+    save_correction(type_correction(crew.admin, "Sleaghyll", "Sleagill"))
 
     // The server refuses it, unless her page has heard of the change by then.
     (delay, message) = each((0s, was_corrected), (1m, has_heard))
     wait(delay)
-    save(tab)
+    save_correction(tab)
     expect saved_place(crew, id).name == "Sleagill"
     expect tab.value(css(".correction input")) == "Sleaghill"
     expect tab.is_visible(message) and tab.has_text(css(".correction"), "changed to “Sleagill”")
@@ -218,14 +191,14 @@ test "that goes for a change to just its kind too, which her next press keeps" {
   play(() => {
     crew = team.assemble()
     id = crew.place_id("Sleaghyll")
-    tab = typing(crew.producer, "Sleaghyll", "Sleaghill")
-    other = typing(crew.admin, "Sleaghyll", "Sleaghyll")
+    tab = type_correction(crew.producer, "Sleaghyll", "Sleaghill")
+    other = type_correction(crew.admin, "Sleaghyll", "Sleaghyll")
     other.type("Kind of Sleaghyll", "Village")
-    save(other)
+    save_correction(other)
     wait(each(0s, 1m))
-    save(tab)
+    save_correction(tab)
     expect saved_place(crew, id).name == "Sleaghyll" and tab.count(css(".form-error")) == 1
-    save(tab)
+    save_correction(tab)
     expect saved_place(crew, id) == Place { name: "Sleaghill", kind: :village }
   })
 }
@@ -247,7 +220,7 @@ test "nobody decides on a request for a name other than the one that they were s
   play(() => {
     crew = team.assemble()
     id = crew.ask("Quernhowe", "KWER-noo")
-    (tab, returning) = (crew.author.open_tab("/requests/{id}"), team.rejection(crew.author, id))
+    (tab, returning) = (crew.author.open_tab("/requests/{id}"), rejection(crew.author, id))
     change = Edit.of(
       Place { name: "Quernhowe", kind: :hill },
       each(Place { name: "Quarnhill", kind: :hill }, Place { name: "Quernhowe", kind: :water }),
@@ -257,9 +230,9 @@ test "nobody decides on a request for a name other than the one that they were s
       == "This has changed since you saw it. Look again before you decide."
     wait(each(0s, 15s))
     tab.click("Approve")
-    expect team.case_seen_by(crew.author, id).status is :with_author
+    expect case_seen_by(crew.author, id).status is :with_author
     tab.click("Approve")
-    expect team.case_seen_by(crew.author, id).status is :with_producer
+    expect case_seen_by(crew.author, id).status is :with_producer
   })
 }
 
@@ -272,11 +245,11 @@ test "the narrator's answer isn't saved if its name was corrected during the que
     tab.click("Mark retaken: Wymersham on page 63")
     _ = crew.admin.send(correcting(crew, "Wymersham", "Wimersham"))
     _ = crew.admin.send(correcting(crew, "Cholverley", "Wymersham"))
-    booth_question.answer(tab)
+    say_how_read(tab)
     expect retake_pages(crew.narrator) == [63, 66, 72]
     tab.click("Cancel")
     tab.click("Mark retaken: Wimersham on page 63")
-    booth_question.answer(tab)
+    say_how_read(tab)
     expect retake_pages(crew.narrator) == [66, 72]
   })
 }

@@ -2,11 +2,13 @@
 import calls { Seen }
 import test_tabs { css }
 import server/scenarios { wait }
-import ./booth { retake_pages }
-import ./booth_question { answer, asked_names }
+import ./booth
 import ./main { play }
-import ./team { Team, case_seen_by, refusal }
-import ./texts { lines_of, mark, outline, own_sentences, paste }
+import ./helpers/pasting { outline, own_sentences, paste_text }
+import ./helpers/recording {
+  asked_names, lines_of, mark_page, recording_of, retake_pages, say_how_read,
+}
+import ./helpers/team { Team, case_seen_by, refusal }
 
 with scenarios
 
@@ -14,11 +16,11 @@ test "a line that's on tape stays until the narrator confirms that it's off" wit
   play(() => {
     crew = team.assemble()
     crew.settle("Ulverhaugh", "UL-ver-haw")
-    _ = paste(crew, 1, "{own_sentences(1)} Ulverhaugh was out of sight by then.")
+    _ = paste_text(crew, 1, "{own_sentences(1)} Ulverhaugh was out of sight by then.")
     revised = own_sentences(1).replace("eighty", "ninety")
-    expect outline(paste(crew, 1, revised)) == "kept 4, new [4], removed [], left [4 14]"
+    expect outline(paste_text(crew, 1, revised)) == "kept 4, new [4], removed [], left [4 14]"
     lines = lines_of(crew, 1)
-    expect outline(paste(crew, 1, revised)) == "kept 5, new [], removed [], left [4 14]"
+    expect outline(paste_text(crew, 1, revised)) == "kept 5, new [], removed [], left [4 14]"
     expect lines_of(crew, 1) == lines
 
     tab = crew.narrator.open_tab("/chapters/1")
@@ -37,7 +39,7 @@ test "a line that's on tape stays until the narrator confirms that it's off" wit
     tab.click("Yes, remove it")
     expect retake_pages(crew.narrator) == [60, 66]
 
-    expect outline(paste(crew, 1, own_sentences(1))) == "kept 5, new [], removed [4], left []"
+    expect outline(paste_text(crew, 1, own_sentences(1))) == "kept 5, new [], removed [4], left []"
     expect lines_of(crew, 1).map(line => (line.page, line.progress, line.is_dropped)) == [
       (3, :good, false), (4, :good, false), (7, :provisional, false), (9, :good, false),
       (14, :provisional, false),
@@ -51,7 +53,7 @@ test "it counts as before in a request's cost, but isn't quoted as being in the 
     crew = team.assemble()
     id = crew.ask("Ulverhaugh", "OOL-ver-huff")
     before = case_seen_by(crew.producer, id).cost
-    expect outline(paste(crew, 1, "[p. 1] It rained."))
+    expect outline(paste_text(crew, 1, "[p. 1] It rained."))
       == "kept 0, new [], removed [], left [3 4 7 9 14]"
     expect case_seen_by(crew.producer, id).cost == before and before?.retakes == 4
     expect crew.author.open_tab("/requests/{id}")
@@ -63,18 +65,18 @@ test "it counts as before in a request's cost, but isn't quoted as being in the 
 test "it can't be marked or undone, but has its Undo again if it comes back" {
   play(() => {
     crew = team.assemble()
-    _ = paste(crew, 6, own_sentences(6))
-    marked = mark(crew, 6, 106)
-    _ = paste(crew, 6, "[p. 1] It rained.")
+    _ = paste_text(crew, 6, own_sentences(6))
+    marked = mark_page(crew, 6, 106)
+    _ = paste_text(crew, 6, "[p. 1] It rained.")
     dropped = lines_of(crew, 6)
     expect dropped.map(line => line.can_undo) == [false]
 
     told = "That line is no longer in the text, so it can only be taken off the tape."
-    expect refusal(crew.narrator, booth.recording_of(crew.narrator, 6)) == told
+    expect refusal(crew.narrator, recording_of(crew.narrator, 6)) == told
     expect refusal(crew.narrator, Server.booth.undo(Seen.of(dropped))) == told
     expect refusal(crew.narrator, Server.booth.undo(Seen.of(marked))).contains("have changed")
 
-    _ = paste(crew, 6, own_sentences(6))
+    _ = paste_text(crew, 6, own_sentences(6))
     expect lines_of(crew, 6)[3..] == marked and marked[0].can_undo
     expect refusal(crew.narrator, Server.booth.confirm_off_tape(Seen.of(dropped[0])))
       .contains("have changed")
@@ -86,7 +88,7 @@ test "it can't be marked or undone, but has its Undo again if it comes back" {
 test "only the narrator can say that it's off the tape" with test_tabs {
   play(() => {
     crew = team.assemble()
-    _ = paste(crew, 1, "[p. 1] It rained.")
+    _ = paste_text(crew, 1, "[p. 1] It rained.")
     removing = Server.booth.confirm_off_tape(Seen.of(lines_of(crew, 1)[0]))
     for other in [crew.researcher, crew.author, crew.producer, crew.admin] {
       expect refusal(other, removing) == "Only the narrator can say what's been recorded."
@@ -100,7 +102,7 @@ test "only the narrator can say that it's off the tape" with test_tabs {
 fn with_dropped_retake() -> Team {
   crew = team.assemble()
   crew.settle("Ulverhaugh", "OOL-ver-huff")
-  _ = paste(crew, 1, own_sentences(1).replace("lived in Ulverhaugh", "lived there"))
+  _ = paste_text(crew, 1, own_sentences(1).replace("lived in Ulverhaugh", "lived there"))
   crew
 }
 
@@ -110,7 +112,7 @@ test "Mark all retaken leaves it among the retakes" with test_tabs {
     tab = crew.narrator.open_tab("/retakes")
     expect not tab.is_visible("Mark retaken: Ulverhaugh on page 4")
     tab.click("Mark all retaken in chapter 1")
-    answer(tab)
+    say_how_read(tab)
     expect retake_pages(crew.narrator) == [4, 22] and tab.is_visible("No longer in the text")
     tab.click("Off the tape: Ulverhaugh on page 4")
     tab.click("Yes, remove it")
@@ -121,14 +123,14 @@ test "Mark all retaken leaves it among the retakes" with test_tabs {
 test "if it comes back and joins that button, the narrator is asked" with test_tabs {
   play(() => {
     crew = with_dropped_retake()
-    _ = paste(
+    _ = paste_text(
       crew,
       1,
       "{own_sentences(1).replace("lived in Ulverhaugh", "lived there")} [p. 15] Ulverhaugh!",
     )
-    _ = mark(crew, 1, 15)
+    _ = mark_page(crew, 1, 15)
     tab = crew.narrator.open_tab("/retakes")
-    _ = paste(crew, 1, "{own_sentences(1)} [p. 15] Ulverhaugh!")
+    _ = paste_text(crew, 1, "{own_sentences(1)} [p. 15] Ulverhaugh!")
     wait(1m)
     tab.click("Mark all retaken in chapter 1")
     expect asked_names(tab) == ["Ulverhaugh"]

@@ -2,21 +2,20 @@
 import calls { Seen }
 import test_tabs { BrowserTab, css }
 import server/scenarios { wait }
-import ./booth
 import ./main { play }
 import ./manuscript
 import ./names
 import ./previews
-import ./team { Team, approval, case_seen_by, refusal }
-import ./text_screen { listed }
-import ./texts { add_name, lines_of, mark, own_sentences, paste }
+import ./helpers/pasting { add_name, hope_text, own_sentences, paste_text, preview_rows }
+import ./helpers/recording { lines_of, mark_page, retake_pages }
+import ./helpers/team { Team, approval, case_seen_by, refusal }
 
 with scenarios
 
 fn with_hope_in_the_texts() -> Team {
   crew = team.assemble()
-  _ = paste(crew, 2, "{own_sentences(2)} [p. 32] I hope to sleep at Hope. I hope it is dry.")
-  _ = paste(crew, 7, texts.hope_text())
+  _ = paste_text(crew, 2, "{own_sentences(2)} [p. 32] I hope to sleep at Hope. I hope it is dry.")
+  _ = paste_text(crew, 7, hope_text())
   crew
 }
 
@@ -36,7 +35,7 @@ test "a new name's lines are found in every text" with test_tabs {
   play(() => {
     crew = with_hope_in_the_texts()
     tab = adding_hope(crew)
-    expect listed(tab) == [
+    expect preview_rows(tab) == [
       "New: 2 lines", "Ch. 2, p. 32", "Hope", "Counts as on tape", "Ch. 7, p. 125", "Hope",
       "To record",
     ]
@@ -54,7 +53,7 @@ test "a new name's lines are found in every text" with test_tabs {
     cost = case_seen_by(crew.producer, id).cost else panic("a producer sees the cost")
     expect (cost.retakes, cost.to_record) == (1, 1) and cost.chapters.map(it => it.number) == [2]
     for person in [crew.author, crew.producer] { person.send(approval(person, id)) }
-    expect booth.retake_pages(crew.narrator) == [32]
+    expect retake_pages(crew.narrator) == [32]
   })
 }
 
@@ -62,12 +61,12 @@ test "if its preview is out of date, the name isn't saved and there's a fresh on
   play(() => {
     crew = with_hope_in_the_texts()
     tab = adding_hope(crew)
-    _ = mark(crew, 7, 112)
+    _ = mark_page(crew, 7, 112)
     tab.click("Save")
     expect not has_hope(crew) and tab.count(css("dialog .alert")) == 1
     expect tab.texts(css("dialog .status")) == ["Counts as on tape", "Counts as on tape"]
 
-    for chapter in [2, 7] { _ = paste(crew, chapter, own_sentences(chapter)) }
+    for chapter in [2, 7] { _ = paste_text(crew, chapter, own_sentences(chapter)) }
     tab.click("Save")
     expect not has_hope(crew) and tab.is_visible("No text mentions it now.")
     tab.click("Save")
@@ -79,7 +78,7 @@ test "if someone else adds the name during its preview, that stays open and says
     with test_tabs {
   play(() => {
     crew = team.assemble()
-    _ = paste(crew, 7, texts.hope_text())
+    _ = paste_text(crew, 7, hope_text())
     tab = adding_hope(crew)
     add_name(crew.admin, "HOPE")
     tab.click("Save")
@@ -98,7 +97,7 @@ test "a name that a text mentions can't be added without a preview of that text"
 
     stamp = Seen.of(crew.producer.send(Server.manuscript.preview_place("Hope", :hill)).stamp)
     chapter = each(6, 7)
-    _ = paste(
+    _ = paste_text(
       crew,
       chapter,
       "{own_sentences(chapter)} {if chapter == 7 { "[p. 125] Hope was a long way back." } else { "" }} It rained.",
@@ -112,9 +111,9 @@ fn with_chapter_8(are_names_first: Bool) -> Team {
   crew = team.assemble()
   crew.producer.send(Server.manuscript.add_chapter("Afterwards"))
   text = "[p. 130] We ate at St. Bride’s. It was shut.\n\nKEIGH FELL AGAIN\n\nIt rained."
-  if not are_names_first { _ = paste(crew, 8, text) }
+  if not are_names_first { _ = paste_text(crew, 8, text) }
   for name in ["St. Bride's", "Keigh"] { add_name(crew.producer, name) }
-  if are_names_first { _ = paste(crew, 8, text) }
+  if are_names_first { _ = paste_text(crew, 8, text) }
   crew
 }
 
@@ -160,7 +159,7 @@ test "it isn't removed with more lines than she was told of" with test_tabs {
     crew = with_chapter_8(true)
     tab = crew.producer.open_tab("/chapters/edit")
     tab.click("Remove Keigh")
-    _ = paste(crew, 8, "[p. 130] Keigh. Keigh again.")
+    _ = paste_text(crew, 8, "[p. 130] Keigh. Keigh again.")
     wait(each(0s, 1m))
     tab.click("Remove")
     expect lines_of(crew, 8).size == 2

@@ -1,11 +1,11 @@
 // Leaving warns of a change that may be lost, and never of one that's known to be saved.
 import test_tabs { BrowserTab, css }
 import server/scenarios { wait }
-import ./corrections
 import ./main { play }
-import ./presses { Press }
-import ./team
-import ./texts { own_sentences, paste }
+import ./helpers/pasting { own_sentences, paste_text }
+import ./helpers/presses { Press }
+import ./helpers/respelling { save_correction, type_correction }
+import ./helpers/team
 
 with scenarios, test_tabs
 
@@ -56,9 +56,9 @@ test "a mark that had no signal is asked about, and is then said not to be saved
 test "a correction that was saved after its preview isn't called doubtful" {
   play(() => {
     crew = team.assemble()
-    _ = paste(crew, 6, own_sentences(6))
-    tab = corrections.typing(crew.producer, "Quernhowe", "Quernhow")
-    corrections.save(tab)
+    _ = paste_text(crew, 6, own_sentences(6))
+    tab = type_correction(crew.producer, "Quernhowe", "Quernhow")
+    save_correction(tab)
     tab.click(css("dialog button", text: "Save"))
     expect tab.is_visible("Correct Quernhow") and warnings(tab) == []
   })

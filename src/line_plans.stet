@@ -54,7 +54,10 @@ pub fn for_text(db: State, chapter: Int, text: Str) -> Plan {
 
 // A new name has no lines to pair. `place_id` is only passed on to the lines that are found.
 pub fn for_new_place(db: State, place_id: Str, place: Place) -> Plan {
-  claim if succeeds { adds_in_texts(db, result, place_id) and result.fates.is_empty() }
+  claim if succeeds {
+    adds_in_texts(db, result, place_id) and result.fates.is_empty()
+  }
+
   claim if succeeds { covers_book(db, result, (place_id, place)) }
   claim if succeeds { is_sound(db, result, (place_id, place)) }
 

@@ -1,12 +1,12 @@
 // Place names can be long and have no spaces, and a phone is narrow.
 import test_tabs { css, role }
 import server/scenarios
-import ./booth
-import ./corrections
 import ./main { play }
 import ./manuscript
-import ./team { approval }
-import ./texts
+import ./helpers/pasting { paste_text }
+import ./helpers/recording { recording_of }
+import ./helpers/respelling { correcting, save_correction, type_correction }
+import ./helpers/team { approval }
 
 with scenarios, test_tabs
 
@@ -28,7 +28,7 @@ test "the longest name that's allowed fits on every screen that shows it" {
     crew.producer.send(Server.manuscript.add_chapter(name))
     place_id = crew.place_id(name)
     crew.producer.send(Server.manuscript.add_line(8, place_id, 130, "I came to {name}."))
-    _ = crew.narrator.send(booth.recording_of(crew.narrator, 8))
+    _ = crew.narrator.send(recording_of(crew.narrator, 8))
     crew.settle(name, "HLAN-vire")
     id = crew.ask(name, "hlan-VIRE")
     crew.author.send(approval(crew.author, id))
@@ -78,7 +78,7 @@ test "it fits among her unsent answers, and in the narrator's question" {
 test "it fits in a preview, in a refusal, and in a line that's no longer in the text" {
   play(() => {
     (crew, name) = (team.assemble(), "Llanfairpw".repeat(6))
-    _ = texts.paste(crew, 1, "[p. 1] {name}.")
+    _ = paste_text(crew, 1, "[p. 1] {name}.")
     tab = crew.producer.open_tab("/chapters/edit")
     tab.resize(360, 700)
     tab.type("New name", name)
@@ -92,7 +92,7 @@ test "it fits in a preview, in a refusal, and in a line that's no longer in the 
     tab.click("Preview")
     expect tab.count(css(".field-error")) == 1 and not tab.overflows_horizontally(css("html"))
 
-    _ = texts.paste(crew, 1, "[p. 1]")
+    _ = paste_text(crew, 1, "[p. 1]")
     phone = crew.narrator.open_tab("/chapters/1")
     phone.resize(360, 700)
     expect not phone.overflows_horizontally(css("html"))
@@ -104,10 +104,10 @@ test "it fits in a preview, in a refusal, and in a line that's no longer in the 
 test "it fits in a correction that someone else's has overtaken, with the choice of which to keep" {
   play(() => {
     (crew, name) = (team.assemble(), "Llanfairpw".repeat(6))
-    tab = corrections.typing(crew.producer, "Quernhowe", "Quernhow")
+    tab = type_correction(crew.producer, "Quernhowe", "Quernhow")
     tab.resize(360, 700)
-    _ = crew.admin.send(corrections.correcting(crew, "Quernhowe", name))
-    corrections.save(tab)
+    _ = crew.admin.send(correcting(crew, "Quernhowe", name))
+    save_correction(tab)
     expect tab.is_visible("Keep mine") and not tab.overflows_horizontally(css("html"))
     expect not tab.overflows_horizontally(css(".correction .grow > small"))
   })

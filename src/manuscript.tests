@@ -2,10 +2,10 @@ import test_tabs { css }
 import unicode
 import server/scenarios
 import ./chapters
-import ./corrections
 import ./main { play }
-import ./people { invited }
-import ./team { refusal }
+import ./helpers/accounts { invited }
+import ./helpers/respelling { correcting }
+import ./helpers/team { refusal }
 
 with scenarios
 
@@ -75,9 +75,9 @@ test "nor with another of I, i, İ and ı, though other accents make another nam
 
     again = Server.manuscript.add_place(each("KIZILCAHAMAM", "Kizilcahamam", "IZMIR"), :village)
     expect refusal(crew.producer, again) == "That name is in the book already."
-    expect refusal(crew.producer, corrections.correcting(crew, "Quernhowe", "izmir"))
+    expect refusal(crew.producer, correcting(crew, "Quernhowe", "izmir"))
       == "That name is in the book already."
-    expect refusal(crew.producer, corrections.correcting(crew, "İzmir", "İZMİR")) == ""
+    expect refusal(crew.producer, correcting(crew, "İzmir", "İZMİR")) == ""
   })
 }
 
@@ -217,7 +217,7 @@ test "nobody else can edit the book" with test_tabs {
         refusal(other, Server.manuscript.add_chapter("Mine")),
         refusal(other, Server.manuscript.rename_chapter(7, Edit.of("Salt", "Mine"))),
         refusal(other, Server.manuscript.add_place("Aughill", :hill)),
-        refusal(other, corrections.correcting(crew, "Quernhowe", "Quernhow")),
+        refusal(other, correcting(crew, "Quernhowe", "Quernhow")),
         refusal(other, Server.manuscript.remove_place(quernhowe, Seen.of(("Quernhowe", 2)))),
         refusal(other, Server.manuscript.add_line(7, quernhowe, 1, "Quernhowe")),
         refusal(other, Server.manuscript.remove_line(line.id)),

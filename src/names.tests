@@ -3,11 +3,11 @@ import test_tabs { BrowserTab, css }
 import server/scenarios { becomes_true }
 import ./chapters
 import ./main { play }
-import ./team { approval, rejection }
+import ./helpers/team { approval, rejection }
 
 with scenarios, test_tabs
 
-fn retake_pages(tab: BrowserTab) -> List<Text> { tab.texts(css(".retakes .page")) }
+fn pages_to_retake(tab: BrowserTab) -> List<Text> { tab.texts(css(".retakes .page")) }
 
 test "final approval updates the list, and names the chapters that need retakes" {
   play(() => {
@@ -22,7 +22,7 @@ test "final approval updates the list, and names the chapters that need retakes"
     expect becomes_true(15s, () => booth.is_visible("Chapters 1, 2, and 4 need retakes"))
     expect booth.has_text(css("hgroup"), "6 lines to record again")
     expect booth.texts(css(".retakes .badge")) == ["3 lines", "1 line", "2 lines"]
-    expect retake_pages(booth) == ["p. 3", "p. 4", "p. 9", "p. 22", "p. 60", "p. 66"]
+    expect pages_to_retake(booth) == ["p. 3", "p. 4", "p. 9", "p. 22", "p. 60", "p. 66"]
     expect booth.texts(css(".spoken")).all(said => said == "UH-ver-uh")
 
     expect becomes_true(15s, () => sheet.has_text(css("hgroup"), "1 of 12 names approved"))
@@ -39,7 +39,7 @@ test "a later approval replaces the pronunciation, and the retakes follow it" {
     crew.settle("Ulverhaugh", "UH-ver-uh")
     crew.settle("Ulverhaugh", "UL-ver-haw")
     tab = crew.narrator.open_tab("/retakes")
-    expect tab.is_visible("Chapter 4 needs retakes") and retake_pages(tab) == ["p. 60", "p. 66"]
+    expect tab.is_visible("Chapter 4 needs retakes") and pages_to_retake(tab) == ["p. 60", "p. 66"]
     tab.click("Names")
     expect tab.texts(css(".spoken")) == ["UL-ver-haw"]
   })

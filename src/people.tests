@@ -1,23 +1,8 @@
 import test_tabs { open_tab, role }
-import server/scenarios { TestClient, anonymous, becomes_true, checkpoint }
-import ./account { join_by_form, mailed_code, signed_in }
+import server/scenarios { anonymous, becomes_true, checkpoint }
 import ./main { play }
-import ./people
 import ./reset
-import ./roles { Role }
-
-// Returns someone whom the admin has invited, and their account's id.
-pub fn invited(name: Str, given: Role = :waiting) -> (TestClient, Text) {
-  (admin, since) = (signed_in("admin"), checkpoint())
-  admin.send(Server.people.invite(name, "{name.lower_ascii()}@example.com", given))
-  anonymous().send(Server.reset.set_password(mailed_code(name, since), "a-password"))
-  (signed_in(name.lower_ascii()), id_of(admin, name))
-}
-
-fn id_of(staff: TestClient, name: Str) -> Text {
-  everyone = staff.send(Server.people.list())
-  copy (everyone.first_where(it => it.name == name) else panic("not listed")).id
-}
+import ./helpers/accounts { id_of, invited, join_by_form, mailed_code, signed_in }
 
 test "an admin invites someone, changes their role, and disables them" with scenarios, test_tabs {
   play(() => {

@@ -10,8 +10,8 @@ import ./state { State }
 
 // ## Planning
 
-// Each line that it adds is this name's, in a chapter with a text. It's on tape just if that chapter
-// has a line on tape.
+// Each line that it adds is this name's, in a chapter with a text. It's on tape just if that
+// chapter has a line on tape.
 pub spec fn adds_in_texts(db: State, plan: Plan, place_id: Str) -> Bool {
   every added in plan.added {
     db.chapters.row(added.chapter) is not none
@@ -111,7 +111,15 @@ pub spec fn fated(row: Line?, fate: Fate?) -> Line? {
   was = try row
   match fate {
     none => was
-    some(:found_again(found)) => Line { ..was, page: found.page, origin: :found(found.mention.start, found.mention.end) }
-    some(:missing) => if was.recording is :unrecorded { none } else { Line { ..was, origin: :dropped } }
+    some(:found_again(found)) => Line {
+      ..was,
+      page: found.page,
+      origin: :found(found.mention.start, found.mention.end),
+    }
+    some(:missing) => if was.recording is :unrecorded {
+      none
+    } else {
+      Line { ..was, origin: :dropped }
+    }
   }
 }

@@ -4,25 +4,26 @@ import server/scenarios { Reply, TestClient, anonymous }
 import server/two_worlds
 import ./main { play }
 import ./manuscript
-import ./people { invited }
-import ./team { Team, approval, case_seen_by, rejection }
-import ./texts
+import ./helpers/accounts { invited }
+import ./helpers/pasting { text_save }
+import ./helpers/recording { recording_of, retake_pages }
+import ./helpers/team { Team, approval, case_seen_by, rejection, request_edit }
 
 with scenarios
 
 // What happens to a request, short of final approval.
-type Fate = with_author | with_producer | returned | edited | sent_again | withdrawn
+type Course = with_author | with_producer | returned | edited | sent_again | withdrawn
 
-fn meet(crew: Team, id: Str, fate: Fate) {
-  if fate is :with_author { return }
+fn follow(crew: Team, id: Str, course: Course) {
+  if course is :with_author { return }
   crew.author.send(approval(crew.author, id))
-  if fate is :returned | :sent_again { crew.producer.send(rejection(crew.producer, id)) }
-  if fate is :edited | :sent_again {
+  if course is :returned | :sent_again { crew.producer.send(rejection(crew.producer, id)) }
+  if course is :edited | :sent_again {
     shown = crew.researcher.send(Server.revisions.begin(id)).response
-    crew.researcher.send(revisions.change(id, "uh-VER-uh", shown))
+    crew.researcher.send(request_edit(id, "uh-VER-uh", shown))
   }
 
-  if fate is :withdrawn {
+  if course is :withdrawn {
     seen = Seen.of(case_seen_by(crew.researcher, id).proposal)
     crew.researcher.send(Server.revisions.withdraw(id, seen))
   }
@@ -34,13 +35,13 @@ fn carry_on(crew: Team) {
   crew.producer.send(
     Server.manuscript.add_line(1, crew.place_id("Ulverhaugh"), 5, "Ulverhaugh again.")
   )
-  marked = crew.narrator.send(booth.recording_of(crew.narrator, 1))
+  marked = crew.narrator.send(recording_of(crew.narrator, 1))
   crew.narrator.send(Server.booth.undo(Seen.of(marked.filter(line => line.can_undo))))
 }
 
 test "the narrator can't tell that there's a request until it has final approval" {
   set_time_limit(10m)
-  fate = each(Fate.all)
+  course = each(Course.all)
   two_worlds.run(play, worlds => {
     crew = team.assemble()
     crew.settle("Ulverhaugh", "OOL-ver-huff")
@@ -48,7 +49,7 @@ test "the narrator can't tell that there's a request until it has final approval
     _ = worlds.secretly(owner: crew.researcher, outsiders: [crew.narrator, anonymous()], () => {
       reply = crew.researcher.post_call(sending)
       pending = crew.author.send(Server.requests.list()).filter(it => it.status is :with_author)
-      meet(crew, pending[0].id, fate)
+      follow(crew, pending[0].id, course)
       reply
     })
 
@@ -59,7 +60,7 @@ test "the narrator can't tell that there's a request until it has final approval
 // Has another narrator put Quernhowe on tape, as a guess if `written` is none.
 fn misread(crew: Team, stand_in: TestClient, written: Str?) -> Reply {
   if written is some(way) { crew.settle("Quernhowe", way) }
-  for chapter in [6, 7] { _ = stand_in.send(booth.recording_of(stand_in, chapter)) }
+  for chapter in [6, 7] { _ = stand_in.send(recording_of(stand_in, chapter)) }
   crew.producer.post_call(Server.requests.waiting_count())
 }
 
@@ -77,8 +78,8 @@ test "the narrator can't tell how a line that needs a retake is on tape" {
 
     // Both of its lines then need retakes. One gets its retake, and keeps the secret for an undo.
     crew.settle("Quernhowe", "KWER-noo")
-    _ = crew.narrator.send(booth.recording_of(crew.narrator, 6))
-    expect booth.retake_pages(crew.narrator) == [112]
+    _ = crew.narrator.send(recording_of(crew.narrator, 6))
+    expect retake_pages(crew.narrator) == [112]
   })
 }
 
@@ -89,9 +90,9 @@ test "only those who edit the book can tell what a text says between its lines" 
     _ = worlds.secretly_either(
       owner: crew.producer,
       outsiders: [crew.narrator, crew.researcher, crew.author, anonymous()],
-      () => crew.producer.post_call(texts.saving(crew.producer, 6, "[p. 1] It rained. Quernhowe.")),
+      () => crew.producer.post_call(text_save(crew.producer, 6, "[p. 1] It rained. Quernhowe.")),
       () => crew.producer.post_call(
-        texts.saving(crew.producer, 6, "[p. 1] He was the thief. Quernhowe. Oh.")
+        text_save(crew.producer, 6, "[p. 1] He was the thief. Quernhowe. Oh.")
       ),
     )
   })
@@ -108,7 +109,7 @@ test "nothing from the studio's log reaches the narrator" {
       narrator.post_call(Server.chapters.contents()),
       narrator.post_call(Server.chapters.retakes()),
       narrator.post_call(Server.chapters.script(1)),
-      narrator.post_call(booth.recording_of(narrator, 1)),
+      narrator.post_call(recording_of(narrator, 1)),
       narrator.post_call(Server.chapters.script(1)),
     ]
 

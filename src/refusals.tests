@@ -4,12 +4,13 @@ import test_tabs { BrowserTab, css }
 import server/scenarios { wait }
 import ./main { play }
 import ./manuscript
-import ./people { invited }
-import ./presses { Press }
 import ./reviews
 import ./revisions
-import ./roadside { answer }
-import ./team { Team, case_seen_by }
+import ./roadside
+import ./helpers/accounts { invited }
+import ./helpers/phone { give_answers }
+import ./helpers/presses { Press }
+import ./helpers/team { Team, case_seen_by, request_edit }
 
 with scenarios, test_tabs
 
@@ -41,7 +42,7 @@ test "a refused Send says why, even under the longest note" {
     phone = crew.researcher.open_tab("/requests/{id}")
     phone.resize(360, 640)
     phone.click("Fix and send again")
-    answer(phone, "kwor nuh", "kwor", "Ann at the farm")
+    give_answers(phone, "kwor nuh", "kwor", "Ann at the farm")
     _ = invited("Bo", :researcher).0
       .send(Server.roadside.submit(crew.place_id("Quernhowe"), team.answers("KERN-how")))
     phone.click("Send")
@@ -69,7 +70,7 @@ fn put_in_the_way(crew: Team, phone: BrowserTab, obstacle: Obstacle, name: Str, 
     :news => return_with_longest_note(crew, id)
     :edited_elsewhere => {
       response = crew.researcher.send(Server.revisions.begin(id)).response
-      crew.researcher.send(revisions.change(id, "KERN-how", response))
+      crew.researcher.send(request_edit(id, "KERN-how", response))
     }
     :slow_signal | :no_signal => phone.set_network(:offline)
     :no_reply => phone.set_network(:lost_reply(1_000))
@@ -89,7 +90,7 @@ test "any reason is in sight, with the longest name, note and informant, whereve
       if is_edit { "/requests/{id}/edit" } else { "/ask/{crew.place_id(name)}" }
     )
     phone.resize(360, 640)
-    answer(phone, "kwor nuh", "kwor", longest_note.first_chars(200))
+    give_answers(phone, "kwor nuh", "kwor", longest_note.first_chars(200))
     put_in_the_way(crew, phone, obstacle, name, id)
     phone.scroll_by("Send", 0.0, each(-5_000.0, 5_000.0))
     phone.click("Send")

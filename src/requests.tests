@@ -1,8 +1,8 @@
 import test_tabs { css }
 import server/scenarios { anonymous, wait }
 import ./main { play }
-import ./people { invited }
-import ./team
+import ./helpers/accounts { invited }
+import ./helpers/team
 
 with scenarios
 

@@ -1,10 +1,11 @@
 import test_tabs { css }
 import server/scenarios { becomes_true, wait }
 import ./main { play }
-import ./people { invited }
+import ./people
 import ./roadside
-import ./team { approval, case_seen_by, refusal }
-import ./booth
+import ./helpers/accounts { invited }
+import ./helpers/recording { recording_of }
+import ./helpers/team { approval, case_seen_by, refusal, rejection }
 
 with scenarios
 
@@ -59,7 +60,7 @@ test "the producer sees how many lines are recorded another way, and where" with
 test "each other way that's on tape has its own count" with test_tabs {
   play(() => {
     crew = team.assemble()
-    _ = crew.narrator.send(booth.recording_of(crew.narrator, 7))
+    _ = crew.narrator.send(recording_of(crew.narrator, 7))
     tab = crew.producer.open_tab("/requests/{crew.ask("Ulverhaugh", "UH-ver-uh")}")
     expect tab.texts(css(".cost-ways li"))
       == ["UL-ver-haw 4 lines", "OOL-ver-huff 2 lines", "The narrator's own guess 1 line"]
@@ -74,7 +75,7 @@ test "a cost that changes under the producer's eyes stops her first press" with 
     id = crew.ask("Sleaghyll", "SLEE-gil")
     crew.author.send(approval(crew.author, id))
     tab = crew.producer.open_tab("/requests/{id}")
-    _ = crew.narrator.send(booth.recording_of(crew.narrator, 6))
+    _ = crew.narrator.send(recording_of(crew.narrator, 6))
     expect becomes_true(15s, () => tab.is_visible("2 lines already recorded another way"))
     tab.click("Give final approval")
     expect case_seen_by(crew.producer, id).status is :with_producer
@@ -117,17 +118,17 @@ test "nobody decides out of turn" {
     id = crew.ask("Cholverley", "CHOW-lee")
     for early in [crew.producer, crew.admin] {
       expect refusal(early, approval(early, id)) == "This request is waiting for the author."
-      expect refusal(early, team.rejection(early, id)) == "This request is waiting for the author."
+      expect refusal(early, rejection(early, id)) == "This request is waiting for the author."
     }
 
     expect crew.narrator.send(approval(crew.author, id)) fails e and e.kind is :forbidden
     crew.author.send(approval(crew.author, id))
     for late in [crew.author, crew.admin] {
       expect refusal(late, approval(late, id)) == "This request is waiting for the producer."
-      expect refusal(late, team.rejection(late, id)) == "This request is waiting for the producer."
+      expect refusal(late, rejection(late, id)) == "This request is waiting for the producer."
     }
 
-    crew.producer.send(team.rejection(crew.producer, id))
+    crew.producer.send(rejection(crew.producer, id))
     expect refusal(crew.producer, approval(crew.producer, id))
       == "This request has been returned to the researcher."
   })

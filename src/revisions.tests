@@ -1,23 +1,12 @@
 import test_tabs { css }
 import server/scenarios { becomes_true }
 import ./main { play }
-import ./people { invited }
-import ./roadside
-import ./team { approval, case_seen_by, refusal, rejection }
+import ./people
+import ./helpers/accounts { invited }
+import ./helpers/phone { give_answers }
+import ./helpers/team { approval, as_returned, case_seen_by, refusal, rejection, request_edit }
 
 with scenarios
-
-// What a researcher is shown after `team.rejection`.
-pub const as_returned: Response = :returned(Objection { reason: :second_opinion, note: "" })
-
-pub fn change(
-  id: Str,
-  to: Str,
-  seen: Response = :awaited,
-  version: Int = 0,
-) -> calls.ExportCall<()> {
-  Server.revisions.save(id, Seen.of(seen), Seen.of(version), team.answers(to))
-}
 
 test "an edit clears the author's approval, after a warning" with test_tabs {
   play(() => {
@@ -31,7 +20,7 @@ test "an edit clears the author's approval, after a warning" with test_tabs {
     tab.click("Edit")
     expect tab.is_visible("The author has approved this. Any change clears that approval.")
     expect tab.value("How does it sound?") == "chow lee"
-    roadside.answer(tab, "chum lee", "chum", "The postman")
+    give_answers(tab, "chum lee", "chum", "The postman")
     tab.click("Send")
     expect tab.is_visible("With the author") and tab.texts(css(".spoken")) == ["CHUM-lee"]
     expect tab.texts(css(".history p"))[2]
@@ -68,7 +57,7 @@ test "nor does the space that a phone's keyboard adds after who told her" with t
     crew.author.send(approval(crew.author, id))
     approved = case_seen_by(crew.author, id)
     tab = crew.researcher.open_tab("/requests/{id}/edit")
-    roadside.answer(tab, "chow lee", "chow", "Tom at the ford ")
+    give_answers(tab, "chow lee", "chow", "Tom at the ford ")
     tab.click("Send")
     expect tab.address() == "/requests/{id}" and case_seen_by(crew.author, id) == approved
   })
@@ -113,7 +102,7 @@ test "whatever is decided while she's editing, she's shown it before her edit is
     if approvals_before == 1 { crew.author.send(approval(crew.author, id)) }
     tab = crew.researcher.open_tab("/requests/{id}/edit")
     sounds = each("chow lee", "chow ver lee")
-    roadside.answer(tab, sounds, "chow", each("Tom at the ford", "The postman"))
+    give_answers(tab, sounds, "chow", each("Tom at the ford", "The postman"))
 
     reviewer = if approvals_before == 1 { crew.producer } else { crew.author }
     reviewer.send(if is_returned { rejection(reviewer, id) } else { approval(reviewer, id) })
@@ -135,7 +124,7 @@ test "it can't be sent again while another request for the name is pending" {
     id = crew.ask("Cholverley", "CHOW-lee")
     crew.author.send(rejection(crew.author, id))
     _ = crew.ask("Cholverley", "CHUM-lee")
-    expect refusal(crew.researcher, change(id, "chow-LEE", as_returned))
+    expect refusal(crew.researcher, request_edit(id, "chow-LEE", as_returned))
       == "A request for Cholverley is already waiting for approval."
   })
 }
@@ -147,7 +136,7 @@ test "an author isn't taken to approve an edit that they haven't seen" with test
     tab = crew.author.open_tab("/requests/{id}")
     tab.set_network(:late_request(2s))
     tab.click("Approve")
-    crew.researcher.send(change(id, "chow-LEE"))
+    crew.researcher.send(request_edit(id, "chow-LEE"))
     expect becomes_true(20s, () => tab.has_text(css("body"), "changed since"))
     expect case_seen_by(crew.author, id).status is :with_author
     expect becomes_true(20s, () => tab.texts(css(".spoken")) == ["chow-LEE"])
@@ -160,7 +149,7 @@ test "nor is it returned or withdrawn from a screen that hasn't seen the edit" {
     id = crew.ask("Cholverley", "CHOW-lee")
     returning = rejection(crew.author, id)
     withdrawing = Server.revisions.withdraw(id, Seen.of(case_seen_by(crew.researcher, id).proposal))
-    crew.researcher.send(change(id, "chow-LEE"))
+    crew.researcher.send(request_edit(id, "chow-LEE"))
     expect crew.author.send(returning) fails e and e.code == "changed_elsewhere"
     expect crew.researcher.send(withdrawing) fails e and e.code == "changed_elsewhere"
   })
@@ -172,7 +161,7 @@ test "an edit that comes after final approval is refused, and explained" with te
     id = crew.ask("Cholverley", "CHOW-lee")
     crew.author.send(approval(crew.author, id))
     tab = crew.researcher.open_tab("/requests/{id}/edit")
-    roadside.answer(tab, "chum lee", "chum", "The postman")
+    give_answers(tab, "chum lee", "chum", "The postman")
     crew.producer.send(approval(crew.producer, id))
     tab.click("Send")
     expect tab.has_text(css("body"), "This request has already been approved.")
@@ -190,7 +179,8 @@ test "withdrawing a request frees its name, and is final" with test_tabs {
     tab.click("Yes, withdraw it")
     expect tab.is_visible("Withdrawn") and not tab.is_visible("Edit")
     expect refusal(crew.author, late_approval) == "This request has been withdrawn."
-    expect refusal(crew.researcher, change(id, "CHUM-lee")) == "This request has been withdrawn."
+    expect refusal(crew.researcher, request_edit(id, "CHUM-lee"))
+      == "This request has been withdrawn."
     _ = crew.ask("Cholverley", "CHUM-lee")
     tab.click("All requests")
     expect tab.texts(css(".requests-open .spoken")) == ["CHUM-lee"]
@@ -206,7 +196,8 @@ test "nobody else can edit or withdraw it" with test_tabs {
     expect crew.author.open_tab("/requests/{id}").count(css(".owner-buttons")) == 0
     for other in [crew.author, crew.producer, crew.admin] {
       expect refusal(other, withdrawing) == "Only whoever made a request can change it."
-      expect refusal(other, change(id, "CHUM-lee")) == "Only whoever made a request can change it."
+      expect refusal(other, request_edit(id, "CHUM-lee"))
+        == "Only whoever made a request can change it."
     }
 
     expect refusal(bo, withdrawing) == "There's no such request."
@@ -222,7 +213,7 @@ test "a researcher who becomes an author can still edit her request, but not as 
     crew.admin.send(Server.people.set_role(bo_id, :author))
     tab = bo.open_tab("/requests/{id}")
     tab.click("Edit")
-    roadside.answer(tab, "kwor nuh", "kwor", "Tom at the ford")
+    give_answers(tab, "kwor nuh", "kwor", "Tom at the ford")
     tab.click("Send")
     expect tab.is_visible("With the author") and tab.texts(css(".spoken")) == ["KWOR-nuh"]
     expect tab.is_visible("You made this request, so someone else has to decide on it.")

@@ -1,26 +1,13 @@
-import test_tabs { BrowserTab, css, role }
+import test_tabs { css, role }
 import server/scenarios { kill, start, wait }
 import ./main { play }
-import ./people { invited }
 import ./requests
-import ./team { Team }
-import ./texts
+import ./helpers/accounts { invited }
+import ./helpers/pasting { add_name, own_sentences, paste_text }
+import ./helpers/phone { give_answers, names_in }
+import ./helpers/team { refusal }
 
 with scenarios
-
-// Answers each question about the name that's open, up to the one that sends it.
-pub fn answer(tab: BrowserTab, sounds: Str, stressed: Str, source: Str) {
-  tab.type(role(:field), sounds)
-  tab.click("Next")
-  tab.click(stressed)
-  tab.click("Next")
-  tab.type(role(:field), source)
-  tab.click("Next")
-}
-
-pub fn names_in(tab: BrowserTab, group: Str) -> List<Text> {
-  tab.texts(css(".choices-{group} .place-name"))
-}
 
 test "a researcher sends a pronunciation, one question at a time" with test_tabs {
   play(() => {
@@ -29,7 +16,7 @@ test "a researcher sends a pronunciation, one question at a time" with test_tabs
     tab.type("Find a name", "CHOL")
     expect names_in(tab, "to_ask") == ["Cholverley"]
     tab.click("Cholverley")
-    answer(tab, "Chow lee", "lee", "Mrs Oake at the shop")
+    give_answers(tab, "Chow lee", "lee", "Mrs Oake at the shop")
     expect tab.texts(css(".spoken")) == ["chow-LEE"]
       and tab.is_visible("Told by Mrs Oake at the shop")
     tab.click("Send")
@@ -97,10 +84,10 @@ test "a name with no lines is last in her list, until a text says where the walk
     with test_tabs {
   play(() => {
     crew = team.assemble()
-    texts.add_name(crew.producer, "Aughill")
+    add_name(crew.producer, "Aughill")
     tab = crew.researcher.open_tab("/ask")
     expect names_in(tab, "to_ask")[11..] == ["Saltmarishe", "Aughill"]
-    _ = texts.paste(crew, 1, "[p. 2] We set out from Aughill. {texts.own_sentences(1)}")
+    _ = paste_text(crew, 1, "[p. 2] We set out from Aughill. {own_sentences(1)}")
     tab.reload()
     expect names_in(tab, "to_ask")[..2] == ["Aughill", "Ulverhaugh"]
   })
@@ -110,7 +97,7 @@ test "a double tap on the last Next doesn't send what she hasn't read back" with
   play(() => {
     crew = team.assemble()
     tab = crew.researcher.open_tab("/ask/{crew.place_id("Wymersham")}")
-    answer(tab, "wim zum", "wim", "The chapel keeper")
+    give_answers(tab, "wim zum", "wim", "The chapel keeper")
     tab.click("Back")
     tab.double_click("Next")
     expect crew.author.send(Server.requests.list()).is_empty()
@@ -130,7 +117,7 @@ test "a double tap moves on by one screen, on any question of a request or an ed
       }
     )
 
-    answer(tab, "wim zum", "wim", "The chapel keeper")
+    give_answers(tab, "wim zum", "wim", "The chapel keeper")
     for _ in 0..3 { tab.click("Back") }
     saved = crew.author.send(Server.requests.list())
     for question in ["Tap the stressed syllable", "Who told you?", "Is this right?"] {
@@ -151,7 +138,7 @@ test "her answers outlast a lost signal and a reload, and are sent once" with te
     crew = team.assemble()
     tab = crew.researcher.open_tab("/ask/{crew.place_id("Wymersham")}")
     tab.set_network(:offline)
-    answer(tab, "wim zum", "wim", "The chapel keeper")
+    give_answers(tab, "wim zum", "wim", "The chapel keeper")
     tab.click("Send")
     wait(1m)
     expect tab.has_text(css("body"), "can't be reached")
@@ -195,7 +182,7 @@ test "the server refuses what the page wouldn't send" {
       stress: 2,
     })) fails e and e.message == "Tap the syllable that's stressed."
 
-    expect team.refusal(crew.researcher, Server.roadside.submit(keigh, Answers {
+    expect refusal(crew.researcher, Server.roadside.submit(keigh, Answers {
       ..good,
       sounds: "k33",
     })) == "Use only letters, with a space between syllables."

@@ -1,14 +1,13 @@
 // Plays generated moves about the sample book's Ulverhaugh, and compares the server with a plain
 // model. team_model.tests starts from an empty book, so only this has lines that are on tape in
 // known ways which nobody has approved. A list of moves that fails here is also shrunk.
-import calls { Seen }
 import server/scenarios
-import ./booth
 import ./main { play }
 import ./names
 import ./revisions
 import ./roadside
-import ./team { Team, approval, case_seen_by, refusal, rejection }
+import ./helpers/recording { recording_of, retake_pages }
+import ./helpers/team { Team, approval, case_seen_by, refusal, rejection, request_edit }
 
 // The first two are how the sample has Ulverhaugh on tape.
 table Way | written: Str {
@@ -71,7 +70,7 @@ fn make(crew: Team, edit id: Text, move: Move) {
         id = crew.researcher.send(submitting) catch _ { return }
       } else {
         shown = crew.researcher.send(Server.revisions.begin(id))
-        editing = revisions.change(id, way.written, shown.response, shown.versions.size - 1)
+        editing = request_edit(id, way.written, shown.response, shown.versions.size - 1)
         _ = refusal(crew.researcher, editing)
       }
     }
@@ -84,7 +83,7 @@ fn make(crew: Team, edit id: Text, move: Move) {
     :is_returned => for person in [crew.author, crew.producer] {
       _ = refusal(person, rejection(person, id))
     }
-    :chapter_1_is_read => _ = crew.narrator.send(booth.recording_of(crew.narrator, 1))
+    :chapter_1_is_read => _ = crew.narrator.send(recording_of(crew.narrator, 1))
   }
 }
 
@@ -102,7 +101,7 @@ test "the list, the retakes and the producer's count match a plain model" (moves
       listed = crew.narrator.send(Server.names.list()).filter_map(entry => entry.say?.text())
       expect listed.first() == model.in_force?.written and listed.size <= 1
       retakes: List<Int> = if model.in_force is some(way) { model.pages_unlike(way) } else { [] }
-      expect booth.retake_pages(crew.narrator) == retakes
+      expect retake_pages(crew.narrator) == retakes
       if model.approvals is not none {
         expect case_seen_by(crew.producer, id).cost?.retakes
           == model.pages_unlike(model.proposed).size

@@ -1,23 +1,24 @@
 // A team of nine makes random moves on a small book, some of them out of turn or from a screen
 // that's out of date. After each, the server has to agree with the model in team_model.tests.
-import calls { Edit, Seen }
+import calls { Seen }
 import random
 import server/scenarios { TestClient }
 import ../share/pronunciation { Pronunciation }
-import ./account { signed_in }
+import ./booth { Reading }
+import ./chapters
 import ./main { play }
-import ./people { invited }
+import ./manuscript
+import ./names
+import ./people
 import ./request { Proposal }
+import ./requests
+import ./reviews
+import ./revisions
 import ./roadside { Answers }
 import ./roles { Role }
 import ./team_model { Model, Move, Verdict, chapter_numbers, is_pending, place_names }
-import ./manuscript
-import ./names
-import ./revisions
-import ./reviews
-import ./booth { Reading }
-import ./chapters
-import ./requests
+import ./helpers/accounts { invited, signed_in }
+import ./helpers/team { as_returned }
 
 with scenarios
 
@@ -143,7 +144,7 @@ fn choose_turn(edit rng: random.Rng, history: [Model]) -> (Int, Move, Int) {
 
 // ## Making it
 
-fn answers(proposal: Proposal) -> Answers {
+fn answers_of(proposal: Proposal) -> Answers {
   heard = proposal.pronunciation
   Answers { sounds: heard.syllables.join(" "), stress: heard.stress, source: proposal.source }
 }
@@ -153,16 +154,16 @@ fn Studio.send(self, who: Int, move: Move, seen: Model, now: Model) -> Text {
   person = @people[who]
   match move {
     :submit(name, proposal) =>
-      return person.send(Server.roadside.submit(@place_ids[name], answers(proposal)))
+      return person.send(Server.roadside.submit(@place_ids[name], answers_of(proposal)))
     :revise(at, proposal) => {
       (id, version) = (seen.requests[at].id, Seen.of(seen.requests[at].edits))
       response: revisions.Response = match seen.requests[at].status {
         :with_producer => :author_approved
-        :returned => revisions.as_returned
+        :returned => as_returned
         else => :awaited
       }
 
-      person.send(Server.revisions.save(id, Seen.of(response), version, answers(proposal)))
+      person.send(Server.revisions.save(id, Seen.of(response), version, answers_of(proposal)))
     }
     :withdraw(at) => person.send(
       Server.revisions.withdraw(seen.requests[at].id, Seen.of(seen.requests[at].proposal))

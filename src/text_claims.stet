@@ -3,7 +3,7 @@
 import calls { Edit, Seen }
 import server/backend { Tx, User }
 import ../share/typography
-import ./book { Line, Place, PlaceKind, PlaceName }
+import ./book { Place, PlaceKind, PlaceName }
 import ./book_spec { is_begun, needs_retake }
 import ./booth
 import ./chapters { ScriptLine }

@@ -58,7 +58,7 @@ pub data Outcome {
   changes_seen: List<Int> = [],
 }
 
-fn listed(chapter: Int, line: PlainLine) -> Listed {
+fn as_listed(chapter: Int, line: PlainLine) -> Listed {
   (chapter + 1, line.page, names[line.name], line.words, line.tape is not :blank)
 }
 
@@ -134,13 +134,14 @@ fn Model.fit(edit self, chapter: Int, draft: Draft, may_be_read: Bool) -> Outcom
     } else {
       @lines_made += 1
       lines.push(PlainLine { ..line, tape, age: @lines_made })
-      outcome.added.push(listed(chapter, lines[lines.size - 1]))
+      outcome.added.push(as_listed(chapter, lines[lines.size - 1]))
     }
   }
 
   left = unpaired.filter(line => line.tape != :blank)
-  outcome.removed = unpaired.filter(line => line.tape == :blank).map(line => listed(chapter, line))
-  outcome.left = left.map(line => listed(chapter, line))
+  outcome.removed =
+    unpaired.filter(line => line.tape == :blank).map(line => as_listed(chapter, line))
+  outcome.left = left.map(line => as_listed(chapter, line))
   dropped = left.map(line => PlainLine { ..line, is_dropped: true })
   @chapters[chapter].lines = lines + dropped.sorted_by(line => (line.page, line.age))
   outcome

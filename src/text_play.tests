@@ -5,18 +5,18 @@ import calls { ExportCall, Seen }
 import json { Json }
 import random
 import server/scenarios
-import ./account { signed_in }
 import ./booth { Reading }
 import ./chapters { ScriptLine }
-import ./corrected_texts
-import ./corrections
 import ./main { play }
 import ./manuscript
-import ./people { invited }
-import ./previews { Preview, PreviewLine }
-import ./team { Team }
-import ./text_model { Draft, Listed, Model, Outcome, PlainLine, Proposal, passages }
-import ./texts { lines_of }
+import ./previews { PreviewLine }
+import ./text_model { Draft, Listed, Model, Outcome, Proposal, passages }
+import ./texts
+import ./helpers/accounts { invited, signed_in }
+import ./helpers/pasting { paste_text }
+import ./helpers/recording { lines_of }
+import ./helpers/respelling { correcting, correction_preview }
+import ./helpers/team { Team, refusal }
 
 with scenarios
 
@@ -75,7 +75,7 @@ fn Game.choose_proposal(edit self) -> Proposal {
   :text(chapter, draft)
 }
 
-fn listed(lines: [PreviewLine]) -> List<Listed> {
+fn comparable(lines: [PreviewLine]) -> List<Listed> {
   lines.map(line => (line.chapter, line.page, line.name, line.text, line.is_on_tape))
 }
 
@@ -83,13 +83,12 @@ fn Game.preview(self, proposal: Proposal) -> Pending {
   got = match proposal {
     :text(chapter, draft) => @crew.producer.send(Server.texts.preview(chapter + 1, written(draft)))
     :name(name) => @crew.producer.send(Server.manuscript.preview_place(names[name], :hill))
-    :correction(from, to) =>
-      @crew.producer.send(corrected_texts.previewing(@crew, names[from], names[to]))
+    :correction(from, to) => @crew.producer.send(correction_preview(@crew, names[from], names[to]))
   }
 
   var model = copy @model
   shown = model.save(proposal)
-  expect (got.kept, listed(got.added), listed(got.removed), listed(got.left_on_tape))
+  expect (got.kept, comparable(got.added), comparable(got.removed), comparable(got.left_on_tape))
     == (shown.kept, shown.added, shown.removed, shown.left)
   Pending { proposal, shown, stamp: got.stamp }
 }
@@ -111,7 +110,7 @@ fn Game.confirm(edit self, pending: Pending) {
     :name(name) =>
       @attempt("name", Server.manuscript.add_place(names[name], :hill, stamp), is_current)
     :correction(from, to) => {
-      call = corrections.correcting(@crew, names[from], names[to], pending.stamp)
+      call = correcting(@crew, names[from], names[to], pending.stamp)
       @attempt("correction", call, is_current)
       if is_current and not outcome.added.is_empty() { @happened.add("correction added") }
       if is_current and not outcome.removed.is_empty() { @happened.add("correction removed") }
@@ -127,7 +126,7 @@ fn Game.confirm(edit self, pending: Pending) {
   }
 
   if is_current and pending.proposal is :text(chapter, draft) {
-    _ = texts.paste(@crew, chapter + 1, written(draft))
+    _ = paste_text(@crew, chapter + 1, written(draft))
     expect @all_lines() == after
   }
 }
@@ -202,7 +201,7 @@ fn Game.work_on_a_line(edit self, chapter: Int) {
     )
     else => {
       marking = Server.booth.record(seen, Map.of(lines, line => (line.name, Reading.yes)))
-      expect team.refusal(@crew.narrator, marking).is_empty() == @model.mark(chapter, at)
+      expect refusal(@crew.narrator, marking).is_empty() == @model.mark(chapter, at)
     }
   }
 }

@@ -1,14 +1,18 @@
 import test_tabs { BrowserTab, css }
 import server/scenarios { wait }
 import ./main { play }
-import ./team { Team }
-import ./texts { border_text, lines_of, mark, own_sentences, paste, saving }
+import ./texts
+import ./helpers/pasting {
+  add_name, border_text, hope_text, own_sentences, paste_text, preview_rows, text_save,
+}
+import ./helpers/recording { lines_of, mark_page }
+import ./helpers/team { Team }
 
 with scenarios, test_tabs
 
 const field = "The chapter's text"
 
-fn previewing(crew: Team, text: Str) -> BrowserTab {
+fn paste_and_preview(crew: Team, text: Str) -> BrowserTab {
   tab = crew.producer.open_tab("/chapters/6")
   tab.click("Paste the text")
   tab.type(field, text)
@@ -19,15 +23,12 @@ fn previewing(crew: Team, text: Str) -> BrowserTab {
 fn saved_text(crew: Team) -> Text { crew.admin.send(Server.texts.open(6)).text }
 fn counts(tab: BrowserTab) -> Text { tab.texts(css(".preview-counts")).join("") }
 
-// Gives the headings, and each line's place, bold words and status.
-pub fn listed(tab: BrowserTab) -> List<Text> { tab.texts(css("dialog :is(h3, .page, b, .status)")) }
-
 test "a producer previews a text, cancels, saves it and opens it again" {
   play(() => {
     crew = team.assemble()
-    tab = previewing(crew, border_text)
+    tab = paste_and_preview(crew, border_text)
     expect counts(tab) == "2 kept, 3 new, 2 removed"
-    expect listed(tab) == [
+    expect preview_rows(tab) == [
       "New: 3 lines",
       "Ch. 6, p. 98", "Quernhowe", "To record",
       "Ch. 6, p. 98", "Sleaghyll", "To record",
@@ -51,13 +52,13 @@ test "a producer previews a text, cancels, saves it and opens it again" {
     tab.click("Revise the text")
     expect tab.value(field) == border_text
     tab.click("Preview")
-    expect counts(tab) == "5 kept" and listed(tab) == []
+    expect counts(tab) == "5 kept" and preview_rows(tab) == []
   })
 }
 
 test "a refusal says where, and keeps what was typed" {
   play(() => {
-    tab = previewing(team.assemble(), "[p. 5] One. [p. 5] Two.")
+    tab = paste_and_preview(team.assemble(), "[p. 5] One. [p. 5] Two.")
     expect tab.texts(css(".field-error"))
       == ["Pages have to rise, but page 5 follows page 5. See “[p. 5] Two.”"]
     expect tab.value(field) == "[p. 5] One. [p. 5] Two." and tab.count(css("dialog")) == 0
@@ -67,8 +68,8 @@ test "a refusal says where, and keeps what was typed" {
 test "if the narrator marks a line meanwhile, nothing is saved and there's a fresh preview" {
   play(() => {
     crew = team.assemble()
-    tab = previewing(crew, border_text)
-    _ = mark(crew, 6, 106)
+    tab = paste_and_preview(crew, border_text)
+    _ = mark_page(crew, 6, 106)
     wait(each(0s, 1m))
     tab.click("Save")
     expect saved_text(crew) == "" and lines_of(crew, 6).size == 4
@@ -76,7 +77,7 @@ test "if the narrator marks a line meanwhile, nothing is saved and there's a fre
       == ["Something has changed since your last preview, so nothing was saved. This one is fresh."]
     expect counts(tab) == "2 kept, 3 new, 1 removed, 1 left on tape"
     expect tab.texts(css("dialog .status")) == List.filled(3, "Counts as on tape".text())
-    expect listed(tab)[11..] == [
+    expect preview_rows(tab)[11..] == [
       "Removed: 1 line",
       "Ch. 6, p. 101",
       "Sleaghyll",
@@ -93,10 +94,10 @@ test "if a name that the text mentions is added meanwhile, the fresh preview has
   play(() => {
     crew = team.assemble()
     tab = crew.producer.open_tab("/chapters/7/text")
-    tab.type(field, texts.hope_text())
+    tab.type(field, hope_text())
     tab.click("Preview")
     expect counts(tab) == "4 kept"
-    texts.add_name(crew.admin, "Hope")
+    add_name(crew.admin, "Hope")
     tab.click("Save")
     expect crew.admin.send(Server.texts.open(7)).text == "" and counts(tab) == "4 kept, 1 new"
     expect tab.has_text(css("dialog .alert"), "Something has changed")
@@ -113,10 +114,10 @@ const overwrites =
 test "she's told if someone else has changed the text, before her preview or after it" {
   play(() => {
     crew = team.assemble()
-    tab = previewing(crew, border_text)
+    tab = paste_and_preview(crew, border_text)
     is_before = each(true, false)
     if is_before { tab.click("Cancel") }
-    crew.admin.send(saving(crew.admin, 6, own_sentences(6)))
+    crew.admin.send(text_save(crew.admin, 6, own_sentences(6)))
     wait(each(0s, 1m))
     tab.click(if is_before { "Preview" } else { "Save" })
     expect tab.is_visible(overwrites) and saved_text(crew) == own_sentences(6)
@@ -128,9 +129,9 @@ test "she's told if someone else has changed the text, before her preview or aft
 test "a text that she hasn't touched follows someone else's change" {
   play(() => {
     crew = team.assemble()
-    _ = paste(crew, 6, border_text)
+    _ = paste_text(crew, 6, border_text)
     tab = crew.producer.open_tab("/chapters/6/text")
-    crew.admin.send(saving(crew.admin, 6, own_sentences(6)))
+    crew.admin.send(text_save(crew.admin, 6, own_sentences(6)))
     wait(1m)
     expect tab.value(field) == own_sentences(6)
     tab.click("Preview")
@@ -141,7 +142,7 @@ test "a text that she hasn't touched follows someone else's change" {
 test "a save whose reply is lost isn't taken for someone else's" {
   play(() => {
     crew = team.assemble()
-    tab = previewing(crew, border_text)
+    tab = paste_and_preview(crew, border_text)
     tab.set_network(:lost_reply(1))
     tab.click("Save")
     wait(1m)
@@ -152,7 +153,7 @@ test "a save whose reply is lost isn't taken for someone else's" {
 test "others see only a text's lines" {
   play(() => {
     crew = team.assemble()
-    _ = paste(crew, 6, border_text)
+    _ = paste_text(crew, 6, border_text)
     for other in [crew.researcher, crew.author, crew.narrator] {
       tab = other.open_tab("/chapters/6")
       expect tab.count(css(".quotation")) == 5 and not tab.is_visible("Revise the text")

@@ -1,64 +1,13 @@
-import calls { ExportCall }
-import server/scenarios { TestClient }
+import server/scenarios
 import ./booth
 import ./chapters { ScriptLine }
 import ./main { play }
 import ./manuscript
-import ./sample_book
-import ./team { Team, refusal }
+import ./helpers/pasting { border_text, outline, own_sentences, paste_text, text_save }
+import ./helpers/recording { lines_of, mark_page, retake_pages }
+import ./helpers/team { refusal }
 
 with scenarios
-
-// Gives the call that would confirm a preview of this text, as it is now.
-pub fn saving(person: TestClient, chapter: Int, text: Str) -> ExportCall<()> {
-  Server.texts.save(chapter, text, Seen.of(person.send(Server.texts.preview(chapter, text)).stamp))
-}
-
-// Returns the preview that was confirmed.
-pub fn paste(crew: Team, chapter: Int, text: Str) -> Preview {
-  shown = crew.producer.send(Server.texts.preview(chapter, text))
-  crew.producer.send(Server.texts.save(chapter, text, Seen.of(shown.stamp)))
-  shown
-}
-
-// Adds a name, after confirming its preview.
-pub fn add_name(person: TestClient, name: Str) {
-  shown = person.send(Server.manuscript.preview_place(name, :hill))
-  person.send(Server.manuscript.add_place(name, :hill, Seen.of(shown.stamp)))
-}
-
-// The sentences of a chapter's lines in the sample, each after a marker for its page.
-pub fn own_sentences(chapter: Int) -> Text {
-  sample_book.chapters[chapter - 1].lines.map(((page, text)) => "[p. {page}] {text}").join(" ")
-}
-
-pub fn lines_of(crew: Team, chapter: Int) -> List<ScriptLine> {
-  crew.narrator.send(Server.chapters.script(chapter)).lines
-}
-
-// Has the narrator mark the lines on one page.
-pub fn mark(crew: Team, chapter: Int, page: Int) -> List<ScriptLine> {
-  lines = lines_of(crew, chapter).filter(line => line.page == page)
-  answers = Map.of(lines, line => (line.name, booth.Reading.yes))
-  crew.narrator.send(Server.booth.record(Seen.of(lines), answers))
-}
-
-// Says how many are kept, and the pages of the rest. A new line that counts as on tape has a star.
-pub fn outline(shown: Preview) -> Text {
-  added = shown.added.map(line => "{line.page}{if line.is_on_tape { "*" } else { "" }}")
-  (removed, left) =
-    (shown.removed.map(it => "{it.page}"), shown.left_on_tape.map(it => "{it.page}"))
-  "kept {shown.kept}, new [{added.join(" ")}], removed [{removed.join(" ")}], left [{left.join(" ")}]"
-}
-
-pub const border_text = """
-  [p. 93] The border wanders over Pen Gwaelog like a man looking for his keys. It rained.
-  [p. 98] I slept in a barn at Sleaghyll, by permission of a girl of nine. "Is Quernhowe far from Sleaghyll?" she asked. I looked back at Pen
-  [p. 99]
-  Gwaelog, and Pen Gwaelog looked back.
-  """
-
-pub fn hope_text() -> Text { "{own_sentences(7)} [p. 125] Hope was a long way back." }
 
 test "a pasted text's lines take the place of those that were typed" {
   play(() => {
@@ -68,7 +17,7 @@ test "a pasted text's lines take the place of those that were typed" {
       == "kept 2, new [98 98 98], removed [101 106], left []"
     expect lines_of(crew, 6) == typed
 
-    _ = paste(crew, 6, border_text)
+    _ = paste_text(crew, 6, border_text)
     lines = lines_of(crew, 6)
     expect lines.map(line => (line.name, line.page)) == [
       ("Pen Gwaelog", 93), ("Sleaghyll", 98), ("Quernhowe", 98), ("Sleaghyll", 98),
@@ -81,7 +30,7 @@ test "a pasted text's lines take the place of those that were typed" {
 
     opened = crew.admin.send(Server.texts.open(6))
     expect opened.text == border_text
-    expect outline(paste(crew, 6, border_text)) == "kept 5, new [], removed [], left []"
+    expect outline(paste_text(crew, 6, border_text)) == "kept 5, new [], removed [], left []"
     expect lines_of(crew, 6) == lines and crew.admin.send(Server.texts.open(6)) == opened
   })
 }
@@ -90,12 +39,12 @@ test "a first text's new line counts as on tape if the chapter has been begun" {
   play(() => {
     crew = team.assemble()
     crew.settle("Ulverhaugh", "UL-ver-haw")
-    expect booth.retake_pages(crew.narrator) == [60, 66]
-    expect outline(paste(crew, 1, "{own_sentences(1)} Ulverhaugh was out of sight by then."))
+    expect retake_pages(crew.narrator) == [60, 66]
+    expect outline(paste_text(crew, 1, "{own_sentences(1)} Ulverhaugh was out of sight by then."))
       == "kept 5, new [14*], removed [], left []"
     expect lines_of(crew, 1).filter(line => line.progress is :good).map(line => line.page)
       == [3, 4, 9]
-    expect booth.retake_pages(crew.narrator) == [14, 60, 66]
+    expect retake_pages(crew.narrator) == [14, 60, 66]
   })
 }
 
@@ -105,8 +54,8 @@ test "a line that's found again keeps its mark and its Undo, however it's typese
     crew.producer.send(
       Server.manuscript.add_line(7, crew.place_id("Quernhowe"), 1, `"It's Quernhowe - look."`)
     )
-    marked = mark(crew, 7, 1)
-    _ = paste(crew, 7, "[p. 2] “It’s Quern\u{ad}howe –\n look.”")
+    marked = mark_page(crew, 7, 1)
+    _ = paste_text(crew, 7, "[p. 2] “It’s Quern\u{ad}howe –\n look.”")
     expect lines_of(crew, 7) == [ScriptLine { ..marked[0], page: 2 }]
     crew.narrator.send(Server.booth.undo(Seen.of(lines_of(crew, 7))))
     expect lines_of(crew, 7).map(line => line.progress) == [:to_record]
@@ -120,10 +69,10 @@ test "a ligature doesn't cost a good take" {
   play(() => {
     crew = team.assemble()
     crew.settle("Marlsthwaite", "MARLZ-thwayt")
-    expect outline(paste(crew, 1, with_ligature(own_sentences(1))))
+    expect outline(paste_text(crew, 1, with_ligature(own_sentences(1))))
       == "kept 5, new [], removed [], left []"
     expect lines_of(crew, 1).filter(line => line.page == 14).map(line => line.progress) == [:good]
-    expect booth.retake_pages(crew.narrator) == []
+    expect retake_pages(crew.narrator) == []
   })
 }
 
@@ -131,21 +80,21 @@ test "nor does it stop a retake from being marked" {
   play(() => {
     crew = team.assemble()
     crew.settle("Marlsthwaite", "MAR-slit")
-    _ = paste(crew, 1, own_sentences(1))
-    expect outline(paste(crew, 1, with_ligature(own_sentences(1))))
+    _ = paste_text(crew, 1, own_sentences(1))
+    expect outline(paste_text(crew, 1, with_ligature(own_sentences(1))))
       == "kept 5, new [], removed [], left []"
-    expect booth.retake_pages(crew.narrator) == [14, 23]
-    _ = mark(crew, 1, 14)
-    expect booth.retake_pages(crew.narrator) == [23]
+    expect retake_pages(crew.narrator) == [14, 23]
+    _ = mark_page(crew, 1, 14)
+    expect retake_pages(crew.narrator) == [23]
   })
 }
 
 test "repeats pair up in order" {
   play(() => {
     crew = team.assemble()
-    _ = paste(crew, 7, "[p. 1] Quernhowe. [p. 2] Quernhowe. [p. 3] Quernhowe.")
-    _ = mark(crew, 7, 2)
-    expect outline(paste(crew, 7, "[p. 4] Quernhowe. [p. 5] Quernhowe."))
+    _ = paste_text(crew, 7, "[p. 1] Quernhowe. [p. 2] Quernhowe. [p. 3] Quernhowe.")
+    _ = mark_page(crew, 7, 2)
+    expect outline(paste_text(crew, 7, "[p. 4] Quernhowe. [p. 5] Quernhowe."))
       == "kept 2, new [], removed [3], left []"
     expect lines_of(crew, 7).map(line => (line.page, line.progress))
       == [(4, :to_record), (5, :provisional)]
@@ -155,18 +104,18 @@ test "repeats pair up in order" {
 test "a preview stands only while what it showed is true, and nobody has changed the text" {
   play(() => {
     crew = team.assemble()
-    first = saving(crew.producer, 6, border_text)
-    _ = mark(crew, 6, 106)
+    first = text_save(crew.producer, 6, border_text)
+    _ = mark_page(crew, 6, 106)
     expect refusal(crew.producer, first) == previews.has_changed
     expect lines_of(crew, 6).size == 4 and crew.producer.send(Server.texts.open(6)).text == ""
 
     // Marking a line that's kept changes nothing that was shown.
-    second = saving(crew.producer, 6, border_text)
-    _ = mark(crew, 6, 93)
+    second = text_save(crew.producer, 6, border_text)
+    _ = mark_page(crew, 6, 93)
     expect refusal(crew.producer, second) == ""
 
-    third = saving(crew.producer, 6, "{border_text} It snowed.")
-    crew.admin.send(saving(crew.admin, 6, "{border_text} It hailed."))
+    third = text_save(crew.producer, 6, "{border_text} It snowed.")
+    crew.admin.send(text_save(crew.admin, 6, "{border_text} It hailed."))
     expect refusal(crew.producer, third) == previews.has_changed
 
     stamp = Seen.of(crew.producer.send(Server.texts.preview(6, border_text)).stamp)
@@ -203,8 +152,8 @@ test "the longest sentence is one line, whole, which the narrator can mark" {
     crew.producer.send(Server.manuscript.add_place("St. Bride's", :village))
     longest = "Quernhowe {"x".repeat(1_989)}."
     across = "X{"x".repeat(1_995)} St. Bride's {"x".repeat(1_991)}."
-    _ = paste(crew, 6, "[p. 1] {longest} {across}")
-    expect mark(crew, 6, 1).map(line => (line.text, line.progress))
+    _ = paste_text(crew, 6, "[p. 1] {longest} {across}")
+    expect mark_page(crew, 6, 1).map(line => (line.text, line.progress))
       == [(longest, :provisional), (across, :provisional)]
   })
 }
@@ -212,7 +161,7 @@ test "the longest sentence is one line, whole, which the narrator can mark" {
 test "a chapter with a text has no lines added or removed by hand" {
   play(() => {
     crew = team.assemble()
-    _ = paste(crew, 6, border_text)
+    _ = paste_text(crew, 6, border_text)
     told = "This chapter's lines come from its text, so change that instead."
     quernhowe = crew.place_id("Quernhowe")
     expect refusal(crew.producer, Server.manuscript.add_line(6, quernhowe, 1, "Quernhowe")) == told
@@ -224,7 +173,7 @@ test "a chapter with a text has no lines added or removed by hand" {
 test "nobody else can save, preview or open a text" {
   play(() => {
     crew = team.assemble()
-    confirming = saving(crew.producer, 6, border_text)
+    confirming = text_save(crew.producer, 6, border_text)
     for other in [crew.researcher, crew.author, crew.narrator] {
       refusals = [
         refusal(other, confirming),

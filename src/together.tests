@@ -1,18 +1,17 @@
 // What happens when people act at the same moment, or the server fails in the middle.
 import tasks
 import server/scenarios
-import ./booth
-import ./corrected_texts
-import ./corrections { correcting }
 import ./main { play }
-import ./people { invited }
-import ./requests
-import ./revisions
-import ./roadside
 import ./manuscript
 import ./previews
-import ./texts { border_text, lines_of, own_sentences, saving }
-import ./team { approval, case_seen_by, refusal, rejection }
+import ./requests
+import ./roadside
+import ./texts
+import ./helpers/accounts { invited }
+import ./helpers/pasting { border_text, own_sentences, paste_text, text_save }
+import ./helpers/recording { lines_of, recording_of, retake_pages }
+import ./helpers/respelling { correcting, correction_preview, was_corrected }
+import ./helpers/team { approval, as_returned, case_seen_by, refusal, rejection, request_edit }
 
 with scenarios
 
@@ -36,7 +35,7 @@ test "when an edit races final approval, what's in force is only ever what both 
     id = crew.ask("Cholverley", "CHOW-lee")
     crew.author.send(approval(crew.author, id))
     (approving, editing) =
-      (approval(crew.producer, id), revisions.change(id, "CHUM-lee", :author_approved))
+      (approval(crew.producer, id), request_edit(id, "CHUM-lee", :author_approved))
     simulate(only: [], () => {
       refusals = tasks.map_index(2, i => {
         if i == 0 { refusal(crew.producer, approving) } else { refusal(crew.researcher, editing) }
@@ -65,7 +64,7 @@ test "when one producer approves as another returns, only one of them counts" {
       refusals = tasks.map_index(2, i => refusal(producers[i], verdicts[i]))
       expect refusals.count(message => message.is_empty()) == 1
       expected: List<Int> = if refusals[0].is_empty() { [14, 23] } else { [] }
-      expect booth.retake_pages(crew.narrator) == expected
+      expect retake_pages(crew.narrator) == expected
     })
   })
 }
@@ -75,7 +74,7 @@ test "when a resent request races a new one for its name, only one is pending" {
     (crew, (bo, _)) = (team.assemble(), invited("Bo", :researcher))
     id = crew.ask("Quernhowe", "KWER-noo")
     crew.author.send(rejection(crew.author, id))
-    resending = revisions.change(id, "kwer-NOO", revisions.as_returned)
+    resending = request_edit(id, "kwer-NOO", as_returned)
     sending = Server.roadside.submit(crew.place_id("Quernhowe"), team.answers("KERN-how"))
     simulate(only: [], () => {
       refusals = tasks.map_index(2, i => {
@@ -93,7 +92,7 @@ test "when the narrator's marks race final approval, the later one is told to lo
     crew = team.assemble()
     id = crew.ask("Sleaghyll", "SLEE-gil")
     crew.author.send(approval(crew.author, id))
-    (approving, marking) = (approval(crew.producer, id), booth.recording_of(crew.narrator, 6))
+    (approving, marking) = (approval(crew.producer, id), recording_of(crew.narrator, 6))
     simulate(only: [], () => {
       refusals = tasks.map_index(2, i => {
         if i == 0 { refusal(crew.producer, approving) } else { refusal(crew.narrator, marking) }
@@ -121,7 +120,7 @@ test "final approval is saved once and whole, even if the server crashes or its 
       (crew.producer.with_header("idempotency-key", "once"), approval(crew.producer, id))
     _ = simulate(() => producer.post_call(approving))
     producer.send(approving)
-    expect booth.retake_pages(crew.narrator) == [14, 23]
+    expect retake_pages(crew.narrator) == [14, 23]
     expect crew.producer.send(Server.requests.detail(id)).history.size == 3
   })
 }
@@ -131,7 +130,7 @@ test "of two texts that are confirmed at once, one is saved" {
     crew = team.assemble()
     (people, drafts) =
       ([copy crew.producer, copy crew.admin], [border_text.text(), own_sentences(6)])
-    confirming = [saving(people[0], 6, drafts[0]), saving(people[1], 6, drafts[1])]
+    confirming = [text_save(people[0], 6, drafts[0]), text_save(people[1], 6, drafts[1])]
     simulate(only: [], () => {
       refusals = tasks.map_index(2, i => refusal(people[i], confirming[i]))
       expect refusals.sorted() == ["", previews.has_changed]
@@ -146,7 +145,7 @@ test "when a text races a name that it mentions, the later one needs a fresh pre
   play(() => {
     crew = team.assemble()
     confirming = [
-      saving(crew.producer, 6, "[p. 1] We slept at Hope."),
+      text_save(crew.producer, 6, "[p. 1] We slept at Hope."),
       Server.manuscript.add_place("Hope", :village),
     ]
     people = [copy crew.producer, copy crew.admin]
@@ -160,8 +159,7 @@ test "when a text races a name that it mentions, the later one needs a fresh pre
 test "when a text that drops a line races its mark, nothing on tape is lost" {
   play(() => {
     crew = team.assemble()
-    (confirming, marking) =
-      (saving(crew.producer, 6, "[p. 1]"), booth.recording_of(crew.narrator, 6))
+    (confirming, marking) = (text_save(crew.producer, 6, "[p. 1]"), recording_of(crew.narrator, 6))
     simulate(only: [], () => {
       refusals = tasks.map_index(2, i => {
         if i == 0 { refusal(crew.producer, confirming) } else { refusal(crew.narrator, marking) }
@@ -177,8 +175,10 @@ test "a text and its lines are saved once and whole, even if the server crashes 
   set_time_limit(2m)
   play(() => {
     crew = team.assemble()
-    (producer, confirming) =
-      (crew.producer.with_header("idempotency-key", "once"), saving(crew.producer, 6, border_text))
+    (producer, confirming) = (
+      crew.producer.with_header("idempotency-key", "once"),
+      text_save(crew.producer, 6, border_text),
+    )
     _ = simulate(() => producer.post_call(confirming))
     producer.send(confirming)
     expect crew.admin.send(Server.texts.open(6)).text == border_text
@@ -194,7 +194,7 @@ test "of two corrections of one name at once, one is saved" {
       (crew.place_id("Sleaghyll"), spellings.map(to => correcting(crew, "Sleaghyll", to)))
     simulate(only: [], () => {
       refusals = tasks.map_index(2, i => refusal(people[i], sending[i]))
-      expect refusals.sorted() == ["", corrections.was_corrected]
+      expect refusals.sorted() == ["", was_corrected]
       expect crew.place_id(spellings[Int(refusals[1].is_empty())]) == id
     })
   })
@@ -220,8 +220,8 @@ test "a correction and its lines are saved once and whole, even if the server cr
   set_time_limit(2m)
   play(() => {
     crew = team.assemble()
-    _ = texts.paste(crew, 6, "[p. 1] Quernhowe. [p. 2] Quernhow.")
-    shown = crew.producer.send(corrected_texts.previewing(crew, "Quernhowe", "Quernhow"))
+    _ = paste_text(crew, 6, "[p. 1] Quernhowe. [p. 2] Quernhow.")
+    shown = crew.producer.send(correction_preview(crew, "Quernhowe", "Quernhow"))
     producer = crew.producer.with_header("idempotency-key", "once")
     confirming = correcting(crew, "Quernhowe", "Quernhow", shown.stamp)
     _ = simulate(() => producer.post_call(confirming))

@@ -2,9 +2,8 @@
 import test_tabs { BrowserTab, css, role }
 import server/scenarios { wait }
 import ./main { play }
-import ./revisions
-import ./roadside { answer }
-import ./team { Team, approval, case_seen_by, rejection }
+import ./helpers/phone { give_answers }
+import ./helpers/team { Team, approval, case_seen_by, rejection, request_edit }
 
 with scenarios, test_tabs
 
@@ -36,10 +35,10 @@ test "her unsent sounds don't take the stress of an edit that she sent from else
     crew = team.assemble()
     id = crew.ask("Quernhowe", "KWER-noo")
     (phone, has_left) = (editing_on("phone", crew, id), each(true, false))
-    answer(phone, "kwor nuh", "kwor", "Tom at the ford")
+    give_answers(phone, "kwor nuh", "kwor", "Tom at the ford")
     if has_left { go_to_list(phone) }
     laptop = editing_on("laptop", crew, id)
-    answer(laptop, "kwer noo", "noo", "Ann")
+    give_answers(laptop, "kwer noo", "noo", "Ann")
     laptop.click("Send")
 
     if has_left { open_unsent(phone) }
@@ -62,7 +61,7 @@ test "if she only changed who told her, that stays with the sounds that she left
     phone.click("Next")
     go_to_list(phone)
     laptop = editing_on("laptop", crew, id)
-    answer(laptop, "kwor nuh", "kwor", "Tom at the ford")
+    give_answers(laptop, "kwor nuh", "kwor", "Tom at the ford")
     laptop.click("Send")
 
     open_unsent(phone)
@@ -80,7 +79,7 @@ test "sending a returned request again as it was isn't an edit, and stops no Sen
     crew = team.assemble()
     id = crew.ask("Quernhowe", "KWER-noo")
     phone = editing_on("phone", crew, id)
-    answer(phone, "kwor nuh", "kwor", "Ann")
+    give_answers(phone, "kwor nuh", "kwor", "Ann")
     go_to_list(phone)
     crew.author.send(rejection(crew.author, id))
     laptop = editing_on("laptop", crew, id)
@@ -118,7 +117,9 @@ const on_the_laptop: List<List<Given>> = [
 type Before = pending | approved_by_author | returned
 type Meanwhile = stays | is_pocketed | goes_back_a_question | reloads | goes_to_list
 
-fn give(tab: BrowserTab, given: Given) { answer(tab, given.sounds, given.stressed, given.source) }
+fn give(tab: BrowserTab, given: Given) {
+  give_answers(tab, given.sounds, given.stressed, given.source)
+}
 
 test "whatever she edits on each device, one Send is stopped, and the next saves what she left" {
   set_time_limit(10m)
@@ -170,7 +171,7 @@ test "an edit from elsewhere doesn't change the questions that she has already p
     phone = editing_on("phone", crew, id)
     phone.click("Next")
     laptop = editing_on("laptop", crew, id)
-    answer(laptop, "kwor nuh", "nuh", "Tom at the ford")
+    give_answers(laptop, "kwor nuh", "nuh", "Tom at the ford")
     laptop.click("Send")
     phone.click("Next")
     phone.type(role(:field), "Ann")
@@ -186,7 +187,7 @@ test "her own Send, whose reply was lost, isn't taken for an edit from elsewhere
     crew = team.assemble()
     id = crew.ask("Quernhowe", "KWER-noo")
     phone = editing_on("phone", crew, id)
-    answer(phone, "kwor nuh", "nuh", "Ann")
+    give_answers(phone, "kwor nuh", "nuh", "Ann")
     phone.set_network(:lost_reply(1))
     phone.click("Send")
     phone.reload()
@@ -209,7 +210,7 @@ test "nor is one that she has just sent from the same screen" {
     for (before, sounds) in [("kwer noo", "kwer nuh"), ("kwer nuh", "kwer noo")] {
       phone.click("Edit")
       expect phone.value(role(:field)) == before
-      answer(phone, sounds, "kwer", "Ann")
+      give_answers(phone, sounds, "kwer", "Ann")
       phone.click("Send")
     }
 
@@ -230,7 +231,7 @@ test "they still open, and one Send is stopped if the request has ever been edit
   play(() => {
     (crew, is_edited) = (team.assemble(), each(false, true))
     id = crew.ask("Quernhowe", "KWER-noo")
-    if is_edited { crew.researcher.send(revisions.change(id, "KWOR-nuh")) }
+    if is_edited { crew.researcher.send(request_edit(id, "KWOR-nuh")) }
     phone = crew.researcher.open_tab("/ask")
     phone.store(:unsent, "stet-draft/earlier", earlier_draft.replace("REQUEST", id))
     phone.reload()
@@ -249,7 +250,7 @@ test "a stored edit whose name has a version opens over that version" {
   play(() => {
     (crew, version) = (team.assemble(), each(0, 1))
     id = crew.ask("Quernhowe", "KWER-noo")
-    crew.researcher.send(revisions.change(id, "KWOR-nuh"))
+    crew.researcher.send(request_edit(id, "KWOR-nuh"))
     phone = crew.researcher.open_tab("/ask")
     stored = earlier_draft.replace("REQUEST", id).replace("#answers", "#answers {version}")
     phone.store(:unsent, "stet-draft/earlier", stored)

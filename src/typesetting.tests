@@ -6,14 +6,15 @@ import text_search
 import server/scenarios
 import ../share/pronunciation
 import ../share/typography
-import ./account { signed_in }
 import ./main { play }
 import ./manuscript
 import ./names
 import ./revisions
 import ./roadside { Answers }
-import ./team { approval, case_seen_by, refusal }
-import ./texts { lines_of, outline, paste }
+import ./helpers/accounts { signed_in }
+import ./helpers/pasting { add_name, outline, paste_text }
+import ./helpers/recording { lines_of, mark_page }
+import ./helpers/team { approval, case_seen_by, refusal }
 
 type Picks = [u8; 24]
 
@@ -99,10 +100,10 @@ test "a text's lines are found and kept, however it and its names are typeset" (
 ) with scenarios {
   play(() => {
     crew = team.assemble()
-    for name in stiff_names { texts.add_name(crew.producer, typeset(name, names)) }
-    _ = paste(crew, 7, "[p. 1] {typeset(stiff_text, first)}")
-    marked = texts.mark(crew, 7, 1)
-    expect outline(paste(crew, 7, "[p. 1] {typeset(stiff_text, second)}"))
+    for name in stiff_names { add_name(crew.producer, typeset(name, names)) }
+    _ = paste_text(crew, 7, "[p. 1] {typeset(stiff_text, first)}")
+    marked = mark_page(crew, 7, 1)
+    expect outline(paste_text(crew, 7, "[p. 1] {typeset(stiff_text, second)}"))
       == "kept 2, new [], removed [], left []"
     expect lines_of(crew, 7) == marked
     for name in stiff_names {
@@ -115,10 +116,10 @@ test "a text's lines are found and kept, however it and its names are typeset" (
 test "æ and œ are letters, and not typesetting" with scenarios {
   play(() => {
     (crew, (joined, apart)) = (team.assemble(), each(("æ", "ae"), ("œ", "oe")))
-    _ = paste(crew, 7, "[p. 1] Quernhowe is C{apart}sar's.")
-    expect outline(paste(crew, 7, "[p. 1] Quernhowe is C{joined}sar's."))
+    _ = paste_text(crew, 7, "[p. 1] Quernhowe is C{apart}sar's.")
+    expect outline(paste_text(crew, 7, "[p. 1] Quernhowe is C{joined}sar's."))
       == "kept 0, new [1], removed [1], left []"
-    for letters in [joined, apart] { texts.add_name(crew.producer, "C{letters}r") }
+    for letters in [joined, apart] { add_name(crew.producer, "C{letters}r") }
   })
 }
 

@@ -2,14 +2,14 @@
 import calls { Seen }
 import test_tabs { BrowserTab, css, role }
 import server/scenarios { wait }
-import ./account { sign_in_by_form, signed_in }
 import ./main { play }
 import ./manuscript
-import ./people { invited }
 import ./requests
 import ./revisions
-import ./roadside { answer, names_in }
-import ./team { Team, approval, case_seen_by, rejection }
+import ./roadside
+import ./helpers/accounts { invited, sign_in_by_form, signed_in }
+import ./helpers/phone { give_answers, names_in }
+import ./helpers/team { Team, approval, case_seen_by, rejection }
 
 with scenarios, test_tabs
 
@@ -34,7 +34,7 @@ test "answers that couldn't be sent are first in her list, and in nobody else's"
     tab = crew.researcher.open_tab("/ask")
     tab.click("Wymersham")
     tab.set_network(:offline)
-    answer(tab, "wim zum", "wim", "The chapel keeper")
+    give_answers(tab, "wim zum", "wim", "The chapel keeper")
     expect not tab.is_visible(kept)
     tab.click("Send")
     wait(1m)
@@ -137,7 +137,7 @@ test "no single tap on her questions discards kept answers, even with two tabs" 
 // The signal goes just as she sends Wymersham. Returns her list, when she next opens the app.
 fn come_back_after(crew: Team, time: Duration, has_arrived: Bool) -> BrowserTab {
   tab = crew.researcher.open_tab("/ask/{crew.place_id("Wymersham")}")
-  answer(tab, "wim zum", "wim", "The chapel keeper")
+  give_answers(tab, "wim zum", "wim", "The chapel keeper")
   tab.set_network(if has_arrived { :lost_reply(1) } else { :lost_request(1) })
   tab.click("Send")
   tab.set_network(:offline)
@@ -186,7 +186,7 @@ test "she isn't told that answers are kept if the phone couldn't store them" {
     crew = team.assemble()
     tab = crew.researcher.open_tab("/ask/{crew.place_id("Wymersham")}")
     tab.set_storage_full(true)
-    answer(tab, "wim zum", "wim", "The chapel keeper")
+    give_answers(tab, "wim zum", "wim", "The chapel keeper")
     tab.set_network(:offline)
     tab.click("Send")
     wait(1m)
@@ -222,7 +222,7 @@ fn begin(crew: Team, tab: BrowserTab, purpose: Purpose) -> Text? {
 fn leave_unsent(tab: BrowserTab, reach: Reach) {
   match reach {
     :first_question => tab.type(role(:field), "af il")
-    :last_question | :failed_send => answer(tab, "af il", "af", "The postman")
+    :last_question | :failed_send => give_answers(tab, "af il", "af", "The postman")
     :failed_send_of_the_same => for _ in 0..3 { tab.click("Next") }
   }
 
@@ -281,7 +281,7 @@ test "answers stay under Not sent yet, and only there, until they're sent or dis
       tab.click(name)
       if meanwhile is not :made_unsendable {
         if reach is :first_question {
-          answer(tab, tab.value("How does it sound?"), "af", "The postman")
+          give_answers(tab, tab.value("How does it sound?"), "af", "The postman")
           tab.click("Send")
         } else {
           send_as_kept(tab)

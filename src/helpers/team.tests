@@ -2,13 +2,14 @@
 import calls { ExportCall, Seen }
 import json { Json }
 import server/scenarios { TestClient }
-import ../share/pronunciation
-import ./account { signed_in }
-import ./names
-import ./people { invited }
-import ./reviews { Case }
-import ./roadside { Answers }
-import ./sample
+import ../../share/pronunciation
+import ../names
+import ../request { Objection }
+import ../reviews { Case }
+import ../revisions { Response }
+import ../roadside { Answers }
+import ../sample
+import ./accounts { invited, signed_in }
 
 pub data Team {
   admin: TestClient,
@@ -65,6 +66,19 @@ pub fn approval(person: TestClient, id: Str) -> ExportCall<()> {
 
 pub fn rejection(person: TestClient, id: Str) -> ExportCall<()> {
   Server.reviews.send_back(Seen.of(case_seen_by(person, id)), :second_opinion, "")
+}
+
+// What a researcher is shown after `rejection`.
+pub const as_returned: Response = :returned(Objection { reason: :second_opinion, note: "" })
+
+// Gives the call that edits a request, from a screen that shows this response and this version.
+pub fn request_edit(
+  id: Str,
+  to: Str,
+  seen: Response = :awaited,
+  version: Int = 0,
+) -> ExportCall<()> {
+  Server.revisions.save(id, Seen.of(seen), Seen.of(version), answers(to))
 }
 
 // Returns what a person is told when a call is refused, or "" if it isn't.

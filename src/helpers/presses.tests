@@ -2,14 +2,14 @@
 import calls { Edit }
 import test_tabs { BrowserTab, css, in_row }
 import server/scenarios { TestClient }
-import ./book { Place }
-import ./manuscript
-import ./requests
-import ./revisions
-import ./roadside { answer }
-import ./roles { Role }
-import ./team { Team, approval }
-import ./texts { own_sentences, paste }
+import ../book { Place }
+import ../manuscript
+import ../requests
+import ../roles { Role }
+import ./pasting { own_sentences, paste_text }
+import ./phone { give_answers }
+import ./recording { mark_page }
+import ./team { Team, approval, request_edit }
 
 pub table Press        | by: Role {
   request              | :researcher
@@ -58,16 +58,16 @@ pub fn overtake(crew: Team, press: Press) -> Bool {
   match press {
     :request_edit => {
       id = copy crew.author.send(Server.requests.list())[0].id
-      crew.researcher.send(revisions.change(id, "KERN-how"))
+      crew.researcher.send(request_edit(id, "KERN-how"))
     }
-    :chapter_text => _ = paste(crew, 1, "[p. 2] It rained.")
-    :found_name => _ = paste(crew, 7, "[p. 2] On to Aughill.")
+    :chapter_text => _ = paste_text(crew, 1, "[p. 2] It rained.")
+    :found_name => _ = paste_text(crew, 7, "[p. 2] On to Aughill.")
     :correction | :correction_in_a_text => {
       was = Place { name: "Quernhowe", kind: :hill }
       change = Edit.of(was, Place { ..was, kind: :water })
       _ = crew.admin.send(Server.manuscript.correct_place(crew.place_id("Quernhowe"), change))
     }
-    :previewed_correction => _ = texts.mark(crew, 6, 106)
+    :previewed_correction => _ = mark_page(crew, 6, 106)
     else => return false
   }
 
@@ -86,7 +86,7 @@ fn prepare(crew: Team, tab: BrowserTab, press: Press) -> Text {
           "/requests/{crew.ask("Quernhowe", "KWER-noo")}/edit"
         }
       )
-      answer(tab, "kwor nuh", "kwor", "Ann")
+      give_answers(tab, "kwor nuh", "kwor", "Ann")
       "Send"
     }
     :withdrawal => {
@@ -134,7 +134,7 @@ fn prepare(crew: Team, tab: BrowserTab, press: Press) -> Text {
       in_dialog("Save")
     }
     :new_name | :found_name => {
-      if press is :found_name { _ = paste(crew, 7, "[p. 1] On to Aughill.") }
+      if press is :found_name { _ = paste_text(crew, 7, "[p. 1] On to Aughill.") }
       tab.visit("/chapters/edit")
       tab.type("New name", "Aughill")
       if press is :new_name { return "Add name" }
@@ -147,7 +147,7 @@ fn prepare(crew: Team, tab: BrowserTab, press: Press) -> Text {
       in_dialog("Remove")
     }
     :correction | :correction_in_a_text | :previewed_correction => {
-      if press is not :correction { _ = paste(crew, 6, own_sentences(6)) }
+      if press is not :correction { _ = paste_text(crew, 6, own_sentences(6)) }
       tab.visit("/chapters/edit")
       tab.click("Correct Quernhowe")
       tab.type(
@@ -186,7 +186,7 @@ fn prepare(crew: Team, tab: BrowserTab, press: Press) -> Text {
       in_dialog("Save")
     }
     :off_the_tape => {
-      _ = paste(crew, 1, "[p. 1] It rained.")
+      _ = paste_text(crew, 1, "[p. 1] It rained.")
       tab.visit("/chapters/1")
       tab.click("Off the tape: Marlsthwaite on page 14")
       "Yes, remove it"
