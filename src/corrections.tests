@@ -8,7 +8,7 @@ import ./manuscript
 import ./names { Entry }
 import ./requests
 import ./helpers/accounts { joined }
-import ./helpers/phone { give_answers, names_in }
+import ./helpers/phone { back_to_list, give_answers, names_in, send_as_they_are }
 import ./helpers/recording { lines_of, retake_pages, say_how_read }
 import ./helpers/respelling {
   correcting, save_correction, saved_place, type_correction, was_corrected,
@@ -32,7 +32,7 @@ test "a corrected name keeps its pronunciation and its request, and frees its ol
     crew.producer.send(Server.manuscript.add_place("Auhgill", :hill))
     id = crew.place_id("Auhgill")
     request = crew.ask("Auhgill", "AW-gil")
-    for person in [crew.author, crew.producer] { person.send(approval(person, request)) }
+    crew.give_both_approvals(request)
     history = copy crew.author.send(Server.requests.detail(request)).history
     wait(24h)
     tab = type_correction(crew.producer, "Auhgill", "Aughill")
@@ -158,13 +158,12 @@ test "a researcher's unsent answers can still be sent" {
     phone = crew.researcher.open_tab("/ask")
     phone.click("Quernhowe")
     give_answers(phone, "kwer noo", "kwer", "A shepherd")
-    for _ in 0..4 { phone.click("Back") }
+    back_to_list(phone)
     save_correction(type_correction(crew.producer, "Quernhowe", "Quernhow"))
     wait(15s)
     expect names_in(phone, "unsent") == ["Quernhow"]
     phone.click("Quernhow")
-    for _ in 0..3 { phone.click("Next") }
-    phone.click("Send")
+    send_as_they_are(phone)
     expect crew.author.open_tab("/").texts(css(".requests-yours :is(.place-name, .spoken)"))
       == ["Quernhow", "KWER-noo"]
   })

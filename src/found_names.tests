@@ -8,7 +8,7 @@ import ./names
 import ./previews
 import ./helpers/pasting { add_name, hope_text, own_sentences, paste_text, preview_rows }
 import ./helpers/recording { lines_of, mark_page, retake_pages }
-import ./helpers/team { Team, approval, case_seen_by, refusal }
+import ./helpers/team { Team, case_seen_by, refusal }
 
 with scenarios
 
@@ -52,7 +52,7 @@ test "a new name's lines are found in every text" with test_tabs {
     id = crew.ask("Hope", "HOHP")
     cost = case_seen_by(crew.producer, id).cost else panic("a producer sees the cost")
     expect (cost.retakes, cost.to_record) == (1, 1) and cost.chapters.map(it => it.number) == [2]
-    for person in [crew.author, crew.producer] { person.send(approval(person, id)) }
+    crew.give_both_approvals(id)
     expect retake_pages(crew.narrator) == [32]
   })
 }

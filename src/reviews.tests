@@ -184,7 +184,7 @@ test "a request that has been replaced says what's in force now, and has no reta
   play(() => {
     crew = team.assemble()
     first = crew.ask("Cholverley", "CHOW-lee")
-    for person in [crew.author, crew.producer] { person.send(approval(person, first)) }
+    crew.give_both_approvals(first)
     crew.settle("Cholverley", "CHUM-lee")
     tab = crew.producer.open_tab("/requests/{first}")
     expect tab.texts(css(".spoken")) == ["CHOW-lee"] and tab.is_visible("In force now: CHUM-lee")

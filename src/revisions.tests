@@ -3,7 +3,7 @@ import server/scenarios { becomes_true }
 import ./main { play }
 import ./people
 import ./helpers/accounts { invited }
-import ./helpers/phone { give_answers }
+import ./helpers/phone { give_answers, send_as_they_are, skip_to_read_back }
 import ./helpers/team { approval, as_returned, case_seen_by, refusal, rejection, request_edit }
 
 with scenarios
@@ -72,8 +72,7 @@ test "a returned request can be sent again as it was, and starts over" with test
     tab = crew.researcher.open_tab("/requests/{id}")
     expect tab.texts(css("nav .badge")) == ["1"]
     tab.click("Fix and send again")
-    for _ in 0..3 { tab.click("Next") }
-    tab.click("Send")
+    send_as_they_are(tab)
     expect tab.is_visible("With the author") and tab.count(css(".objection")) == 0
   })
 }
@@ -84,7 +83,7 @@ test "a return that comes while she's editing isn't undone before she has read i
     id = crew.ask("Cholverley", "CHOW-lee")
     crew.author.send(approval(crew.author, id))
     tab = crew.researcher.open_tab("/requests/{id}/edit")
-    for _ in 0..3 { tab.click("Next") }
+    skip_to_read_back(tab)
     crew.producer.send(rejection(crew.producer, id))
     tab.click("Send")
     expect case_seen_by(crew.author, id).status is :returned

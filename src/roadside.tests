@@ -4,7 +4,7 @@ import ./main { play }
 import ./requests
 import ./helpers/accounts { invited }
 import ./helpers/pasting { add_name, own_sentences, paste_text }
-import ./helpers/phone { give_answers, names_in }
+import ./helpers/phone { give_answers, names_in, skip_to_read_back }
 import ./helpers/team { refusal }
 
 with scenarios
@@ -148,7 +148,7 @@ test "her answers outlast a lost signal and a reload, and are sent once" with te
     } else {
       tab.visit("/ask")
       tab.click("Wymersham")
-      for _ in 0..3 { tab.click("Next") }
+      skip_to_read_back(tab)
     }
 
     expect tab.texts(css(".spoken")) == ["WIM-zum"]

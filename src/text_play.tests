@@ -12,7 +12,6 @@ import ./manuscript
 import ./previews { PreviewLine }
 import ./text_model { Draft, Listed, Model, Outcome, Proposal, passages }
 import ./texts
-import ./helpers/accounts { invited, signed_in }
 import ./helpers/pasting { paste_text }
 import ./helpers/recording { lines_of }
 import ./helpers/respelling { correcting, correction_preview }
@@ -35,14 +34,7 @@ data Game {
 }
 
 fn new_game(seed: Int) -> Game {
-  crew = Team {
-    admin: signed_in("admin"),
-    researcher: invited("Rhona", :researcher).0,
-    author: invited("Alys", :author).0,
-    producer: invited("Priya", :producer).0,
-    narrator: invited("Ned", :narrator).0,
-  }
-
+  crew = team.assemble(has_sample: false)
   for title in ["One", "Two"] { crew.admin.send(Server.manuscript.add_chapter(title)) }
   crew.admin.send(Server.manuscript.add_place(names[0], :hill))
   Game { crew, rng: random.new(seed) }

@@ -2,7 +2,7 @@
 import test_tabs { BrowserTab, css, role }
 import server/scenarios { wait }
 import ./main { play }
-import ./helpers/phone { give_answers }
+import ./helpers/phone { back_to_list, give_answers, send_as_they_are, skip_to_read_back }
 import ./helpers/team { Team, approval, case_seen_by, rejection, request_edit }
 
 with scenarios, test_tabs
@@ -13,13 +13,9 @@ fn editing_on(device: Str, crew: Team, id: Str) -> BrowserTab {
   crew.researcher.open_tab("/requests/{id}/edit", browser: device)
 }
 
-fn go_to_list(tab: BrowserTab) {
-  for _ in 0..4 { tab.click("Back") }
-}
-
 fn open_unsent(tab: BrowserTab) {
   tab.click(css(".choices-unsent a"))
-  for _ in 0..3 { tab.click("Next") }
+  skip_to_read_back(tab)
 }
 
 // These two both give words such as "KWER-noo Told by Ann".
@@ -36,7 +32,7 @@ test "her unsent sounds don't take the stress of an edit that she sent from else
     id = crew.ask("Quernhowe", "KWER-noo")
     (phone, has_left) = (editing_on("phone", crew, id), each(true, false))
     give_answers(phone, "kwor nuh", "kwor", "Tom at the ford")
-    if has_left { go_to_list(phone) }
+    if has_left { back_to_list(phone) }
     laptop = editing_on("laptop", crew, id)
     give_answers(laptop, "kwer noo", "noo", "Ann")
     laptop.click("Send")
@@ -59,7 +55,7 @@ test "if she only changed who told her, that stays with the sounds that she left
     for _ in 0..2 { phone.click("Next") }
     phone.type(role(:field), "Ann")
     phone.click("Next")
-    go_to_list(phone)
+    back_to_list(phone)
     laptop = editing_on("laptop", crew, id)
     give_answers(laptop, "kwor nuh", "kwor", "Tom at the ford")
     laptop.click("Send")
@@ -80,11 +76,10 @@ test "sending a returned request again as it was isn't an edit, and stops no Sen
     id = crew.ask("Quernhowe", "KWER-noo")
     phone = editing_on("phone", crew, id)
     give_answers(phone, "kwor nuh", "kwor", "Ann")
-    go_to_list(phone)
+    back_to_list(phone)
     crew.author.send(rejection(crew.author, id))
     laptop = editing_on("laptop", crew, id)
-    for _ in 0..3 { laptop.click("Next") }
-    laptop.click("Send")
+    send_as_they_are(laptop)
     expect laptop.is_visible("With the author")
 
     wait(1m)
@@ -136,7 +131,7 @@ test "whatever she edits on each device, one Send is stopped, and the next saves
     (phone, meanwhile) = (editing_on("phone", crew, id), Meanwhile.all[pause])
     give(phone, on_the_phone[mine])
     left = read_back(phone)
-    if meanwhile is :goes_to_list { go_to_list(phone) }
+    if meanwhile is :goes_to_list { back_to_list(phone) }
     if meanwhile is :is_pocketed { phone.hide() }
     for given in on_the_laptop[other] {
       laptop = editing_on("laptop", crew, id)

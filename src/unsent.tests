@@ -8,8 +8,8 @@ import ./requests
 import ./revisions
 import ./roadside
 import ./helpers/accounts { invited, sign_in_by_form, signed_in }
-import ./helpers/phone { give_answers, names_in }
-import ./helpers/team { Team, approval, case_seen_by, rejection }
+import ./helpers/phone { back_to_list, give_answers, names_in, send_as_they_are, skip_to_read_back }
+import ./helpers/team { Team, case_seen_by, rejection }
 
 with scenarios, test_tabs
 
@@ -20,12 +20,6 @@ fn hand_to(tab: BrowserTab, name: Str) {
   tab.visit("/account")
   tab.click("Sign out")
   sign_in_by_form(tab, name, "a-password")
-}
-
-// Goes from the first question of kept answers to sending them.
-fn send_as_kept(tab: BrowserTab) {
-  for _ in 0..3 { tab.click("Next") }
-  tab.click("Send")
 }
 
 test "answers that couldn't be sent are first in her list, and in nobody else's" {
@@ -42,7 +36,7 @@ test "answers that couldn't be sent are first in her list, and in nobody else's"
 
     tab.set_network(:ok)
     wait(1m)
-    for _ in 0..4 { tab.click("Back") }
+    back_to_list(tab)
     if each(false, true) { tab.reload() }
     expect names_in(tab, "unsent") == ["Wymersham"] and names_in(tab, "to_ask").size == 11
     expect tab.texts(css("h2")) == ["Not sent yet", "Still to ask"] and is_told
@@ -55,7 +49,7 @@ test "answers that couldn't be sent are first in her list, and in nobody else's"
     hand_to(tab, "rhona")
     expect crew.author.send(Server.requests.list()).is_empty()
     tab.click("Wymersham")
-    send_as_kept(tab)
+    send_as_they_are(tab)
     tab.click("Next name")
     expect crew.author.send(Server.requests.list()).map(it => it.proposal.pronunciation.text())
       == ["WIM-zum"]
@@ -74,7 +68,7 @@ test "an edit that she left can be discarded after the request is approved" {
     tab.type(role(:field), "chum lee")
     tab.click("Back")
     expect groups_with(tab, "Cholverley") == ["unsent"]
-    for person in [crew.author, crew.producer] { person.send(approval(person, id)) }
+    crew.give_both_approvals(id)
     wait(15s)
     expect groups_with(tab, "Cholverley") == ["unsent"] and tab.is_visible("Edit: chum lee")
     tab.click("Discard answers for Cholverley")
@@ -172,7 +166,7 @@ test "days later nobody can tell if they arrived, and she can still send or disc
     } else {
       tab.click("Wymersham")
       tab.click("It wasn't saved")
-      send_as_kept(tab)
+      send_as_they_are(tab)
       tab.click("Next name")
     }
 
@@ -223,7 +217,7 @@ fn leave_unsent(tab: BrowserTab, reach: Reach) {
   match reach {
     :first_question => tab.type(role(:field), "af il")
     :last_question | :failed_send => give_answers(tab, "af il", "af", "The postman")
-    :failed_send_of_the_same => for _ in 0..3 { tab.click("Next") }
+    :failed_send_of_the_same => skip_to_read_back(tab)
   }
 
   if reach is :failed_send | :failed_send_of_the_same {
@@ -235,7 +229,7 @@ fn leave_unsent(tab: BrowserTab, reach: Reach) {
     wait(1m)
   }
 
-  for _ in 0..if reach is :first_question { 1 } else { 4 } { tab.click("Back") }
+  if reach is :first_question { tab.click("Back") } else { back_to_list(tab) }
 }
 
 fn let_happen(crew: Team, meanwhile: Meanwhile, purpose: Purpose, id: Str) {
@@ -247,9 +241,7 @@ fn let_happen(crew: Team, meanwhile: Meanwhile, purpose: Purpose, id: Str) {
     (:made_unsendable, :new_request) => crew.producer.send(
       Server.manuscript.remove_place(crew.place_id("Aughill"), Seen.of(("Aughill", 0)))
     )
-    (:made_unsendable, :edit_of_pending) => for person in [crew.author, crew.producer] {
-      person.send(approval(person, id))
-    }
+    (:made_unsendable, :edit_of_pending) => crew.give_both_approvals(id)
     (:made_unsendable, :edit_of_returned) => crew.researcher.send(
       Server.revisions.withdraw(id, Seen.of(case_seen_by(crew.researcher, id).proposal))
     )
@@ -284,7 +276,7 @@ test "answers stay under Not sent yet, and only there, until they're sent or dis
           give_answers(tab, tab.value("How does it sound?"), "af", "The postman")
           tab.click("Send")
         } else {
-          send_as_kept(tab)
+          send_as_they_are(tab)
         }
       }
 

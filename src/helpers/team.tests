@@ -19,10 +19,10 @@ pub data Team {
   narrator: TestClient,
 }
 
-// Loads the sample book, and invites one person in each role.
-pub fn assemble() -> Team {
+// Invites one person in each role, and loads the sample book unless the scene enters its own.
+pub fn assemble(has_sample: Bool = true) -> Team {
   admin = signed_in("admin")
-  admin.send(Server.sample.load())
+  if has_sample { admin.send(Server.sample.load()) }
   Team {
     admin,
     researcher: invited("Rhona", :researcher).0,
@@ -48,12 +48,13 @@ pub fn Team.ask(self, name: Str, written: Str) -> Text {
   @researcher.send(Server.roadside.submit(@place_id(name), answers(written)))
 }
 
-// Takes a request all the way to final approval.
-pub fn Team.settle(self, name: Str, written: Str) {
-  id = @ask(name, written)
+pub fn Team.give_both_approvals(self, id: Str) {
   @author.send(approval(@author, id))
   @producer.send(approval(@producer, id))
 }
+
+// Takes a request all the way to final approval.
+pub fn Team.settle(self, name: Str, written: Str) { @give_both_approvals(@ask(name, written)) }
 
 pub fn case_seen_by(person: TestClient, id: Str) -> Case {
   person.send(Server.reviews.review(id)).case
