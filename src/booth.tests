@@ -108,7 +108,7 @@ test "a pronunciation that changes under the narrator's eyes stops the first pre
   })
 }
 
-test "so does a first pronunciation, for a line that was read as a guess" with test_tabs {
+test "a first pronunciation that comes to an open screen stops the first press" with test_tabs {
   play(() => {
     crew = team.assemble()
     tab = crew.narrator.open_tab("/chapters/6")
@@ -119,7 +119,8 @@ test "so does a first pronunciation, for a line that was read as a guess" with t
   })
 }
 
-test "so does one that came long ago, while the narrator was reading the chapter" with test_tabs {
+test "a pronunciation that came to an open screen long ago still stops the first press"
+    with test_tabs {
   play(() => {
     crew = team.assemble()
     tab = crew.narrator.open_tab("/chapters/6")
@@ -131,7 +132,8 @@ test "so does one that came long ago, while the narrator was reading the chapter
   })
 }
 
-test "so does a line that has been added to those that a button marks" with test_tabs {
+test "a line that has been added to those that a button marks stops the first press"
+    with test_tabs {
   play(() => {
     crew = team.assemble()
     tab = crew.narrator.open_tab("/chapters/6")
@@ -196,7 +198,7 @@ test "one question lists each name, newest approval first, for an answer of its 
   })
 }
 
-test "the order goes by the approvals, and not by the pages" with test_tabs {
+test "the question's order goes by the approvals, and not by the pages" with test_tabs {
   play(() => {
     crew = team.assemble()
     for name in ["Sleaghyll", "Quernhowe", "Pen Gwaelog"] {
@@ -210,7 +212,7 @@ test "the order goes by the approvals, and not by the pages" with test_tabs {
   })
 }
 
-test "nothing is asked once a line matches, or if nothing is in force" with test_tabs {
+test "the narrator isn't asked once a line matches, or if nothing is in force" with test_tabs {
   play(() => {
     crew = team.assemble()
     crew.settle("Sleaghyll", "SLEE-gil")

@@ -24,7 +24,7 @@ test "the admin loads the sample book, once" with scenarios, test_tabs {
   })
 }
 
-test "nobody else can load it" with scenarios, test_tabs {
+test "only an admin can load the sample book" with scenarios, test_tabs {
   play(() => {
     (ann, _) = invited("ann", each(:narrator, :researcher, :author, :producer))
     tab = ann.open_tab("/chapters")

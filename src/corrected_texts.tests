@@ -63,7 +63,7 @@ test "a new spelling has its lines found again in every text, after a preview" {
   })
 }
 
-test "correcting it back makes the lines that were left on tape ordinary again" {
+test "correcting a name back makes the lines that were left on tape ordinary again" {
   play(() => {
     crew = team.assemble()
     crew.settle("Ulverhaugh", "UL-ver-haw")
@@ -93,7 +93,7 @@ test "a correction that keeps every line needs no preview" {
   })
 }
 
-test "but capitals can decide what's a mention" {
+test "correcting just a name's capitals can change what's a mention" {
   play(() => {
     crew = team.assemble()
     _ = paste_text(crew, 7, "[p. 1] I hope it is dry. [p. 2] We came to Hope.")
@@ -103,7 +103,7 @@ test "but capitals can decide what's a mention" {
   })
 }
 
-test "without a preview that's up to date, it isn't saved" {
+test "a correction isn't saved without a preview that's up to date" {
   play(() => {
     crew = with_both_spellings()
     id = crew.place_id("Quernhowe")
@@ -119,7 +119,7 @@ test "without a preview that's up to date, it isn't saved" {
   })
 }
 
-test "nor is it if someone else corrects the name during the preview" {
+test "a correction isn't saved if someone else corrects the name during its preview" {
   play(() => {
     crew = with_both_spellings()
     id = crew.place_id("Quernhowe")

@@ -61,7 +61,7 @@ test "a corrected name keeps its pronunciation and its request, and frees its ol
   })
 }
 
-test "its lines keep their words and what's on tape, and bold goes by the new spelling" {
+test "a corrected name's lines keep their words and takes, and bold goes by the new spelling" {
   play(() => {
     crew = team.assemble()
     crew.settle("Ulverhaugh", "UL-ver-haw")
@@ -80,7 +80,7 @@ test "its lines keep their words and what's on tape, and bold goes by the new sp
   })
 }
 
-test "a pending request keeps the author's approval" {
+test "a corrected name's pending request keeps the author's approval" {
   play(() => {
     crew = team.assemble()
     crew.author.send(approval(crew.author, crew.ask("Pen Gwaelog", "pen-GWY-log")))
@@ -125,7 +125,7 @@ test "a spelling is refused as a new name would be, and what was typed is kept" 
   })
 }
 
-test "just its capitals or its kind can change" {
+test "a correction can change just a name's capitals or its kind" {
   play(() => {
     crew = team.assemble()
     (keigh, quernhowe) = (crew.place_id("Keigh Fell"), crew.place_id("Quernhowe"))
@@ -139,7 +139,7 @@ test "just its capitals or its kind can change" {
   })
 }
 
-test "saving without a change does nothing, and nor does cancelling" {
+test "a correction that's cancelled, or saved with no change, does nothing" {
   play(() => {
     crew = team.assemble()
     before = entries(crew)
@@ -152,7 +152,7 @@ test "saving without a change does nothing, and nor does cancelling" {
   })
 }
 
-test "a researcher's unsent answers can still be sent" {
+test "a researcher's unsent answers can still be sent after their name is corrected" {
   play(() => {
     crew = team.assemble()
     phone = crew.researcher.open_tab("/ask")
@@ -169,7 +169,7 @@ test "a researcher's unsent answers can still be sent" {
   })
 }
 
-test "if someone else has corrected it since she began, nothing is saved and she's told" {
+test "if someone else has corrected a name since she began, nothing is saved and she's told" {
   play(() => {
     crew = team.assemble()
     id = crew.place_id("Sleaghyll")
@@ -186,7 +186,7 @@ test "if someone else has corrected it since she began, nothing is saved and she
   })
 }
 
-test "that goes for a change to just its kind too, which her next press keeps" {
+test "someone else's change of kind stops a correction once, and her next press keeps it" {
   play(() => {
     crew = team.assemble()
     id = crew.place_id("Sleaghyll")
@@ -202,7 +202,7 @@ test "that goes for a change to just its kind too, which her next press keeps" {
   })
 }
 
-test "nobody else is offered a correction, or can make one" {
+test "only a producer or an admin is offered a correction, or can make one" {
   play(() => {
     crew = team.assemble()
     for other in [copy crew.researcher, copy crew.author, copy crew.narrator, joined("wendy")] {

@@ -1,4 +1,4 @@
-// Lines that are on tape, but no longer in their chapter's text.
+// A dropped line is on tape, but no longer in its chapter's text.
 import calls { Seen }
 import test_tabs { css }
 import server/scenarios { wait }
@@ -12,7 +12,7 @@ import ./helpers/team { Team, case_seen_by, refusal }
 
 with scenarios
 
-test "a line that's on tape stays until the narrator confirms that it's off" with test_tabs {
+test "a dropped line stays until the narrator confirms that it's off the tape" with test_tabs {
   play(() => {
     crew = team.assemble()
     crew.settle("Ulverhaugh", "UL-ver-haw")
@@ -47,7 +47,7 @@ test "a line that's on tape stays until the narrator confirms that it's off" wit
   })
 }
 
-test "it counts as before in a request's cost, but isn't quoted as being in the book"
+test "a dropped line counts in a request's cost, but isn't quoted as being in the book"
     with test_tabs {
   play(() => {
     crew = team.assemble()
@@ -62,7 +62,7 @@ test "it counts as before in a request's cost, but isn't quoted as being in the 
   })
 }
 
-test "it can't be marked or undone, but has its Undo again if it comes back" {
+test "a dropped line can't be marked or undone, but has its Undo again if it comes back" {
   play(() => {
     crew = team.assemble()
     _ = paste_text(crew, 6, own_sentences(6))
@@ -85,7 +85,7 @@ test "it can't be marked or undone, but has its Undo again if it comes back" {
   })
 }
 
-test "only the narrator can say that it's off the tape" with test_tabs {
+test "only the narrator can say that a dropped line is off the tape" with test_tabs {
   play(() => {
     crew = team.assemble()
     _ = paste_text(crew, 1, "[p. 1] It rained.")
@@ -106,7 +106,7 @@ fn with_dropped_retake() -> Team {
   crew
 }
 
-test "Mark all retaken leaves it among the retakes" with test_tabs {
+test "Mark all retaken leaves a dropped line among the retakes" with test_tabs {
   play(() => {
     crew = with_dropped_retake()
     tab = crew.narrator.open_tab("/retakes")
@@ -120,7 +120,8 @@ test "Mark all retaken leaves it among the retakes" with test_tabs {
   })
 }
 
-test "if it comes back and joins that button, the narrator is asked" with test_tabs {
+test "if a dropped line comes back and joins Mark all retaken, the narrator is asked"
+    with test_tabs {
   play(() => {
     crew = with_dropped_retake()
     _ = paste_text(

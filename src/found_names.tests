@@ -57,7 +57,8 @@ test "a new name's lines are found in every text" with test_tabs {
   })
 }
 
-test "if its preview is out of date, the name isn't saved and there's a fresh one" with test_tabs {
+test "if a new name's preview is out of date, it isn't saved and there's a fresh one"
+    with test_tabs {
   play(() => {
     crew = with_hope_in_the_texts()
     tab = adding_hope(crew)
@@ -154,7 +155,7 @@ test "a name is removed with its lines, after confirming, if none is on tape" wi
   })
 }
 
-test "it isn't removed with more lines than she was told of" with test_tabs {
+test "a name isn't removed with more lines than she was told of" with test_tabs {
   play(() => {
     crew = with_chapter_8(true)
     tab = crew.producer.open_tab("/chapters/edit")

@@ -26,7 +26,7 @@ test "reloading just after a mark asks nothing, and gives no warning" {
   })
 }
 
-test "the notice still offers Undo, each time that the line is marked" {
+test "a mark's notice offers Undo each time that the line is marked" {
   play(() => {
     tab = team.assemble().narrator.open_tab("/chapters/6")
     for undo in ["Undo".text(), "Undo: Pen Gwaelog on page 93", "Undo"] {
@@ -100,7 +100,7 @@ test "once any press is saved, nothing doubts it, and she can leave at once" {
   })
 }
 
-test "nor is it doubted if its reply was lost, or if it was stopped the first time" {
+test "a saved press isn't doubted if its reply was lost, or if it was stopped the first time" {
   set_time_limit(10m)
   play(() => {
     (crew, press) = (team.assemble(), each(Press.all))
@@ -120,7 +120,7 @@ test "nor is it doubted if its reply was lost, or if it was stopped the first ti
 }
 
 // A Send is kept on the phone, so unsent.tests has what she's told of that.
-test "leaving while any other is unanswered is asked about" {
+test "leaving while any press but a Send is unanswered is asked about" {
   set_time_limit(10m)
   play(() => {
     press = each(Press.all)

@@ -56,7 +56,7 @@ test "the longest name that's allowed fits on every screen that shows it" {
   })
 }
 
-test "it fits among her unsent answers, and in the narrator's question" {
+test "the longest name fits among her unsent answers, and in the narrator's question" {
   play(() => {
     (crew, name) = (team.assemble(), "Llanfairpw".repeat(6))
     crew.producer.send(Server.manuscript.add_place(name, :village))
@@ -75,7 +75,7 @@ test "it fits among her unsent answers, and in the narrator's question" {
   })
 }
 
-test "it fits in a preview, in a refusal, and in a line that's no longer in the text" {
+test "the longest name fits in a preview, a refusal, and a line that's no longer in the text" {
   play(() => {
     (crew, name) = (team.assemble(), "Llanfairpw".repeat(6))
     _ = paste_text(crew, 1, "[p. 1] {name}.")
@@ -101,7 +101,7 @@ test "it fits in a preview, in a refusal, and in a line that's no longer in the 
   })
 }
 
-test "it fits in a correction that someone else's has overtaken, with the choice of which to keep" {
+test "the longest name fits in an overtaken correction, with the choice of which to keep" {
   play(() => {
     (crew, name) = (team.assemble(), "Llanfairpw".repeat(6))
     tab = type_correction(crew.producer, "Quernhowe", "Quernhow")

@@ -53,7 +53,7 @@ test "a name can't be entered twice, however it's typed" {
   })
 }
 
-test "nor with an okina for its apostrophe, minus signs for its hyphens, or curly quotes" {
+test "a name can't be entered again with an okina, minus signs or curly quotes" {
   play(() => {
     producer = team.assemble().producer
     for name in ["Ka‘ena".text(), "Pen-y-ghent", `The "Nab"`] {
@@ -66,7 +66,7 @@ test "nor with an okina for its apostrophe, minus signs for its hyphens, or curl
   })
 }
 
-test "nor with another of I, i, İ and ı, though other accents make another name" {
+test "a name can't be entered again with another of I, i, İ and ı, but can with an accent" {
   play(() => {
     crew = team.assemble()
     for name in ["Kızılcahamam".text(), "İzmir", "Môn", "Mon"] {
@@ -81,7 +81,7 @@ test "nor with another of I, i, İ and ı, though other accents make another nam
   })
 }
 
-test "nor by pasting it from the manuscript, with a curly apostrophe or a soft hyphen" {
+test "a name can't be pasted in again with a curly apostrophe or a soft hyphen" {
   play(() => {
     producer = team.assemble().producer
     producer.send(Server.manuscript.add_place("St Bee's Head", :hill))
@@ -127,11 +127,11 @@ test "no letter's capital makes another name, whether or not its accents are typ
   expect let_in == []
 }
 
-test "any other accent on an i, and a dot on another letter, does make another name" {
+test "an accent on an i that isn't its dot, or a dot on another letter, makes another name" {
   expect not is_taken(book_with(["Zin"]), each("Zín", "ZÎN", "Zïn", "Zịn", "Żin", "Ziṅ"))
 }
 
-test "a book that already has such a pair keeps both, and either can be corrected" {
+test "a book that already has Kızıl and KIZIL keeps both, and either can be corrected" {
   db = book_with(["Kızıl", "KIZIL"])
   was = Place { name: each("Kızıl", "KIZIL"), kind: :hill }
   for now in [Place { ..was, kind: :village }, Place { ..was, name: "Kızılca" }] {
@@ -206,7 +206,7 @@ test "a line needs a chapter and a name that exist" {
   })
 }
 
-test "nobody else can edit the book" with test_tabs {
+test "only a producer or an admin can edit the book" with test_tabs {
   play(() => {
     crew = team.assemble()
     quernhowe = crew.place_id("Quernhowe")

@@ -77,7 +77,7 @@ fn put_in_the_way(crew: Team, phone: BrowserTab, obstacle: Obstacle, name: Str, 
   }
 }
 
-test "any reason is in sight, with the longest name, note and informant, wherever she's scrolled" {
+test "whatever stops a Send is in sight, on the longest screen and wherever she's scrolled" {
   set_time_limit(5m)
   play(() => {
     (crew, name) = (team.assemble(), "W".repeat(60))
@@ -99,7 +99,7 @@ test "any reason is in sight, with the longest name, note and informant, whereve
   })
 }
 
-test "so is one that closes her questions" {
+test "a refusal that closes her questions is in sight" {
   play(() => {
     crew = team.assemble()
     id = crew.ask("Quernhowe", "KWER-noo")

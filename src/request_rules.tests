@@ -151,7 +151,7 @@ test "a name has at most one request pending" {
     == broken
 }
 
-test "nor does a returned request come back while another is pending" {
+test "a returned request doesn't come back while another is pending" {
   var before = State {}
   put(edit before, returned)
   put(edit before, with_producer, id: "2")

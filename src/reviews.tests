@@ -153,7 +153,7 @@ test "a change of role doesn't let someone approve their own request" with test_
   })
 }
 
-test "nor does it let one person give both approvals" with test_tabs {
+test "a change of role doesn't let one person give both approvals" with test_tabs {
   play(() => {
     (crew, (bo, bo_id)) = (team.assemble(), invited("Bo", :author))
     id = crew.ask("Quernhowe", "KWER-noo")

@@ -29,7 +29,7 @@ test "an edit clears the author's approval, after a warning" with test_tabs {
   })
 }
 
-test "changing only who told her clears it too, but changing nothing doesn't" {
+test "changing only who told her clears the author's approval, but changing nothing doesn't" {
   play(() => {
     crew = team.assemble()
     (id, was) = (crew.ask("Cholverley", "CHOW-lee"), team.answers("CHOW-lee"))
@@ -50,7 +50,8 @@ test "changing only who told her clears it too, but changing nothing doesn't" {
   })
 }
 
-test "nor does the space that a phone's keyboard adds after who told her" with test_tabs {
+test "the space that a phone's keyboard adds after who told her doesn't clear an approval"
+    with test_tabs {
   play(() => {
     crew = team.assemble()
     id = crew.ask("Cholverley", "CHOW-lee")
@@ -117,7 +118,7 @@ test "whatever is decided while she's editing, she's shown it before her edit is
   })
 }
 
-test "it can't be sent again while another request for the name is pending" {
+test "a returned request can't be sent again while another for the name is pending" {
   play(() => {
     crew = team.assemble()
     id = crew.ask("Cholverley", "CHOW-lee")
@@ -142,7 +143,7 @@ test "an author isn't taken to approve an edit that they haven't seen" with test
   })
 }
 
-test "nor is it returned or withdrawn from a screen that hasn't seen the edit" {
+test "a request isn't returned or withdrawn from a screen that hasn't seen its edit" {
   play(() => {
     crew = team.assemble()
     id = crew.ask("Cholverley", "CHOW-lee")
@@ -187,7 +188,7 @@ test "withdrawing a request frees its name, and is final" with test_tabs {
   })
 }
 
-test "nobody else can edit or withdraw it" with test_tabs {
+test "only whoever made a request can edit or withdraw it" with test_tabs {
   play(() => {
     (crew, (bo, _)) = (team.assemble(), invited("Bo", :researcher))
     id = crew.ask("Cholverley", "CHOW-lee")

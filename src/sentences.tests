@@ -13,7 +13,7 @@ test "a sentence ends after a stop and its closing marks, where a space follows"
     == [`("Go!")`, "He went.’", "[Far.]", "„Ja.“", "Yes?!", "So...", "End"]
 }
 
-test "it doesn't end before a small letter, with no space, or at other marks" {
+test "a sentence doesn't end before a small letter, with no space, or at other marks" {
   text = each(
     `"Is it far?" she asked.`,
     "At 3.5 m.p.h. or so. étape two.",
@@ -55,7 +55,7 @@ test "what can't be seen makes no difference to where a sentence ends" {
   expect words_of("One.\u{200e}” \u{200b} Two. \u{2060}three") == ["One.\u{200e}”", "Two. three"]
 }
 
-test "a refusal says where" {
+test "a text's refusal says where" {
   expect told("") == "The text has to begin with a page marker, such as [p. 93]."
   expect told("Quernhowe. [p. 1]")
     == "The text has to begin with a page marker, such as [p. 93]. It now begins “Quernhowe. [p. 1]”"

@@ -135,7 +135,7 @@ test "a later text's new line isn't on tape, unless its name is new" {
   }) == (place_id == "pike")
 }
 
-test "or has a new spelling, and not just a new kind" {
+test "a later text's new line may be on tape if its name has a new spelling, but not a new kind" {
   name = each("Fell", "Fel")
   expect is_allowed_after(db => db.texts.put(1, pasted), "ann", :producer, db => {
     db.places.put("fell", Place { name, kind: :hamlet })

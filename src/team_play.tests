@@ -328,7 +328,7 @@ test "a team's moves match the model" (seed: Int) {
 }
 
 // Otherwise the test above could pass without ever reaching a case.
-test "a long game matches it too, and has every move done, refused and out of date" {
+test "a long game matches the model, and has every move done, refused and out of date" {
   set_time_limit(5m)
   play(() => { expect play_moves(1, 3_000).size == kinds_of_outcome })
 }

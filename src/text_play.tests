@@ -230,7 +230,7 @@ test "texts and names that come in any order match the model" (seed: Int) {
 }
 
 // Otherwise the test above could pass without ever reaching a case.
-test "twenty games match it too, and have each move done and refused" {
+test "twenty games match the model, and have each move done and refused" {
   set_time_limit(3m)
   var happened = Set<Text>()
   for seed in 0..20 {

@@ -150,7 +150,7 @@ test "a save whose reply is lost isn't taken for someone else's" {
   })
 }
 
-test "others see only a text's lines" {
+test "those who can't edit the book see only a text's lines" {
   play(() => {
     crew = team.assemble()
     _ = paste_text(crew, 6, border_text)

@@ -76,7 +76,7 @@ test "a ligature doesn't cost a good take" {
   })
 }
 
-test "nor does it stop a retake from being marked" {
+test "a ligature doesn't stop a retake from being marked" {
   play(() => {
     crew = team.assemble()
     crew.settle("Marlsthwaite", "MAR-slit")
@@ -89,7 +89,7 @@ test "nor does it stop a retake from being marked" {
   })
 }
 
-test "repeats pair up in order" {
+test "a repeated sentence's lines pair up in order" {
   play(() => {
     crew = team.assemble()
     _ = paste_text(crew, 7, "[p. 1] Quernhowe. [p. 2] Quernhowe. [p. 3] Quernhowe.")
@@ -170,7 +170,7 @@ test "a chapter with a text has no lines added or removed by hand" {
   })
 }
 
-test "nobody else can save, preview or open a text" {
+test "only a producer or an admin can save, preview or open a text" {
   play(() => {
     crew = team.assemble()
     confirming = text_save(crew.producer, 6, border_text)

@@ -197,7 +197,7 @@ test "her own Send, whose reply was lost, isn't taken for an edit from elsewhere
   })
 }
 
-test "nor is one that she has just sent from the same screen" {
+test "an edit that she has just sent from the same screen isn't taken for one from elsewhere" {
   play(() => {
     crew = team.assemble()
     id = crew.ask("Quernhowe", "KWER-noo")
@@ -222,7 +222,7 @@ const earlier_draft = `{"id":"earlier","place":"/requests/REQUEST/edit#answers",
   + `[0,"Tom at the ford","Tom at the ford",null,false,[]],[0,"Ann","Ann",null,false,[]]]],`
   + `"fields":{"source":[{"label":"","text":"Ann"}]},"changedAt":1803891600771}`
 
-test "they still open, and one Send is stopped if the request has ever been edited" {
+test "an earlier release's draft opens, and one Send is stopped if the request was ever edited" {
   play(() => {
     (crew, is_edited) = (team.assemble(), each(false, true))
     id = crew.ask("Quernhowe", "KWER-noo")

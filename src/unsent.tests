@@ -156,7 +156,7 @@ test "if the signal goes as she sends, her list has the answers unless they arri
   })
 }
 
-test "days later nobody can tell if they arrived, and she can still send or discard them" {
+test "days after a Send lost its signal, she can still send or discard its answers" {
   play(() => {
     (crew, has_arrived) = (team.assemble(), each(false, true))
     tab = come_back_after(crew, 100h, has_arrived)
