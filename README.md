@@ -7,35 +7,46 @@ Sayso keeps the place names in an audiobook sounding the same from start to fini
 
 That needs Node 22.15 or later. Open http://127.0.0.1:8081, sign in as that admin, and load the sample book. It can't be removed, so skip that on a server that's for a real book. At People, invite a researcher, an author, a producer and a narrator. Their invitations are printed in the terminal. Anyone can also join by themselves, and sees nothing until an admin gives them a role. Admins can demote or disable each other.
 
-The roadside screens need a signal to open a name and to send it. Answers that she hasn't sent stay on the phone, under "Not sent yet" at the top of her list, where she opens them to send them, or discards them. The phone erases any that nobody has opened for six months.
+## Entering your own book
+A producer or an admin presses "Enter your own" or "Edit the book", and adds the chapters and the names. A *line* is a sentence that mentions a name, and it's what the narrator records.
 
-The app can't know when a line was read. So it asks the narrator how a name was read, unless a line with that name in that chapter already matches. That has a limit: once one line matches, another that was read before the approval, and is marked late, is taken to match too. One answer also covers all of a name's lines in the press, so if they were read in different ways, answer "No, or not sure".
+They can type a chapter's lines, or open the chapter and press "Paste the text". Each page of a text begins with a marker such as [p. 93], and a preview shows what saving would do. From then on that chapter's lines come from its text, and a new name's are found by themselves. If a line is on tape but leaves the text, it stays as "No longer in the text" until the narrator confirms that it's off the tape, which removes it.
 
-## Pasting a chapter
-A producer or an admin opens a chapter, presses "Paste the text", and begins each page with a marker such as [p. 93]. A preview shows what that would do to its lines. From then on the chapter's lines come from its text, and a new name's are found by themselves. The rules are simple, so they have limits.
+Pressing Correct beside a name changes its spelling or its kind, at any time. The name keeps its pronunciation, its requests, any unsent answers and its lines in chapters with no text. No text is rewritten, so a text's lines are found again by the new spelling.
+
+## Limits
+**At the roadside**
+- Opening a name and sending it both need a signal, and nothing is sent by itself. Unsent answers stay on that phone, under "Not sent yet" at the top of the researcher's list.
+- With no signal, going back to her list gives an error page. On a phone that's set to dark, that is white on black, with a small button.
+- Her list goes by her newest request for a name. So if she sends an older one again and it's returned, it can be missing from "Returned to you". It's still under Requests.
+- An unsent edit from an early release doesn't record what it began from. It opens over the request as that is now, and its first Send is stopped if the request has ever been edited.
+- The app hasn't been tried on a real phone in real sunlight.
+
+**What's on tape**
+- The app can't know when a line was read, so it asks the narrator how a name was read. Once one line in a chapter matches, it stops asking, so a line that was read before the approval and is marked late is taken to match too.
+- One answer covers all of a name's lines in a press. If they were read in different ways, answer "No, or not sure".
+- A retake shows only one of its sentence's names. The narrator reads the whole sentence again, but isn't shown or asked about any other, so a retake can spoil that name unnoticed.
+- The app can't know how far the narrator has read. If any line of a chapter is on tape, all the new lines of its first text, or of a new name or spelling, count as on tape in a way that nobody noted, even on pages that haven't been reached. They say "Recorded", or need a retake if their name has a pronunciation, and there's no Undo for that.
+- Every other new line is "To record", even if it has been read, and so is in no list of retakes or cost. That includes each new line of a later text, even where only a comma changed, so paste a chapter whole.
+- Equal sentences pair up in order. So if the first of two is cut or reworded, its take passes to the second, which can then say "Matches" though the narrator wasn't sure of it.
 
 **Sentences**
 - An abbreviation ends a sentence unless a small letter comes next, so "Mr. Hale met us at Cark" gives the line "Hale met us at Cark". A name that spans the break, as St. Bride's does, joins the two parts for its own line only.
 - Nothing ends at "…", a colon, or another script's stop such as "。", or at a stop that's followed by a footnote's number. A heading with no stop needs a blank line after it. So does a sentence that's followed by a small letter.
 - Only [p. 93], with any spaces round its number or a capital P, is a marker. [ p. 93], [p. iv] and [pp. 3-4] are words. A marker isn't a space, so "Pen[p. 4]Gwaelog" reads "PenGwaelog", and a blank line beside one still ends the sentence.
-- Changing any word, capital or punctuation mark in a sentence makes it another line. If the old one is on tape, it stays until the narrator confirms that it's off. Curly quotes, dashes and ligatures such as ﬁ aren't changes, but æ for ae is, and so is … for three stops.
+- Changing any word, capital or punctuation mark in a sentence makes it another line. Typesetting isn't a change, but æ for ae is, and so are œ for oe and … for three stops.
+- Each line holds its own copy of its sentence, so only a contrived text meets the server's limits. One press marks up to 8 MB of lines, which is over 20,000 ordinary ones. With 400 names in each of 50 sentences of 2,000 characters, a text was saved, but the preview of rewording them all was refused as too large.
 
 **Mentions**
-- They go by spelling, and not by meaning. "Hope springs eternal" mentions Hope, "Keigh Fell" mentions Keigh, and names that differ only in their accents mention each other. Such a line can't be removed while the text has it.
-- A name is missed if it's misspelled, has letters added as in "Ulverhaughs", is hyphenated across a row, or is wholly in small letters when it has a capital. A place that isn't among the names has no lines.
+- Mentions go by spelling, and not by meaning. "Hope springs eternal" mentions Hope, "Keigh Fell" mentions Keigh, and names that differ only in their accents mention each other. Such a line can't be removed while the text has it.
+- A text's mention is missed if it's misspelled, has letters or a footnote's number added as in "Ulverhaughs" or "Quernhowe3", is hyphenated across a row, or is wholly in small letters when the name has a capital. It then has no line and no retake, and nothing says so. A place that isn't among the names has no lines either.
+- A typed sentence gets a line for only the name that was chosen. If it has two names, add it once for each.
 
-**New lines**
-- The app can't know what has been read. If any line of a chapter is on tape, all the new lines of its first text, or of a new name, count as on tape, even on pages that the narrator hasn't reached. They say "Recorded", or need a retake if their name has a pronunciation, and there's no Undo for that.
-- If none is, they're "To record", even if the chapter has been read. So is every new line of a later text, even where only a comma changed, or where the first text was just part of the chapter. Paste a chapter whole.
-
-Each line holds its own copy of its sentence, so only a contrived text meets the server's limits. One press marks up to 8 MB of lines, which is over 20,000 ordinary ones. With 400 names in each of 50 sentences of 2,000 characters, a text was saved, but the preview of rewording them all was refused as too large.
-
-## Adding and correcting a name
-A name is refused if the book has it already, in other capitals or typesetting. Accents count, so Môn and Mon are two names. The app can't know a name's language, so it counts I, i, İ and ı as one letter, and two Turkish names that differ only in those can't both be added. A book that already has such a pair keeps both.
-
-At "Edit the book", a producer or an admin presses Correct beside a name to change its spelling or its kind. It keeps its pronunciation, its requests and its typed lines.
-
-No text is rewritten, and a text's lines go by the new spelling, so a preview lists any that would change. Its mentions get lines as a new name's would. A line that has only the old spelling is removed, or left on tape as "No longer in the text". Correcting the name back restores those that were on tape, but the removed ones come back as new lines, which may count as on tape.
+**Names**
+- Accents count, so Môn and Mon are two names. The app can't know a name's language, so it counts I, i, İ and ı as one letter, and two Turkish names that differ only in those can't both be added. A book keeps any such pair that an earlier release let in.
+- A name that's added by mistake can be there for good. If a chapter that has been begun mentions it in its text, that line counts as on tape at once, and the name can't be removed.
+- After a correction, a text's line that has only the old spelling is removed, or left on tape as "No longer in the text". Its sentence is still in the book, but if it needs a retake, the narrator can only take it off the tape.
+- Correcting the name back restores the lines that were on tape. The removed ones come back as new lines, which may count as on tape though nobody read them.
 
 ## What's proved
 `stet prove` shows all of this about the server, for any saved rows and any arguments. It takes the store's own code and sign-in on trust, and says nothing of a call that panics. Three limits apply throughout.
@@ -106,8 +117,6 @@ Besides what's named above, `stet test` covers the screens, accounts, people act
 - In a window of 360 by 640, eight reasons for a stopped Send each have to be in sight and uncovered, under the longest note. So does a lost signal, for each kind of press that changes the book or a request.
 - After each of those presses is saved, nothing may doubt it, even after a lost reply or on leaving at once. Leaving before it's answered has to be asked about, except for a Send, which the phone keeps.
 - Names, lines, texts, syllables and who told her are set in random spaces, apostrophes, quotes, dashes, ligatures and invisible characters, and have to be taken as the same. A name is also set between random letters, digits and punctuation, and has to be found and put in bold just where it stands alone.
-
-The app hasn't been tried on a real phone in real sunlight.
 
 ## Finding your way
 - src/state.stet has the saved data and lists the rules, which are in request_rules.stet and book_rules.stet. src/access.stet says who may do what, src/takes.stet works out the retakes, share/typography.stet says what text reads the same, and share/mentions.stet finds a name in a line.
