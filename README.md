@@ -2,10 +2,19 @@
 
 Sayso keeps the place names in an audiobook sounding the same from start to finish. A researcher sends how the locals say a name, from the roadside and with one thumb. The author judges whether it's right. The producer sees how many lines are already recorded another way, and gives final approval. The narrator then gets the pronunciation, and the chapters to retake. NOTES.md has the rules.
 
-## Starting it
-    ADMIN_EMAIL=you@example.com ADMIN_PASSWORD=a-long-password stet run --watch
+## Trying it
+Start the server in this folder. That needs Node 22.15 or later, and saves its data in data/.
 
-That needs Node 22.15 or later. Open http://127.0.0.1:8081, sign in as that admin, and load the sample book. It can't be removed, so skip that on a server that's for a real book. At People, invite a researcher, an author, a producer and a narrator. Their invitations are printed in the terminal. Anyone can also join by themselves, and sees nothing until an admin gives them a role. Admins can demote or disable each other.
+    ADMIN_EMAIL=you@example.com ADMIN_PASSWORD=a-long-password stet run
+
+1. Open http://127.0.0.1:8080, and sign in with that address and password. Press "Load the sample book". It can't be removed, so don't do this on a server that's for a real book.
+2. At People, invite researcher@example.com, author@example.com, producer@example.com and narrator@example.com, each with a name and that role. No mail is sent, and the terminal prints a link for each. To become one of them, open their link, set the password a-long-password, press "Sign in with it", and sign in with their address.
+3. As the researcher, press Ulverhaugh. Type "ul ver haw", tap "ul" as the stressed syllable, and say that "The postman" told you, pressing Next after each. Then press Send.
+4. As the author, open Ulverhaugh, and press Approve.
+5. As the producer, open Ulverhaugh. It says "2 lines already recorded another way". Press "Give final approval".
+6. As the narrator, you see "Chapter 4 needs retakes", with UL-ver-haw under the lines on pages 60 and 66. Press "Mark all retaken", Yes and Save, and no chapter needs a retake.
+
+Anyone can also join by themselves, and sees nothing until an admin gives them a role. Admins can demote or disable each other.
 
 ## Entering your own book
 A producer or an admin presses "Enter your own" or "Edit the book", and adds the chapters and the names. A *line* is a sentence that mentions a name, and it's what the narrator records.
@@ -49,81 +58,42 @@ Pressing Correct beside a name changes its spelling or its kind, at any time. Th
 - Correcting the name back restores the lines that were on tape. The removed ones come back as new lines, which may count as on tape though nobody read them.
 
 ## What's proved
-`stet prove` shows all of this about the server, for any saved rows and any arguments. It takes the store's own code and sign-in on trust, and says nothing of a call that panics. Three limits apply throughout.
-- Nothing is proved about the page, such as what it shows, what it sends back, or the unsent answers that it keeps.
-- The proofs are about lines, and what the app has noted of the tape. A mention that has no line gets no retake. Dividing a text into sentences, finding its mentions and telling which words read the same are only tested.
-- Each proof says what's true if a call goes through. That it does go through is only tested, apart from what's under "Valid work is accepted".
+`stet prove` shows these things about the server, for any saved data and any arguments. It takes Stet's store and sign-in on trust, and says nothing of a call that panics.
 
-**No change to the saved data can break these rules,** even by code that's added later. Each is also checked at run time, on every change.
+No change to the saved data can break these rules, which are also checked on every change.
 - A request begins with a researcher, and is approved by an author and then by a producer. Nobody approves their own, or gives both approvals.
-- Only final approval changes a name's pronunciation, and it always puts the approved one in force. A name can't have two.
-- Only whoever made a request edits or withdraws it, and an edit clears its approvals. An approved or withdrawn request never changes.
-- A request that's made or sent again is the only one pending for its name.
-- Returning a request changes nothing that's in force or on tape.
-- Only a producer or an admin edits the book or its texts, except that the narrator can remove a line that's no longer in the text. Such a line is always on tape. A line keeps its words, and always belongs to the same name, though that name's spelling may be corrected. Its chapter and its name stay in the book.
-- Once there's a book, only the narrator changes what's on tape, by marking a line with what's in force or as not noted, by undoing a mark, or by removing such a line. The one exception is that a new line from a chapter's first text, or for a new name or spelling, may begin on tape as not noted.
+- Only final approval changes a name's pronunciation, and it always puts the approved one in force. A return changes nothing that's in force or on tape.
+- Only whoever made a request edits or withdraws it, and an edit clears its approvals. An approved or withdrawn request never changes, and a name never gets a second one pending.
+- Only a producer or an admin edits the book, except that the narrator can remove a line that's no longer in the text. Only the narrator changes how an existing line is on tape.
 
-The rest is proved of the calls that the server has today. A new one needs claims of its own.
-
-**Who may see what**
-- Each role is allowed just the kinds of action that NOTES.md gives it. No query of the book, its texts or requests answers a role that may not use it, so someone with no role gets none of them. That only an admin manages people is only tested.
-- A request is opened for an author, a producer, an admin or its own researcher, and never for a narrator. The compiler checks that no query can look inside one in another way.
-- A request's review has its cost only for a producer or an admin. What's on tape makes no difference to an author's review.
-
-**The lists that people act on.** Some details are only tested: the chapters' titles, the order of a chapter's lines, which lines offer Undo, and the kinds and days of approval in the pronunciation list. So are the lists of requests, and the researcher's list of names.
-- The narrator's retakes have every line whose name has a pronunciation in force, and that's on tape in another way or in a way that nobody noted. They have no other line.
-- A chapter's screen has all of its lines. Every chapter and every name is listed, with exact counts, and a name with just the chapters that have a line for it.
-- The producer gets a cost for each pending request. Its figures are exact: in total, for each chapter, and for each way under "On tape as".
-
-**Saving a text, a name or a correction**
-- No retake is lost, though its line may be marked as no longer in the text, and then can't be marked retaken.
-- A line that stays keeps what's on tape and its Undo, one that goes wasn't on tape, and no new line matches.
-- After a text is saved, each line that's found in it is in the chapter, on its page. Any other there is on tape, and marked as no longer in the text. No other chapter's lines change.
-- A new name gets each line that's found for it in every text, and no existing line changes.
-- A correction changes only that name and its lines, and so no pronunciation, request, approval or text. Its lines change only if the spelling does, and only in chapters with a text. There, it has each line that's found for the new spelling, and any other is on tape and marked as no longer in the text.
-- A name is in the book once. What's proved is that the check for a duplicate looks at every other name. It's only tested that adding and correcting use that check, and that it ignores capitals and typesetting.
-- A new line from a first text, or for a new name, counts as on tape just if its chapter had a line on tape. A line that's new in a revised text never does. For a corrected spelling, that rule is only tested.
-- Removing a name removes just its own lines, none of which is on tape, and only if its spelling and their number are as they were shown.
-- It's only tested that a line which is found again is kept, and isn't replaced or doubled, and that saving the same text again changes nothing. It's also only tested that a repeated sentence's takes pair up in order, and that a chapter with a text has no lines added or removed by hand.
-
-**What the narrator can learn.** These say nothing of how long a reply takes.
-- Every pronunciation in the list, in a chapter or among the retakes is the one in force for its name.
-- Adding or changing a request makes no difference to the reply or the refusal when a narrator reads the book, marks a line, undoes a mark, takes a line off the tape, or tries to open a request.
-- A recorded line looks the same in whichever way it's on tape, unless that's the way in force. That no other part of a reply gives the tape away is only tested.
-
-**Nobody acts on something other than what their screen showed.** The server goes by what the page says that it showed. The narrator's question, and the warning when something changes on an open screen, are only tested.
-- An approval or a return goes through only if the name, its kind, the proposal, its status, the pronunciation in force and any cost are still as they were shown. It changes no other request, and final approval puts in force the pronunciation that was shown.
-- A mark or an undo goes through only if each line's words, pronunciation and progress are still as they were shown. A mark records the pronunciation that was shown, unless the narrator answered "No, or not sure". An undo brings back what was there before, and no other line changes.
-- A marked line matches only if the narrator answered "Yes" for its name, or a line with that name in that chapter already matched. After "No, or not sure" it's on tape as not noted, which matches no pronunciation, and has a mark to undo.
-- A line that's no longer in the text can't be marked or undone. Taking it off the tape goes through only if it's still as it was shown, and removes no other.
-- A text is saved only if a fresh preview has the same fingerprint as the one that was confirmed. It's only tested that a preview lists the right lines, that any change to them changes its fingerprint, and that a name or a correction is checked in the same way.
-- A correction is saved only if the name still has the spelling and the kind that she began from.
-- An edit goes through only if its screen showed any approval or return that it would undo. It's saved with all the answers that were sent, and only over the version of the request that the page names. If they read the same as a pending request's, that stays as it was, with its approval. Counting the versions is only tested, and so is that the page keeps her answers together.
-- A withdrawal goes through only if the proposal is still as it was shown.
-
-**Valid work is accepted**
-- A researcher's request is taken unless its name isn't in the book, has one pending or is already said that way, or the syllables can't be read. It's saved with her syllables, her stress and who told her. Reading the syllables from what she typed is only tested.
-- An author or a producer who opens a request on their turn is offered its approval, unless they made it or gave its first approval. An approval from an up-to-date screen goes through.
+These hold for the calls that the server has today.
+- No query of the book, its texts or requests answers a role that may not use it. Only a producer or an admin is given a request's cost.
+- The narrator's lists have only pronunciations that are in force. A request that's added or changed makes no difference to the replies when the narrator reads the book, marks a line or undoes a mark.
+- The retakes are exactly the lines whose name has a pronunciation in force, and that are on tape in another way or in a way that nobody noted. The figures in the producer's cost are exact.
+- An approval, a return, a mark or an undo goes through only if what the page says that it showed is still true. An edit never undoes an approval or a return that the page didn't report.
+- A marked line matches only if the narrator answered "Yes", or a line with that name in that chapter already matched.
+- Saving a text, a name or a correction never loses a retake, or makes a new line match. Once a text is saved, its chapter has each line that was found in it, and any other is on tape and marked as no longer in the text.
+- A researcher's request is accepted unless its name is missing, has one pending or is already said that way, or its syllables can't be read. An approval goes through from an up-to-date screen that offers it.
 
 ## What's only tested
-Besides what's named above, `stet test` covers the screens, accounts, people acting at once, lost replies and crashes. The race tests try only about ten orders each. The tests of double taps and of fitting a phone need Chromium.
-- Nine people make random moves on a book with three names, and every list and figure is compared with a plain model after each. They ask, edit, withdraw, approve, return, record, undo, add and remove lines and change roles, also out of turn and from stale screens.
-- Texts and names are saved, revised, corrected and removed in random orders, among marks and approvals and often from stale previews. Every line and preview is compared with a second model, whose sentences and mentions were worked out by hand.
-- test/large_book.py, which needs Python 3, gives the built server 400 names and 30 texts of 60,000 characters. It times previewing and saving a name, the longest texts and corrections of a name with 20,000 lines, and compares everything after a restart.
-- Scenes are played twice with a different secret, and every route has to tell the narrator the same. The secret is a request that's waiting, returned, edited, sent again or withdrawn, or how a line is on tape. What a text says between its lines is kept from the researcher and the author too.
-- The narrator presses each button after every order of their own marks, an approval, a long wait and a reload, and has to be asked about just the names that NOTES.md says.
-- A request, an edit and a resend are each left unsent at each stage, and have to stay under "Not sent yet" whatever then happens to the name. Another researcher on the same phone mustn't see them.
-- An edit of each answer waits on a phone, in five ways, while she edits the request on a laptop. Its read-back mustn't change, one Send has to be stopped, and the next has to save it.
-- In a window of 360 by 640, eight reasons for a stopped Send each have to be in sight and uncovered, under the longest note. So does a lost signal, for each kind of press that changes the book or a request.
-- After each of those presses is saved, nothing may doubt it, even after a lost reply or on leaving at once. Leaving before it's answered has to be asked about, except for a Send, which the phone keeps.
-- Names, lines, texts, syllables and who told her are set in random spaces, apostrophes, quotes, dashes, ligatures and invisible characters, and have to be taken as the same. A name is also set between random letters, digits and punctuation, and has to be found and put in bold just where it stands alone.
+`stet test --scripts` checks the rest by examples and random inputs. Some of the tests need Chromium or Python 3.
+- **The page.** Nothing is proved about what it shows or sends, the narrator's question, or unsent answers. Scenes play these with lost replies, a lost signal, two devices and a small phone.
+- **Reading text.** Dividing a text into sentences, finding its mentions, reading syllables, and telling which words or names are the same are tested, also in random typesetting. The proofs are about the lines that this finds.
+- **Previews and pairing.** Tests check that a preview lists the right lines and is refused once they change, and that a line which is found again is kept and not doubled.
+- **Everything else that a call does.** That includes accounts, the lists of requests, the order of lines, and that other valid work is accepted. Random moves by a whole team are compared with plain models.
+- **Secrets in other replies.** Scenes are played twice with a different request, take or text, and the narrator has to be told the same.
+- **Races, crashes and size.** People act at once, in only about ten orders each, and the server is killed in the middle of a save. test/large_book.py times a book of 400 names and 30 long chapters.
 
 ## Finding your way
-- src/state.stet has the saved data and lists the rules, which are in request_rules.stet and book_rules.stet. src/access.stet says who may do what, src/takes.stet works out the retakes, share/typography.stet says what text reads the same, and share/mentions.stet finds a name in a line.
-- src/sentences.stet divides a text, finding.stet finds its lines, and line_plans.stet fits the saved lines to those.
-- roadside, revisions, reviews, booth, texts and manuscript.stet have the mutations, and site/src/ has the screens.
-- Most claims are on the queries and mutations, and compare them with book_spec.stet. The others are in request_claims.stet, text_claims.stet and privacy.stet. The models are in team_model.tests and text_model.tests. Add a new button that saves to presses.tests, which has it tried with no signal and before leaving.
+- src/state.stet has the saved data and lists its rules, which are in request_rules.stet and book_rules.stet. access.stet says who may do what, takes.stet which lines need retakes, and costs.stet what a request would cost.
+- share/typography.stet says what counts as the same text or the same name, and share/mentions.stet finds a name in a line.
+- src/sentences.stet divides a text, and finding.stet finds its lines. pairing.stet pairs those with the saved lines, line_plans.stet plans the changes, and line_saving.stet makes them.
+- The mutations on requests and the book are in roadside, revisions, reviews, booth, texts, manuscript and sample.stet.
+- site/src/ has the screens. There, previewing.stet previews and saves a name, a correction or a text, and edit_start.stet says what an unsent edit began from.
+- Most claims are on the functions that they describe, and compare them with book_spec.stet or plan_spec.stet. The others are in request_claims.stet, text_claims.stet and privacy.stet.
+- The tests' shared helpers are in src/helpers/. Add a new button that saves to presses.tests there, which has it tried with no signal and before leaving. The models are in team_model.tests, text_model.tests and sample_model.tests, and readme.tests plays the example above.
 - Run `stet accept` after changing a saved type.
+- `stet run --watch` rebuilds the page as you edit, and serves it at http://127.0.0.1:8081. The links that it prints still say 8080, so change their port.
 
 The pronunciation list is Stet's data table, and the dialogs, toasts and menus are its widgets. The other lists are rows of links or of prose, with no columns to sort. The researcher picks a name from large buttons and not from a combobox, whose small popup needs the keyboard. There are no tabs, since each screen shows one thing. A chapter's text is prose, so it's edited in a plain field and not in code_view's. Its preview isn't a diff_view, since it lists lines and what's on tape, and not changed words.
 
