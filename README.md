@@ -68,9 +68,9 @@ No change to the saved data can break these rules, which are also checked on eve
 
 These hold for the calls that the server has today.
 - No query of the book, its texts or requests answers a role that may not use it. Only a producer or an admin is given a request's cost.
-- The narrator's lists have only pronunciations that are in force. A request that's added or changed makes no difference to the replies when the narrator reads the book, marks a line or undoes a mark.
+- The narrator's lists have only pronunciations that are in force. Until its final approval, a request makes no difference to the replies when the narrator reads the book, marks a line or undoes a mark.
 - The retakes are exactly the lines whose name has a pronunciation in force, and that are on tape in another way or in a way that nobody noted. The figures in the producer's cost are exact.
-- An approval, a return, a mark or an undo goes through only if what the page says that it showed is still true. An edit never undoes an approval or a return that the page didn't report.
+- An approval or a return goes through only if the name, the proposal, its status and any cost's figures are still as the page says that it showed them. A mark or an undo is checked in the same way, on each line's words, pronunciation and progress. An edit never undoes an approval or a return that the page didn't report.
 - A marked line matches only if the narrator answered "Yes", or a line with that name in that chapter already matched.
 - Saving a text, a name or a correction never loses a retake, or makes a new line match. Once a text is saved, its chapter has each line that was found in it, and any other is on tape and marked as no longer in the text.
 - A researcher's request is accepted unless its name is missing, has one pending or is already said that way, or its syllables can't be read. An approval goes through from an up-to-date screen that offers it.

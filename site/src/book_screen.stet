@@ -6,7 +6,6 @@ import ../../src/book { Place, Title }
 import ../../src/chapters { Summary }
 import ../../src/manuscript
 import ../../src/names { Entry }
-import ./layout { Field }
 import ./place_editing { CorrectionForm, NewPlaceForm, RemovePlaceButton }
 import ./shell { Shell }
 
